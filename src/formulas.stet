@@ -1,0 +1,131 @@
+// Formulas in the amounts and the temperature. They're kept together in one list of nodes, where
+// each node comes after its operands and equal nodes are stored once. So one pass over the list
+// evaluates them all, works out a shared part only once, and needs no recursion.
+
+// What a formula can vary with. An amount is that of the form at this position in the scheme.
+pub type Quantity = amount(Size) | temperature
+
+// A node's position in its list.
+pub type Id = Size
+
+pub type Unary = negate | exp | ln | sqrt | tanh
+
+// A comparison gives 1 or 0.
+pub type Binary = add | subtract | multiply | divide | power | min | max | less | at_most | equal
+
+// A constant is kept as its bits, so that nodes can be compared and hashed. A choice has a
+// comparison, the value for when that holds, and the value for when it doesn't.
+pub type Node =
+  | constant(u64)
+  | input(Quantity)
+  | unary(Unary, Id)
+  | binary(Binary, Id, Id)
+  | choice(Id, Id, Id)
+
+pub type Formulas {
+  pub readonly form_count: Size,
+  pub readonly nodes: List<Node>,
+  ids: Map<Node, Id>,
+}
+  claim every id, node in @nodes { node.fits(id, @form_count) }
+
+// Whether the node can stand at position `id`.
+pub fn Node.fits(self, id: Int, form_count: Int) -> Bool {
+  match self {
+    :constant(_) | :input(:temperature) => true
+    :input(:amount(form)) => form < form_count
+    :unary(_, a) => a < id
+    :binary(_, a, b) => a < id and b < id
+    :choice(condition, a, b) => condition < id and a < id and b < id
+  }
+}
+
+pub fn Formulas.new() -> Formulas { Formulas { form_count: 0, nodes: [], ids: Map() } }
+
+// Makes room for one more form, and returns the formula for its amount.
+pub fn Formulas.add_form(edit self) -> Id {
+  @form_count += 1
+  @add(:input(:amount(@form_count - 1)))
+}
+
+pub fn Formulas.number(edit self, value: F64) -> Id { @add(:constant(value.bits())) }
+
+// Adds a node, unless it's there already. Arithmetic on constants is done now, exactly as
+// `evaluate` would do it. Nothing else is rewritten, since that could change a result.
+pub fn Formulas.add(edit self, node: Node) -> Id {
+  require node.fits(@nodes.size, @form_count)
+  claim @form_count == old @form_count
+
+  stored: Node = if @folded(node) is some(value) { :constant(value.bits()) } else { node }
+  if @ids.get(stored) is some(id) { return id }
+
+  id = @nodes.size
+  @nodes.push(stored)
+  @ids[stored] = id
+  id
+}
+
+pub fn Formulas.constant_at(self, id: Id) -> F64? {
+  if @nodes[id] is :constant(bits) { F64.from_bits(bits) } else { none }
+}
+
+// A NaN or an infinity isn't folded, because it couldn't be written back as a number.
+fn Formulas.folded(self, node: Node) -> F64? {
+  value = match node {
+    :unary(operation, a) => operation.apply(try @constant_at(a))
+    :binary(:less | :at_most | :equal, _, _) => return none
+    :binary(operation, a, b) => operation.apply(try @constant_at(a), try @constant_at(b))
+    :constant(_) | :input(_) | :choice(_, _, _) => return none
+  }
+
+  if value.is_finite() { value } else { none }
+}
+
+// Sets `values[id]` to the value of each node.
+pub fn Formulas.evaluate(self, temperature: F64, amounts: [F64], edit values: [F64]) {
+  require amounts.size == @form_count, values.size >= @nodes.size
+
+  for id, node in @nodes {
+    values[id] = match node {
+      :constant(bits) => F64.from_bits(bits)
+      :input(:temperature) => temperature
+      :input(:amount(form)) => amounts[form]
+      :unary(operation, a) => operation.apply(values[a])
+      :binary(operation, a, b) => operation.apply(values[a], values[b])
+      :choice(condition, a, b) => choose(values[condition], values[a], values[b])
+    }
+  }
+}
+
+inline fn Unary.apply(self, a: F64) -> F64 {
+  match self {
+    :negate => -a
+    :exp => a.exp()
+    :ln => a.ln()
+    :sqrt => a.sqrt()
+    :tanh => a.tanh()
+  }
+}
+
+// A NaN passes through `min`, `max`, comparisons and powers, so that an undefined part can't be
+// mistaken for a value.
+inline fn Binary.apply(self, a: F64, b: F64) -> F64 {
+  match self {
+    :add => a + b
+    :subtract => a - b
+    :multiply => a * b
+    :divide => a / b
+    _ if a.is_nan() or b.is_nan() => F64.nan()
+    :power => if b == 2.0 { a * a } else { a.pow(b) }
+    :min => if a < b { a } else { b }
+    :max => if a > b { a } else { b }
+    :less => F64(Int(a < b))
+    :at_most => F64(Int(a <= b))
+    :equal => F64(Int(a == b))
+  }
+}
+
+// The branch that isn't taken is ignored, even if it's a NaN.
+inline fn choose(condition: F64, a: F64, b: F64) -> F64 {
+  if condition == 1.0 { a } else if condition == 0.0 { b } else { F64.nan() }
+}
