@@ -1,0 +1,24 @@
+// Formulas in two amounts, x and y, and the temperature.
+
+import scan
+import ./formula_parser { Scope }
+import ./formulas { Formulas, Id }
+
+pub fn scope_of_x_and_y() -> Scope {
+  var scope = Scope.new()
+  for name in ["x", "y"] { scope.names[name] = scope.formulas.add_form() }
+  scope
+}
+
+pub fn parse_all(edit scope: Scope, text: Str) -> Id {
+  var input = scan.new(text)
+  id = scope.parse_formula(edit input)
+  input.expect_end()
+  id
+}
+
+pub fn value_at(formulas: Formulas, id: Id, x: F64, y: F64, temperature: F64) -> F64 {
+  var values = List.filled(formulas.nodes.size, 0.0)
+  formulas.evaluate(temperature, [x, y], edit values)
+  values[id]
+}
