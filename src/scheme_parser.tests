@@ -1,0 +1,61 @@
+test "forms, definitions and transformations are read in order" {
+  draft = parse_scheme("""
+    # Two forms pair up.
+    form α, β',
+      pair holds 2  # A statement may go on.
+    let k = 2 *
+      3
+    pairing: α + 3β' -> 2 pair at k
+    """)
+
+  expect draft.forms
+    == [Form { name: "α", fat: 1 }, Form { name: "β'", fat: 1 }, Form { name: "pair", fat: 2 }]
+
+  [entry] = draft.entries else panic("there's one transformation")
+  expect entry.transformation.name == "pairing"
+  expect entry.transformation.consumed == [Term { form: 0, count: 1 }, Term { form: 1, count: 3 }]
+  expect entry.transformation.produced == [Term { form: 2, count: 2 }]
+  expect draft.formulas.constant_at(entry.rate) == 6.0
+}
+
+test "lines may end with CR LF" {
+  expect parse_scheme(
+    "form a, b\r\n\r\nup: a -> b at 1 # fast\r\ndown: b -> a at 2\r\n"
+  ).entries.size == 2
+}
+
+test "a name may start with a keyword" {
+  expect parse_scheme("form a, atom\nholds_on: a -> atom at 1\nformed: atom -> a at 1").entries.size
+    == 2
+}
+
+fn mistake_in(text: Str) -> Text {
+  _ = parse_scheme(text) catch e { return "{e.line}:{e.column} {e.message}" }
+  "none"
+}
+
+test "a mistake is explained, with its line and column" {
+  not_whole = "expected a whole number from 1 to 9223372036854775807"
+  (line, expected): (Str, Text) = each(
+    ("t: 1.5 a -> b at 1", "3:4 {not_whole}"),
+    ("t: 1/2 a -> b at 1", "3:4 {not_whole}"),
+    ("t: 0 a -> b at 1", "3:4 {not_whole}"),
+    ("t: a -> 9223372036854775808 b at 1", "3:9 {not_whole}"),
+    ("form c holds -1", "3:14 {not_whole}"),
+    ("t: a -> k at 1", "3:9 k isn't a form declared above"),
+    ("t: -> b at 1", "3:4 expected a form"),
+    ("t: a -> b", "3:10 expected `at` and a rate"),
+    ("t: a -> b at k a", "3:16 expected an operator or the end of the line"),
+    ("a -> b at 1", "3:1 expected `form`, `let` or a transformation's name and a colon"),
+    ("t: a -> b at 1\nt: b -> a at 1", "4:1 there's already a transformation called t"),
+    ("form k", "3:6 k is already defined"),
+    ("let a = 1", "3:5 a is already defined"),
+    ("let T = 300", "3:5 T is the temperature"),
+    ("let c = c + 1", "3:9 c isn't defined above"),
+    ("let c = {"(".repeat(300)}", "3:209 this formula nests more than 200 deep"),
+  )
+
+  expect mistake_in("form a, b\nlet k = 2\n{line}") == expected
+}
+
+expect mistake_in("# Nothing yet.\n") == "2:1 the scheme has no forms"
