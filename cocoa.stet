@@ -1,2 +1,97 @@
 // Compiles a scheme of transformations between cocoa butter's crystal forms into rates, exact
 // derivatives and conserved totals, for a numerical solver in C.
+
+import scan
+import ./src/balance { Form, Transformation, fat_in, fats_of, gain_of }
+import ./src/scheme_parser { Draft, parse_scheme }
+import ./src/totals { Total, conserved_totals }
+
+// A compiled scheme. It never changes, so several threads can use one at the same time. Forms and
+// transformations are numbered from 0, in the order that they're written.
+pub type Scheme { forms: List<Form>, transformations: List<Transformation>, totals: List<Total> }
+  claim every transformation in @transformations {
+    transformation.is_among(@forms.size) and gain_of(transformation, fats_of(@forms)) == 0
+  }
+
+  claim every total in @totals {
+    total.weights.size == @forms.size
+      and every transformation in @transformations { gain_of(transformation, total.weights) == 0 }
+  }
+
+// `total_too_large` means that a conserved total needs a weight that doesn't fit in 64 bits.
+pub type Reason = malformed | creates_fat | destroys_fat | total_too_large
+
+// Why a scheme wasn't compiled. Lines and columns count from 1, and are 0 if no one place is at
+// fault.
+pub data Refusal { reason: Reason, line: Int, column: Int, message: Text }
+
+// Compiles a scheme from its text in UTF-8, or says what's wrong with it.
+export fn Scheme.compile(source: [u8]) -> Scheme fails Refusal {
+  text = decode(source)
+  draft = parse_scheme(text) catch e {
+    fail Refusal { reason: :malformed, line: e.line, column: e.column, message: e.message }
+  }
+
+  refuse_unbalanced(draft, text)
+  transformations = draft.entries.map(entry => entry.transformation)
+  totals = conserved_totals(draft.forms.size, transformations) else {
+    message = "a conserved total has a weight that doesn't fit in 64 bits"
+    fail Refusal { reason: :total_too_large, line: 0, column: 0, message }
+  }
+
+  Scheme { forms: draft.forms, transformations, totals }
+}
+
+fn decode(source: [u8]) -> Str fails Refusal {
+  text = source.utf8() else fail Refusal {
+    reason: :malformed,
+    line: 0,
+    column: 0,
+    message: "the scheme isn't in UTF-8",
+  }
+
+  // Some editors begin a file with a byte order mark.
+  text.trim_prefix("\u{feff}")
+}
+
+fn refuse_unbalanced(draft: Draft, text: Str) fails Refusal {
+  require draft.entries.all(entry => entry.transformation.is_among(draft.forms.size))
+  claim succeeds
+    == every entry in draft.entries { gain_of(entry.transformation, fats_of(draft.forms)) == 0 }
+
+  for entry in draft.entries {
+    transformation = entry.transformation
+    (reason, verb): (Reason, Str) = match transformation.balance(draft.forms) {
+      :balanced => continue
+      :creates_fat => (:creates_fat, "creates")
+      :destroys_fat => (:destroys_fat, "destroys")
+    }
+
+    before = fat_in(transformation.consumed, draft.forms)
+    after = fat_in(transformation.produced, draft.forms)
+    message = "{transformation.name} {verb} fat: it consumes {before} and produces {after}"
+    position = scan.position(text, entry.offset)
+    fail Refusal { reason, line: position.line, column: position.column, message }
+  }
+}
+
+// The forms, which are borrowed from the scheme.
+export fn Scheme.forms(self) -> [Form] { @forms }
+
+// The transformations, which are borrowed from the scheme. Each produces exactly as much fat as it
+// consumes.
+export fn Scheme.transformations(self) -> [Transformation] {
+  claim every transformation in result { gain_of(transformation, fats_of(@forms())) == 0 }
+
+  @transformations
+}
+
+// The totals that no transformation changes, which are borrowed from the scheme. They're
+// independent, and any other conserved total, such as all the fat, is a combination of them.
+export fn Scheme.totals(self) -> [Total] {
+  claim every total in result {
+    every transformation in @transformations() { gain_of(transformation, total.weights) == 0 }
+  }
+
+  @totals
+}

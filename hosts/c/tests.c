@@ -1,0 +1,65 @@
+// Tests the library through its C interface.
+#include <stdio.h>
+#include <stdlib.h>
+#include <string.h>
+#include "cocoa.h"
+
+#define EXPECT(condition)                                                    \
+  do {                                                                       \
+    if (!(condition)) {                                                      \
+      fprintf(stderr, "%s:%d: failed: %s\n", __FILE__, __LINE__, #condition); \
+      exit(1);                                                               \
+    }                                                                        \
+  } while (0)
+
+static const char PAIRING[] =
+    "form melt, alpha, pair holds 2\n"
+    "freeze: melt -> alpha at (20 - T) * melt\n"
+    "pairing: 2 alpha -> pair at alpha^2\n";
+
+static bool says(cocoa_Text text, const char *expected) {
+  return text.size == strlen(expected) && memcmp(text.data, expected, text.size) == 0;
+}
+
+static cocoa_SchemeOrRefusal try_compile(const char *text) {
+  return cocoa_Scheme_compile((cocoa_Bytes){(const uint8_t *)text, strlen(text)});
+}
+
+static cocoa_Scheme compile(const char *text) {
+  cocoa_SchemeOrRefusal compiled = try_compile(text);
+  EXPECT(compiled.kind == cocoa_SchemeOrRefusal_ok);
+  return compiled.ok;
+}
+
+static void test_forms_and_totals(const cocoa_Scheme *scheme) {
+  cocoa_FormSlice forms = cocoa_Scheme_forms(scheme);
+  EXPECT(forms.size == 3 && says(forms.data[2].name, "pair") && forms.data[2].fat == 2);
+
+  cocoa_TransformationSlice transformations = cocoa_Scheme_transformations(scheme);
+  EXPECT(transformations.size == 2 && transformations.data[1].consumed.data[0].count == 2);
+
+  cocoa_TotalSlice totals = cocoa_Scheme_totals(scheme);
+  EXPECT(totals.size == 1 && totals.data[0].weights.size == 3);
+  EXPECT(memcmp(totals.data[0].weights.data, (int64_t[]){1, 1, 2}, 3 * sizeof(int64_t)) == 0);
+}
+
+static void test_refusals(void) {
+  cocoa_SchemeOrRefusal leaky = try_compile("form a, b\nleak: 2 a -> b at 1");
+  EXPECT(leaky.kind == cocoa_SchemeOrRefusal_failed);
+  EXPECT(leaky.failed.reason == cocoa_Reason_destroys_fat && leaky.failed.line == 2);
+  EXPECT(says(leaky.failed.message, "leak destroys fat: it consumes 2 and produces 1"));
+  cocoa_drop_Refusal(&leaky.failed);
+
+  cocoa_SchemeOrRefusal latin_1 = try_compile("form a # 20 \xb0");
+  EXPECT(latin_1.kind == cocoa_SchemeOrRefusal_failed);
+  EXPECT(latin_1.failed.reason == cocoa_Reason_malformed);
+  cocoa_drop_Refusal(&latin_1.failed);
+}
+
+int main(void) {
+  cocoa_Scheme scheme = compile(PAIRING);
+  test_forms_and_totals(&scheme);
+  test_refusals();
+  cocoa_drop_Scheme(&scheme);
+  puts("The C tests passed.");
+}
