@@ -3,12 +3,18 @@
 
 import scan
 import ./src/balance { Form, Transformation, fat_in, fats_of, gain_of }
+import ./src/kinetics { Kinetics, Problem, State }
 import ./src/scheme_parser { Draft, parse_scheme }
 import ./src/totals { Total, conserved_totals }
 
 // A compiled scheme. It never changes, so several threads can use one at the same time. Forms and
 // transformations are numbered from 0, in the order that they're written.
-pub type Scheme { forms: List<Form>, transformations: List<Transformation>, totals: List<Total> }
+pub type Scheme {
+  forms: List<Form>,
+  transformations: List<Transformation>,
+  totals: List<Total>,
+  kinetics: Kinetics,
+}
   claim every transformation in @transformations {
     transformation.is_among(@forms.size) and gain_of(transformation, fats_of(@forms)) == 0
   }
@@ -39,7 +45,8 @@ export fn Scheme.compile(source: [u8]) -> Scheme fails Refusal {
     fail Refusal { reason: :total_too_large, line: 0, column: 0, message }
   }
 
-  Scheme { forms: draft.forms, transformations, totals }
+  kinetics = Kinetics.new(draft)
+  Scheme { forms: draft.forms, transformations, totals, kinetics }
 }
 
 fn decode(source: [u8]) -> Str fails Refusal {
@@ -94,4 +101,19 @@ export fn Scheme.totals(self) -> [Total] {
   }
 
   @totals
+}
+
+// How many doubles the `work` array of the calls below needs. Its contents don't matter, and
+// nothing is kept in it between calls. Each thread needs its own.
+export fn Scheme.work_size(self) -> Size { @kinetics.formulas.nodes.size }
+
+// Writes each transformation's rate, which is how many times it runs per unit of time.
+export fn Scheme.rates(self, state: State, edit work: [F64], edit rates: [F64]) fails Problem {
+  @kinetics.write_rates(state, edit work, edit rates)
+}
+
+// Writes how fast each form's amount changes. These are the right-hand sides for a solver.
+export fn Scheme.net_rates(self, state: State, edit work: [F64], edit net_rates: [F64])
+    fails Problem {
+  @kinetics.write_net_rates(state, edit work, edit net_rates)
 }

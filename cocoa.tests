@@ -50,3 +50,52 @@ test "a total that C couldn't hold is refused, and not rounded" {
 
   expect Scheme.compile(text) fails Refusal { reason: :total_too_large, .. }
 }
+
+// A work array may hold anything.
+fn Scheme.new_work(self) -> List<F64> { List.filled(@work_size(), F64.nan()) }
+
+fn Scheme.rates_at(self, temperature: F64, amounts: [F64]) -> List<F64> {
+  var work = @new_work(), rates = List.filled(@transformations.size, F64.nan())
+  @rates(State { temperature, amounts }, edit work, edit rates)
+  rates
+}
+
+fn Scheme.net_rates_at(self, temperature: F64, amounts: [F64]) -> List<F64> {
+  var work = @new_work(), net_rates = List.filled(@forms.size, F64.nan())
+  @net_rates(State { temperature, amounts }, edit work, edit net_rates)
+  net_rates
+}
+
+test "net rates follow the proportions, and a seed isn't used up" {
+  scheme = Scheme.compile(pairing)
+  expect scheme.rates_at(18.0, [4.0, 3.0, 1.0, 2.0]) == [8.0, 9.0]
+  expect scheme.net_rates_at(18.0, [4.0, 3.0, 1.0, 2.0]) == [-8.0, -10.0, 9.0, 0.0]
+}
+
+test "a negative rate runs backward, and a form's terms add up" {
+  scheme = Scheme.compile("form a, b\nt: a + 3 a + b -> 5 b at T")
+  expect scheme.net_rates_at(-2.0, [1.0, -1.0]) == [8.0, -8.0]
+}
+
+test "a number that isn't finite is reported with its source" {
+  scheme = Scheme.compile("form a, b\nfine: a -> b at 1\nroot: 9 b -> 9 a at sqrt(a) * T")
+  expect scheme.rates_at(F64.nan(), [1.0, 1.0]) fails :input_not_finite(:temperature)
+  expect scheme.rates_at(1.0, [1.0, F64.infinity()]) fails :input_not_finite(:amount(1))
+  expect scheme.net_rates_at(1.0, [-1.0, 1.0]) fails :rate_not_finite(1)
+  expect scheme.net_rates_at(1e308, [1.0, 1.0]) fails :net_rate_not_finite(0)
+}
+
+test "an array of the wrong size is refused, and nothing is written" {
+  scheme = Scheme.compile(pairing)
+  state = State { temperature: 18.0, amounts: [4.0, 3.0, 1.0, 2.0] }
+  var work = scheme.new_work(), output = [7.0; 4]
+  expect scheme.rates(state, edit work, edit output) fails :wrong_size
+  expect scheme.net_rates(state, edit work, edit output[1..]) fails :wrong_size
+  expect scheme.net_rates(
+    State { ..state, amounts: [1.0] },
+    edit work,
+    edit output,
+  ) fails :wrong_size
+  expect scheme.net_rates(state, edit work[1..], edit output) fails :work_too_small
+  expect output == [7.0; 4]
+}

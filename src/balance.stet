@@ -46,6 +46,26 @@ pub fn fat_in(side: [Term], forms: [Form]) -> Integer {
   fat
 }
 
+// Returns how much of each form one run adds. A form that it gives back, as it does a seed
+// crystal, is left out.
+pub fn Transformation.changes(self) -> Map<Size, Integer> {
+  var changes = Map<Size, Integer>()
+  for (side, sign) in [(@consumed[..], -1), (@produced[..], 1)] {
+    for term in side {
+      edit change = changes.get_or_insert(term.form, Integer.from_int(0))
+      change = change.add_int(sign * term.count)
+    }
+  }
+
+  changes.retain((_, change) => not change.is_zero())
+  changes
+}
+
+// Rounds a change or an amount of fat, for use with rates.
+pub fn to_double(number: Integer) -> F64 {
+  number.to_float() else panic("sums of products of two Ints are far below the largest double")
+}
+
 pub fn Transformation.balance(self, forms: [Form]) -> Balance {
   require @is_among(forms.size)
   spec gain = gain_of(self, fats_of(forms))

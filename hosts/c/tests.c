@@ -12,6 +12,8 @@
     }                                                                        \
   } while (0)
 
+enum { OK = cocoa_NothingOrProblem_ok };
+
 static const char PAIRING[] =
     "form melt, alpha, pair holds 2\n"
     "freeze: melt -> alpha at (20 - T) * melt\n"
@@ -56,10 +58,36 @@ static void test_refusals(void) {
   cocoa_drop_Refusal(&latin_1.failed);
 }
 
+static cocoa_MutableF64Slice new_work(const cocoa_Scheme *scheme) {
+  size_t size = cocoa_Scheme_work_size(scheme);
+  double *data = malloc(size * sizeof(double));
+  EXPECT(data);
+  return (cocoa_MutableF64Slice){data, size};
+}
+
+static void test_rates(const cocoa_Scheme *scheme) {
+  cocoa_MutableF64Slice work = new_work(scheme);
+  double amounts[] = {4, 3, 0}, rates[2], net[3];
+  cocoa_State state = {.temperature = 18, .amounts = {amounts, 3}};
+
+  EXPECT(cocoa_Scheme_rates(scheme, &state, work, (cocoa_MutableF64Slice){rates, 2}).kind == OK);
+  EXPECT(rates[0] == 8 && rates[1] == 9);
+  EXPECT(cocoa_Scheme_net_rates(scheme, &state, work, (cocoa_MutableF64Slice){net, 3}).kind == OK);
+  EXPECT(net[0] == -8 && net[1] == -10 && net[2] == 9);
+
+  amounts[1] = 1e200;
+  cocoa_NothingOrProblem overflow =
+      cocoa_Scheme_net_rates(scheme, &state, work, (cocoa_MutableF64Slice){net, 3});
+  EXPECT(overflow.kind != OK && overflow.failed.kind == cocoa_Problem_rate_not_finite);
+  EXPECT(overflow.failed.rate_not_finite == 1 && net[0] == -8);
+  free(work.data);
+}
+
 int main(void) {
   cocoa_Scheme scheme = compile(PAIRING);
   test_forms_and_totals(&scheme);
   test_refusals();
+  test_rates(&scheme);
   cocoa_drop_Scheme(&scheme);
   puts("The C tests passed.");
 }

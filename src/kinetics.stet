@@ -1,0 +1,86 @@
+// The rate of each transformation, and the net rate of each form that follows from them.
+
+import ./balance { to_double }
+import ./formulas { Formulas, Id, Quantity }
+import ./scheme_parser { Draft }
+
+// Where a solver has got to. There's an amount for each form.
+pub data State { temperature: F64, amounts: [F64] }
+
+// Why a call gave no answer. `rate_not_finite` has a transformation's number, and
+// `net_rate_not_finite` a form's.
+pub type Problem =
+  | wrong_size
+  | work_too_small
+  | input_not_finite(Quantity)
+  | rate_not_finite(Size)
+  | net_rate_not_finite(Size)
+
+pub type Kinetics {
+  pub readonly formulas: Formulas,
+  pub readonly rates: List<Id>,
+  pub readonly net_rates: List<Id>,
+}
+
+pub fn Kinetics.new(draft: Draft) -> Kinetics {
+  var formulas = draft.formulas, sums = List<Id?>.filled(draft.forms.size, none)
+  for entry in draft.entries {
+    for form, change in entry.transformation.changes() {
+      sums[form] = add_multiple(edit formulas, sums[form], to_double(change), entry.rate)
+    }
+  }
+
+  zero = formulas.number(0.0)
+  rates = draft.entries.map(entry => entry.rate)
+  Kinetics { formulas, rates, net_rates: sums.map(sum => sum else zero) }
+}
+
+// Returns the formula for `sum + factor * rate`, as a person would write it.
+fn add_multiple(edit formulas: Formulas, sum: Id?, factor: F64, rate: Id) -> Id {
+  size = formulas.number(factor.abs())
+  term = if factor.abs() == 1.0 { rate } else { formulas.add(:binary(:multiply, size, rate)) }
+  match sum {
+    some(earlier) =>
+      formulas.add(:binary(if factor < 0.0 { :subtract } else { :add }, earlier, term))
+    none => if factor < 0.0 { formulas.add(:unary(:negate, term)) } else { term }
+  }
+}
+
+pub fn Kinetics.write_rates(self, state: State, edit work: [F64], edit rates: [F64]) fails Problem {
+  if rates.size != @rates.size { fail :wrong_size }
+
+  @evaluate(state, edit work)
+  gather(work, @rates, edit rates)
+}
+
+pub fn Kinetics.write_net_rates(self, state: State, edit work: [F64], edit net_rates: [F64])
+    fails Problem {
+  if net_rates.size != @net_rates.size { fail :wrong_size }
+
+  @evaluate(state, edit work)
+  if find_not_finite(work, @net_rates) is some(form) { fail :net_rate_not_finite(form) }
+  gather(work, @net_rates, edit net_rates)
+}
+
+// Fills `work` with the value of each formula, and checks that the rates are finite.
+pub fn Kinetics.evaluate(self, state: State, edit work: [F64]) fails Problem {
+  if state.amounts.size != @formulas.form_count { fail :wrong_size }
+  if work.size < @formulas.nodes.size { fail :work_too_small }
+  if not state.temperature.is_finite() { fail :input_not_finite(:temperature) }
+  if state.amounts.find_where(amount => not amount.is_finite()) is some(form) {
+    fail :input_not_finite(:amount(form))
+  }
+
+  @formulas.evaluate(state.temperature, state.amounts, edit work)
+  if find_not_finite(work, @rates) is some(at) { fail :rate_not_finite(at) }
+}
+
+fn find_not_finite(values: [F64], ids: [Id]) -> Size? {
+  ids.find_where(id => not values[id].is_finite())
+}
+
+fn gather(values: [F64], ids: [Id], edit output: [F64]) {
+  require output.size == ids.size
+
+  for at, id in ids { output[at] = values[id] }
+}
