@@ -117,3 +117,9 @@ export fn Scheme.net_rates(self, state: State, edit work: [F64], edit net_rates:
     fails Problem {
   @kinetics.write_net_rates(state, edit work, edit net_rates)
 }
+
+// Returns the transformation with the largest flow, which is the fat that it converts per unit of
+// time, in either direction. The first wins a tie, and there's none if no fat is moving.
+export fn Scheme.dominant(self, state: State, edit work: [F64]) -> Size? fails Problem {
+  @kinetics.dominant(state, edit work)
+}

@@ -99,3 +99,26 @@ test "an array of the wrong size is refused, and nothing is written" {
   expect scheme.net_rates(state, edit work[1..], edit output) fails :work_too_small
   expect output == [7.0; 4]
 }
+
+fn Scheme.dominant_at(self, temperature: F64, amounts: [F64]) -> Size? {
+  var work = @new_work()
+  @dominant(State { temperature, amounts }, edit work)
+}
+
+test "the dominant transformation converts the most fat" {
+  scheme = Scheme.compile("""
+    form a, b, cluster holds 10
+    idle: a -> a at 1000
+    seeded: a + 50 b -> 51 b at a
+    gather: 10 b -> cluster at b
+    """)
+
+  expect scheme.dominant_at(0.0, [9.0, 1.0, 0.0]) == 2
+  expect scheme.dominant_at(0.0, [11.0, 1.0, 0.0]) == 1
+  expect scheme.dominant_at(0.0, [11.0, -2.0, 0.0]) == 2  // It may be running backward.
+  expect scheme.dominant_at(0.0, [10.0, 1.0, 0.0]) == 1   // The first wins a tie.
+  expect scheme.dominant_at(0.0, [0.0, 0.0, 5.0]) is none
+  expect scheme.dominant_at(0.0, [1.0, 1e308, 0.0]) fails :flow_not_finite(2)
+}
+
+expect Scheme.compile("form a").dominant_at(0.0, [1.0]) is none

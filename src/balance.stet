@@ -61,6 +61,18 @@ pub fn Transformation.changes(self) -> Map<Size, Integer> {
   changes
 }
 
+// Returns how much fat one run moves from some forms to others.
+pub fn Transformation.fat_converted(self, forms: [Form]) -> Integer {
+  require @is_among(forms.size)
+
+  var fat = Integer.from_int(0)
+  for form, change in @changes() {
+    if not change.negative { fat = fat.add(change.mul_int(forms[form].fat)) }
+  }
+
+  fat
+}
+
 // Rounds a change or an amount of fat, for use with rates.
 pub fn to_double(number: Integer) -> F64 {
   number.to_float() else panic("sums of products of two Ints are far below the largest double")

@@ -7,19 +7,21 @@ import ./scheme_parser { Draft }
 // Where a solver has got to. There's an amount for each form.
 pub data State { temperature: F64, amounts: [F64] }
 
-// Why a call gave no answer. `rate_not_finite` has a transformation's number, and
-// `net_rate_not_finite` a form's.
+// Why a call gave no answer. `net_rate_not_finite` has a form's number, and `rate_not_finite` and
+// `flow_not_finite` a transformation's.
 pub type Problem =
   | wrong_size
   | work_too_small
   | input_not_finite(Quantity)
   | rate_not_finite(Size)
   | net_rate_not_finite(Size)
+  | flow_not_finite(Size)
 
 pub type Kinetics {
   pub readonly formulas: Formulas,
   pub readonly rates: List<Id>,
   pub readonly net_rates: List<Id>,
+  fat_converted: List<F64>,
 }
 
 pub fn Kinetics.new(draft: Draft) -> Kinetics {
@@ -32,7 +34,9 @@ pub fn Kinetics.new(draft: Draft) -> Kinetics {
 
   zero = formulas.number(0.0)
   rates = draft.entries.map(entry => entry.rate)
-  Kinetics { formulas, rates, net_rates: sums.map(sum => sum else zero) }
+  fat_converted =
+    draft.entries.map(entry => to_double(entry.transformation.fat_converted(draft.forms)))
+  Kinetics { formulas, rates, net_rates: sums.map(sum => sum else zero), fat_converted }
 }
 
 // Returns the formula for `sum + factor * rate`, as a person would write it.
@@ -60,6 +64,19 @@ pub fn Kinetics.write_net_rates(self, state: State, edit work: [F64], edit net_r
   @evaluate(state, edit work)
   if find_not_finite(work, @net_rates) is some(form) { fail :net_rate_not_finite(form) }
   gather(work, @net_rates, edit net_rates)
+}
+
+pub fn Kinetics.dominant(self, state: State, edit work: [F64]) -> Size? fails Problem {
+  @evaluate(state, edit work)
+
+  var leader: Size? = none, largest = 0.0
+  for at, id in @rates {
+    flow = work[id].abs() * @fat_converted[at]
+    if not flow.is_finite() { fail :flow_not_finite(at) }
+    if flow > largest { (leader, largest) = (at, flow) }
+  }
+
+  leader
 }
 
 // Fills `work` with the value of each formula, and checks that the rates are finite.

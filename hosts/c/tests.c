@@ -75,6 +75,10 @@ static void test_rates(const cocoa_Scheme *scheme) {
   EXPECT(cocoa_Scheme_net_rates(scheme, &state, work, (cocoa_MutableF64Slice){net, 3}).kind == OK);
   EXPECT(net[0] == -8 && net[1] == -10 && net[2] == 9);
 
+  cocoa_IntOrNoneOrProblem dominant = cocoa_Scheme_dominant(scheme, &state, work);
+  EXPECT(dominant.kind == cocoa_IntOrNoneOrProblem_ok);
+  EXPECT(dominant.ok.is_some && dominant.ok.value == 1);
+
   amounts[1] = 1e200;
   cocoa_NothingOrProblem overflow =
       cocoa_Scheme_net_rates(scheme, &state, work, (cocoa_MutableF64Slice){net, 3});
