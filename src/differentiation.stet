@@ -1,0 +1,178 @@
+// Symbolic differentiation. A *slope* is the formula for a node's derivative, or none if that's 0.
+
+import ./formulas { Binary, Formulas, Id, Node, Quantity, Unary }
+
+// Adds the derivatives of the first `count` nodes, and returns each node's slope.
+pub fn differentiate(edit formulas: Formulas, count: Size, quantity: Quantity) -> List<Id?> {
+  require count <= formulas.nodes.size
+
+  var slopes = List<Id?>()
+  for id in 0..count {
+    slopes.push(match formulas.nodes[id] {
+      :constant(_) => none
+      :input(input) => if input == quantity { formulas.number(1.0) } else { none }
+      :unary(operation, a) => unary_slope(edit formulas, id, operation, a, slopes)
+      :binary(operation, a, b) => binary_slope(edit formulas, id, operation, a, b, slopes)
+      :choice(condition, a, b) => either(edit formulas, condition, slopes[a], slopes[b])
+    })
+  }
+
+  slopes
+}
+
+fn unary_slope(edit formulas: Formulas, id: Id, operation: Unary, a: Id, slopes: [Id?]) -> Id? {
+  slope = try slopes[a]
+  match operation {
+    :negate => negated(edit formulas, slope)
+    :exp => scaled(edit formulas, slope, :multiply, id)
+    :ln => scaled(edit formulas, slope, :divide, a)
+    :sqrt => {
+      two = formulas.number(2.0)
+      twice_root = formulas.add(:binary(:multiply, two, id))
+      scaled(edit formulas, slope, :divide, twice_root)
+    }
+    :tanh => {
+      (one, two) = (formulas.number(1.0), formulas.number(2.0))
+      square = formulas.add(:binary(:power, id, two))
+      factor = formulas.add(:binary(:subtract, one, square))
+      scaled(edit formulas, slope, :multiply, factor)
+    }
+  }
+}
+
+fn binary_slope(
+  edit formulas: Formulas,
+  id: Id,
+  operation: Binary,
+  a: Id,
+  b: Id,
+  slopes: [Id?],
+) -> Id? {
+  (slope_a, slope_b) = (slopes[a], slopes[b])
+  if slope_a is none and slope_b is none { return none }
+
+  match operation {
+    :add => sum(edit formulas, slope_a, slope_b)
+    :subtract => difference(edit formulas, slope_a, slope_b)
+    :multiply => {
+      from_a = scaled(edit formulas, slope_a, :multiply, b)
+      from_b = scaled(edit formulas, slope_b, :multiply, a)
+      sum(edit formulas, from_a, from_b)
+    }
+    :divide => {
+      // This is (a' - (a / b) * b') / b, which has no b^2 to overflow.
+      from_b = scaled(edit formulas, slope_b, :multiply, id)
+      numerator = difference(edit formulas, slope_a, from_b)
+      scaled(edit formulas, numerator, :divide, b)
+    }
+    :power => {
+      from_a = base_slope(edit formulas, a, b, slope_a)
+      from_b = exponent_slope(edit formulas, id, a, slope_b)
+      sum(edit formulas, from_a, from_b)
+    }
+    :min | :max => {
+      // At a tie the flat side wins, so max(x, 0) and max(0, x) both have a slope of 0 at x = 0.
+      (first, second) = if slope_a is none { (b, a) } else { (a, b) }
+      (lower, higher) = if operation is :min { (first, second) } else { (second, first) }
+      first_wins = formulas.add(:binary(:less, lower, higher))
+      either(edit formulas, first_wins, slopes[first], slopes[second])
+    }
+    :less | :at_most | :equal => none
+  }
+}
+
+// The slope of a^b that comes from a, which is b * a^(b - 1) * a'.
+fn base_slope(edit formulas: Formulas, a: Id, b: Id, slope_a: Id?) -> Id? {
+  if slope_a is none or formulas.constant_at(b) == 0.0 { return none }
+  if formulas.constant_at(b) == 1.0 { return slope_a }
+
+  one = formulas.number(1.0)
+  exponent = formulas.add(:binary(:subtract, b, one))
+  power = if exponent == one { a } else { formulas.add(:binary(:power, a, exponent)) }
+  factor = formulas.add(:binary(:multiply, b, power))
+  scaled(edit formulas, slope_a, :multiply, factor)
+}
+
+// The slope of a^b that comes from b, which is a^b * ln(a) * b'. That would be a NaN for an amount
+// of 0, where the slope is really 0.
+fn exponent_slope(edit formulas: Formulas, power: Id, a: Id, slope_b: Id?) -> Id? {
+  if slope_b is none { return none }
+
+  logarithm = formulas.add(:unary(:ln, a))
+  factor = formulas.add(:binary(:multiply, power, logarithm))
+  slope = scaled(edit formulas, slope_b, :multiply, factor)
+  if formulas.constant_at(a) is some(base) and base > 0.0 { return slope }
+
+  zero = formulas.number(0.0)
+  vanishes = formulas.add(:binary(:equal, power, zero))
+  either(edit formulas, vanishes, none, slope)
+}
+
+fn sum(edit formulas: Formulas, a: Id?, b: Id?) -> Id? {
+  left = a else return b
+  right = b else return a
+  formulas.add(match formulas.nodes[right] {
+    :unary(:negate, positive) => :binary(:subtract, left, positive)
+    else => :binary(:add, left, right)
+  })
+}
+
+fn difference(edit formulas: Formulas, a: Id?, b: Id?) -> Id? {
+  right = b else return a
+  left = a else return negated(edit formulas, right)
+  formulas.add(match formulas.nodes[right] {
+    :unary(:negate, positive) => :binary(:add, left, positive)
+    else => :binary(:subtract, left, right)
+  })
+}
+
+fn negated(edit formulas: Formulas, slope: Id) -> Id? {
+  minus_one = formulas.number(-1.0)
+  scaled(edit formulas, slope, :multiply, minus_one)
+}
+
+fn either(edit formulas: Formulas, condition: Id, a: Id?, b: Id?) -> Id? {
+  if a is none and b is none { return none }
+
+  zero = formulas.number(0.0)
+  formulas.add(:choice(condition, a else zero, b else zero))
+}
+
+// Multiplies or divides a slope. If the slope is a choice that has 0 on one side, only the other
+// side is scaled. So sqrt(max(x, 0)) has a slope of 0 where it's flat, and not one of 0 / 0.
+fn scaled(edit formulas: Formulas, slope: Id?, operation: Binary, by: Id) -> Id? {
+  var inner = try slope, choices = List<(Id, Bool)>()
+  while formulas.nodes[inner] is :choice(condition, a, b) {
+    is_first_zero = formulas.constant_at(a) == 0.0
+    if not is_first_zero and formulas.constant_at(b) != 0.0 { break }
+
+    choices.push((condition, is_first_zero))
+    inner = if is_first_zero { b } else { a }
+  }
+
+  var outer: Id? = if operation is :multiply {
+    product(edit formulas, by, inner)
+  } else {
+    formulas.add(:binary(:divide, inner, by))
+  }
+
+  for (condition, is_first_zero) in reverse choices {
+    (a, b): (Id?, Id?) = if is_first_zero { (none, outer) } else { (outer, none) }
+    outer = either(edit formulas, condition, a, b)
+  }
+
+  outer
+}
+
+// Leaves out a factor of 1, and writes one of -1 as a sign.
+fn product(edit formulas: Formulas, a: Id, b: Id) -> Id {
+  for (factor, other) in [(a, b), (b, a)] {
+    if formulas.constant_at(factor) == 1.0 { return other }
+    if formulas.constant_at(factor) == -1.0 {
+      if formulas.nodes[other] is :unary(:negate, positive) { return positive }
+      return formulas.add(:unary(:negate, other))
+    }
+  }
+
+  formulas.add(:binary(:multiply, a, b))
+}
