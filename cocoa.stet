@@ -3,6 +3,7 @@
 
 import scan
 import ./src/balance { Form, Transformation, fat_in, fats_of, gain_of }
+import ./src/derivatives { Derivatives }
 import ./src/kinetics { Kinetics, Problem, State }
 import ./src/scheme_parser { Draft, parse_scheme }
 import ./src/totals { Total, conserved_totals }
@@ -14,6 +15,7 @@ pub type Scheme {
   transformations: List<Transformation>,
   totals: List<Total>,
   kinetics: Kinetics,
+  derivatives: Derivatives,
 }
   claim every transformation in @transformations {
     transformation.is_among(@forms.size) and gain_of(transformation, fats_of(@forms)) == 0
@@ -46,7 +48,8 @@ export fn Scheme.compile(source: [u8]) -> Scheme fails Refusal {
   }
 
   kinetics = Kinetics.new(draft)
-  Scheme { forms: draft.forms, transformations, totals, kinetics }
+  derivatives = Derivatives.new(kinetics)
+  Scheme { forms: draft.forms, transformations, totals, kinetics, derivatives }
 }
 
 fn decode(source: [u8]) -> Str fails Refusal {
@@ -105,7 +108,7 @@ export fn Scheme.totals(self) -> [Total] {
 
 // How many doubles the `work` array of the calls below needs. Its contents don't matter, and
 // nothing is kept in it between calls. Each thread needs its own.
-export fn Scheme.work_size(self) -> Size { @kinetics.formulas.nodes.size }
+export fn Scheme.work_size(self) -> Size { @derivatives.formulas.nodes.size }
 
 // Writes each transformation's rate, which is how many times it runs per unit of time.
 export fn Scheme.rates(self, state: State, edit work: [F64], edit rates: [F64]) fails Problem {
@@ -116,6 +119,19 @@ export fn Scheme.rates(self, state: State, edit work: [F64], edit rates: [F64]) 
 export fn Scheme.net_rates(self, state: State, edit work: [F64], edit net_rates: [F64])
     fails Problem {
   @kinetics.write_net_rates(state, edit work, edit net_rates)
+}
+
+// Writes the derivatives of the net rates. For n forms, `by_amount` is the n by n Jacobian in
+// columns, as LAPACK has it: `by_amount[i + n * j]` is the derivative of form i's net rate with
+// respect to form j's amount. `by_temperature[i]` is that with respect to the temperature.
+export fn Scheme.derivatives(
+  self,
+  state: State,
+  edit work: [F64],
+  edit by_amount: [F64],
+  edit by_temperature: [F64],
+) fails Problem {
+  @derivatives.write(@kinetics, state, edit work, edit by_amount, edit by_temperature)
 }
 
 // Returns the transformation with the largest flow, which is the fat that it converts per unit of

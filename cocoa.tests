@@ -96,8 +96,13 @@ test "an array of the wrong size is refused, and nothing is written" {
     edit work,
     edit output,
   ) fails :wrong_size
-  expect scheme.net_rates(state, edit work[1..], edit output) fails :work_too_small
-  expect output == [7.0; 4]
+  expect scheme.net_rates(state, edit work[..1], edit output) fails :work_too_small
+
+  var jacobian = [7.0; 16]
+  expect scheme.derivatives(state, edit work, edit jacobian[1..], edit output) fails :wrong_size
+  expect scheme.derivatives(state, edit work, edit jacobian, edit output[1..]) fails :wrong_size
+  expect scheme.derivatives(state, edit work[1..], edit jacobian, edit output) fails :work_too_small
+  expect output == [7.0; 4] and jacobian == [7.0; 16]
 }
 
 fn Scheme.dominant_at(self, temperature: F64, amounts: [F64]) -> Size? {
@@ -122,3 +127,35 @@ test "the dominant transformation converts the most fat" {
 }
 
 expect Scheme.compile("form a").dominant_at(0.0, [1.0]) is none
+
+// Returns the columns for the amounts, followed by the one for the temperature.
+fn Scheme.derivatives_at(self, temperature: F64, amounts: [F64]) -> List<F64> {
+  n = @forms.size
+  var work = @new_work(), columns = List.filled(n * n + n, F64.nan())
+  @derivatives(
+    State { temperature, amounts },
+    edit work,
+    edit columns[..n * n],
+    edit columns[n * n..],
+  )
+  columns
+}
+
+test "the derivatives are written in columns" {
+  columns = Scheme.compile(pairing).derivatives_at(18.0, [4.0, 3.0, 1.0, 2.0])
+  expect columns[0..4] == [-2.0, 2.0, 0.0, 0.0]
+  expect columns[4..8] == [0.0, -12.0, 6.0, 0.0]
+  expect columns[8..12] == [0.0, 0.0, 0.0, 0.0]
+  expect columns[12..16] == [-4.0, 4.0, 0.0, 0.0]
+  expect columns[16..] == [4.0, -4.0, 0.0, 0.0]
+}
+
+test "there's no derivative where the slope is infinite, or the rate is undefined" {
+  scheme = Scheme.compile("form a, b, c\nt: b -> c at sqrt(a) + ln(T)")
+  expect scheme.derivatives_at(1.0, [0.0, 1.0, 1.0]) fails :derivative_not_finite(kinetics.Partial {
+    form: 1,
+    quantity: :amount(0),
+  })
+
+  expect scheme.derivatives_at(-1.0, [1.0, 1.0, 1.0]) fails :rate_not_finite(0)
+}

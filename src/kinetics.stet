@@ -7,6 +7,9 @@ import ./scheme_parser { Draft }
 // Where a solver has got to. There's an amount for each form.
 pub data State { temperature: F64, amounts: [F64] }
 
+// The derivative of a form's net rate with respect to a quantity.
+pub data Partial { form: Size, quantity: Quantity }
+
 // Why a call gave no answer. `net_rate_not_finite` has a form's number, and `rate_not_finite` and
 // `flow_not_finite` a transformation's.
 pub type Problem =
@@ -16,6 +19,7 @@ pub type Problem =
   | rate_not_finite(Size)
   | net_rate_not_finite(Size)
   | flow_not_finite(Size)
+  | derivative_not_finite(Partial)
 
 pub type Kinetics {
   pub readonly formulas: Formulas,
@@ -53,7 +57,8 @@ fn add_multiple(edit formulas: Formulas, sum: Id?, factor: F64, rate: Id) -> Id 
 pub fn Kinetics.write_rates(self, state: State, edit work: [F64], edit rates: [F64]) fails Problem {
   if rates.size != @rates.size { fail :wrong_size }
 
-  @evaluate(state, edit work)
+  evaluate(@formulas, state, edit work)
+  @check_rates(work)
   gather(work, @rates, edit rates)
 }
 
@@ -61,13 +66,15 @@ pub fn Kinetics.write_net_rates(self, state: State, edit work: [F64], edit net_r
     fails Problem {
   if net_rates.size != @net_rates.size { fail :wrong_size }
 
-  @evaluate(state, edit work)
+  evaluate(@formulas, state, edit work)
+  @check_rates(work)
   if find_not_finite(work, @net_rates) is some(form) { fail :net_rate_not_finite(form) }
   gather(work, @net_rates, edit net_rates)
 }
 
 pub fn Kinetics.dominant(self, state: State, edit work: [F64]) -> Size? fails Problem {
-  @evaluate(state, edit work)
+  evaluate(@formulas, state, edit work)
+  @check_rates(work)
 
   var leader: Size? = none, largest = 0.0
   for at, id in @rates {
@@ -79,17 +86,20 @@ pub fn Kinetics.dominant(self, state: State, edit work: [F64]) -> Size? fails Pr
   leader
 }
 
-// Fills `work` with the value of each formula, and checks that the rates are finite.
-pub fn Kinetics.evaluate(self, state: State, edit work: [F64]) fails Problem {
-  if state.amounts.size != @formulas.form_count { fail :wrong_size }
-  if work.size < @formulas.nodes.size { fail :work_too_small }
+// Checks what the solver passed, and fills `work` with the value of each formula.
+pub fn evaluate(formulas: Formulas, state: State, edit work: [F64]) fails Problem {
+  if state.amounts.size != formulas.form_count { fail :wrong_size }
+  if work.size < formulas.nodes.size { fail :work_too_small }
   if not state.temperature.is_finite() { fail :input_not_finite(:temperature) }
   if state.amounts.find_where(amount => not amount.is_finite()) is some(form) {
     fail :input_not_finite(:amount(form))
   }
 
-  @formulas.evaluate(state.temperature, state.amounts, edit work)
-  if find_not_finite(work, @rates) is some(at) { fail :rate_not_finite(at) }
+  formulas.evaluate(state.temperature, state.amounts, edit work)
+}
+
+pub fn Kinetics.check_rates(self, values: [F64]) fails Problem {
+  if find_not_finite(values, @rates) is some(at) { fail :rate_not_finite(at) }
 }
 
 fn find_not_finite(values: [F64], ids: [Id]) -> Size? {

@@ -87,11 +87,25 @@ static void test_rates(const cocoa_Scheme *scheme) {
   free(work.data);
 }
 
+static void test_derivatives(const cocoa_Scheme *scheme) {
+  cocoa_MutableF64Slice work = new_work(scheme);
+  double amounts[] = {4, 3, 0}, by_amount[9], by_temperature[3];
+  cocoa_State state = {.temperature = 18, .amounts = {amounts, 3}};
+
+  EXPECT(cocoa_Scheme_derivatives(scheme, &state, work, (cocoa_MutableF64Slice){by_amount, 9},
+                                  (cocoa_MutableF64Slice){by_temperature, 3}).kind == OK);
+  double expected[] = {-2, 2, 0, 0, -12, 6, 0, 0, 0};
+  for (int i = 0; i < 9; i++) EXPECT(by_amount[i] == expected[i]);
+  EXPECT(by_temperature[0] == 4 && by_temperature[1] == -4 && by_temperature[2] == 0);
+  free(work.data);
+}
+
 int main(void) {
   cocoa_Scheme scheme = compile(PAIRING);
   test_forms_and_totals(&scheme);
   test_refusals();
   test_rates(&scheme);
+  test_derivatives(&scheme);
   cocoa_drop_Scheme(&scheme);
   puts("The C tests passed.");
 }

@@ -1,0 +1,62 @@
+// The derivative of each form's net rate with respect to each quantity.
+
+import ./differentiation { differentiate }
+import ./formulas { Formulas, Id, Quantity }
+import ./kinetics { Kinetics, Partial, Problem, State, evaluate }
+
+// The formulas start as a copy of the rates', so that a call for rates alone doesn't pay for these.
+// There's a column for each amount and then one for the temperature, with a row for each form.
+pub type Derivatives { pub readonly formulas: Formulas, columns: List<List<Id?>> }
+
+pub fn Derivatives.new(kinetics: Kinetics) -> Derivatives {
+  form_count = kinetics.formulas.form_count
+  var formulas = kinetics.formulas, columns = List<List<Id?>>()
+  for column in 0..=form_count {
+    quantity = quantity_of(column, form_count)
+    slopes = differentiate(edit formulas, kinetics.formulas.nodes.size, quantity)
+    columns.push(kinetics.net_rates.map(id => slopes[id]))
+  }
+
+  Derivatives { formulas, columns }
+}
+
+fn quantity_of(column: Size, form_count: Size) -> Quantity {
+  if column < form_count { :amount(column) } else { :temperature }
+}
+
+pub fn Derivatives.write(
+  self,
+  kinetics: Kinetics,
+  state: State,
+  edit work: [F64],
+  edit by_amount: [F64],
+  edit by_temperature: [F64],
+) fails Problem {
+  n = @formulas.form_count
+  if n.checked_mul(n) != by_amount.size or by_temperature.size != n { fail :wrong_size }
+
+  // Where a rate is undefined, its derivative's formula may still give a number, as ln(x)'s does.
+  evaluate(@formulas, state, edit work)
+  kinetics.check_rates(work)
+  for column, entries in @columns {
+    if entries.find_where(entry => not value_of(entry, work).is_finite()) is some(form) {
+      fail :derivative_not_finite(Partial { form, quantity: quantity_of(column, n) })
+    }
+  }
+
+  for column in 0..n {
+    gather(work, @columns[column], edit by_amount[column * n..(column + 1) * n])
+  }
+
+  gather(work, @columns[n], edit by_temperature)
+}
+
+fn value_of(entry: Id?, values: [F64]) -> F64 {
+  if entry is some(id) { values[id] } else { 0.0 }
+}
+
+fn gather(values: [F64], entries: [Id?], edit output: [F64]) {
+  require output.size == entries.size
+
+  for form, entry in entries { output[form] = value_of(entry, values) }
+}
