@@ -4,7 +4,7 @@
 import scan
 import ./src/balance { Form, Transformation, fat_in, fats_of, gain_of }
 import ./src/derivatives { Derivatives }
-import ./src/kinetics { Kinetics, Problem, State }
+import ./src/kinetics { Kinetics, Partial, Problem, State }
 import ./src/scheme_parser { Draft, parse_scheme }
 import ./src/totals { Total, conserved_totals }
 
@@ -104,6 +104,12 @@ export fn Scheme.totals(self) -> [Total] {
   }
 
   @totals
+}
+
+// Whether a derivative is zero in every state, because the quantity appears in the rate of no
+// transformation that changes the form. This gives a solver the Jacobian's sparsity pattern.
+export fn Scheme.is_always_zero(self, partial: Partial) -> Bool fails Problem {
+  @derivatives.find(partial) is none
 }
 
 // How many doubles the `work` array of the calls below needs. Its contents don't matter, and

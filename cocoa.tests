@@ -1,3 +1,5 @@
+import ./src/formulas { Quantity }
+
 const pairing = """
   form melt, alpha, pair holds 2, seed
   let cold = 20 - T
@@ -152,10 +154,38 @@ test "the derivatives are written in columns" {
 
 test "there's no derivative where the slope is infinite, or the rate is undefined" {
   scheme = Scheme.compile("form a, b, c\nt: b -> c at sqrt(a) + ln(T)")
-  expect scheme.derivatives_at(1.0, [0.0, 1.0, 1.0]) fails :derivative_not_finite(kinetics.Partial {
+  expect scheme.derivatives_at(1.0, [0.0, 1.0, 1.0]) fails :derivative_not_finite(Partial {
     form: 1,
     quantity: :amount(0),
   })
 
   expect scheme.derivatives_at(-1.0, [1.0, 1.0, 1.0]) fails :rate_not_finite(0)
+}
+
+// Returns a row for each form, with a 0 for each derivative that's always zero. T's is last.
+fn Scheme.pattern(self) -> List<Text> {
+  quantities = List.filled_by(@forms.size, form => Quantity.amount(form)) + [:temperature]
+  List.filled_by(@forms.size, form => {
+    var row = ""
+    for quantity in quantities {
+      row.add(if @is_always_zero(Partial { form, quantity }) { "0" } else { "x" })
+    }
+
+    row
+  })
+}
+
+test "a derivative is always zero if no rate that changes the form mentions the quantity" {
+  expect Scheme.compile(pairing).pattern() == ["x00xx", "xx0xx", "0x000", "00000"]
+}
+
+test "a dependence isn't overlooked because its slope is 0" {
+  rate = each("if(T < 17, 1, 0)", "0 * ln(T)", "T - T", "T^0", "max(T, 1e300)")
+  expect Scheme.compile("form a, b\nlet k = {rate}\nt: a -> b at k").pattern() == ["00x", "00x"]
+}
+
+test "a form that doesn't exist is refused" {
+  (scheme, form) = (Scheme.compile(pairing), each(-1, 4))
+  expect scheme.is_always_zero(Partial { form, quantity: :temperature }) fails :no_such_form(_)
+  expect scheme.is_always_zero(Partial { form: 0, quantity: :amount(form) }) fails :no_such_form(_)
 }

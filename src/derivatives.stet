@@ -5,7 +5,8 @@ import ./formulas { Formulas, Id, Quantity }
 import ./kinetics { Kinetics, Partial, Problem, State, evaluate }
 
 // The formulas start as a copy of the rates', so that a call for rates alone doesn't pay for these.
-// There's a column for each amount and then one for the temperature, with a row for each form.
+// There's a column for each amount and then one for the temperature, with a row for each form. An
+// entry is none if the derivative is always zero.
 pub type Derivatives { pub readonly formulas: Formulas, columns: List<List<Id?>> }
 
 pub fn Derivatives.new(kinetics: Kinetics) -> Derivatives {
@@ -14,7 +15,16 @@ pub fn Derivatives.new(kinetics: Kinetics) -> Derivatives {
   for column in 0..=form_count {
     quantity = quantity_of(column, form_count)
     slopes = differentiate(edit formulas, kinetics.formulas.nodes.size, quantity)
-    columns.push(kinetics.net_rates.map(id => slopes[id]))
+    zero = formulas.number(0.0)
+
+    // A slope of 0 isn't enough, since a step such as if(T < 17, 1, 0) has one and still depends
+    // on T.
+    is_mentioned = kinetics.formulas.find_mentions(quantity)
+    columns.push(kinetics.net_rates.map(id => if is_mentioned[id] {
+      some(slopes[id] else zero)
+    } else {
+      none
+    }))
   }
 
   Derivatives { formulas, columns }
@@ -22,6 +32,19 @@ pub fn Derivatives.new(kinetics: Kinetics) -> Derivatives {
 
 fn quantity_of(column: Size, form_count: Size) -> Quantity {
   if column < form_count { :amount(column) } else { :temperature }
+}
+
+// Returns the formula for a derivative, or none if it's always zero.
+pub fn Derivatives.find(self, partial: Partial) -> Id? fails Problem {
+  n = @formulas.form_count
+  if not 0 <= partial.form < n { fail :no_such_form(partial.form) }
+
+  column = match partial.quantity {
+    :amount(form) => if 0 <= form < n { form } else { fail :no_such_form(form) }
+    :temperature => n
+  }
+
+  @columns[column][partial.form]
 }
 
 pub fn Derivatives.write(

@@ -3,7 +3,7 @@
 // evaluates them all, works out a shared part only once, and needs no recursion.
 
 // What a formula can vary with. An amount is that of the form at this position in the scheme.
-pub type Quantity = amount(Size) | temperature
+pub type Quantity = amount(Int) | temperature
 
 // A node's position in its list.
 pub type Id = Size
@@ -33,7 +33,7 @@ pub type Formulas {
 pub fn Node.fits(self, id: Int, form_count: Int) -> Bool {
   match self {
     :constant(_) | :input(:temperature) => true
-    :input(:amount(form)) => form < form_count
+    :input(:amount(form)) => 0 <= form < form_count
     :unary(_, a) => a < id
     :binary(_, a, b) => a < id and b < id
     :choice(condition, a, b) => condition < id and a < id and b < id
@@ -95,6 +95,22 @@ pub fn Formulas.evaluate(self, temperature: F64, amounts: [F64], edit values: [F
       :choice(condition, a, b) => choose(values[condition], values[a], values[b])
     }
   }
+}
+
+// Returns, for each node, whether the quantity appears anywhere in its formula.
+pub fn Formulas.find_mentions(self, quantity: Quantity) -> List<Bool> {
+  var found = List<Bool>()
+  for node in @nodes {
+    found.push(match node {
+      :constant(_) => false
+      :input(input) => input == quantity
+      :unary(_, a) => found[a]
+      :binary(_, a, b) => found[a] or found[b]
+      :choice(condition, a, b) => found[condition] or found[a] or found[b]
+    })
+  }
+
+  found
 }
 
 inline fn Unary.apply(self, a: F64) -> F64 {

@@ -8,13 +8,14 @@ import ./scheme_parser { Draft }
 pub data State { temperature: F64, amounts: [F64] }
 
 // The derivative of a form's net rate with respect to a quantity.
-pub data Partial { form: Size, quantity: Quantity }
+pub data Partial { form: Int, quantity: Quantity }
 
 // Why a call gave no answer. `net_rate_not_finite` has a form's number, and `rate_not_finite` and
 // `flow_not_finite` a transformation's.
 pub type Problem =
   | wrong_size
   | work_too_small
+  | no_such_form(Int)
   | input_not_finite(Quantity)
   | rate_not_finite(Size)
   | net_rate_not_finite(Size)

@@ -97,6 +97,14 @@ static void test_derivatives(const cocoa_Scheme *scheme) {
   double expected[] = {-2, 2, 0, 0, -12, 6, 0, 0, 0};
   for (int i = 0; i < 9; i++) EXPECT(by_amount[i] == expected[i]);
   EXPECT(by_temperature[0] == 4 && by_temperature[1] == -4 && by_temperature[2] == 0);
+
+  cocoa_Partial partial = {.form = 2, .quantity = {.kind = cocoa_Quantity_temperature}};
+  cocoa_BoolOrProblem is_zero = cocoa_Scheme_is_always_zero(scheme, &partial);
+  EXPECT(is_zero.kind == cocoa_BoolOrProblem_ok && is_zero.ok);
+  partial.form = -1;
+  is_zero = cocoa_Scheme_is_always_zero(scheme, &partial);
+  EXPECT(is_zero.kind == cocoa_BoolOrProblem_failed);
+  EXPECT(is_zero.failed.kind == cocoa_Problem_no_such_form);
   free(work.data);
 }
 
