@@ -5,6 +5,7 @@ import scan
 import ./src/balance { Form, Transformation, fat_in, fats_of, gain_of }
 import ./src/derivatives { Derivatives }
 import ./src/kinetics { Kinetics, Partial, Problem, State }
+import ./src/printing { formula_text }
 import ./src/scheme_parser { Draft, parse_scheme }
 import ./src/totals { Total, conserved_totals }
 
@@ -111,6 +112,21 @@ export fn Scheme.totals(self) -> [Total] {
 export fn Scheme.is_always_zero(self, partial: Partial) -> Bool fails Problem {
   @derivatives.find(partial) is none
 }
+
+// Returns the formula for a form's net rate, in the scheme's notation. Its last line is the
+// formula, and any lines before that define its long parts with `let`.
+export fn Scheme.net_rate_formula(self, form: Int) -> Text fails Problem {
+  id = @kinetics.net_rates.get(form) else fail :no_such_form(form)
+  formula_text(@kinetics.formulas, id, @form_names())
+}
+
+// Returns the formula that `derivatives` evaluates, laid out as `net_rate_formula` does.
+export fn Scheme.derivative_formula(self, partial: Partial) -> Text fails Problem {
+  id = @derivatives.find(partial) else return "0"
+  formula_text(@derivatives.formulas, id, @form_names())
+}
+
+fn Scheme.form_names(self) -> List<Str> { @forms.map(form => form.name[..]) }
 
 // How many doubles the `work` array of the calls below needs. Its contents don't matter, and
 // nothing is kept in it between calls. Each thread needs its own.

@@ -186,6 +186,18 @@ test "a dependence isn't overlooked because its slope is 0" {
 
 test "a form that doesn't exist is refused" {
   (scheme, form) = (Scheme.compile(pairing), each(-1, 4))
+  expect scheme.net_rate_formula(form) fails :no_such_form(_)
+  expect scheme.derivative_formula(Partial { form, quantity: :temperature }) fails :no_such_form(_)
   expect scheme.is_always_zero(Partial { form, quantity: :temperature }) fails :no_such_form(_)
   expect scheme.is_always_zero(Partial { form: 0, quantity: :amount(form) }) fails :no_such_form(_)
+}
+
+test "net rates and derivatives are written as formulas" {
+  scheme = Scheme.compile(pairing)
+  expect scheme.net_rate_formula(1) == "0.5 * (20 - T) * melt * seed - 2 * alpha^2"
+  expect scheme.net_rate_formula(3) == "0"
+  expect scheme.derivative_formula(Partial { form: 1, quantity: :amount(0) })
+    == "seed * (0.5 * (20 - T))"
+  expect scheme.derivative_formula(Partial { form: 2, quantity: :amount(1) }) == "2 * alpha"
+  expect scheme.derivative_formula(Partial { form: 2, quantity: :temperature }) == "0"
 }

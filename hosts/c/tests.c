@@ -101,6 +101,11 @@ static void test_derivatives(const cocoa_Scheme *scheme) {
   cocoa_Partial partial = {.form = 2, .quantity = {.kind = cocoa_Quantity_temperature}};
   cocoa_BoolOrProblem is_zero = cocoa_Scheme_is_always_zero(scheme, &partial);
   EXPECT(is_zero.kind == cocoa_BoolOrProblem_ok && is_zero.ok);
+  partial.quantity = (cocoa_Quantity){.kind = cocoa_Quantity_amount, .amount = 1};
+  cocoa_TextOrProblem formula = cocoa_Scheme_derivative_formula(scheme, &partial);
+  EXPECT(formula.kind == cocoa_TextOrProblem_ok && says(formula.ok, "2 * alpha"));
+  cocoa_drop_Text(&formula.ok);
+
   partial.form = -1;
   is_zero = cocoa_Scheme_is_always_zero(scheme, &partial);
   EXPECT(is_zero.kind == cocoa_BoolOrProblem_failed);

@@ -1,0 +1,95 @@
+// Writes a formula in the scheme's own notation, so that reading it back gives the same values.
+
+import ./formulas { Binary, Formulas, Id, Node }
+
+// A longer part gets a `let` line of its own. Otherwise a part that's used twice at each of many
+// levels would make the text grow exponentially.
+const max_part_size = 200
+
+// How tightly a piece of text holds together, from the loosest.
+type Binding = comparison | sum | product | sign | power | atom
+
+type Part { text: Text, binding: Binding }
+
+// Returns the formula on one line, after a `let` line for each long part.
+pub fn formula_text(formulas: Formulas, root: Id, form_names: [Str]) -> Text {
+  var prefix = "part"
+  while form_names.any(name => name.starts_with(prefix)) { prefix.add("_") }
+
+  var parts = Map<Id, Part>(), lines = List<Text>()
+  for id in nodes_used_by(formulas, root) {
+    var part = write_node(formulas.nodes[id], parts, form_names)
+    if id == root {
+      lines.push(part.text)
+    } else if part.text.size > max_part_size and part.binding is not :comparison {
+      name = "{prefix}{lines.size + 1}"
+      lines.push("let {name} = {part.text}")
+      part = atom(name)
+    }
+
+    parts[id] = part
+  }
+
+  lines.join("\n")
+}
+
+// Returns them in order, so each comes after its operands and the root is last.
+fn nodes_used_by(formulas: Formulas, root: Id) -> List<Id> {
+  var used = Set<Id>(), waiting: List<Id> = [root]
+  while waiting.pop() is some(id) {
+    if used.has(id) { continue }
+
+    used.add(id)
+    match formulas.nodes[id] {
+      :constant(_) | :input(_) => {}
+      :unary(_, a) => waiting.push(a)
+      :binary(_, a, b) => waiting.extend([a, b])
+      :choice(condition, a, b) => waiting.extend([condition, a, b])
+    }
+  }
+
+  used.keys().sorted()
+}
+
+fn write_node(node: Node, parts: Map<Id, Part>, form_names: [Str]) -> Part {
+  match node {
+    :constant(bits) => write_number(F64.from_bits(bits))
+    :input(:temperature) => atom("T")
+    :input(:amount(form)) => atom(form_names[form])
+    :unary(:negate, a) => Part { text: "-{parts[a].bound(:power)}", binding: :sign }
+    :unary(function, a) => atom("{function.name}({parts[a].text})")
+    :binary(operation, a, b) => write_binary(operation, parts[a], parts[b])
+    :choice(condition, a, b) =>
+      atom("if({parts[condition].text}, {parts[a].text}, {parts[b].text})")
+  }
+}
+
+// This keeps the sign of -0, which printing the number itself would drop.
+fn write_number(number: F64) -> Part {
+  is_negative = F64(1).copysign(number) < 0.0
+  if is_negative { Part { text: "-{number.abs()}", binding: :sign } } else { atom("{number}") }
+}
+
+// The brackets in a + (b + c) stay, because the order of operations affects rounding.
+fn write_binary(operation: Binary, a: Part, b: Part) -> Part {
+  (text, binding): (Text, Binding) = match operation {
+    :add => ("{a.text} + {b.bound(:product)}", :sum)
+    :subtract => ("{a.text} - {b.bound(:product)}", :sum)
+    :multiply => ("{a.bound(:product)} * {b.bound(:sign)}", :product)
+    :divide => ("{a.bound(:product)} / {b.bound(:sign)}", :product)
+    :power => ("{a.bound(:atom)}^{b.bound(:atom)}", :power)
+    :min | :max => ("{operation.name}({a.text}, {b.text})", :atom)
+    :less => ("{a.text} < {b.text}", :comparison)
+    :at_most => ("{a.text} <= {b.text}", :comparison)
+    :equal => ("{a.text} == {b.text}", :comparison)
+  }
+
+  Part { text, binding }
+}
+
+fn atom(take text: Text) -> Part { Part { text, binding: :atom } }
+
+// Returns the text, in brackets unless it binds at least this tightly.
+fn Part.bound(self, needed: Binding) -> Text {
+  if Int(@binding) >= Int(needed) { @text } else { "({@text})" }
+}

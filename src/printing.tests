@@ -1,0 +1,55 @@
+import ./differentiation { differentiate }
+import ./formula_parser { Scope }
+import ./helpers { parse_all, scope_of_x_and_y }
+import ./model { Tree }
+
+// Reads a formula's text, with its `let` lines. Equal formulas in one scope have the same id.
+fn read_back(edit scope: Scope, text: Str) -> Id {
+  (definitions, last) = text.cut_last('\n')
+  formula = last else return parse_all(edit scope, text)
+  for line in definitions.lines() {
+    (name, value) = line.trim_prefix("let ").cut_text(" = ")
+    scope.names[name] = parse_all(edit scope, value else panic("a definition has an ="))
+  }
+
+  parse_all(edit scope, formula)
+}
+
+test "only the brackets that matter are written" {
+  text = each(
+    "x - (y - T) - 1",
+    "(x + y) * T / (x * y)",
+    "-x^2 + (-x)^2 + (-2)^x",
+    "-(x * y) * -T",
+    "(x^y)^T + x^(y^T)",
+    "if(x <= y, min(x, 1e-7), exp(-0 * y)) * if(x == 1, 1.5e+300, 0.1)",
+  )
+
+  var scope = scope_of_x_and_y()
+  id = parse_all(edit scope, "(({text}))")
+  expect formula_text(scope.formulas, id, ["x", "y"]) == text
+}
+
+test "a formula and its derivative read back as themselves" (tree: Tree) {
+  var scope = scope_of_x_and_y()
+  formula = parse_all(edit scope, tree.source())
+  slopes = differentiate(edit scope.formulas, scope.formulas.nodes.size, :amount(0))
+  for id in [formula, slopes[formula] else formula] {
+    expect read_back(edit scope, formula_text(scope.formulas, id, ["x", "y"])) == id
+  }
+}
+
+test "a formula that doubles at each of 100 levels has a short text" {
+  var scope = scope_of_x_and_y()
+  scope.names["part1"] = scope.names["y"]
+  scope.names["z"] = scope.names["x"]
+  for _ in 0..100 {
+    scope.names["z"] = parse_all(edit scope, "if(z < z + y, z, -z)")
+  }
+
+  // A long part's name mustn't be that of a form.
+  id = scope.names["z"]
+  text = formula_text(scope.formulas, id, ["x", "part1"])
+  expect text.size < 100_000 and text.starts_with("let part_1 = ")
+  expect read_back(edit scope, text) == id
+}
