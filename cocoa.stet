@@ -1,9 +1,12 @@
 // Compiles a scheme of transformations between cocoa butter's crystal forms into rates, exact
 // derivatives and conserved totals, for a numerical solver in C.
 
+part src/laws
+
 import scan
 import ./src/balance { Form, Transformation, fat_in, fats_of, gain_of }
 import ./src/derivatives { Derivatives }
+import ./src/formulas { Formulas, Id, Quantity }
 import ./src/kinetics { Kinetics, Partial, Problem, State }
 import ./src/printing { formula_text }
 import ./src/scheme_parser { Draft, parse_scheme }
@@ -26,6 +29,8 @@ pub type Scheme {
     total.weights.size == @forms.size
       and every transformation in @transformations { gain_of(transformation, total.weights) == 0 }
   }
+
+  claim @derivatives.lists_zeros_of(@kinetics)
 
 // `total_too_large` means that a conserved total needs a weight that doesn't fit in 64 bits.
 pub type Reason = malformed | creates_fat | destroys_fat | total_too_large

@@ -8,8 +8,25 @@ import ./kinetics { Kinetics, Partial, Problem, State, evaluate }
 // There's a column for each amount and then one for the temperature, with a row for each form. An
 // entry is none if the derivative is always zero.
 pub type Derivatives { pub readonly formulas: Formulas, columns: List<List<Id?>> }
+  claim @columns.size == @formulas.form_count + 1
+  claim every column in @columns { column.size == @formulas.form_count }
+
+// Whether just those derivatives are listed as always zero whose quantity isn't mentioned.
+pub spec fn Derivatives.lists_zeros_of(self, kinetics: Kinetics) -> Bool {
+  @formulas.form_count == kinetics.formulas.form_count and every at, column in @columns {
+    is_column_of(column, kinetics, quantity_of(at, @formulas.form_count))
+  }
+}
+
+spec fn is_column_of(column: [Id?], kinetics: Kinetics, quantity: Quantity) -> Bool {
+  column.size == kinetics.net_rates.size and every form, id in kinetics.net_rates {
+    (column[form] is not none) == kinetics.formulas.mentions(id, quantity)
+  }
+}
 
 pub fn Derivatives.new(kinetics: Kinetics) -> Derivatives {
+  claim result.lists_zeros_of(kinetics)
+
   form_count = kinetics.formulas.form_count
   var formulas = kinetics.formulas, columns = List<List<Id?>>()
   for column in 0..=form_count {

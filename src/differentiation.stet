@@ -5,6 +5,7 @@ import ./formulas { Binary, Formulas, Id, Node, Quantity, Unary }
 // Adds the derivatives of the first `count` nodes, and returns each node's slope.
 pub fn differentiate(edit formulas: Formulas, count: Size, quantity: Quantity) -> List<Id?> {
   require count <= formulas.nodes.size
+  claim formulas.form_count == old formulas.form_count
 
   var slopes = List<Id?>()
   for id in 0..count {

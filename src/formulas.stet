@@ -81,11 +81,34 @@ fn Formulas.folded(self, node: Node) -> F64? {
   if value.is_finite() { value } else { none }
 }
 
+// What a node's formula means.
+pub spec fn Formulas.value(self, id: Id, temperature: F64, amounts: [F64]) -> F64 {
+  decreases id
+
+  node = @nodes.get(id) else return F64.nan()
+  match node {
+    :constant(bits) => F64.from_bits(bits)
+    :input(:temperature) => temperature
+    :input(:amount(form)) => amounts.get(form) else F64.nan()
+    :unary(operation, a) => operation.apply(@value(a, temperature, amounts))
+    :binary(operation, a, b) =>
+      operation.apply(@value(a, temperature, amounts), @value(b, temperature, amounts))
+    :choice(condition, a, b) => choose(
+      @value(condition, temperature, amounts),
+      @value(a, temperature, amounts),
+      @value(b, temperature, amounts),
+    )
+  }
+}
+
 // Sets `values[id]` to the value of each node.
 pub fn Formulas.evaluate(self, temperature: F64, amounts: [F64], edit values: [F64]) {
   require amounts.size == @form_count, values.size >= @nodes.size
+  claim every id in 0..@nodes.size { identical(values[id], @value(id, temperature, amounts)) }
 
   for id, node in @nodes {
+    invariant every done in 0..id { identical(values[done], @value(done, temperature, amounts)) }
+
     values[id] = match node {
       :constant(bits) => F64.from_bits(bits)
       :input(:temperature) => temperature
@@ -97,10 +120,29 @@ pub fn Formulas.evaluate(self, temperature: F64, amounts: [F64], edit values: [F
   }
 }
 
+pub spec fn Formulas.mentions(self, id: Id, quantity: Quantity) -> Bool {
+  decreases id
+
+  node = @nodes.get(id) else return false
+  match node {
+    :constant(_) => false
+    :input(input) => input == quantity
+    :unary(_, a) => @mentions(a, quantity)
+    :binary(_, a, b) => @mentions(a, quantity) or @mentions(b, quantity)
+    :choice(condition, a, b) =>
+      @mentions(condition, quantity) or @mentions(a, quantity) or @mentions(b, quantity)
+  }
+}
+
 // Returns, for each node, whether the quantity appears anywhere in its formula.
 pub fn Formulas.find_mentions(self, quantity: Quantity) -> List<Bool> {
+  claim result.size == @nodes.size
+  claim every id, is_found in result { is_found == @mentions(id, quantity) }
+
   var found = List<Bool>()
-  for node in @nodes {
+  for id, node in @nodes {
+    invariant found.size == id and every done in 0..id { found[done] == @mentions(done, quantity) }
+
     found.push(match node {
       :constant(_) => false
       :input(input) => input == quantity

@@ -28,6 +28,8 @@ pub type Kinetics {
   pub readonly net_rates: List<Id>,
   fat_converted: List<F64>,
 }
+  where net_rates.size == formulas.form_count and fat_converted.size == rates.size,
+    rates.all(id => id < formulas.nodes.size) and net_rates.all(id => id < formulas.nodes.size)
 
 pub fn Kinetics.new(draft: Draft) -> Kinetics {
   var formulas = draft.formulas, sums = List<Id?>.filled(draft.forms.size, none)
@@ -65,6 +67,12 @@ pub fn Kinetics.write_rates(self, state: State, edit work: [F64], edit rates: [F
 
 pub fn Kinetics.write_net_rates(self, state: State, edit work: [F64], edit net_rates: [F64])
     fails Problem {
+  claim if succeeds {
+    net_rates.size == @net_rates.size and every form, id in @net_rates {
+      identical(net_rates[form], @formulas.value(id, state.temperature, state.amounts))
+    }
+  }
+
   if net_rates.size != @net_rates.size { fail :wrong_size }
 
   evaluate(@formulas, state, edit work)
