@@ -4,7 +4,7 @@
 part src/laws
 
 import scan
-import ./src/balance { Form, Transformation, fat_in, fats_of, gain_of }
+import ./src/balance { Form, Term, Transformation, fat_in, fats_of, gain_of, weight_of }
 import ./src/derivatives { Derivatives }
 import ./src/formulas { Formulas, Id, Quantity }
 import ./src/kinetics { Kinetics, Partial, Problem, State }

@@ -2,6 +2,109 @@
 
 part of cocoa
 
+// Whatever the amounts are, and however many times a transformation runs, forward or backward, the
+// fat and each reported total stay as they were.
+pub proof fn running_changes_no_total(
+  scheme: Scheme,
+  transformation: Transformation,
+  runs: Int,
+  amounts: [Int],
+) {
+  require scheme.transformations().has(transformation), amounts.size == scheme.forms().size
+  claim is_unchanged(fats_of(scheme.forms()), amounts, transformation, runs)
+  claim every total in scheme.totals() {
+    is_unchanged(total.weights, amounts, transformation, runs)
+  }
+
+  no_gain_is_no_change(fats_of(scheme.forms()), amounts, transformation, runs)
+  prove every total in scheme.totals() {
+    is_unchanged(total.weights, amounts, transformation, runs)
+  } by {
+    no_gain_is_no_change(total.weights, amounts, transformation, runs)
+  }
+}
+
+spec fn is_unchanged(
+  weights: [Int],
+  amounts: [Int],
+  transformation: Transformation,
+  runs: Int,
+) -> Bool {
+  weighted_sum(weights, amounts_after(amounts, transformation, runs))
+    == weighted_sum(weights, amounts)
+}
+
+spec fn weighted_sum(weights: [Int], amounts: [Int]) -> Int {
+  range_list(0, amounts.size).sum(form => (weights.get(form) else 0) * amounts[form])
+}
+
+spec fn amounts_after(amounts: [Int], transformation: Transformation, runs: Int) -> [Int] {
+  with_terms(with_terms(amounts, transformation.consumed, -runs), transformation.produced, runs)
+}
+
+// Adds `times` times each term to the amount of its form.
+spec fn with_terms(amounts: [Int], terms: [Term], times: Int) -> [Int] {
+  claim result.size == amounts.size
+
+  term = terms.last() else return amounts
+  before = with_terms(amounts, terms[..terms.size - 1], times)
+  amount = before.get(term.form) else return before
+  before.with_item_at(term.form, amount + times * term.count)
+}
+
+proof fn no_gain_is_no_change(
+  weights: [Int],
+  amounts: [Int],
+  transformation: Transformation,
+  runs: Int,
+) {
+  require weights.size == amounts.size, gain_of(transformation, weights) == 0
+  claim is_unchanged(weights, amounts, transformation, runs)
+
+  terms_add_their_weight(weights, amounts, transformation.consumed, -runs)
+  terms_add_their_weight(
+    weights,
+    with_terms(amounts, transformation.consumed, -runs),
+    transformation.produced,
+    runs,
+  )
+}
+
+proof fn terms_add_their_weight(weights: [Int], amounts: [Int], terms: [Term], times: Int) {
+  require weights.size == amounts.size
+  claim weighted_sum(weights, with_terms(amounts, terms, times))
+    == weighted_sum(weights, amounts) + times * weight_of(terms, weights)
+
+  if terms.last() is some(term) {
+    earlier = terms[..terms.size - 1]
+    terms_add_their_weight(weights, amounts, earlier, times)
+    prove weight_of(terms, weights)
+      == weight_of(earlier, weights) + term.count * (weights.get(term.form) else 0)
+    if term.form < amounts.size {
+      adding_adds_its_weight(
+        weights,
+        with_terms(amounts, earlier, times),
+        term.form,
+        times * term.count,
+      )
+    }
+  }
+}
+
+proof fn adding_adds_its_weight(weights: [Int], amounts: [Int], form: Int, extra: Int) {
+  require weights.size == amounts.size, 0 <= form < amounts.size
+  claim weighted_sum(weights, amounts.with_item_at(form, amounts[form] + extra))
+    == weighted_sum(weights, amounts) + weights[form] * extra
+
+  changed = amounts.with_item_at(form, amounts[form] + extra)
+  sum_differs_at(
+    range_list(0, amounts.size),
+    form,
+    at => (weights.get(at) else 0) * changed[at],
+    at => (weights.get(at) else 0) * amounts[at],
+  )
+}
+
 // If a derivative is listed as always zero, then changing its quantity, by however much, leaves the
 // form's net rate the same to the last bit.
 pub fn always_zero_means_no_dependence(
