@@ -20,7 +20,7 @@ pub type Scheme {
   totals: List<Total>,
   kinetics: Kinetics,
   derivatives: Derivatives,
-}
+} where kinetics.formulas.nodes.size <= derivatives.formulas.nodes.size
   claim every transformation in @transformations {
     transformation.is_among(@forms.size) and gain_of(transformation, fats_of(@forms)) == 0
   }
@@ -139,12 +139,25 @@ export fn Scheme.work_size(self) -> Size { @derivatives.formulas.nodes.size }
 
 // Writes each transformation's rate, which is how many times it runs per unit of time.
 export fn Scheme.rates(self, state: State, edit work: [F64], edit rates: [F64]) fails Problem {
+  claim if succeeds { rates.all(rate => rate.is_finite()) } else { identical(rates, old rates) }
+  claim never panics
+  claim never allocates
+
   @kinetics.write_rates(state, edit work, edit rates)
 }
 
 // Writes how fast each form's amount changes. These are the right-hand sides for a solver.
 export fn Scheme.net_rates(self, state: State, edit work: [F64], edit net_rates: [F64])
     fails Problem {
+  claim if succeeds {
+    net_rates.all(rate => rate.is_finite())
+  } else {
+    identical(net_rates, old net_rates)
+  }
+
+  claim never panics
+  claim never allocates
+
   @kinetics.write_net_rates(state, edit work, edit net_rates)
 }
 
@@ -158,11 +171,24 @@ export fn Scheme.derivatives(
   edit by_amount: [F64],
   edit by_temperature: [F64],
 ) fails Problem {
+  claim if succeeds {
+    by_amount.all(slope => slope.is_finite()) and by_temperature.all(slope => slope.is_finite())
+  } else {
+    identical(by_amount, old by_amount) and identical(by_temperature, old by_temperature)
+  }
+
+  claim never panics
+  claim never allocates
+
   @derivatives.write(@kinetics, state, edit work, edit by_amount, edit by_temperature)
 }
 
 // Returns the transformation with the largest flow, which is the fat that it converts per unit of
 // time, in either direction. The first wins a tie, and there's none if no fat is moving.
 export fn Scheme.dominant(self, state: State, edit work: [F64]) -> Size? fails Problem {
+  claim if succeeds { @kinetics.is_dominant(result, state) }
+  claim never panics
+  claim never allocates
+
   @kinetics.dominant(state, edit work)
 }

@@ -8,6 +8,9 @@ import ./kinetics { Kinetics, Partial, Problem, State, evaluate }
 // There's a column for each amount and then one for the temperature, with a row for each form. An
 // entry is none if the derivative is always zero.
 pub type Derivatives { pub readonly formulas: Formulas, columns: List<List<Id?>> }
+  where columns.all(
+    column => column.all(entry => entry is not some(id) or id < formulas.nodes.size)
+  )
   claim @columns.size == @formulas.form_count + 1
   claim every column in @columns { column.size == @formulas.form_count }
 
@@ -79,12 +82,18 @@ pub fn Derivatives.write(
   evaluate(@formulas, state, edit work)
   kinetics.check_rates(work)
   for column, entries in @columns {
+    invariant every done in 0..column {
+      every entry in @columns[done] { entry is not some(id) or work[id].is_finite() }
+    }
+
     if entries.find_where(entry => not value_of(entry, work).is_finite()) is some(form) {
       fail :derivative_not_finite(Partial { form, quantity: quantity_of(column, n) })
     }
   }
 
   for column in 0..n {
+    invariant every at in 0..column * n { by_amount[at].is_finite() }
+
     gather(work, @columns[column], edit by_amount[column * n..(column + 1) * n])
   }
 
@@ -97,6 +106,11 @@ fn value_of(entry: Id?, values: [F64]) -> F64 {
 
 fn gather(values: [F64], entries: [Id?], edit output: [F64]) {
   require output.size == entries.size
+  proved require every entry in entries {
+    entry is not some(id) or id < values.size and values[id].is_finite()
+  }
+
+  claim every value in output { value.is_finite() }
 
   for form, entry in entries { output[form] = value_of(entry, values) }
 }

@@ -58,6 +58,12 @@ fn add_multiple(edit formulas: Formulas, sum: Id?, factor: F64, rate: Id) -> Id 
 }
 
 pub fn Kinetics.write_rates(self, state: State, edit work: [F64], edit rates: [F64]) fails Problem {
+  claim if succeeds {
+    rates.size == @rates.size and every at, id in @rates {
+      identical(rates[at], @formulas.value(id, state.temperature, state.amounts))
+    }
+  }
+
   if rates.size != @rates.size { fail :wrong_size }
 
   evaluate(@formulas, state, edit work)
@@ -81,12 +87,37 @@ pub fn Kinetics.write_net_rates(self, state: State, edit work: [F64], edit net_r
   gather(work, @net_rates, edit net_rates)
 }
 
+// The fat that a transformation converts per unit of time.
+spec fn Kinetics.flow(self, at: Int, state: State) -> F64 {
+  @formulas.value(@rates[at], state.temperature, state.amounts).abs() * @fat_converted[at]
+}
+
+pub spec fn Kinetics.is_dominant(self, answer: Size?, state: State) -> Bool {
+  leader = answer else return every at in 0..@rates.size { @flow(at, state) <= 0.0 }
+  leader < @rates.size
+    and @flow(leader, state) > 0.0
+    and every at in 0..@rates.size { @flow(at, state) <= @flow(leader, state) }
+    and every at in 0..leader { @flow(at, state) < @flow(leader, state) }
+}
+
 pub fn Kinetics.dominant(self, state: State, edit work: [F64]) -> Size? fails Problem {
+  claim if succeeds { @is_dominant(result, state) }
+
   evaluate(@formulas, state, edit work)
   @check_rates(work)
 
   var leader: Size? = none, largest = 0.0
   for at, id in @rates {
+    invariant every done in 0..at { @flow(done, state) <= largest }
+    invariant if leader is some(best) {
+      best < at
+        and largest > 0.0
+        and identical(largest, @flow(best, state))
+        and every done in 0..best { @flow(done, state) < largest }
+    } else {
+      largest == 0.0
+    }
+
     flow = work[id].abs() * @fat_converted[at]
     if not flow.is_finite() { fail :flow_not_finite(at) }
     if flow > largest { (leader, largest) = (at, flow) }
