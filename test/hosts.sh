@@ -10,3 +10,19 @@ build() {
 
 build tests
 dist/tests
+
+build temper
+dist/temper examples/tempering.scheme > dist/tempering.txt
+grep -qx "Conserved: +1 melt +1 alpha +1 beta' +1 beta_V +1 beta_VI" dist/tempering.txt
+grep -Eq '^ +80 +18.0 .* 0.97542 .* ripen_alpha$' dist/tempering.txt
+grep -qx 'The fat began at 1 and ended at 1.0000000000.' dist/tempering.txt
+
+# The solver's decay, e^(-t / 80), has to be close to 1 / e = 0.36788 at the end.
+printf 'form a, b\ndecay: a -> b at a / 80\n' > dist/decay.scheme
+dist/temper dist/decay.scheme | grep -Eq '^ +80 +18.0 +0.3679[0-9] '
+
+printf 'form a, b\nleak: a -> 2 b at 1\n' > dist/leak.scheme
+status=0
+dist/temper dist/leak.scheme 2> dist/leak.txt || status=$?
+test "$status" = 1
+grep -qx 'dist/leak.scheme:2:1: leak creates fat: it consumes 1 and produces 2' dist/leak.txt
