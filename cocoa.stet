@@ -8,7 +8,7 @@ import ./src/balance { Form, Term, Transformation, fat_in, fats_of, gain_of, wei
 import ./src/derivatives { Derivatives }
 import ./src/formulas { Formulas, Id, Quantity }
 import ./src/kinetics { Kinetics, Partial, Problem, State }
-import ./src/printing { formula_text }
+import ./src/printing { Names, formula_text }
 import ./src/scheme_parser { Draft, parse_scheme }
 import ./src/totals { Total, conserved_totals }
 
@@ -20,6 +20,7 @@ pub type Scheme {
   totals: List<Total>,
   kinetics: Kinetics,
   derivatives: Derivatives,
+  names: Names,
 } where kinetics.formulas.nodes.size <= derivatives.formulas.nodes.size
   claim every transformation in @transformations {
     transformation.is_among(@forms.size) and gain_of(transformation, fats_of(@forms)) == 0
@@ -55,7 +56,8 @@ export fn Scheme.compile(source: [u8]) -> Scheme fails Refusal {
 
   kinetics = Kinetics.new(draft)
   derivatives = Derivatives.new(kinetics)
-  Scheme { forms: draft.forms, transformations, totals, kinetics, derivatives }
+  names = Names.new(draft.forms.map(form => form.name), draft.names)
+  Scheme { forms: draft.forms, transformations, totals, kinetics, derivatives, names }
 }
 
 fn decode(source: [u8]) -> Str fails Refusal {
@@ -119,19 +121,17 @@ export fn Scheme.is_always_zero(self, partial: Partial) -> Bool fails Problem {
 }
 
 // Returns the formula for a form's net rate, in the scheme's notation. Its last line is the
-// formula, and any lines before that define its long parts with `let`.
+// formula, and any lines before that define the names that it uses, with `let`.
 export fn Scheme.net_rate_formula(self, form: Int) -> Text fails Problem {
   id = @kinetics.net_rates.get(form) else fail :no_such_form(form)
-  formula_text(@kinetics.formulas, id, @form_names())
+  formula_text(@kinetics.formulas, id, @names)
 }
 
 // Returns the formula that `derivatives` evaluates, laid out as `net_rate_formula` does.
 export fn Scheme.derivative_formula(self, partial: Partial) -> Text fails Problem {
   id = @derivatives.find(partial) else return "0"
-  formula_text(@derivatives.formulas, id, @form_names())
+  formula_text(@derivatives.formulas, id, @names)
 }
-
-fn Scheme.form_names(self) -> List<Str> { @forms.map(form => form.name[..]) }
 
 // How many doubles the `work` array of the calls below needs. Its contents don't matter, and
 // nothing is kept in it between calls. Each thread needs its own.

@@ -194,10 +194,10 @@ test "a form that doesn't exist is refused" {
 
 test "net rates and derivatives are written as formulas" {
   scheme = Scheme.compile(pairing)
-  expect scheme.net_rate_formula(1) == "0.5 * (20 - T) * melt * seed - 2 * alpha^2"
+  expect scheme.net_rate_formula(1) == "let cold = 20 - T\n0.5 * cold * melt * seed - 2 * alpha^2"
   expect scheme.net_rate_formula(3) == "0"
   expect scheme.derivative_formula(Partial { form: 1, quantity: :amount(0) })
-    == "seed * (0.5 * (20 - T))"
+    == "let cold = 20 - T\nseed * (0.5 * cold)"
   expect scheme.derivative_formula(Partial { form: 2, quantity: :amount(1) }) == "2 * alpha"
   expect scheme.derivative_formula(Partial { form: 2, quantity: :temperature }) == "0"
 }

@@ -11,18 +11,31 @@ type Binding = comparison | sum | product | sign | power | atom
 
 type Part { text: Text, binding: Binding }
 
-// Returns the formula on one line, after a `let` line for each long part.
-pub fn formula_text(formulas: Formulas, root: Id, form_names: [Str]) -> Text {
-  var prefix = "part"
-  while form_names.any(name => name.starts_with(prefix)) { prefix.add("_") }
+// What the scheme calls its forms and its `let` definitions.
+pub type Names { forms: List<Text>, definitions: Map<Id, Text>, prefix: Text }
 
+pub fn Names.new(take forms: List<Text>, all: Map<Text, Id>) -> Names {
+  var definitions = Map<Id, Text>()
+  for name, id in all { _ = definitions.get_or_insert(id, name) }
+
+  // The names that are made up for long parts mustn't be any of the scheme's.
+  var prefix = "part"
+  while all.any((name, _) => name.starts_with(prefix)) { prefix.add("_") }
+
+  Names { forms, definitions, prefix }
+}
+
+// Returns the formula on one line, after a `let` line for each definition that it uses and each
+// long part. A definition that's just a number or another name is written in place.
+pub fn formula_text(formulas: Formulas, root: Id, names: Names) -> Text {
   var parts = Map<Id, Part>(), lines = List<Text>()
   for id in nodes_used_by(formulas, root) {
-    var part = write_node(formulas.nodes[id], parts, form_names)
+    node = formulas.nodes[id]
+    var part = write_node(node, parts, names.forms)
     if id == root {
       lines.push(part.text)
-    } else if part.text.size > max_part_size and part.binding is not :comparison {
-      name = "{prefix}{lines.size + 1}"
+    } else if node is not :constant(_) | :input(_)
+        and names.label(id, part, lines.size + 1) is some(name) {
       lines.push("let {name} = {part.text}")
       part = atom(name)
     }
@@ -31,6 +44,14 @@ pub fn formula_text(formulas: Formulas, root: Id, form_names: [Str]) -> Text {
   }
 
   lines.join("\n")
+}
+
+// Returns a name for a part that should have a line of its own.
+fn Names.label(self, id: Id, part: Part, line_number: Int) -> Text? {
+  if @definitions.get(id) is some(name) { return name }
+  if part.text.size <= max_part_size or part.binding is :comparison { return none }
+
+  "{@prefix}{line_number}"
 }
 
 // Returns them in order, so each comes after its operands and the root is last.
@@ -51,7 +72,7 @@ fn nodes_used_by(formulas: Formulas, root: Id) -> List<Id> {
   used.keys().sorted()
 }
 
-fn write_node(node: Node, parts: Map<Id, Part>, form_names: [Str]) -> Part {
+fn write_node(node: Node, parts: Map<Id, Part>, form_names: [Text]) -> Part {
   match node {
     :constant(bits) => write_number(F64.from_bits(bits))
     :input(:temperature) => atom("T")

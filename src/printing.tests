@@ -3,6 +3,10 @@ import ./formula_parser { Scope }
 import ./helpers { parse_all, scope_of_x_and_y }
 import ./model { Tree }
 
+fn text_of(scope: Scope, id: Id) -> Text {
+  formula_text(scope.formulas, id, Names.new(["x", "y"], scope.names))
+}
+
 // Reads a formula's text, with its `let` lines. Equal formulas in one scope have the same id.
 fn read_back(edit scope: Scope, text: Str) -> Id {
   (definitions, last) = text.cut_last('\n')
@@ -27,7 +31,7 @@ test "only the brackets that matter are written" {
 
   var scope = scope_of_x_and_y()
   id = parse_all(edit scope, "(({text}))")
-  expect formula_text(scope.formulas, id, ["x", "y"]) == text
+  expect text_of(scope, id) == text
 }
 
 test "a formula and its derivative read back as themselves" (tree: Tree) {
@@ -35,21 +39,21 @@ test "a formula and its derivative read back as themselves" (tree: Tree) {
   formula = parse_all(edit scope, tree.source())
   slopes = differentiate(edit scope.formulas, scope.formulas.nodes.size, :amount(0))
   for id in [formula, slopes[formula] else formula] {
-    expect read_back(edit scope, formula_text(scope.formulas, id, ["x", "y"])) == id
+    expect read_back(edit scope, text_of(scope, id)) == id
   }
 }
 
 test "a formula that doubles at each of 100 levels has a short text" {
   var scope = scope_of_x_and_y()
-  scope.names["part1"] = scope.names["y"]
+  scope.names["part1"] = scope.formulas.number(1.0)
   scope.names["z"] = scope.names["x"]
   for _ in 0..100 {
     scope.names["z"] = parse_all(edit scope, "if(z < z + y, z, -z)")
   }
 
-  // A long part's name mustn't be that of a form.
+  // A long part's name mustn't be one of the scheme's.
   id = scope.names["z"]
-  text = formula_text(scope.formulas, id, ["x", "part1"])
+  text = text_of(scope, id)
   expect text.size < 100_000 and text.starts_with("let part_1 = ")
   expect read_back(edit scope, text) == id
 }

@@ -10,7 +10,7 @@ import ./formula_parser { Scope, digits, is_name_char, parse_name, token_start }
 import ./formulas { Formulas, Id }
 
 // A scheme as it's written. Nothing has checked that it balances.
-pub data Draft { forms: List<Form>, entries: List<Entry>, formulas: Formulas }
+pub data Draft { forms: List<Form>, entries: List<Entry>, formulas: Formulas, names: Map<Text, Id> }
 
 // A transformation, with its rate and the offset in the text where it starts.
 pub data Entry { transformation: Transformation, rate: Id, offset: Size }
@@ -36,7 +36,12 @@ pub fn parse_scheme(text: Str) -> Draft fails scan.ParseError {
   }
 
   if parser.forms.is_empty() { fail input.error("the scheme has no forms") }
-  Draft { forms: parser.forms, entries: parser.entries, formulas: parser.scope.formulas }
+  Draft {
+    forms: parser.forms,
+    entries: parser.entries,
+    formulas: parser.scope.formulas,
+    names: parser.scope.names,
+  }
 }
 
 // A statement may run over several lines, but has to start on a new one. Otherwise a missing `*`
