@@ -1,4 +1,5 @@
 import ./src/formulas { Quantity }
+import ./src/model { Point, Tree, Variable }
 
 const pairing = """
   form melt, alpha, pair holds 2, seed
@@ -200,4 +201,68 @@ test "net rates and derivatives are written as formulas" {
     == "let cold = 20 - T\nseed * (0.5 * cold)"
   expect scheme.derivative_formula(Partial { form: 2, quantity: :amount(1) }) == "2 * alpha"
   expect scheme.derivative_formula(Partial { form: 2, quantity: :temperature }) == "0"
+}
+
+type Count = Int where 0 <= it <= 3
+
+// A transformation among x and y, which hold 1 unit of fat, and z, which holds 2. `bundles` of z
+// are made from x or, if `from_y`, from y. `swapped` units of y turn into x, and `seeds` of y come
+// back.
+data Step { bundles: Count, from_y: Bool, swapped: Count, seeds: Count, rate: Tree }
+
+fn Step.source(self, name: Str) -> Text {
+  var consumed = "{@seeds + 1} y", produced = "{@seeds + 1} y"
+  if @bundles > 0 {
+    consumed.add(" + {2 * @bundles} {if @from_y { "y" } else { "x" }}")
+    produced.add(" + {@bundles} z")
+  }
+
+  if @swapped > 0 {
+    consumed.add(" + {@swapped} y")
+    produced.add(" + {@swapped} x")
+  }
+
+  "{name}: {consumed} -> {produced} at {@rate.source()}\n"
+}
+
+fn Step.changes(self) -> [F64; 3] {
+  (x_used, y_used) = if @from_y { (0, 2 * @bundles) } else { (2 * @bundles, 0) }
+  [F64(@swapped - x_used), F64(-@swapped - y_used), F64(@bundles)]
+}
+
+test "a whole scheme agrees with the model" (generated: List<Step>, by: Variable) {
+  point = Point { x: 0.7, y: 1.9, temperature: 1.3 }
+  amounts = [point.x, point.y, 5.0]
+  steps =
+    generated.filter(step => Variable.all.all(any_of => step.rate.at(point, any_of) is not none))
+
+  var source = "form x, y, z holds 2\n", net = [0.0; 3], slopes = [0.0; 3], flows = List<F64>()
+  for at, step in steps {
+    source.add(step.source("step{at}"))
+    rate = step.rate.at(point, by) else panic("the others were left out")
+    changes = step.changes()
+    for form, change in changes {
+      net[form] += change * rate.value
+      slopes[form] += change * rate.slope
+    }
+
+    flows.push(rate.value.abs() * (changes[0].abs() + changes[1].abs() + 2.0 * changes[2]) / 2.0)
+  }
+
+  scheme = Scheme.compile(source)
+  column = match by {
+    :x => 0
+    :y => 1
+    :temperature => 3
+  }
+
+  for form in 0..3 {
+    expect scheme.net_rates_at(point.temperature, amounts)[form].is_near(net[form], 1e-7)
+    expect scheme.derivatives_at(point.temperature, amounts)[3 * column + form]
+      .is_near(slopes[form], 1e-7)
+    if scheme.pattern()[form][column] == '0' { expect slopes[form] == 0.0 }
+  }
+
+  largest = if scheme.dominant_at(point.temperature, amounts) is some(at) { flows[at] } else { 0.0 }
+  expect flows.all(flow => flow <= largest + 1e-7)
 }

@@ -1,4 +1,6 @@
 // Tests the library through its C interface.
+#include <math.h>
+#include <pthread.h>
 #include <stdio.h>
 #include <stdlib.h>
 #include <string.h>
@@ -113,12 +115,103 @@ static void test_derivatives(const cocoa_Scheme *scheme) {
   free(work.data);
 }
 
+static void *evaluate_repeatedly(void *scheme) {
+  cocoa_MutableF64Slice work = new_work(scheme);
+  for (int i = 0; i < 200000; i++) {
+    double amounts[] = {i, 3, 0}, net[3];
+    cocoa_State state = {.temperature = 18, .amounts = {amounts, 3}};
+    EXPECT(cocoa_Scheme_net_rates(scheme, &state, work, (cocoa_MutableF64Slice){net, 3}).kind == OK);
+    EXPECT(net[0] == -2.0 * i && net[1] == 2.0 * i - 18);
+  }
+  free(work.data);
+  return NULL;
+}
+
+static void test_threads_share_a_scheme(cocoa_Scheme *scheme) {
+  pthread_t threads[4];
+  for (int i = 0; i < 4; i++) EXPECT(!pthread_create(&threads[i], NULL, evaluate_repeatedly, scheme));
+  for (int i = 0; i < 4; i++) EXPECT(!pthread_join(threads[i], NULL));
+}
+
+static void *compile_deep_formula(void *unused) {
+  char text[8192] = "form a\nlet k = ";
+  for (int i = 0; i < 1000; i++) strcat(text, "if(1 < ");
+
+  cocoa_SchemeOrRefusal deep = try_compile(text);
+  EXPECT(deep.kind == cocoa_SchemeOrRefusal_failed);
+  EXPECT(says(deep.failed.message, "this formula nests more than 200 deep"));
+  cocoa_drop_Refusal(&deep.failed);
+  return unused;
+}
+
+static void test_deep_formula_on_a_small_stack(void) {
+  pthread_attr_t attributes;
+  pthread_t thread;
+  EXPECT(!pthread_attr_init(&attributes) && !pthread_attr_setstacksize(&attributes, 512 << 10));
+  EXPECT(!pthread_create(&thread, &attributes, compile_deep_formula, NULL));
+  EXPECT(!pthread_join(thread, NULL) && !pthread_attr_destroy(&attributes));
+}
+
+// Clusters of each size from 1 to n, which grow and shrink by one molecule at a time.
+static cocoa_Scheme compile_clusters(size_t n) {
+  char *text;
+  size_t size;
+  FILE *out = open_memstream(&text, &size);
+  EXPECT(out);
+  for (size_t i = 1; i <= n; i++) fprintf(out, "form c%zu holds %zu\n", i, i);
+  for (size_t i = 1; i < n; i++) {
+    fprintf(out, "grow%zu: c1 + c%zu -> c%zu at %zu^(2/3) * exp(-900 / T) * c1 * c%zu\n", i, i, i + 1, i, i);
+    fprintf(out, "shrink%zu: c%zu -> c1 + c%zu at exp(-%zu / T) * c%zu\n", i, i + 1, i, i, i + 1);
+  }
+  fclose(out);
+
+  cocoa_Scheme scheme = compile(text);
+  free(text);
+  return scheme;
+}
+
+static bool conserves_fat(const double *changes, size_t n) {
+  double sum = 0, scale = 0;
+  for (size_t i = 0; i < n; i++) {
+    sum += (i + 1) * changes[i];
+    scale += (i + 1) * fabs(changes[i]);
+  }
+  return scale > 0 && fabs(sum) <= 1e-12 * scale;
+}
+
+static void test_large_scheme(size_t n) {
+  cocoa_Scheme scheme = compile_clusters(n);
+  cocoa_TotalSlice totals = cocoa_Scheme_totals(&scheme);
+  EXPECT(totals.size == 1);
+  for (size_t i = 0; i < n; i++) EXPECT(totals.data[0].weights.data[i] == (int64_t)i + 1);
+
+  cocoa_MutableF64Slice work = new_work(&scheme);
+  double *amounts = malloc((n + 3) * n * sizeof(double));
+  EXPECT(amounts);
+  cocoa_MutableF64Slice net = {amounts + n, n}, by_temperature = {amounts + 2 * n, n},
+                        by_amount = {amounts + 3 * n, n * n};
+  for (size_t i = 0; i < n; i++) amounts[i] = 1.0 / (i + 1);
+
+  cocoa_State state = {.temperature = 300, .amounts = {amounts, n}};
+  EXPECT(cocoa_Scheme_net_rates(&scheme, &state, work, net).kind == OK);
+  EXPECT(cocoa_Scheme_derivatives(&scheme, &state, work, by_amount, by_temperature).kind == OK);
+  EXPECT(conserves_fat(net.data, n) && conserves_fat(by_temperature.data, n));
+  for (size_t j = 0; j < n; j++) EXPECT(conserves_fat(by_amount.data + n * j, n));
+
+  free(amounts);
+  free(work.data);
+  cocoa_drop_Scheme(&scheme);
+}
+
 int main(void) {
   cocoa_Scheme scheme = compile(PAIRING);
   test_forms_and_totals(&scheme);
   test_refusals();
   test_rates(&scheme);
   test_derivatives(&scheme);
+  test_threads_share_a_scheme(&scheme);
+  test_deep_formula_on_a_small_stack();
+  test_large_scheme(1000);
   cocoa_drop_Scheme(&scheme);
   puts("The C tests passed.");
 }
