@@ -11,3 +11,16 @@
 4. The rates are those of the formulas that I wrote, and the derivatives are the exact derivatives of those rates.
 5. My solver is never handed a NaN or an infinity as an answer, and a call that fails leaves its output arrays alone.
 6. No transformation converts more fat than the one that I'm told is dominant.
+
+## Other rules that a user would notice
+- Proportions and a form's fat are whole numbers from 1 to 2^63 - 1, and each side of a transformation has at least one form.
+- A scheme needs at least one form, and may have no transformations. Names are matched by their exact spelling. Transformations have names of their own, which formulas can't use.
+- A formula can nest 200 deep, to protect the caller's stack. Its length has no limit.
+- A scheme is refused if a weight in one of the totals that were found doesn't fit in 64 bits.
+- A total's weights are in lowest terms, and some may be negative. All the fat may be a combination of the totals, and not one of them.
+- Amounts may be negative, since solvers overshoot.
+- If any transformation's rate isn't finite, all four of the solver's calls fail, even if that transformation changes nothing.
+- A derivative is listed as always zero only if the quantity appears in the rate of no transformation that changes the form. So `T - T`, `0 * T` and a step in T aren't listed. A form that a transformation gives back, such as a seed, isn't changed by it.
+- The derivative of an `if` is that of the branch that's taken, so a jump adds nothing. At a tie, `min` and `max` take the slope of their second argument, or 0 if either argument's slope is plainly 0.
+- A tie for dominant goes to the transformation that was written first, and none is dominant if no fat is moving.
+- Formulas are evaluated in doubles, in the order written. In a formula's text, parts that are constant appear as their values.

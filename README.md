@@ -1,2 +1,85 @@
 # Cocoa butter rate equations
-A library for C that compiles a scheme of transformations between crystal forms into rates, exact derivatives and conserved totals.
+A library for C that compiles a scheme of transformations between crystal forms. Your solver keeps the time stepping, and asks the library for rates, exact derivatives, conserved totals and the dominant transformation.
+
+Build the library, and try the small solver that comes with it:
+
+    stet release cocoa.stet --lib c -o dist/c
+    cc -O2 -iquote dist/c hosts/c/temper.c dist/c/libcocoa.a -pthread -lm -o dist/temper
+    dist/temper examples/tempering.scheme
+
+## Writing a scheme
+    form melt, alpha, β', pair holds 2   # A unit of a form holds 1 unit of fat, unless it says more.
+    let cold = max(23.3 - T, 0)          # T is the temperature, in whatever unit your solver uses.
+
+    freeze: melt -> alpha at 0.01 * cold^2 * melt
+    seeded: alpha + β' -> 2 β' at exp(-900 / (T + 273.15)) * alpha * β'
+    pairing: 2 alpha -> pair at 0.3 * alpha^2 - 0.1 * pair
+
+A transformation has a name, whole-number proportions and a rate, which is how many times it runs per unit of time. The rate is just what you write, so include the amounts in it. A negative rate runs it backward.
+
+A formula has numbers, `T`, forms (meaning their amounts), earlier `let` names, `+ - * / ^`, `exp`, `ln`, `sqrt`, `tanh`, `min`, `max` and `if(a < b, then, otherwise)`, whose comparison may also be `<=`, `>`, `>=` or `==`. A statement starts on a new line, and may run over several.
+
+If a rate or a derivative comes out infinite or undefined, the call fails and says which one. Two habits avoid that:
+- Write `max(alpha, 0)^(2/3)` for a root of an amount that may be 0, where the bare root's slope is infinite.
+- Switch off a formula that divides by the undercooling with `if`, as in `if(T < 23.3, exp(-9000 / (T * (23.3 - T)^2)), 0)`. If you clamp the undercooling with `max` instead, the derivative may divide by 0.
+
+## Calling it
+```c
+#include <stdio.h>
+#include <stdlib.h>
+#include <string.h>
+#include "cocoa.h"
+
+int main(void) {
+  const char *text = "form melt, alpha\nfreeze: melt -> alpha at 0.1 * (23 - T) * melt";
+  cocoa_SchemeOrRefusal compiled = cocoa_Scheme_compile((cocoa_Bytes){(const uint8_t *)text, strlen(text)});
+  if (compiled.kind == cocoa_SchemeOrRefusal_failed) {
+    fprintf(stderr, "%.*s\n", (int)compiled.failed.message.size, compiled.failed.message.data);
+    cocoa_drop_Refusal(&compiled.failed);
+    return 1;
+  }
+
+  cocoa_Scheme *scheme = &compiled.ok;
+  size_t size = cocoa_Scheme_work_size(scheme);
+  cocoa_MutableF64Slice work = {malloc(size * sizeof(double)), size};
+  if (!work.data) return 1;
+
+  double amounts[] = {1, 0}, net[2];
+  cocoa_State state = {.temperature = 18, .amounts = {amounts, 2}};
+  cocoa_NothingOrProblem call = cocoa_Scheme_net_rates(scheme, &state, work, (cocoa_MutableF64Slice){net, 2});
+  if (call.kind == cocoa_NothingOrProblem_ok) printf("%g %g\n", net[0], net[1]);  // -0.5 0.5
+
+  free(work.data);
+  cocoa_drop_Scheme(scheme);
+}
+```
+
+| `cocoa_Scheme_…` | What it gives |
+|-|-|
+| `compile` | A scheme, or a refusal with its reason, line and column |
+| `forms`, `transformations` | Their names, fat and proportions, in the order that they were written |
+| `totals` | The conserved totals, each as a whole-number weight for every form |
+| `rates`, `net_rates` | The rate of each transformation, and how fast each form's amount changes |
+| `derivatives` | The Jacobian of the net rates, **in columns**, and their derivatives by temperature |
+| `dominant` | The transformation that's converting the most fat |
+| `is_always_zero` | Whether a derivative is always zero, for a sparsity pattern |
+| `net_rate_formula`, `derivative_formula` | A formula as text, which you free with `cocoa_drop_Text` |
+
+dist/c/cocoa.h documents each call. Leave `compile` about 1 MB of stack. Threads can share a scheme if each has its own work array. The arrays of one call mustn't overlap: that aborts the process, as running out of memory does.
+
+For the five forms of the example, net rates take about 0.4 µs and derivatives 0.8 µs. Compiling and the Jacobian grow with the square of the number of forms. At 1,000 forms, compiling takes under a second, net rates 40 µs and derivatives 6 ms.
+
+## What's proved
+These are about the scheme as it was read. Reading its text is only tested.
+- A compiled scheme has no transformation that creates or destroys fat, and the check for that passes whenever they all balance.
+- However many times a transformation runs, the fat and every reported total stay exactly the same. That's in whole numbers, so a solver's doubles can still drift by rounding.
+- If a derivative is listed as always zero, changing that quantity leaves the form's net rate the same to the last bit, wherever `net_rates` gives one.
+- `rates`, `net_rates` and `derivatives` write only finite numbers, and leave their outputs alone if they fail. They and `dominant` never panic or allocate.
+- No transformation has a larger flow than the dominant one, where a flow is the size of its rate times the fat that one run converts. Working out that fat is only tested.
+
+The rest is only tested, by examples and on generated input:
+- Rates, net rates and derivatives have the right values, and the calls succeed where they should. They're compared with an independent model, and derivatives with finite differences too.
+- The totals are independent, and none is missing. They're compared with the rank of the proportions.
+- A formula that's written as text reads back as the same formula.
+
+While it finds the totals, the library checks at run time that each division by a common factor is exact.
