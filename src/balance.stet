@@ -37,9 +37,7 @@ pub fn fat_in(side: [Term], forms: [Form]) -> Integer {
   claim result.value() == weight_of(side, fats_of(forms))
 
   var fat = Integer.from_int(0)
-  for at, term in side {
-    invariant fat.value() == weight_of(side[..at], fats_of(forms))
-
+  for term in side {
     fat = fat.add(Integer.from_int(forms[term.form].fat).mul_int(term.count))
   }
 

@@ -107,8 +107,6 @@ pub fn Formulas.evaluate(self, temperature: F64, amounts: [F64], edit values: [F
   claim every id in 0..@nodes.size { identical(values[id], @value(id, temperature, amounts)) }
 
   for id, node in @nodes {
-    invariant every done in 0..id { identical(values[done], @value(done, temperature, amounts)) }
-
     values[id] = match node {
       :constant(bits) => F64.from_bits(bits)
       :input(:temperature) => temperature
@@ -140,9 +138,7 @@ pub fn Formulas.find_mentions(self, quantity: Quantity) -> List<Bool> {
   claim every id, is_found in result { is_found == @mentions(id, quantity) }
 
   var found = List<Bool>()
-  for id, node in @nodes {
-    invariant found.size == id and every done in 0..id { found[done] == @mentions(done, quantity) }
-
+  for node in @nodes {
     found.push(match node {
       :constant(_) => false
       :input(input) => input == quantity

@@ -17,6 +17,8 @@ pub proof fn running_changes_no_total(
   }
 
   no_gain_is_no_change(fats_of(scheme.forms()), amounts, transformation, runs)
+
+  // The same reason holds for each total, since a Scheme claims that none of them gains.
   prove every total in scheme.totals() {
     is_unchanged(total.weights, amounts, transformation, runs)
   } by {
@@ -78,8 +80,6 @@ proof fn terms_add_their_weight(weights: [Int], amounts: [Int], terms: [Term], t
   if terms.last() is some(term) {
     earlier = terms[..terms.size - 1]
     terms_add_their_weight(weights, amounts, earlier, times)
-    prove weight_of(terms, weights)
-      == weight_of(earlier, weights) + term.count * (weights.get(term.form) else 0)
     if term.form < amounts.size {
       adding_adds_its_weight(
         weights,

@@ -166,11 +166,7 @@ fn Candidate.weigh(self, side: [Term]) -> Integer {
   claim result.value() == weight_of(side, @values())
 
   var sum = Integer.from_int(0)
-  for at, term in side {
-    invariant sum.value() == weight_of(side[..at], @values())
-
-    sum = sum.add(@weights[term.form].mul_int(term.count))
-  }
+  for term in side { sum = sum.add(@weights[term.form].mul_int(term.count)) }
 
   sum
 }
