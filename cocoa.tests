@@ -266,3 +266,77 @@ test "a whole scheme agrees with the model" (generated: List<Step>, by: Variable
   largest = if scheme.dominant_at(point.temperature, amounts) is some(at) { flows[at] } else { 0.0 }
   expect flows.all(flow => flow <= largest + 1e-7)
 }
+
+// A scheme in which melt freezes at this rate.
+fn freezing(rate: Str, definitions: Str = "") -> Scheme {
+  Scheme.compile("form melt, alpha\n{definitions}\nfreeze: melt -> alpha at {rate}")
+}
+
+// Whether two slopes agree to nine digits, or to within 1e-290.
+fn agrees(slope: F64, expected: F64) -> Bool {
+  slope.is_near(expected, 1e-9 * expected.abs() + 1e-290)
+}
+
+// Whether these are the rate's slopes by melt, alpha and T. Melt's own are their opposites.
+fn Scheme.has_slopes(self, temperature: F64, amounts: [F64], expected: [F64]) -> Bool {
+  columns = @derivatives_at(temperature, amounts)
+  [0, 1, 2].all(
+    at => agrees(columns[2 * at + 1], expected[at]) and columns[2 * at] == -columns[2 * at + 1]
+  )
+}
+
+// The value of a printed derivative of alpha's net rate, when it's read back as a rate.
+fn Scheme.read_back(self, quantity: Quantity, temperature: F64, amounts: [F64]) -> F64 {
+  text = "\n" + @derivative_formula(Partial { form: 1, quantity })
+  (definitions, formula) = text.cut_last('\n')
+  freezing(formula else panic("there's a line break"), definitions)
+    .rates_at(temperature, amounts)[0]
+}
+
+const melting_switch = "0.2 * melt / (1 + exp((T - 23.3) / 0.02))"
+
+test "a switch that has gone fully off has slopes of 0" {
+  rate = each(
+    melting_switch,
+    "0.2 * melt * (1 + exp(50 * (T - 23.3)))^-1",
+    "0.2 * melt * exp(-exp(50 * (T - 23.3)))",
+  )
+
+  expect freezing(rate).derivatives_at(45.0, [1.0, 0.0]) == [0.0; 6]
+  expect freezing("0.2 * melt / (1 + exp((alpha - 0.1) / 0.001))").derivatives_at(20.0, [0.1, 0.9])
+    == [0.0; 6]
+}
+
+test "a steep switch has derivatives at every temperature" {
+  scheme = freezing(melting_switch)
+  for hundredths in -4000..=8000 {
+    expect scheme.derivatives_at(F64(hundredths) / 100.0, [1.0, 0.0]).size == 6
+  }
+
+  expect scheme.has_slopes(23.3, [1.0, 0.0], [0.1, 0.0, -2.5])
+  expect scheme.has_slopes(37.45, [1.0, 0.0], [0.0, 0.0, 0.0])
+  expect scheme.pattern() == ["x0x", "x0x"]
+}
+
+test "the rest of a switched rate keeps its own slope" {
+  amounts = [0.4, 0.6]
+  on = freezing("0.5 * melt * (1 - 1 / (1 + exp(-50 * (T - 33.8))))")
+  expect on.rates_at(10.0, amounts) == [0.2] and on.has_slopes(10.0, amounts, [0.5, 0.0, 0.0])
+
+  off = freezing("melt * (0.01 * T + off)", "let off = 1 / (1 + exp(50 * (T - 23.3)))")
+  expect agrees(off.rates_at(45.0, amounts)[0], 0.18)
+  expect off.has_slopes(45.0, amounts, [0.45, 0.0, 0.004])
+  expect off.read_back(:temperature, 45.0, amounts) == off.derivatives_at(45.0, amounts)[5]
+}
+
+test "a slope that's infinite, or hidden by a division by 0, is refused" {
+  scheme = freezing(each("sqrt(alpha)", "1 / (1 / melt + 1 / alpha)"))
+  var work = scheme.new_work(), by_amount = [7.0; 4], by_temperature = [7.0; 2]
+  expect scheme.derivatives(
+    State { temperature: 20.0, amounts: [1.0, 0.0] },
+    edit work,
+    edit by_amount,
+    edit by_temperature,
+  ) fails :derivative_not_finite(Partial { form: 0, quantity: :amount(1) })
+  expect by_amount == [7.0; 4] and by_temperature == [7.0; 2]
+}

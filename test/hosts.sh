@@ -21,6 +21,11 @@ grep -qx 'The fat began at 1 and ended at 1.0000000000.' dist/tempering.txt
 printf 'form a, b\ndecay: a -> b at a / 80\n' > dist/decay.scheme
 dist/temper dist/decay.scheme | grep -Eq '^ +80 +18.0 +0.3679[0-9] '
 
+# Tempering starts at 45 degrees, where this switch's exponential is too large for a double.
+printf 'form melt, alpha\nfreeze: melt -> alpha at 0.2 * melt / (1 + exp((T - 23.3) / 0.02))\n' \
+  > dist/switch.scheme
+dist/temper dist/switch.scheme | grep -Eq '^ +80 +18.0 +0.00141 +0.99859 '
+
 printf 'form a, b\nleak: a -> 2 b at 1\n' > dist/leak.scheme
 status=0
 dist/temper dist/leak.scheme 2> dist/leak.txt || status=$?
