@@ -1,5 +1,6 @@
 import ./src/formulas { Quantity }
 import ./src/model { Point, Tree, Variable }
+import ./src/switch_model { Shape, SwitchedRate }
 
 const pairing = """
   form melt, alpha, pair holds 2, seed
@@ -285,12 +286,11 @@ fn Scheme.has_slopes(self, temperature: F64, amounts: [F64], expected: [F64]) ->
   )
 }
 
-// The value of a printed derivative of alpha's net rate, when it's read back as a rate.
-fn Scheme.read_back(self, quantity: Quantity, temperature: F64, amounts: [F64]) -> F64 {
+// A scheme whose rate is the printed formula for a derivative of alpha's net rate.
+fn Scheme.printed_as_rate(self, quantity: Quantity) -> Scheme {
   text = "\n" + @derivative_formula(Partial { form: 1, quantity })
   (definitions, formula) = text.cut_last('\n')
   freezing(formula else panic("there's a line break"), definitions)
-    .rates_at(temperature, amounts)[0]
 }
 
 const melting_switch = "0.2 * melt / (1 + exp((T - 23.3) / 0.02))"
@@ -326,7 +326,8 @@ test "the rest of a switched rate keeps its own slope" {
   off = freezing("melt * (0.01 * T + off)", "let off = 1 / (1 + exp(50 * (T - 23.3)))")
   expect agrees(off.rates_at(45.0, amounts)[0], 0.18)
   expect off.has_slopes(45.0, amounts, [0.45, 0.0, 0.004])
-  expect off.read_back(:temperature, 45.0, amounts) == off.derivatives_at(45.0, amounts)[5]
+  expect off.printed_as_rate(:temperature).rates_at(45.0, amounts)[0]
+    == off.derivatives_at(45.0, amounts)[5]
 }
 
 test "a slope that's infinite, or hidden by a division by 0, is refused" {
@@ -339,4 +340,66 @@ test "a slope that's infinite, or hidden by a division by 0, is refused" {
     edit by_temperature,
   ) fails :derivative_not_finite(Partial { form: 0, quantity: :amount(1) })
   expect by_amount == [7.0; 4] and by_temperature == [7.0; 2]
+}
+
+// Where the rate is finite, the solver gets the true slopes, and the printed ones read back as
+// those. It's refused only if a true slope is too large for a double.
+fn expect_true_slopes(switched: SwitchedRate) {
+  (rate, definitions) = switched.source()
+  scheme = freezing(rate, definitions)
+  quantities: [Quantity; 3] = [:amount(0), :amount(1), :temperature]
+  printed = quantities.map(quantity => scheme.printed_as_rate(quantity))
+
+  // These are around where exp(u), its square or its slope leaves a double's range.
+  sizes = [0.0, 0.5, 6.0, 40.0, 400.0, 650.0, 708.0, 709.9, 730.0, 800.0, 1085.0, 1400.0, 3e5]
+  for distance in sizes.map(u => u / switched.steepness()) + [20.0] {
+    for position in [distance, -distance] {
+      (temperature, alpha) = if switched.is_on_amount { (18.0, position) } else { (position, 0.6) }
+      amounts = [0.4, alpha]
+      _ = scheme.rates_at(temperature, amounts) catch :rate_not_finite(_) { continue }
+
+      expected = switched.slopes(temperature, 0.4, alpha)
+      if not expected.all(slope => slope.is_finite()) {
+        expect scheme.derivatives_at(temperature, amounts) fails :derivative_not_finite(_)
+        continue
+      }
+
+      columns = scheme.derivatives_at(temperature, amounts)
+      for at, slope in expected {
+        expect agrees(columns[2 * at + 1], slope)
+        expect printed[at].rates_at(temperature, amounts) == [columns[2 * at + 1]]
+      }
+    }
+  }
+}
+
+test "any switch has its true slopes, however steep it is" (switched: SwitchedRate) {
+  expect_true_slopes(switched)
+}
+
+test "each shape of switch has its true slopes" {
+  expect_true_slopes(SwitchedRate {
+    shape: each(Shape.all),
+    decades: each(1, 307),
+    is_reversed: false,
+    is_on_amount: false,
+    is_defined: false,
+    is_huge: each(false, true),
+    has_rest: false,
+  })
+}
+
+test "no switch hides a slope that's infinite or undefined" (switched: SwitchedRate) {
+  (rate, definitions) = SwitchedRate { ..switched, is_on_amount: false }.source()
+  scheme = freezing(
+    each("sqrt(alpha) * {rate}", "(alpha * switch)^(2/3)", "{rate} / (1 + 1 / alpha)"),
+    definitions,
+  )
+
+  temperature = each(-200.0, 0.0, 200.0)
+  _ = scheme.rates_at(temperature, [0.4, 0.0]) catch :rate_not_finite(_) { return }
+  expect scheme.derivatives_at(temperature, [0.4, 0.0]) fails :derivative_not_finite(Partial {
+    form: 0,
+    quantity: :amount(1),
+  })
 }
