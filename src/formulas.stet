@@ -151,6 +151,24 @@ pub fn Formulas.find_mentions(self, quantity: Quantity) -> List<Bool> {
   found
 }
 
+// Returns them in order, so each comes after its operands and the root is last.
+pub fn Formulas.nodes_used_by(self, root: Id) -> List<Id> {
+  var used = Set<Id>(), waiting: List<Id> = [root]
+  while waiting.pop() is some(id) {
+    if used.has(id) { continue }
+
+    used.add(id)
+    match @nodes[id] {
+      :constant(_) | :input(_) => {}
+      :unary(_, a) => waiting.push(a)
+      :binary(_, a, b) => waiting.extend([a, b])
+      :choice(condition, a, b) => waiting.extend([condition, a, b])
+    }
+  }
+
+  used.keys().sorted()
+}
+
 inline fn Unary.apply(self, a: F64) -> F64 {
   match self {
     :negate => -a

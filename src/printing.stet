@@ -29,7 +29,7 @@ pub fn Names.new(take forms: List<Text>, all: Map<Text, Id>) -> Names {
 // long part. A definition that's just a number or another name is written in place.
 pub fn formula_text(formulas: Formulas, root: Id, names: Names) -> Text {
   var parts = Map<Id, Part>(), lines = List<Text>()
-  for id in nodes_used_by(formulas, root) {
+  for id in formulas.nodes_used_by(root) {
     node = formulas.nodes[id]
     var part = write_node(node, parts, names.forms)
     if id == root {
@@ -52,24 +52,6 @@ fn Names.label(self, id: Id, part: Part, line_number: Int) -> Text? {
   if part.text.size <= max_part_size or part.binding is :comparison { return none }
 
   "{@prefix}{line_number}"
-}
-
-// Returns them in order, so each comes after its operands and the root is last.
-fn nodes_used_by(formulas: Formulas, root: Id) -> List<Id> {
-  var used = Set<Id>(), waiting: List<Id> = [root]
-  while waiting.pop() is some(id) {
-    if used.has(id) { continue }
-
-    used.add(id)
-    match formulas.nodes[id] {
-      :constant(_) | :input(_) => {}
-      :unary(_, a) => waiting.push(a)
-      :binary(_, a, b) => waiting.extend([a, b])
-      :choice(condition, a, b) => waiting.extend([condition, a, b])
-    }
-  }
-
-  used.keys().sorted()
 }
 
 fn write_node(node: Node, parts: Map<Id, Part>, form_names: [Text]) -> Part {

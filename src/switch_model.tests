@@ -2,7 +2,7 @@
 // computed from logarithms, so they hold however steep a switch is. It uses none of the library.
 
 // Each of these goes off as u rises.
-pub table Shape | source: Str {
+pub table Shape   | source: Str {
   division        | "1 / (1 + exp(u))"
   base_ten        | "1 / (1 + 10^(u / ln(10)))"
   reciprocal      | "1 / (1 + 1 / exp(-u))"
@@ -36,7 +36,9 @@ pub fn SwitchedRate.steepness(self) -> F64 {
   F64(10).powi(@decades) * if @is_reversed { -5.0 } else { 5.0 }
 }
 
-fn SwitchedRate.size(self) -> F64 { if @is_huge { 1e200 } else { 0.2 } }
+fn SwitchedRate.size(self) -> F64 {
+  if @is_huge { 1e200 } else { 0.2 }
+}
 
 // Returns the rate, and the definitions that it uses.
 pub fn SwitchedRate.source(self) -> (Text, Text) {

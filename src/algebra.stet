@@ -1,0 +1,72 @@
+// Arithmetic on formulas, where none stands for 0. It leaves out what a person wouldn't write.
+
+import ./formulas { Binary, Formulas, Id }
+
+pub fn sum(edit formulas: Formulas, a: Id?, b: Id?) -> Id? {
+  left = a else return b
+  right = b else return a
+  formulas.add(match formulas.nodes[right] {
+    :unary(:negate, positive) => :binary(:subtract, left, positive)
+    else => :binary(:add, left, right)
+  })
+}
+
+pub fn difference(edit formulas: Formulas, a: Id?, b: Id?) -> Id? {
+  right = b else return a
+  left = a else return negated(edit formulas, right)
+  formulas.add(match formulas.nodes[right] {
+    :unary(:negate, positive) => :binary(:add, left, positive)
+    else => :binary(:subtract, left, right)
+  })
+}
+
+pub fn negated(edit formulas: Formulas, slope: Id) -> Id? {
+  minus_one = formulas.number(-1.0)
+  scaled(edit formulas, slope, :multiply, minus_one)
+}
+
+pub fn either(edit formulas: Formulas, condition: Id, a: Id?, b: Id?) -> Id? {
+  if a is none and b is none { return none }
+
+  zero = formulas.number(0.0)
+  formulas.add(:choice(condition, a else zero, b else zero))
+}
+
+// Multiplies or divides a slope. If the slope is a choice that has 0 on one side, only the other
+// side is scaled. So sqrt(max(x, 0)) has a slope of 0 where it's flat, and not one of 0 / 0.
+pub fn scaled(edit formulas: Formulas, slope: Id?, operation: Binary, by: Id) -> Id? {
+  var inner = try slope, choices = List<(Id, Bool)>()
+  while formulas.nodes[inner] is :choice(condition, a, b) {
+    is_first_zero = formulas.constant_at(a) == 0.0
+    if not is_first_zero and formulas.constant_at(b) != 0.0 { break }
+
+    choices.push((condition, is_first_zero))
+    inner = if is_first_zero { b } else { a }
+  }
+
+  var outer: Id? = if operation is :multiply {
+    product(edit formulas, by, inner)
+  } else {
+    formulas.add(:binary(:divide, inner, by))
+  }
+
+  for (condition, is_first_zero) in reverse choices {
+    (a, b): (Id?, Id?) = if is_first_zero { (none, outer) } else { (outer, none) }
+    outer = either(edit formulas, condition, a, b)
+  }
+
+  outer
+}
+
+// Leaves out a factor of 1, and writes one of -1 as a sign.
+fn product(edit formulas: Formulas, a: Id, b: Id) -> Id {
+  for (factor, other) in [(a, b), (b, a)] {
+    if formulas.constant_at(factor) == 1.0 { return other }
+    if formulas.constant_at(factor) == -1.0 {
+      if formulas.nodes[other] is :unary(:negate, positive) { return positive }
+      return formulas.add(:unary(:negate, other))
+    }
+  }
+
+  formulas.add(:binary(:multiply, a, b))
+}
