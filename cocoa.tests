@@ -403,3 +403,56 @@ test "no switch hides a slope that's infinite or undefined" (switched: SwitchedR
     quantity: :amount(1),
   })
 }
+
+// In these, off is exp(-u) where u is large, u is 1085 at 45 degrees, and its slope is 50.
+const steep = "let u = 50 * (T - 23.3)\nlet off = 1 / (1 + exp(u))\nlet gone = exp(-exp(u))"
+
+test "an amount of 0 beside a switch keeps its slope" {
+  switch = each("off", "gone", "off^1e15", "gone + gone^2", "gone^T", "exp(-exp(exp(u)))")
+  scheme = freezing("exp(-1 / T) * (alpha + {switch}) + (alpha + {switch})^2", steep)
+  expect scheme.has_slopes(45.0, [1.0, 0.0], [0.0, F64(-1.0 / 45.0).exp(), 0.0])
+}
+
+test "a switch's slope counts where the rest of the rate brings it back into range" {
+  // The rate rounds to 0 in the first three.
+  (rate, by_temperature) = each(
+    ("1 / ln(1 + exp(u))", -50.0 / 1085.0 / 1085.0),
+    ("1e300 * tanh(off)", -50.0 * (F64(1e300).ln() - 1085.0).exp()),
+    ("sqrt(alpha + off)", -25.0 * F64(-542.5).exp()),
+    ("1e300 * (1 - off)", 50.0 * (F64(1e300).ln() - 1085.0).exp()),
+  )
+
+  expect agrees(freezing(rate, steep).derivatives_at(45.0, [1.0, 0.0])[5], by_temperature)
+}
+
+test "an amount that has nearly run out can move a switch" {
+  size = (2.0 * F64(1e200).ln() - 1085.0).exp()
+  expect freezing("1 / (1 + alpha * exp(u))", steep)
+    .has_slopes(45.0, [1.0, 1e-200], [0.0, -size, -50.0 * size * 1e-200])
+}
+
+test "a switch can be a high power, or the tanh of an exponential" {
+  rate = each("1 / (1 + (T / 23.3)^2000)", "alpha^T / (1 + (T / 23.3)^2000)", "1 - tanh(exp(u))")
+  expect freezing(rate, steep).has_slopes(45.0, [1.0, 0.0], [0.0, 0.0, 0.0])
+
+  // Here it's on, and has a slope of 400 / (0.2 * 2^400).
+  expect freezing("(10 * alpha)^400 / (1 + (10 * alpha)^400)")
+    .has_slopes(45.0, [1.0, 0.2], [0.0, 2000.0 / F64(2).powi(400), 0.0])
+}
+
+test "a clamp around a switch is still flat, and at a tie too" {
+  rate =
+    each("max(alpha * off, 0)^(2/3)", "sqrt(max(0, alpha * gone))", "max(alpha * off, 1 - melt)")
+  expect freezing(rate, steep).has_slopes(each(10.0, 23.3, 45.0), [1.0, 0.0], [0.0, 0.0, 0.0])
+}
+
+test "a slope that can't be told is refused" {
+  rate = each(
+    "sqrt(1 - 1 / (1 + exp(-u)))",
+    "ln(1 + exp(exp(u)))^-0.001",
+    "1 / (1 + exp((T - 23.3) / 1e-320))",
+    "(alpha * gone)^(T - 45)",
+  )
+
+  expect freezing(rate, steep).derivatives_at(45.0, [1.0, 0.0]) fails :derivative_not_finite(_)
+}

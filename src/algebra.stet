@@ -70,3 +70,31 @@ fn product(edit formulas: Formulas, a: Id, b: Id) -> Id {
 
   formulas.add(:binary(:multiply, a, b))
 }
+
+pub fn or_zero(edit formulas: Formulas, number: Id?) -> Id { number else formulas.number(0.0) }
+
+// Like `either`, but with no choice where there's nothing to choose.
+pub fn one_of(edit formulas: Formulas, condition: Id, a: Id?, b: Id?) -> Id? {
+  if a == b { a } else { either(edit formulas, condition, a, b) }
+}
+
+pub fn is_less(edit formulas: Formulas, a: Id?, b: Id?) -> Id {
+  formulas.add(:binary(:less, or_zero(edit formulas, a), or_zero(edit formulas, b)))
+}
+
+pub fn is_zero(edit formulas: Formulas, number: Id?) -> Id {
+  formulas.add(:binary(:equal, or_zero(edit formulas, number), formulas.number(0.0)))
+}
+
+pub fn magnitude(edit formulas: Formulas, id: Id) -> Id {
+  formulas.add(:binary(:max, id, formulas.add(:unary(:negate, id))))
+}
+
+pub fn bounded(edit formulas: Formulas, id: Id, low: F64, high: F64) -> Id {
+  at_least_low = formulas.add(:binary(:max, id, formulas.number(low)))
+  formulas.add(:binary(:min, at_least_low, formulas.number(high)))
+}
+
+pub fn ln_of(edit formulas: Formulas, id: Id) -> Id? {
+  if formulas.constant_at(id) == 1.0 { none } else { formulas.add(:unary(:ln, id)) }
+}

@@ -3,6 +3,7 @@
 import ./differentiation { differentiate }
 import ./formulas { Formulas, Id, Quantity }
 import ./kinetics { Kinetics, Partial, Problem, State, evaluate }
+import ./switches { Switches }
 
 // The formulas start as a copy of the rates', so that a call for rates alone doesn't pay for these.
 // There's a column for each amount and then one for the temperature, with a row for each form. An
@@ -31,10 +32,11 @@ pub fn Derivatives.new(kinetics: Kinetics) -> Derivatives {
   claim result.lists_zeros_of(kinetics)
 
   form_count = kinetics.formulas.form_count
+  switches = Switches.find(kinetics.formulas, kinetics.rates)
   var formulas = kinetics.formulas, columns = List<List<Id?>>()
   for column in 0..=form_count {
     quantity = quantity_of(column, form_count)
-    slopes = differentiate(edit formulas, kinetics.formulas.nodes.size, quantity)
+    slopes = differentiate(edit formulas, kinetics.formulas.nodes.size, quantity, switches)
     zero = formulas.number(0.0)
 
     // A slope of 0 isn't enough, since a step such as if(T < 17, 1, 0) has one and still depends

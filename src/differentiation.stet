@@ -2,21 +2,31 @@
 
 import ./algebra { difference, either, negated, scaled, sum }
 import ./formulas { Binary, Formulas, Id, Node, Quantity, Unary }
+import ./switches { Switches }
 
-// Adds the derivatives of the first `count` nodes, and returns each node's slope.
-pub fn differentiate(edit formulas: Formulas, count: Size, quantity: Quantity) -> List<Id?> {
+// Adds the derivatives of the first `count` nodes, and returns each node's slope. A rate that has a
+// switch takes its slope from `switches`, and passes that on to the net rates.
+pub fn differentiate(
+  edit formulas: Formulas,
+  count: Size,
+  quantity: Quantity,
+  switches: Switches,
+) -> List<Id?> {
   require count <= formulas.nodes.size
   claim formulas.form_count == old formulas.form_count
 
   var slopes = List<Id?>()
   for id in 0..count {
-    slopes.push(match formulas.nodes[id] {
+    var slope: Id? = match formulas.nodes[id] {
       :constant(_) => none
       :input(input) => if input == quantity { formulas.number(1.0) } else { none }
       :unary(operation, a) => unary_slope(edit formulas, id, operation, a, slopes)
       :binary(operation, a, b) => binary_slope(edit formulas, id, operation, a, b, slopes)
       :choice(condition, a, b) => either(edit formulas, condition, slopes[a], slopes[b])
-    })
+    }
+
+    if slope is not none and switches.has(id) { slope = switches.slope(edit formulas, id, slopes) }
+    slopes.push(slope)
   }
 
   slopes

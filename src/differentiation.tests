@@ -11,7 +11,8 @@ fn evaluated(text: Str, point: Point, by: Variable) -> (F64, F64) {
     :temperature => :temperature
   }
 
-  slopes = differentiate(edit scope.formulas, scope.formulas.nodes.size, quantity)
+  switches = Switches.find(scope.formulas, [id])
+  slopes = differentiate(edit scope.formulas, scope.formulas.nodes.size, quantity, switches)
   slope = slopes[id] else scope.formulas.number(0.0)
   (
     value_at(scope.formulas, id, point.x, point.y, point.temperature),

@@ -2,6 +2,7 @@ import ./differentiation { differentiate }
 import ./formula_parser { Scope }
 import ./helpers { parse_all, scope_of_x_and_y }
 import ./model { Tree }
+import ./switches { Switches }
 
 fn text_of(scope: Scope, id: Id) -> Text {
   formula_text(scope.formulas, id, Names.new(["x", "y"], scope.names))
@@ -37,7 +38,8 @@ test "only the brackets that matter are written" {
 test "a formula and its derivative read back as themselves" (tree: Tree) {
   var scope = scope_of_x_and_y()
   formula = parse_all(edit scope, tree.source())
-  slopes = differentiate(edit scope.formulas, scope.formulas.nodes.size, :amount(0))
+  switches = Switches.find(scope.formulas, [formula])
+  slopes = differentiate(edit scope.formulas, scope.formulas.nodes.size, :amount(0), switches)
   for id in [formula, slopes[formula] else formula] {
     expect read_back(edit scope, text_of(scope, id)) == id
   }

@@ -1,0 +1,287 @@
+// The slopes of rates that have a switch, such as 1 / (1 + exp(u)). Once it has gone fully on or
+// off, exp(u) is out of a double's range, and the usual rules give infinity times 0, or a false 0.
+// Here the same rules are applied to wide numbers, and only the rate's own slope has to fit.
+
+import ./algebra {
+  bounded, difference, is_less, is_zero, ln_of, magnitude, one_of, or_zero, scaled, sum,
+}
+import ./formulas { Binary, Formulas, Id, Node }
+import ./wide {
+  Wide, gap, ln_size, minus, narrow, opposite, over, pick, plus, raised, shifted, times, widen,
+  zero,
+}
+
+// A formula is `exponential` if it has an exponential that's only added or multiplied, as in an
+// Arrhenius law. Anything else that's done with one can bring it back into range, as a switch does.
+type Kind = ordinary | exponential | switch
+
+// A higher power counts as an exponential, and so does one whose exponent varies.
+const max_ordinary_power = 10.0
+
+// For each rate that has a switch, its nodes that have an exponential, in order.
+pub type Switches { nodes_of: Map<Id, List<Id>> }
+
+pub fn Switches.find(formulas: Formulas, rates: [Id]) -> Switches {
+  var kinds = List<Kind>(), nodes_of = Map<Id, List<Id>>()
+  for node in formulas.nodes { kinds.push(kind_of(formulas, node, kinds)) }
+  for rate in rates {
+    if kinds[rate] is :switch {
+      nodes_of[rate] = formulas.nodes_used_by(rate).filter(id => kinds[id] is not :ordinary)
+    }
+  }
+
+  Switches { nodes_of }
+}
+
+fn kind_of(formulas: Formulas, node: Node, kinds: [Kind]) -> Kind {
+  match node {
+    :constant(_) | :input(_) | :binary(:less | :at_most | :equal, _, _) => :ordinary
+    :unary(:negate, a) => kinds[a]
+    :unary(_, a) | :binary(:power, a, _) if kinds[a] is not :ordinary => :switch
+    :binary(:divide | :power, _, b) if kinds[b] is not :ordinary => :switch
+    :unary(:exp, _) => :exponential
+    :unary(:ln | :sqrt | :tanh, _) => :ordinary
+    :binary(:power, _, b) => {
+      is_low = formulas.constant_at(b) is some(power) and power.abs() <= max_ordinary_power
+      if is_low { :ordinary } else { :exponential }
+    }
+    :binary(_, a, b) | :choice(_, a, b) => if Int(kinds[a]) > Int(kinds[b]) {
+      kinds[a]
+    } else {
+      kinds[b]
+    }
+  }
+}
+
+pub fn Switches.has(self, rate: Id) -> Bool { @nodes_of.has(rate) }
+
+// Returns a rate's slope, given the slopes of the ordinary nodes that it uses.
+pub fn Switches.slope(self, edit formulas: Formulas, rate: Id, slopes: [Id?]) -> Id? {
+  require @has(rate)
+
+  var parts = Map<Id, Part>()
+  for id in @nodes_of[rate] {
+    parts[id] = part_for(edit formulas, formulas.nodes[id], Known { parts, slopes })
+  }
+
+  narrow(edit formulas, slope_of(edit formulas, parts[rate]))
+}
+
+// A formula whose value is `mantissa * exp(exponent)`, and whose slope is
+// `(drift + growth * mantissa) * exp(exponent)`. So the exponential that dominates it is kept
+// apart, with its slope as the growth, and cancels exactly in exp(u) / (1 + exp(u)).
+data Part { mantissa: Wide, exponent: Id? = none, drift: Wide = zero, growth: Wide = zero }
+
+// The operand of exp or tanh, or a power's exponent, both as a double and as a wide number.
+data Argument { value: Id, wide: Wide, slope: Wide }
+
+// What has been worked out so far. A node that has no part is ordinary.
+data Known { parts: read Map<Id, Part>, slopes: [Id?] }
+
+fn Known.part(self, edit formulas: Formulas, id: Id) -> Part {
+  @parts.get(id)
+    else Part { mantissa: widen(edit formulas, id), drift: widen(edit formulas, @slopes[id]) }
+}
+
+fn Known.argument(self, edit formulas: Formulas, id: Id) -> Argument {
+  part = @parts.get(id) else return Argument {
+    value: id,
+    wide: widen(edit formulas, id),
+    slope: widen(edit formulas, @slopes[id]),
+  }
+
+  wide = value_of(edit formulas, part)
+  value = or_zero(edit formulas, narrow(edit formulas, wide))
+
+  // In exp(-exp(u)) the outer exponential outweighs the inner one's slope, even if u is infinite.
+  slope = slope_of(edit formulas, part)
+  scale = slope.scale.map(scale => finite(edit formulas, scale))
+  Argument { value, wide, slope: Wide { ..slope, scale } }
+}
+
+fn value_of(edit formulas: Formulas, part: Part) -> Wide {
+  shifted(edit formulas, part.mantissa, part.exponent)
+}
+
+fn slope_of(edit formulas: Formulas, part: Part) -> Wide {
+  from_growth = times(edit formulas, part.growth, part.mantissa)
+  shifted(edit formulas, plus(edit formulas, part.drift, from_growth), part.exponent)
+}
+
+fn part_for(edit formulas: Formulas, node: Node, known: Known) -> Part {
+  match node {
+    :unary(:negate, a) => negation(edit formulas, known.part(edit formulas, a))
+    :unary(:exp, a) => {
+      argument = known.argument(edit formulas, a)
+      one = Wide { factor: formulas.number(1.0) }
+      Part { mantissa: one, exponent: argument.value, growth: argument.slope }
+    }
+    :unary(:ln, a) => logarithm(edit formulas, known.part(edit formulas, a))
+    :unary(:sqrt, a) => {
+      half = formulas.number(0.5)
+      power(
+        edit formulas,
+        a,
+        Argument { value: half, wide: Wide { factor: half }, slope: zero },
+        known,
+      )
+    }
+    :unary(:tanh, a) => tanh(edit formulas, a, known)
+    :binary(:power, a, b) => power(edit formulas, a, known.argument(edit formulas, b), known)
+    :binary(operation, a, b) =>
+      combined(edit formulas, operation, known.part(edit formulas, a), known.part(edit formulas, b))
+    :choice(condition, a, b) =>
+      choice(edit formulas, condition, known.part(edit formulas, a), known.part(edit formulas, b))
+    :constant(_) | :input(_) => panic("these are ordinary")
+  }
+}
+
+fn combined(edit formulas: Formulas, operation: Binary, a: Part, b: Part) -> Part {
+  match operation {
+    :add => addition(edit formulas, a, b)
+    :subtract => addition(edit formulas, a, negation(edit formulas, b))
+    :multiply => {
+      from_a = times(edit formulas, a.drift, b.mantissa)
+      Part {
+        mantissa: times(edit formulas, a.mantissa, b.mantissa),
+        exponent: sum(edit formulas, a.exponent, b.exponent),
+        drift: plus(edit formulas, from_a, times(edit formulas, b.drift, a.mantissa)),
+        growth: plus(edit formulas, a.growth, b.growth),
+      }
+    }
+    :divide => {
+      mantissa = over(edit formulas, a.mantissa, b.mantissa)
+      numerator = minus(edit formulas, a.drift, times(edit formulas, b.drift, mantissa))
+      Part {
+        mantissa,
+        exponent: difference(edit formulas, a.exponent, b.exponent),
+        drift: over(edit formulas, numerator, b.mantissa),
+        growth: minus(edit formulas, a.growth, b.growth),
+      }
+    }
+    :min | :max => {
+      // At a tie the flat side wins, as it does in an ordinary formula.
+      (first, second) = if a.drift == zero and a.growth == zero { (b, a) } else { (a, b) }
+      (lower, higher) = if operation is :min { (first, second) } else { (second, first) }
+      excess = minus(edit formulas, value_of(edit formulas, lower), value_of(edit formulas, higher))
+      choice(edit formulas, is_less(edit formulas, excess.factor, none), first, second)
+    }
+    :power | :less | :at_most | :equal => panic("part_for doesn't pass these on")
+  }
+}
+
+fn negation(edit formulas: Formulas, a: Part) -> Part {
+  Part {
+    ..a,
+    mantissa: opposite(edit formulas, a.mantissa),
+    drift: opposite(edit formulas, a.drift),
+  }
+}
+
+fn choice(edit formulas: Formulas, condition: Id, a: Part, b: Part) -> Part {
+  Part {
+    mantissa: pick(edit formulas, condition, a.mantissa, b.mantissa),
+    exponent: one_of(edit formulas, condition, a.exponent, b.exponent),
+    drift: pick(edit formulas, condition, a.drift, b.drift),
+    growth: pick(edit formulas, condition, a.growth, b.growth),
+  }
+}
+
+// The sum takes the exponent and the growth of its larger term.
+fn addition(edit formulas: Formulas, a: Part, b: Part) -> Part {
+  a_leads = is_less(edit formulas, weight(edit formulas, b), weight(edit formulas, a))
+  (lead, other) = (choice(edit formulas, a_leads, a, b), choice(edit formulas, a_leads, b, a))
+  rest = Part {
+    ..other,
+    exponent: gap(edit formulas, a_leads, a.exponent, b.exponent),
+    growth: minus(edit formulas, other.growth, lead.growth),
+  }
+
+  Part {
+    ..lead,
+    mantissa: plus(edit formulas, lead.mantissa, value_of(edit formulas, rest)),
+    drift: plus(edit formulas, lead.drift, slope_of(edit formulas, rest)),
+  }
+}
+
+// The logarithm of a term's size. A mantissa of 0 still has some weight, because its drift may not
+// be 0, and would lose its digits if it were measured against a term such as exp(-1e20).
+fn weight(edit formulas: Formulas, term: Part) -> Id? {
+  size = ln_size(edit formulas, term.mantissa)
+    .map(size => formulas.add(:binary(:max, size, formulas.number(-5000.0))))
+  sum(edit formulas, size, term.exponent)
+}
+
+fn logarithm(edit formulas: Formulas, a: Part) -> Part {
+  number = value_of(edit formulas, a)
+  ln_factor = ln_of(edit formulas, or_zero(edit formulas, number.factor))
+  value = sum(edit formulas, ln_factor, number.scale)
+  slope = plus(edit formulas, over(edit formulas, a.drift, a.mantissa), a.growth)
+
+  // If even the logarithm overflows, its size is unknown. This makes the slope a NaN there.
+  zero_if_finite = difference(edit formulas, value, value)
+  Part {
+    mantissa: widen(edit formulas, value),
+    drift: shifted(edit formulas, slope, zero_if_finite),
+  }
+}
+
+fn power(edit formulas: Formulas, base: Id, b: Argument, known: Known) -> Part {
+  a = known.part(edit formulas, base)
+  mantissa = raised(edit formulas, a.mantissa, b.value)
+  drift = times(edit formulas, a.drift, b.wide)
+  one_less = formulas.add(:binary(:subtract, b.value, formulas.number(1.0)))
+  from_b = exponent_growth(edit formulas, a, b, mantissa)
+  general = Part {
+    mantissa,
+    exponent: scaled(edit formulas, a.exponent, :multiply, b.value),
+    drift: times(edit formulas, drift, raised(edit formulas, a.mantissa, one_less)),
+    growth: plus(edit formulas, times(edit formulas, a.growth, b.wide), from_b),
+  }
+
+  if known.parts.has(base) { return general }
+
+  // A power of an ordinary base is an exponential in its own right, unless the base is 0.
+  exponential = Part {
+    mantissa: Wide { factor: mantissa.factor },
+    exponent: mantissa.scale,
+    growth: plus(edit formulas, over(edit formulas, drift, a.mantissa), from_b),
+  }
+
+  if formulas.constant_at(base) is some(number) and number != 0.0 { return exponential }
+
+  choice(edit formulas, is_zero(edit formulas, base), general, exponential)
+}
+
+// The growth of a^b that comes from b, which is ln(a) * b', or 0 where a^b is 0.
+fn exponent_growth(edit formulas: Formulas, a: Part, b: Argument, mantissa: Wide) -> Wide {
+  if b.slope == zero { return zero }
+
+  base = value_of(edit formulas, a)
+  ln_factor = ln_of(edit formulas, or_zero(edit formulas, base.factor))
+  ln_base = sum(edit formulas, ln_factor, base.scale.map(scale => finite(edit formulas, scale)))
+  growth = times(edit formulas, b.slope, widen(edit formulas, ln_base))
+  pick(edit formulas, is_zero(edit formulas, mantissa.factor), zero, growth)
+}
+
+// The slope of tanh(x) is 4 d / (1 + d)^2, where d is exp(-2 |x|). Near 0, tanh(x) rounds to x,
+// which may be too small for a double.
+fn tanh(edit formulas: Formulas, a: Id, known: Known) -> Part {
+  x = known.argument(edit formulas, a)
+  size = magnitude(edit formulas, x.value)
+  scale = formulas.add(:binary(:multiply, formulas.number(-2.0), size))
+  divisor = formulas.add(:binary(:add, formulas.number(1.0), formulas.add(:unary(:exp, scale))))
+  root = formulas.add(:binary(:divide, formulas.number(2.0), divisor))
+  steepness = Wide { factor: formulas.add(:binary(:multiply, root, root)), scale }
+  curved = Part {
+    mantissa: Wide { factor: formulas.add(:unary(:tanh, x.value)) },
+    drift: times(edit formulas, x.slope, steepness),
+  }
+
+  is_straight = is_less(edit formulas, size, formulas.number(1e-8))
+  choice(edit formulas, is_straight, known.part(edit formulas, a), curved)
+}
+
+fn finite(edit formulas: Formulas, id: Id) -> Id {
+  bounded(edit formulas, id, -F64.max_value(), F64.max_value())
+}
