@@ -1,6 +1,6 @@
 import ./src/formulas { Quantity }
 import ./src/model { Point, Tree, Variable }
-import ./src/switch_model { Shape, SwitchedRate }
+import ./src/switch_model { Decades, Shape, SwitchedRate }
 
 const pairing = """
   form melt, alpha, pair holds 2, seed
@@ -455,4 +455,15 @@ test "a slope that can't be told is refused" {
   )
 
   expect freezing(rate, steep).derivatives_at(45.0, [1.0, 0.0]) fails :derivative_not_finite(_)
+}
+
+type Thousandths = Int where -800_000 <= it <= 800_000
+
+test "a switch written with tanh has its true slope" (drawn: Thousandths, decades: Decades) {
+  steepness = F64(10).powi(decades)
+  scheme = freezing("tanh({steepness} * T)")
+  for u in [F64(drawn) / 1000.0, 12.0, -25.0, 400.0, 1085.0] {
+    expected = (steepness.ln() - 2.0 * u.cosh().ln()).exp()
+    expect scheme.has_slopes(u / steepness, [1.0, 0.0], [0.0, 0.0, expected])
+  }
 }
