@@ -44,10 +44,12 @@ fn unary_slope(edit formulas: Formulas, id: Id, operation: Unary, a: Id, slopes:
       scaled(edit formulas, slope, :divide, twice_root)
     }
     :tanh => {
-      (one, two) = (formulas.number(1.0), formulas.number(2.0))
-      square = formulas.add(:binary(:power, id, two))
-      factor = formulas.add(:binary(:subtract, one, square))
-      scaled(edit formulas, slope, :multiply, factor)
+      // This is a' / cosh(a) / cosh(a). The usual 1 - tanh(a)^2 rounds to 0 long before the slope.
+      rising = formulas.add(:unary(:exp, a))
+      falling = formulas.add(:unary(:exp, formulas.add(:unary(:negate, a))))
+      both = formulas.add(:binary(:add, rising, falling))
+      cosh = formulas.add(:binary(:divide, both, formulas.number(2.0)))
+      scaled(edit formulas, scaled(edit formulas, slope, :divide, cosh), :divide, cosh)
     }
   }
 }
