@@ -1,18 +1,19 @@
 # Notes
 
 ## Open questions
-- **What makes a transformation dominant?** SPEC.md doesn't say. Here it's the one that converts the most fat per unit of time, in either direction, and not the one with the largest rate. So writing `2 a -> 2 b` at half the rate of `a -> b` doesn't change the answer.
-- **Is there one kind of fat?** Here there is, and a unit of each form holds a whole number of units of it. A scheme that follows POP, POS and SOS separately gets a conserved total for each, but a transformation that turns one into another isn't refused.
+- **Does a derivative have to be truer than the arithmetic of its rate?** Here it doesn't. Where a subtraction in a rate rounds to 0, or a part without a switch underflows, that 0 is used in the derivatives too, and a root of it is refused. Refusing them all would stop the solver at an ordinary `1 - switch`. README.md gives these limits.
 
 ## Rules that must always hold
 1. No scheme that I can run creates or destroys fat, by however little, and a transformation that balances is never refused as if it did.
 2. A total that I'm told is conserved is left unchanged by every transformation, and no conserved total is missing.
 3. If I'm told that a derivative is always zero, changing that quantity never changes that form's net rate.
-4. The rates are those of the formulas that I wrote, and the derivatives are the exact derivatives of those rates.
+4. The rates are those of the formulas that I wrote, and the derivatives are the exact derivatives of those rates. I'd rather be refused than be handed a made-up 0, though a slope smaller than 1e-290 may be given as 0.
 5. My solver is never handed a NaN or an infinity as an answer, and a call that fails leaves its output arrays alone.
 6. No transformation converts more fat than the one that I'm told is dominant.
+7. A smooth switch that has gone fully on or off never stops my solver while the rates are finite.
 
 ## Other rules that a user would notice
+- There's one kind of fat. A scheme that follows POP, POS and SOS separately gets a conserved total for each, but a transformation that turns one into another isn't refused.
 - Proportions and a form's fat are whole numbers from 1 to 2^63 - 1, and each side of a transformation has at least one form.
 - A scheme needs at least one form, and may have no transformations. Names are matched by their exact spelling. Transformations have names of their own, which formulas can't use.
 - A formula can nest 200 deep, to protect the caller's stack. Its length has no limit.
@@ -22,5 +23,6 @@
 - If any transformation's rate isn't finite, all four of the solver's calls fail, even if that transformation changes nothing.
 - A derivative is listed as always zero only if the quantity appears in the rate of no transformation that changes the form. So `T - T`, `0 * T` and a step in T aren't listed. A form that a transformation gives back, such as a seed, isn't changed by it.
 - The derivative of an `if` is that of the branch that's taken, so a jump adds nothing. At a tie, `min` and `max` take the slope of their second argument, or 0 if either argument's slope is plainly 0.
-- A tie for dominant goes to the transformation that was written first, and none is dominant if no fat is moving.
+- The dominant transformation converts the most fat per unit of time, in either direction, so it may not have the largest rate. A tie goes to the transformation that was written first, and none is dominant if no fat is moving.
+- A rate with a switch has the slope of its formula as written, even where an overflow has made the rate itself 0, as in `1 / ln(1 + exp(u))`.
 - Formulas are evaluated in doubles, in the order written. In a formula's text, parts that are constant appear as their values.

@@ -23,6 +23,21 @@ If a rate or a derivative comes out infinite or undefined, the call fails and sa
 - Write `max(alpha, 0)^(2/3)` for a root of an amount that may be 0, where the bare root's slope is infinite.
 - Switch off a formula that divides by the undercooling with `if`, as in `if(T < 23.3, exp(-9000 / (T * (23.3 - T)^2)), 0)`. If you clamp the undercooling with `max` instead, the derivative may divide by 0.
 
+### Steep switches
+A smooth switch may be as steep as you like, on the temperature or on an amount:
+
+    freeze: melt -> alpha at 0.2 * melt / (1 + exp((T - 23.3) / 0.02))
+
+You get its derivatives even where the exponential is too large or too small for a double. A rate counts as having a switch if it divides by an exponential, or puts one through a power, `exp`, `ln`, `sqrt` or `tanh`. A power counts as an exponential if its exponent varies, or is more than 10 in size. Such a rate's derivatives take several times as long, and their printed formulas run to thousands of characters, since they keep each exponential's size apart.
+
+A slope smaller than 1e-290 may be given as 0. These slopes can't be told, so they're refused even though the true one may be finite:
+- One that passes through a division by 0 or `ln(0)`, as in `1 / (1 / melt + 1 / alpha)` at alpha = 0.
+- One of a root of something that is 0 or has rounded to 0, as in `sqrt(1 - 1 / (1 + exp(-u)))` for a large u. Write that switch as `1 / (1 + exp(u))`, which has no subtraction.
+- One that overflows outside a switch, such as an exponent's own slope in `exp(T / 1e-320)`.
+- One that needs the logarithm of `exp(exp(u))` where `exp(u)` overflows, or a power whose exponent overflows and whose base is 1 or negative.
+
+Derivatives are otherwise rounded as rates are. Subtracting nearly equal numbers loses digits, so `melt * (1 - 1 / (1 + exp(-u)))` and its slope by melt are both 0 from u = 37, and `min` and `max` see a tie between numbers that round alike. And only a switch's exponentials are kept in range: anything else that underflows counts as 0, such as the exponential in `1e200 * exp(-u)`, which has no switch.
+
 ## Calling it
 ```c
 #include <stdio.h>
@@ -79,6 +94,7 @@ These are about the scheme as it was read. Reading its text is only tested.
 
 The rest is only tested, by examples and on generated input:
 - Rates, net rates and derivatives have the right values, and the calls succeed where they should. They're compared with an independent model, and derivatives with finite differences too.
+- A switch has its true slopes wherever the rate is finite, and doesn't hide one that's infinite. Switches of many shapes, up to a steepness of 5e307, are compared with slopes that were worked out on paper.
 - The totals are independent, and none is missing. They're compared with the rank of the proportions.
 - A formula that's written as text reads back as the same formula.
 
