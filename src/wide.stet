@@ -74,7 +74,9 @@ pub fn plus(edit formulas: Formulas, a: Wide, b: Wide) -> Wide {
 }
 
 pub fn minus(edit formulas: Formulas, a: Wide, b: Wide) -> Wide {
-  plus(edit formulas, a, opposite(edit formulas, b))
+  if a.factor is none { return opposite(edit formulas, b) }
+
+  plus(edit formulas, a, Wide { ..b, factor: minus_sign(edit formulas, b.factor) })
 }
 
 // The factor's size moves into the scale first, since a large power of it could overflow.
@@ -109,10 +111,16 @@ pub fn ln_size(edit formulas: Formulas, number: Wide) -> Id? {
 // The other term's scale, less that of the one that leads. The scale of an exponential of an
 // exponential may itself be infinite. Two of those count as level, since nothing is left of either.
 pub fn gap(edit formulas: Formulas, a_leads: Id, a: Id?, b: Id?) -> Id? {
-  apart = try difference(edit formulas, b, a)
-  signed = either(edit formulas, a_leads, apart, negated(edit formulas, apart))
+  apart = sum(edit formulas, b, minus_sign(edit formulas, a))
+  signed = either(edit formulas, a_leads, apart, minus_sign(edit formulas, apart))
   (left, right) = (a else return signed, b else return signed)
   either(edit formulas, formulas.add(:binary(:equal, left, right)), none, signed)
+}
+
+// Unlike `negated`, this doesn't look inside choices. A sum has one for each of its terms, so that
+// would take quadratic time.
+fn minus_sign(edit formulas: Formulas, number: Id?) -> Id? {
+  formulas.add(:unary(:negate, try number))
 }
 
 // A size to divide a number by, which leaves 0 as 0 and an infinity as an infinity.

@@ -4,6 +4,7 @@
 #include <stdio.h>
 #include <stdlib.h>
 #include <string.h>
+#include <time.h>
 #include "cocoa.h"
 
 #define EXPECT(condition)                                                    \
@@ -203,6 +204,32 @@ static void test_large_scheme(size_t n) {
   cocoa_drop_Scheme(&scheme);
 }
 
+// Compiling this would take many minutes if its cost grew with the square of the rate's length.
+static void test_long_rate_with_a_switch(int terms) {
+  char *text;
+  size_t size;
+  FILE *out = open_memstream(&text, &size);
+  EXPECT(out);
+  fprintf(out, "form a, b\nlong: a -> b at 1 / (1 + exp(50 * T))");
+  for (int i = 0; i < terms; i++) fprintf(out, " + a * T");
+  fclose(out);
+
+  clock_t start = clock();
+  cocoa_Scheme scheme = compile(text);
+  EXPECT(clock() - start < 60 * CLOCKS_PER_SEC);
+
+  cocoa_MutableF64Slice work = new_work(&scheme);
+  double amounts[] = {1, 0}, by_amount[4], by_temperature[2];
+  cocoa_State state = {.temperature = 45, .amounts = {amounts, 2}};
+  EXPECT(cocoa_Scheme_derivatives(&scheme, &state, work, (cocoa_MutableF64Slice){by_amount, 4},
+                                  (cocoa_MutableF64Slice){by_temperature, 2}).kind == OK);
+  EXPECT(by_amount[1] == 45.0 * terms && by_temperature[1] == terms);
+
+  free(work.data);
+  free(text);
+  cocoa_drop_Scheme(&scheme);
+}
+
 int main(void) {
   cocoa_Scheme scheme = compile(PAIRING);
   test_forms_and_totals(&scheme);
@@ -212,6 +239,7 @@ int main(void) {
   test_threads_share_a_scheme(&scheme);
   test_deep_formula_on_a_small_stack();
   test_large_scheme(1000);
+  test_long_rate_with_a_switch(20000);
   cocoa_drop_Scheme(&scheme);
   puts("The C tests passed.");
 }
