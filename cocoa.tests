@@ -467,3 +467,14 @@ test "a switch written with tanh has its true slope" (drawn: Thousandths, decade
     expect scheme.has_slopes(u / steepness, [1.0, 0.0], [0.0, 0.0, expected])
   }
 }
+
+test "a power that's 0 because its exponent passes through ln(0) has no made-up slope" {
+  // At 2 degrees these are alpha^0.69, whose slope at alpha = 0 is infinite.
+  scheme = freezing(each("if(T < 5, 2, 3)^ln(alpha)", "T^ln(alpha)"))
+  expect scheme.derivatives_at(2.0, [1.0, 0.0]) fails :derivative_not_finite(Partial {
+    form: 0,
+    quantity: :amount(1),
+  })
+
+  expect freezing("alpha^T").has_slopes(2.0, [1.0, 0.0], [0.0, 0.0, 0.0])
+}

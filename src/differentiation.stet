@@ -1,6 +1,6 @@
 // Symbolic differentiation. A *slope* is the formula for a node's derivative, or none if that's 0.
 
-import ./algebra { difference, either, negated, scaled, sum }
+import ./algebra { difference, either, is_zero, magnitude, negated, scaled, sum }
 import ./formulas { Binary, Formulas, Id, Node, Quantity, Unary }
 import ./switches { Switches }
 
@@ -108,7 +108,8 @@ fn base_slope(edit formulas: Formulas, a: Id, b: Id, slope_a: Id?) -> Id? {
 }
 
 // The slope of a^b that comes from b, which is a^b * ln(a) * b'. That would be a NaN for an amount
-// of 0, where the slope is really 0.
+// of 0, where the slope is really 0. The base has to be 0 too, since 2^ln(x) is 0 at x = 0, and its
+// slope there is infinite.
 fn exponent_slope(edit formulas: Formulas, power: Id, a: Id, slope_b: Id?) -> Id? {
   if slope_b is none { return none }
 
@@ -117,7 +118,6 @@ fn exponent_slope(edit formulas: Formulas, power: Id, a: Id, slope_b: Id?) -> Id
   slope = scaled(edit formulas, slope_b, :multiply, factor)
   if formulas.constant_at(a) is some(base) and base > 0.0 { return slope }
 
-  zero = formulas.number(0.0)
-  vanishes = formulas.add(:binary(:equal, power, zero))
-  either(edit formulas, vanishes, none, slope)
+  larger = formulas.add(:binary(:max, magnitude(edit formulas, a), power))
+  either(edit formulas, is_zero(edit formulas, larger), none, slope)
 }
