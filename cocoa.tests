@@ -478,3 +478,10 @@ test "a power that's 0 because its exponent passes through ln(0) has no made-up 
 
   expect freezing("alpha^T").has_slopes(2.0, [1.0, 0.0], [0.0, 0.0, 0.0])
 }
+
+test "a negligible power of an Arrhenius constant leaves the slopes of the rest of a sum alone" {
+  // The constant is about 1e47 at 300 degrees, and its exponential is about 1e-53.
+  constant = "let k = 1e100 * exp(-70000 / (T + 273.15))"
+  scheme = freezing("(alpha / k)^{each(300, 1e9, 1e30)} + exp(-T / 100)", constant)
+  expect scheme.has_slopes(300.0, [1.0, each(0.0, 0.5)], [0.0, 0.0, -F64(-3).exp() / 100.0])
+}

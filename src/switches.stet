@@ -205,11 +205,14 @@ fn addition(edit formulas: Formulas, a: Part, b: Part) -> Part {
 }
 
 // The logarithm of a term's size. A mantissa of 0 still has some weight, because its drift may not
-// be 0, and would lose its digits if it were measured against a term such as exp(-1e20).
+// be 0, and would lose its digits if it were measured against a term such as exp(-1e20). A large
+// exponent adds nothing to that, or a negligible term would lead, and cost the other its digits.
 fn weight(edit formulas: Formulas, term: Part) -> Id? {
-  size = ln_size(edit formulas, term.mantissa)
-    .map(size => formulas.add(:binary(:max, size, formulas.number(-5000.0))))
-  sum(edit formulas, size, term.exponent)
+  ln_mantissa = ln_size(edit formulas, term.mantissa) else return term.exponent
+  size = or_zero(edit formulas, sum(edit formulas, ln_mantissa, term.exponent))
+  below = term.exponent.map(exponent => formulas.add(:binary(:min, exponent, formulas.number(0.0))))
+  least = or_zero(edit formulas, sum(edit formulas, formulas.number(-5000.0), below))
+  formulas.add(:binary(:max, size, least))
 }
 
 fn logarithm(edit formulas: Formulas, a: Part) -> Part {
