@@ -1,8 +1,12 @@
+import random
+import ./drawing { draw_formula, draw_point }
 import ./helpers { parse_all, scope_of_x_and_y, value_at }
 import ./model { Function, Operator, Point, Tree, Variable }
+import ./range_model
 
-// Returns a formula's value and its derivative.
-fn evaluated(text: Str, point: Point, by: Variable) -> (F64, F64) {
+data Differentiated { formulas: Formulas, value: Id, slope: Id }
+
+fn differentiated(text: Str, by: Variable) -> Differentiated {
   var scope = scope_of_x_and_y()
   id = parse_all(edit scope, text)
   quantity: Quantity = match by {
@@ -14,10 +18,19 @@ fn evaluated(text: Str, point: Point, by: Variable) -> (F64, F64) {
   switches = Switches.find(scope.formulas, [id])
   slopes = differentiate(edit scope.formulas, scope.formulas.nodes.size, quantity, switches)
   slope = slopes[id] else scope.formulas.number(0.0)
+  Differentiated { formulas: scope.formulas, value: id, slope }
+}
+
+fn Differentiated.at(self, point: Point) -> (F64, F64) {
   (
-    value_at(scope.formulas, id, point.x, point.y, point.temperature),
-    value_at(scope.formulas, slope, point.x, point.y, point.temperature),
+    value_at(@formulas, @value, point.x, point.y, point.temperature),
+    value_at(@formulas, @slope, point.x, point.y, point.temperature),
   )
+}
+
+// Returns a formula's value and its derivative.
+fn evaluated(text: Str, point: Point, by: Variable) -> (F64, F64) {
+  differentiated(text, by).at(point)
 }
 
 fn slope_by_x(text: Str, x: F64) -> F64 {
@@ -30,6 +43,42 @@ test "values and derivatives agree with the model's" (tree: Tree, by: Variable) 
   expected = tree.at(somewhere, by) else return
   (value, slope) = evaluated(tree.source(), somewhere, by)
   expect value.is_near(expected.value, 1e-8) and slope.is_near(expected.slope, 1e-8)
+}
+
+test "any formula has the model's slope or is rightly refused, in any state" (seed: u64) {
+  var rng = random.new(seed), mistakes = List<Text>()
+  for _ in 0..20 {
+    formula = draw_formula(edit rng, rng.between(1, 3))
+    for by in Variable.all {
+      compiled = differentiated(formula.source(), by)
+      for _ in 0..6 {
+        point = draw_point(edit rng)
+        (value, slope) = compiled.at(point)
+        expect value == formula.double(point) or value.is_nan() and formula.double(point).is_nan()
+        if value.is_finite() and not formula.slope(point, by).allows(slope) {
+          mistakes.push("{formula.source()} has a slope of {slope} by {by} at {point}")
+        }
+      }
+    }
+  }
+
+  expect mistakes == []
+}
+
+// Otherwise the test above could pass because the model allowed anything.
+test "the model allows just one answer for nine slopes in ten, and some of those are refusals" {
+  var rng = random.new(1), kinds = List<range_model.Kind>(), count = 0
+  while count < 3000 {
+    (formula, point) = (draw_formula(edit rng), draw_point(edit rng))
+    if not formula.double(point).is_finite() { continue }
+
+    count += 1
+    slope = formula.slope(point, Variable.all[count % 3])
+    if slope.is_sharp() { kinds.push(slope.kind) }
+  }
+
+  expect kinds.size >= 2700
+  expect kinds.count(kind => kind is :known) >= 900 and kinds.has(:flat) and kinds.has(:undefined)
 }
 
 // Unlike the model, this knows no rules of calculus.

@@ -1,0 +1,80 @@
+// Draws formulas and states from a seed. Their numbers come from short lists, so that an amount is
+// often 0, and often tied with a constant or another amount.
+
+import random { Rng }
+import ./model { Function, Operator, Point, Variable }
+import ./range_model { Formula }
+
+fn one_of<T: Copy>(edit rng: Rng, items: [T]) -> T { items[rng.below(items.size)] }
+
+pub fn draw_point(edit rng: Rng) -> Point {
+  amounts = [0.0, 0.0, 0.0, 0.5, 0.5, 1.0, 0.1, -1e-3, 1e-12, 1e-200, 3e4, rng.float()]
+  Point {
+    x: one_of(edit rng, amounts),
+    y: one_of(edit rng, amounts),
+    temperature: one_of(edit rng, [-40.0, 0.0, 18.0, 23.3, 23.3, 45.0, 300.0, 50.0 * rng.float()]),
+  }
+}
+
+fn number(value: F64) -> Formula { :number(value) }
+fn Formula.plus(self, other: Formula) -> Formula { :combine(:add, self, other) }
+fn Formula.minus(self, other: Formula) -> Formula { :combine(:subtract, self, other) }
+fn Formula.times(self, other: Formula) -> Formula { :combine(:multiply, self, other) }
+fn Formula.over(self, other: Formula) -> Formula { :combine(:divide, self, other) }
+fn Formula.raised(self, power: F64) -> Formula { :combine(:power, self, number(power)) }
+fn Formula.exp(self) -> Formula { :call(:exp, self) }
+
+const temperature = Formula.variable(:temperature)
+
+fn draw_amount(edit rng: Rng) -> Formula { :variable(one_of(edit rng, [Variable.x, :y])) }
+
+fn draw_arrhenius(edit rng: Rng) -> Formula {
+  (factor, energy) = one_of(edit rng, [(1.0, 900.0), (1e13, 9e3), (1e40, 3e4), (1e100, 7e4)])
+  number(factor).times(number(-energy).over(temperature.plus(number(273.15))).exp())
+}
+
+// A switch on the temperature or an amount, which in most states has gone fully on or off.
+fn draw_switch(edit rng: Rng) -> Formula {
+  distance = if rng.chance(0.6) {
+    temperature.minus(number(one_of(edit rng, [23.3, 33.8])))
+  } else {
+    draw_amount(edit rng).minus(number(one_of(edit rng, [0.0, 0.1, 0.5])))
+  }
+
+  steepness = one_of(edit rng, [0.5, 17.0, 33.0, 50.0, 1500.0, 1e6])
+  u = number(one_of(edit rng, [steepness, -steepness])).times(distance)
+  (one, rising) = (number(1.0), u.exp())
+  one_of(edit rng, [
+    one.over(one.plus(rising)),
+    one.minus(one.over(one.plus(rising))),
+    rising.over(one.plus(rising)),
+    one.plus(rising).raised(-0.5),
+    one.over(one.plus(:combine(:power, number(10.0), u))),
+    Formula.call(:negate, rising).exp(),
+    number(0.5).times(one.plus(:call(:tanh, u))),
+  ])
+}
+
+// Any formula at all, whose leaves may be Arrhenius constants and switches.
+pub fn draw_formula(edit rng: Rng, depth: Int = 3) -> Formula {
+  if depth == 0 or rng.chance(0.1) {
+    return match rng.below(8) {
+      0..=2 => :variable(one_of(edit rng, Variable.all))
+      3 | 4 => number(one_of(edit rng, [0.0, 0.0, 0.5, 1.0, 2.0, 3.0, -1.0, 23.3, 1e-9, 1e13]))
+      5 => draw_arrhenius(edit rng)
+      else => draw_switch(edit rng)
+    }
+  }
+
+  a = draw_formula(edit rng, depth - 1)
+  match rng.below(11) {
+    0..=2 => :call(one_of(edit rng, Function.all), a)
+    3 => :if_less(
+      draw_formula(edit rng, 0),
+      draw_formula(edit rng, 0),
+      a,
+      draw_formula(edit rng, depth - 1),
+    )
+    else => :combine(one_of(edit rng, Operator.all), a, draw_formula(edit rng, depth - 1))
+  }
+}
