@@ -1,5 +1,8 @@
+import random
+import ./src/drawing { draw_point, draw_rate }
 import ./src/formulas { Quantity }
 import ./src/model { Point, Tree, Variable }
+import ./src/range_model { Slope }
 import ./src/switch_model { Decades, Shape, SwitchedRate }
 
 const pairing = """
@@ -211,7 +214,7 @@ type Count = Int where 0 <= it <= 3
 // back.
 data Step { bundles: Count, from_y: Bool, swapped: Count, seeds: Count, rate: Tree }
 
-fn Step.source(self, name: Str) -> Text {
+fn Step.source(self, name: Str, rate: Str) -> Text {
   var consumed = "{@seeds + 1} y", produced = "{@seeds + 1} y"
   if @bundles > 0 {
     consumed.add(" + {2 * @bundles} {if @from_y { "y" } else { "x" }}")
@@ -223,7 +226,7 @@ fn Step.source(self, name: Str) -> Text {
     produced.add(" + {@swapped} x")
   }
 
-  "{name}: {consumed} -> {produced} at {@rate.source()}\n"
+  "{name}: {consumed} -> {produced} at {rate}\n"
 }
 
 fn Step.changes(self) -> [F64; 3] {
@@ -239,7 +242,7 @@ test "a whole scheme agrees with the model" (generated: List<Step>, by: Variable
 
   var source = "form x, y, z holds 2\n", net = [0.0; 3], slopes = [0.0; 3], flows = List<F64>()
   for at, step in steps {
-    source.add(step.source("step{at}"))
+    source.add(step.source("step{at}", step.rate.source()))
     rate = step.rate.at(point, by) else panic("the others were left out")
     changes = step.changes()
     for form, change in changes {
@@ -266,6 +269,44 @@ test "a whole scheme agrees with the model" (generated: List<Step>, by: Variable
 
   largest = if scheme.dominant_at(point.temperature, amounts) is some(at) { flows[at] } else { 0.0 }
   expect flows.all(flow => flow <= largest + 1e-7)
+}
+
+test "switches, clamps and amounts of 0 together never stop the solver or spoil a slope" (
+  steps: [Step; 2],
+  seed: u64,
+) {
+  var rng = random.new(seed), source = "form x, y, z holds 2\n", mistakes = List<Text>()
+  rates = [draw_rate(edit rng), draw_rate(edit rng, 1)]
+  for at, step in steps { source.add(step.source("step{at}", rates[at].source())) }
+
+  scheme = Scheme.compile(source)
+  for _ in 0..12 {
+    point = draw_point(edit rng)
+    (amounts, values) = ([point.x, point.y, 0.0], rates.map(rate => rate.double(point)))
+    if values.find_where(value => not value.is_finite()) is some(at) {
+      expect scheme.derivatives_at(point.temperature, amounts) fails :rate_not_finite(which)
+        and which == at
+      continue
+    }
+
+    expect scheme.rates_at(point.temperature, amounts) == values
+    columns = scheme.derivatives_at(point.temperature, amounts)
+    for (by, column) in [(Variable.x, 0), (:y, 1), (:temperature, 3)] {
+      slopes = rates.map(rate => rate.slope(point, by))
+      for form in 0..3 {
+        var expected = Slope { kind: :absent }
+        for at, step in steps {
+          expected = expected.plus(slopes[at].times(step.changes()[form]))
+        }
+
+        if not expected.allows(columns[3 * column + form]) {
+          mistakes.push("{source}has a wrong slope of form {form} by {by} at {point}")
+        }
+      }
+    }
+  }
+
+  expect mistakes == []
 }
 
 // A scheme in which melt freezes at this rate.

@@ -41,6 +41,11 @@ fn draw_switch(edit rng: Rng) -> Formula {
     draw_amount(edit rng).minus(number(one_of(edit rng, [0.0, 0.1, 0.5])))
   }
 
+  switch_on(edit rng, distance)
+}
+
+// A switch that flips as `distance` passes through 0.
+fn switch_on(edit rng: Rng, distance: Formula) -> Formula {
   steepness = one_of(edit rng, [0.5, 17.0, 33.0, 50.0, 1500.0, 1e6])
   u = number(one_of(edit rng, [steepness, -steepness])).times(distance)
   (one, rising) = (number(1.0), u.exp())
@@ -76,5 +81,39 @@ pub fn draw_formula(edit rng: Rng, depth: Int = 3) -> Formula {
       draw_formula(edit rng, depth - 1),
     )
     else => :combine(one_of(edit rng, Operator.all), a, draw_formula(edit rng, depth - 1))
+  }
+}
+
+// A rate as a researcher might write it, following README.md's two habits. It has slopes in every
+// state, and often has several switches and clamps.
+pub fn draw_rate(edit rng: Rng, depth: Int = 2) -> Formula {
+  if depth == 0 { return draw_factor(edit rng) }
+
+  (a, b) = (draw_rate(edit rng, depth - 1), draw_rate(edit rng, depth - 1))
+  match rng.below(12) {
+    0..=3 => a.times(b)
+    4 => a.plus(b)
+    5 => a.minus(b)
+    6 => :combine(one_of(edit rng, [Operator.min, :max]), a, b)
+    7 => :combine(one_of(edit rng, [Operator.min, :max]), a.times(b), number(0.0))
+    8 => :if_less(draw_amount(edit rng), number(0.5), a, b)
+    9 => a.over(number(1.0).plus(b.raised(2.0)))
+    else => a.times(switch_on(edit rng, b.minus(number(0.5))))
+  }
+}
+
+fn draw_factor(edit rng: Rng) -> Formula {
+  (amount, zero, undercooling) =
+    (draw_amount(edit rng), number(0.0), number(23.3).minus(temperature))
+  nucleation = number(-30.0).over(undercooling.raised(2.0)).exp()
+  match rng.below(12) {
+    0 | 1 => amount
+    2 => Formula.combine(:max, amount, zero).raised(2.0 / 3.0)
+    3 => Formula.combine(:max, amount.times(draw_switch(edit rng)), zero).raised(2.0 / 3.0)
+    4 => :combine(:max, undercooling, zero)
+    5 => :if_less(zero, undercooling, nucleation, zero)
+    6 => draw_arrhenius(edit rng)
+    7 => amount.times(draw_switch(edit rng))
+    else => draw_switch(edit rng)
   }
 }

@@ -107,7 +107,11 @@ pub fn Slope.is_sharp(self) -> Bool {
   @kind is not :unknown and not @may_be_refused and high - low <= 1e-6 * @range.size() + 1e-290
 }
 
-fn Slope.plus(self, other: Slope) -> Slope {
+pub fn Slope.times(self, factor: F64) -> Slope {
+  Slope { ..self, range: @range.times(around(factor)) }
+}
+
+pub fn Slope.plus(self, other: Slope) -> Slope {
   Slope {
     kind: if Int(@kind) > Int(other.kind) { @kind } else { other.kind },
     range: @range.plus(other.range),
@@ -220,7 +224,7 @@ fn Rules.underflowed(self, number: Range) -> Range {
 
 fn Rules.call(self, function: Function, a: Part) -> (Range?, Slope) {
   match function {
-    :negate => (a.value?.negated(), @chain(a.slope, around(-1.0)))
+    :negate => (a.value?.negated(), a.slope.times(-1.0))
     :exp => (a.value?.exp(), @chain(a.slope, a.value?.exp()))
     :ln => (a.value?.ln(), @chain(a.slope, a.value?.inverse(), a.is_zero()))
     :sqrt => @power(a, Part { double: 0.5, value: around(0.5), slope: Slope { kind: :absent } })
@@ -239,7 +243,7 @@ fn tanh_slope(number: Range?) -> Range? {
 fn Rules.combine(self, operator: Operator, a: Part, b: Part) -> (Range?, Slope) {
   match operator {
     :add => (sum(a.value, b.value), a.slope.plus(b.slope))
-    :subtract => (sum(a.value, b.value?.negated()), a.slope.plus(@chain(b.slope, around(-1.0))))
+    :subtract => (sum(a.value, b.value?.negated()), a.slope.plus(b.slope.times(-1.0)))
     :multiply => {
       from_a = @chain(a.slope, b.value).cut_off_by(b)
       (product(a.value, b.value), from_a.plus(@chain(b.slope, a.value).cut_off_by(a)))
