@@ -31,6 +31,7 @@ pub type Scheme {
       and every transformation in @transformations { gain_of(transformation, total.weights) == 0 }
   }
 
+  claim @kinetics.weighs(@transformations, @forms)
   claim @derivatives.lists_zeros_of(@kinetics)
 
 // `total_too_large` means that a conserved total needs a weight that doesn't fit in 64 bits.

@@ -44,36 +44,60 @@ pub fn fat_in(side: [Term], forms: [Form]) -> Integer {
   fat
 }
 
-// Returns how much of each form one run adds. A form that it gives back, as it does a seed
-// crystal, is left out.
-pub fn Transformation.changes(self) -> Map<Size, Integer> {
-  var changes = Map<Size, Integer>()
-  for (side, sign) in [(@consumed[..], -1), (@produced[..], 1)] {
-    for term in side {
-      edit change = changes.get_or_insert(term.form, Integer.from_int(0))
-      change = change.add_int(sign * term.count)
+// How many units of a form are on one side of a transformation.
+pub spec fn count_of(side: [Term], form: Int) -> Int {
+  side.sum(term => if term.form == form { term.count } else { 0 })
+}
+
+// How much of a form one run adds. That's 0 for one that it gives back, as it does a seed crystal.
+pub spec fn change_of(transformation: Transformation, form: Int) -> Int {
+  count_of(transformation.produced, form) - count_of(transformation.consumed, form)
+}
+
+// No list is long enough for its counts to overflow an i128.
+pub fn Transformation.change(self, form: Int) -> i128 {
+  claim result == change_of(self, form)
+
+  count_in(@produced, form) - count_in(@consumed, form)
+}
+
+fn count_in(side: [Term], form: Int) -> i128 {
+  claim result == count_of(side, form)
+
+  var count: i128 = 0
+  for term in side {
+    if term.form == form { count += term.count }
+  }
+
+  count
+}
+
+// How much fat one run moves from some forms to others, which is what the growing forms gain.
+pub spec fn fat_moved_by(transformation: Transformation, forms: [Form]) -> Int {
+  range_list(0, forms.size).sum(form => max(change_of(transformation, form), 0) * forms[form].fat)
+}
+
+// Whether a double is the nearest one to a whole number.
+pub spec fn is_rounded(double: F64, exact: Int) -> Bool {
+  any number: Integer {
+    number.value() == exact and identical(number.to_float(), some(double))
+  }
+}
+
+pub fn Transformation.fat_converted(self, forms: [Form]) -> F64 {
+  claim is_rounded(result, fat_moved_by(self, forms))
+
+  var fat = Integer.from_int(0)
+  for form in 0..forms.size {
+    invariant fat.value() == fat_moved_by(self, forms[..form])
+
+    change = @change(form)
+    if change > 0 {
+      fat = fat.add(Integer.from_i128(change).mul_int(forms[form].fat))
     }
   }
 
-  changes.retain((_, change) => not change.is_zero())
-  changes
-}
-
-// Returns how much fat one run moves from some forms to others.
-pub fn Transformation.fat_converted(self, forms: [Form]) -> Integer {
-  require @is_among(forms.size)
-
-  var fat = Integer.from_int(0)
-  for form, change in @changes() {
-    if not change.negative { fat = fat.add(change.mul_int(forms[form].fat)) }
-  }
-
-  fat
-}
-
-// Rounds a change or an amount of fat, for use with rates.
-pub fn to_double(number: Integer) -> F64 {
-  number.to_float() else panic("sums of products of two Ints are far below the largest double")
+  fat.to_float() else panic("sums of products of two Ints are far below the largest double")
 }
 
 pub fn Transformation.balance(self, forms: [Form]) -> Balance {

@@ -34,3 +34,36 @@ test "a difference that 64 or 128 bits would wrap away is noticed" {
   expect balance_of([huge], many[..1], many) == :creates_fat
   expect balance_of([huge], many, many) == :balanced
 }
+
+type Side = List<(Place, Positive)> where it.size <= 6
+type Place = Int where 0 <= it < 3
+
+fn terms_of(side: Side) -> List<Term> { side.map(((form, count)) => Term { form, count }) }
+
+// The model takes fat out of each form and puts it in, in doubles, so it can't see a difference
+// that's much smaller than a term.
+test "the fat converted is what the growing forms gain, for proportions of any size" (
+  fats: [Positive; 3],
+  consumed: Side,
+  produced: Side,
+) {
+  var gains = [0.0; 3], handled = 0.0
+  for (side, sign) in [(consumed[..], -1.0), (produced[..], 1.0)] {
+    for (form, count) in side {
+      gains[form] += sign * F64(count) * F64(fats[form])
+      handled += F64(count) * F64(fats[form])
+    }
+  }
+
+  transformation = Transformation {
+    name: "change",
+    consumed: terms_of(consumed),
+    produced: terms_of(produced),
+  }
+
+  converted = transformation.fat_converted(fats.map(fat => Form { name: "form", fat }))
+  expect converted.is_near(
+    max(gains[0], 0.0) + max(gains[1], 0.0) + max(gains[2], 0.0),
+    1e-14 * handled,
+  )
+}

@@ -1,8 +1,8 @@
 // The rate of each transformation, and the net rate of each form that follows from them.
 
-import ./balance { to_double }
+import ./balance { Form, Transformation, fat_moved_by, is_rounded }
 import ./formulas { Formulas, Id, Quantity }
-import ./scheme_parser { Draft }
+import ./scheme_parser { Draft, Entry }
 
 // Where a solver has got to. There's an amount for each form.
 pub data State { temperature: F64, amounts: [F64] }
@@ -31,19 +31,36 @@ pub type Kinetics {
   where net_rates.size == formulas.form_count and fat_converted.size == rates.size,
     rates.all(id => id < formulas.nodes.size) and net_rates.all(id => id < formulas.nodes.size)
 
+// Whether each flow is weighed by the fat that one run of its transformation converts.
+pub spec fn Kinetics.weighs(self, transformations: [Transformation], forms: [Form]) -> Bool {
+  @fat_converted.size == transformations.size and every at, transformation in transformations {
+    is_rounded(@fat_converted[at], fat_moved_by(transformation, forms))
+  }
+}
+
 pub fn Kinetics.new(draft: Draft) -> Kinetics {
-  var formulas = draft.formulas, sums = List<Id?>.filled(draft.forms.size, none)
-  for entry in draft.entries {
-    for form, change in entry.transformation.changes() {
-      sums[form] = add_multiple(edit formulas, sums[form], to_double(change), entry.rate)
+  claim result.weighs(draft.entries.map(entry => entry.transformation), draft.forms)
+
+  var formulas = draft.formulas, net_rates = List<Id>()
+  for form in 0..draft.forms.size {
+    net_rates.push(add_net_rate(edit formulas, draft.entries, form))
+  }
+
+  rates = draft.entries.map(entry => entry.rate)
+  fat_converted = draft.entries.map(entry => entry.transformation.fat_converted(draft.forms))
+  Kinetics { formulas, rates, net_rates, fat_converted }
+}
+
+fn add_net_rate(edit formulas: Formulas, entries: [Entry], form: Int) -> Id {
+  var sum: Id? = none
+  for entry in entries {
+    change = entry.transformation.change(form)
+    if change != 0 {
+      sum = add_multiple(edit formulas, sum, F64(change), entry.rate)
     }
   }
 
-  zero = formulas.number(0.0)
-  rates = draft.entries.map(entry => entry.rate)
-  fat_converted =
-    draft.entries.map(entry => to_double(entry.transformation.fat_converted(draft.forms)))
-  Kinetics { formulas, rates, net_rates: sums.map(sum => sum else zero), fat_converted }
+  sum else formulas.number(0.0)
 }
 
 // Returns the formula for `sum + factor * rate`, as a person would write it.
