@@ -6,8 +6,8 @@ part src/laws
 import scan
 import ./src/balance { Form, Term, Transformation, fat_in, fats_of, gain_of, weight_of }
 import ./src/derivatives { Derivatives }
-import ./src/formulas { Formulas, Id, Quantity }
-import ./src/kinetics { Kinetics, Partial, Problem, State }
+import ./src/formulas { Formulas, Id, Quantity, State }
+import ./src/kinetics { Kinetics, Partial, Problem }
 import ./src/printing { Names, formula_text }
 import ./src/scheme_parser { Draft, parse_scheme }
 import ./src/totals { Total, conserved_totals }

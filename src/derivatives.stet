@@ -1,8 +1,8 @@
 // The derivative of each form's net rate with respect to each quantity.
 
 import ./differentiation { differentiate }
-import ./formulas { Formulas, Id, Quantity }
-import ./kinetics { Kinetics, Partial, Problem, State, evaluate }
+import ./formulas { Formulas, Id, Quantity, State }
+import ./kinetics { Kinetics, Partial, Problem, evaluate }
 import ./switches { Switches }
 
 // The formulas start as a copy of the rates', so that a call for rates alone doesn't pay for these.

@@ -5,6 +5,9 @@
 // What a formula can vary with. An amount is that of the form at this position in the scheme.
 pub type Quantity = amount(Int) | temperature
 
+// Where a solver has got to. There's an amount for each form.
+pub data State { temperature: F64, amounts: [F64] }
+
 // A node's position in its list.
 pub type Id = Size
 
@@ -28,6 +31,7 @@ pub type Formulas {
   ids: Map<Node, Id>,
 }
   claim every id, node in @nodes { node.fits(id, @form_count) }
+  claim every node, id in @ids { id < @nodes.size and @nodes[id] == node }
 
 // Whether the node can stand at position `id`.
 pub fn Node.fits(self, id: Int, form_count: Int) -> Bool {
@@ -48,13 +52,27 @@ pub fn Formulas.add_form(edit self) -> Id {
   @add(:input(:amount(@form_count - 1)))
 }
 
-pub fn Formulas.number(edit self, value: F64) -> Id { @add(:constant(value.bits())) }
+pub fn Formulas.number(edit self, value: F64) -> Id {
+  claim @extends(old self) and result < @nodes.size
+  claim every state: State { identical(@value(result, state), value) }
+
+  @add(:constant(value.bits()))
+}
 
 // Adds a node, unless it's there already. Arithmetic on constants is done now, exactly as
 // `evaluate` would do it. Nothing else is rewritten, since that could change a result.
 pub fn Formulas.add(edit self, node: Node) -> Id {
   require node.fits(@nodes.size, @form_count)
-  claim @form_count == old @form_count
+  claim @extends(old self) and result < @nodes.size
+  claim match node {
+    :unary(operation, a) => every state: State {
+      identical(@value(result, state), operation.apply(@value(a, state)))
+    }
+    :binary(operation, a, b) => every state: State {
+      identical(@value(result, state), operation.apply(@value(a, state), @value(b, state)))
+    }
+    :constant(_) | :input(_) | :choice(_, _, _) => @nodes[result] == node
+  }
 
   stored: Node = if @folded(node) is some(value) { :constant(value.bits()) } else { node }
   if @ids.get(stored) is some(id) { return id }
@@ -62,6 +80,14 @@ pub fn Formulas.add(edit self, node: Node) -> Id {
   id = @nodes.size
   @nodes.push(stored)
   @ids[stored] = id
+  prove every state: State {
+    every earlier in 0..id {
+      identical(@value(earlier, state), (old self).value(earlier, state))
+    }
+  } by {
+    later_nodes_change_no_value(old self, self, earlier, state)
+  }
+
   id
 }
 
@@ -82,35 +108,57 @@ fn Formulas.folded(self, node: Node) -> F64? {
 }
 
 // What a node's formula means.
-pub spec fn Formulas.value(self, id: Id, temperature: F64, amounts: [F64]) -> F64 {
+pub spec fn Formulas.value(self, id: Id, state: State) -> F64 {
   decreases id
 
   node = @nodes.get(id) else return F64.nan()
   match node {
     :constant(bits) => F64.from_bits(bits)
-    :input(:temperature) => temperature
-    :input(:amount(form)) => amounts.get(form) else F64.nan()
-    :unary(operation, a) => operation.apply(@value(a, temperature, amounts))
-    :binary(operation, a, b) =>
-      operation.apply(@value(a, temperature, amounts), @value(b, temperature, amounts))
-    :choice(condition, a, b) => choose(
-      @value(condition, temperature, amounts),
-      @value(a, temperature, amounts),
-      @value(b, temperature, amounts),
-    )
+    :input(:temperature) => state.temperature
+    :input(:amount(form)) => state.amounts.get(form) else F64.nan()
+    :unary(operation, a) => operation.apply(@value(a, state))
+    :binary(operation, a, b) => operation.apply(@value(a, state), @value(b, state))
+    :choice(condition, a, b) => choose(@value(condition, state), @value(a, state), @value(b, state))
+  }
+}
+
+// Whether each of the earlier formulas is still here, and means what it did.
+pub spec fn Formulas.extends(self, earlier: Formulas) -> Bool {
+  @form_count == earlier.form_count and @nodes.size >= earlier.nodes.size and every state: State {
+    every id in 0..earlier.nodes.size { identical(@value(id, state), earlier.value(id, state)) }
+  }
+}
+
+proof fn later_nodes_change_no_value(earlier: Formulas, later: Formulas, id: Id, state: State) {
+  require earlier.nodes.is_prefix_of(later.nodes), id < earlier.nodes.size
+  decreases id
+  claim identical(later.value(id, state), earlier.value(id, state))
+
+  match earlier.nodes[id] {
+    :unary(_, a) => later_nodes_change_no_value(earlier, later, a, state)
+    :binary(_, a, b) => {
+      later_nodes_change_no_value(earlier, later, a, state)
+      later_nodes_change_no_value(earlier, later, b, state)
+    }
+    :choice(condition, a, b) => {
+      later_nodes_change_no_value(earlier, later, condition, state)
+      later_nodes_change_no_value(earlier, later, a, state)
+      later_nodes_change_no_value(earlier, later, b, state)
+    }
+    :constant(_) | :input(_) => {}
   }
 }
 
 // Sets `values[id]` to the value of each node.
-pub fn Formulas.evaluate(self, temperature: F64, amounts: [F64], edit values: [F64]) {
-  require amounts.size == @form_count, values.size >= @nodes.size
-  claim every id in 0..@nodes.size { identical(values[id], @value(id, temperature, amounts)) }
+pub fn Formulas.evaluate(self, state: State, edit values: [F64]) {
+  require state.amounts.size == @form_count, values.size >= @nodes.size
+  claim every id in 0..@nodes.size { identical(values[id], @value(id, state)) }
 
   for id, node in @nodes {
     values[id] = match node {
       :constant(bits) => F64.from_bits(bits)
-      :input(:temperature) => temperature
-      :input(:amount(form)) => amounts[form]
+      :input(:temperature) => state.temperature
+      :input(:amount(form)) => state.amounts[form]
       :unary(operation, a) => operation.apply(values[a])
       :binary(operation, a, b) => operation.apply(values[a], values[b])
       :choice(condition, a, b) => choose(values[condition], values[a], values[b])

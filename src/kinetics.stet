@@ -1,11 +1,8 @@
 // The rate of each transformation, and the net rate of each form that follows from them.
 
 import ./balance { Form, Transformation, fat_moved_by, is_rounded }
-import ./formulas { Formulas, Id, Quantity }
+import ./formulas { Formulas, Id, Quantity, State }
 import ./scheme_parser { Draft, Entry }
-
-// Where a solver has got to. There's an amount for each form.
-pub data State { temperature: F64, amounts: [F64] }
 
 // The derivative of a form's net rate with respect to a quantity.
 pub data Partial { form: Int, quantity: Quantity }
@@ -76,9 +73,8 @@ fn add_multiple(edit formulas: Formulas, sum: Id?, factor: F64, rate: Id) -> Id 
 
 pub fn Kinetics.write_rates(self, state: State, edit work: [F64], edit rates: [F64]) fails Problem {
   claim if succeeds {
-    rates.size == @rates.size and every at, id in @rates {
-      identical(rates[at], @formulas.value(id, state.temperature, state.amounts))
-    }
+    rates.size == @rates.size
+      and every at, id in @rates { identical(rates[at], @formulas.value(id, state)) }
   }
 
   if rates.size != @rates.size { fail :wrong_size }
@@ -91,9 +87,8 @@ pub fn Kinetics.write_rates(self, state: State, edit work: [F64], edit rates: [F
 pub fn Kinetics.write_net_rates(self, state: State, edit work: [F64], edit net_rates: [F64])
     fails Problem {
   claim if succeeds {
-    net_rates.size == @net_rates.size and every form, id in @net_rates {
-      identical(net_rates[form], @formulas.value(id, state.temperature, state.amounts))
-    }
+    net_rates.size == @net_rates.size
+      and every form, id in @net_rates { identical(net_rates[form], @formulas.value(id, state)) }
   }
 
   if net_rates.size != @net_rates.size { fail :wrong_size }
@@ -106,7 +101,7 @@ pub fn Kinetics.write_net_rates(self, state: State, edit work: [F64], edit net_r
 
 // The fat that a transformation converts per unit of time.
 spec fn Kinetics.flow(self, at: Int, state: State) -> F64 {
-  @formulas.value(@rates[at], state.temperature, state.amounts).abs() * @fat_converted[at]
+  @formulas.value(@rates[at], state).abs() * @fat_converted[at]
 }
 
 pub spec fn Kinetics.is_dominant(self, answer: Size?, state: State) -> Bool {
@@ -152,7 +147,7 @@ pub fn evaluate(formulas: Formulas, state: State, edit work: [F64]) fails Proble
     fail :input_not_finite(:amount(form))
   }
 
-  formulas.evaluate(state.temperature, state.amounts, edit work)
+  formulas.evaluate(state, edit work)
 }
 
 pub fn Kinetics.check_rates(self, values: [F64]) fails Problem {

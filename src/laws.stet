@@ -152,10 +152,7 @@ proof fn unmentioned_has_no_effect(
 ) {
   decreases id
   claim if differ_only_in(quantity, a, b) and not formulas.mentions(id, quantity) {
-    identical(
-      formulas.value(id, a.temperature, a.amounts),
-      formulas.value(id, b.temperature, b.amounts),
-    )
+    identical(formulas.value(id, a), formulas.value(id, b))
   }
 
   match formulas.nodes.get(id) {
