@@ -4,7 +4,9 @@
 part src/laws
 
 import scan
-import ./src/balance { Form, Term, Transformation, fat_in, fats_of, gain_of, weight_of }
+import ./src/balance {
+  Form, Term, Transformation, fat_in, fats_of, gain_of, net_rate_of, weight_of,
+}
 import ./src/derivatives { Derivatives }
 import ./src/formulas { Formulas, Id, Quantity, State }
 import ./src/kinetics { Kinetics, Partial, Problem }
@@ -31,7 +33,7 @@ pub type Scheme {
       and every transformation in @transformations { gain_of(transformation, total.weights) == 0 }
   }
 
-  claim @kinetics.weighs(@transformations, @forms)
+  claim @kinetics.follows(@transformations) and @kinetics.weighs(@transformations, @forms)
   claim @derivatives.lists_zeros_of(@kinetics)
 
 // `total_too_large` means that a conserved total needs a weight that doesn't fit in 64 bits.
@@ -141,6 +143,7 @@ export fn Scheme.work_size(self) -> Size { @derivatives.formulas.nodes.size }
 // Writes each transformation's rate, which is how many times it runs per unit of time.
 export fn Scheme.rates(self, state: State, edit work: [F64], edit rates: [F64]) fails Problem {
   claim if succeeds { rates.all(rate => rate.is_finite()) } else { identical(rates, old rates) }
+  claim if succeeds { identical(rates, @kinetics.rates_in(state)) }
   claim never panics
   claim never allocates
 
@@ -154,6 +157,12 @@ export fn Scheme.net_rates(self, state: State, edit work: [F64], edit net_rates:
     net_rates.all(rate => rate.is_finite())
   } else {
     identical(net_rates, old net_rates)
+  }
+
+  claim if succeeds {
+    every form, rate in net_rates {
+      rate == net_rate_of(@transformations(), @kinetics.rates_in(state), form)
+    }
   }
 
   claim never panics

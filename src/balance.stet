@@ -46,6 +46,10 @@ pub fn fat_in(side: [Term], forms: [Form]) -> Integer {
 
 // How many units of a form are on one side of a transformation.
 pub spec fn count_of(side: [Term], form: Int) -> Int {
+  claim 0 <= result <= side.size * Int.max_value()
+
+  proof sum_bounds(side, term => if term.form == form { term.count } else { 0 }, 0, Int.max_value())
+
   side.sum(term => if term.form == form { term.count } else { 0 })
 }
 
@@ -70,6 +74,15 @@ fn count_in(side: [Term], form: Int) -> i128 {
   }
 
   count
+}
+
+// A form's net rate, which is each transformation's change in it times its rate, added up in
+// doubles in the order written.
+pub spec fn net_rate_of(transformations: [Transformation], rates: [F64], form: Int) -> F64 {
+  last = transformations.last() else return 0.0
+  at = transformations.size - 1
+  (before, change) = (net_rate_of(transformations[..at], rates, form), change_of(last, form))
+  if change == 0 { before } else { before + F64(change) * (rates.get(at) else F64.nan()) }
 }
 
 // How much fat one run moves from some forms to others, which is what the growing forms gain.

@@ -122,6 +122,10 @@ pub spec fn Formulas.value(self, id: Id, state: State) -> F64 {
   }
 }
 
+pub spec fn Formulas.values(self, ids: [Id], state: State) -> [F64] {
+  ids.map(id => @value(id, state))
+}
+
 // Whether each of the earlier formulas is still here, and means what it did.
 pub spec fn Formulas.extends(self, earlier: Formulas) -> Bool {
   @form_count == earlier.form_count and @nodes.size >= earlier.nodes.size and every state: State {

@@ -1,8 +1,8 @@
 // The rate of each transformation, and the net rate of each form that follows from them.
 
-import ./balance { Form, Transformation, fat_moved_by, is_rounded }
+import ./balance { Form, Transformation, fat_moved_by, is_rounded, net_rate_of }
 import ./formulas { Formulas, Id, Quantity, State }
-import ./scheme_parser { Draft, Entry }
+import ./scheme_parser { Draft }
 
 // The derivative of a form's net rate with respect to a quantity.
 pub data Partial { form: Int, quantity: Quantity }
@@ -35,40 +35,149 @@ pub spec fn Kinetics.weighs(self, transformations: [Transformation], forms: [For
   }
 }
 
-pub fn Kinetics.new(draft: Draft) -> Kinetics {
-  claim result.weighs(draft.entries.map(entry => entry.transformation), draft.forms)
+pub spec fn Kinetics.rates_in(self, state: State) -> [F64] { @formulas.values(@rates, state) }
 
-  var formulas = draft.formulas, net_rates = List<Id>()
-  for form in 0..draft.forms.size {
-    net_rates.push(add_net_rate(edit formulas, draft.entries, form))
+// Whether each net rate follows from these proportions and the rates, in every state.
+pub spec fn Kinetics.follows(self, transformations: [Transformation]) -> Bool {
+  every state: State {
+    every form, id in @net_rates {
+      is_same(@formulas.value(id, state), net_rate_of(transformations, @rates_in(state), form))
+    }
+  }
+}
+
+// This lets 0 stand for -0.
+spec fn is_same(a: F64, b: F64) -> Bool { a == b or a.is_nan() and b.is_nan() }
+
+pub fn Kinetics.new(draft: Draft) -> Kinetics {
+  require draft.entries.all(entry => entry.rate < draft.formulas.nodes.size)
+  spec written = draft.entries.map(entry => entry.transformation)
+  claim result.follows(written) and result.weighs(written, draft.forms)
+  claim every state: State {
+    identical(
+      result.rates_in(state),
+      draft.formulas.values(draft.entries.map(entry => entry.rate), state),
+    )
   }
 
+  transformations = draft.entries.map(entry => entry.transformation)
   rates = draft.entries.map(entry => entry.rate)
-  fat_converted = draft.entries.map(entry => entry.transformation.fat_converted(draft.forms))
+  var formulas = draft.formulas, net_rates = List<Id>()
+  for form in 0..draft.forms.size {
+    invariant formulas.extends(draft.formulas) and net_rates.size == form
+    invariant every id in net_rates { id < formulas.nodes.size }
+    invariant every state: State {
+      identical(formulas.values(rates, state), draft.formulas.values(rates, state))
+    }
+
+    invariant every state: State {
+      every done, id in net_rates {
+        is_same(
+          formulas.value(id, state),
+          net_rate_of(transformations, draft.formulas.values(rates, state), done),
+        )
+      }
+    }
+
+    net_rates.push(add_net_rate(edit formulas, transformations, rates, form))
+  }
+
+  fat_converted = transformations.map(transformation => transformation.fat_converted(draft.forms))
   Kinetics { formulas, rates, net_rates, fat_converted }
 }
 
-fn add_net_rate(edit formulas: Formulas, entries: [Entry], form: Int) -> Id {
+fn add_net_rate(
+  edit formulas: Formulas,
+  transformations: [Transformation],
+  rates: [Id],
+  form: Int,
+) -> Id {
+  proved require rates.size == transformations.size
+    and every id in rates { id < formulas.nodes.size }
+  claim formulas.extends(old formulas) and result < formulas.nodes.size
+  claim every state: State {
+    is_same(
+      formulas.value(result, state),
+      net_rate_of(transformations, (old formulas).values(rates, state), form),
+    )
+  }
+
   var sum: Id? = none
-  for entry in entries {
-    change = entry.transformation.change(form)
+  for at, transformation in transformations {
+    invariant formulas.extends(old formulas) and (sum is not some(id) or id < formulas.nodes.size)
+    invariant every state: State {
+      is_same(
+        value_or_zero(formulas, sum, state),
+        net_rate_of(transformations[..at], (old formulas).values(rates, state), form),
+      )
+    }
+
+    change = transformation.change(form)
     if change != 0 {
-      sum = add_multiple(edit formulas, sum, F64(change), entry.rate)
+      sum = add_multiple(edit formulas, sum, F64(change), rates[at])
     }
   }
 
   sum else formulas.number(0.0)
 }
 
+pub spec fn value_or_zero(formulas: Formulas, formula: Id?, state: State) -> F64 {
+  if formula is some(id) { formulas.value(id, state) } else { 0.0 }
+}
+
 // Returns the formula for `sum + factor * rate`, as a person would write it.
 fn add_multiple(edit formulas: Formulas, sum: Id?, factor: F64, rate: Id) -> Id {
+  proved require rate < formulas.nodes.size and (sum is not some(id) or id < formulas.nodes.size)
+  claim formulas.extends(old formulas) and result < formulas.nodes.size
+  claim every state: State {
+    is_same(
+      formulas.value(result, state),
+      value_or_zero(old formulas, sum, state) + factor * (old formulas).value(rate, state),
+    )
+  }
+
   size = formulas.number(factor.abs())
   term = if factor.abs() == 1.0 { rate } else { formulas.add(:binary(:multiply, size, rate)) }
-  match sum {
+  prove every state: State {
+    identical(formulas.value(term, state), times_size(factor, (old formulas).value(rate, state)))
+  }
+
+  total = match sum {
     some(earlier) =>
       formulas.add(:binary(if factor < 0.0 { :subtract } else { :add }, earlier, term))
     none => if factor < 0.0 { formulas.add(:unary(:negate, term)) } else { term }
   }
+
+  prove every state: State {
+    is_same(
+      formulas.value(total, state),
+      value_or_zero(old formulas, sum, state) + factor * (old formulas).value(rate, state),
+    )
+  } by {
+    sign_comes_out(
+      value_or_zero(old formulas, sum, state),
+      factor,
+      (old formulas).value(rate, state),
+    )
+  }
+
+  total
+}
+
+spec fn times_size(factor: F64, rate: F64) -> F64 {
+  if factor.abs() == 1.0 { rate } else { factor.abs() * rate }
+}
+
+proof fn sign_comes_out(sum: F64, factor: F64, rate: F64) {
+  spec term = times_size(factor, rate)
+  claim is_same(if factor < 0.0 { sum - term } else { sum + term }, sum + factor * rate)
+  claim is_same(if factor < 0.0 { -term } else { term }, 0.0 + factor * rate)
+
+  prove if factor < 0.0 { identical(factor.abs(), -factor) }
+  prove if factor > 0.0 { identical(factor.abs(), factor) }
+  prove identical(-(-factor * rate), factor * rate)
+  prove is_same(if factor < 0.0 { -term } else { term }, factor * rate)
+  prove identical(sum - term, sum + -term)
 }
 
 pub fn Kinetics.write_rates(self, state: State, edit work: [F64], edit rates: [F64]) fails Problem {
