@@ -5,7 +5,8 @@ part src/laws
 
 import scan
 import ./src/balance {
-  Form, Term, Transformation, fat_in, fats_of, gain_of, net_rate_of, weight_of,
+  Form, Term, Transformation, change_of, count_of, fat_in, fat_moved_by, fats_of, gain_of,
+  net_rate_of, weight_of,
 }
 import ./src/derivatives { Derivatives }
 import ./src/formulas { Formulas, Id, Quantity, State }

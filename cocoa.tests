@@ -309,6 +309,27 @@ test "switches, clamps and amounts of 0 together never stop the solver or spoil 
   expect mistakes == []
 }
 
+test "the net rates change a total by no more than rounding" (steps: List<Step>, seed: u64) {
+  var rng = random.new(seed), source = "form x, y, z holds 2\n", handled = [0.0; 3]
+  for at, step in steps {
+    rate = rng.normal() * F64(10).powi(rng.between(-12, 12))
+    source.add(step.source("step{at}", "{rate} * x"))
+    for form, change in step.changes() { handled[form] += (change * rate).abs() }
+  }
+
+  scheme = Scheme.compile(source)
+  net_rates = scheme.net_rates_at(18.0, [1.0, 0.0, 0.0])
+  for total in scheme.totals() {
+    var drift = 0.0, size = 0.0
+    for form, weight in total.weights {
+      drift += F64(weight) * net_rates[form]
+      size += F64(weight).abs() * handled[form]
+    }
+
+    expect drift.abs() <= F64(steps.size + 3) * F64.epsilon() * size
+  }
+}
+
 // A scheme in which melt freezes at this rate.
 fn freezing(rate: Str, definitions: Str = "") -> Scheme {
   Scheme.compile("form melt, alpha\n{definitions}\nfreeze: melt -> alpha at {rate}")

@@ -105,6 +105,110 @@ proof fn adding_adds_its_weight(weights: [Int], amounts: [Int], form: Int, extra
   )
 }
 
+// But for rounding, the net rates change neither the fat nor a reported total. Any finite doubles
+// are whole numbers times one power of 2, so whole-number rates stand for them all.
+pub proof fn net_rates_change_no_total(scheme: Scheme, rates: [Int]) {
+  require rates.size == scheme.transformations().size
+  claim drift(fats_of(scheme.forms()), scheme.transformations(), rates) == 0
+  claim every total in scheme.totals() {
+    drift(total.weights, scheme.transformations(), rates) == 0
+  }
+
+  no_gain_is_no_drift(fats_of(scheme.forms()), scheme.transformations(), rates)
+  prove every total in scheme.totals() {
+    drift(total.weights, scheme.transformations(), rates) == 0
+  } by {
+    no_gain_is_no_drift(total.weights, scheme.transformations(), rates)
+  }
+}
+
+// How fast the net rates change a total.
+spec fn drift(weights: [Int], transformations: [Transformation], rates: [Int]) -> Int {
+  range_list(0, weights.size)
+    .sum(form => weights[form] * exact_net_rate(transformations, rates, form))
+}
+
+// This is `net_rate_of`, with nothing rounded.
+spec fn exact_net_rate(transformations: [Transformation], rates: [Int], form: Int) -> Int {
+  last = transformations.last() else return 0
+  at = transformations.size - 1
+  exact_net_rate(transformations[..at], rates, form)
+    + change_of(last, form) * (rates.get(at) else 0)
+}
+
+proof fn no_gain_is_no_drift(weights: [Int], transformations: [Transformation], rates: [Int]) {
+  require every transformation in transformations { gain_of(transformation, weights) == 0 }
+  claim drift(weights, transformations, rates) == 0
+
+  if transformations.last() is some(last) {
+    at = transformations.size - 1
+    rate = rates.get(at) else 0
+    no_gain_is_no_drift(weights, transformations[..at], rates)
+    changes_add_up_to_gain(last, weights)
+    forms = range_list(0, weights.size)
+    sums_add(
+      forms.map(form => weights[form] * exact_net_rate(transformations[..at], rates, form)),
+      rate,
+      forms.map(form => weights[form] * change_of(last, form)),
+      forms.map(form => weights[form] * exact_net_rate(transformations, rates, form)),
+    )
+  }
+}
+
+proof fn sums_add(a: [Int], factor: Int, b: [Int], both: [Int]) {
+  require a.size == both.size, b.size == both.size
+  require every at in 0..both.size { both[at] == a[at] + factor * b[at] }
+  claim both.sum() == a.sum() + factor * b.sum()
+
+  last = both.size - 1
+  if last >= 0 { sums_add(a[..last], factor, b[..last], both[..last]) }
+}
+
+proof fn changes_add_up_to_gain(transformation: Transformation, weights: [Int]) {
+  claim range_list(0, weights.size).sum(form => weights[form] * change_of(transformation, form))
+    == gain_of(transformation, weights)
+
+  counts_add_up_to_weight(transformation.consumed, weights)
+  counts_add_up_to_weight(transformation.produced, weights)
+}
+
+proof fn counts_add_up_to_weight(side: [Term], weights: [Int]) {
+  claim range_list(0, weights.size).sum(form => weights[form] * count_of(side, form))
+    == weight_of(side, weights)
+
+  if side.last() is some(term) {
+    earlier = side[..side.size - 1]
+    counts_add_up_to_weight(earlier, weights)
+    if term.form < weights.size {
+      sum_differs_at(
+        range_list(0, weights.size),
+        term.form,
+        form => weights[form] * count_of(side, form),
+        form => weights[form] * count_of(earlier, form),
+      )
+    }
+  }
+}
+
+// The fat that one run converts is also what the shrinking forms lose, so a transformation that
+// runs backward is weighed fairly.
+pub proof fn fat_gained_is_fat_lost(scheme: Scheme, transformation: Transformation) {
+  require scheme.transformations().has(transformation)
+
+  spec forms = scheme.forms()
+  claim fat_moved_by(transformation, forms) == range_list(0, forms.size)
+    .sum(form => max(-change_of(transformation, form), 0) * forms[form].fat)
+
+  changes_add_up_to_gain(transformation, fats_of(forms))
+  places = range_list(0, forms.size)
+  sums_add(
+    places.map(form => max(-change_of(transformation, form), 0) * forms[form].fat),
+    1,
+    places.map(form => fats_of(forms)[form] * change_of(transformation, form)),
+    places.map(form => max(change_of(transformation, form), 0) * forms[form].fat),
+  )
+}
+
 // If a derivative is listed as always zero, then changing its quantity, by however much, leaves the
 // form's net rate the same to the last bit.
 pub fn always_zero_means_no_dependence(
