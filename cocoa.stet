@@ -9,7 +9,7 @@ import ./src/balance {
   net_rate_of, weight_of,
 }
 import ./src/derivatives { Derivatives }
-import ./src/formulas { Formulas, Id, Quantity, State }
+import ./src/formulas { Formulas, Id, Quantity, State, value_or_zero }
 import ./src/kinetics { Kinetics, Partial, Problem }
 import ./src/printing { Names, formula_text }
 import ./src/scheme_parser { Draft, parse_scheme }
@@ -34,6 +34,7 @@ pub type Scheme {
       and every transformation in @transformations { gain_of(transformation, total.weights) == 0 }
   }
 
+  claim @kinetics.formulas.form_count == @forms.size
   claim @kinetics.follows(@transformations) and @kinetics.weighs(@transformations, @forms)
   claim @derivatives.lists_zeros_of(@kinetics)
 
@@ -188,10 +189,30 @@ export fn Scheme.derivatives(
     identical(by_amount, old by_amount) and identical(by_temperature, old by_temperature)
   }
 
+  spec n = @forms().size
+  claim if succeeds { by_amount.size == n * n and by_temperature.size == n }
+  claim if succeeds {
+    every i in 0..n {
+      @is_entry(by_temperature[i], Partial { form: i, quantity: :temperature }, state)
+        and every j in 0..n {
+          @is_entry(by_amount[i + n * j], Partial { form: i, quantity: :amount(j) }, state)
+        }
+    }
+  }
+
   claim never panics
   claim never allocates
 
   @derivatives.write(@kinetics, state, edit work, edit by_amount, edit by_temperature)
+}
+
+// Whether a number is the value of the formula that `derivative_formula` writes, and is 0 if the
+// derivative is listed as always zero.
+spec fn Scheme.is_entry(self, number: F64, partial: Partial, state: State) -> Bool {
+  @derivatives.find(partial) returns formula
+    and identical(number, value_or_zero(@derivatives.formulas, formula, state))
+    and @is_always_zero(partial) returns is_zero
+    and (not is_zero or number == 0.0)
 }
 
 // Returns the transformation with the largest flow, which is the fat that it converts per unit of

@@ -1,7 +1,7 @@
 // The derivative of each form's net rate with respect to each quantity.
 
 import ./differentiation { differentiate }
-import ./formulas { Formulas, Id, Quantity, State }
+import ./formulas { Formulas, Id, Quantity, State, value_or_zero }
 import ./kinetics { Kinetics, Partial, Problem, evaluate }
 import ./switches { Switches }
 
@@ -69,6 +69,11 @@ pub fn Derivatives.find(self, partial: Partial) -> Id? fails Problem {
   @columns[column][partial.form]
 }
 
+// The value of the formula that `find` returns, or 0 if there's none.
+pub spec fn Derivatives.value(self, column: Int, form: Int, state: State) -> F64 {
+  value_or_zero(@formulas, @columns[column][form], state)
+}
+
 pub fn Derivatives.write(
   self,
   kinetics: Kinetics,
@@ -77,6 +82,19 @@ pub fn Derivatives.write(
   edit by_amount: [F64],
   edit by_temperature: [F64],
 ) fails Problem {
+  spec size = @formulas.form_count
+  claim if succeeds {
+    by_amount.size == size * size and by_temperature.size == size
+  }
+
+  claim if succeeds {
+    every form in 0..size {
+      identical(by_temperature[form], @value(size, form, state)) and every column in 0..size {
+        identical(by_amount[form + size * column], @value(column, form, state))
+      }
+    }
+  }
+
   n = @formulas.form_count
   if n.checked_mul(n) != by_amount.size or by_temperature.size != n { fail :wrong_size }
 
@@ -95,6 +113,11 @@ pub fn Derivatives.write(
 
   for column in 0..n {
     invariant every at in 0..column * n { by_amount[at].is_finite() }
+    invariant every done in 0..column {
+      every form in 0..n {
+        identical(by_amount[form + n * done], @value(done, form, state))
+      }
+    }
 
     gather(work, @columns[column], edit by_amount[column * n..(column + 1) * n])
   }
@@ -113,6 +136,9 @@ fn gather(values: [F64], entries: [Id?], edit output: [F64]) {
   }
 
   claim every value in output { value.is_finite() }
+  claim every form, entry in entries {
+    identical(output[form], if entry is some(id) { values[id] } else { 0.0 })
+  }
 
   for form, entry in entries { output[form] = value_of(entry, values) }
 }

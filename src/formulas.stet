@@ -126,6 +126,10 @@ pub spec fn Formulas.values(self, ids: [Id], state: State) -> [F64] {
   ids.map(id => @value(id, state))
 }
 
+pub spec fn value_or_zero(formulas: Formulas, formula: Id?, state: State) -> F64 {
+  if formula is some(id) { formulas.value(id, state) } else { 0.0 }
+}
+
 // Whether each of the earlier formulas is still here, and means what it did.
 pub spec fn Formulas.extends(self, earlier: Formulas) -> Bool {
   @form_count == earlier.form_count and @nodes.size >= earlier.nodes.size and every state: State {

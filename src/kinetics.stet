@@ -1,7 +1,7 @@
 // The rate of each transformation, and the net rate of each form that follows from them.
 
 import ./balance { Form, Transformation, fat_moved_by, is_rounded, net_rate_of }
-import ./formulas { Formulas, Id, Quantity, State }
+import ./formulas { Formulas, Id, Quantity, State, value_or_zero }
 import ./scheme_parser { Draft }
 
 // The derivative of a form's net rate with respect to a quantity.
@@ -52,6 +52,7 @@ spec fn is_same(a: F64, b: F64) -> Bool { a == b or a.is_nan() and b.is_nan() }
 pub fn Kinetics.new(draft: Draft) -> Kinetics {
   require draft.entries.all(entry => entry.rate < draft.formulas.nodes.size)
   spec written = draft.entries.map(entry => entry.transformation)
+  claim result.formulas.form_count == draft.forms.size
   claim result.follows(written) and result.weighs(written, draft.forms)
   claim every state: State {
     identical(
@@ -119,10 +120,6 @@ fn add_net_rate(
   }
 
   sum else formulas.number(0.0)
-}
-
-pub spec fn value_or_zero(formulas: Formulas, formula: Id?, state: State) -> F64 {
-  if formula is some(id) { formulas.value(id, state) } else { 0.0 }
 }
 
 // Returns the formula for `sum + factor * rate`, as a person would write it.
