@@ -36,7 +36,7 @@ pub type Scheme {
 
   claim @kinetics.formulas.form_count == @forms.size
   claim @kinetics.follows(@transformations) and @kinetics.weighs(@transformations, @forms)
-  claim @derivatives.lists_zeros_of(@kinetics)
+  claim @derivatives.lists_zeros_of(@kinetics) and @derivatives.formulas.extends(@kinetics.formulas)
 
 // `total_too_large` means that a conserved total needs a weight that doesn't fit in 64 bits.
 pub type Reason = malformed | creates_fat | destroys_fat | total_too_large
@@ -146,6 +146,10 @@ export fn Scheme.work_size(self) -> Size { @derivatives.formulas.nodes.size }
 export fn Scheme.rates(self, state: State, edit work: [F64], edit rates: [F64]) fails Problem {
   claim if succeeds { rates.all(rate => rate.is_finite()) } else { identical(rates, old rates) }
   claim if succeeds { identical(rates, @kinetics.rates_in(state)) }
+  claim if work.size >= @work_size() and rates.size == @transformations().size {
+    succeeds == @kinetics.is_defined_in(state)
+  }
+
   claim never panics
   claim never allocates
 
@@ -165,6 +169,13 @@ export fn Scheme.net_rates(self, state: State, edit work: [F64], edit net_rates:
     every form, rate in net_rates {
       rate == net_rate_of(@transformations(), @kinetics.rates_in(state), form)
     }
+  }
+
+  claim if work.size >= @work_size() and net_rates.size == @forms().size {
+    succeeds
+      == (@kinetics.is_defined_in(state) and every form in 0..@forms().size {
+        net_rate_of(@transformations(), @kinetics.rates_in(state), form).is_finite()
+      })
   }
 
   claim never panics
@@ -190,7 +201,12 @@ export fn Scheme.derivatives(
   }
 
   spec n = @forms().size
-  claim if succeeds { by_amount.size == n * n and by_temperature.size == n }
+  spec has_sizes = by_amount.size == n * n and by_temperature.size == n
+  claim if work.size >= @work_size() {
+    succeeds == (has_sizes and @kinetics.is_defined_in(state) and @derivatives.are_finite_in(state))
+  }
+
+  claim if succeeds { has_sizes }
   claim if succeeds {
     every i in 0..n {
       @is_entry(by_temperature[i], Partial { form: i, quantity: :temperature }, state)
@@ -219,6 +235,12 @@ spec fn Scheme.is_entry(self, number: F64, partial: Partial, state: State) -> Bo
 // time, in either direction. The first wins a tie, and there's none if no fat is moving.
 export fn Scheme.dominant(self, state: State, edit work: [F64]) -> Size? fails Problem {
   claim if succeeds { @kinetics.is_dominant(result, state) }
+  claim if work.size >= @work_size() {
+    succeeds
+      == (@kinetics.is_defined_in(state)
+        and every at in 0..@transformations().size { @kinetics.flow(at, state).is_finite() })
+  }
+
   claim never panics
   claim never allocates
 

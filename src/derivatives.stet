@@ -29,7 +29,7 @@ spec fn is_column_of(column: [Id?], kinetics: Kinetics, quantity: Quantity) -> B
 }
 
 pub fn Derivatives.new(kinetics: Kinetics) -> Derivatives {
-  claim result.lists_zeros_of(kinetics)
+  claim result.lists_zeros_of(kinetics) and result.formulas.extends(kinetics.formulas)
 
   form_count = kinetics.formulas.form_count
   switches = Switches.find(kinetics.formulas, kinetics.rates)
@@ -74,6 +74,12 @@ pub spec fn Derivatives.value(self, column: Int, form: Int, state: State) -> F64
   value_or_zero(@formulas, @columns[column][form], state)
 }
 
+pub spec fn Derivatives.are_finite_in(self, state: State) -> Bool {
+  every column in @columns {
+    every entry in column { value_or_zero(@formulas, entry, state).is_finite() }
+  }
+}
+
 pub fn Derivatives.write(
   self,
   kinetics: Kinetics,
@@ -83,8 +89,10 @@ pub fn Derivatives.write(
   edit by_temperature: [F64],
 ) fails Problem {
   spec size = @formulas.form_count
-  claim if succeeds {
-    by_amount.size == size * size and by_temperature.size == size
+  spec has_sizes = by_amount.size == size * size and by_temperature.size == size
+  claim if succeeds { has_sizes }
+  claim if @formulas.extends(kinetics.formulas) and work.size >= @formulas.nodes.size {
+    succeeds == (has_sizes and kinetics.is_defined_in(state) and @are_finite_in(state))
   }
 
   claim if succeeds {

@@ -13,10 +13,12 @@ pub fn differentiate(
   switches: Switches,
 ) -> List<Id?> {
   require count <= formulas.nodes.size
-  claim formulas.form_count == old formulas.form_count
+  claim formulas.extends(old formulas)
 
   var slopes = List<Id?>()
   for id in 0..count {
+    invariant formulas.extends(old formulas)
+
     var slope: Id? = match formulas.nodes[id] {
       :constant(_) => none
       :input(input) => if input == quantity { formulas.number(1.0) } else { none }

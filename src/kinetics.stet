@@ -37,6 +37,14 @@ pub spec fn Kinetics.weighs(self, transformations: [Transformation], forms: [For
 
 pub spec fn Kinetics.rates_in(self, state: State) -> [F64] { @formulas.values(@rates, state) }
 
+// Whether the state has a finite number for each quantity, and every rate is finite there.
+pub spec fn Kinetics.is_defined_in(self, state: State) -> Bool {
+  state.amounts.size == @formulas.form_count
+    and state.temperature.is_finite()
+    and every amount in state.amounts { amount.is_finite() }
+    and every id in @rates { @formulas.value(id, state).is_finite() }
+}
+
 // Whether each net rate follows from these proportions and the rates, in every state.
 pub spec fn Kinetics.follows(self, transformations: [Transformation]) -> Bool {
   every state: State {
@@ -206,7 +214,7 @@ pub fn Kinetics.write_net_rates(self, state: State, edit work: [F64], edit net_r
 }
 
 // The fat that a transformation converts per unit of time.
-spec fn Kinetics.flow(self, at: Int, state: State) -> F64 {
+pub spec fn Kinetics.flow(self, at: Int, state: State) -> F64 {
   @formulas.value(@rates[at], state).abs() * @fat_converted[at]
 }
 
@@ -220,13 +228,20 @@ pub spec fn Kinetics.is_dominant(self, answer: Size?, state: State) -> Bool {
 
 pub fn Kinetics.dominant(self, state: State, edit work: [F64]) -> Size? fails Problem {
   claim if succeeds { @is_dominant(result, state) }
+  claim if work.size >= @formulas.nodes.size {
+    succeeds
+      == (@is_defined_in(state) and every at in 0..@rates.size { @flow(at, state).is_finite() })
+  }
 
   evaluate(@formulas, state, edit work)
   @check_rates(work)
 
   var leader: Size? = none, largest = 0.0
   for at, id in @rates {
-    invariant every done in 0..at { @flow(done, state) <= largest }
+    invariant every done in 0..at {
+      @flow(done, state).is_finite() and @flow(done, state) <= largest
+    }
+
     invariant if leader is some(best) {
       best < at
         and largest > 0.0
