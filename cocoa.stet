@@ -47,6 +47,12 @@ pub data Refusal { reason: Reason, line: Int, column: Int, message: Text }
 
 // Compiles a scheme from its text in UTF-8, or says what's wrong with it.
 export fn Scheme.compile(source: [u8]) -> Scheme fails Refusal {
+  claim if decode(source) returns decoded and parse_scheme(decoded) returns written {
+    (fails Refusal { reason: :creates_fat | :destroys_fat, .. }) == not is_balanced(written)
+      and not (fails Refusal { reason: :malformed, .. })
+      and if succeeds { result.is_as_written(written) }
+  }
+
   text = decode(source)
   draft = parse_scheme(text) catch e {
     fail Refusal { reason: :malformed, line: e.line, column: e.column, message: e.message }
@@ -65,6 +71,22 @@ export fn Scheme.compile(source: [u8]) -> Scheme fails Refusal {
   Scheme { forms: draft.forms, transformations, totals, kinetics, derivatives, names }
 }
 
+spec fn is_balanced(draft: Draft) -> Bool {
+  every entry in draft.entries { gain_of(entry.transformation, fats_of(draft.forms)) == 0 }
+}
+
+// Whether the scheme has the draft's forms and transformations, and its rates in every state.
+spec fn Scheme.is_as_written(self, draft: Draft) -> Bool {
+  @forms == draft.forms
+    and @transformations == draft.entries.map(entry => entry.transformation)
+    and every state: State {
+      identical(
+        @kinetics.rates_in(state),
+        draft.formulas.values(draft.entries.map(entry => entry.rate), state),
+      )
+    }
+}
+
 fn decode(source: [u8]) -> Str fails Refusal {
   text = source.utf8() else fail Refusal {
     reason: :malformed,
@@ -79,8 +101,7 @@ fn decode(source: [u8]) -> Str fails Refusal {
 
 fn refuse_unbalanced(draft: Draft, text: Str) fails Refusal {
   require draft.entries.all(entry => entry.transformation.is_among(draft.forms.size))
-  claim succeeds
-    == every entry in draft.entries { gain_of(entry.transformation, fats_of(draft.forms)) == 0 }
+  claim succeeds == is_balanced(draft)
 
   for entry in draft.entries {
     transformation = entry.transformation
