@@ -13,7 +13,7 @@ import ./src/formulas { Formulas, Id, Quantity, State, value_or_zero }
 import ./src/kinetics { Kinetics, Partial, Problem }
 import ./src/printing { Names, formula_text }
 import ./src/scheme_parser { Draft, parse_scheme }
-import ./src/totals { Total, conserved_totals }
+import ./src/totals { Total, are_independent, conserved_totals }
 
 // A compiled scheme. It never changes, so several threads can use one at the same time. Forms and
 // transformations are numbered from 0, in the order that they're written.
@@ -34,6 +34,7 @@ pub type Scheme {
       and every transformation in @transformations { gain_of(transformation, total.weights) == 0 }
   }
 
+  claim are_independent(@totals, @forms.size)
   claim @kinetics.formulas.form_count == @forms.size
   claim @kinetics.follows(@transformations) and @kinetics.weighs(@transformations, @forms)
   claim @derivatives.lists_zeros_of(@kinetics) and @derivatives.formulas.extends(@kinetics.formulas)
@@ -136,6 +137,8 @@ export fn Scheme.totals(self) -> [Total] {
   claim every total in result {
     every transformation in @transformations() { gain_of(transformation, total.weights) == 0 }
   }
+
+  claim are_independent(result, @forms().size)
 
   @totals
 }

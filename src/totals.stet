@@ -2,14 +2,40 @@
 // numbers. It starts with one total for each form. For each transformation, it picks one of the
 // totals that would change, uses it to cancel the change in the others, and drops it.
 
+part totals_proofs
+
 import big { Integer, Nat }
 import ./balance { Term, Transformation, gain_of, weight_of }
 
 // The sum of each form's amount times its weight. There's a weight for every form.
 pub data Total { weights: List<Int> }
 
-// Weights can grow far past 64 bits on the way, even where those of the answer are small.
-type Candidate { weights: List<Integer> }
+// Whole numbers of any size.
+pub spec data Numbers { values: [Int] }
+
+// The weight of a form in the sum of the totals, when each is multiplied by its factor.
+spec fn combined(totals: [Total], factors: [Int], form: Int) -> Int {
+  range_list(0, totals.size)
+    .sum(at => (factors.get(at) else 0) * (totals[at].weights.get(form) else 0))
+}
+
+// Whether no total is a combination of the others.
+pub spec fn are_independent(totals: [Total], form_count: Int) -> Bool {
+  every factors: Numbers {
+    if factors.values.size == totals.size
+        and every form in 0..form_count { combined(totals, factors.values, form) == 0 } {
+      is_all_zeros(factors.values)
+    }
+  }
+}
+
+spec fn is_all_zeros(numbers: [Int]) -> Bool {
+  every number in numbers { number == 0 }
+}
+
+// Weights can grow far past 64 bits on the way, even where those of the answer are small. `form` is
+// the one whose amount it started as, which no other candidate has a weight for.
+type Candidate { form: Size, weights: List<Integer> }
 
 spec fn Candidate.values(self) -> [Int] { @weights.map(weight => weight.value()) }
 
@@ -32,6 +58,8 @@ pub fn conserved_totals(form_count: Size, transformations: [Transformation]) -> 
     }
   }
 
+  claim if result is some(totals) { are_independent(totals, form_count) }
+
   var candidates = List.filled_by(form_count, form => amount_of(form, form_count))
   for at, transformation in transformations {
     invariant every candidate in candidates {
@@ -39,18 +67,28 @@ pub fn conserved_totals(form_count: Size, transformations: [Transformation]) -> 
         and every earlier in transformations[..at] { candidate.survives(earlier) }
     }
 
+    invariant have_own_forms(candidates)
+
     eliminate(edit candidates, form_count, transformation)
   }
 
   var totals = List<Total>()
-  for candidate in candidates { totals.push(try candidate.to_total()) }
+  for at, candidate in candidates {
+    invariant are_totals_of(totals, candidates[..at])
+
+    totals.push(try candidate.to_total())
+  }
+
+  proof own_forms_make_independent(totals, candidates, form_count)
   totals
 }
 
-fn amount_of(form: Int, form_count: Size) -> Candidate {
-  claim result.weights.size == form_count
+fn amount_of(form: Size, form_count: Size) -> Candidate {
+  claim result.weights.size == form_count and result.form == form
+  claim every other in 0..form_count { result.has(other) == (other == form) }
 
   Candidate {
+    form,
     weights: List.filled_by(form_count, each_form => Integer.from_int(Int(each_form == form))),
   }
 }
@@ -60,14 +98,18 @@ fn eliminate(edit candidates: List<Candidate>, form_count: Size, transformation:
   proved require transformation.is_among(form_count)
   proved require every candidate in candidates { candidate.weights.size == form_count }
   claim every candidate in candidates { candidate.weights.size == form_count }
-  claim all_survive(candidates, transformation)
+  proved require have_own_forms(candidates)
+  claim all_survive(candidates, transformation) and have_own_forms(candidates)
   claim every other: Transformation {
     if all_survive(old candidates, other) { all_survive(candidates, other) }
   }
 
   signs = candidates.map(candidate => candidate.gain(transformation).sign())
   pivot = candidates.remove(choose_pivot(signs) else return)
-  for edit candidate in candidates {
+  spec others = candidates
+  for at, edit candidate in candidates {
+    invariant every done in 0..at { candidates[done].is_like(others[done], pivot) }
+
     if not candidate.gain(transformation).is_zero() {
       candidate = cancel(candidate, pivot, transformation)
     }
@@ -78,7 +120,7 @@ fn eliminate(edit candidates: List<Candidate>, form_count: Size, transformation:
 // added to the others and not subtracted, which gives sums that a chemist would recognize.
 fn choose_pivot(signs: [Int]) -> Size? {
   claim if result is some(at) {
-    at < signs.size
+    at < signs.size and signs[at] != 0
   } else {
     every sign in signs { sign == 0 }
   }
@@ -95,6 +137,7 @@ fn cancel(candidate: Candidate, pivot: Candidate, transformation: Transformation
   proved require pivot.weights.size == candidate.weights.size
   proved require transformation.is_among(candidate.weights.size)
   claim result.weights.size == candidate.weights.size and result.survives(transformation)
+  claim if not pivot.survives(transformation) { result.is_like(candidate, pivot) }
   claim every other: Transformation {
     if candidate.survives(other) and pivot.survives(other) { result.survives(other) }
   }
@@ -108,6 +151,7 @@ fn cancel(candidate: Candidate, pivot: Candidate, transformation: Transformation
 fn combine(x: Integer, a: Candidate, y: Integer, b: Candidate) -> Candidate {
   proved require a.weights.size == b.weights.size
   claim result.weights.size == a.weights.size
+  claim if x.value() != 0 { result.is_like(a, b) }
   claim every transformation: Transformation {
     gain_of(transformation, result.values())
       == x.value() * gain_of(transformation, a.values())
@@ -117,11 +161,12 @@ fn combine(x: Integer, a: Candidate, y: Integer, b: Candidate) -> Candidate {
   }
 
   weights = List.filled_by(a.weights.size, at => x.mul(a.weights[at]).add(y.mul(b.weights[at])))
-  Candidate { weights }
+  Candidate { form: a.form, weights }
 }
 
 fn Candidate.in_lowest_terms(self) -> Candidate {
-  claim result.weights.size == @weights.size
+  claim result.weights.size == @weights.size and result.form == @form
+  claim every form in 0..@weights.size { result.has(form) == @has(form) }
   claim every transformation: Transformation {
     if @survives(transformation) { result.survives(transformation) }
   }
@@ -133,7 +178,11 @@ fn Candidate.in_lowest_terms(self) -> Candidate {
     panic("the candidates are independent, so none is all zeros")
   }
 
-  reduced = Candidate { weights: @weights.map(weight => divide_exactly(weight, divisor)) }
+  reduced = Candidate {
+    form: @form,
+    weights: @weights.map(weight => divide_exactly(weight, divisor)),
+  }
+
   prove every transformation: Transformation {
     gain_of(transformation, @values())
       == divisor.value() * gain_of(transformation, reduced.values())
@@ -177,29 +226,4 @@ fn Candidate.to_total(self) -> Total? {
   var weights = List<Int>()
   for weight in @weights { weights.push(try weight.to_int()) }
   Total { weights }
-}
-
-proof fn gain_is_linear(
-  transformation: Transformation,
-  x: Int,
-  a: [Int],
-  y: Int,
-  b: [Int],
-  sum: [Int],
-) {
-  require a.size == sum.size, b.size == sum.size
-  require every at in 0..sum.size { sum[at] == x * a[at] + y * b[at] }
-  claim gain_of(transformation, sum)
-    == x * gain_of(transformation, a) + y * gain_of(transformation, b)
-
-  weight_is_linear(transformation.consumed, x, a, y, b, sum)
-  weight_is_linear(transformation.produced, x, a, y, b, sum)
-}
-
-proof fn weight_is_linear(side: [Term], x: Int, a: [Int], y: Int, b: [Int], sum: [Int]) {
-  require a.size == sum.size, b.size == sum.size
-  require every at in 0..sum.size { sum[at] == x * a[at] + y * b[at] }
-  claim weight_of(side, sum) == x * weight_of(side, a) + y * weight_of(side, b)
-
-  if side.size > 0 { weight_is_linear(side[..side.size - 1], x, a, y, b, sum) }
 }
