@@ -13,7 +13,7 @@ import ./src/formulas { Formulas, Id, Quantity, State, value_or_zero }
 import ./src/kinetics { Kinetics, Partial, Problem }
 import ./src/printing { Names, formula_text }
 import ./src/scheme_parser { Draft, parse_scheme }
-import ./src/totals { Total, are_independent, conserved_totals }
+import ./src/totals { Total, are_complete, are_independent, conserved_totals }
 
 // A compiled scheme. It never changes, so several threads can use one at the same time. Forms and
 // transformations are numbered from 0, in the order that they're written.
@@ -35,6 +35,7 @@ pub type Scheme {
   }
 
   claim are_independent(@totals, @forms.size)
+    and are_complete(@totals, @forms.size, @transformations)
   claim @kinetics.formulas.form_count == @forms.size
   claim @kinetics.follows(@transformations) and @kinetics.weighs(@transformations, @forms)
   claim @derivatives.lists_zeros_of(@kinetics) and @derivatives.formulas.extends(@kinetics.formulas)
@@ -139,6 +140,7 @@ export fn Scheme.totals(self) -> [Total] {
   }
 
   claim are_independent(result, @forms().size)
+  claim are_complete(result, @forms().size, @transformations())
 
   @totals
 }

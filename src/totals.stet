@@ -29,6 +29,32 @@ pub spec fn are_independent(totals: [Total], form_count: Int) -> Bool {
   }
 }
 
+// Whether any weights that every transformation conserves are a combination of the totals.
+pub spec fn are_complete(
+  totals: [Total],
+  form_count: Int,
+  transformations: [Transformation],
+) -> Bool {
+  every weights: Numbers {
+    if weights.values.size == form_count and is_conserved(weights.values, transformations) {
+      any fractions: Fractions { is_combination(weights.values, totals, fractions) }
+    }
+  }
+}
+
+// A factor for each total, over a common denominator.
+pub spec data Fractions { numerators: [Int], denominator: Int }
+
+spec fn is_combination(weights: [Int], totals: [Total], fractions: Fractions) -> Bool {
+  fractions.denominator != 0 and every form, weight in weights {
+    fractions.denominator * weight == combined(totals, fractions.numerators, form)
+  }
+}
+
+spec fn is_conserved(weights: [Int], transformations: [Transformation]) -> Bool {
+  every transformation in transformations { gain_of(transformation, weights) == 0 }
+}
+
 spec fn is_all_zeros(numbers: [Int]) -> Bool {
   every number in numbers { number == 0 }
 }
@@ -58,7 +84,9 @@ pub fn conserved_totals(form_count: Size, transformations: [Transformation]) -> 
     }
   }
 
-  claim if result is some(totals) { are_independent(totals, form_count) }
+  claim if result is some(totals) {
+    are_independent(totals, form_count) and are_complete(totals, form_count, transformations)
+  }
 
   var candidates = List.filled_by(form_count, form => amount_of(form, form_count))
   for at, transformation in transformations {
@@ -68,8 +96,11 @@ pub fn conserved_totals(form_count: Size, transformations: [Transformation]) -> 
     }
 
     invariant have_own_forms(candidates)
+      and miss_nothing(candidates, form_count, transformations[..at])
 
+    spec before = candidates
     eliminate(edit candidates, form_count, transformation)
+    proof eliminating_misses_nothing(before, candidates, form_count, transformations[..at + 1])
   }
 
   var totals = List<Total>()
@@ -80,6 +111,7 @@ pub fn conserved_totals(form_count: Size, transformations: [Transformation]) -> 
   }
 
   proof own_forms_make_independent(totals, candidates, form_count)
+  proof own_forms_make_complete(totals, candidates, form_count, transformations)
   totals
 }
 
@@ -100,6 +132,7 @@ fn eliminate(edit candidates: List<Candidate>, form_count: Size, transformation:
   claim every candidate in candidates { candidate.weights.size == form_count }
   proved require have_own_forms(candidates)
   claim all_survive(candidates, transformation) and have_own_forms(candidates)
+  claim drops_only_a_pivot(old candidates, candidates, transformation)
   claim every other: Transformation {
     if all_survive(old candidates, other) { all_survive(candidates, other) }
   }
