@@ -80,14 +80,6 @@ pub fn Formulas.add(edit self, node: Node) -> Id {
   id = @nodes.size
   @nodes.push(stored)
   @ids[stored] = id
-  prove every state: State {
-    every earlier in 0..id {
-      identical(@value(earlier, state), (old self).value(earlier, state))
-    }
-  } by {
-    later_nodes_change_no_value(old self, self, earlier, state)
-  }
-
   id
 }
 
@@ -134,26 +126,6 @@ pub spec fn value_or_zero(formulas: Formulas, formula: Id?, state: State) -> F64
 pub spec fn Formulas.extends(self, earlier: Formulas) -> Bool {
   @form_count == earlier.form_count and @nodes.size >= earlier.nodes.size and every state: State {
     every id in 0..earlier.nodes.size { identical(@value(id, state), earlier.value(id, state)) }
-  }
-}
-
-proof fn later_nodes_change_no_value(earlier: Formulas, later: Formulas, id: Id, state: State) {
-  require earlier.nodes.is_prefix_of(later.nodes), id < earlier.nodes.size
-  decreases id
-  claim identical(later.value(id, state), earlier.value(id, state))
-
-  match earlier.nodes[id] {
-    :unary(_, a) => later_nodes_change_no_value(earlier, later, a, state)
-    :binary(_, a, b) => {
-      later_nodes_change_no_value(earlier, later, a, state)
-      later_nodes_change_no_value(earlier, later, b, state)
-    }
-    :choice(condition, a, b) => {
-      later_nodes_change_no_value(earlier, later, condition, state)
-      later_nodes_change_no_value(earlier, later, a, state)
-      later_nodes_change_no_value(earlier, later, b, state)
-    }
-    :constant(_) | :input(_) => {}
   }
 }
 

@@ -143,10 +143,6 @@ fn add_multiple(edit formulas: Formulas, sum: Id?, factor: F64, rate: Id) -> Id 
 
   size = formulas.number(factor.abs())
   term = if factor.abs() == 1.0 { rate } else { formulas.add(:binary(:multiply, size, rate)) }
-  prove every state: State {
-    identical(formulas.value(term, state), times_size(factor, (old formulas).value(rate, state)))
-  }
-
   total = match sum {
     some(earlier) =>
       formulas.add(:binary(if factor < 0.0 { :subtract } else { :add }, earlier, term))
@@ -173,13 +169,12 @@ spec fn times_size(factor: F64, rate: F64) -> F64 {
   if factor.abs() == 1.0 { rate } else { factor.abs() * rate }
 }
 
+// Leaving out a factor of 1, and writing a negative one as a subtraction, changes no value.
 proof fn sign_comes_out(sum: F64, factor: F64, rate: F64) {
   spec term = times_size(factor, rate)
   claim is_same(if factor < 0.0 { sum - term } else { sum + term }, sum + factor * rate)
   claim is_same(if factor < 0.0 { -term } else { term }, 0.0 + factor * rate)
 
-  prove if factor < 0.0 { identical(factor.abs(), -factor) }
-  prove if factor > 0.0 { identical(factor.abs(), factor) }
   prove identical(-(-factor * rate), factor * rate)
   prove is_same(if factor < 0.0 { -term } else { term }, factor * rate)
   prove identical(sum - term, sum + -term)

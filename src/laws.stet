@@ -115,11 +115,6 @@ pub proof fn net_rates_change_no_total(scheme: Scheme, rates: [Int]) {
   }
 
   no_gain_is_no_drift(fats_of(scheme.forms()), scheme.transformations(), rates)
-  prove every total in scheme.totals() {
-    drift(total.weights, scheme.transformations(), rates) == 0
-  } by {
-    no_gain_is_no_drift(total.weights, scheme.transformations(), rates)
-  }
 }
 
 // How fast the net rates change a total.

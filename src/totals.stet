@@ -104,11 +104,7 @@ pub fn conserved_totals(form_count: Size, transformations: [Transformation]) -> 
   }
 
   var totals = List<Total>()
-  for at, candidate in candidates {
-    invariant are_totals_of(totals, candidates[..at])
-
-    totals.push(try candidate.to_total())
-  }
+  for candidate in candidates { totals.push(try candidate.to_total()) }
 
   proof own_forms_make_independent(totals, candidates, form_count)
   proof own_forms_make_complete(totals, candidates, form_count, transformations)

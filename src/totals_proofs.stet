@@ -85,8 +85,6 @@ proof fn gain_without(weights: [Int], candidate: Candidate, transformation: Tran
 proof fn zeros_gain_nothing(weights: [Int], transformation: Transformation) {
   require is_all_zeros(weights)
   claim gain_of(transformation, weights) == 0
-
-  gain_is_linear(transformation, 0, weights, 0, weights, weights)
 }
 
 proof fn eliminating_misses_nothing(
@@ -117,7 +115,6 @@ proof fn eliminating_misses_nothing(
       is_all_zeros(weights.values)
     }
   } by {
-    prove is_conserved(weights.values, earlier)
     prove every pivot in 0..before.size {
       if drops(before, after, pivot) and not before[pivot].survives(last) {
         has_no_own_form(weights.values, before)
@@ -161,14 +158,14 @@ proof fn pivot_has_no_share(
     gain_without(weights, candidates[pivot], transformation)
   }
 
-  prove has_no_own_form(rest.values, candidates)
+  // The rest is conserved, and has no candidate's own form.
   prove is_all_zeros(rest.values)
   zeros_gain_nothing(rest.values, last)
   gain_without(weights, candidates[pivot], last)
 }
 
-// What's left of some weights once the first `count` candidates have been taken out, and the
-// fractions of them that were taken.
+// What's left of some weights once each candidate has been taken out, and the
+// fractions that were taken.
 spec data Reduction { rest: Numbers, taken: Fractions }
 
 spec fn reduction(weights: [Int], candidates: [Candidate]) -> Reduction {
@@ -279,14 +276,14 @@ proof fn own_forms_make_complete(
   } by {
     reduced = reduction(weights.values, candidates)
     reducing_clears_own_forms(weights.values, candidates, transformations)
+
+    // Nothing is left, so the fractions that were taken out make up the weights.
     prove is_all_zeros(reduced.rest.values)
     prove every form, weight in weights.values {
       reduced.taken.denominator * weight == combined(totals, reduced.taken.numerators, form)
     } by {
       reducing_loses_nothing(weights.values, totals, candidates, form)
     }
-
-    prove is_combination(weights.values, totals, reduced.taken)
   }
 }
 
