@@ -2,6 +2,7 @@
 
 ## Open questions
 - **Does a derivative have to be truer than the arithmetic of its rate?** Here it doesn't. Where a subtraction in a rate rounds to 0, or a part without a switch underflows, that 0 is used in the derivatives too, and a root of it is refused. Refusing them all would stop the solver at an ordinary `1 - switch`. README.md gives these limits.
+- **Does the dominant transformation have to win by less than a rounding?** Here it doesn't. Flows are compared as doubles, so of two that differ only in their last digit, either may be called dominant.
 
 ## Rules that must always hold
 1. No scheme that I can run creates or destroys fat, by however little, and a transformation that balances is never refused as if it did.

@@ -30,13 +30,15 @@ A smooth switch may be as steep as you like, on the temperature or on an amount:
 
 You get its derivatives even where the exponential is too large or too small for a double. A rate counts as having a switch if it divides by an exponential, or puts one through a power, `exp`, `ln`, `sqrt` or `tanh`. A power counts as an exponential if its exponent varies, or is more than 10 in size. Such a rate's derivatives take several times as long, and their printed formulas run to thousands of characters, since they keep each exponential's size apart.
 
-A slope smaller than 1e-290 may be given as 0. These slopes can't be told, so they're refused even though the true one may be finite:
+A slope smaller than 1e-290 may be given as 0. These slopes can't be told, so they may be refused even though the true one is finite:
 - One that passes through a division by 0 or `ln(0)`, as in `1 / (1 / melt + 1 / alpha)` at alpha = 0.
 - One of a root of something that is 0 or has rounded to 0, as in `sqrt(1 - 1 / (1 + exp(-u)))` for a large u. Write that switch as `1 / (1 + exp(u))`, which has no subtraction.
 - One that overflows outside a switch, such as an exponent's own slope in `exp(T / 1e-320)`.
-- One that needs the logarithm of `exp(exp(u))` where `exp(u)` overflows, or a power whose exponent overflows and whose base is 1 or negative.
+- One that needs the logarithm of `exp(exp(u))` where `exp(u)` overflows, as `exp(-exp(u))^b` does at b = 0.
+- One of a power whose exponent overflows.
+- One of a rate that has a value only by rounding, such as `sqrt(-exp(-u))` for a large u.
 
-Derivatives are otherwise rounded as rates are. Subtracting nearly equal numbers loses digits, so `melt * (1 - 1 / (1 + exp(-u)))` and its slope by melt are both 0 from u = 37, and `min` and `max` see a tie between numbers that round alike. And only a switch's exponentials are kept in range: anything else that underflows counts as 0, such as the exponential in `1e200 * exp(-u)`, which has no switch.
+Derivatives are otherwise rounded as rates are. Subtracting nearly equal numbers loses digits, so `melt * (1 - 1 / (1 + exp(-u)))` and its slope by melt are both 0 from u = 37, and `min` and `max` see a tie between numbers that round alike. An exponent past 2^53 can't be told from the one below it, so the slope of `alpha^1e16` at -1 has the wrong sign. And only a switch's exponentials are kept in range: anything else that underflows counts as 0, such as the exponential in `1e200 * exp(-u)`, which has no switch.
 
 ## Calling it
 ```c
@@ -86,16 +88,21 @@ For the five forms of the example, net rates take about 0.4 µs and derivatives 
 
 ## What's proved
 These are about the scheme as it was read. Reading its text is only tested.
-- A compiled scheme has no transformation that creates or destroys fat, and the check for that passes whenever they all balance.
-- However many times a transformation runs, the fat and every reported total stay exactly the same. That's in whole numbers, so a solver's doubles can still drift by rounding.
-- If a derivative is listed as always zero, changing that quantity leaves the form's net rate the same to the last bit, wherever `net_rates` gives one.
+- A scheme is refused for creating or destroying fat exactly when one of its transformations does. One that compiles has the forms, proportions and rate formulas that were read.
+- However many times a transformation runs, the fat and every reported total stay exactly the same.
+- The totals are independent, and none is missing: any whole-number weights that every transformation conserves are a combination of them.
+- `rates` gives the values of the formulas, in doubles. What each operator and function computes is only tested.
+- Each net rate is the sum of the form's changes times those rates, in doubles. Without rounding, those sums would change neither the fat nor a total. That the rounding is small is only tested, and a solver's amounts can drift by it.
+- If a derivative is listed as always zero, `derivatives` writes 0 for it, and changing that quantity leaves the form's net rate the same to the last bit, wherever `net_rates` gives one.
+- `derivatives` writes each entry in its place, as the value of the formula that `derivative_formula` prints for it. That this formula is the true derivative is only tested.
+- No transformation has a larger flow than the dominant one. A flow is the size of its rate times the fat that one run converts, and that fat is exactly what the growing forms gain and the shrinking ones lose. The fat and the flow are each rounded to a double, so flows that differ only in their last digit may tie or swap. The rounding of the fat is the `big` library's, which isn't proved.
 - `rates`, `net_rates` and `derivatives` write only finite numbers, and leave their outputs alone if they fail. They and `dominant` never panic or allocate.
-- No transformation has a larger flow than the dominant one, where a flow is the size of its rate times the fat that one run converts. Working out that fat is only tested.
+- Given arrays of the right sizes, those four calls fail only if an input, a rate, or a net rate, derivative or flow that they work out isn't finite. That a derivative's formula is finite where it should be is only tested.
 
 The rest is only tested, by examples and on generated input:
-- Rates, net rates and derivatives have the right values, and the calls succeed where they should. They're compared with an independent model, and derivatives with finite differences too.
-- A switch has its true slopes wherever the rate is finite, and doesn't hide one that's infinite. Switches of many shapes, up to a steepness of 5e307, are compared with slopes that were worked out on paper.
-- The totals are independent, and none is missing. They're compared with the rank of the proportions.
+- Derivatives have the right values. They're compared with two independent models and with finite differences. One model works in ranges of numbers of any size, so it covers amounts of 0, ties and Arrhenius constants, and says when a slope has to be refused. It pins down over nine in ten of the slopes that are drawn. For the rest, rounding leaves room for more than one answer.
+- A switch has its true slopes wherever the rate is finite, within the limits above, and doesn't hide one that's infinite. Single switches of many shapes, up to a steepness of 5e307, are compared with slopes that were worked out on paper. Rates that combine switches, clamps and amounts of 0, up to a steepness of 1e6, are compared with the model, and are never refused.
+- Totals are in lowest terms, and a scheme whose totals are small isn't refused as too large.
 - A formula that's written as text reads back as the same formula.
 
-While it finds the totals, the library checks at run time that each division by a common factor is exact.
+While it finds the totals, the library checks at run time that each division by a common factor is exact. `compile` isn't proved never to panic.
