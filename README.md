@@ -94,7 +94,7 @@ These are about the scheme as it was read. Reading its text is only tested.
 - `rates` gives the values of the formulas, in doubles. What each operator and function computes is only tested.
 - Each net rate is the sum of the form's changes times those rates, in doubles. Without rounding, those sums would change neither the fat nor a total. That the rounding is small is only tested, and a solver's amounts can drift by it.
 - If a derivative is listed as always zero, `derivatives` writes 0 for it, and changing that quantity leaves the form's net rate the same to the last bit, wherever `net_rates` gives one.
-- `derivatives` writes each entry in its place, as the value of the formula that `derivative_formula` prints for it. That this formula is the true derivative is only tested.
+- `derivatives` writes each entry in its place, as the value of the formula that the scheme keeps for that form and quantity. That this formula is the true derivative, and that `derivative_formula` prints it, is only tested.
 - No transformation has a larger flow than the dominant one. A flow is the size of its rate times the fat that one run converts, and that fat is exactly what the growing forms gain and the shrinking ones lose. The fat and the flow are each rounded to a double, so flows that differ only in their last digit may tie or swap. The rounding of the fat is the `big` library's, which isn't proved.
 - `rates`, `net_rates` and `derivatives` write only finite numbers, and leave their outputs alone if they fail. They and `dominant` never panic or allocate.
 - Given arrays of the right sizes, those four calls fail only if an input, a rate, or a net rate, derivative or flow that they work out isn't finite. That a derivative's formula is finite where it should be is only tested.
