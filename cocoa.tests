@@ -47,6 +47,10 @@ test "text that isn't a scheme is refused" {
 
 expect Scheme.compile("\u{feff}form a").forms().size == 1
 
+test "a comment ends at a lone carriage return, and doesn't hide the transformations after it" {
+  expect Scheme.compile("form a, b  # Two forms.\rt: a -> b at 1\r").transformations().size == 1
+}
+
 test "a total that C couldn't hold is refused, and not rounded" {
   n = 1 << 40
   text = """
