@@ -51,6 +51,19 @@ test "a comment ends at a lone carriage return, and doesn't hide the transformat
   expect Scheme.compile("form a, b  # Two forms.\rt: a -> b at 1\r").transformations().size == 1
 }
 
+test "a scheme means the same however its lines end" {
+  ending = each("\n", "\r\n", "\r", "\u{85}", "\u{2028}", "\u{2029}")
+  remark = each("", "  # A remark.")
+  text = pairing.replace("\n", "{remark}{ending}") + remark + ending
+  expect Scheme.compile(text).transformations() == Scheme.compile(pairing).transformations()
+  expect Scheme.compile(text + "split: pair -> 3 alpha at 1") fails Refusal {
+    reason: :creates_fat,
+    line: 5,
+    column: 1,
+    ..,
+  }
+}
+
 test "a total that C couldn't hold is refused, and not rounded" {
   n = 1 << 40
   text = """
