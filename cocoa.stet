@@ -89,8 +89,8 @@ spec fn Scheme.is_as_written(self, draft: Draft) -> Bool {
     }
 }
 
-fn decode(source: [u8]) -> Str fails Refusal {
-  text = source.utf8() else fail Refusal {
+fn decode(source: [u8]) -> Text fails Refusal {
+  raw = source.utf8() else fail Refusal {
     reason: :malformed,
     line: 0,
     column: 0,
@@ -98,7 +98,14 @@ fn decode(source: [u8]) -> Str fails Refusal {
   }
 
   // Some editors begin a file with a byte order mark.
-  text.trim_prefix("\u{feff}")
+  var text: Text = raw.trim_prefix("\u{feff}")
+
+  // Only "\n" ends a comment, which would otherwise hide the lines that follow it.
+  for ending in ["\r\n", "\r", "\u{85}", "\u{2028}", "\u{2029}"] {
+    text = text.replace(ending, "\n")
+  }
+
+  text
 }
 
 fn refuse_unbalanced(draft: Draft, text: Str) fails Refusal {
