@@ -29,6 +29,10 @@ test "a name may start with a keyword" {
     == 2
 }
 
+test "a transformation called holds may follow the forms" {
+  expect parse_scheme("form a, b\nholds: a -> b at 1").entries.size == 1
+}
+
 fn mistake_in(text: Str) -> Text {
   _ = parse_scheme(text) catch e { return "{e.line}:{e.column} {e.message}" }
   "none"
