@@ -33,6 +33,14 @@ test "a transformation called holds may follow the forms" {
   expect parse_scheme("form a, b\nholds: a -> b at 1").entries.size == 1
 }
 
+test "any word of the notation may be a name, whatever comes before it" {
+  word = each("form", "holds", "let", "at", "if", "exp", "max", "e")
+  before = each("form b", "form b holds 2", "let k = 2", "let k = {word}", "t: a -> a at 1")
+  draft = parse_scheme("form a, {word}\n{before}\n{word} : {word} -> {word} at {word}")
+  expect draft.forms[1] == Form { name: word, fat: 1 }
+  expect draft.entries.last()?.transformation.name == word
+}
+
 fn mistake_in(text: Str) -> Text {
   _ = parse_scheme(text) catch e { return "{e.line}:{e.column} {e.message}" }
   "none"
