@@ -132,11 +132,12 @@ fn parse_positive(edit input: Scanner) -> Positive {
   fail input.error_at(start, "expected a whole number from 1 to {Int.max_value()}")
 }
 
-// Consumes `word` if it comes next, and isn't just the start of a longer name.
+// Consumes `word` if it comes next, unless it's just the start of a longer name, or is the name of
+// the next transformation.
 fn eat_word(edit input: Scanner, word: Str) -> Bool {
   _ = input.skip_to_token()
   var ahead = input
-  if ahead.eat_chars_while(is_name_char) != word { return false }
+  if ahead.eat_chars_while(is_name_char) != word or ahead.eat_token(":") { return false }
 
   input = ahead
   true
