@@ -18,6 +18,10 @@ test "numbers may have a point and an exponent" {
   expect value_of("1.5e3") == 1500.0 and value_of("25E-2") == 0.25 and value_of(" .5 + 2.") == 2.5
 }
 
+test "a number that's too small for a double isn't read as 0" {
+  expect value_of("1e-330 * exp(70 * T)") fails scan.ParseError { column: 1, .. }
+}
+
 test "each function is the one that it names" {
   expect value_of("exp(x)").is_near(7.38905609893065, 1e-14)
   expect value_of("ln(T)").is_near(2.302585092994046, 1e-14)
