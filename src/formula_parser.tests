@@ -22,6 +22,21 @@ test "a number that's too small for a double isn't read as 0" {
   expect value_of("1e-330 * exp(70 * T)") fails scan.ParseError { column: 1, .. }
 }
 
+type Exponent = Int where -400 <= it <= 400
+
+test "a number of any size is read as itself or refused" (drawn: Exponent) {
+  for exponent in [drawn, -400, -325, -323, 307, 309] {
+    expect value_of("0.0e{exponent}") == 0.0
+    for text in ["3e{exponent}", "0.03E{exponent + 2}", ".{"0".repeat(400)}3e{exponent + 401}"] {
+      if -324 <= exponent <= 307 {
+        expect (value_of(text).log10() - F64(exponent)).is_near(0.5, 0.2)
+      } else {
+        expect value_of(text) fails scan.ParseError { column: 1, .. }
+      }
+    }
+  }
+}
+
 test "each function is the one that it names" {
   expect value_of("exp(x)").is_near(7.38905609893065, 1e-14)
   expect value_of("ln(T)").is_near(2.302585092994046, 1e-14)
