@@ -18,6 +18,7 @@
 - Proportions and a form's fat are whole numbers from 1 to 2^63 - 1, and each side of a transformation has at least one form.
 - A scheme needs at least one form, and may have no transformations. Names are matched by their exact spelling. Transformations have names of their own, which formulas can't use.
 - A line may end with LF, CR LF, CR, or Unicode's next-line, line or paragraph separator.
+- A number that a double can't hold is refused, whether it's too large, as `1e400` is, or too small, as `1e-400` is.
 - A formula can nest 200 deep, to protect the caller's stack. Its length has no limit.
 - A scheme is refused if a weight in one of the totals that were found doesn't fit in 64 bits.
 - A total's weights are in lowest terms, and some may be negative. All the fat may be a combination of the totals, and not one of them.

@@ -145,11 +145,15 @@ fn parse_number(edit input: Scanner) -> F64 {
   start = input.offset()
   input.skip_while(digits)
   if input.eat(".") { input.skip_while(digits) }
+
+  is_zero = input.text_since(start).bytes.all(c => c is '0' | '.')
   if input.eat("e") or input.eat("E") {
     _ = input.eat("+") or input.eat("-")
     input.skip_while(digits)
   }
 
   text = input.text_since(start)
-  text.to_float() else fail input.error_at(start, "{text} isn't a number that a double can hold")
+  if text.to_float() is some(number) and (number != 0.0 or is_zero) { return number }
+
+  fail input.error_at(start, "{text} isn't a number that a double can hold")
 }
