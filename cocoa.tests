@@ -564,3 +564,10 @@ test "a negligible power of an Arrhenius constant leaves the slopes of the rest 
   scheme = freezing("(alpha / k)^{each(300, 1e9, 1e30)} + exp(-T / 100)", constant)
   expect scheme.has_slopes(300.0, [1.0, each(0.0, 0.5)], [0.0, 0.0, -F64(-3).exp() / 100.0])
 }
+
+test "a clamp at 0 is 0 at the melting point itself, whichever way round it's written" {
+  // At 23.3 degrees, -cold is the double -0, and dividing by that would turn the switch on.
+  warm = each("max(-cold, 0)", "max(0, -cold)")
+  scheme = freezing("melt / (1 + exp(1 / {warm}))", "let cold = 23.3 - T")
+  expect scheme.rates_at(each(23.2, 23.3, 23.3001), [1.0, 0.0]) == [0.0]
+}
