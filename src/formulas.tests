@@ -39,3 +39,11 @@ test "no operation hides a NaN" {
 test "a choice ignores the branch that it doesn't take" {
   expect choose(1.0, 5.0, F64.nan()) == 5.0 and choose(0.0, F64.nan(), 5.0) == 5.0
 }
+
+test "the larger of two numbers is the same in either order, to the last bit" {
+  numbers = [-F64.infinity(), -1.0, -0.0, 0.0, 5e-324, 1.0, F64.infinity()]
+  (a, b) = (each(numbers), each(numbers))
+  larger = Binary.max.apply(a, b)
+  expect larger.bits() == Binary.max.apply(b, a).bits() and larger == max(a, b)
+  expect 1.0 / Binary.max.apply(0.0, a) >= 0.0
+}
