@@ -28,4 +28,4 @@
 - The derivative of an `if` is that of the branch that's taken, so a jump adds nothing. At a tie, `min` and `max` take the slope of their second argument, or 0 if either argument's slope is plainly 0.
 - The dominant transformation converts the most fat per unit of time, in either direction, so it may not have the largest rate. A tie goes to the transformation that was written first, and none is dominant if no fat is moving.
 - A rate with a switch has the slope of its formula as written, even where an overflow has made the rate itself 0, as in `1 / ln(1 + exp(u))`.
-- Formulas are evaluated in doubles, in the order written. In a formula's text, parts that are constant appear as their values.
+- Formulas are evaluated in doubles, in the order written. `max` never gives -0. In a formula's text, parts that are constant appear as their values.

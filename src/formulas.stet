@@ -208,7 +208,7 @@ inline fn Unary.apply(self, a: F64) -> F64 {
 }
 
 // A NaN passes through `min`, `max`, comparisons and powers, so that an undefined part can't be
-// mistaken for a value.
+// mistaken for a value. Adding 0 turns -0 into 0, so that 1 / max(0, x) is never negative.
 inline fn Binary.apply(self, a: F64, b: F64) -> F64 {
   match self {
     :add => a + b
@@ -218,7 +218,7 @@ inline fn Binary.apply(self, a: F64, b: F64) -> F64 {
     _ if a.is_nan() or b.is_nan() => F64.nan()
     :power => if b == 2.0 { a * a } else { a.pow(b) }
     :min => if a < b { a } else { b }
-    :max => if a > b { a } else { b }
+    :max => (if a > b { a } else { b }) + 0.0
     :less => F64(Int(a < b))
     :at_most => F64(Int(a <= b))
     :equal => F64(Int(a == b))

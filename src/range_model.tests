@@ -41,7 +41,9 @@ pub fn Formula.double(self, point: Point) -> F64 {
 
       power = if b == 2.0 { a * a } else { a.pow(b) }
       (least, most) = (if a < b { a } else { b }, if a > b { a } else { b })
-      [a + b, a - b, a * b, a / b, power, least, most][Int(operator)]
+      [a + b, a - b, a * b, a / b, power, least, if most == 0.0 { 0.0 } else { most }][Int(
+        operator
+      )]
     }
     :if_less(left, right, then, otherwise) => {
       (a, b) = (left.double(point), right.double(point))
