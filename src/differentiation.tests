@@ -125,3 +125,7 @@ test "a branch that isn't taken doesn't spoil the slope" {
 test "a slope that doesn't exist isn't made up" {
   expect not slope_by_x(each("sqrt(x)", "x^0.5", "sqrt(x) * sqrt(x)"), 0.0).is_finite()
 }
+
+test "a power whose exponent is past 2^53 has a slope of the right sign" {
+  expect slope_by_x("x^1e16", -1.0) == -1e16
+}
