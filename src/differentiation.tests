@@ -129,3 +129,19 @@ test "a slope that doesn't exist isn't made up" {
 test "a power whose exponent is past 2^53 has a slope of the right sign" {
   expect slope_by_x("x^1e16", -1.0) == -1e16
 }
+
+type Doublings = Int where 1 <= it <= 1000
+
+test "an even power's slope is the opposite at the opposite base" (drawn: Doublings) {
+  text = each("x^n", "x^if(T < 5, n, 2)", "x^n / (1 + exp(T))", "(x * exp(T - 2))^n")
+  for doublings in [drawn, 2, 52, 53, 54] {
+    for n in [0.0, 2.0].flat_map(
+      more => [1.0, -1.0].map(sign => sign * (F64(2).powi(doublings) + more))
+    ) {
+      power = text.replace("n", "({n})")
+      slope = slope_by_x(power, 1.0)
+      expect slope * n > 0.0 and slope_by_x(power, -1.0) == -slope
+      if n > 0.0 { expect slope_by_x(power, 0.0) == 0.0 }
+    }
+  }
+}
