@@ -38,7 +38,7 @@ A slope smaller than 1e-290 may be given as 0. These slopes can't be told, so th
 - One of a power whose exponent overflows.
 - One of a rate that has a value only by rounding, such as `sqrt(-exp(-u))` for a large u.
 
-Derivatives are otherwise rounded as rates are. Subtracting nearly equal numbers loses digits, so `melt * (1 - 1 / (1 + exp(-u)))` and its slope by melt are both 0 from u = 37, and `min` and `max` see a tie between numbers that round alike. An exponent past 2^53 can't be told from the one below it, so the slope of `alpha^1e16` at -1 has the wrong sign. And only a switch's exponentials are kept in range: anything else that underflows counts as 0, such as the exponential in `1e200 * exp(-u)`, which has no switch.
+Derivatives are otherwise rounded as rates are. Subtracting nearly equal numbers loses digits, so `melt * (1 - 1 / (1 + exp(-u)))` and its slope by melt are both 0 from u = 37, and `min` and `max` see a tie between numbers that round alike. And only a switch's exponentials are kept in range: anything else that underflows counts as 0, such as the exponential in `1e200 * exp(-u)`, which has no switch.
 
 ## Calling it
 ```c

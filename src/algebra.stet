@@ -98,3 +98,15 @@ pub fn bounded(edit formulas: Formulas, id: Id, low: F64, high: F64) -> Id {
 pub fn ln_of(edit formulas: Formulas, id: Id) -> Id? {
   if formulas.constant_at(id) == 1.0 { none } else { formulas.add(:unary(:ln, id)) }
 }
+
+// Mends the sign of `power`, which is a^(b - 1). From 2^53 every double is even, so b - 1 rounds to
+// an even number where it should be odd.
+pub fn with_true_sign(edit formulas: Formulas, power: Id, a: Id, b: Id) -> Id {
+  if formulas.constant_at(b) is some(exponent) and exponent.abs() < F64(1 << 53) { return power }
+
+  one = formulas.number(1.0)
+  step = formulas.add(:binary(:subtract, b, formulas.add(:binary(:subtract, b, one))))
+  signed = formulas.add(:choice(is_less(edit formulas, a, none), formulas.number(-1.0), one))
+  sign = formulas.add(:choice(formulas.add(:binary(:equal, step, one)), one, signed))
+  formulas.add(:binary(:multiply, sign, power))
+}

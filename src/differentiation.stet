@@ -1,6 +1,6 @@
 // Symbolic differentiation. A *slope* is the formula for a node's derivative, or none if that's 0.
 
-import ./algebra { difference, either, is_zero, magnitude, negated, scaled, sum }
+import ./algebra { difference, either, is_zero, magnitude, negated, scaled, sum, with_true_sign }
 import ./formulas { Binary, Formulas, Id, Node, Quantity, Unary }
 import ./switches { Switches }
 
@@ -105,7 +105,7 @@ fn base_slope(edit formulas: Formulas, a: Id, b: Id, slope_a: Id?) -> Id? {
   one = formulas.number(1.0)
   exponent = formulas.add(:binary(:subtract, b, one))
   power = if exponent == one { a } else { formulas.add(:binary(:power, a, exponent)) }
-  factor = formulas.add(:binary(:multiply, b, power))
+  factor = formulas.add(:binary(:multiply, b, with_true_sign(edit formulas, power, a, b)))
   scaled(edit formulas, slope_a, :multiply, factor)
 }
 

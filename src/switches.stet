@@ -4,6 +4,7 @@
 
 import ./algebra {
   bounded, difference, is_less, is_zero, ln_of, magnitude, one_of, or_zero, scaled, sum,
+  with_true_sign,
 }
 import ./formulas { Binary, Formulas, Id, Node }
 import ./wide {
@@ -233,12 +234,11 @@ fn power(edit formulas: Formulas, base: Id, b: Argument, known: Known) -> Part {
   a = known.part(edit formulas, base)
   mantissa = raised(edit formulas, a.mantissa, b.value)
   drift = times(edit formulas, a.drift, b.wide)
-  one_less = formulas.add(:binary(:subtract, b.value, formulas.number(1.0)))
   from_b = exponent_growth(edit formulas, a, b, mantissa)
   general = Part {
     mantissa,
     exponent: scaled(edit formulas, a.exponent, :multiply, b.value),
-    drift: times(edit formulas, drift, raised(edit formulas, a.mantissa, one_less)),
+    drift: times(edit formulas, drift, one_power_lower(edit formulas, a.mantissa, b.value)),
     growth: plus(edit formulas, times(edit formulas, a.growth, b.wide), from_b),
   }
 
@@ -254,6 +254,15 @@ fn power(edit formulas: Formulas, base: Id, b: Argument, known: Known) -> Part {
   if formulas.constant_at(base) is some(number) and number != 0.0 { return exponential }
 
   choice(edit formulas, is_zero(edit formulas, base), general, exponential)
+}
+
+fn one_power_lower(edit formulas: Formulas, base: Wide, b: Id) -> Wide {
+  lower = raised(edit formulas, base, formulas.add(:binary(:subtract, b, formulas.number(1.0))))
+  sign = or_zero(edit formulas, base.factor)
+  Wide {
+    ..lower,
+    factor: lower.factor.map(factor => with_true_sign(edit formulas, factor, sign, b)),
+  }
 }
 
 // The growth of a^b that comes from b, which is ln(a) * b', or 0 where a^b is 0.
