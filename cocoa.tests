@@ -571,3 +571,10 @@ test "a clamp at 0 is 0 at the melting point itself, whichever way round it's wr
   scheme = freezing("melt / (1 + exp(1 / {warm}))", "let cold = 23.3 - T")
   expect scheme.rates_at(each(23.2, 23.3, 23.3001), [1.0, 0.0]) == [0.0]
 }
+
+test "a switch that's on by a division by -0 keeps the slope of the rest of its rate" {
+  // Where the solver has overshot, this is just melt.
+  scheme = freezing("melt / (1 + exp(1 / -max(alpha * exp(-900 / T), 0)))")
+  expect scheme.rates_at(300.0, [0.4, -0.001]) == [0.4]
+  expect scheme.has_slopes(300.0, [0.4, -0.001], [1.0, 0.0, 0.0])
+}
