@@ -578,3 +578,31 @@ test "a switch that's on by a division by -0 keeps the slope of the rest of its 
   expect scheme.rates_at(300.0, [0.4, -0.001]) == [0.4]
   expect scheme.has_slopes(300.0, [0.4, -0.001], [1.0, 0.0, 0.0])
 }
+
+// This needs no model, since the slope of c * melt is c.
+test "a rate that divides by any kind of 0 has slopes that agree with it" {
+  zero = each(
+    "-0",
+    "-max(alpha, 0)",
+    "max(alpha * k, 0)",
+    "-max(alpha * k, 0)",
+    "0 - max(alpha * k, 0)",
+    "0 * -k",
+    "if(alpha < 0, -0, alpha)",
+    "if(alpha < 0, -0, k)",
+  )
+
+  pole = each("if(T < 0, k, 1) / zero", "1 / zero", "zero^-1", "zero^-2", "zero^-13", "-1 / zero^3")
+  bounded = each("tanh(pole)", "1 / (1 + exp(pole))", "max(1, min(pole, 2))")
+  definitions = "let k = exp(-900 / T)\nlet zero = {zero}\nlet pole = {pole}"
+  scheme = freezing("melt * {bounded} / (1 + k)", definitions)
+  rate = scheme.rates_at(300.0, [1.0, -0.001])[0]
+
+  // README.md allows a refusal here, but there's no need for one where the pole is plainly flat.
+  columns = scheme.derivatives_at(300.0, [1.0, -0.001]) catch :derivative_not_finite(_) {
+    expect zero.starts_with("0") or pole.starts_with("if")
+    return
+  }
+
+  expect agrees(columns[1], rate) and columns[3] == 0.0
+}
