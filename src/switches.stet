@@ -84,6 +84,18 @@ fn Known.part(self, edit formulas: Formulas, id: Id) -> Part {
     else Part { mantissa: widen(edit formulas, id), drift: widen(edit formulas, @slopes[id]) }
 }
 
+// A part that may be divided by. Where it's 0 it takes the sign of the rate's own 0, which the
+// rules for slopes don't keep. Otherwise a switch that's on in the rate could be off in its slope.
+fn Known.divisor(self, edit formulas: Formulas, id: Id) -> Part {
+  part = @part(edit formulas, id)
+  factor = or_zero(edit formulas, part.mantissa.factor)
+  if formulas.constant_at(factor) is some(number) and number != 0.0 { return part }
+
+  signed_zero = formulas.add(:binary(:multiply, formulas.number(0.0), id))
+  signed = formulas.add(:choice(is_zero(edit formulas, factor), signed_zero, factor))
+  Part { ..part, mantissa: Wide { ..part.mantissa, factor: signed } }
+}
+
 fn Known.argument(self, edit formulas: Formulas, id: Id) -> Argument {
   part = @parts.get(id) else return Argument {
     value: id,
@@ -129,6 +141,8 @@ fn part_for(edit formulas: Formulas, node: Node, known: Known) -> Part {
     }
     :unary(:tanh, a) => tanh(edit formulas, a, known)
     :binary(:power, a, b) => power(edit formulas, a, known.argument(edit formulas, b), known)
+    :binary(:divide, a, b) =>
+      quotient(edit formulas, known.part(edit formulas, a), known.divisor(edit formulas, b))
     :binary(operation, a, b) =>
       combined(edit formulas, operation, known.part(edit formulas, a), known.part(edit formulas, b))
     :choice(condition, a, b) =>
@@ -150,16 +164,6 @@ fn combined(edit formulas: Formulas, operation: Binary, a: Part, b: Part) -> Par
         growth: plus(edit formulas, a.growth, b.growth),
       }
     }
-    :divide => {
-      mantissa = over(edit formulas, a.mantissa, b.mantissa)
-      numerator = minus(edit formulas, a.drift, times(edit formulas, b.drift, mantissa))
-      Part {
-        mantissa,
-        exponent: difference(edit formulas, a.exponent, b.exponent),
-        drift: over(edit formulas, numerator, b.mantissa),
-        growth: minus(edit formulas, a.growth, b.growth),
-      }
-    }
     :min | :max => {
       // At a tie the flat side wins, as it does in an ordinary formula.
       (first, second) = if a.drift == zero and a.growth == zero { (b, a) } else { (a, b) }
@@ -167,7 +171,18 @@ fn combined(edit formulas: Formulas, operation: Binary, a: Part, b: Part) -> Par
       excess = minus(edit formulas, value_of(edit formulas, lower), value_of(edit formulas, higher))
       choice(edit formulas, is_less(edit formulas, excess.factor, none), first, second)
     }
-    :power | :less | :at_most | :equal => panic("part_for doesn't pass these on")
+    :divide | :power | :less | :at_most | :equal => panic("part_for doesn't pass these on")
+  }
+}
+
+fn quotient(edit formulas: Formulas, a: Part, b: Part) -> Part {
+  mantissa = over(edit formulas, a.mantissa, b.mantissa)
+  numerator = minus(edit formulas, a.drift, times(edit formulas, b.drift, mantissa))
+  Part {
+    mantissa,
+    exponent: difference(edit formulas, a.exponent, b.exponent),
+    drift: over(edit formulas, numerator, b.mantissa),
+    growth: minus(edit formulas, a.growth, b.growth),
   }
 }
 
@@ -231,7 +246,7 @@ fn logarithm(edit formulas: Formulas, a: Part) -> Part {
 }
 
 fn power(edit formulas: Formulas, base: Id, b: Argument, known: Known) -> Part {
-  a = known.part(edit formulas, base)
+  a = known.divisor(edit formulas, base)
   mantissa = raised(edit formulas, a.mantissa, b.value)
   drift = times(edit formulas, a.drift, b.wide)
   from_b = exponent_growth(edit formulas, a, b, mantissa)
