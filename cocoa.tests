@@ -606,3 +606,13 @@ test "a rate that divides by any kind of 0 has slopes that agree with it" {
 
   expect agrees(columns[1], rate) and columns[3] == 0.0
 }
+
+test "a switch on an amount that has nearly run out doesn't stop the solver" {
+  switch = each(
+    "1 / (1 + exp(50 * (0.01 / alpha - 1)))",
+    "1 / (1 + (0.01 / alpha)^4)",
+    "exp(-0.01 / alpha)",
+  )
+
+  expect freezing("melt * {switch}").has_slopes(20.0, [1.0, 1e-170], [0.0, 0.0, 0.0])
+}

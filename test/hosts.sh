@@ -26,6 +26,11 @@ printf 'form melt, alpha\nfreeze: melt -> alpha at 0.2 * melt / (1 + exp((T - 23
   > dist/switch.scheme
 dist/temper dist/switch.scheme | grep -Eq '^ +80 +18.0 +0.00141 +0.99859 '
 
+# The seeds melt away, through every size that a double has, and their switch goes off as they do.
+printf 'form alpha, melt, beta\nmelting: alpha -> melt at 20 * alpha\n%s\n' \
+  'seeded: melt -> beta at 0.1 * melt / (1 + (0.01 / max(alpha, 0))^4)' > dist/seeds.scheme
+dist/temper dist/seeds.scheme | grep -Eq '^ +80 +18.0 +0.00000 +0.98031 +0.01969 '
+
 printf 'form a, b\nleak: a -> 2 b at 1\n' > dist/leak.scheme
 status=0
 dist/temper dist/leak.scheme 2> dist/leak.txt || status=$?
