@@ -3,7 +3,7 @@ import ./src/drawing { draw_point, draw_rate }
 import ./src/formulas { Quantity }
 import ./src/model { Point, Tree, Variable }
 import ./src/range_model { Slope }
-import ./src/switch_model { Decades, Shape, SwitchedRate }
+import ./src/switch_model { Decades, Fade, Pole, Shape, SwitchedRate }
 
 const pairing = """
   form melt, alpha, pair holds 2, seed
@@ -615,4 +615,25 @@ test "a switch on an amount that has nearly run out doesn't stop the solver" {
   )
 
   expect freezing("melt * {switch}").has_slopes(20.0, [1.0, 1e-170], [0.0, 0.0, 0.0])
+}
+
+// These run from 10 down to the smallest double, through every decade.
+fn dwindling_amounts() -> List<F64> {
+  List.filled_by(325, decades => F64(10).pow(F64(1 - decades))) + [5e-324]
+}
+
+test "each shape of switch has its true slope all the way as an amount runs out" {
+  (shape, pole) = (each(Shape.all), each(Pole.all))
+  scheme = freezing(shape.source, "let u = {pole.source}")
+  for alpha in dwindling_amounts() {
+    expect agrees(scheme.derivatives_at(20.0, [1.0, alpha])[3], pole.slope_of_shape(shape, alpha))
+  }
+}
+
+test "so does a switch that divides by no exponential" {
+  (fade, pole) = (each(Fade.all), each(Pole.all))
+  scheme = freezing(fade.source, "let u = {pole.source}")
+  for alpha in dwindling_amounts() {
+    expect agrees(scheme.derivatives_at(20.0, [1.0, alpha])[3], pole.slope_of_fade(fade, alpha))
+  }
 }

@@ -86,3 +86,46 @@ fn logistic(u: F64, power: F64) -> (F64, F64) {
 }
 
 fn ln_of_one_plus_exp(u: F64) -> F64 { max(u, 0.0) + (-u.abs()).exp().log1p() }
+
+// Each of these grows without bound as alpha runs out. With a melt of 1, it's `size / alpha^power`.
+pub table Pole | source: Str                 | size: F64 | power: F64 {
+  quotient     | "0.01 / alpha"              | 0.01      | 1.0
+  clamped      | "0.01 / max(alpha, 0)"      | 0.01      | 1.0
+  ratio        | "melt / alpha"              | 1.0       | 1.0
+  over_sum     | "3 / (alpha + 2 * alpha)"   | 1.0       | 1.0
+  over_square  | "0.5 / (alpha * alpha)"     | 0.5       | 2.0
+  over_root    | "2 / sqrt(alpha)"           | 2.0       | 0.5
+  hill         | "(0.1 / alpha)^4"           | 1e-4      | 4.0
+  steep_hill   | "(0.1 / alpha)^12"          | 1e-12     | 12.0
+  negative     | "(alpha / 10)^-3"           | 1e3       | 3.0
+  by_logarithm | "exp(-2 * ln(alpha / 100))" | 1e4       | 2.0
+}
+
+// Switches that go off as u grows from 0, without an exponential of it to divide by.
+pub table Fade | source: Str {
+  hyperbola    | "1 / (1 + u)"
+  inverse_root | "(1 + u)^-0.5"
+  decay        | "exp(-u)"
+}
+
+// These return the slope by alpha of a switch on u, where u is the pole.
+pub fn Pole.slope_of_shape(self, shape: Shape, alpha: F64) -> F64 {
+  @slope(shape.logarithms(@log_value(alpha).exp()).1, alpha)
+}
+
+pub fn Pole.slope_of_fade(self, fade: Fade, alpha: F64) -> F64 {
+  log_u = @log_value(alpha)
+  log_fall = match fade {
+    :hyperbola => -2.0 * ln_of_one_plus_exp(log_u)
+    :inverse_root => F64(0.5).ln() - 1.5 * ln_of_one_plus_exp(log_u)
+    :decay => -log_u.exp()
+  }
+
+  @slope(log_fall, alpha)
+}
+
+fn Pole.log_value(self, alpha: F64) -> F64 { @size.ln() - @power * alpha.ln() }
+
+fn Pole.slope(self, log_fall: F64, alpha: F64) -> F64 {
+  (log_fall + @log_value(alpha) + @power.ln() - alpha.ln()).exp()
+}
