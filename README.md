@@ -28,17 +28,25 @@ A smooth switch may be as steep as you like, on the temperature or on an amount:
 
     freeze: melt -> alpha at 0.2 * melt / (1 + exp((T - 23.3) / 0.02))
 
-You get its derivatives even where the exponential is too large or too small for a double. A rate counts as having a switch if it divides by an exponential, or puts one through a power, `exp`, `ln`, `sqrt` or `tanh`. A power counts as an exponential if its exponent varies, or is more than 10 in size. Such a rate's derivatives take several times as long, and their printed formulas run to thousands of characters, since they keep each exponential's size apart.
+You get its derivatives even where the exponential is too large or too small for a double. A rate counts as having a switch if it divides by an exponential, or puts one through a power, `exp`, `ln`, `sqrt` or `tanh`. A power counts as an exponential if its exponent varies, or is more than 10 in size.
+
+A switch may also divide by an amount, and keeps its derivatives however little of that is left:
+
+    seeded: melt -> beta at 0.1 * melt / (1 + (0.01 / max(alpha, 0))^4)
+
+That goes for any quotient, negative power or logarithm that grows as the amounts run out, if the rate then divides by it, or puts it through `exp`, `tanh` or a power other than 0 to 10.
+
+A switched rate's derivatives take several times as long, and their printed formulas run to thousands of characters, since they keep each exponential's size apart.
 
 A slope smaller than 1e-290 may be given as 0. These slopes can't be told, so they may be refused even though the true one is finite:
 - One that passes through a division by 0 or `ln(0)`, as in `1 / (1 / melt + 1 / alpha)` at alpha = 0.
 - One of a root of something that is 0 or has rounded to 0, as in `sqrt(1 - 1 / (1 + exp(-u)))` for a large u. Write that switch as `1 / (1 + exp(u))`, which has no subtraction.
-- One that overflows outside a switch, such as an exponent's own slope in `exp(T / 1e-320)`.
+- One that overflows outside a switch, such as an exponent's own slope in `exp(T / 1e-320)`, or the logarithm's in `alpha * ln(alpha)` once alpha is below 1e-308.
 - One that needs the logarithm of `exp(exp(u))` where `exp(u)` overflows, as `exp(-exp(u))^b` does at b = 0.
-- One of a power whose exponent overflows.
+- One of a power whose exponent overflows, or whose exponent isn't constant where its base is negative.
 - One of a rate that has a value only by rounding, such as `sqrt(-exp(-u))` for a large u.
 
-Derivatives are otherwise rounded as rates are. Subtracting nearly equal numbers loses digits, so `melt * (1 - 1 / (1 + exp(-u)))` and its slope by melt are both 0 from u = 37, and `min` and `max` see a tie between numbers that round alike. And only a switch's exponentials are kept in range: anything else that underflows counts as 0, such as the exponential in `1e200 * exp(-u)`, which has no switch.
+Derivatives are otherwise rounded as rates are. Subtracting nearly equal numbers loses digits, so `melt * (1 - 1 / (1 + exp(-u)))` and its slope by melt are both 0 from u = 37, and `min` and `max` see a tie between numbers that round alike. And only a switch's exponentials and its divisions by an amount are kept in range: anything else that underflows counts as 0, such as the exponential in `1e200 * exp(-u)`, which has no switch.
 
 ## Calling it
 ```c

@@ -123,7 +123,8 @@ test "a branch that isn't taken doesn't spoil the slope" {
 }
 
 test "a slope that doesn't exist isn't made up" {
-  expect not slope_by_x(each("sqrt(x)", "x^0.5", "sqrt(x) * sqrt(x)"), 0.0).is_finite()
+  expect not slope_by_x(each("sqrt(x)", "x^0.5", "sqrt(x) * sqrt(x)", "sqrt((-1)^x)"), 0.0)
+    .is_finite()
 }
 
 test "a power whose exponent is past 2^53 has a slope of the right sign" {

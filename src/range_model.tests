@@ -76,15 +76,54 @@ fn Formula.has_exponential(self) -> Bool {
   }
 }
 
+// Whether it goes to 0 with the amounts.
+fn Formula.dwindles(self) -> Bool {
+  match self {
+    :number(_) => false
+    :variable(variable) => variable is not :temperature
+    :call(function, a) => function is :negate | :sqrt | :tanh and a.dwindles()
+    :combine(:divide, a, _) => a.dwindles()
+    :combine(:power, a, b) => a.dwindles() and (b.constant() else 1.0) > 0.0
+    :combine(:add | :subtract, a, b) => a.dwindles() and b.dwindles()
+    :combine(_, a, b) | :if_less(_, _, a, b) => a.dwindles() or b.dwindles()
+  }
+}
+
+// Whether it divides by something that dwindles, or takes its logarithm.
+fn Formula.has_pole(self, counts_conditions: Bool = false) -> Bool {
+  match self {
+    :number(_) | :variable(_) => false
+    :call(:ln, a) | :combine(:divide, _, a) if a.dwindles() => true
+    :combine(:power, a, b) if a.dwindles() and (b.constant() else 1.0) < 0.0 => true
+    :if_less(a, b, _, _) if counts_conditions and (a.has_pole(true) or b.has_pole(true)) => true
+    :call(_, a) => a.has_pole(counts_conditions)
+    :combine(_, a, b) | :if_less(_, _, a, b) =>
+      a.has_pole(counts_conditions) or b.has_pole(counts_conditions)
+  }
+}
+
+fn Formula.leaves_range(self) -> Bool { @has_exponential() or @has_pole() }
+
 pub fn Formula.has_switch(self) -> Bool {
   match self {
     :number(_) | :variable(_) => false
     :call(:negate, a) => a.has_switch()
-    :call(_, a) => a.has_exponential()
-    :combine(:power, a, b) => a.has_exponential() or b.has_exponential()
-    :combine(:divide, a, b) => a.has_switch() or b.has_exponential()
+    :call(:exp | :tanh, a) => a.leaves_range()
+    :call(_, a) => a.has_exponential() or a.has_switch()
+    :combine(:power, a, b) if 0.0 <= (b.constant() else -1.0) <= 10.0 =>
+      a.has_exponential() or a.has_switch()
+    :combine(:power, a, b) => a.leaves_range() or b.leaves_range()
+    :combine(:divide, a, b) => a.has_switch() or b.leaves_range()
     :combine(_, a, b) | :if_less(_, _, a, b) => a.has_switch() or b.has_switch()
   }
+}
+
+// What a rate's slopes keep in range.
+data Kept { has_switch: Bool, has_pole: Bool }
+
+fn Kept.includes(self, part: Formula) -> Bool {
+  @has_switch
+    and (part.leaves_range() or @has_pole and part.dwindles() and part is not :variable(_))
 }
 
 // A slope is `absent` if the formula doesn't vary with the quantity, and `flat` if a clamp or an
@@ -141,18 +180,18 @@ fn Slope.cut_off_by(self, factor: Part) -> Slope {
 }
 
 pub fn Formula.slope(self, point: Point, by: Variable) -> Slope {
-  slope = @part(point, by, @has_switch()).slope
+  slope = @part(point, by, Kept { has_switch: @has_switch(), has_pole: @has_pole(true) }).slope
   Slope { ..slope, may_be_refused: slope.may_be_refused or slope.range.size() > 1e305 }
 }
 
 // The rules find no slope for 1^sqrt(x) at 0, but it has one. So a refusal is only demanded of a
 // part that's changing on one side or the other.
-fn Formula.part(self, point: Point, by: Variable, is_switched: Bool) -> Part {
-  part = @part_by_rules(point, by, is_switched)
+fn Formula.part(self, point: Point, by: Variable, kept: Kept) -> Part {
+  part = @part_by_rules(point, by, kept)
   if part.slope.kind is not :undefined { return part }
 
   is_changing = [-1e-3, 1e-3].any(step => {
-    nearby = @part_by_rules(point.moved(by, step), by, is_switched).slope
+    nearby = @part_by_rules(point.moved(by, step), by, kept).slope
     nearby.kind is :known and nearby.range.inverse() is not none
   })
 
@@ -167,18 +206,18 @@ fn Point.moved(self, by: Variable, step: F64) -> Point {
   }
 }
 
-fn Formula.part_by_rules(self, point: Point, by: Variable, is_switched: Bool) -> Part {
-  rules = Rules { is_wide: is_switched and @has_exponential() }
+fn Formula.part_by_rules(self, point: Point, by: Variable, kept: Kept) -> Part {
+  rules = Rules { is_wide: kept.includes(self) }
   (value, slope): (Range?, Slope) = match self {
     :variable(variable) if variable == by => (none, Slope { kind: :known, range: around(1.0) })
     :number(_) | :variable(_) => (none, Slope { kind: :absent })
-    :call(function, a) => rules.call(function, a.part(point, by, is_switched))
+    :call(function, a) => rules.call(function, a.part(point, by, kept))
     :combine(:power, _, b) if b.constant() == 0.0 and not rules.is_wide =>
       (none, Slope { kind: :absent })
     :combine(operator, a, b) =>
-      rules.combine(operator, a.part(point, by, is_switched), b.part(point, by, is_switched))
+      rules.combine(operator, a.part(point, by, kept), b.part(point, by, kept))
     :if_less(a, b, then, otherwise) => {
-      (c, d) = (then.part(point, by, is_switched), otherwise.part(point, by, is_switched))
+      (c, d) = (then.part(point, by, kept), otherwise.part(point, by, kept))
       if a.double(point) < b.double(point) { taken(c, d) } else { taken(d, c) }
     }
   }

@@ -14,37 +14,73 @@ import ./wide {
 
 // A formula is `exponential` if it has an exponential that's only added or multiplied, as in an
 // Arrhenius law. Anything else that's done with one can bring it back into range, as a switch does.
-type Kind = ordinary | exponential | switch
+// A `pole`, such as k / alpha, leaves the range too, as its amount runs out.
+type Kind = ordinary | pole | exponential | switch
 
 // A higher power counts as an exponential, and so does one whose exponent varies.
 const max_ordinary_power = 10.0
 
-// For each rate that has a switch, its nodes that have an exponential, in order.
+// For each rate that has a switch, the nodes that have to be kept in range, in order.
 pub type Switches { nodes_of: Map<Id, List<Id>> }
 
 pub fn Switches.find(formulas: Formulas, rates: [Id]) -> Switches {
-  var kinds = List<Kind>(), nodes_of = Map<Id, List<Id>>()
-  for node in formulas.nodes { kinds.push(kind_of(formulas, node, kinds)) }
+  var dwindling = List<Bool>(), kinds = List<Kind>(), nodes_of = Map<Id, List<Id>>()
+  for node in formulas.nodes {
+    kind = kind_of(formulas, node, kinds)
+    kinds.push(if kind is :ordinary and is_pole(formulas, node, dwindling) { :pole } else { kind })
+    dwindling.push(dwindles(formulas, node, dwindling))
+  }
+
   for rate in rates {
-    if kinds[rate] is :switch {
-      nodes_of[rate] = formulas.nodes_used_by(rate).filter(id => kinds[id] is not :ordinary)
-    }
+    if kinds[rate] is not :switch { continue }
+
+    // What a pole divides by mustn't underflow, as alpha^2 would.
+    used = formulas.nodes_used_by(rate)
+    has_pole = used.any(id => is_pole(formulas, formulas.nodes[id], dwindling))
+    nodes_of[rate] = used.filter(id => {
+      kinds[id] is not :ordinary
+        or has_pole and dwindling[id] and formulas.nodes[id] is not :input(_)
+    })
   }
 
   Switches { nodes_of }
+}
+
+// Whether a formula can shrink through every size as the amounts run out. 1 - alpha can't, since
+// it's either 0 or at least a rounding of 1.
+fn dwindles(formulas: Formulas, node: Node, dwindling: [Bool]) -> Bool {
+  match node {
+    :input(quantity) => quantity is :amount(_)
+    :constant(_) | :unary(:exp | :ln, _) | :binary(:less | :at_most | :equal, _, _) => false
+    :unary(_, a) | :binary(:divide, a, _) => dwindling[a]
+    :binary(:power, a, b) => dwindling[a] and (formulas.constant_at(b) else 1.0) > 0.0
+    :binary(:add | :subtract, a, b) => dwindling[a] and dwindling[b]
+    :binary(_, a, b) | :choice(_, a, b) => dwindling[a] or dwindling[b]
+  }
+}
+
+fn is_pole(formulas: Formulas, node: Node, dwindling: [Bool]) -> Bool {
+  match node {
+    :unary(:ln, a) | :binary(:divide, _, a) => dwindling[a]
+    :binary(:power, a, b) => dwindling[a] and (formulas.constant_at(b) else 1.0) < 0.0
+    else => false
+  }
 }
 
 fn kind_of(formulas: Formulas, node: Node, kinds: [Kind]) -> Kind {
   match node {
     :constant(_) | :input(_) | :binary(:less | :at_most | :equal, _, _) => :ordinary
     :unary(:negate, a) => kinds[a]
-    :unary(_, a) | :binary(:power, a, _) if kinds[a] is not :ordinary => :switch
-    :binary(:divide | :power, _, b) if kinds[b] is not :ordinary => :switch
+    :unary(_, a) | :binary(:power, a, _) if kinds[a] is :exponential | :switch => :switch
+    :unary(:exp | :tanh, b) | :binary(:divide | :power, _, b) if kinds[b] is not :ordinary =>
+      :switch
     :unary(:exp, _) => :exponential
-    :unary(:ln | :sqrt | :tanh, _) => :ordinary
-    :binary(:power, _, b) => {
-      is_low = formulas.constant_at(b) is some(power) and power.abs() <= max_ordinary_power
-      if is_low { :ordinary } else { :exponential }
+    :unary(_, a) => kinds[a]
+    :binary(:power, a, b) => match formulas.constant_at(b) {
+      some(power) if 0.0 <= power <= max_ordinary_power => kinds[a]
+      _ if kinds[a] is :pole => :switch
+      some(power) if power.abs() <= max_ordinary_power => :ordinary
+      else => :exponential
     }
     :binary(_, a, b) | :choice(_, a, b) => if Int(kinds[a]) > Int(kinds[b]) {
       kinds[a]
@@ -257,9 +293,9 @@ fn power(edit formulas: Formulas, base: Id, b: Argument, known: Known) -> Part {
     growth: plus(edit formulas, times(edit formulas, a.growth, b.wide), from_b),
   }
 
-  if known.parts.has(base) { return general }
+  if a.exponent is not none or a.growth != zero { return general }
 
-  // A power of an ordinary base is an exponential in its own right, unless the base is 0.
+  // A power of any other base is an exponential in its own right, unless the base is 0.
   exponential = Part {
     mantissa: Wide { factor: mantissa.factor },
     exponent: mantissa.scale,
@@ -268,7 +304,7 @@ fn power(edit formulas: Formulas, base: Id, b: Argument, known: Known) -> Part {
 
   if formulas.constant_at(base) is some(number) and number != 0.0 { return exponential }
 
-  choice(edit formulas, is_zero(edit formulas, base), general, exponential)
+  choice(edit formulas, is_zero(edit formulas, a.mantissa.factor), general, exponential)
 }
 
 fn one_power_lower(edit formulas: Formulas, base: Wide, b: Id) -> Wide {
