@@ -60,6 +60,19 @@ fn switch_on(edit rng: Rng, distance: Formula) -> Formula {
   ])
 }
 
+// A switch that goes off as an amount runs out, and stays off if the solver overshoots.
+fn draw_fade(edit rng: Rng) -> Formula {
+  (amount, zero, one) = (draw_amount(edit rng), number(0.0), number(1.0))
+  u = number(0.01).over(amount).raised(one_of(edit rng, [1.0, 2.0, 4.0, 12.0]))
+  fade = one_of(edit rng, [
+    one.over(one.plus(u)),
+    Formula.call(:negate, u).exp(),
+    one.over(one.plus(u.minus(one).exp())),
+  ])
+
+  :if_less(zero, amount, fade, zero)
+}
+
 // Any formula at all, whose leaves may be Arrhenius constants and switches.
 pub fn draw_formula(edit rng: Rng, depth: Int = 3) -> Formula {
   if depth == 0 or rng.chance(0.1) {
@@ -106,7 +119,7 @@ fn draw_factor(edit rng: Rng) -> Formula {
   (amount, zero, undercooling) =
     (draw_amount(edit rng), number(0.0), number(23.3).minus(temperature))
   nucleation = number(-30.0).over(undercooling.raised(2.0)).exp()
-  match rng.below(12) {
+  match rng.below(14) {
     0 | 1 => amount
     2 => Formula.combine(:max, amount, zero).raised(2.0 / 3.0)
     3 => Formula.combine(:max, amount.times(draw_switch(edit rng)), zero).raised(2.0 / 3.0)
@@ -114,6 +127,7 @@ fn draw_factor(edit rng: Rng) -> Formula {
     5 => :if_less(zero, undercooling, nucleation, zero)
     6 => draw_arrhenius(edit rng)
     7 => amount.times(draw_switch(edit rng))
+    8 | 9 => draw_fade(edit rng)
     else => draw_switch(edit rng)
   }
 }
