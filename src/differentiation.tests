@@ -2,7 +2,7 @@ import random
 import ./drawing { draw_formula, draw_point }
 import ./helpers { parse_all, scope_of_x_and_y, value_at }
 import ./model { Function, Operator, Point, Tree, Variable }
-import ./range_model
+import ./range_model { Formula }
 
 data Differentiated { formulas: Formulas, value: Id, slope: Id }
 
@@ -116,6 +116,15 @@ test "a clamped formula is flat beyond its clamp, and at it" {
   text =
     each("sqrt(max(x, 0))", "max(0, x)^(2/3)", "sqrt(y * min(max(x, 0), 1))", "sqrt(-min(-x, 0))")
   expect slope_by_x(text, each(-1.0, 0.0)) == 0.0
+}
+
+test "the flat side wins a tie in a switch too, as the model has it" {
+  (x, y): (Formula, Formula) = (:variable(:x), :variable(:y))
+  switched: Formula = :combine(:divide, y, :call(:exp, :variable(:temperature)))
+  power: Formula = :combine(:power, x, :variable(:temperature))
+  root: Formula = :call(:sqrt, :combine(:max, power, switched))
+  origin = Point { x: 0.0, y: 0.0, temperature: 23.3 }
+  expect evaluated(root.source(), origin, :x).1 == 0.0 and root.slope(origin, :x).kind is :flat
 }
 
 test "a branch that isn't taken doesn't spoil the slope" {

@@ -348,7 +348,9 @@ fn extreme(a: Part, b: Part, a_wins: Bool, b_wins: Bool) -> (Range?, Slope) {
   is_ordinary = not a.is_wide and not b.is_wide
   if is_ordinary or a.is_zero() and b.is_zero() {
     if a.slope.kind is :absent { return taken(a, b) }
-    if is_ordinary or a.slope.range.inverse() is not none { return taken(b, a) }
+    if is_ordinary or b.slope.kind is :absent or a.slope.range.inverse() is not none {
+      return taken(b, a)
+    }
   }
 
   // They're too close to call, so either may win.
