@@ -531,6 +531,7 @@ test "a slope that can't be told is refused" {
     "ln(1 + exp(exp(u)))^-0.001",
     "1 / (1 + exp((T - 23.3) / 1e-320))",
     "(alpha * gone)^(T - 45)",
+    "(1e40 * exp(-3 * T))^1e307",
   )
 
   expect freezing(rate, steep).derivatives_at(45.0, [1.0, 0.0]) fails :derivative_not_finite(_)
