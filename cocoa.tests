@@ -638,3 +638,9 @@ test "so does a switch that divides by no exponential" {
     expect agrees(scheme.derivatives_at(20.0, [1.0, alpha])[3], pole.slope_of_fade(fade, alpha))
   }
 }
+
+test "a negligible power of an Arrhenius constant doesn't turn on a switch that's far off" {
+  constant = "let k = 1e100 * exp(-70000 / (T + 273.15))"
+  scheme = freezing("1 / (1 + exp(1e5 * (melt - 0.1))) + k^-1e30", constant)
+  expect scheme.has_slopes(300.0, [0.5, 0.0], [0.0, 0.0, 0.0])
+}
