@@ -644,3 +644,22 @@ test "a negligible power of an Arrhenius constant doesn't turn on a switch that'
   scheme = freezing("1 / (1 + exp(1e5 * (melt - 0.1))) + k^-1e30", constant)
   expect scheme.has_slopes(300.0, [0.5, 0.0], [0.0, 0.0, 0.0])
 }
+
+type Height = Int where 2 <= it <= 300
+
+test "adding a negligible power changes no slope of a switch, however far off that is" (
+  drawn: Height,
+) {
+  constant = "let k = 1e100 * exp(-70000 / (T + 273.15))"
+  negligible = each("k^-n", "(alpha / k)^n", "(k / 1e60)^n", "alpha * k^-n")
+  for height in [drawn, 15, 18, 21, 30] {
+    for steepness in [1.0, 1e3, 1e4, 1e5, 1e13, 1e25] {
+      switch = "1 / (1 + exp({steepness} * (melt - 0.1)))"
+      slopes = freezing(switch).derivatives_at(300.0, [0.5, 0.0])
+      for rate in ["{switch} + {negligible}", "{negligible} + {switch}"] {
+        scheme = freezing(rate, "{constant}\nlet n = 1e{height}")
+        expect scheme.has_slopes(300.0, [0.5, 0.0], [slopes[1], slopes[3], slopes[5]])
+      }
+    }
+  }
+}
