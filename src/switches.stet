@@ -258,12 +258,13 @@ fn addition(edit formulas: Formulas, a: Part, b: Part) -> Part {
 
 // The logarithm of a term's size. A mantissa of 0 still has some weight, because its drift may not
 // be 0, and would lose its digits if it were measured against a term such as exp(-1e20). A large
-// exponent adds nothing to that, or a negligible term would lead, and cost the other its digits.
+// exponent of either sign counts against that, or a negligible term would lead, and its exponent
+// would swallow the other's.
 fn weight(edit formulas: Formulas, term: Part) -> Id? {
   ln_mantissa = ln_size(edit formulas, term.mantissa) else return term.exponent
   size = or_zero(edit formulas, sum(edit formulas, ln_mantissa, term.exponent))
-  below = term.exponent.map(exponent => formulas.add(:binary(:min, exponent, formulas.number(0.0))))
-  least = or_zero(edit formulas, sum(edit formulas, formulas.number(-5000.0), below))
+  reach = term.exponent.map(exponent => magnitude(edit formulas, exponent))
+  least = or_zero(edit formulas, difference(edit formulas, formulas.number(-5000.0), reach))
   formulas.add(:binary(:max, size, least))
 }
 
