@@ -663,3 +663,10 @@ test "adding a negligible power changes no slope of a switch, however far off th
     }
   }
 }
+
+test "a power that undoes a huge one doesn't make a slope up" {
+  // The inner power is infinite in doubles and the outer exponent is 0, so the rate stays at 1.
+  constant = "let k = 1e40 * exp(-30000 / (T + 273.15))"
+  expect freezing("((k + T)^1e47)^exp(-1e7 * melt)", constant)
+    .has_slopes(300.0, [1.0, 0.0], [0.0, 0.0, 0.0])
+}
