@@ -670,3 +670,13 @@ test "a power that undoes a huge one doesn't make a slope up" {
   expect freezing("((k + T)^1e47)^exp(-1e7 * melt)", constant)
     .has_slopes(300.0, [1.0, 0.0], [0.0, 0.0, 0.0])
 }
+
+test "a huge power and its root leave a slope as it was" (drawn: Height) {
+  // The base is below 1, so the rate underflows and stays finite.
+  base = each("1e13 * exp(-9000 / T) * melt", "(2 + T) / (1 + exp(T / 40))", "melt / exp(T / 500)")
+  slopes = freezing(base).derivatives_at(290.0, [0.4, 0.0])
+  for height in [drawn, 3, 6, 9, 12, 20, 47] {
+    expect freezing("(({base})^1e{height})^1e-{height}")
+      .has_slopes(290.0, [0.4, 0.0], [slopes[1], slopes[3], slopes[5]])
+  }
+}
