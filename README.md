@@ -43,7 +43,7 @@ A slope smaller than 1e-290 may be given as 0. These slopes can't be told, so th
 - One of a root of something that is 0 or has rounded to 0, as in `sqrt(1 - 1 / (1 + exp(-u)))` for a large u. Write that switch as `1 / (1 + exp(u))`, which has no subtraction.
 - One that overflows outside a switch, such as an exponent's own slope in `exp(T / 1e-320)`, or the logarithm's in `alpha * ln(alpha)` once alpha is below 1e-308.
 - One that needs the logarithm of `exp(exp(u))` where `exp(u)` overflows, as `exp(-exp(u))^b` does at b = 0.
-- One of a power whose exponent or logarithm overflows, or whose exponent isn't constant where its base is negative.
+- One of a power whose exponent overflows, or whose exponent isn't constant where its base is negative.
 - One of a rate that has a value only by rounding, such as `sqrt(-exp(-u))` for a large u.
 
 Derivatives are otherwise rounded as rates are. Subtracting nearly equal numbers loses digits, so `melt * (1 - 1 / (1 + exp(-u)))` and its slope by melt are both 0 from u = 37, and `min` and `max` see a tie between numbers that round alike. And only a switch's exponentials and its divisions by an amount are kept in range: anything else that underflows counts as 0, such as the exponential in `1e200 * exp(-u)`, which has no switch.

@@ -379,6 +379,7 @@ test "a switch that has gone fully off has slopes of 0" {
     melting_switch,
     "0.2 * melt * (1 + exp(50 * (T - 23.3)))^-1",
     "0.2 * melt * exp(-exp(50 * (T - 23.3)))",
+    "(1e40 * exp(-3 * T))^1e307",
   )
 
   expect freezing(rate).derivatives_at(45.0, [1.0, 0.0]) == [0.0; 6]
@@ -531,7 +532,6 @@ test "a slope that can't be told is refused" {
     "ln(1 + exp(exp(u)))^-0.001",
     "1 / (1 + exp((T - 23.3) / 1e-320))",
     "(alpha * gone)^(T - 45)",
-    "(1e40 * exp(-3 * T))^1e307",
   )
 
   expect freezing(rate, steep).derivatives_at(45.0, [1.0, 0.0]) fails :derivative_not_finite(_)

@@ -315,9 +315,7 @@ fn Rules.power(self, a: Part, b: Part) -> (Range?, Slope) {
   // Every positive power of 0 is 0.
   if a.is_zero() and b.double > 0.0 { return (value, from_a.plus(b.slope.cut_off())) }
 
-  slope = from_a.plus(@chain(b.slope, product(value, a.value?.ln()), a.is_zero()))
-  overflows = @is_wide and (product(b.value, a.value?.ln())?.size() else 0.0) > 1e305
-  (value, Slope { ..slope, may_be_refused: slope.may_be_refused or overflows })
+  (value, from_a.plus(@chain(b.slope, product(value, a.value?.ln()), a.is_zero())))
 }
 
 fn raised(a: Part, b: Part) -> Range? {

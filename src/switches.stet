@@ -20,6 +20,10 @@ type Kind = ordinary | pole | exponential | switch
 // A higher power counts as an exponential, and so does one whose exponent varies.
 const max_ordinary_power = 10.0
 
+// From here, a power of a mantissa has a scale that would cost a slope's other factors their
+// digits.
+const huge_power = 1e4
+
 // For each rate that has a switch, the nodes that have to be kept in range, in order.
 pub type Switches { nodes_of: Map<Id, List<Id>> }
 
@@ -294,18 +298,27 @@ fn power(edit formulas: Formulas, base: Id, b: Argument, known: Known) -> Part {
     growth: plus(edit formulas, times(edit formulas, a.growth, b.wide), from_b),
   }
 
-  if a.exponent is not none or a.growth != zero { return general }
+  has_exponential = a.exponent is not none or a.growth != zero
+  is_low = formulas.constant_at(b.value) is some(number) and number.abs() < huge_power
+  if has_exponential and is_low { return general }
 
-  // A power of any other base is an exponential in its own right, unless the base is 0.
-  exponential = Part {
+  // A power is an exponential in its own right, unless the base is 0.
+  var whole = Part {
     mantissa: Wide { factor: mantissa.factor },
-    exponent: mantissa.scale,
-    growth: plus(edit formulas, over(edit formulas, drift, a.mantissa), from_b),
+    exponent: raised(edit formulas, value_of(edit formulas, a), b.value).scale,
+    growth: plus(edit formulas, over(edit formulas, drift, a.mantissa), general.growth),
   }
 
-  if formulas.constant_at(base) is some(number) and number != 0.0 { return exponential }
+  // The base's own exponential stays apart if it can, so that it still cancels exactly.
+  if has_exponential {
+    is_modest =
+      is_less(edit formulas, magnitude(edit formulas, b.value), formulas.number(huge_power))
+    whole = choice(edit formulas, is_modest, general, whole)
+  }
 
-  choice(edit formulas, is_zero(edit formulas, a.mantissa.factor), general, exponential)
+  if formulas.constant_at(base) is some(number) and number != 0.0 { return whole }
+
+  choice(edit formulas, is_zero(edit formulas, a.mantissa.factor), general, whole)
 }
 
 fn one_power_lower(edit formulas: Formulas, base: Wide, b: Id) -> Wide {
