@@ -155,3 +155,7 @@ test "an even power's slope is the opposite at the opposite base" (drawn: Doubli
     }
   }
 }
+
+test "a power of a base that has rounded to 0 stays 0, however fast its exponent moves" {
+  expect slope_by_x("max(x, 1 - 1 / (1 + exp(50 * (x - 33.8))))^(2 - sqrt(x))", 0.0) == 0.0
+}

@@ -312,6 +312,10 @@ fn Rules.power(self, a: Part, b: Part) -> (Range?, Slope) {
   is_root = (b.value?.is_below(around(1.0)) else false) and not b.stays_zero()
   from_a = @chain(a.slope, factor, a.is_zero() and is_root)
 
+  // Where a subtraction has rounded the base to 0, the library may take it for 0.
+  is_lost = a.double == 0.0 and not a.is_zero() and a.value?.inverse() is none
+  if is_lost and b.slope.kind is :undefined { return (value, Slope { kind: :unknown }) }
+
   // Every positive power of 0 is 0.
   if a.is_zero() and b.double > 0.0 { return (value, from_a.plus(b.slope.cut_off())) }
 
