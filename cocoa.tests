@@ -680,3 +680,7 @@ test "a huge power and its root leave a slope as it was" (drawn: Height) {
       .has_slopes(290.0, [0.4, 0.0], [slopes[1], slopes[3], slopes[5]])
   }
 }
+
+test "a power that passes through 1 doesn't stop the solver where its switch is gone" {
+  expect freezing("(gone + alpha)^(T / 45)", steep).has_slopes(45.0, [1.0, 0.0], [0.0, 1.0, 0.0])
+}
