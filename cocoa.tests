@@ -684,3 +684,15 @@ test "a huge power and its root leave a slope as it was" (drawn: Height) {
 test "a power that passes through 1 doesn't stop the solver where its switch is gone" {
   expect freezing("(gone + alpha)^(T / 45)", steep).has_slopes(45.0, [1.0, 0.0], [0.0, 1.0, 0.0])
 }
+
+test "a first power changes no slope, whatever switch is added to an amount of 0" (drawn: Decades) {
+  (shape, one) = (each(Shape.all), each("1", "(T / 45)"))
+  for decades in [drawn, 4, 9, 15, 306] {
+    definitions = "let u = 5e{decades} * (T - 44)\nlet off = {shape.source}"
+    slopes = ["(off + alpha)", "(off + alpha)^{one}"].map(base => {
+      freezing("0.3 * {base} + exp(-T / 7)", definitions).derivatives_at(45.0, [1.0, 0.0])[3]
+    })
+
+    expect agrees(slopes[1], slopes[0])
+  }
+}
