@@ -321,12 +321,14 @@ fn power(edit formulas: Formulas, base: Id, b: Argument, known: Known) -> Part {
   choice(edit formulas, is_zero(edit formulas, a.mantissa.factor), general, whole)
 }
 
+// Returns base^(b - 1). That's 1 where b is 1, even if the base's scale is infinite.
 fn one_power_lower(edit formulas: Formulas, base: Wide, b: Id) -> Wide {
-  lower = raised(edit formulas, base, formulas.add(:binary(:subtract, b, formulas.number(1.0))))
+  one_less = formulas.add(:binary(:subtract, b, formulas.number(1.0)))
+  Wide { factor, scale } = raised(edit formulas, base, one_less)
   sign = or_zero(edit formulas, base.factor)
   Wide {
-    ..lower,
-    factor: lower.factor.map(factor => with_true_sign(edit formulas, factor, sign, b)),
+    factor: factor.map(power => with_true_sign(edit formulas, power, sign, b)),
+    scale: one_of(edit formulas, is_zero(edit formulas, one_less), none, scale),
   }
 }
 
