@@ -36,3 +36,8 @@ status=0
 dist/temper dist/leak.scheme 2> dist/leak.txt || status=$?
 test "$status" = 1
 grep -qx 'dist/leak.scheme:2:1: leak creates fat: it consumes 1 and produces 2' dist/leak.txt
+
+# A table that couldn't be written isn't a success.
+status=0
+dist/temper examples/tempering.scheme >&- 2> dist/closed.txt || status=$?
+test "$status" = 1
