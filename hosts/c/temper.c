@@ -198,4 +198,5 @@ int main(int argc, char **argv) {
   print_jacobian(&scheme);
   temper(&scheme);
   cocoa_drop_Scheme(&scheme);
+  if (fflush(stdout) || ferror(stdout)) die("standard output");
 }
