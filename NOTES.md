@@ -1,8 +1,11 @@
 # Notes
 
 ## Open questions
-- **Does a derivative have to be truer than the arithmetic of its rate?** Here it doesn't. Where a subtraction in a rate rounds to 0, or a part without a switch underflows, that 0 is used in the derivatives too, and a root of it is refused. Refusing them all would stop the solver at an ordinary `1 - switch`. README.md gives these limits.
+- **Does a derivative have to be truer than the arithmetic of its rate?** Here it doesn't. Where a subtraction in a rate or in the rule for a quotient rounds to 0, or a part that isn't kept in range underflows, that 0 is used in the derivatives too, and a root of it is refused. Refusing them all would stop the solver at an ordinary `1 - switch`. README.md gives these limits.
 - **Does the dominant transformation have to win by less than a rounding?** Here it doesn't. Flows are compared as doubles, so of two that differ only in their last digit, either may be called dominant.
+- **Do the totals have to be the smallest ones?** Here they don't. Each has a form that no other has, which can make its weights huge, and the order of the transformations affects them. A scheme of 50 forms whose totals could have weights below 10 can be refused as too large. The alternative is to search for small totals, which would change the ones that are reported today.
+- **What is the slope at a tie of `min` or `max`?** Here each is judged alone, and is flat if it can be. So `min(alpha, beta)` has a slope of 0 by both where they're equal, and `max(alpha, 0) - max(-alpha, 0)`, which is just alpha, has one of 0 at 0. The alternative is the slope as the quantity rises, which would refuse `max(alpha, 0)^(2/3)` at 0.
+- **Does rule 7 cover a switch that divides by an amount of exactly 0?** Here it doesn't, nor the other slopes that README.md says can't be told. `1 / (1 + (0.01 / alpha)^4)` is refused at alpha = 0, unless it's written with `max(alpha, 0)` or an `if`. The alternative is to take limits, which could make a slope up.
 
 ## Rules that must always hold
 1. No scheme that I can run creates or destroys fat, by however little, and a transformation that balances is never refused as if it did.

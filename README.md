@@ -46,7 +46,7 @@ A slope smaller than 1e-290 may be given as 0. These slopes can't be told, so th
 - One of a power whose exponent overflows, or whose exponent isn't constant where its base is negative.
 - One of a rate that has a value only by rounding, such as `sqrt(-exp(-u))` for a large u.
 
-Derivatives are otherwise rounded as rates are. Subtracting nearly equal numbers loses digits, so `melt * (1 - 1 / (1 + exp(-u)))` and its slope by melt are both 0 from u = 37, and `min` and `max` see a tie between numbers that round alike. And only a switch's exponentials and its divisions by an amount are kept in range: anything else that underflows counts as 0, such as the exponential in `1e200 * exp(-u)`, which has no switch.
+Derivatives are otherwise rounded as rates are. Subtracting nearly equal numbers loses digits, so `melt * (1 - 1 / (1 + exp(-u)))` and its slope by melt are both 0 from u = 37, and `min` and `max` see a tie between numbers that round alike. And only a switch's exponentials and its divisions by an amount are kept in range: anything else that underflows counts as 0, such as the exponential in `1e200 * exp(-u)`, which has no switch. So does a product of more than 30 small factors, even beside a switch. The rule for a quotient has a subtraction of its own, so the slope of `alpha / (1e-20 + alpha)` at 1 is given as 0.
 
 ## Calling it
 ```c
@@ -92,13 +92,13 @@ int main(void) {
 
 dist/c/cocoa.h documents each call. Leave `compile` about 1 MB of stack. Threads can share a scheme if each has its own work array. The arrays of one call mustn't overlap: that aborts the process, as running out of memory does.
 
-For the five forms of the example, net rates take about 0.4 µs and derivatives 0.8 µs. Compiling and the Jacobian grow with the square of the number of forms. At 1,000 forms, compiling takes under a second, net rates 40 µs and derivatives 6 ms.
+For the five forms of the example, net rates take about 0.4 µs and derivatives 0.8 µs. The Jacobian grows with the square of the number of forms. For a chain of 1,000 cluster sizes, compiling takes about a second, net rates 40 µs and derivatives 6 ms. Finding the totals of a tangled scheme takes much longer: where each transformation joins four forms at random, it's 0.3 s for 200 forms and about a minute for 1,000.
 
 ## What's proved
 These are about the scheme as it was read. Reading its text is only tested.
-- A scheme is refused for creating or destroying fat exactly when one of its transformations does. One that compiles has the forms, proportions and rate formulas that were read.
+- A scheme is refused for creating or destroying fat exactly when one of its transformations does. One that compiles has the forms, proportions and rate formulas that were read. That a balanced scheme compiles, and isn't refused for the size of a total, is only tested.
 - However many times a transformation runs, the fat and every reported total stay exactly the same.
-- The totals are independent, and none is missing: any whole-number weights that every transformation conserves are a combination of them.
+- The totals are independent, and none is missing: any whole-number weights that every transformation conserves are a combination of them, perhaps with fractions.
 - `rates` gives the values of the formulas, in doubles. What each operator and function computes is only tested.
 - Each net rate is the sum of the form's changes times those rates, in doubles. Without rounding, those sums would change neither the fat nor a total. That the rounding is small is only tested, and a solver's amounts can drift by it.
 - If a derivative is listed as always zero, `derivatives` writes 0 for it, and changing that quantity leaves the form's net rate the same to the last bit, wherever `net_rates` gives one.
@@ -109,8 +109,8 @@ These are about the scheme as it was read. Reading its text is only tested.
 
 The rest is only tested, by examples and on generated input:
 - Derivatives have the right values. They're compared with two independent models and with finite differences. One model works in ranges of numbers of any size, so it covers amounts of 0, ties and Arrhenius constants, and says when a slope has to be refused. It pins down over nine in ten of the slopes that are drawn. For the rest, rounding leaves room for more than one answer.
-- A switch has its true slopes wherever the rate is finite, within the limits above, and doesn't hide one that's infinite. Single switches of many shapes, up to a steepness of 5e307, are compared with slopes that were worked out on paper. Rates that combine switches, clamps and amounts of 0, up to a steepness of 1e6, are compared with the model, and are never refused.
-- Totals are in lowest terms, and a scheme whose totals are small isn't refused as too large.
+- A switch has its true slopes wherever the rate is finite, within the limits above, and doesn't hide one that's infinite. Single switches of many shapes, up to a steepness of 5e307, are compared with slopes that were worked out on paper. So are switches that divide by an amount, at every decade down to the smallest double. Rates that combine switches, clamps and amounts of 0, up to a steepness of 1e6, are compared with the model, and are never refused.
+- Totals are in lowest terms, and small ones are found for compounds of up to four ingredients. But the totals that are found needn't be the smallest. A tangled scheme of 50 forms can be refused as too large, though totals with weights below 10 would do.
 - A formula that's written as text reads back as the same formula.
 
 While it finds the totals, the library checks at run time that each division by a common factor is exact. `compile` isn't proved never to panic.

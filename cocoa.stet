@@ -40,7 +40,8 @@ pub type Scheme {
   claim @kinetics.follows(@transformations) and @kinetics.weighs(@transformations, @forms)
   claim @derivatives.lists_zeros_of(@kinetics) and @derivatives.formulas.extends(@kinetics.formulas)
 
-// `total_too_large` means that a conserved total needs a weight that doesn't fit in 64 bits.
+// `total_too_large` means that one of the conserved totals that were found has a weight that
+// doesn't fit in 64 bits. Another choice of totals might have fitted.
 pub type Reason = malformed | creates_fat | destroys_fat | total_too_large
 
 // Why a scheme wasn't compiled. Lines and columns count from 1, and are 0 if no one place is at
