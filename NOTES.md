@@ -1,12 +1,5 @@
 # Notes
 
-## Open questions
-- **Does a derivative have to be truer than the arithmetic of its rate?** Here it doesn't. Where a subtraction in a rate or in the rule for a quotient rounds to 0, or a part that isn't kept in range underflows, that 0 is used in the derivatives too, and a root of it is refused. Refusing them all would stop the solver at an ordinary `1 - switch`. README.md gives these limits.
-- **Does the dominant transformation have to win by less than a rounding?** Here it doesn't. Flows are compared as doubles, so of two that differ only in their last digit, either may be called dominant.
-- **Do the totals have to be the smallest ones?** Here they don't. Each has a form that no other has, which can make its weights huge, and the order of the transformations affects them. A scheme of 50 forms whose totals could have weights below 10 can be refused as too large. The alternative is to search for small totals, which would change the ones that are reported today.
-- **What is the slope at a tie of `min` or `max`?** Here each is judged alone, and is flat if it can be. So `min(alpha, beta)` has a slope of 0 by both where they're equal, and `max(alpha, 0) - max(-alpha, 0)`, which is just alpha, has one of 0 at 0. The alternative is the slope as the quantity rises, which would refuse `max(alpha, 0)^(2/3)` at 0.
-- **Does rule 7 cover a switch that divides by an amount of exactly 0?** Here it doesn't, nor the other slopes that README.md says can't be told. `1 / (1 + (0.01 / alpha)^4)` is refused at alpha = 0, unless it's written with `max(alpha, 0)` or an `if`. The alternative is to take limits, which could make a slope up.
-
 ## Rules that must always hold
 1. No scheme that I can run creates or destroys fat, by however little, and a transformation that balances is never refused as if it did.
 2. A total that I'm told is conserved is left unchanged by every transformation, and no conserved total is missing.
@@ -14,7 +7,7 @@
 4. The rates are those of the formulas that I wrote, and the derivatives are the exact derivatives of those rates. I'd rather be refused than be handed a made-up 0, though a slope smaller than 1e-290 may be given as 0.
 5. My solver is never handed a NaN or an infinity as an answer, and a call that fails leaves its output arrays alone.
 6. No transformation converts more fat than the one that I'm told is dominant.
-7. A smooth switch that has gone fully on or off never stops my solver while the rates are finite.
+7. A smooth switch that has gone fully on or off never stops my solver while the rates are finite, unless a slope can't be told. README.md lists those slopes.
 
 ## Other rules that a user would notice
 - There's one kind of fat. A scheme that follows POP, POS and SOS separately gets a conserved total for each, but a transformation that turns one into another isn't refused.
@@ -23,12 +16,13 @@
 - A line may end with LF, CR LF, CR, or Unicode's next-line, line or paragraph separator.
 - A number that a double can't hold is refused, whether it's too large, as `1e400` is, or too small, as `1e-400` is.
 - A formula can nest 200 deep, to protect the caller's stack. Its length has no limit.
-- A scheme is refused if a weight in one of the totals that were found doesn't fit in 64 bits.
+- The totals needn't be the smallest, and a scheme is refused if a weight in one of those that were found doesn't fit in 64 bits.
 - A total's weights are in lowest terms, and some may be negative. All the fat may be a combination of the totals, and not one of them.
 - Amounts may be negative, since solvers overshoot.
 - If any transformation's rate isn't finite, all four of the solver's calls fail, even if that transformation changes nothing.
 - A derivative is listed as always zero only if the quantity appears in the rate of no transformation that changes the form. So `T - T`, `0 * T` and a step in T aren't listed. A form that a transformation gives back, such as a seed, isn't changed by it.
-- The derivative of an `if` is that of the branch that's taken, so a jump adds nothing. At a tie, `min` and `max` take the slope of their second argument, or 0 if either argument's slope is plainly 0.
-- The dominant transformation converts the most fat per unit of time, in either direction, so it may not have the largest rate. A tie goes to the transformation that was written first, and none is dominant if no fat is moving.
+- The derivative of an `if` is that of the branch that's taken, so a jump adds nothing. Each tie of `min` or `max` is judged alone. It takes the slope of the second argument, or 0 if either argument's slope is plainly 0.
+- The dominant transformation converts the most fat per unit of time, in either direction, so it may not have the largest rate. Flows are compared as doubles. A tie goes to the transformation that was written first, and none is dominant if no fat is moving.
+- A derivative needn't be truer than the arithmetic of its rate, so a part that rounds to 0 may count as 0 in the derivative too.
 - A rate with a switch has the slope of its formula as written, even where an overflow has made the rate itself 0, as in `1 / ln(1 + exp(u))`.
 - Formulas are evaluated in doubles, in the order written. `max` never gives -0. In a formula's text, parts that are constant appear as their values.

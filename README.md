@@ -23,6 +23,9 @@ If a rate or a derivative comes out infinite or undefined, the call fails and sa
 - Write `max(alpha, 0)^(2/3)` for a root of an amount that may be 0, where the bare root's slope is infinite.
 - Switch off a formula that divides by the undercooling with `if`, as in `if(T < 23.3, exp(-9000 / (T * (23.3 - T)^2)), 0)`. If you clamp the undercooling with `max` instead, the derivative may divide by 0.
 
+### Clamps
+Each tie of `min` or `max` is judged alone, and is flat if it can be. So `max(alpha, 0) - max(-alpha, 0)`, which is just alpha, gets a slope of 0 at alpha = 0.
+
 ### Steep switches
 A smooth switch may be as steep as you like, on the temperature or on an amount:
 
