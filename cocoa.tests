@@ -411,14 +411,22 @@ test "the rest of a switched rate keeps its own slope" {
 }
 
 test "a slope that's infinite, or hidden by a division by 0, is refused" {
-  scheme = freezing(each("sqrt(alpha)", "1 / (1 / melt + 1 / alpha)"))
+  (rate, temperature, amounts, first_refused) = each(
+    ("sqrt(alpha)", 20.0, [1.0, 0.0], 1),
+    ("1 / (1 / melt + 1 / alpha)", 20.0, [1.0, 0.0], 1),
+    ("sqrt(max(23.3 - T, 0) * melt)", 20.0, [0.0, 1.0], 0),
+    ("sqrt(max(23.3 - T, 0) * melt + alpha)", 30.0, [1.0, 0.0], 0),
+    ("sqrt(alpha * melt)", 30.0, [1.0, 0.0], 0),
+  )
+
+  scheme = freezing(rate)
   var work = scheme.new_work(), by_amount = [7.0; 4], by_temperature = [7.0; 2]
   expect scheme.derivatives(
-    State { temperature: 20.0, amounts: [1.0, 0.0] },
+    State { temperature, amounts },
     edit work,
     edit by_amount,
     edit by_temperature,
-  ) fails :derivative_not_finite(Partial { form: 0, quantity: :amount(1) })
+  ) fails :derivative_not_finite(Partial { form: 0, quantity: :amount(by) }) and by == first_refused
   expect by_amount == [7.0; 4] and by_temperature == [7.0; 2]
 }
 
@@ -695,4 +703,24 @@ test "a first power changes no slope, whatever switch is added to an amount of 0
 
     expect agrees(slopes[1], slopes[0])
   }
+}
+
+test "a root of a clamped quotient or product is flat beyond the clamp, and at it" {
+  quotient = freezing("0.2 * melt * sqrt(max(23.3 - T, 0) / (T + 273.15))")
+  expect quotient.derivatives_at(each(45.0, 23.3), [1.0, 0.0]) == [0.0; 6]
+
+  cold = quotient.derivatives_at(20.0, [1.0, 0.0])
+  expect cold[1].is_near(0.0212198357, 1e-10) and cold[5].is_near(-0.00325131941, 1e-11)
+
+  product = freezing("sqrt(max(23.3 - T, 0) * melt)")
+  expect product.derivatives_at(30.0, [1.0, 0.0]) == [0.0; 6]
+  expect product.pattern() == ["x0x", "x0x"]
+}
+
+test "growth by a clamped share can start from pure melt, with or without a switch" {
+  rate = "melt * (0.01 + (max(alpha, 0) / (melt + alpha))^(2/3))"
+  amounts = [1.0, each(0.0, -0.001)]
+  expect freezing(rate).has_slopes(23.3, amounts, [0.01, 0.0, 0.0])
+  expect freezing("{rate} / (1 + exp((T - 23.3) / 2))")
+    .has_slopes(23.3, amounts, [0.005, 0.0, -0.00125])
 }

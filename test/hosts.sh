@@ -31,6 +31,11 @@ printf 'form alpha, melt, beta\nmelting: alpha -> melt at 20 * alpha\n%s\n' \
   'seeded: melt -> beta at 0.1 * melt / (1 + (0.01 / max(alpha, 0))^4)' > dist/seeds.scheme
 dist/temper dist/seeds.scheme | grep -Eq '^ +80 +18.0 +0.00000 +0.98031 +0.01969 '
 
+# Above 23.3 degrees, a clamp holds what's under this root at 0.
+printf 'form melt, alpha\nfreeze: melt -> alpha at %s\n' \
+  '0.2 * melt * sqrt(max(23.3 - T, 0) / (T + 273.15))' > dist/clamp.scheme
+dist/temper dist/clamp.scheme | grep -Eq '^ +80 +18.0 +0.44247 +0.55753 '
+
 printf 'form a, b\nleak: a -> 2 b at 1\n' > dist/leak.scheme
 status=0
 dist/temper dist/leak.scheme 2> dist/leak.txt || status=$?
