@@ -1,8 +1,8 @@
 import random
-import ./src/drawing { draw_point, draw_rate }
+import ./src/drawing { draw_held, draw_point, draw_rate, draw_root }
 import ./src/formulas { Quantity }
 import ./src/model { Point, Tree, Variable }
-import ./src/range_model { Slope }
+import ./src/range_model { Formula, Slope }
 import ./src/switch_model { Decades, Fade, Pole, Shape, SwitchedRate }
 
 const pairing = """
@@ -723,4 +723,54 @@ test "growth by a clamped share can start from pure melt, with or without a swit
   expect freezing(rate).has_slopes(23.3, amounts, [0.01, 0.0, 0.0])
   expect freezing("{rate} / (1 + exp((T - 23.3) / 2))")
     .has_slopes(23.3, amounts, [0.005, 0.0, -0.00125])
+}
+
+// Wherever the rate is finite, the solver gets the slopes that the model gives for its equal.
+fn expect_slopes_of(rate: Str, equal: Formula, point: Point) {
+  scheme = Scheme.compile("form x, y\nt: x -> y at {rate}")
+  columns = scheme.derivatives_at(point.temperature, [point.x, point.y]) catch problem {
+    if problem is :rate_not_finite(_) { return }
+
+    panic("{rate} is refused at {point}")
+  }
+
+  for at, by in Variable.all {
+    slope = columns[2 * at + 1]
+    if not equal.slope(point, by).allows(slope) {
+      panic("{rate} has a slope of {slope} by {by} at {point}")
+    }
+  }
+}
+
+test "a root of anything that a clamp holds at 0 adds no slope to a rate" (seed: u64) {
+  var rng = random.new(seed)
+  for _ in 0..10 {
+    (point, rest) = (draw_point(edit rng), draw_rate(edit rng, 0))
+    root = draw_root(edit rng, draw_held(edit rng, point))
+    expect_slopes_of("{rest.source()} + (1 + x) * {root.source()}", rest, point)
+  }
+}
+
+test "a clamp hides no slope that's infinite" (seed: u64) {
+  var rng = random.new(seed)
+  point = Point { ..draw_point(edit rng), x: 0.0 }
+  held = draw_held(edit rng, point).source()
+  base = each("held + x", "(held + 1) * x", "held * y + x * (1 + exp(-T))")
+  scheme = Scheme.compile("form x, y\nlet held = {held}\nt: x -> y at sqrt({base})")
+  _ = scheme.rates_at(point.temperature, [0.0, point.y]) catch :rate_not_finite(_) { return }
+  expect scheme.derivatives_at(point.temperature, [0.0, point.y]) fails :derivative_not_finite(_)
+}
+
+test "a clamped switch that's too small for a double isn't held at 0" {
+  tiny = each(
+    "max(off, 0)",
+    "exp(-min(u, 1000))",
+    "1 / (1 + exp(min(u, 1000)))",
+    "1 / (1 + exp(max(min(u, 1000), -1000)))",
+    "exp(-exp(max(min(u, 1000), -1000)))",
+    "(exp(-max(min(u, 1000), -1000)) + max(-u, 0))",
+  )
+
+  expect freezing("sqrt(alpha * {tiny})", steep)
+    .derivatives_at(45.0, [1.0, 0.0]) fails :derivative_not_finite(_)
 }

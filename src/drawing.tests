@@ -119,7 +119,7 @@ fn draw_factor(edit rng: Rng) -> Formula {
   (amount, zero, undercooling) =
     (draw_amount(edit rng), number(0.0), number(23.3).minus(temperature))
   nucleation = number(-30.0).over(undercooling.raised(2.0)).exp()
-  match rng.below(14) {
+  match rng.below(15) {
     0 | 1 => amount
     2 => Formula.combine(:max, amount, zero).raised(2.0 / 3.0)
     3 => Formula.combine(:max, amount.times(draw_switch(edit rng)), zero).raised(2.0 / 3.0)
@@ -128,6 +128,56 @@ fn draw_factor(edit rng: Rng) -> Formula {
     6 => draw_arrhenius(edit rng)
     7 => amount.times(draw_switch(edit rng))
     8 | 9 => draw_fade(edit rng)
+    10 => {
+      clamp = Formula.combine(:max, one_of(edit rng, [amount, undercooling]), zero)
+      :call(:sqrt, clamp.over(draw_divisor(edit rng)))
+    }
     else => draw_switch(edit rng)
+  }
+}
+
+// A formula that's positive in every state.
+fn draw_divisor(edit rng: Rng) -> Formula {
+  one_of(edit rng, [
+    temperature.plus(number(273.15)),
+    number(1.0).plus(draw_amount(edit rng)),
+    draw_arrhenius(edit rng),
+  ])
+}
+
+// A clamp that gives 0 at this point, which is its tie half the time.
+fn draw_clamp(edit rng: Rng, point: Point) -> Formula {
+  (quantity, zero, one) =
+    (Formula.variable(one_of(edit rng, Variable.all)), number(0.0), number(1.0))
+  limit = number(quantity.double(point) + one_of(edit rng, [0.0, 0.25]))
+  excess = quantity.minus(limit).over(one_of(edit rng, [one, draw_divisor(edit rng)]))
+  one_of(edit rng, [
+    Formula.combine(:max, excess, zero),
+    :combine(:max, zero, excess),
+    :call(:negate, :combine(:min, :call(:negate, excess), zero)),
+    :combine(:min, :combine(:max, excess, zero), one),
+    :combine(:max, :combine(:min, excess, one), zero),
+    :if_less(zero, excess, excess, zero),
+    :if_less(limit, quantity, one, zero),
+    Formula.combine(:max, quantity, limit).minus(limit),
+  ])
+}
+
+pub fn draw_root(edit rng: Rng, base: Formula) -> Formula {
+  power = base.raised(one_of(edit rng, [0.001, 2.0 / 3.0, 1.0, 1.5, 12.0]))
+  one_of(edit rng, [power, :call(:sqrt, base)])
+}
+
+// A formula that clamps hold at 0 at this point. Its other factors have slopes in every state.
+pub fn draw_held(edit rng: Rng, point: Point, depth: Int = 3) -> Formula {
+  if depth == 0 or rng.chance(0.2) { return draw_clamp(edit rng, point) }
+
+  held = draw_held(edit rng, point, depth - 1)
+  match rng.below(7) {
+    0 | 1 => held.times(draw_factor(edit rng))
+    2 => draw_factor(edit rng).times(held)
+    3 | 4 => held.over(draw_divisor(edit rng))
+    5 => held.plus(draw_held(edit rng, point, depth - 1))
+    else => draw_root(edit rng, held)
   }
 }
