@@ -35,24 +35,57 @@ pub fn either(edit formulas: Formulas, condition: Id, a: Id?, b: Id?) -> Id? {
 // Multiplies or divides a slope. If the slope is a choice that has 0 on one side, only the other
 // side is scaled. So sqrt(max(x, 0)) has a slope of 0 where it's flat, and not one of 0 / 0.
 pub fn scaled(edit formulas: Formulas, slope: Id?, operation: Binary, by: Id) -> Id? {
-  var inner = try slope, choices = List<(Id, Bool)>()
-  while formulas.nodes[inner] is :choice(condition, a, b) {
-    is_first_zero = formulas.constant_at(a) == 0.0
-    if not is_first_zero and formulas.constant_at(b) != 0.0 { break }
-
-    choices.push((condition, is_first_zero))
-    inner = if is_first_zero { b } else { a }
-  }
-
-  var outer: Id? = if operation is :multiply {
+  (cutoffs, inner) = peeled(formulas, try slope)
+  result = if operation is :multiply {
     product(edit formulas, by, inner)
   } else {
     formulas.add(:binary(:divide, inner, by))
   }
 
-  for (condition, is_first_zero) in reverse choices {
-    (a, b): (Id?, Id?) = if is_first_zero { (none, outer) } else { (outer, none) }
-    outer = either(edit formulas, condition, a, b)
+  wrapped(edit formulas, cutoffs, result)
+}
+
+// Makes a slope 0 wherever the mask is, in the way that `scaled` keeps. A mask is 0 or 1.
+pub fn masked(edit formulas: Formulas, slope: Id?, mask: Id?) -> Id? {
+  (id, whole_mask) = (try slope, or_zero(edit formulas, mask))
+  var (cutoffs, rest) = peeled(formulas, whole_mask)
+  if formulas.constant_at(rest) != 1.0 {
+    cutoffs.push(Cutoff { condition: is_zero(edit formulas, rest), is_first_zero: true })
+  }
+
+  present = peeled(formulas, id).0
+  wrapped(edit formulas, cutoffs.filter(cutoff => not present.has(cutoff)), id)
+}
+
+// Whether a slope is plainly 0 wherever the mask is.
+pub fn is_masked(formulas: Formulas, slope: Id?, mask: Id?) -> Bool {
+  present = peeled(formulas, slope else return true).0
+  (cutoffs, rest) = peeled(formulas, mask else return false)
+  formulas.constant_at(rest) == 1.0 and cutoffs.all(cutoff => present.has(cutoff))
+}
+
+// A choice that has 0 on one side.
+data Cutoff { condition: Id, is_first_zero: Bool }
+
+// Returns the cutoffs around a formula, from the outermost, and what's inside them.
+fn peeled(formulas: Formulas, id: Id) -> (List<Cutoff>, Id) {
+  var inner = id, cutoffs = List<Cutoff>()
+  while formulas.nodes[inner] is :choice(condition, a, b) {
+    is_first_zero = formulas.constant_at(a) == 0.0
+    if not is_first_zero and formulas.constant_at(b) != 0.0 { break }
+
+    cutoffs.push(Cutoff { condition, is_first_zero })
+    inner = if is_first_zero { b } else { a }
+  }
+
+  (cutoffs, inner)
+}
+
+fn wrapped(edit formulas: Formulas, cutoffs: [Cutoff], inner: Id) -> Id? {
+  var outer: Id? = inner
+  for cutoff in reverse cutoffs {
+    (a, b): (Id?, Id?) = if cutoff.is_first_zero { (none, outer) } else { (outer, none) }
+    outer = either(edit formulas, cutoff.condition, a, b)
   }
 
   outer

@@ -1,5 +1,6 @@
 // The derivative of each form's net rate with respect to each quantity.
 
+import ./clamps { Clamps }
 import ./differentiation { differentiate }
 import ./formulas { Formulas, Id, Quantity, State, value_or_zero }
 import ./kinetics { Kinetics, Partial, Problem, evaluate }
@@ -34,9 +35,10 @@ pub fn Derivatives.new(kinetics: Kinetics) -> Derivatives {
   form_count = kinetics.formulas.form_count
   switches = Switches.find(kinetics.formulas, kinetics.rates)
   var formulas = kinetics.formulas, columns = List<List<Id?>>()
+  clamps = Clamps.find(edit formulas)
   for column in 0..=form_count {
     quantity = quantity_of(column, form_count)
-    slopes = differentiate(edit formulas, kinetics.formulas.nodes.size, quantity, switches)
+    slopes = differentiate(edit formulas, kinetics.formulas.nodes.size, quantity, switches, clamps)
     zero = formulas.number(0.0)
 
     // A slope of 0 isn't enough, since a step such as if(T < 17, 1, 0) has one and still depends

@@ -1,6 +1,7 @@
 // Symbolic differentiation. A *slope* is the formula for a node's derivative, or none if that's 0.
 
 import ./algebra { difference, either, is_zero, magnitude, negated, scaled, sum, with_true_sign }
+import ./clamps { Clamps, Operands, radicand }
 import ./formulas { Binary, Formulas, Id, Node, Quantity, Unary }
 import ./switches { Switches }
 
@@ -11,6 +12,7 @@ pub fn differentiate(
   count: Size,
   quantity: Quantity,
   switches: Switches,
+  clamps: Clamps,
 ) -> List<Id?> {
   require count <= formulas.nodes.size
   claim formulas.extends(old formulas)
@@ -19,23 +21,43 @@ pub fn differentiate(
   for id in 0..count {
     invariant formulas.extends(old formulas)
 
-    var slope: Id? = match formulas.nodes[id] {
+    node = formulas.nodes[id]
+    var slope: Id? = match node {
       :constant(_) => none
       :input(input) => if input == quantity { formulas.number(1.0) } else { none }
-      :unary(operation, a) => unary_slope(edit formulas, id, operation, a, slopes)
-      :binary(operation, a, b) => binary_slope(edit formulas, id, operation, a, b, slopes)
+      :unary(operation, a) => {
+        slope_a = operand_slope(edit formulas, node, a, slopes[a], clamps)
+        unary_slope(edit formulas, id, operation, a, slope_a)
+      }
+      :binary(operation, a, b) => {
+        slope_a = operand_slope(edit formulas, node, a, slopes[a], clamps)
+        binary_slope(edit formulas, id, operation, a, b, slope_a, slopes[b])
+      }
       :choice(condition, a, b) => either(edit formulas, condition, slopes[a], slopes[b])
     }
 
-    if slope is not none and switches.has(id) { slope = switches.slope(edit formulas, id, slopes) }
+    if slope is not none and switches.has(id) {
+      slope = switches.slope(edit formulas, id, slopes, clamps)
+    }
+
     slopes.push(slope)
   }
 
   slopes
 }
 
-fn unary_slope(edit formulas: Formulas, id: Id, operation: Unary, a: Id, slopes: [Id?]) -> Id? {
-  slope = try slopes[a]
+// Under a root, a slope has to be plainly 0 wherever a clamp holds the operand at 0.
+fn operand_slope(edit formulas: Formulas, node: Node, a: Id, slope: Id?, clamps: Clamps) -> Id? {
+  if slope is none or radicand(formulas, node) != a or clamps.is_flat(formulas, a, slope) {
+    return slope
+  }
+
+  hold = clamps.hold_at_zero(edit formulas, a) else return slope
+  hold.applied_to(edit formulas, slope)
+}
+
+fn unary_slope(edit formulas: Formulas, id: Id, operation: Unary, a: Id, slope_a: Id?) -> Id? {
+  slope = try slope_a
   match operation {
     :negate => negated(edit formulas, slope)
     :exp => scaled(edit formulas, slope, :multiply, id)
@@ -62,9 +84,9 @@ fn binary_slope(
   operation: Binary,
   a: Id,
   b: Id,
-  slopes: [Id?],
+  slope_a: Id?,
+  slope_b: Id?,
 ) -> Id? {
-  (slope_a, slope_b) = (slopes[a], slopes[b])
   if slope_a is none and slope_b is none { return none }
 
   match operation {
@@ -91,7 +113,8 @@ fn binary_slope(
       (first, second) = if slope_a is none { (b, a) } else { (a, b) }
       (lower, higher) = if operation is :min { (first, second) } else { (second, first) }
       first_wins = formulas.add(:binary(:less, lower, higher))
-      either(edit formulas, first_wins, slopes[first], slopes[second])
+      (if_first, if_second) = if slope_a is none { (slope_b, slope_a) } else { (slope_a, slope_b) }
+      either(edit formulas, first_wins, if_first, if_second)
     }
     :less | :at_most | :equal => none
   }

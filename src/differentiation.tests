@@ -16,7 +16,9 @@ fn differentiated(text: Str, by: Variable) -> Differentiated {
   }
 
   switches = Switches.find(scope.formulas, [id])
-  slopes = differentiate(edit scope.formulas, scope.formulas.nodes.size, quantity, switches)
+  count = scope.formulas.nodes.size
+  clamps = Clamps.find(edit scope.formulas)
+  slopes = differentiate(edit scope.formulas, count, quantity, switches, clamps)
   slope = slopes[id] else scope.formulas.number(0.0)
   Differentiated { formulas: scope.formulas, value: id, slope }
 }
@@ -158,4 +160,12 @@ test "an even power's slope is the opposite at the opposite base" (drawn: Doubli
 
 test "a power of a base that has rounded to 0 stays 0, however fast its exponent moves" {
   expect slope_by_x("max(x, 1 - 1 / (1 + exp(50 * (x - 33.8))))^(2 - sqrt(x))", 0.0) == 0.0
+}
+
+test "a root at a tie is flat only if the tie is" {
+  expect not slope_by_x("sqrt(y * min(max(x, 0), x))", 0.0).is_finite()
+
+  tie = each("min(max(1 - T, 0), x)", "max(x, max(1 - T, 0))", "min(max(1 - T, 0), min(x, 1))")
+  point = Point { x: 0.0, y: 3.0, temperature: 2.0 }
+  expect evaluated("sqrt(y * {tie})", point, each(Variable.all)).1 == 0.0
 }

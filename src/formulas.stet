@@ -179,9 +179,9 @@ pub fn Formulas.find_mentions(self, quantity: Quantity) -> List<Bool> {
   found
 }
 
-// Returns them in order, so each comes after its operands and the root is last.
-pub fn Formulas.nodes_used_by(self, root: Id) -> List<Id> {
-  var used = Set<Id>(), waiting: List<Id> = [root]
+// Returns them in order, so each comes after its operands. The roots are among them.
+pub fn Formulas.nodes_used_by(self, roots: [Id]) -> List<Id> {
+  var used = Set<Id>(), waiting = copy roots
   while waiting.pop() is some(id) {
     if used.has(id) { continue }
 
@@ -197,7 +197,7 @@ pub fn Formulas.nodes_used_by(self, root: Id) -> List<Id> {
   used.keys().sorted()
 }
 
-inline fn Unary.apply(self, a: F64) -> F64 {
+pub inline fn Unary.apply(self, a: F64) -> F64 {
   match self {
     :negate => -a
     :exp => a.exp()
@@ -209,7 +209,7 @@ inline fn Unary.apply(self, a: F64) -> F64 {
 
 // A NaN passes through `min`, `max`, comparisons and powers, so that an undefined part can't be
 // mistaken for a value. Adding 0 turns -0 into 0, so that 1 / max(0, x) is never negative.
-inline fn Binary.apply(self, a: F64, b: F64) -> F64 {
+pub inline fn Binary.apply(self, a: F64, b: F64) -> F64 {
   match self {
     :add => a + b
     :subtract => a - b

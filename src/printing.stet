@@ -29,7 +29,7 @@ pub fn Names.new(take forms: List<Text>, all: Map<Text, Id>) -> Names {
 // long part. A definition that's just a number or another name is written in place.
 pub fn formula_text(formulas: Formulas, root: Id, names: Names) -> Text {
   var parts = Map<Id, Part>(), lines = List<Text>()
-  for id in formulas.nodes_used_by(root) {
+  for id in formulas.nodes_used_by([root]) {
     node = formulas.nodes[id]
     var part = write_node(node, parts, names.forms)
     if id == root {

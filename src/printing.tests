@@ -1,3 +1,4 @@
+import ./clamps { Clamps }
 import ./differentiation { differentiate }
 import ./formula_parser { Scope }
 import ./helpers { parse_all, scope_of_x_and_y }
@@ -39,7 +40,9 @@ test "a formula and its derivative read back as themselves" (tree: Tree) {
   var scope = scope_of_x_and_y()
   formula = parse_all(edit scope, tree.source())
   switches = Switches.find(scope.formulas, [formula])
-  slopes = differentiate(edit scope.formulas, scope.formulas.nodes.size, :amount(0), switches)
+  count = scope.formulas.nodes.size
+  clamps = Clamps.find(edit scope.formulas)
+  slopes = differentiate(edit scope.formulas, count, :amount(0), switches, clamps)
   for id in [formula, slopes[formula] else formula] {
     expect read_back(edit scope, text_of(scope, id)) == id
   }

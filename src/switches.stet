@@ -6,6 +6,7 @@ import ./algebra {
   bounded, difference, is_less, is_zero, ln_of, magnitude, one_of, or_zero, scaled, sum,
   with_true_sign,
 }
+import ./clamps { Clamps, Hold, Operands, radicand }
 import ./formulas { Binary, Formulas, Id, Node }
 import ./wide {
   Wide, gap, ln_size, minus, narrow, opposite, over, pick, plus, raised, shifted, times, widen,
@@ -39,7 +40,7 @@ pub fn Switches.find(formulas: Formulas, rates: [Id]) -> Switches {
     if kinds[rate] is not :switch { continue }
 
     // What a pole divides by mustn't underflow, as alpha^2 would.
-    used = formulas.nodes_used_by(rate)
+    used = formulas.nodes_used_by([rate])
     has_pole = used.any(id => is_pole(formulas, formulas.nodes[id], dwindling))
     nodes_of[rate] = used.filter(id => {
       kinds[id] is not :ordinary
@@ -97,12 +98,24 @@ fn kind_of(formulas: Formulas, node: Node, kinds: [Kind]) -> Kind {
 pub fn Switches.has(self, rate: Id) -> Bool { @nodes_of.has(rate) }
 
 // Returns a rate's slope, given the slopes of the ordinary nodes that it uses.
-pub fn Switches.slope(self, edit formulas: Formulas, rate: Id, slopes: [Id?]) -> Id? {
+pub fn Switches.slope(
+  self,
+  edit formulas: Formulas,
+  rate: Id,
+  slopes: [Id?],
+  clamps: Clamps,
+) -> Id? {
   require @has(rate)
 
-  var parts = Map<Id, Part>()
+  var parts = Map<Id, Part>(), holds = Map<Id, Hold>()
   for id in @nodes_of[rate] {
-    parts[id] = part_for(edit formulas, formulas.nodes[id], Known { parts, slopes })
+    known = Known { parts, holds, slopes, clamps }
+    part = part_for(edit formulas, formulas.nodes[id], known)
+    if clamps.hold(id) is not none and known.hold_for(edit formulas, id) is some(hold) {
+      holds[id] = hold
+    }
+
+    parts[id] = part
   }
 
   narrow(edit formulas, slope_of(edit formulas, parts[rate]))
@@ -117,7 +130,24 @@ data Part { mantissa: Wide, exponent: Id? = none, drift: Wide = zero, growth: Wi
 data Argument { value: Id, wide: Wide, slope: Wide }
 
 // What has been worked out so far. A node that has no part is ordinary.
-data Known { parts: read Map<Id, Part>, slopes: [Id?] }
+data Known {
+  parts: read Map<Id, Part>,
+  holds: read Map<Id, Hold>,
+  slopes: [Id?],
+  clamps: read Clamps,
+}
+
+Known is Operands {
+  fn hold(self, id: Id) -> Hold? { @holds.get(id) else @clamps.hold(id) }
+
+  fn is_below(self, edit formulas: Formulas, a: Id, b: Id) -> Id {
+    is_lower(edit formulas, @part(edit formulas, a), @part(edit formulas, b))
+  }
+
+  fn is_nothing(self, edit formulas: Formulas, id: Id) -> Id {
+    is_zero(edit formulas, @part(edit formulas, id).mantissa.factor)
+  }
+}
 
 fn Known.part(self, edit formulas: Formulas, id: Id) -> Part {
   @parts.get(id)
@@ -126,14 +156,35 @@ fn Known.part(self, edit formulas: Formulas, id: Id) -> Part {
 
 // A part that may be divided by. Where it's 0 it takes the sign of the rate's own 0, which the
 // rules for slopes don't keep. Otherwise a switch that's on in the rate could be off in its slope.
-fn Known.divisor(self, edit formulas: Formulas, id: Id) -> Part {
-  part = @part(edit formulas, id)
+fn divisor(edit formulas: Formulas, id: Id, part: Part) -> Part {
   factor = or_zero(edit formulas, part.mantissa.factor)
   if formulas.constant_at(factor) is some(number) and number != 0.0 { return part }
 
   signed_zero = formulas.add(:binary(:multiply, formulas.number(0.0), id))
   signed = formulas.add(:choice(is_zero(edit formulas, factor), signed_zero, factor))
   Part { ..part, mantissa: Wide { ..part.mantissa, factor: signed } }
+}
+
+// The part for a root's operand, with nothing left of it wherever a clamp holds it at 0.
+fn Known.flattened(self, edit formulas: Formulas, id: Id) -> Part {
+  part = @part(edit formulas, id)
+  pieces = [part.exponent, part.drift.factor, part.growth.factor]
+  if pieces.all(piece => @is_flat(formulas, id, piece)) { return part }
+
+  hold = @hold_at_zero(edit formulas, id) else return part
+  Part {
+    mantissa: cut_off(edit formulas, part.mantissa, hold),
+    exponent: hold.applied_to(edit formulas, part.exponent),
+    drift: cut_off(edit formulas, part.drift, hold),
+    growth: cut_off(edit formulas, part.growth, hold),
+  }
+}
+
+fn cut_off(edit formulas: Formulas, number: Wide, hold: Hold) -> Wide {
+  Wide {
+    factor: hold.applied_to(edit formulas, number.factor),
+    scale: hold.applied_to(edit formulas, number.scale),
+  }
 }
 
 fn Known.argument(self, edit formulas: Formulas, id: Id) -> Argument {
@@ -181,8 +232,10 @@ fn part_for(edit formulas: Formulas, node: Node, known: Known) -> Part {
     }
     :unary(:tanh, a) => tanh(edit formulas, a, known)
     :binary(:power, a, b) => power(edit formulas, a, known.argument(edit formulas, b), known)
-    :binary(:divide, a, b) =>
-      quotient(edit formulas, known.part(edit formulas, a), known.divisor(edit formulas, b))
+    :binary(:divide, a, b) => {
+      (above, below) = (known.part(edit formulas, a), known.part(edit formulas, b))
+      quotient(edit formulas, above, divisor(edit formulas, b, below))
+    }
     :binary(operation, a, b) =>
       combined(edit formulas, operation, known.part(edit formulas, a), known.part(edit formulas, b))
     :choice(condition, a, b) =>
@@ -208,11 +261,15 @@ fn combined(edit formulas: Formulas, operation: Binary, a: Part, b: Part) -> Par
       // At a tie the flat side wins, as it does in an ordinary formula.
       (first, second) = if a.drift == zero and a.growth == zero { (b, a) } else { (a, b) }
       (lower, higher) = if operation is :min { (first, second) } else { (second, first) }
-      excess = minus(edit formulas, value_of(edit formulas, lower), value_of(edit formulas, higher))
-      choice(edit formulas, is_less(edit formulas, excess.factor, none), first, second)
+      choice(edit formulas, is_lower(edit formulas, lower, higher), first, second)
     }
     :divide | :power | :less | :at_most | :equal => panic("part_for doesn't pass these on")
   }
+}
+
+fn is_lower(edit formulas: Formulas, a: Part, b: Part) -> Id {
+  excess = minus(edit formulas, value_of(edit formulas, a), value_of(edit formulas, b))
+  is_less(edit formulas, excess.factor, none)
 }
 
 fn quotient(edit formulas: Formulas, a: Part, b: Part) -> Part {
@@ -287,7 +344,14 @@ fn logarithm(edit formulas: Formulas, a: Part) -> Part {
 }
 
 fn power(edit formulas: Formulas, base: Id, b: Argument, known: Known) -> Part {
-  a = known.divisor(edit formulas, base)
+  is_root = radicand(formulas, :binary(:power, base, b.value)) is not none
+  part = if is_root {
+    known.flattened(edit formulas, base)
+  } else {
+    known.part(edit formulas, base)
+  }
+
+  a = divisor(edit formulas, base, part)
   mantissa = raised(edit formulas, a.mantissa, b.value)
   drift = times(edit formulas, a.drift, b.wide)
   from_b = exponent_growth(edit formulas, a, b, mantissa)

@@ -1,0 +1,169 @@
+// Finds where `min`, `max` and `if` hold a formula constant. A root of it is flat there, though the
+// usual rule gives 0 / 0. A value and a slope of 0 wouldn't be enough to go by: x^2 has both at 0,
+// and its cube root's slope is infinite.
+
+import ./algebra { is_less, is_masked, is_zero, masked, one_of }
+import ./formulas { Binary, Formulas, Id, Node }
+
+// The mask is a formula that's 0 wherever a node is held constant and 1 elsewhere, or none if it's
+// always 0. The level is the constant, if there's just one and a double can hold it.
+pub type Hold { mask: Id?, level: F64? }
+
+// What a node's hold is worked out from. A switch compares numbers that a double can't hold.
+pub trait Operands {
+  hold(self, id: Id) -> Hold?
+  is_below(self, edit formulas: Formulas, a: Id, b: Id) -> Id
+  is_nothing(self, edit formulas: Formulas, id: Id) -> Id
+}
+
+// The holds that a slope may need, as doubles have them. No other is worked out, since the solver
+// pays for every formula that's added.
+pub type Clamps { holds: Map<Id, Hold> }
+
+pub Clamps is Operands {
+  fn hold(self, id: Id) -> Hold? { @holds.get(id) }
+  fn is_below(self, edit formulas: Formulas, a: Id, b: Id) -> Id { is_less(edit formulas, a, b) }
+  fn is_nothing(self, edit formulas: Formulas, id: Id) -> Id { is_zero(edit formulas, id) }
+}
+
+pub fn Clamps.find(edit formulas: Formulas) -> Clamps {
+  claim formulas.extends(old formulas)
+
+  var clamps = Clamps { holds: Map() }
+  for id in formulas.nodes_used_by(formulas.nodes.filter_map(node => radicand(formulas, node))) {
+    if clamps.hold_for(edit formulas, id) is some(hold) { clamps.holds[id] = hold }
+  }
+
+  clamps
+}
+
+// The operand of a root, or of a power that may be one.
+pub fn radicand(formulas: Formulas, node: Node) -> Id? {
+  match node {
+    :unary(:sqrt, a) => a
+    :binary(:power, a, b) if 0.0 < (formulas.constant_at(b) else 0.5) < 1.0 => a
+    else => none
+  }
+}
+
+// Whether a slope is plainly 0 already, wherever the node is held.
+pub fn Operands.is_flat(self, formulas: Formulas, id: Id, slope: Id?) -> Bool {
+  @hold(id) is not some(hold) or is_masked(formulas, slope, hold.mask)
+}
+
+// Returns a formula that's 0 while this holds, and is otherwise the one that's given.
+pub fn Hold.applied_to(self, edit formulas: Formulas, formula: Id?) -> Id? {
+  masked(edit formulas, formula, @mask)
+}
+
+// Where a node is held at 0.
+pub fn Operands.hold_at_zero(self, edit formulas: Formulas, id: Id) -> Hold? {
+  hold = try @hold(id)
+  if hold.level is some(level) {
+    return if level == 0.0 { hold } else { none }
+  }
+
+  chosen(edit formulas, @is_nothing(edit formulas, id), Hold { ..hold, level: 0.0 }, none)
+}
+
+// Works out a node's hold from its operands'. It's none if the node is never held.
+pub fn Operands.hold_for(self, edit formulas: Formulas, id: Id) -> Hold? {
+  match formulas.nodes[id] {
+    :constant(bits) => Hold { mask: none, level: F64.from_bits(bits) }
+    :input(_) | :binary(:less | :at_most | :equal, _, _) => none
+    :unary(operation, a) => {
+      hold = try @hold(a)
+      level = hold.level else return hold
+      Hold { ..hold, level: in_range(operation.apply(level), [level], operation is :ln) }
+    }
+    :binary(:min, a, b) => @extreme(edit formulas, :min, a, b)
+    :binary(:max, a, b) => @extreme(edit formulas, :max, a, b)
+    :binary(operation, a, b) => @arithmetic(edit formulas, operation, a, b)
+    :choice(condition, a, b) => chosen(edit formulas, condition, @hold(a), @hold(b))
+  }
+}
+
+// It's held if the argument that wins is. A tie goes to the second, as its slope does, unless they
+// have no quantity in common. Then it's flat, so it's held if either is.
+fn Operands.extreme(self, edit formulas: Formulas, operation: Binary, a: Id, b: Id) -> Hold? {
+  if @hold(a) is none and @hold(b) is none { return none }
+
+  is_tie_flat = @hold(a) is not none and not is_always(@hold(b)) and are_unrelated(formulas, a, b)
+  is_reversed = is_tie_flat and (is_always(@hold(a)) or @hold(b) is none)
+  (first, second) = if is_reversed { (b, a) } else { (a, b) }
+  (lower, higher) = if operation is :min { (first, second) } else { (second, first) }
+  first_wins = @is_below(edit formulas, lower, higher)
+  winner = chosen(edit formulas, first_wins, @hold(first), @hold(second))
+  if is_reversed or not is_tie_flat { return winner }
+
+  unbeaten = chosen(edit formulas, @is_below(edit formulas, higher, lower), none, @hold(first))
+  any_of(edit formulas, winner, unbeaten)
+}
+
+fn is_always(hold: Hold?) -> Bool { hold is some(Hold { mask: none, .. }) }
+
+fn are_unrelated(formulas: Formulas, a: Id, b: Id) -> Bool {
+  inputs = Set.of(formulas.nodes_used_by([a]).filter(id => formulas.nodes[id] is :input(_)))
+  inputs.is_empty() or not formulas.nodes_used_by([b]).any(id => inputs.has(id))
+}
+
+// It's held where both operands are, and where one that's held at 0 makes it 0.
+fn Operands.arithmetic(self, edit formulas: Formulas, operation: Binary, a: Id, b: Id) -> Hold? {
+  has_number = [a, b].any(id => formulas.constant_at(id) is some(number) and number != 0.0)
+  if has_number or operation is :add | :subtract {
+    return both(edit formulas, operation, @hold(a), @hold(b))
+  }
+
+  factors: List<Id> = if operation is :multiply { [a, b] } else { [a] }
+  var at_zero: Hold? = none
+  for id in factors {
+    at_zero = any_of(edit formulas, at_zero, @hold_at_zero(edit formulas, id))
+  }
+
+  if operation is :power {
+    if at_zero is not none {
+      at_zero = chosen(edit formulas, is_less(edit formulas, none, b), at_zero, none)
+    }
+  } else if factors.any(id => @hold(id)?.level == 0.0) {
+    return at_zero  // This covers wherever both are held.
+  }
+
+  any_of(edit formulas, at_zero, both(edit formulas, operation, @hold(a), @hold(b)))
+}
+
+fn both(edit formulas: Formulas, operation: Binary, a: Hold?, b: Hold?) -> Hold? {
+  (left, right) = (try a, try b)
+  mask: Id? = match (left.mask, right.mask) {
+    (some(first), some(second)) if first != second => formulas.add(:binary(:max, first, second))
+    else => left.mask else right.mask
+  }
+
+  (some(x), some(y)) = (left.level, right.level) else return Hold { mask, level: none }
+  Hold { mask, level: in_range(operation.apply(x, y), [x, y], operation is :add | :subtract) }
+}
+
+fn any_of(edit formulas: Formulas, a: Hold?, b: Hold?) -> Hold? {
+  (left, right) = (a else return b, b else return a)
+  Hold { mask: masked(edit formulas, left.mask, right.mask), level: common_level(a, b) }
+}
+
+fn chosen(edit formulas: Formulas, condition: Id, a: Hold?, b: Hold?) -> Hold? {
+  if a is none and b is none { return none }
+
+  free = Hold { mask: formulas.number(1.0), level: none }
+  mask = one_of(edit formulas, condition, (a else free).mask, (b else free).mask)
+  Hold { mask, level: common_level(a, b) }
+}
+
+fn common_level(a: Hold?, b: Hold?) -> F64? {
+  (left, right) = (a else return b?.level, b else return a?.level)
+  if left.level == right.level { left.level } else { none }
+}
+
+// Returns none for a level that's 0 or infinite only because it has left a double's range.
+fn in_range(level: F64, operands: [F64], can_cancel: Bool) -> F64? {
+  is_exact = can_cancel and level == 0.0 or not operands.all(has_size)
+  if has_size(level) or is_exact { level } else { none }
+}
+
+fn has_size(number: F64) -> Bool { number.is_finite() and number != 0.0 }
