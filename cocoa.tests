@@ -774,3 +774,8 @@ test "a clamped switch that's too small for a double isn't held at 0" {
   expect freezing("sqrt(alpha * {tiny})", steep)
     .derivatives_at(45.0, [1.0, 0.0]) fails :derivative_not_finite(_)
 }
+
+test "a clamped power that's written with exp and ln is flat beyond the clamp, and at it" {
+  expect freezing("melt * (0.01 + exp(2/3 * ln(max(alpha, 0))))")
+    .has_slopes(20.0, [1.0, each(0.0, -0.001)], [0.01, 0.0, 0.0])
+}
