@@ -756,7 +756,8 @@ test "a clamp hides no slope that's infinite" (seed: u64) {
   point = Point { ..draw_point(edit rng), x: 0.0 }
   held = draw_held(edit rng, point).source()
   base = each("held + x", "(held + 1) * x", "held * y + x * (1 + exp(-T))")
-  scheme = Scheme.compile("form x, y\nlet held = {held}\nt: x -> y at sqrt({base})")
+  root = each("sqrt({base})", "exp(2/3 * ln({base}))")
+  scheme = Scheme.compile("form x, y\nlet held = {held}\nt: x -> y at {root}")
   _ = scheme.rates_at(point.temperature, [0.0, point.y]) catch :rate_not_finite(_) { return }
   expect scheme.derivatives_at(point.temperature, [0.0, point.y]) fails :derivative_not_finite(_)
 }

@@ -164,8 +164,9 @@ fn draw_clamp(edit rng: Rng, point: Point) -> Formula {
 }
 
 pub fn draw_root(edit rng: Rng, base: Formula) -> Formula {
-  power = base.raised(one_of(edit rng, [0.001, 2.0 / 3.0, 1.0, 1.5, 12.0]))
-  one_of(edit rng, [power, :call(:sqrt, base)])
+  power = one_of(edit rng, [0.001, 2.0 / 3.0, 1.0, 1.5, 12.0])
+  by_logarithm = number(power).times(:call(:ln, base)).exp()
+  one_of(edit rng, [base.raised(power), by_logarithm, :call(:sqrt, base)])
 }
 
 // A formula that clamps hold at 0 at this point. Its other factors have slopes in every state.
