@@ -28,7 +28,7 @@ Where `min`, `max` or `if` holds something at the constant 0, its product with a
 
     freeze: melt -> alpha at 0.2 * melt * sqrt(max(23.3 - T, 0) / (T + 273.15))
 
-That goes for the slope by every quantity, at the clamp's tie too, with or without a switch. The rest of the rate keeps its slope. If the other factor's own slope isn't finite, the call may fail.
+That goes for the slope by every quantity, at the clamp's tie too, with or without a switch. The power may also be written as `exp(2/3 * ln(max(alpha, 0)))`. The rest of the rate keeps its slope. If the other factor's own slope isn't finite, the call may fail.
 
 Each tie of `min` or `max` is judged alone, and is flat if it can be. So `max(alpha, 0) - max(-alpha, 0)`, which is just alpha, gets a slope of 0 at alpha = 0.
 
@@ -48,7 +48,7 @@ That goes for any quotient, negative power or logarithm that grows as the amount
 A switched rate's derivatives take several times as long, and their printed formulas run to thousands of characters, since they keep each exponential's size apart.
 
 A slope smaller than 1e-290 may be given as 0. These slopes can't be told, so they may be refused even though the true one is finite:
-- One that passes through a division by 0 or `ln(0)`, as in `1 / (1 / melt + 1 / alpha)` at alpha = 0.
+- One that passes through a division by 0 or an unclamped `ln(0)`, as in `1 / (1 / melt + 1 / alpha)` at alpha = 0.
 - One of a root of something that is 0 or has rounded to 0, with no clamp to hold it there, as in `sqrt(1 - 1 / (1 + exp(-u)))` for a large u. Write that switch as `1 / (1 + exp(u))`, which has no subtraction.
 - One that overflows outside a switch, such as an exponent's own slope in `exp(T / 1e-320)`, or the logarithm's in `alpha * ln(alpha)` once alpha is below 1e-308.
 - One that needs the logarithm of `exp(exp(u))` where `exp(u)` overflows, as `exp(-exp(u))^b` does at b = 0.

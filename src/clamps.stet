@@ -37,10 +37,10 @@ pub fn Clamps.find(edit formulas: Formulas) -> Clamps {
   clamps
 }
 
-// The operand of a root, or of a power that may be one.
+// The operand of a root, or of a power that may be one. exp(ln(x) / 3) is a root too.
 pub fn radicand(formulas: Formulas, node: Node) -> Id? {
   match node {
-    :unary(:sqrt, a) => a
+    :unary(:sqrt | :ln, a) => a
     :binary(:power, a, b) if 0.0 < (formulas.constant_at(b) else 0.5) < 1.0 => a
     else => none
   }

@@ -176,7 +176,7 @@ pub fn draw_held(edit rng: Rng, point: Point, depth: Int = 3) -> Formula {
   held = draw_held(edit rng, point, depth - 1)
   match rng.below(7) {
     0 | 1 => held.times(draw_factor(edit rng))
-    2 => draw_factor(edit rng).times(held)
+    2 => draw_factor(edit rng).minus(number(0.5)).times(held)
     3 | 4 => held.over(draw_divisor(edit rng))
     5 => held.plus(draw_held(edit rng, point, depth - 1))
     else => draw_root(edit rng, held)

@@ -215,12 +215,8 @@ fn slope_of(edit formulas: Formulas, part: Part) -> Wide {
 fn part_for(edit formulas: Formulas, node: Node, known: Known) -> Part {
   match node {
     :unary(:negate, a) => negation(edit formulas, known.part(edit formulas, a))
-    :unary(:exp, a) => {
-      argument = known.argument(edit formulas, a)
-      one = Wide { factor: formulas.number(1.0) }
-      Part { mantissa: one, exponent: argument.value, growth: argument.slope }
-    }
-    :unary(:ln, a) => logarithm(edit formulas, known.part(edit formulas, a))
+    :unary(:exp, a) => exponential(edit formulas, a, known)
+    :unary(:ln, a) => logarithm(edit formulas, known.flattened(edit formulas, a))
     :unary(:sqrt, a) => {
       half = formulas.number(0.5)
       power(
@@ -329,6 +325,23 @@ fn weight(edit formulas: Formulas, term: Part) -> Id? {
   formulas.add(:binary(:max, size, least))
 }
 
+fn exponential(edit formulas: Formulas, a: Id, known: Known) -> Part {
+  argument = known.argument(edit formulas, a)
+  var factor: Id? = formulas.number(1.0)
+
+  // A clamped exp(ln(0)) is really 0, and not just small, so its factor has to say so.
+  has_clamped_logarithm = formulas.nodes_used_by([a]).any(id => {
+    formulas.nodes[id] is :unary(:ln, operand) and known.hold(operand) is not none
+  })
+
+  if has_clamped_logarithm {
+    is_gone = is_less(edit formulas, argument.wide.factor, formulas.number(-F64.max_value()))
+    factor = one_of(edit formulas, is_gone, none, factor)
+  }
+
+  Part { mantissa: Wide { factor }, exponent: argument.value, growth: argument.slope }
+}
+
 fn logarithm(edit formulas: Formulas, a: Part) -> Part {
   number = value_of(edit formulas, a)
   ln_factor = ln_of(edit formulas, or_zero(edit formulas, number.factor))
@@ -336,7 +349,7 @@ fn logarithm(edit formulas: Formulas, a: Part) -> Part {
   slope = plus(edit formulas, over(edit formulas, a.drift, a.mantissa), a.growth)
 
   // If even the logarithm overflows, its size is unknown. This makes the slope a NaN there.
-  zero_if_finite = difference(edit formulas, value, value)
+  zero_if_finite = difference(edit formulas, number.scale, number.scale)
   Part {
     mantissa: widen(edit formulas, value),
     drift: shifted(edit formulas, slope, zero_if_finite),
