@@ -780,3 +780,8 @@ test "a clamped power that's written with exp and ln is flat beyond the clamp, a
   expect freezing("melt * (0.01 + exp(2/3 * ln(max(alpha, 0))))")
     .has_slopes(20.0, [1.0, each(0.0, -0.001)], [0.01, 0.0, 0.0])
 }
+
+test "a negative base has slopes where a clamp holds its exponent at a whole number" {
+  expect freezing("(1 - melt / alpha)^max(alpha, 2)")
+    .has_slopes(30.0, [0.8, 0.2], [30.0, -120.0, 0.0])
+}
