@@ -785,3 +785,24 @@ test "a negative base has slopes where a clamp holds its exponent at a whole num
   expect freezing("(1 - melt / alpha)^max(alpha, 2)")
     .has_slopes(30.0, [0.8, 0.2], [30.0, -120.0, 0.0])
 }
+
+test "an exponent that a clamp holds at a whole number gives that number's slopes" (seed: u64) {
+  var rng = random.new(seed)
+  point = Point { x: 0.8, y: 0.2, temperature: 30.0 }
+  (held, whole) = (draw_held(edit rng, point, 2).source(), rng.between(-3, 13))
+  base = each("y - x", "1 - x / y", "1 / (1 + exp(T - 29)) - x")
+  source = "form x, y\nlet n = {whole}\nlet held = {held}\nt: x -> y at ({base})"
+  slopes = Scheme.compile("{source}^n").derivatives_at(30.0, [0.8, 0.2])
+  for exponent in ["n + held", "max(n, y - 9)", "min(n, 9 * x / y)", "n + max(y, 3)^2 - 9"] {
+    clamped = Scheme.compile("{source}^({exponent})")
+    _ = clamped.rates_at(30.0, [0.8, 0.2]) catch :rate_not_finite(_) { continue }
+    expect clamped.has_slopes(30.0, [0.8, 0.2], [slopes[1], slopes[3], slopes[5]])
+  }
+}
+
+test "a negative base has no slope where its exponent is only passing a whole number" {
+  base = each("alpha - 3", "1 - 5 * melt / alpha")
+  exponent = each("max(alpha, 1)", "max(T, 31) + alpha", "min(melt, 1) * alpha")
+  expect freezing("({base})^({exponent})")
+    .derivatives_at(30.0, [1.0, 2.0]) fails :derivative_not_finite(_)
+}
