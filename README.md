@@ -30,6 +30,8 @@ Where `min`, `max` or `if` holds something at the constant 0, its product with a
 
 That goes for the slope by every quantity, at the clamp's tie too, with or without a switch. The power may also be written as `exp(2/3 * ln(max(alpha, 0)))`. The rest of the rate keeps its slope. If the other factor's own slope isn't finite, the call may fail.
 
+A negative base has its slopes where a clamp holds its exponent at a whole number, as `(1 - melt / alpha)^max(alpha, 2)` does up to alpha = 2.
+
 Each tie of `min` or `max` is judged alone, and is flat if it can be. So `max(alpha, 0) - max(-alpha, 0)`, which is just alpha, gets a slope of 0 at alpha = 0.
 
 ### Steep switches
@@ -52,7 +54,7 @@ A slope smaller than 1e-290 may be given as 0. These slopes can't be told, so th
 - One of a root of something that is 0 or has rounded to 0, with no clamp to hold it there, as in `sqrt(1 - 1 / (1 + exp(-u)))` for a large u. Write that switch as `1 / (1 + exp(u))`, which has no subtraction.
 - One that overflows outside a switch, such as an exponent's own slope in `exp(T / 1e-320)`, or the logarithm's in `alpha * ln(alpha)` once alpha is below 1e-308.
 - One that needs the logarithm of `exp(exp(u))` where `exp(u)` overflows, as `exp(-exp(u))^b` does at b = 0.
-- One of a power whose exponent overflows, or whose exponent isn't constant where its base is negative.
+- One of a power whose exponent overflows, or whose base is negative while its exponent is neither constant nor held by a clamp.
 - One of a rate that has a value only by rounding, such as `sqrt(-exp(-u))` for a large u.
 
 Derivatives are otherwise rounded as rates are. Subtracting nearly equal numbers loses digits, so `melt * (1 - 1 / (1 + exp(-u)))` and its slope by melt are both 0 from u = 37, and `min` and `max` see a tie between numbers that round alike. And only a switch's exponentials and its divisions by an amount are kept in range: anything else that underflows counts as 0, such as the exponential in `1e200 * exp(-u)`, which has no switch. So does a product of more than 30 small factors, even beside a switch. The rule for a quotient has a subtraction of its own, so the slope of `alpha / (1e-20 + alpha)` at 1 is given as 0.

@@ -1,6 +1,6 @@
-// Finds where `min`, `max` and `if` hold a formula constant. A root of it is flat there, though the
-// usual rule gives 0 / 0. A value and a slope of 0 wouldn't be enough to go by: x^2 has both at 0,
-// and its cube root's slope is infinite.
+// Finds where `min`, `max` and `if` hold a formula constant. A root of it is flat there, and so is
+// a negative base to its power, though the usual rules give 0 / 0 or 0 times a NaN. A slope of 0
+// wouldn't be enough to go by: x^2 has one at 0, and its cube root's slope is infinite.
 
 import ./algebra { is_less, is_masked, is_zero, masked, one_of }
 import ./formulas { Binary, Formulas, Id, Node }
@@ -30,7 +30,9 @@ pub fn Clamps.find(edit formulas: Formulas) -> Clamps {
   claim formulas.extends(old formulas)
 
   var clamps = Clamps { holds: Map() }
-  for id in formulas.nodes_used_by(formulas.nodes.filter_map(node => radicand(formulas, node))) {
+  radicands = formulas.nodes.filter_map(node => radicand(formulas, node))
+  exponents = formulas.nodes.filter_map(node => varying_exponent(formulas, node))
+  for id in formulas.nodes_used_by(radicands + exponents) {
     if clamps.hold_for(edit formulas, id) is some(hold) { clamps.holds[id] = hold }
   }
 
@@ -46,6 +48,13 @@ pub fn radicand(formulas: Formulas, node: Node) -> Id? {
   }
 }
 
+// An exponent that isn't constant, of a base that may be negative.
+pub fn varying_exponent(formulas: Formulas, node: Node) -> Id? {
+  :binary(:power, a, b) = node else return none
+  is_positive = formulas.constant_at(a) is some(base) and base > 0.0
+  if is_positive or formulas.constant_at(b) is not none { none } else { b }
+}
+
 // Whether a slope is plainly 0 already, wherever the node is held.
 pub fn Operands.is_flat(self, formulas: Formulas, id: Id, slope: Id?) -> Bool {
   @hold(id) is not some(hold) or is_masked(formulas, slope, hold.mask)
@@ -55,6 +64,9 @@ pub fn Operands.is_flat(self, formulas: Formulas, id: Id, slope: Id?) -> Bool {
 pub fn Hold.applied_to(self, edit formulas: Formulas, formula: Id?) -> Id? {
   masked(edit formulas, formula, @mask)
 }
+
+// Returns a comparison that's true while this holds.
+pub fn Hold.condition(self, edit formulas: Formulas) -> Id { is_zero(edit formulas, @mask) }
 
 // Where a node is held at 0.
 pub fn Operands.hold_at_zero(self, edit formulas: Formulas, id: Id) -> Hold? {

@@ -1,7 +1,7 @@
 // Symbolic differentiation. A *slope* is the formula for a node's derivative, or none if that's 0.
 
 import ./algebra { difference, either, is_zero, magnitude, negated, scaled, sum, with_true_sign }
-import ./clamps { Clamps, Operands, radicand }
+import ./clamps { Clamps, Operands, radicand, varying_exponent }
 import ./formulas { Binary, Formulas, Id, Node, Quantity, Unary }
 import ./switches { Switches }
 
@@ -31,7 +31,12 @@ pub fn differentiate(
       }
       :binary(operation, a, b) => {
         slope_a = operand_slope(edit formulas, node, a, slopes[a], clamps)
-        binary_slope(edit formulas, id, operation, a, b, slope_a, slopes[b])
+        var slope_b = slopes[b]
+        if varying_exponent(formulas, node) == b and clamps.hold(b) is some(hold) {
+          slope_b = hold.applied_to(edit formulas, slope_b)
+        }
+
+        binary_slope(edit formulas, id, operation, a, b, slope_a, slope_b)
       }
       :choice(condition, a, b) => either(edit formulas, condition, slopes[a], slopes[b])
     }

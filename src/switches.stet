@@ -6,7 +6,7 @@ import ./algebra {
   bounded, difference, is_less, is_zero, ln_of, magnitude, one_of, or_zero, scaled, sum,
   with_true_sign,
 }
-import ./clamps { Clamps, Hold, Operands, radicand }
+import ./clamps { Clamps, Hold, Operands, radicand, varying_exponent }
 import ./formulas { Binary, Formulas, Id, Node }
 import ./wide {
   Wide, gap, ln_size, minus, narrow, opposite, over, pick, plus, raised, shifted, times, widen,
@@ -126,8 +126,9 @@ pub fn Switches.slope(
 // apart, with its slope as the growth, and cancels exactly in exp(u) / (1 + exp(u)).
 data Part { mantissa: Wide, exponent: Id? = none, drift: Wide = zero, growth: Wide = zero }
 
-// The operand of exp or tanh, or a power's exponent, both as a double and as a wide number.
-data Argument { value: Id, wide: Wide, slope: Wide }
+// The operand of exp or tanh, or a power's exponent, both as a double and as a wide number. Only an
+// exponent needs its hold.
+data Argument { value: Id, wide: Wide, slope: Wide, hold: Hold? = none }
 
 // What has been worked out so far. A node that has no part is ordinary.
 data Known {
@@ -203,6 +204,19 @@ fn Known.argument(self, edit formulas: Formulas, id: Id) -> Argument {
   Argument { value, wide, slope: Wide { ..slope, scale } }
 }
 
+fn Known.exponent(self, edit formulas: Formulas, base: Id, id: Id) -> Argument {
+  argument = @argument(edit formulas, id)
+  if varying_exponent(formulas, :binary(:power, base, id)) is none { return argument }
+
+  hold = @hold(id) else return argument
+  if argument.value == id { return Argument { ..argument, hold } }
+
+  // A negative base needs the rate's own whole exponent, which a wide number may just miss.
+  exact = formulas.add(:choice(hold.condition(edit formulas), id, argument.value))
+  is_negative = is_less(edit formulas, @part(edit formulas, base).mantissa.factor, none)
+  Argument { ..argument, hold, value: formulas.add(:choice(is_negative, exact, argument.value)) }
+}
+
 fn value_of(edit formulas: Formulas, part: Part) -> Wide {
   shifted(edit formulas, part.mantissa, part.exponent)
 }
@@ -227,7 +241,7 @@ fn part_for(edit formulas: Formulas, node: Node, known: Known) -> Part {
       )
     }
     :unary(:tanh, a) => tanh(edit formulas, a, known)
-    :binary(:power, a, b) => power(edit formulas, a, known.argument(edit formulas, b), known)
+    :binary(:power, a, b) => power(edit formulas, a, known.exponent(edit formulas, a, b), known)
     :binary(:divide, a, b) => {
       (above, below) = (known.part(edit formulas, a), known.part(edit formulas, b))
       quotient(edit formulas, above, divisor(edit formulas, b, below))
@@ -409,14 +423,15 @@ fn one_power_lower(edit formulas: Formulas, base: Wide, b: Id) -> Wide {
   }
 }
 
-// The growth of a^b that comes from b, which is ln(a) * b', or 0 where a^b is 0.
+// The growth of a^b that comes from b, which is ln(a) * b', or 0 where a^b is 0 or b is held.
 fn exponent_growth(edit formulas: Formulas, a: Part, b: Argument, mantissa: Wide) -> Wide {
   if b.slope == zero { return zero }
 
   base = value_of(edit formulas, a)
   ln_factor = ln_of(edit formulas, or_zero(edit formulas, base.factor))
   ln_base = sum(edit formulas, ln_factor, base.scale.map(scale => finite(edit formulas, scale)))
-  growth = times(edit formulas, b.slope, widen(edit formulas, ln_base))
+  var growth = times(edit formulas, b.slope, widen(edit formulas, ln_base))
+  if b.hold is some(hold) { growth = cut_off(edit formulas, growth, hold) }
   pick(edit formulas, is_zero(edit formulas, mantissa.factor), zero, growth)
 }
 
