@@ -806,3 +806,8 @@ test "a negative base has no slope where its exponent is only passing a whole nu
   expect freezing("({base})^({exponent})")
     .derivatives_at(30.0, [1.0, 2.0]) fails :derivative_not_finite(_)
 }
+
+test "a clamped exponential that's 1 stays flat under an exponent that overflows" {
+  expect freezing("exp(if(T < 23.3, 1, 0))^(1 / off)", steep).derivatives_at(45.0, [1.0, 0.0])
+    == [0.0; 6]
+}

@@ -13,7 +13,7 @@ pub type Hold { mask: Id?, level: F64? }
 pub trait Operands {
   hold(self, id: Id) -> Hold?
   is_below(self, edit formulas: Formulas, a: Id, b: Id) -> Id
-  is_nothing(self, edit formulas: Formulas, id: Id) -> Id
+  is_nothing(self, edit formulas: Formulas, id: Id) -> Id?  // This is none if it's never 0.
 }
 
 // The holds that a slope may need, as doubles have them. No other is worked out, since the solver
@@ -23,7 +23,7 @@ pub type Clamps { holds: Map<Id, Hold> }
 pub Clamps is Operands {
   fn hold(self, id: Id) -> Hold? { @holds.get(id) }
   fn is_below(self, edit formulas: Formulas, a: Id, b: Id) -> Id { is_less(edit formulas, a, b) }
-  fn is_nothing(self, edit formulas: Formulas, id: Id) -> Id { is_zero(edit formulas, id) }
+  fn is_nothing(self, edit formulas: Formulas, id: Id) -> Id? { is_zero(edit formulas, id) }
 }
 
 pub fn Clamps.find(edit formulas: Formulas) -> Clamps {
@@ -75,7 +75,7 @@ pub fn Operands.hold_at_zero(self, edit formulas: Formulas, id: Id) -> Hold? {
     return if level == 0.0 { hold } else { none }
   }
 
-  chosen(edit formulas, @is_nothing(edit formulas, id), Hold { ..hold, level: 0.0 }, none)
+  chosen(edit formulas, try @is_nothing(edit formulas, id), Hold { ..hold, level: 0.0 }, none)
 }
 
 // Works out a node's hold from its operands'. It's none if the node is never held.

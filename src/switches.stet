@@ -139,14 +139,19 @@ data Known {
 }
 
 Known is Operands {
-  fn hold(self, id: Id) -> Hold? { @holds.get(id) else @clamps.hold(id) }
+  fn hold(self, id: Id) -> Hold? {
+    if @parts.has(id) { @holds.get(id) } else { @clamps.hold(id) }
+  }
 
   fn is_below(self, edit formulas: Formulas, a: Id, b: Id) -> Id {
     is_lower(edit formulas, @part(edit formulas, a), @part(edit formulas, b))
   }
 
-  fn is_nothing(self, edit formulas: Formulas, id: Id) -> Id {
-    is_zero(edit formulas, @part(edit formulas, id).mantissa.factor)
+  fn is_nothing(self, edit formulas: Formulas, id: Id) -> Id? {
+    factor = or_zero(edit formulas, @part(edit formulas, id).mantissa.factor)
+    if formulas.constant_at(factor) is some(number) and number != 0.0 { return none }
+
+    is_zero(edit formulas, factor)
   }
 }
 
