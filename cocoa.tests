@@ -811,3 +811,46 @@ test "a clamped exponential that's 1 stays flat under an exponent that overflows
   expect freezing("exp(if(T < 23.3, 1, 0))^(1 / off)", steep).derivatives_at(45.0, [1.0, 0.0])
     == [0.0; 6]
 }
+
+test "a switch's derivatives are printed by the ordinary rules" {
+  logistic = "0.2 * melt / (1 + exp((T - 23.3) / 2))"
+  (by_melt, by_alpha, by_temperature) =
+    (Quantity.amount(0), Quantity.amount(1), Quantity.temperature)
+  (rate, temperature, amounts, by, slope) = each(
+    (logistic, 23.3, [1.0, 0.0], by_melt, 0.1),
+    (logistic, 23.3, [1.0, 0.0], by_temperature, -0.025),
+    ("melt * exp(-0.5 / alpha)", 20.0, [0.5, 0.5], by_melt, 0.367879441),
+    ("melt * exp(-0.5 / alpha)", 20.0, [0.5, 0.5], by_alpha, 0.367879441),
+    ("1 / (1 / melt + 1 / alpha)", 20.0, [0.5, 0.5], by_melt, 0.25),
+    ("1 / (1 / melt + 1 / alpha)", 20.0, [0.5, 0.5], by_alpha, 0.25),
+    (
+      "melt / (1 + alpha * exp(-900 / (T + 273.15)))",
+      20.0,
+      [0.5, 0.5],
+      by_temperature,
+      -0.000116077193,
+    ),
+  )
+
+  scheme = freezing(rate)
+  for quantity in [by_melt, by_alpha, by_temperature] {
+    text = scheme.derivative_formula(Partial { form: 1, quantity })
+    expect text.size < 300 and not ["min", "max", "ln", "if"].any(word => text.contains(word))
+  }
+
+  expect scheme.printed_as_rate(by)
+    .rates_at(temperature, amounts)[0]
+    .is_near(slope, 1e-8 * slope.abs())
+}
+
+test "a switch on a clamped amount has a short derivative" {
+  scheme = freezing("0.1 * melt / (1 + (0.01 / max(alpha, 0))^4)")
+  expect scheme.derivative_formula(Partial { form: 1, quantity: :amount(1) }).size < 400
+  expect agrees(scheme.printed_as_rate(:amount(1)).rates_at(20.0, [1.0, 0.01])[0], 10.0)
+}
+
+test "the solver has its slopes where a printed derivative overflows" {
+  scheme = freezing(melting_switch)
+  expect scheme.derivatives_at(45.0, [1.0, 0.0]) == [0.0; 6]
+  expect scheme.derivative_formula(Partial { form: 1, quantity: :temperature }).size < 300
+}
