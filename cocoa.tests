@@ -1,5 +1,5 @@
 import random
-import ./src/drawing { draw_held, draw_point, draw_rate, draw_root }
+import ./src/drawing { draw_formula, draw_held, draw_point, draw_rate, draw_root }
 import ./src/formulas { Quantity }
 import ./src/model { Point, Tree, Variable }
 import ./src/range_model { Formula, Slope }
@@ -271,15 +271,18 @@ test "a whole scheme agrees with the model" (generated: List<Step>, by: Variable
   }
 
   scheme = Scheme.compile(source)
-  column = match by {
-    :x => 0
-    :y => 1
-    :temperature => 3
+  (column, quantity): (Int, Quantity) = match by {
+    :x => (0, :amount(0))
+    :y => (1, :amount(1))
+    :temperature => (3, :temperature)
   }
 
   for form in 0..3 {
     expect scheme.net_rates_at(point.temperature, amounts)[form].is_near(net[form], 1e-7)
     expect scheme.derivatives_at(point.temperature, amounts)[3 * column + form]
+      .is_near(slopes[form], 1e-7)
+    expect scheme.printed_as_rate(quantity, form)
+      .rates_at(point.temperature, amounts)[0]
       .is_near(slopes[form], 1e-7)
     if scheme.pattern()[form][column] == '0' { expect slopes[form] == 0.0 }
   }
@@ -365,11 +368,12 @@ fn Scheme.has_slopes(self, temperature: F64, amounts: [F64], expected: [F64]) ->
   )
 }
 
-// A scheme whose rate is the printed formula for a derivative of alpha's net rate.
-fn Scheme.printed_as_rate(self, quantity: Quantity) -> Scheme {
-  text = "\n" + @derivative_formula(Partial { form: 1, quantity })
-  (definitions, formula) = text.cut_last('\n')
-  freezing(formula else panic("there's a line break"), definitions)
+// A scheme whose rate is the printed formula for a derivative of a form's net rate.
+fn Scheme.printed_as_rate(self, quantity: Quantity, form: Int = 1) -> Scheme {
+  text = "\n" + @derivative_formula(Partial { form, quantity })
+  (definitions, last) = text.cut_last('\n')
+  (names, formula) = (@forms.map(named => named.name), last else panic("there's a line break"))
+  Scheme.compile("form {names.join(", ")}{definitions}\nt: {names[0]} -> {names[1]} at {formula}")
 }
 
 const melting_switch = "0.2 * melt / (1 + exp((T - 23.3) / 0.02))"
@@ -853,4 +857,32 @@ test "the solver has its slopes where a printed derivative overflows" {
   scheme = freezing(melting_switch)
   expect scheme.derivatives_at(45.0, [1.0, 0.0]) == [0.0; 6]
   expect scheme.derivative_formula(Partial { form: 1, quantity: :temperature }).size < 300
+}
+
+// Whether it has no clamp, and no power whose exponent varies.
+fn Formula.is_smooth(self) -> Bool {
+  match self {
+    :number(_) | :variable(_) => true
+    :call(_, a) | :combine(:power, a, :number(_)) => a.is_smooth()
+    :combine(:power | :min | :max, _, _) | :if_less(_, _, _, _) => false
+    :combine(_, a, b) => a.is_smooth() and b.is_smooth()
+  }
+}
+
+test "a smooth rate's printed derivatives have no clamp, and no logarithm of their own" (
+  seed: u64,
+) {
+  var rng = random.new(seed)
+  for _ in 0..10 {
+    rate = draw_formula(edit rng, rng.between(1, 3))
+    if not rate.is_smooth() { continue }
+
+    scheme = Scheme.compile("form x, y\nt: x -> y at {rate.source()}")
+    for quantity in [Quantity.amount(0), :amount(1), :temperature] {
+      text = scheme.derivative_formula(Partial { form: 1, quantity })
+      expect ["min", "max", "ln", "if"].all(
+        word => rate.source().contains(word) or not text.contains(word)
+      )
+    }
+  }
 }
