@@ -10,6 +10,7 @@
 7. A smooth switch that has gone fully on or off never stops my solver while the rates are finite, unless a slope can't be told. README.md lists those slopes.
 8. A root of a product or quotient that a clamp holds at 0 never stops my solver while the other factors and their slopes are finite.
 9. A slope that's really infinite is refused, and never given as 0, except by the rule for a tie.
+10. A printed derivative is the true derivative of the rates that I wrote.
 
 ## Other rules that a user would notice
 - There's one kind of fat. A scheme that follows POP, POS and SOS separately gets a conserved total for each, but a transformation that turns one into another isn't refused.

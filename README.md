@@ -47,7 +47,9 @@ A switch may also divide by an amount, and keeps its derivatives however little 
 
 That goes for any quotient, negative power or logarithm that grows as the amounts run out, if the rate then divides by it, or puts it through `exp`, `tanh` or a power other than 0 to 10.
 
-A switched rate's derivatives take several times as long, and their printed formulas run to thousands of characters, since they keep each exponential's size apart.
+A switched rate's derivatives take several times as long, since they keep each exponential's size apart.
+
+Every derivative is printed by the ordinary rules of calculus, with nothing that only serves to keep a switch in range. For a rate with a switch, the text agrees with the solver's value, apart from rounding, wherever none of its parts overflows, underflows or is undefined. At a tie of `min` or `max`, the two may take different sides. For other rates, the text reads back to exactly the solver's value. The printed formulas are kept apart from the solver's, so this changes no number that the solver gets, and makes none of its calls slower.
 
 A slope smaller than 1e-290 may be given as 0. These slopes can't be told, so they may be refused even though the true one is finite:
 - One that passes through a division by 0 or an unclamped `ln(0)`, as in `1 / (1 / melt + 1 / alpha)` at alpha = 0.

@@ -13,6 +13,7 @@ import ./src/formulas { Formulas, Id, Quantity, State, value_or_zero }
 import ./src/kinetics { Kinetics, Partial, Problem }
 import ./src/printing { Names, formula_text }
 import ./src/scheme_parser { Draft, parse_scheme }
+import ./src/switches { Switches }
 import ./src/totals { Total, are_complete, are_independent, conserved_totals }
 
 // A compiled scheme. It never changes, so several threads can use one at the same time. Forms and
@@ -23,6 +24,7 @@ pub type Scheme {
   totals: List<Total>,
   kinetics: Kinetics,
   derivatives: Derivatives,
+  readable: Derivatives?,  // If a rate has a switch, these are printed in place of the solver's.
   names: Names,
 } where kinetics.formulas.nodes.size <= derivatives.formulas.nodes.size
   claim every transformation in @transformations {
@@ -69,9 +71,11 @@ export fn Scheme.compile(source: [u8]) -> Scheme fails Refusal {
   }
 
   kinetics = Kinetics.new(draft)
-  derivatives = Derivatives.new(kinetics)
+  switches = Switches.find(kinetics.formulas, kinetics.rates)
+  derivatives = Derivatives.new(kinetics, switches)
+  readable = if switches.is_empty() { none } else { Derivatives.new(kinetics, Switches.empty()) }
   names = Names.new(draft.forms.map(form => form.name), draft.names)
-  Scheme { forms: draft.forms, transformations, totals, kinetics, derivatives, names }
+  Scheme { forms: draft.forms, transformations, totals, kinetics, derivatives, readable, names }
 }
 
 spec fn is_balanced(draft: Draft) -> Bool {
@@ -166,10 +170,13 @@ export fn Scheme.net_rate_formula(self, form: Int) -> Text fails Problem {
   formula_text(@kinetics.formulas, id, @names)
 }
 
-// Returns the formula that `derivatives` evaluates, laid out as `net_rate_formula` does.
+// Returns a derivative's formula by the ordinary rules of calculus, laid out as `net_rate_formula`
+// does. It's what `derivatives` evaluates, unless a rate that changes the form has a switch. Then
+// they agree, apart from rounding, wherever no part of it overflows, underflows or is undefined.
 export fn Scheme.derivative_formula(self, partial: Partial) -> Text fails Problem {
-  id = @derivatives.find(partial) else return "0"
-  formula_text(@derivatives.formulas, id, @names)
+  printed = @readable else @derivatives
+  id = printed.find(partial) else return "0"
+  formula_text(printed.formulas, id, @names)
 }
 
 // How many doubles the `work` array of the calls below needs. Its contents don't matter, and
@@ -256,7 +263,7 @@ export fn Scheme.derivatives(
   @derivatives.write(@kinetics, state, edit work, edit by_amount, edit by_temperature)
 }
 
-// Whether a number is the value of the formula that `derivative_formula` writes, and is 0 if the
+// Whether a number is the value of the formula that's kept for the solver, and is 0 if the
 // derivative is listed as always zero.
 spec fn Scheme.is_entry(self, number: F64, partial: Partial, state: State) -> Bool {
   @derivatives.find(partial) returns formula

@@ -376,6 +376,24 @@ fn Scheme.printed_as_rate(self, quantity: Quantity, form: Int = 1) -> Scheme {
   Scheme.compile("form {names.join(", ")}{definitions}\nt: {names[0]} -> {names[1]} at {formula}")
 }
 
+// Returns the first rate, unless a part of it overflows, underflows or is undefined.
+fn Scheme.rate_in_range(self, temperature: F64, amounts: [F64]) -> F64? {
+  formulas = @kinetics.formulas
+  var values = @new_work()
+  formulas.evaluate(State { temperature, amounts }, edit values)
+  for id, node in formulas.nodes {
+    can_underflow = match node {
+      :unary(:exp, _) => true
+      :binary(:multiply | :divide | :power, a, b) => values[a] != 0.0 and values[b] != 0.0
+      else => false
+    }
+
+    if not values[id].is_finite() or can_underflow and values[id].abs() < 2.3e-308 { return none }
+  }
+
+  values[@kinetics.rates[0]]
+}
+
 const melting_switch = "0.2 * melt / (1 + exp((T - 23.3) / 0.02))"
 
 test "a switch that has gone fully off has slopes of 0" {
@@ -410,8 +428,7 @@ test "the rest of a switched rate keeps its own slope" {
   off = freezing("melt * (0.01 * T + off)", "let off = 1 / (1 + exp(50 * (T - 23.3)))")
   expect agrees(off.rates_at(45.0, amounts)[0], 0.18)
   expect off.has_slopes(45.0, amounts, [0.45, 0.0, 0.004])
-  expect off.printed_as_rate(:temperature).rates_at(45.0, amounts)[0]
-    == off.derivatives_at(45.0, amounts)[5]
+  expect agrees(off.printed_as_rate(:temperature).rates_at(30.0, amounts)[0], 0.004)
 }
 
 test "a slope that's infinite, or hidden by a division by 0, is refused" {
@@ -434,8 +451,8 @@ test "a slope that's infinite, or hidden by a division by 0, is refused" {
   expect by_amount == [7.0; 4] and by_temperature == [7.0; 2]
 }
 
-// Where the rate is finite, the solver gets the true slopes, and the printed ones read back as
-// those. It's refused only if a true slope is too large for a double.
+// Where the rate is finite, the solver gets the true slopes, and so do the printed formulas that
+// are in range. It's refused only if a true slope is too large for a double.
 fn expect_true_slopes(switched: SwitchedRate) {
   (rate, definitions) = switched.source()
   scheme = freezing(rate, definitions)
@@ -448,7 +465,7 @@ fn expect_true_slopes(switched: SwitchedRate) {
     for position in [distance, -distance] {
       (temperature, alpha) = if switched.is_on_amount { (18.0, position) } else { (position, 0.6) }
       amounts = [0.4, alpha]
-      _ = scheme.rates_at(temperature, amounts) catch :rate_not_finite(_) { continue }
+      rates = scheme.rates_at(temperature, amounts) catch :rate_not_finite(_) { continue }
 
       expected = switched.slopes(temperature, 0.4, alpha)
       if not expected.all(slope => slope.is_finite()) {
@@ -459,7 +476,13 @@ fn expect_true_slopes(switched: SwitchedRate) {
       columns = scheme.derivatives_at(temperature, amounts)
       for at, slope in expected {
         expect agrees(columns[2 * at + 1], slope)
-        expect printed[at].rates_at(temperature, amounts) == [columns[2 * at + 1]]
+
+        // For a ratio that's fully on, the ordinary rules subtract two terms of this size.
+        is_ratio = switched.shape is :ratio | :ratio_by_power
+        canceled = if is_ratio and at > 0 { (rates[0] * switched.steepness()).abs() } else { 0.0 }
+        if printed[at].rate_in_range(temperature, amounts) is some(value) {
+          expect agrees(value, slope) or value.is_near(slope, 1e-15 * canceled)
+        }
       }
     }
   }
@@ -883,6 +906,31 @@ test "a smooth rate's printed derivatives have no clamp, and no logarithm of the
       expect ["min", "max", "ln", "if"].all(
         word => rate.source().contains(word) or not text.contains(word)
       )
+    }
+  }
+}
+
+test "a printed derivative is the true one, and is exactly the solver's if there's no switch" (
+  seed: u64,
+) {
+  var rng = random.new(seed)
+  rate = draw_formula(edit rng, rng.between(1, 3))
+  elsewhere = each("", "other: x -> z at tanh(exp(T))")
+  scheme = Scheme.compile("form x, y, z\nt: x -> y at {rate.source()}\n{elsewhere}")
+  for (by, quantity, at) in [
+    (Variable.x, Quantity.amount(0), 1),
+    (:temperature, :temperature, 10),
+  ] {
+    printed = scheme.printed_as_rate(quantity)
+    for _ in 0..6 {
+      point = draw_point(edit rng)
+      amounts = [point.x, point.y, 0.0]
+      columns = scheme.derivatives_at(point.temperature, amounts) catch _ { continue }
+      if not rate.has_switch() {
+        expect printed.rates_at(point.temperature, amounts) == [columns[at]]
+      } else if printed.rate_in_range(point.temperature, amounts) is some(value) {
+        expect rate.slope(point, by).allows(value)
+      }
     }
   }
 }

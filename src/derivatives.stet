@@ -29,11 +29,10 @@ spec fn is_column_of(column: [Id?], kinetics: Kinetics, quantity: Quantity) -> B
   }
 }
 
-pub fn Derivatives.new(kinetics: Kinetics) -> Derivatives {
+pub fn Derivatives.new(kinetics: Kinetics, switches: Switches) -> Derivatives {
   claim result.lists_zeros_of(kinetics) and result.formulas.extends(kinetics.formulas)
 
   form_count = kinetics.formulas.form_count
-  switches = Switches.find(kinetics.formulas, kinetics.rates)
   var formulas = kinetics.formulas, columns = List<List<Id?>>()
   clamps = Clamps.find(edit formulas)
   for column in 0..=form_count {

@@ -28,6 +28,11 @@ const huge_power = 1e4
 // For each rate that has a switch, the nodes that have to be kept in range, in order.
 pub type Switches { nodes_of: Map<Id, List<Id>> }
 
+// With these, every rate is differentiated by the ordinary rules.
+pub fn Switches.empty() -> Switches { Switches { nodes_of: Map() } }
+
+pub fn Switches.is_empty(self) -> Bool { @nodes_of.is_empty() }
+
 pub fn Switches.find(formulas: Formulas, rates: [Id]) -> Switches {
   var dwindling = List<Bool>(), kinds = List<Kind>(), nodes_of = Map<Id, List<Id>>()
   for node in formulas.nodes {

@@ -1,5 +1,5 @@
 // Formulas for numbers that may be far too large or too small for a double. They're built from
-// ordinary nodes, so they're evaluated and printed like any others.
+// ordinary nodes, so they're evaluated like any others.
 
 import ./algebra {
   bounded, difference, either, is_less, ln_of, magnitude, negated, one_of, or_zero, scaled, sum,
