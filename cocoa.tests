@@ -934,3 +934,13 @@ test "a printed derivative is the true one, and is exactly the solver's if there
     }
   }
 }
+
+test "the solver's work for a root of many clamps grows only with their number" {
+  factor = each("max(alpha - n, 0)", "if(T > n, 1, 0)")
+  var definitions = "let z0 = 1"
+  for n in 0..300 {
+    definitions.add("\nlet z{n + 1} = {factor.replace("n", "{n}")} * z{n}")
+  }
+
+  expect freezing("sqrt(z300 * melt)", definitions).work_size() < 20 * 300
+}

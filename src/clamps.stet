@@ -156,7 +156,13 @@ fn both(edit formulas: Formulas, operation: Binary, a: Hold?, b: Hold?) -> Hold?
 
 fn any_of(edit formulas: Formulas, a: Hold?, b: Hold?) -> Hold? {
   (left, right) = (a else return b, b else return a)
-  Hold { mask: masked(edit formulas, left.mask, right.mask), level: common_level(a, b) }
+  mask: Id? = match (left.mask, right.mask) {
+    (some(first), some(second)) if first != second => formulas.add(:binary(:min, first, second))
+    (some(same), some(_)) => same
+    else => none
+  }
+
+  Hold { mask, level: common_level(a, b) }
 }
 
 fn chosen(edit formulas: Formulas, condition: Id, a: Hold?, b: Hold?) -> Hold? {
