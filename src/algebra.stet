@@ -47,14 +47,15 @@ pub fn scaled(edit formulas: Formulas, slope: Id?, operation: Binary, by: Id) ->
 
 // Makes a slope 0 wherever the mask is, in the way that `scaled` keeps. A mask is 0 or 1.
 pub fn masked(edit formulas: Formulas, slope: Id?, mask: Id?) -> Id? {
+  if is_masked(formulas, slope, mask) { return slope }
+
   (id, whole_mask) = (try slope, or_zero(edit formulas, mask))
   var (cutoffs, rest) = peeled(formulas, whole_mask)
   if formulas.constant_at(rest) != 1.0 {
     cutoffs.push(Cutoff { condition: is_zero(edit formulas, rest), is_first_zero: true })
   }
 
-  present = peeled(formulas, id).0
-  wrapped(edit formulas, cutoffs.filter(cutoff => not present.has(cutoff)), id)
+  wrapped(edit formulas, cutoffs, id)
 }
 
 // Whether a slope is plainly 0 wherever the mask is.

@@ -169,3 +169,8 @@ test "a root at a tie is flat only if the tie is" {
   point = Point { x: 0.0, y: 3.0, temperature: 2.0 }
   expect evaluated("sqrt(y * {tie})", point, each(Variable.all)).1 == 0.0
 }
+
+test "a clamp that's undefined in a branch that isn't taken doesn't spoil the slope" {
+  held = "if(y < 0, ln(if(y < 5, -0.25, x)) / y, 0)"
+  expect slope_by_x(each("y^{held}", "sqrt({held})"), 0.7) == 0.0
+}
