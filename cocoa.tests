@@ -892,6 +892,21 @@ fn Formula.is_smooth(self) -> Bool {
   }
 }
 
+// A part that's the constant 0 counts as a clamp, since max(-1, 0) is read as just that.
+fn Formula.has_zero(self) -> Bool {
+  @constant() == 0.0 or match self {
+    :number(_) | :variable(_) => false
+    :call(_, a) => a.has_zero()
+    :combine(_, a, b) | :if_less(_, _, a, b) => a.has_zero() or b.has_zero()
+  }
+}
+
+test "a root of a product with a constant 0 is flat" {
+  scheme = freezing("sqrt({each("0", "max(-1, 0)", "if(T < 20, 0, 0)")} * melt)")
+  expect scheme.derivatives_at(30.0, [1.0, 0.0]) == [0.0; 6]
+  expect scheme.printed_as_rate(:amount(0)).rates_at(30.0, [1.0, 0.0]) == [0.0]
+}
+
 test "a smooth rate's printed derivatives have no clamp, and no logarithm of their own" (
   seed: u64,
 ) {
@@ -903,9 +918,8 @@ test "a smooth rate's printed derivatives have no clamp, and no logarithm of the
     scheme = Scheme.compile("form x, y\nt: x -> y at {rate.source()}")
     for quantity in [Quantity.amount(0), :amount(1), :temperature] {
       text = scheme.derivative_formula(Partial { form: 1, quantity })
-      expect ["min", "max", "ln", "if"].all(
-        word => rate.source().contains(word) or not text.contains(word)
-      )
+      expect rate.source().contains("ln") or not text.contains("ln")
+      expect rate.has_zero() or not ["min", "max", "if"].any(word => text.contains(word))
     }
   }
 }

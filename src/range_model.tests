@@ -53,7 +53,7 @@ pub fn Formula.double(self, point: Point) -> F64 {
 }
 
 // The value of a part that's just arithmetic on numbers.
-fn Formula.constant(self) -> F64? {
+pub fn Formula.constant(self) -> F64? {
   is_constant = match self {
     :number(_) => true
     :call(_, a) => a.constant() is not none
