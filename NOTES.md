@@ -25,6 +25,7 @@
 - If any transformation's rate isn't finite, all four of the solver's calls fail, even if that transformation changes nothing.
 - A derivative is listed as always zero only if the quantity appears in the rate of no transformation that changes the form. So `T - T`, `0 * T` and a step in T aren't listed. A form that a transformation gives back, such as a seed, isn't changed by it.
 - The derivative of an `if` is that of the branch that's taken, so a jump adds nothing. Each tie of `min` or `max` is judged alone. It takes the slope of the second argument, or 0 if either argument's slope is plainly 0.
+- A constant 0 counts as held by a clamp, so `sqrt(0 * melt)` is flat. So does a difference of held values that comes to 0 in doubles, such as `23.3 - min(T, 23.3)`.
 - The dominant transformation converts the most fat per unit of time, in either direction, so it may not have the largest rate. Flows are compared as doubles. A tie goes to the transformation that was written first, and none is dominant if no fat is moving.
 - A derivative needn't be truer than the arithmetic of its rate, so a part that rounds to 0 may count as 0 in the derivative too.
 - A rate with a switch has the slope of its formula as written, even where an overflow has made the rate itself 0, as in `1 / ln(1 + exp(u))`.

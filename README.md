@@ -28,7 +28,7 @@ Where `min`, `max` or `if` holds something at the constant 0, its product with a
 
     freeze: melt -> alpha at 0.2 * melt * sqrt(max(23.3 - T, 0) / (T + 273.15))
 
-That goes for the slope by every quantity, at the clamp's tie too, with or without a switch. The power may also be written as `exp(2/3 * ln(max(alpha, 0)))`. The rest of the rate keeps its slope. If the other factor's own slope isn't finite, the call may fail.
+That goes for the slope by every quantity, at the clamp's tie too, with or without a switch. The power may also be written as `exp(2/3 * ln(max(alpha, 0)))`. The rest of the rate keeps its slope. If the other factor's own slope isn't finite, or is one of those below that can't be told, the call may fail.
 
 A negative base has its slopes where a clamp holds its exponent at a whole number, as `(1 - melt / alpha)^max(alpha, 2)` does up to alpha = 2.
 
@@ -115,7 +115,7 @@ These are about the scheme as it was read. Reading its text is only tested.
 - `rates` gives the values of the formulas, in doubles. What each operator and function computes is only tested.
 - Each net rate is the sum of the form's changes times those rates, in doubles. Without rounding, those sums would change neither the fat nor a total. That the rounding is small is only tested, and a solver's amounts can drift by it.
 - If a derivative is listed as always zero, `derivatives` writes 0 for it, and changing that quantity leaves the form's net rate the same to the last bit, wherever `net_rates` gives one.
-- `derivatives` writes each entry in its place, as the value of the formula that the scheme keeps for that form and quantity. That this formula is the true derivative, and that `derivative_formula` prints it, is only tested.
+- `derivatives` writes each entry in its place, as the value of the formula that the scheme keeps for that form and quantity. That this formula is the true derivative is only tested, and so is all that `derivative_formula` prints.
 - No transformation has a larger flow than the dominant one. A flow is the size of its rate times the fat that one run converts, and that fat is exactly what the growing forms gain and the shrinking ones lose. The fat and the flow are each rounded to a double, so flows that differ only in their last digit may tie or swap. The rounding of the fat is the `big` library's, which isn't proved.
 - `rates`, `net_rates` and `derivatives` write only finite numbers, and leave their outputs alone if they fail. They and `dominant` never panic or allocate.
 - Given arrays of the right sizes, those four calls fail only if an input, a rate, or a net rate, derivative or flow that they work out isn't finite. That a derivative's formula is finite where it should be is only tested.
@@ -123,6 +123,8 @@ These are about the scheme as it was read. Reading its text is only tested.
 The rest is only tested, by examples and on generated input:
 - Derivatives have the right values. They're compared with two independent models and with finite differences. One model works in ranges of numbers of any size, so it covers amounts of 0, ties and Arrhenius constants, and says when a slope has to be refused. It pins down over nine in ten of the slopes that are drawn. For the rest, rounding leaves room for more than one answer.
 - A switch has its true slopes wherever the rate is finite, within the limits above, and doesn't hide one that's infinite. Single switches of many shapes, up to a steepness of 5e307, are compared with slopes that were worked out on paper. So are switches that divide by an amount, at every decade down to the smallest double. Rates that combine switches, clamps and amounts of 0, up to a steepness of 1e6, are compared with the model, and are never refused.
+- A root of something that a clamp holds at 0 adds no slope to a rate, and hides none that's infinite. An exponent that a clamp holds gives the slopes of a fixed one. Both are tried on drawn products, quotients, sums and powers of clamps, with and without switches.
+- A printed derivative is the true one, and reads back to exactly the solver's value if there's no switch. The text is read back, and compared with both models and with the slopes on paper.
 - Totals are in lowest terms, and small ones are found for compounds of up to four ingredients. But the totals that are found needn't be the smallest. A tangled scheme of 50 forms can be refused as too large, though totals with weights below 10 would do.
 - A formula that's written as text reads back as the same formula.
 
