@@ -958,3 +958,8 @@ test "the solver's work for a root of many clamps grows only with their number" 
 
   expect freezing("sqrt(z300 * melt)", definitions).work_size() < 20 * 300
 }
+
+test "a constant that a double can't hold isn't printed as a clamp" {
+  scheme = freezing("sqrt({each("sqrt(-1)", "exp(1e13)")} * melt)")
+  expect not scheme.derivative_formula(Partial { form: 1, quantity: :amount(0) }).contains("if")
+}

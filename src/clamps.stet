@@ -6,7 +6,7 @@ import ./algebra { is_less, is_masked, is_zero, masked, one_of }
 import ./formulas { Binary, Formulas, Id, Node }
 
 // The mask is a formula that's 0 wherever a node is held constant and 1 elsewhere, or none if it's
-// always 0. The level is the constant, if there's just one and a double can hold it.
+// always 0. The level is the constant, if there's just one.
 pub type Hold { mask: Id?, level: F64? }
 
 // What a node's hold is worked out from. A switch compares numbers that a double can't hold.
@@ -86,7 +86,7 @@ pub fn Operands.hold_for(self, edit formulas: Formulas, id: Id) -> Hold? {
     :unary(operation, a) => {
       hold = try @hold(a)
       level = hold.level else return hold
-      Hold { ..hold, level: in_range(operation.apply(level), [level], operation is :ln) }
+      Hold { ..hold, level: try in_range(operation.apply(level), [level], operation is :ln) }
     }
     :binary(:min, a, b) => @extreme(edit formulas, :min, a, b)
     :binary(:max, a, b) => @extreme(edit formulas, :max, a, b)
@@ -151,7 +151,7 @@ fn both(edit formulas: Formulas, operation: Binary, a: Hold?, b: Hold?) -> Hold?
   }
 
   (some(x), some(y)) = (left.level, right.level) else return Hold { mask, level: none }
-  Hold { mask, level: in_range(operation.apply(x, y), [x, y], operation is :add | :subtract) }
+  Hold { mask, level: try in_range(operation.apply(x, y), [x, y], operation is :add | :subtract) }
 }
 
 fn any_of(edit formulas: Formulas, a: Hold?, b: Hold?) -> Hold? {
@@ -178,7 +178,8 @@ fn common_level(a: Hold?, b: Hold?) -> F64? {
   if left.level == right.level { left.level } else { none }
 }
 
-// Returns none for a level that's 0 or infinite only because it has left a double's range.
+// Returns none for a level that has left a double's range, or the domain of its operation. A node
+// doesn't count as held there, since such a 0 isn't really 0.
 fn in_range(level: F64, operands: [F64], can_cancel: Bool) -> F64? {
   is_exact = can_cancel and level == 0.0 or not operands.all(has_size)
   if has_size(level) or is_exact { level } else { none }
