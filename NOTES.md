@@ -3,14 +3,16 @@
 ## Rules that must always hold
 1. No scheme that I can run creates or destroys fat, by however little, and a transformation that balances is never refused as if it did.
 2. A total that I'm told is conserved is left unchanged by every transformation, and no conserved total is missing.
-3. If I'm told that a derivative is always zero, changing that quantity never changes that form's net rate.
+3. If I'm told that a derivative is always zero, changing that quantity or parameter never changes that form's net rate, whatever the parameters' values.
 4. The rates are those of the formulas that I wrote, and the derivatives are the exact derivatives of those rates. I'd rather be refused than be handed a made-up 0, though a slope smaller than 1e-290 may be given as 0.
 5. My solver is never handed a NaN or an infinity as an answer, and a call that fails leaves its output arrays alone.
 6. No transformation converts more fat than the one that I'm told is dominant.
 7. A smooth switch that has gone fully on or off never stops my solver while the rates are finite, unless a slope can't be told. README.md lists those slopes.
 8. A root of a product or quotient that a clamp holds at 0 never stops my solver while the other factors and their slopes are finite.
 9. A slope that's really infinite is refused, and never given as 0, except by the rule for a tie.
-10. A printed derivative is the true derivative of the rates that I wrote.
+10. A printed derivative is the true derivative of the rates that I wrote, for all values of the parameters.
+11. Making a number a parameter changes no rate, and loses no derivative by an amount or the temperature, unless that slope can't be told.
+12. One call's values for the parameters never affect another call, and no total depends on them.
 
 ## Other rules that a user would notice
 - There's one kind of fat. A scheme that follows POP, POS and SOS separately gets a conserved total for each, but a transformation that turns one into another isn't refused.
@@ -22,11 +24,15 @@
 - The totals needn't be the smallest, and a scheme is refused if a weight in one of those that were found doesn't fit in 64 bits.
 - A total's weights are in lowest terms, and some may be negative. All the fat may be a combination of the totals, and not one of them.
 - Amounts may be negative, since solvers overshoot.
-- If any transformation's rate isn't finite, all four of the solver's calls fail, even if that transformation changes nothing.
-- A derivative is listed as always zero only if the quantity appears in the rate of no transformation that changes the form. So `T - T`, `0 * T` and a step in T aren't listed. A form that a transformation gives back, such as a seed, isn't changed by it.
+- If any transformation's rate isn't finite, all five of the solver's calls fail, even if that transformation changes nothing. The call for derivatives by parameters checks its state and the rates even if there are no parameters.
+- A derivative is listed as always zero only if the quantity or parameter appears in the rate of no transformation that changes the form. So `T - T`, `0 * T` and a step in T aren't listed, and a parameter's written value plays no part. A form that a transformation gives back, such as a seed, isn't changed by it.
 - The derivative of an `if` is that of the branch that's taken, so a jump adds nothing. Each tie of `min` or `max` is judged alone. It takes the slope of the second argument, or 0 if either argument's slope is plainly 0.
 - A constant 0 counts as held by a clamp, so `sqrt(0 * melt)` is flat. So does a difference of held values that comes to 0 in doubles, such as `23.3 - min(T, 23.3)`.
+- In a slope by an amount or the temperature, a parameter counts as a constant. In a slope by a parameter, so does everything that doesn't mention that one.
+- A parameter's value only has to be finite in the end, so `min(1 / 0, 2)` is 2.
+- A solver that was written before there were parameters needs only to be rebuilt, however it fills in its `cocoa_State`.
 - The dominant transformation converts the most fat per unit of time, in either direction, so it may not have the largest rate. Flows are compared as doubles. A tie goes to the transformation that was written first, and none is dominant if no fat is moving.
 - A derivative needn't be truer than the arithmetic of its rate, so a part that rounds to 0 may count as 0 in the derivative too.
 - A rate with a switch has the slope of its formula as written, even where an overflow has made the rate itself 0, as in `1 / ln(1 + exp(u))`.
 - Formulas are evaluated in doubles, in the order written. `max` never gives -0. In a formula's text, parts that are constant appear as their values.
+- If a slope by a parameter isn't finite, the small solver still finishes its table. It then names the form and the parameter, and exits with 1. A bad setting exits with 2.
