@@ -9,7 +9,7 @@ import ./src/balance {
   net_rate_of, weight_of,
 }
 import ./src/derivatives { Derivatives }
-import ./src/formulas { Formulas, Id, Quantity, State, value_or_zero }
+import ./src/formulas { Formulas, Id, Inputs, Quantity, value_or_zero }
 import ./src/kinetics { Kinetics, Partial, Problem }
 import ./src/printing { Names, formula_text }
 import ./src/scheme_parser { Draft, parse_scheme }
@@ -86,10 +86,10 @@ spec fn is_balanced(draft: Draft) -> Bool {
 spec fn Scheme.is_as_written(self, draft: Draft) -> Bool {
   @forms == draft.forms
     and @transformations == draft.entries.map(entry => entry.transformation)
-    and every state: State {
+    and every inputs: Inputs {
       identical(
-        @kinetics.rates_in(state),
-        draft.formulas.values(draft.entries.map(entry => entry.rate), state),
+        @kinetics.rates_in(inputs),
+        draft.formulas.values(draft.entries.map(entry => entry.rate), inputs),
       )
     }
 }
@@ -183,18 +183,26 @@ export fn Scheme.derivative_formula(self, partial: Partial) -> Text fails Proble
 // nothing is kept in it between calls. Each thread needs its own.
 export fn Scheme.work_size(self) -> Size { @derivatives.formulas.nodes.size }
 
+// Where a solver has got to. There's an amount for each form. This must never gain a field, which a
+// solver that sets these one at a time would leave unset.
+pub data State { temperature: F64, amounts: [F64] }
+
+fn Scheme.inputs(self, state: State) -> Inputs {
+  Inputs { temperature: state.temperature, amounts: state.amounts }
+}
+
 // Writes each transformation's rate, which is how many times it runs per unit of time.
 export fn Scheme.rates(self, state: State, edit work: [F64], edit rates: [F64]) fails Problem {
   claim if succeeds { rates.all(rate => rate.is_finite()) } else { identical(rates, old rates) }
-  claim if succeeds { identical(rates, @kinetics.rates_in(state)) }
+  claim if succeeds { identical(rates, @kinetics.rates_in(@inputs(state))) }
   claim if work.size >= @work_size() and rates.size == @transformations().size {
-    succeeds == @kinetics.is_defined_in(state)
+    succeeds == @kinetics.is_defined_in(@inputs(state))
   }
 
   claim never panics
   claim never allocates
 
-  @kinetics.write_rates(state, edit work, edit rates)
+  @kinetics.write_rates(@inputs(state), edit work, edit rates)
 }
 
 // Writes how fast each form's amount changes. These are the right-hand sides for a solver.
@@ -208,21 +216,21 @@ export fn Scheme.net_rates(self, state: State, edit work: [F64], edit net_rates:
 
   claim if succeeds {
     every form, rate in net_rates {
-      rate == net_rate_of(@transformations(), @kinetics.rates_in(state), form)
+      rate == net_rate_of(@transformations(), @kinetics.rates_in(@inputs(state)), form)
     }
   }
 
   claim if work.size >= @work_size() and net_rates.size == @forms().size {
     succeeds
-      == (@kinetics.is_defined_in(state) and every form in 0..@forms().size {
-        net_rate_of(@transformations(), @kinetics.rates_in(state), form).is_finite()
+      == (@kinetics.is_defined_in(@inputs(state)) and every form in 0..@forms().size {
+        net_rate_of(@transformations(), @kinetics.rates_in(@inputs(state)), form).is_finite()
       })
   }
 
   claim never panics
   claim never allocates
 
-  @kinetics.write_net_rates(state, edit work, edit net_rates)
+  @kinetics.write_net_rates(@inputs(state), edit work, edit net_rates)
 }
 
 // Writes the derivatives of the net rates. For n forms, `by_amount` is the n by n Jacobian in
@@ -244,15 +252,18 @@ export fn Scheme.derivatives(
   spec n = @forms().size
   spec has_sizes = by_amount.size == n * n and by_temperature.size == n
   claim if work.size >= @work_size() {
-    succeeds == (has_sizes and @kinetics.is_defined_in(state) and @derivatives.are_finite_in(state))
+    succeeds
+      == (has_sizes
+        and @kinetics.is_defined_in(@inputs(state))
+        and @derivatives.are_finite_in(@inputs(state)))
   }
 
   claim if succeeds { has_sizes }
   claim if succeeds {
     every i in 0..n {
-      @is_entry(by_temperature[i], Partial { form: i, quantity: :temperature }, state)
+      @is_entry(by_temperature[i], Partial { form: i, quantity: :temperature }, @inputs(state))
         and every j in 0..n {
-          @is_entry(by_amount[i + n * j], Partial { form: i, quantity: :amount(j) }, state)
+          @is_entry(by_amount[i + n * j], Partial { form: i, quantity: :amount(j) }, @inputs(state))
         }
     }
   }
@@ -260,14 +271,14 @@ export fn Scheme.derivatives(
   claim never panics
   claim never allocates
 
-  @derivatives.write(@kinetics, state, edit work, edit by_amount, edit by_temperature)
+  @derivatives.write(@kinetics, @inputs(state), edit work, edit by_amount, edit by_temperature)
 }
 
 // Whether a number is the value of the formula that's kept for the solver, and is 0 if the
 // derivative is listed as always zero.
-spec fn Scheme.is_entry(self, number: F64, partial: Partial, state: State) -> Bool {
+spec fn Scheme.is_entry(self, number: F64, partial: Partial, inputs: Inputs) -> Bool {
   @derivatives.find(partial) returns formula
-    and identical(number, value_or_zero(@derivatives.formulas, formula, state))
+    and identical(number, value_or_zero(@derivatives.formulas, formula, inputs))
     and @is_always_zero(partial) returns is_zero
     and (not is_zero or number == 0.0)
 }
@@ -275,15 +286,16 @@ spec fn Scheme.is_entry(self, number: F64, partial: Partial, state: State) -> Bo
 // Returns the transformation with the largest flow, which is the fat that it converts per unit of
 // time, in either direction. The first wins a tie, and there's none if no fat is moving.
 export fn Scheme.dominant(self, state: State, edit work: [F64]) -> Size? fails Problem {
-  claim if succeeds { @kinetics.is_dominant(result, state) }
+  claim if succeeds { @kinetics.is_dominant(result, @inputs(state)) }
   claim if work.size >= @work_size() {
     succeeds
-      == (@kinetics.is_defined_in(state)
-        and every at in 0..@transformations().size { @kinetics.flow(at, state).is_finite() })
+      == (@kinetics.is_defined_in(@inputs(state)) and every at in 0..@transformations().size {
+        @kinetics.flow(at, @inputs(state)).is_finite()
+      })
   }
 
   claim never panics
   claim never allocates
 
-  @kinetics.dominant(state, edit work)
+  @kinetics.dominant(@inputs(state), edit work)
 }

@@ -380,7 +380,7 @@ fn Scheme.printed_as_rate(self, quantity: Quantity, form: Int = 1) -> Scheme {
 fn Scheme.rate_in_range(self, temperature: F64, amounts: [F64]) -> F64? {
   formulas = @kinetics.formulas
   var values = @new_work()
-  formulas.evaluate(State { temperature, amounts }, edit values)
+  formulas.evaluate(@inputs(State { temperature, amounts }), edit values)
   for id, node in formulas.nodes {
     can_underflow = match node {
       :unary(:exp, _) => true

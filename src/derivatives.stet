@@ -2,7 +2,7 @@
 
 import ./clamps { Clamps }
 import ./differentiation { differentiate }
-import ./formulas { Formulas, Id, Quantity, State, value_or_zero }
+import ./formulas { Formulas, Id, Quantity, Inputs, value_or_zero }
 import ./kinetics { Kinetics, Partial, Problem, evaluate }
 import ./switches { Switches }
 
@@ -71,20 +71,20 @@ pub fn Derivatives.find(self, partial: Partial) -> Id? fails Problem {
 }
 
 // The value of the formula that `find` returns, or 0 if there's none.
-pub spec fn Derivatives.value(self, column: Int, form: Int, state: State) -> F64 {
-  value_or_zero(@formulas, @columns[column][form], state)
+pub spec fn Derivatives.value(self, column: Int, form: Int, inputs: Inputs) -> F64 {
+  value_or_zero(@formulas, @columns[column][form], inputs)
 }
 
-pub spec fn Derivatives.are_finite_in(self, state: State) -> Bool {
+pub spec fn Derivatives.are_finite_in(self, inputs: Inputs) -> Bool {
   every column in @columns {
-    every entry in column { value_or_zero(@formulas, entry, state).is_finite() }
+    every entry in column { value_or_zero(@formulas, entry, inputs).is_finite() }
   }
 }
 
 pub fn Derivatives.write(
   self,
   kinetics: Kinetics,
-  state: State,
+  inputs: Inputs,
   edit work: [F64],
   edit by_amount: [F64],
   edit by_temperature: [F64],
@@ -93,13 +93,13 @@ pub fn Derivatives.write(
   spec has_sizes = by_amount.size == size * size and by_temperature.size == size
   claim if succeeds { has_sizes }
   claim if @formulas.extends(kinetics.formulas) and work.size >= @formulas.nodes.size {
-    succeeds == (has_sizes and kinetics.is_defined_in(state) and @are_finite_in(state))
+    succeeds == (has_sizes and kinetics.is_defined_in(inputs) and @are_finite_in(inputs))
   }
 
   claim if succeeds {
     every form in 0..size {
-      identical(by_temperature[form], @value(size, form, state)) and every column in 0..size {
-        identical(by_amount[form + size * column], @value(column, form, state))
+      identical(by_temperature[form], @value(size, form, inputs)) and every column in 0..size {
+        identical(by_amount[form + size * column], @value(column, form, inputs))
       }
     }
   }
@@ -108,7 +108,7 @@ pub fn Derivatives.write(
   if n.checked_mul(n) != by_amount.size or by_temperature.size != n { fail :wrong_size }
 
   // Where a rate is undefined, its derivative's formula may still give a number, as ln(x)'s does.
-  evaluate(@formulas, state, edit work)
+  evaluate(@formulas, inputs, edit work)
   kinetics.check_rates(work)
   for column, entries in @columns {
     invariant every done in 0..column {
@@ -124,7 +124,7 @@ pub fn Derivatives.write(
     invariant every at in 0..column * n { by_amount[at].is_finite() }
     invariant every done in 0..column {
       every form in 0..n {
-        identical(by_amount[form + n * done], @value(done, form, state))
+        identical(by_amount[form + n * done], @value(done, form, inputs))
       }
     }
 

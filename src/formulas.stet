@@ -5,8 +5,8 @@
 // What a formula can vary with. An amount is that of the form at this position in the scheme.
 pub type Quantity = amount(Int) | temperature
 
-// Where a solver has got to. There's an amount for each form.
-pub data State { temperature: F64, amounts: [F64] }
+// A value for each quantity.
+pub data Inputs { temperature: F64, amounts: [F64] }
 
 // A node's position in its list.
 pub type Id = Size
@@ -54,7 +54,7 @@ pub fn Formulas.add_form(edit self) -> Id {
 
 pub fn Formulas.number(edit self, value: F64) -> Id {
   claim @extends(old self) and result < @nodes.size
-  claim every state: State { identical(@value(result, state), value) }
+  claim every inputs: Inputs { identical(@value(result, inputs), value) }
 
   @add(:constant(value.bits()))
 }
@@ -65,11 +65,11 @@ pub fn Formulas.add(edit self, node: Node) -> Id {
   require node.fits(@nodes.size, @form_count)
   claim @extends(old self) and result < @nodes.size
   claim match node {
-    :unary(operation, a) => every state: State {
-      identical(@value(result, state), operation.apply(@value(a, state)))
+    :unary(operation, a) => every inputs: Inputs {
+      identical(@value(result, inputs), operation.apply(@value(a, inputs)))
     }
-    :binary(operation, a, b) => every state: State {
-      identical(@value(result, state), operation.apply(@value(a, state), @value(b, state)))
+    :binary(operation, a, b) => every inputs: Inputs {
+      identical(@value(result, inputs), operation.apply(@value(a, inputs), @value(b, inputs)))
     }
     :constant(_) | :input(_) | :choice(_, _, _) => @nodes[result] == node
   }
@@ -100,45 +100,46 @@ fn Formulas.folded(self, node: Node) -> F64? {
 }
 
 // What a node's formula means.
-pub spec fn Formulas.value(self, id: Id, state: State) -> F64 {
+pub spec fn Formulas.value(self, id: Id, inputs: Inputs) -> F64 {
   decreases id
 
   node = @nodes.get(id) else return F64.nan()
   match node {
     :constant(bits) => F64.from_bits(bits)
-    :input(:temperature) => state.temperature
-    :input(:amount(form)) => state.amounts.get(form) else F64.nan()
-    :unary(operation, a) => operation.apply(@value(a, state))
-    :binary(operation, a, b) => operation.apply(@value(a, state), @value(b, state))
-    :choice(condition, a, b) => choose(@value(condition, state), @value(a, state), @value(b, state))
+    :input(:temperature) => inputs.temperature
+    :input(:amount(form)) => inputs.amounts.get(form) else F64.nan()
+    :unary(operation, a) => operation.apply(@value(a, inputs))
+    :binary(operation, a, b) => operation.apply(@value(a, inputs), @value(b, inputs))
+    :choice(condition, a, b) =>
+      choose(@value(condition, inputs), @value(a, inputs), @value(b, inputs))
   }
 }
 
-pub spec fn Formulas.values(self, ids: [Id], state: State) -> [F64] {
-  ids.map(id => @value(id, state))
+pub spec fn Formulas.values(self, ids: [Id], inputs: Inputs) -> [F64] {
+  ids.map(id => @value(id, inputs))
 }
 
-pub spec fn value_or_zero(formulas: Formulas, formula: Id?, state: State) -> F64 {
-  if formula is some(id) { formulas.value(id, state) } else { 0.0 }
+pub spec fn value_or_zero(formulas: Formulas, formula: Id?, inputs: Inputs) -> F64 {
+  if formula is some(id) { formulas.value(id, inputs) } else { 0.0 }
 }
 
 // Whether each of the earlier formulas is still here, and means what it did.
 pub spec fn Formulas.extends(self, earlier: Formulas) -> Bool {
-  @form_count == earlier.form_count and @nodes.size >= earlier.nodes.size and every state: State {
-    every id in 0..earlier.nodes.size { identical(@value(id, state), earlier.value(id, state)) }
+  @form_count == earlier.form_count and @nodes.size >= earlier.nodes.size and every inputs: Inputs {
+    every id in 0..earlier.nodes.size { identical(@value(id, inputs), earlier.value(id, inputs)) }
   }
 }
 
 // Sets `values[id]` to the value of each node.
-pub fn Formulas.evaluate(self, state: State, edit values: [F64]) {
-  require state.amounts.size == @form_count, values.size >= @nodes.size
-  claim every id in 0..@nodes.size { identical(values[id], @value(id, state)) }
+pub fn Formulas.evaluate(self, inputs: Inputs, edit values: [F64]) {
+  require inputs.amounts.size == @form_count, values.size >= @nodes.size
+  claim every id in 0..@nodes.size { identical(values[id], @value(id, inputs)) }
 
   for id, node in @nodes {
     values[id] = match node {
       :constant(bits) => F64.from_bits(bits)
-      :input(:temperature) => state.temperature
-      :input(:amount(form)) => state.amounts[form]
+      :input(:temperature) => inputs.temperature
+      :input(:amount(form)) => inputs.amounts[form]
       :unary(operation, a) => operation.apply(values[a])
       :binary(operation, a, b) => operation.apply(values[a], values[b])
       :choice(condition, a, b) => choose(values[condition], values[a], values[b])

@@ -2,7 +2,7 @@
 
 import scan
 import ./formula_parser { Scope }
-import ./formulas { Formulas, Id, State }
+import ./formulas { Formulas, Id, Inputs }
 
 pub fn scope_of_x_and_y() -> Scope {
   var scope = Scope.new()
@@ -19,6 +19,6 @@ pub fn parse_all(edit scope: Scope, text: Str) -> Id {
 
 pub fn value_at(formulas: Formulas, id: Id, x: F64, y: F64, temperature: F64) -> F64 {
   var values = List.filled(formulas.nodes.size, 0.0)
-  formulas.evaluate(State { temperature, amounts: [x, y] }, edit values)
+  formulas.evaluate(Inputs { temperature, amounts: [x, y] }, edit values)
   values[id]
 }

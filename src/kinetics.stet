@@ -1,7 +1,7 @@
 // The rate of each transformation, and the net rate of each form that follows from them.
 
 import ./balance { Form, Transformation, fat_moved_by, is_rounded, net_rate_of }
-import ./formulas { Formulas, Id, Quantity, State, value_or_zero }
+import ./formulas { Formulas, Id, Quantity, Inputs, value_or_zero }
 import ./scheme_parser { Draft }
 
 // The derivative of a form's net rate with respect to a quantity.
@@ -35,21 +35,21 @@ pub spec fn Kinetics.weighs(self, transformations: [Transformation], forms: [For
   }
 }
 
-pub spec fn Kinetics.rates_in(self, state: State) -> [F64] { @formulas.values(@rates, state) }
+pub spec fn Kinetics.rates_in(self, inputs: Inputs) -> [F64] { @formulas.values(@rates, inputs) }
 
-// Whether the state has a finite number for each quantity, and every rate is finite there.
-pub spec fn Kinetics.is_defined_in(self, state: State) -> Bool {
-  state.amounts.size == @formulas.form_count
-    and state.temperature.is_finite()
-    and every amount in state.amounts { amount.is_finite() }
-    and every id in @rates { @formulas.value(id, state).is_finite() }
+// Whether there's a finite number for each quantity, and every rate is finite there.
+pub spec fn Kinetics.is_defined_in(self, inputs: Inputs) -> Bool {
+  inputs.amounts.size == @formulas.form_count
+    and inputs.temperature.is_finite()
+    and every amount in inputs.amounts { amount.is_finite() }
+    and every id in @rates { @formulas.value(id, inputs).is_finite() }
 }
 
 // Whether each net rate follows from these proportions and the rates, in every state.
 pub spec fn Kinetics.follows(self, transformations: [Transformation]) -> Bool {
-  every state: State {
+  every inputs: Inputs {
     every form, id in @net_rates {
-      is_same(@formulas.value(id, state), net_rate_of(transformations, @rates_in(state), form))
+      is_same(@formulas.value(id, inputs), net_rate_of(transformations, @rates_in(inputs), form))
     }
   }
 }
@@ -62,10 +62,10 @@ pub fn Kinetics.new(draft: Draft) -> Kinetics {
   spec written = draft.entries.map(entry => entry.transformation)
   claim result.formulas.form_count == draft.forms.size
   claim result.follows(written) and result.weighs(written, draft.forms)
-  claim every state: State {
+  claim every inputs: Inputs {
     identical(
-      result.rates_in(state),
-      draft.formulas.values(draft.entries.map(entry => entry.rate), state),
+      result.rates_in(inputs),
+      draft.formulas.values(draft.entries.map(entry => entry.rate), inputs),
     )
   }
 
@@ -75,15 +75,15 @@ pub fn Kinetics.new(draft: Draft) -> Kinetics {
   for form in 0..draft.forms.size {
     invariant formulas.extends(draft.formulas) and net_rates.size == form
     invariant every id in net_rates { id < formulas.nodes.size }
-    invariant every state: State {
-      identical(formulas.values(rates, state), draft.formulas.values(rates, state))
+    invariant every inputs: Inputs {
+      identical(formulas.values(rates, inputs), draft.formulas.values(rates, inputs))
     }
 
-    invariant every state: State {
+    invariant every inputs: Inputs {
       every done, id in net_rates {
         is_same(
-          formulas.value(id, state),
-          net_rate_of(transformations, draft.formulas.values(rates, state), done),
+          formulas.value(id, inputs),
+          net_rate_of(transformations, draft.formulas.values(rates, inputs), done),
         )
       }
     }
@@ -104,20 +104,20 @@ fn add_net_rate(
   proved require rates.size == transformations.size
     and every id in rates { id < formulas.nodes.size }
   claim formulas.extends(old formulas) and result < formulas.nodes.size
-  claim every state: State {
+  claim every inputs: Inputs {
     is_same(
-      formulas.value(result, state),
-      net_rate_of(transformations, (old formulas).values(rates, state), form),
+      formulas.value(result, inputs),
+      net_rate_of(transformations, (old formulas).values(rates, inputs), form),
     )
   }
 
   var sum: Id? = none
   for at, transformation in transformations {
     invariant formulas.extends(old formulas) and (sum is not some(id) or id < formulas.nodes.size)
-    invariant every state: State {
+    invariant every inputs: Inputs {
       is_same(
-        value_or_zero(formulas, sum, state),
-        net_rate_of(transformations[..at], (old formulas).values(rates, state), form),
+        value_or_zero(formulas, sum, inputs),
+        net_rate_of(transformations[..at], (old formulas).values(rates, inputs), form),
       )
     }
 
@@ -134,10 +134,10 @@ fn add_net_rate(
 fn add_multiple(edit formulas: Formulas, sum: Id?, factor: F64, rate: Id) -> Id {
   proved require rate < formulas.nodes.size and (sum is not some(id) or id < formulas.nodes.size)
   claim formulas.extends(old formulas) and result < formulas.nodes.size
-  claim every state: State {
+  claim every inputs: Inputs {
     is_same(
-      formulas.value(result, state),
-      value_or_zero(old formulas, sum, state) + factor * (old formulas).value(rate, state),
+      formulas.value(result, inputs),
+      value_or_zero(old formulas, sum, inputs) + factor * (old formulas).value(rate, inputs),
     )
   }
 
@@ -149,16 +149,16 @@ fn add_multiple(edit formulas: Formulas, sum: Id?, factor: F64, rate: Id) -> Id 
     none => if factor < 0.0 { formulas.add(:unary(:negate, term)) } else { term }
   }
 
-  prove every state: State {
+  prove every inputs: Inputs {
     is_same(
-      formulas.value(total, state),
-      value_or_zero(old formulas, sum, state) + factor * (old formulas).value(rate, state),
+      formulas.value(total, inputs),
+      value_or_zero(old formulas, sum, inputs) + factor * (old formulas).value(rate, inputs),
     )
   } by {
     sign_comes_out(
-      value_or_zero(old formulas, sum, state),
+      value_or_zero(old formulas, sum, inputs),
       factor,
-      (old formulas).value(rate, state),
+      (old formulas).value(rate, inputs),
     )
   }
 
@@ -180,68 +180,69 @@ proof fn sign_comes_out(sum: F64, factor: F64, rate: F64) {
   prove identical(sum - term, sum + -term)
 }
 
-pub fn Kinetics.write_rates(self, state: State, edit work: [F64], edit rates: [F64]) fails Problem {
+pub fn Kinetics.write_rates(self, inputs: Inputs, edit work: [F64], edit rates: [F64])
+    fails Problem {
   claim if succeeds {
     rates.size == @rates.size
-      and every at, id in @rates { identical(rates[at], @formulas.value(id, state)) }
+      and every at, id in @rates { identical(rates[at], @formulas.value(id, inputs)) }
   }
 
   if rates.size != @rates.size { fail :wrong_size }
 
-  evaluate(@formulas, state, edit work)
+  evaluate(@formulas, inputs, edit work)
   @check_rates(work)
   gather(work, @rates, edit rates)
 }
 
-pub fn Kinetics.write_net_rates(self, state: State, edit work: [F64], edit net_rates: [F64])
+pub fn Kinetics.write_net_rates(self, inputs: Inputs, edit work: [F64], edit net_rates: [F64])
     fails Problem {
   claim if succeeds {
     net_rates.size == @net_rates.size
-      and every form, id in @net_rates { identical(net_rates[form], @formulas.value(id, state)) }
+      and every form, id in @net_rates { identical(net_rates[form], @formulas.value(id, inputs)) }
   }
 
   if net_rates.size != @net_rates.size { fail :wrong_size }
 
-  evaluate(@formulas, state, edit work)
+  evaluate(@formulas, inputs, edit work)
   @check_rates(work)
   if find_not_finite(work, @net_rates) is some(form) { fail :net_rate_not_finite(form) }
   gather(work, @net_rates, edit net_rates)
 }
 
 // The fat that a transformation converts per unit of time.
-pub spec fn Kinetics.flow(self, at: Int, state: State) -> F64 {
-  @formulas.value(@rates[at], state).abs() * @fat_converted[at]
+pub spec fn Kinetics.flow(self, at: Int, inputs: Inputs) -> F64 {
+  @formulas.value(@rates[at], inputs).abs() * @fat_converted[at]
 }
 
-pub spec fn Kinetics.is_dominant(self, answer: Size?, state: State) -> Bool {
-  leader = answer else return every at in 0..@rates.size { @flow(at, state) <= 0.0 }
+pub spec fn Kinetics.is_dominant(self, answer: Size?, inputs: Inputs) -> Bool {
+  leader = answer else return every at in 0..@rates.size { @flow(at, inputs) <= 0.0 }
   leader < @rates.size
-    and @flow(leader, state) > 0.0
-    and every at in 0..@rates.size { @flow(at, state) <= @flow(leader, state) }
-    and every at in 0..leader { @flow(at, state) < @flow(leader, state) }
+    and @flow(leader, inputs) > 0.0
+    and every at in 0..@rates.size { @flow(at, inputs) <= @flow(leader, inputs) }
+    and every at in 0..leader { @flow(at, inputs) < @flow(leader, inputs) }
 }
 
-pub fn Kinetics.dominant(self, state: State, edit work: [F64]) -> Size? fails Problem {
-  claim if succeeds { @is_dominant(result, state) }
+pub fn Kinetics.dominant(self, inputs: Inputs, edit work: [F64]) -> Size? fails Problem {
+  claim if succeeds { @is_dominant(result, inputs) }
   claim if work.size >= @formulas.nodes.size {
     succeeds
-      == (@is_defined_in(state) and every at in 0..@rates.size { @flow(at, state).is_finite() })
+      == (@is_defined_in(inputs) and every at in 0..@rates.size { @flow(at, inputs).is_finite() })
   }
 
-  evaluate(@formulas, state, edit work)
+  evaluate(@formulas, inputs, edit work)
   @check_rates(work)
 
   var leader: Size? = none, largest = 0.0
   for at, id in @rates {
     invariant every done in 0..at {
-      @flow(done, state).is_finite() and @flow(done, state) <= largest
+      @flow(done, inputs).is_finite() and @flow(done, inputs) <= largest
     }
 
     invariant if leader is some(best) {
       best < at
         and largest > 0.0
-        and identical(largest, @flow(best, state))
-        and every done in 0..best { @flow(done, state) < largest }
+        and identical(largest, @flow(best, inputs))
+        and every done in 0..best { @flow(done, inputs) < largest }
     } else {
       largest == 0.0
     }
@@ -255,15 +256,15 @@ pub fn Kinetics.dominant(self, state: State, edit work: [F64]) -> Size? fails Pr
 }
 
 // Checks what the solver passed, and fills `work` with the value of each formula.
-pub fn evaluate(formulas: Formulas, state: State, edit work: [F64]) fails Problem {
-  if state.amounts.size != formulas.form_count { fail :wrong_size }
+pub fn evaluate(formulas: Formulas, inputs: Inputs, edit work: [F64]) fails Problem {
+  if inputs.amounts.size != formulas.form_count { fail :wrong_size }
   if work.size < formulas.nodes.size { fail :work_too_small }
-  if not state.temperature.is_finite() { fail :input_not_finite(:temperature) }
-  if state.amounts.find_where(amount => not amount.is_finite()) is some(form) {
+  if not inputs.temperature.is_finite() { fail :input_not_finite(:temperature) }
+  if inputs.amounts.find_where(amount => not amount.is_finite()) is some(form) {
     fail :input_not_finite(:amount(form))
   }
 
-  formulas.evaluate(state, edit work)
+  formulas.evaluate(inputs, edit work)
 }
 
 pub fn Kinetics.check_rates(self, values: [F64]) fails Problem {

@@ -215,7 +215,9 @@ pub fn always_zero_means_no_dependence(
   edit net_before: [F64],
   edit net_after: [F64],
 ) -> Bool fails Problem {
-  claim if succeeds and result and differ_only_in(partial.quantity, before, after) {
+  claim if succeeds
+      and result
+      and differ_only_in(partial.quantity, scheme.inputs(before), scheme.inputs(after)) {
     identical(net_before[partial.form], net_after[partial.form])
   }
 
@@ -227,14 +229,14 @@ pub fn always_zero_means_no_dependence(
     scheme.kinetics.formulas,
     scheme.kinetics.net_rates[partial.form],
     partial.quantity,
-    before,
-    after,
+    scheme.inputs(before),
+    scheme.inputs(after),
   )
 
   true
 }
 
-spec fn differ_only_in(quantity: Quantity, a: State, b: State) -> Bool {
+spec fn differ_only_in(quantity: Quantity, a: Inputs, b: Inputs) -> Bool {
   (quantity is :temperature or identical(a.temperature, b.temperature))
     and a.amounts.size == b.amounts.size
     and every form in 0..a.amounts.size {
@@ -246,8 +248,8 @@ proof fn unmentioned_has_no_effect(
   formulas: Formulas,
   id: Id,
   quantity: Quantity,
-  a: State,
-  b: State,
+  a: Inputs,
+  b: Inputs,
 ) {
   decreases id
   claim if differ_only_in(quantity, a, b) and not formulas.mentions(id, quantity) {
