@@ -12,14 +12,16 @@ import ./src/derivatives { Derivatives }
 import ./src/formulas { Formulas, Id, Inputs, Quantity, value_or_zero }
 import ./src/kinetics { Kinetics, Partial, Problem }
 import ./src/printing { Names, formula_text }
-import ./src/scheme_parser { Draft, parse_scheme }
+import ./src/scheme_parser { Draft, Parameter, parse_scheme }
 import ./src/switches { Switches }
 import ./src/totals { Total, are_complete, are_independent, conserved_totals }
 
-// A compiled scheme. It never changes, so several threads can use one at the same time. Forms and
-// transformations are numbered from 0, in the order that they're written.
+// A compiled scheme. It never changes, so several threads can use one at the same time. Forms,
+// parameters and transformations are numbered from 0, in the order that they're written.
 pub type Scheme {
   forms: List<Form>,
+  parameters: List<Parameter>,
+  written_values: List<F64>,
   transformations: List<Transformation>,
   totals: List<Total>,
   kinetics: Kinetics,
@@ -74,8 +76,22 @@ export fn Scheme.compile(source: [u8]) -> Scheme fails Refusal {
   switches = Switches.find(kinetics.formulas, kinetics.rates)
   derivatives = Derivatives.new(kinetics, switches)
   readable = if switches.is_empty() { none } else { Derivatives.new(kinetics, Switches.empty()) }
-  names = Names.new(draft.forms.map(form => form.name), draft.names)
-  Scheme { forms: draft.forms, transformations, totals, kinetics, derivatives, readable, names }
+  names = Names.new(
+    draft.forms.map(form => form.name),
+    draft.parameters.map(parameter => parameter.name),
+    draft.names,
+  )
+  Scheme {
+    forms: draft.forms,
+    parameters: draft.parameters,
+    written_values: draft.parameters.map(parameter => parameter.value),
+    transformations,
+    totals,
+    kinetics,
+    derivatives,
+    readable,
+    names,
+  }
 }
 
 spec fn is_balanced(draft: Draft) -> Bool {
@@ -136,6 +152,9 @@ fn refuse_unbalanced(draft: Draft, text: Str) fails Refusal {
 // The forms, which are borrowed from the scheme.
 export fn Scheme.forms(self) -> [Form] { @forms }
 
+// The parameters, with their written values, which are borrowed from the scheme.
+export fn Scheme.parameters(self) -> [Parameter] { @parameters }
+
 // The transformations, which are borrowed from the scheme. Each produces exactly as much fat as it
 // consumes.
 export fn Scheme.transformations(self) -> [Transformation] {
@@ -188,7 +207,7 @@ export fn Scheme.work_size(self) -> Size { @derivatives.formulas.nodes.size }
 pub data State { temperature: F64, amounts: [F64] }
 
 fn Scheme.inputs(self, state: State) -> Inputs {
-  Inputs { temperature: state.temperature, amounts: state.amounts }
+  Inputs { temperature: state.temperature, amounts: state.amounts, parameters: @written_values }
 }
 
 // Writes each transformation's rate, which is how many times it runs per unit of time.

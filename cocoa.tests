@@ -963,3 +963,25 @@ test "a constant that a double can't hold isn't printed as a clamp" {
   scheme = freezing("sqrt({each("sqrt(-1)", "exp(1e13)")} * melt)")
   expect not scheme.derivative_formula(Partial { form: 1, quantity: :amount(0) }).contains("if")
 }
+
+fn undercooled() -> Scheme {
+  freezing("k * max(Tm - T, 0)^2 * melt", "parameter k = 0.2, Tm = 23.3")
+}
+
+test "a scheme lists its parameters, and uses their written values" {
+  scheme = undercooled()
+  expect scheme.parameters()
+    == [Parameter { name: "k", value: 0.2 }, Parameter { name: "Tm", value: 23.3 }]
+  expect agrees(scheme.rates_at(20.0, [0.5, 0.5])[0], 1.089)
+}
+
+test "a formula shows a parameter by its name, and doesn't define it" {
+  scheme = freezing("twice * same * melt", "parameter k = 0.2\nlet same = k\nlet twice = 2 * k")
+  expect scheme.net_rate_formula(1) == "let twice = 2 * k\ntwice * k * melt"
+}
+
+test "a scheme may still call something parameter" {
+  scheme =
+    Scheme.compile("form melt, alpha\nlet parameter = 2\nparameter: melt -> alpha at parameter")
+  expect scheme.parameters().is_empty() and scheme.rates_at(20.0, [1.0, 0.0]) == [2.0]
+}

@@ -65,6 +65,7 @@ pub fn Derivatives.find(self, partial: Partial) -> Id? fails Problem {
   column = match partial.quantity {
     :amount(form) => if 0 <= form < n { form } else { fail :no_such_form(form) }
     :temperature => n
+    :parameter(at) => fail :no_such_parameter(at)
   }
 
   @columns[column][partial.form]

@@ -2,7 +2,7 @@
 
 import scan { Scanner }
 import unicode
-import ./formulas { Binary, Formulas, Id, Unary }
+import ./formulas { Binary, Formulas, Id, Inputs, Unary }
 
 // How deep brackets, signs and powers may nest. The limit protects the C caller's stack.
 pub const max_nesting = 200
@@ -37,6 +37,17 @@ pub fn parse_name(edit input: Scanner, wanted: Str) -> Text {
   }
 
   input.eat_chars_while(is_name_char)
+}
+
+// Reads a formula that has no names but functions, and returns its value.
+pub fn parse_value(edit input: Scanner) -> F64 {
+  start = token_start(edit input)
+  var scope = Scope { formulas: Formulas.new(), names: Map() }
+  id = scope.parse_formula(edit input)
+  var values = List.filled(scope.formulas.nodes.size, 0.0)
+  scope.formulas.evaluate(Inputs { temperature: 0.0, amounts: [], parameters: [] }, edit values)
+  if not values[id].is_finite() { fail input.error_at(start, "this value isn't finite") }
+  values[id]
 }
 
 pub fn Scope.parse_formula(edit self, edit input: Scanner) -> Id {
@@ -92,6 +103,10 @@ fn Scope.parse_atom(edit self, edit input: Scanner) -> Id {
   start = input.offset()
   name = parse_name(edit input, "a number, a name or a bracket")
   if input.eat_token("(") { return @parse_call(edit input, name, start) }
+
+  if @names.is_empty() {
+    fail input.error_at(start, "a parameter's value can't use {name}")
+  }
 
   @names.get(name) else fail input.error_at(start, "{name} isn't defined above")
 }

@@ -1,12 +1,12 @@
-// Formulas in the amounts and the temperature. They're kept together in one list of nodes, where
-// each node comes after its operands and equal nodes are stored once. So one pass over the list
-// evaluates them all, works out a shared part only once, and needs no recursion.
+// Formulas in the amounts, the temperature and the parameters. They're kept together in one list of
+// nodes, where each node comes after its operands and equal nodes are stored once. So one pass over
+// the list evaluates them all, works out a shared part only once, and needs no recursion.
 
-// What a formula can vary with. An amount is that of the form at this position in the scheme.
-pub type Quantity = amount(Int) | temperature
+// What a formula can vary with. The number is the position of a form or a parameter in the scheme.
+pub type Quantity = amount(Int) | temperature | parameter(Int)
 
 // A value for each quantity.
-pub data Inputs { temperature: F64, amounts: [F64] }
+pub data Inputs { temperature: F64, amounts: [F64], parameters: [F64] }
 
 // A node's position in its list.
 pub type Id = Size
@@ -27,29 +27,39 @@ pub type Node =
 
 pub type Formulas {
   pub readonly form_count: Size,
+  pub readonly parameter_count: Size,
   pub readonly nodes: List<Node>,
   ids: Map<Node, Id>,
 }
-  claim every id, node in @nodes { node.fits(id, @form_count) }
+  claim every id, node in @nodes { node.fits(id, @form_count, @parameter_count) }
   claim every node, id in @ids { id < @nodes.size and @nodes[id] == node }
 
 // Whether the node can stand at position `id`.
-pub fn Node.fits(self, id: Int, form_count: Int) -> Bool {
+pub fn Node.fits(self, id: Int, form_count: Int, parameter_count: Int) -> Bool {
   match self {
     :constant(_) | :input(:temperature) => true
     :input(:amount(form)) => 0 <= form < form_count
+    :input(:parameter(at)) => 0 <= at < parameter_count
     :unary(_, a) => a < id
     :binary(_, a, b) => a < id and b < id
     :choice(condition, a, b) => condition < id and a < id and b < id
   }
 }
 
-pub fn Formulas.new() -> Formulas { Formulas { form_count: 0, nodes: [], ids: Map() } }
+pub fn Formulas.new() -> Formulas {
+  Formulas { form_count: 0, parameter_count: 0, nodes: [], ids: Map() }
+}
 
 // Makes room for one more form, and returns the formula for its amount.
 pub fn Formulas.add_form(edit self) -> Id {
   @form_count += 1
   @add(:input(:amount(@form_count - 1)))
+}
+
+// Makes room for one more parameter, and returns its formula.
+pub fn Formulas.add_parameter(edit self) -> Id {
+  @parameter_count += 1
+  @add(:input(:parameter(@parameter_count - 1)))
 }
 
 pub fn Formulas.number(edit self, value: F64) -> Id {
@@ -62,7 +72,7 @@ pub fn Formulas.number(edit self, value: F64) -> Id {
 // Adds a node, unless it's there already. Arithmetic on constants is done now, exactly as
 // `evaluate` would do it. Nothing else is rewritten, since that could change a result.
 pub fn Formulas.add(edit self, node: Node) -> Id {
-  require node.fits(@nodes.size, @form_count)
+  require node.fits(@nodes.size, @form_count, @parameter_count)
   claim @extends(old self) and result < @nodes.size
   claim match node {
     :unary(operation, a) => every inputs: Inputs {
@@ -108,6 +118,7 @@ pub spec fn Formulas.value(self, id: Id, inputs: Inputs) -> F64 {
     :constant(bits) => F64.from_bits(bits)
     :input(:temperature) => inputs.temperature
     :input(:amount(form)) => inputs.amounts.get(form) else F64.nan()
+    :input(:parameter(at)) => inputs.parameters.get(at) else F64.nan()
     :unary(operation, a) => operation.apply(@value(a, inputs))
     :binary(operation, a, b) => operation.apply(@value(a, inputs), @value(b, inputs))
     :choice(condition, a, b) =>
@@ -125,14 +136,18 @@ pub spec fn value_or_zero(formulas: Formulas, formula: Id?, inputs: Inputs) -> F
 
 // Whether each of the earlier formulas is still here, and means what it did.
 pub spec fn Formulas.extends(self, earlier: Formulas) -> Bool {
-  @form_count == earlier.form_count and @nodes.size >= earlier.nodes.size and every inputs: Inputs {
-    every id in 0..earlier.nodes.size { identical(@value(id, inputs), earlier.value(id, inputs)) }
-  }
+  @form_count == earlier.form_count
+    and @parameter_count == earlier.parameter_count
+    and @nodes.size >= earlier.nodes.size
+    and every inputs: Inputs {
+      every id in 0..earlier.nodes.size { identical(@value(id, inputs), earlier.value(id, inputs)) }
+    }
 }
 
 // Sets `values[id]` to the value of each node.
 pub fn Formulas.evaluate(self, inputs: Inputs, edit values: [F64]) {
-  require inputs.amounts.size == @form_count, values.size >= @nodes.size
+  require inputs.amounts.size == @form_count, inputs.parameters.size == @parameter_count
+  require values.size >= @nodes.size
   claim every id in 0..@nodes.size { identical(values[id], @value(id, inputs)) }
 
   for id, node in @nodes {
@@ -140,6 +155,7 @@ pub fn Formulas.evaluate(self, inputs: Inputs, edit values: [F64]) {
       :constant(bits) => F64.from_bits(bits)
       :input(:temperature) => inputs.temperature
       :input(:amount(form)) => inputs.amounts[form]
+      :input(:parameter(at)) => inputs.parameters[at]
       :unary(operation, a) => operation.apply(values[a])
       :binary(operation, a, b) => operation.apply(values[a], values[b])
       :choice(condition, a, b) => choose(values[condition], values[a], values[b])

@@ -1,6 +1,6 @@
 fn Formulas.value_at(self, id: Id, temperature: F64, amounts: [F64]) -> F64 {
   var values = List.filled(@nodes.size, 0.0)
-  @evaluate(Inputs { temperature, amounts }, edit values)
+  @evaluate(Inputs { temperature, amounts, parameters: [] }, edit values)
   values[id]
 }
 

@@ -19,6 +19,6 @@ pub fn parse_all(edit scope: Scope, text: Str) -> Id {
 
 pub fn value_at(formulas: Formulas, id: Id, x: F64, y: F64, temperature: F64) -> F64 {
   var values = List.filled(formulas.nodes.size, 0.0)
-  formulas.evaluate(Inputs { temperature, amounts: [x, y] }, edit values)
+  formulas.evaluate(Inputs { temperature, amounts: [x, y], parameters: [] }, edit values)
   values[id]
 }

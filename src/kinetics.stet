@@ -18,6 +18,7 @@ pub type Problem =
   | net_rate_not_finite(Size)
   | flow_not_finite(Size)
   | derivative_not_finite(Partial)
+  | no_such_parameter(Int)
 
 pub type Kinetics {
   pub readonly formulas: Formulas,
@@ -40,8 +41,10 @@ pub spec fn Kinetics.rates_in(self, inputs: Inputs) -> [F64] { @formulas.values(
 // Whether there's a finite number for each quantity, and every rate is finite there.
 pub spec fn Kinetics.is_defined_in(self, inputs: Inputs) -> Bool {
   inputs.amounts.size == @formulas.form_count
+    and inputs.parameters.size == @formulas.parameter_count
     and inputs.temperature.is_finite()
     and every amount in inputs.amounts { amount.is_finite() }
+    and every value in inputs.parameters { value.is_finite() }
     and every id in @rates { @formulas.value(id, inputs).is_finite() }
 }
 
@@ -258,10 +261,15 @@ pub fn Kinetics.dominant(self, inputs: Inputs, edit work: [F64]) -> Size? fails 
 // Checks what the solver passed, and fills `work` with the value of each formula.
 pub fn evaluate(formulas: Formulas, inputs: Inputs, edit work: [F64]) fails Problem {
   if inputs.amounts.size != formulas.form_count { fail :wrong_size }
+  if inputs.parameters.size != formulas.parameter_count { fail :wrong_size }
   if work.size < formulas.nodes.size { fail :work_too_small }
   if not inputs.temperature.is_finite() { fail :input_not_finite(:temperature) }
   if inputs.amounts.find_where(amount => not amount.is_finite()) is some(form) {
     fail :input_not_finite(:amount(form))
+  }
+
+  if inputs.parameters.find_where(value => not value.is_finite()) is some(at) {
+    fail :input_not_finite(:parameter(at))
   }
 
   formulas.evaluate(inputs, edit work)

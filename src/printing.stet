@@ -11,10 +11,15 @@ type Binding = comparison | sum | product | sign | power | atom
 
 type Part { text: Text, binding: Binding }
 
-// What the scheme calls its forms and its `let` definitions.
-pub type Names { forms: List<Text>, definitions: Map<Id, Text>, prefix: Text }
+// What the scheme calls its forms, its parameters and its `let` definitions.
+pub type Names {
+  forms: List<Text>,
+  parameters: List<Text>,
+  definitions: Map<Id, Text>,
+  prefix: Text,
+}
 
-pub fn Names.new(take forms: List<Text>, all: Map<Text, Id>) -> Names {
+pub fn Names.new(take forms: List<Text>, take parameters: List<Text>, all: Map<Text, Id>) -> Names {
   var definitions = Map<Id, Text>()
   for name, id in all { _ = definitions.get_or_insert(id, name) }
 
@@ -22,7 +27,7 @@ pub fn Names.new(take forms: List<Text>, all: Map<Text, Id>) -> Names {
   var prefix = "part"
   while all.any((name, _) => name.starts_with(prefix)) { prefix.add("_") }
 
-  Names { forms, definitions, prefix }
+  Names { forms, parameters, definitions, prefix }
 }
 
 // Returns the formula on one line, after a `let` line for each definition that it uses and each
@@ -31,7 +36,7 @@ pub fn formula_text(formulas: Formulas, root: Id, names: Names) -> Text {
   var parts = Map<Id, Part>(), lines = List<Text>()
   for id in formulas.nodes_used_by([root]) {
     node = formulas.nodes[id]
-    var part = write_node(node, parts, names.forms)
+    var part = write_node(node, parts, names)
     if id == root {
       lines.push(part.text)
     } else if node is not :constant(_) | :input(_)
@@ -54,11 +59,12 @@ fn Names.label(self, id: Id, part: Part, line_number: Int) -> Text? {
   "{@prefix}{line_number}"
 }
 
-fn write_node(node: Node, parts: Map<Id, Part>, form_names: [Text]) -> Part {
+fn write_node(node: Node, parts: Map<Id, Part>, names: Names) -> Part {
   match node {
     :constant(bits) => write_number(F64.from_bits(bits))
     :input(:temperature) => atom("T")
-    :input(:amount(form)) => atom(form_names[form])
+    :input(:amount(form)) => atom(names.forms[form])
+    :input(:parameter(at)) => atom(names.parameters[at])
     :unary(:negate, a) => Part { text: "-{parts[a].bound(:power)}", binding: :sign }
     :unary(function, a) => atom("{function.name}({parts[a].text})")
     :binary(operation, a, b) => write_binary(operation, parts[a], parts[b])

@@ -6,7 +6,7 @@ import ./model { Tree }
 import ./switches { Switches }
 
 fn text_of(scope: Scope, id: Id) -> Text {
-  formula_text(scope.formulas, id, Names.new(["x", "y"], scope.names))
+  formula_text(scope.formulas, id, Names.new(["x", "y"], [], scope.names))
 }
 
 // Reads a formula's text, with its `let` lines. Equal formulas in one scope have the same id.

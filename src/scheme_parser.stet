@@ -1,16 +1,26 @@
-// Reads a scheme's text, which has three kinds of statement.
+// Reads a scheme's text, which has four kinds of statement.
 //
 //     form melt, alpha, pair holds 2
-//     let k = 0.3 * exp(-900 / T)
+//     parameter A = 0.3, E = 900
+//     let k = A * exp(-E / T)
 //     pairing: 2 alpha -> pair at k * alpha^2
 
 import scan { Scanner }
 import ./balance { Form, Positive, Term, Transformation }
-import ./formula_parser { Scope, digits, is_name_char, parse_name, token_start }
+import ./formula_parser { Scope, digits, is_name_char, parse_name, parse_value, token_start }
 import ./formulas { Formulas, Id }
 
 // A scheme as it's written. Nothing has checked that it balances.
-pub data Draft { forms: List<Form>, entries: List<Entry>, formulas: Formulas, names: Map<Text, Id> }
+pub data Draft {
+  forms: List<Form>,
+  parameters: List<Parameter>,
+  entries: List<Entry>,
+  formulas: Formulas,
+  names: Map<Text, Id>,
+}
+
+// A number that each call may set. This is its value where the call doesn't.
+pub data Parameter { name: Text, value: F64 }
 
 // A transformation, with its rate and the offset in the text where it starts.
 pub data Entry { transformation: Transformation, rate: Id, offset: Size }
@@ -19,6 +29,7 @@ type Parser {
   scope: Scope,
   forms: List<Form> = [],
   form_positions: Map<Text, Size> = Map(),
+  parameters: List<Parameter> = [],
   entries: List<Entry> = [],
   transformation_names: Set<Text> = Set(),
 }
@@ -38,6 +49,7 @@ pub fn parse_scheme(text: Str) -> Draft fails scan.ParseError {
   if parser.forms.is_empty() { fail input.error("the scheme has no forms") }
   Draft {
     forms: parser.forms,
+    parameters: parser.parameters,
     entries: parser.entries,
     formulas: parser.scope.formulas,
     names: parser.scope.names,
@@ -53,19 +65,25 @@ fn starts_line(input: Scanner) -> Bool {
 
 fn Parser.parse_statement(edit self, edit input: Scanner) {
   start = input.offset()
-  word = parse_name(edit input, "`form`, `let` or a transformation's name")
+  word = parse_name(edit input, "`form`, `parameter`, `let` or a transformation's name")
   if input.eat_token(":") {
     @parse_transformation(edit input, word, start)
   } else if word == "form" {
     @parse_form(edit input)
     while input.eat_token(",") { @parse_form(edit input) }
+  } else if word == "parameter" {
+    @parse_parameter(edit input)
+    while input.eat_token(",") { @parse_parameter(edit input) }
   } else if word == "let" {
     name = @parse_new_name(edit input)
     input.expect_token("=")
     formula = @scope.parse_formula(edit input)
     @scope.names[name] = formula
   } else {
-    fail input.error_at(start, "expected `form`, `let` or a transformation's name and a colon")
+    fail input.error_at(
+      start,
+      "expected `form`, `parameter`, `let` or a transformation's name and a colon",
+    )
   }
 }
 
@@ -83,6 +101,14 @@ fn Parser.parse_form(edit self, edit input: Scanner) {
   @scope.names[name] = @scope.formulas.add_form()
   @form_positions[name] = @forms.size
   @forms.push(Form { name, fat })
+}
+
+fn Parser.parse_parameter(edit self, edit input: Scanner) {
+  name = @parse_new_name(edit input)
+  input.expect_token("=")
+  value = parse_value(edit input)
+  @scope.names[name] = @scope.formulas.add_parameter()
+  @parameters.push(Parameter { name, value })
 }
 
 fn Parser.parse_transformation(edit self, edit input: Scanner, name: Str, start: Size) {

@@ -34,8 +34,15 @@ test "a transformation called holds may follow the forms" {
 }
 
 test "any word of the notation may be a name, whatever comes before it" {
-  word = each("form", "holds", "let", "at", "if", "exp", "max", "e")
-  before = each("form b", "form b holds 2", "let k = 2", "let k = {word}", "t: a -> a at 1")
+  word = each("form", "holds", "parameter", "let", "at", "if", "exp", "max", "e")
+  before = each(
+    "form b",
+    "form b holds 2",
+    "parameter k = 2",
+    "let k = 2",
+    "let k = {word}",
+    "t: a -> a at 1",
+  )
   draft = parse_scheme("form a, {word}\n{before}\n{word} : {word} -> {word} at {word}")
   expect draft.forms[1] == Form { name: word, fat: 1 }
   expect draft.entries.last()?.transformation.name == word
@@ -58,7 +65,10 @@ test "a mistake is explained, with its line and column" {
     ("t: -> b at 1", "3:4 expected a form"),
     ("t: a -> b", "3:10 expected `at` and a rate"),
     ("t: a -> b at k a", "3:16 expected an operator or the end of the line"),
-    ("a -> b at 1", "3:1 expected `form`, `let` or a transformation's name and a colon"),
+    (
+      "a -> b at 1",
+      "3:1 expected `form`, `parameter`, `let` or a transformation's name and a colon",
+    ),
     ("t: a -> b at 1\nt: b -> a at 1", "4:1 there's already a transformation called t"),
     ("form k", "3:6 k is already defined"),
     ("let a = 1", "3:5 a is already defined"),
@@ -71,3 +81,37 @@ test "a mistake is explained, with its line and column" {
 }
 
 expect mistake_in("# Nothing yet.\n") == "2:1 the scheme has no forms"
+
+test "parameters are read in order, and their values are worked out" {
+  draft = parse_scheme("""
+    parameter k = -1,
+      n' = 2/3
+    form a
+    parameter parameter = if(1 < 2, sqrt(9), 1 / 0), exp = min(1 / 0, exp(0))
+    """)
+
+  expect draft.parameters.map(parameter => (parameter.name, parameter.value))
+    == [("k", -1.0), ("n'", 2.0 / 3.0), ("parameter", 3.0), ("exp", 1.0)]
+}
+
+test "a mistake in a parameter is explained, with its line and column" {
+  (line, expected) = each(
+    ("parameter k", "2:12 expected `=`"),
+    ("parameter k = 1,", "2:17 expected a name"),
+    ("parameter T = 1", "2:11 T is the temperature"),
+    ("parameter melt = 1", "2:11 melt is already defined"),
+    ("parameter k = 1, k = 2", "2:18 k is already defined"),
+    ("parameter k = 1\nlet k = 2", "3:5 k is already defined"),
+    ("parameter k = T", "2:15 a parameter's value can't use T"),
+    ("parameter k = 1, j = 2 * k", "2:26 a parameter's value can't use k"),
+    ("let two = 2\nparameter k = two", "3:15 a parameter's value can't use two"),
+    ("parameter k = 1 / 0", "2:15 this value isn't finite"),
+    ("parameter k = sqrt(-1)", "2:15 this value isn't finite"),
+    ("let j = k\nparameter k = 1", "2:9 k isn't defined above"),
+    ("parameter k = 1\nfreeze: k melt -> alpha at 1", "3:9 k isn't a form declared above"),
+  )
+
+  expect mistake_in("form melt, alpha\n{line}") == expected
+}
+
+expect mistake_in("parameter k = 1\nform a holds k").starts_with("2:14 expected a whole number")
