@@ -1,7 +1,7 @@
 // Compiles a scheme of transformations between cocoa butter's crystal forms into rates, exact
 // derivatives and conserved totals, for a numerical solver in C.
 
-part src/laws
+part src/laws, src/written_values
 
 import scan
 import ./src/balance {
@@ -206,27 +206,38 @@ export fn Scheme.work_size(self) -> Size { @derivatives.formulas.nodes.size }
 // solver that sets these one at a time would leave unset.
 pub data State { temperature: F64, amounts: [F64] }
 
-fn Scheme.inputs(self, state: State) -> Inputs {
-  Inputs { temperature: state.temperature, amounts: state.amounts, parameters: @written_values }
+fn Scheme.inputs(self, state: State, values: [F64]) -> Inputs {
+  parameters: [F64] = if values.is_empty() { @written_values } else { values }
+  Inputs { temperature: state.temperature, amounts: state.amounts, parameters }
 }
 
-// Writes each transformation's rate, which is how many times it runs per unit of time.
-export fn Scheme.rates(self, state: State, edit work: [F64], edit rates: [F64]) fails Problem {
+// Writes each transformation's rate, which is how many times it runs per unit of time. Here and
+// below, `values` has a number for each parameter, for this call alone, or is empty for the written
+// ones.
+export fn Scheme.rates_with(self, state: State, values: [F64], edit work: [F64], edit rates: [F64])
+    fails Problem {
+  spec inputs = @inputs(state, values)
   claim if succeeds { rates.all(rate => rate.is_finite()) } else { identical(rates, old rates) }
-  claim if succeeds { identical(rates, @kinetics.rates_in(@inputs(state))) }
+  claim if succeeds { identical(rates, @kinetics.rates_in(inputs)) }
   claim if work.size >= @work_size() and rates.size == @transformations().size {
-    succeeds == @kinetics.is_defined_in(@inputs(state))
+    succeeds == @kinetics.is_defined_in(inputs)
   }
 
   claim never panics
   claim never allocates
 
-  @kinetics.write_rates(@inputs(state), edit work, edit rates)
+  @kinetics.write_rates(@inputs(state, values), edit work, edit rates)
 }
 
 // Writes how fast each form's amount changes. These are the right-hand sides for a solver.
-export fn Scheme.net_rates(self, state: State, edit work: [F64], edit net_rates: [F64])
-    fails Problem {
+export fn Scheme.net_rates_with(
+  self,
+  state: State,
+  values: [F64],
+  edit work: [F64],
+  edit net_rates: [F64],
+) fails Problem {
+  spec inputs = @inputs(state, values)
   claim if succeeds {
     net_rates.all(rate => rate.is_finite())
   } else {
@@ -235,33 +246,35 @@ export fn Scheme.net_rates(self, state: State, edit work: [F64], edit net_rates:
 
   claim if succeeds {
     every form, rate in net_rates {
-      rate == net_rate_of(@transformations(), @kinetics.rates_in(@inputs(state)), form)
+      rate == net_rate_of(@transformations(), @kinetics.rates_in(inputs), form)
     }
   }
 
   claim if work.size >= @work_size() and net_rates.size == @forms().size {
     succeeds
-      == (@kinetics.is_defined_in(@inputs(state)) and every form in 0..@forms().size {
-        net_rate_of(@transformations(), @kinetics.rates_in(@inputs(state)), form).is_finite()
+      == (@kinetics.is_defined_in(inputs) and every form in 0..@forms().size {
+        net_rate_of(@transformations(), @kinetics.rates_in(inputs), form).is_finite()
       })
   }
 
   claim never panics
   claim never allocates
 
-  @kinetics.write_net_rates(@inputs(state), edit work, edit net_rates)
+  @kinetics.write_net_rates(@inputs(state, values), edit work, edit net_rates)
 }
 
 // Writes the derivatives of the net rates. For n forms, `by_amount` is the n by n Jacobian in
 // columns, as LAPACK has it: `by_amount[i + n * j]` is the derivative of form i's net rate with
 // respect to form j's amount. `by_temperature[i]` is that with respect to the temperature.
-export fn Scheme.derivatives(
+export fn Scheme.derivatives_with(
   self,
   state: State,
+  values: [F64],
   edit work: [F64],
   edit by_amount: [F64],
   edit by_temperature: [F64],
 ) fails Problem {
+  spec inputs = @inputs(state, values)
   claim if succeeds {
     by_amount.all(slope => slope.is_finite()) and by_temperature.all(slope => slope.is_finite())
   } else {
@@ -272,17 +285,15 @@ export fn Scheme.derivatives(
   spec has_sizes = by_amount.size == n * n and by_temperature.size == n
   claim if work.size >= @work_size() {
     succeeds
-      == (has_sizes
-        and @kinetics.is_defined_in(@inputs(state))
-        and @derivatives.are_finite_in(@inputs(state)))
+      == (has_sizes and @kinetics.is_defined_in(inputs) and @derivatives.are_finite_in(inputs))
   }
 
   claim if succeeds { has_sizes }
   claim if succeeds {
     every i in 0..n {
-      @is_entry(by_temperature[i], Partial { form: i, quantity: :temperature }, @inputs(state))
+      @is_entry(by_temperature[i], Partial { form: i, quantity: :temperature }, inputs)
         and every j in 0..n {
-          @is_entry(by_amount[i + n * j], Partial { form: i, quantity: :amount(j) }, @inputs(state))
+          @is_entry(by_amount[i + n * j], Partial { form: i, quantity: :amount(j) }, inputs)
         }
     }
   }
@@ -290,7 +301,13 @@ export fn Scheme.derivatives(
   claim never panics
   claim never allocates
 
-  @derivatives.write(@kinetics, @inputs(state), edit work, edit by_amount, edit by_temperature)
+  @derivatives.write(
+    @kinetics,
+    @inputs(state, values),
+    edit work,
+    edit by_amount,
+    edit by_temperature,
+  )
 }
 
 // Whether a number is the value of the formula that's kept for the solver, and is 0 if the
@@ -304,17 +321,18 @@ spec fn Scheme.is_entry(self, number: F64, partial: Partial, inputs: Inputs) -> 
 
 // Returns the transformation with the largest flow, which is the fat that it converts per unit of
 // time, in either direction. The first wins a tie, and there's none if no fat is moving.
-export fn Scheme.dominant(self, state: State, edit work: [F64]) -> Size? fails Problem {
-  claim if succeeds { @kinetics.is_dominant(result, @inputs(state)) }
+export fn Scheme.dominant_with(self, state: State, values: [F64], edit work: [F64]) -> Size?
+    fails Problem {
+  spec inputs = @inputs(state, values)
+  claim if succeeds { @kinetics.is_dominant(result, inputs) }
   claim if work.size >= @work_size() {
     succeeds
-      == (@kinetics.is_defined_in(@inputs(state)) and every at in 0..@transformations().size {
-        @kinetics.flow(at, @inputs(state)).is_finite()
-      })
+      == (@kinetics.is_defined_in(inputs)
+        and every at in 0..@transformations().size { @kinetics.flow(at, inputs).is_finite() })
   }
 
   claim never panics
   claim never allocates
 
-  @kinetics.dominant(@inputs(state), edit work)
+  @kinetics.dominant(@inputs(state, values), edit work)
 }

@@ -78,15 +78,15 @@ test "a total that C couldn't hold is refused, and not rounded" {
 // A work array may hold anything.
 fn Scheme.new_work(self) -> List<F64> { List.filled(@work_size(), F64.nan()) }
 
-fn Scheme.rates_at(self, temperature: F64, amounts: [F64]) -> List<F64> {
+fn Scheme.rates_at(self, temperature: F64, amounts: [F64], values: [F64] = []) -> List<F64> {
   var work = @new_work(), rates = List.filled(@transformations.size, F64.nan())
-  @rates(State { temperature, amounts }, edit work, edit rates)
+  @rates_with(State { temperature, amounts }, values, edit work, edit rates)
   rates
 }
 
-fn Scheme.net_rates_at(self, temperature: F64, amounts: [F64]) -> List<F64> {
+fn Scheme.net_rates_at(self, temperature: F64, amounts: [F64], values: [F64] = []) -> List<F64> {
   var work = @new_work(), net_rates = List.filled(@forms.size, F64.nan())
-  @net_rates(State { temperature, amounts }, edit work, edit net_rates)
+  @net_rates_with(State { temperature, amounts }, values, edit work, edit net_rates)
   net_rates
 }
 
@@ -129,9 +129,9 @@ test "an array of the wrong size is refused, and nothing is written" {
   expect output == [7.0; 4] and jacobian == [7.0; 16]
 }
 
-fn Scheme.dominant_at(self, temperature: F64, amounts: [F64]) -> Size? {
+fn Scheme.dominant_at(self, temperature: F64, amounts: [F64], values: [F64] = []) -> Size? {
   var work = @new_work()
-  @dominant(State { temperature, amounts }, edit work)
+  @dominant_with(State { temperature, amounts }, values, edit work)
 }
 
 test "the dominant transformation converts the most fat" {
@@ -153,11 +153,12 @@ test "the dominant transformation converts the most fat" {
 expect Scheme.compile("form a").dominant_at(0.0, [1.0]) is none
 
 // Returns the columns for the amounts, followed by the one for the temperature.
-fn Scheme.derivatives_at(self, temperature: F64, amounts: [F64]) -> List<F64> {
+fn Scheme.derivatives_at(self, temperature: F64, amounts: [F64], values: [F64] = []) -> List<F64> {
   n = @forms.size
   var work = @new_work(), columns = List.filled(n * n + n, F64.nan())
-  @derivatives(
+  @derivatives_with(
     State { temperature, amounts },
+    values,
     edit work,
     edit columns[..n * n],
     edit columns[n * n..],
@@ -380,7 +381,7 @@ fn Scheme.printed_as_rate(self, quantity: Quantity, form: Int = 1) -> Scheme {
 fn Scheme.rate_in_range(self, temperature: F64, amounts: [F64]) -> F64? {
   formulas = @kinetics.formulas
   var values = @new_work()
-  formulas.evaluate(@inputs(State { temperature, amounts }), edit values)
+  formulas.evaluate(@inputs(State { temperature, amounts }, []), edit values)
   for id, node in formulas.nodes {
     can_underflow = match node {
       :unary(:exp, _) => true
@@ -984,4 +985,55 @@ test "a scheme may still call something parameter" {
   scheme =
     Scheme.compile("form melt, alpha\nlet parameter = 2\nparameter: melt -> alpha at parameter")
   expect scheme.parameters().is_empty() and scheme.rates_at(20.0, [1.0, 0.0]) == [2.0]
+}
+
+test "a call's values are for that call alone" {
+  (scheme, amounts) = (undercooled(), [0.5, 0.5])
+  expect scheme.rates_at(20.0, amounts, [0.1, 25.0]) == [1.25]
+  expect scheme.net_rates_at(20.0, amounts, [0.1, 25.0]) == [-1.25, 1.25]
+  expect scheme.derivatives_at(20.0, amounts, [0.1, 25.0])[5] == -0.5
+
+  expect agrees(scheme.rates_at(20.0, amounts)[0], 1.089) and scheme.dominant_at(20.0, amounts) == 0
+  expect scheme.parameters().map(parameter => parameter.value) == [0.2, 23.3]
+
+  expect scheme.rates_at(20.0, amounts, [0.1, 20.0]) == [0.0]
+  expect scheme.derivatives_at(20.0, amounts, [0.1, 20.0]) == [0.0; 6]
+  expect scheme.dominant_at(20.0, amounts, [0.1, 20.0]) is none
+}
+
+test "the wrong number of values is refused, and so is one that isn't finite, even if it's unused" {
+  scheme = freezing("k * melt", "parameter k = 0.2, spare = 1")
+  (values, expected): (List<F64>, Problem) = each(
+    ([0.1], :wrong_size),
+    ([0.1, 25.0, 1.0], :wrong_size),
+    ([F64.nan(), 25.0], :input_not_finite(:parameter(0))),
+    ([0.1, F64.infinity()], :input_not_finite(:parameter(1))),
+  )
+
+  state = State { temperature: 20.0, amounts: [0.5, 0.5] }
+  var work = scheme.new_work(), one = [7.0], two = [7.0; 2], four = [7.0; 4]
+  expect scheme.rates_with(state, values, edit work, edit one) fails problem and problem == expected
+  expect scheme.net_rates_with(state, values, edit work, edit two) fails problem
+    and problem == expected
+  expect scheme.derivatives_with(state, values, edit work, edit four, edit two) fails problem
+    and problem == expected
+  expect scheme.dominant_with(state, values, edit work) fails problem and problem == expected
+  expect one == [7.0] and two == [7.0; 2] and four == [7.0; 4]
+}
+
+expect freezing("melt").rates_at(20.0, [1.0, 0.0], [1.0]) fails :wrong_size
+
+const optional_pairing = """
+  form melt, alpha, pair holds 2
+  parameter k = 0, spare = -1
+  freeze: melt -> alpha at 0.1 * melt
+  pairing: 2 alpha -> pair at k * alpha^2
+  """
+
+test "a parameter that's written as 0 can turn a transformation on" {
+  scheme = Scheme.compile(optional_pairing)
+  expect scheme.dominant_at(20.0, [1.0, 0.5, 0.0]) == 0
+  expect scheme.dominant_at(20.0, [1.0, 0.5, 0.0], [0.3, 7.0]) == 1
+  expect not scheme.is_always_zero(Partial { form: 2, quantity: :amount(1) })
+  expect scheme.totals().map(total => total.weights) == [[1, 1, 2]]
 }

@@ -205,32 +205,38 @@ pub proof fn fat_gained_is_fat_lost(scheme: Scheme, transformation: Transformati
 }
 
 // If a derivative is listed as always zero, then changing its quantity, by however much, leaves the
-// form's net rate the same to the last bit.
+// form's net rate the same to the last bit, whatever the parameters' values are.
 pub fn always_zero_means_no_dependence(
   scheme: Scheme,
   partial: Partial,
   before: State,
+  values_before: [F64],
   after: State,
+  values_after: [F64],
   edit work: [F64],
   edit net_before: [F64],
   edit net_after: [F64],
 ) -> Bool fails Problem {
   claim if succeeds
       and result
-      and differ_only_in(partial.quantity, scheme.inputs(before), scheme.inputs(after)) {
+      and differ_only_in(
+        partial.quantity,
+        scheme.inputs(before, values_before),
+        scheme.inputs(after, values_after),
+      ) {
     identical(net_before[partial.form], net_after[partial.form])
   }
 
   if not scheme.is_always_zero(partial) { return false }
 
-  scheme.net_rates(before, edit work, edit net_before)
-  scheme.net_rates(after, edit work, edit net_after)
+  scheme.net_rates_with(before, values_before, edit work, edit net_before)
+  scheme.net_rates_with(after, values_after, edit work, edit net_after)
   proof unmentioned_has_no_effect(
     scheme.kinetics.formulas,
     scheme.kinetics.net_rates[partial.form],
     partial.quantity,
-    scheme.inputs(before),
-    scheme.inputs(after),
+    scheme.inputs(before, values_before),
+    scheme.inputs(after, values_after),
   )
 
   true
@@ -241,6 +247,10 @@ spec fn differ_only_in(quantity: Quantity, a: Inputs, b: Inputs) -> Bool {
     and a.amounts.size == b.amounts.size
     and every form in 0..a.amounts.size {
       quantity == :amount(form) or identical(a.amounts[form], b.amounts[form])
+    }
+    and a.parameters.size == b.parameters.size
+    and every at in 0..a.parameters.size {
+      quantity == :parameter(at) or identical(a.parameters[at], b.parameters[at])
     }
 }
 

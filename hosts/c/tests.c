@@ -134,6 +134,55 @@ static void test_threads_share_a_scheme(cocoa_Scheme *scheme) {
   for (int i = 0; i < 4; i++) EXPECT(!pthread_join(threads[i], NULL));
 }
 
+static const char UNDERCOOLED[] =
+    "form melt, alpha\n"
+    "parameter k = 0.2, Tm = 23.3\n"
+    "freeze: melt -> alpha at k * max(Tm - T, 0)^2 * melt\n";
+
+// A solver may set a state's fields one at a time, or list them without their names.
+_Static_assert(sizeof(cocoa_State) == sizeof(double) + sizeof(cocoa_F64Slice), "a state has two fields");
+
+static void test_parameters(const cocoa_Scheme *scheme) {
+  cocoa_ParameterSlice parameters = cocoa_Scheme_parameters(scheme);
+  EXPECT(parameters.size == 2 && says(parameters.data[1].name, "Tm") && parameters.data[1].value == 23.3);
+
+  cocoa_MutableF64Slice work = new_work(scheme);
+  double amounts[] = {0.5, 0.5}, guess[] = {0.1, 25}, rate;
+  cocoa_State state = {20, {amounts, 2}};
+  cocoa_MutableF64Slice rates = {&rate, 1};
+  cocoa_F64Slice values = {guess, 2}, no_values = {NULL, 0};
+  EXPECT(cocoa_Scheme_rates(scheme, &state, work, rates).kind == OK && fabs(rate - 1.089) < 1e-12);
+  EXPECT(cocoa_Scheme_rates_with(scheme, &state, values, work, rates).kind == OK && rate == 1.25);
+  EXPECT(cocoa_Scheme_rates_with(scheme, &state, no_values, work, rates).kind == OK);
+  EXPECT(fabs(rate - 1.089) < 1e-12);
+  free(work.data);
+}
+
+typedef struct { const cocoa_Scheme *scheme; double k; } Guess;
+
+static void *guess_repeatedly(void *argument) {
+  const Guess *guess = argument;
+  cocoa_MutableF64Slice work = new_work(guess->scheme);
+  double amounts[] = {1, 0}, rate;
+  cocoa_State state = {.temperature = 20, .amounts = {amounts, 2}};
+  cocoa_MutableF64Slice rates = {&rate, 1};
+  for (double cold = 0; cold < 100000; cold++) {
+    cocoa_F64Slice values = {(double[]){guess->k, 20 + cold}, 2};
+    EXPECT(cocoa_Scheme_rates_with(guess->scheme, &state, values, work, rates).kind == OK);
+    EXPECT(rate == guess->k * cold * cold);
+    EXPECT(cocoa_Scheme_rates(guess->scheme, &state, work, rates).kind == OK && fabs(rate - 2.178) < 1e-12);
+  }
+  free(work.data);
+  return NULL;
+}
+
+static void test_threads_use_different_values(const cocoa_Scheme *scheme) {
+  pthread_t threads[4];
+  Guess guesses[] = {{scheme, 1}, {scheme, 2}, {scheme, 3}, {scheme, 4}};
+  for (int i = 0; i < 4; i++) EXPECT(!pthread_create(&threads[i], NULL, guess_repeatedly, &guesses[i]));
+  for (int i = 0; i < 4; i++) EXPECT(!pthread_join(threads[i], NULL));
+}
+
 static void *compile_deep_formula(void *unused) {
   char text[8192] = "form a\nlet k = ";
   for (int i = 0; i < 1000; i++) strcat(text, "if(1 < ");
@@ -240,6 +289,11 @@ int main(void) {
   test_deep_formula_on_a_small_stack();
   test_large_scheme(1000);
   test_long_rate_with_a_switch(20000);
+  cocoa_drop_Scheme(&scheme);
+
+  scheme = compile(UNDERCOOLED);
+  test_parameters(&scheme);
+  test_threads_use_different_values(&scheme);
   cocoa_drop_Scheme(&scheme);
   puts("The C tests passed.");
 }
