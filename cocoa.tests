@@ -1037,3 +1037,37 @@ test "a parameter that's written as 0 can turn a transformation on" {
   expect not scheme.is_always_zero(Partial { form: 2, quantity: :amount(1) })
   expect scheme.totals().map(total => total.weights) == [[1, 1, 2]]
 }
+
+test "an exponent that's a parameter has the slopes of one that's written in" {
+  scheme = freezing("melt * alpha^n", "parameter n = 2")
+  expect scheme.has_slopes(20.0, [1.0, 0.5], [0.25, 1.0, 0.0])
+  expect scheme.has_slopes(20.0, [1.0, -0.001], [1e-6, -0.002, 0.0])
+  for (n, by_alpha) in [(2.0, 0.0), (1.0, 1.0), (0.0, 0.0)] {
+    expect scheme.derivatives_at(20.0, [1.0, 0.0], [n])[3] == by_alpha
+  }
+
+  expect scheme.derivatives_at(20.0, [1.0, 0.0], [0.5]) fails :derivative_not_finite(_)
+}
+
+// At 30 degrees in pure melt, the rate has the slopes that it has with p's value written in.
+fn expect_slopes_as_written(rate: Str, value: F64) {
+  slopes = freezing(rate, "let p = {value}").derivatives_at(30.0, [1.0, 0.0])
+  expect freezing(rate, "parameter p = {value}")
+    .has_slopes(30.0, [1.0, 0.0], [slopes[1], slopes[3], slopes[5]])
+}
+
+test "a parameter holds a formula flat wherever a constant would" {
+  (rate, value) = each(
+    ("sqrt(p * melt)", 0.0),
+    ("sqrt((p - 2) * melt)", 2.0),
+    ("sqrt(melt * max(alpha, p))", 0.0),
+    ("sqrt(melt * if(T < 20, 1, p))", 0.0),
+    ("sqrt(melt * (p - min(T, p)))", 23.3),
+    ("sqrt(melt * max(max(p - T, 0), p * alpha))", 23.3),
+    ("sqrt(1 - alpha^p)", 0.0),
+    ("(alpha * exp(T))^p", 0.0),
+    ("(-melt)^max(alpha, p)", 2.0),
+  )
+
+  expect_slopes_as_written("(melt + {rate}){each("", " / (1 + exp(T - 29))")}", value)
+}

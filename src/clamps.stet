@@ -3,6 +3,7 @@
 // wouldn't be enough to go by: x^2 has one at 0, and its cube root's slope is infinite.
 
 import ./algebra { is_less, is_masked, is_zero, masked, one_of }
+import ./dependence { find_dependences }
 import ./formulas { Binary, Formulas, Id, Node }
 
 // The mask is a formula that's 0 wherever a node is held constant and 1 elsewhere, or none if it's
@@ -12,16 +13,18 @@ pub type Hold { mask: Id?, level: F64? }
 // What a node's hold is worked out from. A switch compares numbers that a double can't hold.
 pub trait Operands {
   hold(self, id: Id) -> Hold?
+  is_fixed(self, id: Id) -> Bool  // Whether it counts as a constant, though its value isn't known.
   is_below(self, edit formulas: Formulas, a: Id, b: Id) -> Id
   is_nothing(self, edit formulas: Formulas, id: Id) -> Id?  // This is none if it's never 0.
 }
 
 // The holds that a slope may need, as doubles have them. No other is worked out, since the solver
 // pays for every formula that's added.
-pub type Clamps { holds: Map<Id, Hold> }
+pub type Clamps { holds: Map<Id, Hold>, fixed: List<Bool> }
 
 pub Clamps is Operands {
   fn hold(self, id: Id) -> Hold? { @holds.get(id) }
+  fn is_fixed(self, id: Id) -> Bool { @fixed[id] }
   fn is_below(self, edit formulas: Formulas, a: Id, b: Id) -> Id { is_less(edit formulas, a, b) }
   fn is_nothing(self, edit formulas: Formulas, id: Id) -> Id? { is_zero(edit formulas, id) }
 }
@@ -29,7 +32,8 @@ pub Clamps is Operands {
 pub fn Clamps.find(edit formulas: Formulas) -> Clamps {
   claim formulas.extends(old formulas)
 
-  var clamps = Clamps { holds: Map() }
+  fixed = find_dependences(formulas).map(found => found.is_on_parameters_alone())
+  var clamps = Clamps { holds: Map(), fixed }
   radicands = formulas.nodes.filter_map(node => radicand(formulas, node))
   exponents = formulas.nodes.filter_map(node => varying_exponent(formulas, node))
   for id in formulas.nodes_used_by(radicands + exponents) {
@@ -80,6 +84,8 @@ pub fn Operands.hold_at_zero(self, edit formulas: Formulas, id: Id) -> Hold? {
 
 // Works out a node's hold from its operands'. It's none if the node is never held.
 pub fn Operands.hold_for(self, edit formulas: Formulas, id: Id) -> Hold? {
+  if @is_fixed(id) { return Hold { mask: none, level: none } }
+
   match formulas.nodes[id] {
     :constant(bits) => Hold { mask: none, level: F64.from_bits(bits) }
     :input(_) | :binary(:less | :at_most | :equal, _, _) => none
@@ -100,7 +106,7 @@ pub fn Operands.hold_for(self, edit formulas: Formulas, id: Id) -> Hold? {
 fn Operands.extreme(self, edit formulas: Formulas, operation: Binary, a: Id, b: Id) -> Hold? {
   if @hold(a) is none and @hold(b) is none { return none }
 
-  is_tie_flat = @hold(a) is not none and not is_always(@hold(b)) and are_unrelated(formulas, a, b)
+  is_tie_flat = @hold(a) is not none and not is_always(@hold(b)) and @are_unrelated(formulas, a, b)
   is_reversed = is_tie_flat and (is_always(@hold(a)) or @hold(b) is none)
   (first, second) = if is_reversed { (b, a) } else { (a, b) }
   (lower, higher) = if operation is :min { (first, second) } else { (second, first) }
@@ -114,12 +120,14 @@ fn Operands.extreme(self, edit formulas: Formulas, operation: Binary, a: Id, b: 
 
 fn is_always(hold: Hold?) -> Bool { hold is some(Hold { mask: none, .. }) }
 
-fn are_unrelated(formulas: Formulas, a: Id, b: Id) -> Bool {
-  inputs = Set.of(formulas.nodes_used_by([a]).filter(id => formulas.nodes[id] is :input(_)))
+fn Operands.are_unrelated(self, formulas: Formulas, a: Id, b: Id) -> Bool {
+  inputs = Set.of(
+    formulas.nodes_used_by([a]).filter(id => formulas.nodes[id] is :input(_) and not @is_fixed(id))
+  )
   inputs.is_empty() or not formulas.nodes_used_by([b]).any(id => inputs.has(id))
 }
 
-// It's held where both operands are, and where one that's held at 0 makes it 0.
+// It's held where both operands are, and where one that's held at 0 makes it 0 or 1.
 fn Operands.arithmetic(self, edit formulas: Formulas, operation: Binary, a: Id, b: Id) -> Hold? {
   has_number = [a, b].any(id => formulas.constant_at(id) is some(number) and number != 0.0)
   if has_number or operation is :add | :subtract {
@@ -135,6 +143,10 @@ fn Operands.arithmetic(self, edit formulas: Formulas, operation: Binary, a: Id, 
   if operation is :power {
     if at_zero is not none {
       at_zero = chosen(edit formulas, is_less(edit formulas, none, b), at_zero, none)
+    }
+
+    if @is_fixed(b) and @hold_at_zero(edit formulas, b) is some(hold) {
+      at_zero = any_of(edit formulas, at_zero, Hold { ..hold, level: 1.0 })
     }
   } else if factors.any(id => @hold(id)?.level == 0.0) {
     return at_zero  // This covers wherever both are held.

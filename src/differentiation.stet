@@ -30,7 +30,12 @@ pub fn differentiate(
         unary_slope(edit formulas, id, operation, a, slope_a)
       }
       :binary(operation, a, b) => {
-        slope_a = operand_slope(edit formulas, node, a, slopes[a], clamps)
+        var slope_a = operand_slope(edit formulas, node, a, slopes[a], clamps)
+        if operation is :power and slope_a is not none and clamps.is_fixed(b) {
+          // a^0 is flat even at a = 0, where the usual rule gives 0 times infinity.
+          slope_a = either(edit formulas, is_zero(edit formulas, b), none, slope_a)
+        }
+
         var slope_b = slopes[b]
         if varying_exponent(formulas, node) == b and clamps.hold(b) is some(hold) {
           slope_b = hold.applied_to(edit formulas, slope_b)

@@ -46,6 +46,15 @@ pub fn Node.fits(self, id: Int, form_count: Int, parameter_count: Int) -> Bool {
   }
 }
 
+pub fn Node.any_operand(self, is_wanted: fn(Id) -> Bool) -> Bool {
+  match self {
+    :constant(_) | :input(_) => false
+    :unary(_, a) => is_wanted(a)
+    :binary(_, a, b) => is_wanted(a) or is_wanted(b)
+    :choice(condition, a, b) => is_wanted(condition) or is_wanted(a) or is_wanted(b)
+  }
+}
+
 pub fn Formulas.new() -> Formulas {
   Formulas { form_count: 0, parameter_count: 0, nodes: [], ids: Map() }
 }

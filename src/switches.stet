@@ -148,6 +148,8 @@ Known is Operands {
     if @parts.has(id) { @holds.get(id) } else { @clamps.hold(id) }
   }
 
+  fn is_fixed(self, id: Id) -> Bool { @clamps.is_fixed(id) }
+
   fn is_below(self, edit formulas: Formulas, a: Id, b: Id) -> Id {
     is_lower(edit formulas, @part(edit formulas, a), @part(edit formulas, b))
   }
@@ -251,7 +253,13 @@ fn part_for(edit formulas: Formulas, node: Node, known: Known) -> Part {
       )
     }
     :unary(:tanh, a) => tanh(edit formulas, a, known)
-    :binary(:power, a, b) => power(edit formulas, a, known.exponent(edit formulas, a, b), known)
+    :binary(:power, a, b) => {
+      part = power(edit formulas, a, known.exponent(edit formulas, a, b), known)
+      if not known.is_fixed(b) { return part }
+
+      one = Part { mantissa: Wide { factor: formulas.number(1.0) } }
+      choice(edit formulas, known.is_nothing(edit formulas, b) else return part, one, part)
+    }
     :binary(:divide, a, b) => {
       (above, below) = (known.part(edit formulas, a), known.part(edit formulas, b))
       quotient(edit formulas, above, divisor(edit formulas, b, below))
