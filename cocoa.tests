@@ -1,5 +1,7 @@
 import random
-import ./src/drawing { draw_formula, draw_held, draw_point, draw_rate, draw_root }
+import ./src/drawing {
+  draw_awkward, draw_formula, draw_held, draw_parameters, draw_point, draw_rate, draw_root,
+}
 import ./src/formulas { Quantity }
 import ./src/model { Point, Tree, Variable }
 import ./src/range_model { Formula, Slope }
@@ -1067,7 +1069,105 @@ test "a parameter holds a formula flat wherever a constant would" {
     ("sqrt(1 - alpha^p)", 0.0),
     ("(alpha * exp(T))^p", 0.0),
     ("(-melt)^max(alpha, p)", 2.0),
+    ("max(-melt * exp(-exp(50 * T)), p)^(2/3)", 0.0),
+    ("if(p == 0, 0, melt^(p / p))", 0.0),
   )
 
   expect_slopes_as_written("(melt + {rate}){each("", " / (1 + exp(T - 29))")}", value)
+}
+
+test "a difference of held powers is still 0 where their exponent is a parameter" {
+  held =
+    each("23.3^p - min(T, 23.3)^p", "min(melt, 0.3)^p - 0.3^p", "exp(p) - min(1e9 * T, exp(p))")
+  expect_slopes_as_written(
+    "(melt + sqrt({held})){each("", " / (1 + exp(T - 29))")}",
+    each(0.5, 2.0, 3.0, 10.0),
+  )
+}
+
+test "a parameter can make a switch of a rate" {
+  (rate, value) = each(
+    ("1 / (1 + (T / 23.3)^p)", 9000.0),
+    ("1 / (1 + exp(p) * T)", 1000.0),
+    ("1 / (1 + (1e-200 * melt)^p)", -4.0),
+  )
+
+  expect_slopes_as_written("melt + {rate}", value)
+}
+
+// The same rate with its numbers written in, and with parameters for some of them.
+data Twins { rate: Formula, written: Scheme, fitted: Scheme, values: List<F64> }
+
+fn Twins.new(edit rng: random.Rng, rate: Formula) -> Twins {
+  drawn = draw_parameters(edit rng, rate.source())
+  transformations = "back: y -> x at 0.5\nt: 2 x -> 2 y at"
+  Twins {
+    rate,
+    written: Scheme.compile("form x, y\n{transformations} {rate.source()}"),
+    fitted: Scheme.compile("form x, y\n{drawn.statements()}\n{transformations} {drawn.source}"),
+    values: drawn.values,
+  }
+}
+
+fn Twins.expect_same_rates(self, point: Point) {
+  (temperature, amounts) = (point.temperature, [point.x, point.y])
+  rates = @written.rates_at(temperature, amounts) catch problem {
+    expect @fitted.rates_at(temperature, amounts, @values) fails other and other == problem
+    return
+  }
+
+  expect @fitted.rates_at(temperature, amounts, @values)[1].bits() == rates[1].bits()
+  net_rates = @written.net_rates_at(temperature, amounts) catch problem {
+    expect @fitted.net_rates_at(temperature, amounts, @values) fails other and other == problem
+    return
+  }
+
+  expect @fitted.net_rates_at(temperature, amounts, @values) == net_rates
+  expect @fitted.dominant_at(temperature, amounts, @values)
+    == @written.dominant_at(temperature, amounts)
+}
+
+// A slope that can't be told may be lost, if `may_lose` says so. The model says how far rounding
+// can move the rest.
+fn Twins.expect_same_slopes(self, point: Point, may_lose: Bool) {
+  expected = @written.derivatives_at(point.temperature, [point.x, point.y]) catch _ { return }
+  columns = @fitted.derivatives_at(point.temperature, [point.x, point.y], @values) catch _ {
+    if may_lose and Variable.all.any(by => @rate.slope(point, by).allows(F64.nan())) { return }
+
+    panic("{@fitted.net_rate_formula(1)} is refused at {point} with {@values}")
+  }
+
+  for at, by in Variable.all {
+    slope = columns[2 * at + 1]
+    if not agrees(slope, expected[2 * at + 1])
+        and not @rate.slope(point, by).times(2.0).allows(slope) {
+      panic(
+        "{@fitted.net_rate_formula(1)} has a slope of {slope} by {by} at {point} with {@values}"
+      )
+    }
+  }
+}
+
+test "making parameters of a researcher's numbers changes no rate and loses no slope" (seed: u64) {
+  var rng = random.new(seed)
+  clamped = draw_point(edit rng)
+  for rate in [draw_rate(edit rng, 1), draw_root(edit rng, draw_held(edit rng, clamped, 2))] {
+    twins = Twins.new(edit rng, rate)
+    for point in List.filled_by(6, _ => draw_point(edit rng)) + [clamped] {
+      twins.expect_same_rates(point)
+      twins.expect_same_slopes(point, may_lose: false)
+    }
+  }
+}
+
+test "in any formula at all, parameters lose only a slope that can't be told" (seed: u64) {
+  var rng = random.new(seed)
+  for rate in List.filled_by(8, _ => draw_awkward(edit rng)) + [draw_formula(edit rng)] {
+    twins = Twins.new(edit rng, rate)
+    for _ in 0..6 {
+      point = draw_point(edit rng)
+      twins.expect_same_rates(point)
+      if not rate.is_borderline(point) { twins.expect_same_slopes(point, may_lose: true) }
+    }
+  }
 }

@@ -120,6 +120,10 @@ pub fn is_zero(edit formulas: Formulas, number: Id?) -> Id {
   formulas.add(:binary(:equal, or_zero(edit formulas, number), formulas.number(0.0)))
 }
 
+pub fn is_infinite(edit formulas: Formulas, id: Id) -> Id {
+  is_less(edit formulas, formulas.number(F64.max_value()), magnitude(edit formulas, id))
+}
+
 pub fn magnitude(edit formulas: Formulas, id: Id) -> Id {
   formulas.add(:binary(:max, id, formulas.add(:unary(:negate, id))))
 }

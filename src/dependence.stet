@@ -3,9 +3,12 @@
 
 import ./formulas { Formulas }
 
-pub data Dependence { on_state: Bool, on_parameters: Bool }
+pub data Dependence { on_state: Bool, on_parameters: Bool, on_condition: Bool }
 
 pub fn Dependence.is_on_parameters_alone(self) -> Bool { @on_parameters and not @on_state }
+
+// Whether it would be read as a single number. An `if` never is.
+pub fn Dependence.would_fold(self) -> Bool { @is_on_parameters_alone() and not @on_condition }
 
 // Returns one for each node.
 pub fn find_dependences(formulas: Formulas) -> List<Dependence> {
@@ -13,9 +16,10 @@ pub fn find_dependences(formulas: Formulas) -> List<Dependence> {
   for node in formulas.nodes {
     found.push(Dependence {
       on_state: node is :input(:amount(_) | :temperature)
-        or node.any_operand(id => found[id].on_state),
+        or node.operands().any(id => found[id].on_state),
       on_parameters: node is :input(:parameter(_))
-        or node.any_operand(id => found[id].on_parameters),
+        or node.operands().any(id => found[id].on_parameters),
+      on_condition: node is :choice(_, _, _) or node.operands().any(id => found[id].on_condition),
     })
   }
 

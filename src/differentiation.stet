@@ -22,7 +22,7 @@ pub fn differentiate(
     invariant formulas.extends(old formulas)
 
     node = formulas.nodes[id]
-    var slope: Id? = match node {
+    slope: Id? = match node {
       :constant(_) => none
       :input(input) => if input == quantity { formulas.number(1.0) } else { none }
       :unary(operation, a) => {
@@ -46,11 +46,10 @@ pub fn differentiate(
       :choice(condition, a, b) => either(edit formulas, condition, slopes[a], slopes[b])
     }
 
-    if slope is not none and switches.has(id) {
-      slope = switches.slope(edit formulas, id, slopes, clamps)
-    }
-
     slopes.push(slope)
+    if slope is not none and switches.has(id) {
+      slopes[id] = switches.slope(edit formulas, id, slopes, clamps)
+    }
   }
 
   slopes

@@ -2,6 +2,7 @@
 // often 0, and often tied with a constant or another amount.
 
 import random { Rng }
+import scan
 import ./model { Function, Operator, Point, Variable }
 import ./range_model { Formula }
 
@@ -181,4 +182,56 @@ pub fn draw_held(edit rng: Rng, point: Point, depth: Int = 3) -> Formula {
     5 => held.plus(draw_held(edit rng, point, depth - 1))
     else => draw_root(edit rng, held)
   }
+}
+
+// A formula that's rich in the numbers that have rules of their own, as factors, exponents and
+// limits of clamps.
+pub fn draw_awkward(edit rng: Rng, depth: Int = 3) -> Formula {
+  special =
+    number(one_of(edit rng, [0.0, 0.0, 0.0, 0.5, 1.0, 1.0, 2.0, 3.0, -1.0, -2.0, 12.0, 1e3]))
+  if depth == 0 {
+    return if rng.chance(0.8) { :variable(one_of(edit rng, Variable.all)) } else { special }
+  }
+
+  a = draw_awkward(edit rng, depth - 1)
+  match rng.below(10) {
+    0 | 1 => :call(one_of(edit rng, Function.all), a)
+    2 | 3 => :combine(:power, a, special)
+    4 => :combine(one_of(edit rng, Operator.all), a, special)
+    5 => :combine(one_of(edit rng, Operator.all), special, a)
+    6 => one_of(edit rng, [
+      Formula.combine(:max, a, number(0.0)),
+      :if_less(special, draw_amount(edit rng), a, special),
+    ])
+    else => :combine(one_of(edit rng, Operator.all), a, draw_awkward(edit rng, rng.below(depth)))
+  }
+}
+
+// A formula's text in which p0, p1 and so on stand for numbers.
+pub data Parameterized { source: Text, values: List<F64> }
+
+// Makes a parameter of some or all of the numbers in a formula. Equal numbers may share one.
+pub fn draw_parameters(edit rng: Rng, written: Str) -> Parameterized {
+  (share, is_shared) = (one_of(edit rng, [0.2, 0.5, 1.0]), rng.chance(0.5))
+  var input = scan.new(written), source = "", values = List<F64>()
+  while input.peek() is not none {
+    source.add(input.eat_chars_while(c => not c.is_digit()))
+    start = input.offset()
+    _ = input.eat_chars_while(c => c.is_digit() or c is '.' | 'e' | '+' | '-')
+    number = input.text_since(start)
+    if number.to_float() is some(value) and rng.chance(share) {
+      at = (if is_shared { values.find(value) } else { none }) else values.size
+      if at == values.size { values.push(value) }
+      source.add("p{at}")
+    } else {
+      source.add(number)
+    }
+  }
+
+  Parameterized { source, values }
+}
+
+// Their written values are all 7, so that nothing can depend on them unnoticed.
+pub fn Parameterized.statements(self) -> Text {
+  List.filled_by(@values.size, at => "parameter p{at} = 7").join("\n")
 }

@@ -46,12 +46,12 @@ pub fn Node.fits(self, id: Int, form_count: Int, parameter_count: Int) -> Bool {
   }
 }
 
-pub fn Node.any_operand(self, is_wanted: fn(Id) -> Bool) -> Bool {
+pub fn Node.operands(self) -> List<Id> {
   match self {
-    :constant(_) | :input(_) => false
-    :unary(_, a) => is_wanted(a)
-    :binary(_, a, b) => is_wanted(a) or is_wanted(b)
-    :choice(condition, a, b) => is_wanted(condition) or is_wanted(a) or is_wanted(b)
+    :constant(_) | :input(_) => []
+    :unary(_, a) => [a]
+    :binary(_, a, b) => [a, b]
+    :choice(condition, a, b) => [condition, a, b]
   }
 }
 

@@ -118,6 +118,22 @@ pub fn Formula.has_switch(self) -> Bool {
   }
 }
 
+// Whether it passes through a division by 0, a pole or an exponent that's infinite, or a tie that
+// could go either way. One between a quantity and a number can't.
+pub fn Formula.is_borderline(self, point: Point) -> Bool {
+  match self {
+    :number(_) | :variable(_) => false
+    :call(_, a) => a.is_borderline(point)
+    :combine(:divide, _, b) if b.double(point) == 0.0 => true
+    :combine(:power, _, b) if not b.double(point).is_finite() => true
+    :combine(:power, _, b) if b.double(point) < 0.0 and not @double(point).is_finite() => true
+    :combine(:min | :max, :variable(_), :number(_)) => false
+    :combine(:min | :max, a, b)
+      if a.double(point).is_near(b.double(point), 1e-12 * a.double(point).abs()) => true
+    :combine(_, a, b) | :if_less(_, _, a, b) => a.is_borderline(point) or b.is_borderline(point)
+  }
+}
+
 // What a rate's slopes keep in range.
 data Kept { has_switch: Bool, has_pole: Bool }
 

@@ -3,10 +3,11 @@
 // Here the same rules are applied to wide numbers, and only the rate's own slope has to fit.
 
 import ./algebra {
-  bounded, difference, is_less, is_zero, ln_of, magnitude, one_of, or_zero, scaled, sum,
-  with_true_sign,
+  bounded, difference, either, is_infinite, is_less, is_zero, ln_of, magnitude, one_of, or_zero,
+  scaled, sum, with_true_sign,
 }
 import ./clamps { Clamps, Hold, Operands, radicand, varying_exponent }
+import ./dependence { find_dependences }
 import ./formulas { Binary, Formulas, Id, Node }
 import ./wide {
   Wide, gap, ln_size, minus, narrow, opposite, over, pick, plus, raised, shifted, times, widen,
@@ -25,35 +26,85 @@ const max_ordinary_power = 10.0
 // digits.
 const huge_power = 1e4
 
-// For each rate that has a switch, the nodes that have to be kept in range, in order.
-pub type Switches { nodes_of: Map<Id, List<Id>> }
+// For each rate that has a switch, the nodes that have to be kept in range, in order. That's for
+// any values of the parameters. Fewer need it while they're *tame*, which means that the parts that
+// are made of them are finite, and as exponents make neither an exponential nor a pole. Those
+// that don't are then left to the ordinary rules, as they'd be with the values written in.
+// Otherwise 0.25 - min(x, 0.5)^n could round to just below 0 at n = 2, and have no root.
+pub type Switches { nodes_of: Map<Id, List<Id>>, if_tame: Survey }
 
 // With these, every rate is differentiated by the ordinary rules.
-pub fn Switches.empty() -> Switches { Switches { nodes_of: Map() } }
+pub fn Switches.empty() -> Switches { Switches { nodes_of: Map(), if_tame: Survey {} } }
 
 pub fn Switches.is_empty(self) -> Bool { @nodes_of.is_empty() }
 
 pub fn Switches.find(formulas: Formulas, rates: [Id]) -> Switches {
-  var dwindling = List<Bool>(), kinds = List<Kind>(), nodes_of = Map<Id, List<Id>>()
-  for node in formulas.nodes {
-    kind = kind_of(formulas, node, kinds)
-    kinds.push(if kind is :ordinary and is_pole(formulas, node, dwindling) { :pole } else { kind })
+  survey = Survey.new(formulas, is_tame: false)
+  switched = rates.filter(rate => survey.kinds[rate] is :switch)
+  Switches {
+    nodes_of: Map.of(switched, rate => (rate, survey.kept_in_range(formulas, rate))),
+    if_tame: Survey.new(formulas, is_tame: true),
+  }
+}
+
+// What's known of each node. A number is a part that's made of parameters.
+data Survey {
+  kinds: List<Kind> = [],
+  dwindling: List<Bool> = [],
+  poles: List<Bool> = [],
+  numbers: List<Bool> = [],
+}
+
+fn Survey.new(formulas: Formulas, is_tame: Bool) -> Survey {
+  numbers = find_dependences(formulas).map(found => found.would_fold())
+  var kinds = List<Kind>(), dwindling = List<Bool>(), poles = List<Bool>()
+  for id, node in formulas.nodes {
+    var kind = kind_of(formulas, node, kinds), may_be_pole = is_pole(formulas, node, dwindling)
+    if is_tame and numbers[id] {
+      kind = :ordinary
+    } else if node is :binary(:power, a, b) and numbers[b] {
+      may_be_pole = dwindling[a] and not is_tame
+      if is_tame and kinds[a] is :ordinary | :pole { kind = kinds[a] }
+    }
+
+    kinds.push(if kind is :ordinary and may_be_pole { :pole } else { kind })
     dwindling.push(dwindles(formulas, node, dwindling))
+    poles.push(may_be_pole)
   }
 
-  for rate in rates {
-    if kinds[rate] is not :switch { continue }
+  Survey { kinds, dwindling, poles, numbers }
+}
 
-    // What a pole divides by mustn't underflow, as alpha^2 would.
-    used = formulas.nodes_used_by([rate])
-    has_pole = used.any(id => is_pole(formulas, formulas.nodes[id], dwindling))
-    nodes_of[rate] = used.filter(id => {
-      kinds[id] is not :ordinary
-        or has_pole and dwindling[id] and formulas.nodes[id] is not :input(_)
-    })
+fn Survey.kept_in_range(self, formulas: Formulas, rate: Id) -> List<Id> {
+  // What a pole divides by mustn't underflow, as alpha^2 would.
+  used = formulas.nodes_used_by([rate])
+  has_pole = used.any(id => @poles[id])
+  used.filter(id => {
+    @kinds[id] is not :ordinary
+      or has_pole and @dwindling[id] and formulas.nodes[id] is not :input(_)
+  })
+}
+
+// Returns a formula that's 0 where the parameters in a node are tame, given those of its operands.
+// It's none if they always are. A branch that isn't taken doesn't count, as it may be undefined.
+fn Survey.wildness(self, edit formulas: Formulas, id: Id, found: Map<Id, Id>) -> Id? {
+  node = formulas.nodes[id]
+  if node is :choice(condition, a, b) {
+    return either(edit formulas, condition, found.get(a), found.get(b))
   }
 
-  Switches { nodes_of }
+  var total: Id? = none
+  if @numbers[id] {
+    total = is_infinite(edit formulas, id)
+  } else if node is :binary(:power, a, b) and @numbers[b] {
+    lowest = if @dwindling[a] or @kinds[a] is :pole { 0.0 } else { -max_ordinary_power }
+    is_low = is_less(edit formulas, b, formulas.number(lowest))
+    total =
+      sum(edit formulas, is_low, is_less(edit formulas, formulas.number(max_ordinary_power), b))
+  }
+
+  for operand in node.operands() { total = sum(edit formulas, total, found.get(operand)) }
+  total
 }
 
 // Whether a formula can shrink through every size as the amounts run out. 1 - alpha can't, since
@@ -102,7 +153,7 @@ fn kind_of(formulas: Formulas, node: Node, kinds: [Kind]) -> Kind {
 
 pub fn Switches.has(self, rate: Id) -> Bool { @nodes_of.has(rate) }
 
-// Returns a rate's slope, given the slopes of the ordinary nodes that it uses.
+// Returns a rate's slope, given its own and those of the nodes that it uses by the ordinary rules.
 pub fn Switches.slope(
   self,
   edit formulas: Formulas,
@@ -113,9 +164,14 @@ pub fn Switches.slope(
   require @has(rate)
 
   var parts = Map<Id, Part>(), holds = Map<Id, Hold>()
+  tame = @tame_conditions(edit formulas, rate)
   for id in @nodes_of[rate] {
     known = Known { parts, holds, slopes, clamps }
-    part = part_for(edit formulas, formulas.nodes[id], known)
+    var part = part_for(edit formulas, formulas.nodes[id], known)
+    if id != rate and tame.get(id) is some(condition) {
+      part = choice(edit formulas, condition, known.part(edit formulas, id), part)
+    }
+
     if clamps.hold(id) is not none and known.hold_for(edit formulas, id) is some(hold) {
       holds[id] = hold
     }
@@ -123,7 +179,31 @@ pub fn Switches.slope(
     parts[id] = part
   }
 
-  narrow(edit formulas, slope_of(edit formulas, parts[rate]))
+  slope = narrow(edit formulas, slope_of(edit formulas, parts[rate]))
+  one_of(edit formulas, tame.get(rate) else return slope, slopes[rate], slope)
+}
+
+// For each of a rate's nodes that tame parameters leave to the ordinary rules, a comparison that's
+// true where they do.
+fn Switches.tame_conditions(self, edit formulas: Formulas, rate: Id) -> Map<Id, Id> {
+  var wildness = Map<Id, Id>(), conditions = Map<Id, Id>()
+  for id in @nodes_of[rate] {
+    if @if_tame.wildness(edit formulas, id, wildness) is some(formula) { wildness[id] = formula }
+  }
+
+  if wildness.is_empty() { return conditions }
+
+  still_kept = Set.of(@if_tame.kept_in_range(formulas, rate))
+  for id in @nodes_of[rate] {
+    is_left = if id == rate { @if_tame.kinds[id] is not :switch } else { not still_kept.has(id) }
+
+    // A pole anywhere in the rate keeps all that dwindles in range.
+    if is_left and wildness.get(if @if_tame.dwindling[id] { rate } else { id }) is some(formula) {
+      conditions[id] = is_zero(edit formulas, formula)
+    }
+  }
+
+  conditions
 }
 
 // A formula whose value is `mantissa * exp(exponent)`, and whose slope is
@@ -151,7 +231,19 @@ Known is Operands {
   fn is_fixed(self, id: Id) -> Bool { @clamps.is_fixed(id) }
 
   fn is_below(self, edit formulas: Formulas, a: Id, b: Id) -> Id {
-    is_lower(edit formulas, @part(edit formulas, a), @part(edit formulas, b))
+    (left, right) = (@value(edit formulas, a), @value(edit formulas, b))
+    var excess = minus(edit formulas, left, right).factor
+
+    // Beside a parameter that's 0, even a number whose scale is -infinity keeps its sign.
+    for (id, number) in [(a, left), (b, right)] {
+      if not @is_fixed(id) { continue }
+
+      is_nil = is_zero(edit formulas, number.factor)
+      by_sign = difference(edit formulas, left.factor, right.factor)
+      excess = one_of(edit formulas, is_nil, by_sign, excess)
+    }
+
+    is_less(edit formulas, excess, none)
   }
 
   fn is_nothing(self, edit formulas: Formulas, id: Id) -> Id? {
@@ -165,6 +257,10 @@ Known is Operands {
 fn Known.part(self, edit formulas: Formulas, id: Id) -> Part {
   @parts.get(id)
     else Part { mantissa: widen(edit formulas, id), drift: widen(edit formulas, @slopes[id]) }
+}
+
+fn Known.value(self, edit formulas: Formulas, id: Id) -> Wide {
+  value_of(edit formulas, @part(edit formulas, id))
 }
 
 // A part that may be divided by. Where it's 0 it takes the sign of the rate's own 0, which the
@@ -264,6 +360,8 @@ fn part_for(edit formulas: Formulas, node: Node, known: Known) -> Part {
       (above, below) = (known.part(edit formulas, a), known.part(edit formulas, b))
       quotient(edit formulas, above, divisor(edit formulas, b, below))
     }
+    :binary(operation, a, b) if operation is :min | :max =>
+      extreme(edit formulas, operation, a, b, known)
     :binary(operation, a, b) =>
       combined(edit formulas, operation, known.part(edit formulas, a), known.part(edit formulas, b))
     :choice(condition, a, b) =>
@@ -285,19 +383,23 @@ fn combined(edit formulas: Formulas, operation: Binary, a: Part, b: Part) -> Par
         growth: plus(edit formulas, a.growth, b.growth),
       }
     }
-    :min | :max => {
-      // At a tie the flat side wins, as it does in an ordinary formula.
-      (first, second) = if a.drift == zero and a.growth == zero { (b, a) } else { (a, b) }
-      (lower, higher) = if operation is :min { (first, second) } else { (second, first) }
-      choice(edit formulas, is_lower(edit formulas, lower, higher), first, second)
-    }
-    :divide | :power | :less | :at_most | :equal => panic("part_for doesn't pass these on")
+    :divide | :power | :min | :max | :less | :at_most | :equal =>
+      panic("part_for doesn't pass these on")
   }
 }
 
-fn is_lower(edit formulas: Formulas, a: Part, b: Part) -> Id {
-  excess = minus(edit formulas, value_of(edit formulas, a), value_of(edit formulas, b))
-  is_less(edit formulas, excess.factor, none)
+// At a tie the flat side wins, as it does in an ordinary formula.
+fn extreme(edit formulas: Formulas, operation: Binary, a: Id, b: Id, known: Known) -> Part {
+  left = known.part(edit formulas, a)
+  (first, second) = if left.drift == zero and left.growth == zero { (b, a) } else { (a, b) }
+  (lower, higher) = if operation is :min { (first, second) } else { (second, first) }
+  first_wins = known.is_below(edit formulas, lower, higher)
+  choice(
+    edit formulas,
+    first_wins,
+    known.part(edit formulas, first),
+    known.part(edit formulas, second),
+  )
 }
 
 fn quotient(edit formulas: Formulas, a: Part, b: Part) -> Part {
