@@ -8,7 +8,7 @@ import ./src/balance {
   Form, Term, Transformation, change_of, count_of, fat_in, fat_moved_by, fats_of, gain_of,
   net_rate_of, weight_of,
 }
-import ./src/derivatives { Derivatives }
+import ./src/derivatives { Derivatives, Group }
 import ./src/formulas { Formulas, Id, Inputs, Quantity, value_or_zero }
 import ./src/kinetics { Kinetics, Partial, Problem }
 import ./src/printing { Names, formula_text }
@@ -26,9 +26,18 @@ pub type Scheme {
   totals: List<Total>,
   kinetics: Kinetics,
   derivatives: Derivatives,
-  readable: Derivatives?,  // If a rate has a switch, these are printed in place of the solver's.
+  by_parameter: Derivatives,
+
+  // If a rate has a switch, these are printed in place of the solver's.
+  readable: Derivatives?,
+  readable_by_parameter: Derivatives?,
   names: Names,
-} where kinetics.formulas.nodes.size <= derivatives.formulas.nodes.size
+}
+  where kinetics.formulas.nodes.size <= derivatives.formulas.nodes.size
+    and kinetics.formulas.parameter_count == parameters.size
+  claim @written_values.size == @parameters.size
+    and every at, parameter in @parameters { identical(@written_values[at], parameter.value) }
+
   claim every transformation in @transformations {
     transformation.is_among(@forms.size) and gain_of(transformation, fats_of(@forms)) == 0
   }
@@ -43,6 +52,9 @@ pub type Scheme {
   claim @kinetics.formulas.form_count == @forms.size
   claim @kinetics.follows(@transformations) and @kinetics.weighs(@transformations, @forms)
   claim @derivatives.lists_zeros_of(@kinetics) and @derivatives.formulas.extends(@kinetics.formulas)
+  claim @by_parameter.lists_zeros_of(@kinetics)
+    and @by_parameter.formulas.extends(@kinetics.formulas)
+  claim @derivatives.group is :state and @by_parameter.group is :parameters
 
 // `total_too_large` means that one of the conserved totals that were found has a weight that
 // doesn't fit in 64 bits. Another choice of totals might have fitted.
@@ -74,8 +86,8 @@ export fn Scheme.compile(source: [u8]) -> Scheme fails Refusal {
 
   kinetics = Kinetics.new(draft)
   switches = Switches.find(kinetics.formulas, kinetics.rates)
-  derivatives = Derivatives.new(kinetics, switches)
-  readable = if switches.is_empty() { none } else { Derivatives.new(kinetics, Switches.empty()) }
+  (derivatives, readable) = derive(kinetics, switches, :state)
+  (by_parameter, readable_by_parameter) = derive(kinetics, switches, :parameters)
   names = Names.new(
     draft.forms.map(form => form.name),
     draft.parameters.map(parameter => parameter.name),
@@ -89,9 +101,22 @@ export fn Scheme.compile(source: [u8]) -> Scheme fails Refusal {
     totals,
     kinetics,
     derivatives,
+    by_parameter,
     readable,
+    readable_by_parameter,
     names,
   }
+}
+
+// Returns the solver's derivatives, and those to print if they differ.
+fn derive(kinetics: Kinetics, switches: Switches, group: Group) -> (Derivatives, Derivatives?) {
+  readable = if switches.is_empty() {
+    none
+  } else {
+    Derivatives.new(kinetics, Switches.empty(), group)
+  }
+
+  (Derivatives.new(kinetics, switches, group), readable)
 }
 
 spec fn is_balanced(draft: Draft) -> Bool {
@@ -176,10 +201,15 @@ export fn Scheme.totals(self) -> [Total] {
   @totals
 }
 
-// Whether a derivative is zero in every state, because the quantity appears in the rate of no
-// transformation that changes the form. This gives a solver the Jacobian's sparsity pattern.
+fn Scheme.derivatives_by(self, quantity: Quantity) -> read Derivatives {
+  if quantity is :parameter(_) { @by_parameter } else { @derivatives }
+}
+
+// Whether a derivative is zero in every state and for all values of the parameters, because the
+// quantity appears in the rate of no transformation that changes the form. This gives a solver the
+// Jacobian's sparsity pattern.
 export fn Scheme.is_always_zero(self, partial: Partial) -> Bool fails Problem {
-  @derivatives.find(partial) is none
+  @derivatives_by(partial.quantity).find(partial) is none
 }
 
 // Returns the formula for a form's net rate, in the scheme's notation. Its last line is the
@@ -190,17 +220,20 @@ export fn Scheme.net_rate_formula(self, form: Int) -> Text fails Problem {
 }
 
 // Returns a derivative's formula by the ordinary rules of calculus, laid out as `net_rate_formula`
-// does. It's what `derivatives` evaluates, unless a rate that changes the form has a switch. Then
+// does. It's what the solver is given, unless a rate that changes the form has a switch. Then
 // they agree, apart from rounding, wherever no part of it overflows, underflows or is undefined.
 export fn Scheme.derivative_formula(self, partial: Partial) -> Text fails Problem {
-  printed = @readable else @derivatives
+  readable = if partial.quantity is :parameter(_) { @readable_by_parameter } else { @readable }
+  printed = readable else @derivatives_by(partial.quantity)
   id = printed.find(partial) else return "0"
   formula_text(printed.formulas, id, @names)
 }
 
 // How many doubles the `work` array of the calls below needs. Its contents don't matter, and
 // nothing is kept in it between calls. Each thread needs its own.
-export fn Scheme.work_size(self) -> Size { @derivatives.formulas.nodes.size }
+export fn Scheme.work_size(self) -> Size {
+  max(@derivatives.formulas.nodes.size, @by_parameter.formulas.nodes.size)
+}
 
 // Where a solver has got to. There's an amount for each form. This must never gain a field, which a
 // solver that sets these one at a time would leave unset.
@@ -310,11 +343,52 @@ export fn Scheme.derivatives_with(
   )
 }
 
+// Writes the derivatives of the net rates by the parameters, in columns as the Jacobian is. For n
+// forms, `by_parameter[i + n * j]` is that of form i's net rate with respect to parameter j.
+export fn Scheme.parameter_derivatives(
+  self,
+  state: State,
+  values: [F64],
+  edit work: [F64],
+  edit by_parameter: [F64],
+) fails Problem {
+  spec inputs = @inputs(state, values)
+  claim if succeeds {
+    by_parameter.all(slope => slope.is_finite())
+  } else {
+    identical(by_parameter, old by_parameter)
+  }
+
+  spec n = @forms().size
+  spec has_size = by_parameter.size == n * @parameters().size
+  claim if work.size >= @work_size() {
+    succeeds
+      == (has_size and @kinetics.is_defined_in(inputs) and @by_parameter.are_finite_in(inputs))
+  }
+
+  claim if succeeds { has_size }
+  claim if succeeds {
+    every i in 0..n {
+      every j in 0..@parameters().size {
+        @is_entry(by_parameter[i + n * j], Partial { form: i, quantity: :parameter(j) }, inputs)
+      }
+    }
+  }
+
+  claim never panics
+  claim never allocates
+
+  @by_parameter.write_by_parameter(@kinetics, @inputs(state, values), edit work, edit by_parameter)
+}
+
 // Whether a number is the value of the formula that's kept for the solver, and is 0 if the
 // derivative is listed as always zero.
 spec fn Scheme.is_entry(self, number: F64, partial: Partial, inputs: Inputs) -> Bool {
-  @derivatives.find(partial) returns formula
-    and identical(number, value_or_zero(@derivatives.formulas, formula, inputs))
+  @derivatives_by(partial.quantity).find(partial) returns formula
+    and identical(
+      number,
+      value_or_zero(@derivatives_by(partial.quantity).formulas, formula, inputs),
+    )
     and @is_always_zero(partial) returns is_zero
     and (not is_zero or number == 0.0)
 }

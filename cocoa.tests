@@ -376,7 +376,9 @@ fn Scheme.printed_as_rate(self, quantity: Quantity, form: Int = 1) -> Scheme {
   text = "\n" + @derivative_formula(Partial { form, quantity })
   (definitions, last) = text.cut_last('\n')
   (names, formula) = (@forms.map(named => named.name), last else panic("there's a line break"))
-  Scheme.compile("form {names.join(", ")}{definitions}\nt: {names[0]} -> {names[1]} at {formula}")
+  parameters = @parameters.map(parameter => "\nparameter {parameter.name} = {parameter.value}")
+  declarations = "form {names.join(", ")}{parameters.join("")}{definitions}"
+  Scheme.compile("{declarations}\nt: {names[0]} -> {names[1]} at {formula}")
 }
 
 // Returns the first rate, unless a part of it overflows, underflows or is undefined.
@@ -1020,6 +1022,8 @@ test "the wrong number of values is refused, and so is one that isn't finite, ev
   expect scheme.derivatives_with(state, values, edit work, edit four, edit two) fails problem
     and problem == expected
   expect scheme.dominant_with(state, values, edit work) fails problem and problem == expected
+  expect scheme.parameter_derivatives(state, values, edit work, edit four) fails problem
+    and problem == expected
   expect one == [7.0] and two == [7.0; 2] and four == [7.0; 4]
 }
 
@@ -1170,4 +1174,142 @@ test "in any formula at all, parameters lose only a slope that can't be told" (s
       if not rate.is_borderline(point) { twins.expect_same_slopes(point, may_lose: true) }
     }
   }
+}
+
+fn Scheme.by_parameter_at(self, temperature: F64, amounts: [F64], values: [F64] = []) -> List<F64> {
+  var work = @new_work(), columns = List.filled(@forms.size * @parameters.size, F64.nan())
+  @parameter_derivatives(State { temperature, amounts }, values, edit work, edit columns)
+  columns
+}
+
+// Whether these are alpha's entries, to eight digits. Melt's are their opposites.
+fn has_entries(columns: [F64], expected: [F64]) -> Bool {
+  columns.size == 2 * expected.size and every at, slope in expected {
+    columns[2 * at + 1].is_near(slope, 1e-8 * slope.abs())
+      and columns[2 * at] == -columns[2 * at + 1]
+  }
+}
+
+test "the derivatives by parameters are written in columns" {
+  (scheme, amounts) = (undercooled(), [0.5, 0.5])
+  expect scheme.by_parameter_at(20.0, amounts, [0.1, 25.0]) == [-12.5, 12.5, -0.5, 0.5]
+  expect has_entries(scheme.by_parameter_at(20.0, amounts), [5.445, 0.66])
+  expect scheme.by_parameter_at(20.0, amounts, [0.1, 20.0]) == [0.0; 4]
+
+  var work = scheme.new_work(), output = [7.0; 5]
+  expect scheme.parameter_derivatives(
+    State { temperature: 20.0, amounts },
+    [],
+    edit work,
+    edit output,
+  ) fails :wrong_size
+}
+
+test "with no parameters there's nothing to write, but the rates still have to be finite" {
+  expect freezing("sqrt(alpha)").by_parameter_at(20.0, [1.0, 0.0]) == []
+  expect freezing("sqrt(alpha)").by_parameter_at(20.0, [1.0, -1.0]) fails :rate_not_finite(0)
+}
+
+test "a derivative's formula names the parameters, and holds for other values of them" {
+  (quantity, slope) = each((Quantity.amount(0), 2.5), (Quantity.parameter(1), 0.5))
+  text = undercooled().derivative_formula(Partial { form: 1, quantity })
+  expect text.contains("k") and text.contains("Tm") and not text.contains(".")
+  expect undercooled().printed_as_rate(quantity).rates_at(20.0, [0.5, 0.5], [0.1, 25.0]) == [slope]
+}
+
+test "a derivative by a parameter is always zero if no rate that changes the form mentions it" {
+  scheme = Scheme.compile(optional_pairing)
+  values: List<F64> = each([], [0.3, 7.0])
+  expect scheme.by_parameter_at(20.0, [1.0, 0.5, 0.0], values) == [0.0, -0.5, 0.25, 0.0, 0.0, 0.0]
+
+  (form, at) = (each(0..3), each(0..2))
+  expect scheme.is_always_zero(Partial { form, quantity: :parameter(at) }) == (form == 0 or at == 1)
+}
+
+test "a parameter isn't overlooked because its slope is 0" {
+  scheme = freezing(each("if(T < k, 1, 0)", "off * k", "k^off"), "parameter k = 1, off = 0")
+  expect not scheme.is_always_zero(Partial { form: 1, quantity: :parameter(0) })
+}
+
+test "a parameter that doesn't exist is refused" {
+  partial = Partial { form: 0, quantity: :parameter(each(-1, 2)) }
+  expect undercooled().is_always_zero(partial) fails :no_such_parameter(_)
+  expect undercooled().derivative_formula(partial) fails :no_such_parameter(_)
+}
+
+test "a base of 0 has a slope of 0 by its exponent, and a negative one has none unless that's held" {
+  scheme = freezing("melt * alpha^n", "parameter n = 2")
+  expect has_entries(scheme.by_parameter_at(20.0, [1.0, 0.5]), [-0.173286795])
+  expect scheme.by_parameter_at(20.0, [1.0, 0.0], [each(0.5, 2.0)]) == [0.0; 2]
+  for (alpha, n) in [(-0.001, 2.0), (0.0, 0.0)] {
+    expect scheme.by_parameter_at(20.0, [1.0, alpha], [n]) fails :derivative_not_finite(Partial {
+      form: 0,
+      quantity: :parameter(0),
+    })
+  }
+
+  expect freezing("alpha^max(n, 2)", "parameter n = 1").by_parameter_at(20.0, [1.0, -0.5])
+    == [0.0; 2]
+}
+
+test "Avrami's rate has its slopes, and is flat in pure melt" {
+  scheme = freezing("n * k * melt * max(-ln(melt), 0)^((n - 1) / n)", "parameter k = 0.1, n = 3")
+  expect scheme.rates_at(20.0, [0.5, 0.5])[0].is_near(0.117482965, 1e-9)
+  expect has_entries(scheme.derivatives_at(20.0, [0.5, 0.5]), [0.00897647536, 0.0, 0.0])
+  expect has_entries(scheme.by_parameter_at(20.0, [0.5, 0.5]), [1.17482965, 0.0343766524])
+  expect scheme.derivatives_at(20.0, [1.0, 0.0]) + scheme.by_parameter_at(20.0, [1.0, 0.0])
+    == [0.0; 10]
+}
+
+test "a call can make a switch steep" {
+  scheme = freezing("k * melt / (1 + exp((T - Tm) / w))", "parameter k = 0.2, Tm = 23.3, w = 2")
+  (amounts, values) = ([1.0, 0.0], [0.2, 23.3, 0.02])
+  expect has_entries(scheme.by_parameter_at(23.32, amounts, values), [
+    0.268941421, 1.96611933, 1.96611933,
+  ])
+  expect scheme.derivatives_at(45.0, amounts, values) == [0.0; 6]
+  expect scheme.by_parameter_at(45.0, amounts, values) == [0.0; 6]
+  expect has_entries(scheme.by_parameter_at(5.0, amounts, values), [1.0, 0.0, 0.0])
+
+  text = scheme.derivative_formula(Partial { form: 1, quantity: :parameter(2) })
+  expect text.size < 300 and not ["min", "max", "ln", "if"].any(word => text.contains(word))
+}
+
+test "an infinite slope by a parameter fails only the call for those" {
+  (rate, written, alpha) = each(
+    ("sqrt(k * melt * max(23.3 - T, 0))", 0.2, 0.0),
+    ("melt * sqrt(max(alpha, k))", 0.04, -0.001),
+  )
+
+  scheme = freezing(rate, "parameter k = {written}")
+  expect scheme.derivatives_at(20.0, [1.0, alpha], [0.0]) == [0.0; 6]
+  expect scheme.by_parameter_at(20.0, [1.0, alpha], [0.0]) fails :derivative_not_finite(Partial {
+    form: 0,
+    quantity: :parameter(0),
+  })
+}
+
+test "the parameter that's named is the one whose slope is infinite" {
+  expect freezing("sqrt(j * k * melt)", "parameter j = 1, k = 0")
+    .by_parameter_at(20.0, [1.0, 0.0]) fails :derivative_not_finite(Partial {
+      form: 0,
+      quantity: :parameter(1),
+    })
+}
+
+test "a clamp keeps a root flat by a parameter, unless that's the clamp's limit" {
+  scheme = freezing("sqrt(k * melt * max(23.3 - T, 0))", "parameter k = 0.2")
+  expect scheme.derivatives_at(45.0, [1.0, 0.0]) + scheme.by_parameter_at(45.0, [1.0, 0.0])
+    == [0.0; 8]
+
+  floored = freezing("melt * sqrt(max(alpha, least))", "parameter least = 0.04")
+  expect has_entries(floored.by_parameter_at(20.0, [1.0, -0.001]), [2.5])
+}
+
+test "an infinite slope by an amount doesn't fail the call for parameters" {
+  root =
+    each("k * sqrt(alpha)", "sqrt(k * alpha)", "(alpha / k)^k", "sqrt(alpha / (1 + exp(k * T)))")
+  scheme = freezing("k * melt + {root}", "parameter k = 0.5")
+  expect scheme.derivatives_at(20.0, [1.0, 0.0]) fails :derivative_not_finite(_)
+  expect has_entries(scheme.by_parameter_at(20.0, [1.0, 0.0]), [1.0])
 }

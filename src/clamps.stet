@@ -3,8 +3,8 @@
 // wouldn't be enough to go by: x^2 has one at 0, and its cube root's slope is infinite.
 
 import ./algebra { is_less, is_masked, is_zero, masked, one_of }
-import ./dependence { find_dependences }
-import ./formulas { Binary, Formulas, Id, Node }
+import ./dependence { find_fixed }
+import ./formulas { Binary, Formulas, Id, Node, Quantity }
 
 // The mask is a formula that's 0 wherever a node is held constant and 1 elsewhere, or none if it's
 // always 0. The level is the constant, if there's just one.
@@ -29,14 +29,20 @@ pub Clamps is Operands {
   fn is_nothing(self, edit formulas: Formulas, id: Id) -> Id? { is_zero(edit formulas, id) }
 }
 
-pub fn Clamps.find(edit formulas: Formulas) -> Clamps {
+pub fn Clamps.empty() -> Clamps { Clamps { holds: Map(), fixed: [] } }
+
+// Adds the holds that the slopes of `rates` need to `formulas`, which began as a copy of them.
+pub fn Clamps.find(edit formulas: Formulas, rates: Formulas, quantity: Quantity) -> Clamps {
   claim formulas.extends(old formulas)
 
-  fixed = find_dependences(formulas).map(found => found.is_on_parameters_alone())
-  var clamps = Clamps { holds: Map(), fixed }
-  radicands = formulas.nodes.filter_map(node => radicand(formulas, node))
-  exponents = formulas.nodes.filter_map(node => varying_exponent(formulas, node))
-  for id in formulas.nodes_used_by(radicands + exponents) {
+  var clamps = Clamps { holds: Map(), fixed: find_fixed(rates, quantity) }, operands = List<Id>()
+  for id, node in rates.nodes {
+    if clamps.fixed[id] { continue }
+    if radicand(rates, node) is some(a) { operands.push(a) }
+    if varying_exponent(rates, node) is some(b) { operands.push(b) }
+  }
+
+  for id in formulas.nodes_used_by(operands) {
     if clamps.hold_for(edit formulas, id) is some(hold) { clamps.holds[id] = hold }
   }
 

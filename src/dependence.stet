@@ -1,11 +1,11 @@
 // Finds what each formula depends on. A part that's made of parameters would have been a constant
 // if their values had been written in, and its slopes have to be as good as they'd be then.
 
-import ./formulas { Formulas }
+import ./formulas { Formulas, Quantity }
 
 pub data Dependence { on_state: Bool, on_parameters: Bool, on_condition: Bool }
 
-pub fn Dependence.is_on_parameters_alone(self) -> Bool { @on_parameters and not @on_state }
+fn Dependence.is_on_parameters_alone(self) -> Bool { @on_parameters and not @on_state }
 
 // Whether it would be read as a single number. An `if` never is.
 pub fn Dependence.would_fold(self) -> Bool { @is_on_parameters_alone() and not @on_condition }
@@ -24,4 +24,18 @@ pub fn find_dependences(formulas: Formulas) -> List<Dependence> {
   }
 
   found
+}
+
+// Returns, for each node, whether it counts as a constant in a slope by the quantity, though it
+// isn't one. The answer is the same for the temperature and every amount.
+pub fn find_fixed(formulas: Formulas, quantity: Quantity) -> List<Bool> {
+  if quantity is not :parameter(_) {
+    return find_dependences(formulas).map(found => found.is_on_parameters_alone())
+  }
+
+  is_mentioned = formulas.find_mentions(quantity)
+  List.filled_by(
+    formulas.nodes.size,
+    id => not is_mentioned[id] and formulas.constant_at(id) is none,
+  )
 }

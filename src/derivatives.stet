@@ -6,20 +6,28 @@ import ./formulas { Formulas, Id, Quantity, Inputs, value_or_zero }
 import ./kinetics { Kinetics, Partial, Problem, evaluate }
 import ./switches { Switches }
 
-// The formulas start as a copy of the rates', so that a call for rates alone doesn't pay for these.
-// There's a column for each amount and then one for the temperature, with a row for each form. An
-// entry is none if the derivative is always zero.
-pub type Derivatives { pub readonly formulas: Formulas, columns: List<List<Id?>> }
+// The quantities that one call differentiates by: each amount and then the temperature, or else
+// each parameter.
+pub type Group = state | parameters
+
+// The formulas start as a copy of the rates', so that no other call pays for these. There's a
+// column for each of the group's quantities, with a row for each form. An entry is none if the
+// derivative is always zero.
+pub type Derivatives {
+  pub readonly group: Group,
+  pub readonly formulas: Formulas,
+  columns: List<List<Id?>>,
+}
   where columns.all(
     column => column.all(entry => entry is not some(id) or id < formulas.nodes.size)
   )
-  claim @columns.size == @formulas.form_count + 1
+  claim @columns.size == @group.size(@formulas)
   claim every column in @columns { column.size == @formulas.form_count }
 
 // Whether just those derivatives are listed as always zero whose quantity isn't mentioned.
 pub spec fn Derivatives.lists_zeros_of(self, kinetics: Kinetics) -> Bool {
   @formulas.form_count == kinetics.formulas.form_count and every at, column in @columns {
-    is_column_of(column, kinetics, quantity_of(at, @formulas.form_count))
+    is_column_of(column, kinetics, @group.quantity(at, @formulas.form_count))
   }
 }
 
@@ -29,14 +37,21 @@ spec fn is_column_of(column: [Id?], kinetics: Kinetics, quantity: Quantity) -> B
   }
 }
 
-pub fn Derivatives.new(kinetics: Kinetics, switches: Switches) -> Derivatives {
+pub fn Derivatives.new(kinetics: Kinetics, switches: Switches, group: Group) -> Derivatives {
+  claim result.group == group
   claim result.lists_zeros_of(kinetics) and result.formulas.extends(kinetics.formulas)
 
   form_count = kinetics.formulas.form_count
   var formulas = kinetics.formulas, columns = List<List<Id?>>()
-  clamps = Clamps.find(edit formulas)
-  for column in 0..=form_count {
-    quantity = quantity_of(column, form_count)
+  var clamps = Clamps.empty()
+  for column in 0..group.size(kinetics.formulas) {
+    quantity = group.quantity(column, form_count)
+
+    // The state's quantities all have the same clamps.
+    if column == 0 or group is :parameters {
+      clamps = Clamps.find(edit formulas, kinetics.formulas, quantity)
+    }
+
     slopes = differentiate(edit formulas, kinetics.formulas.nodes.size, quantity, switches, clamps)
     zero = formulas.number(0.0)
 
@@ -50,22 +65,34 @@ pub fn Derivatives.new(kinetics: Kinetics, switches: Switches) -> Derivatives {
     }))
   }
 
-  Derivatives { formulas, columns }
+  Derivatives { group, formulas, columns }
 }
 
-fn quantity_of(column: Size, form_count: Size) -> Quantity {
+fn Group.size(self, formulas: Formulas) -> Int {
+  if self is :parameters { formulas.parameter_count } else { formulas.form_count + 1 }
+}
+
+fn Group.quantity(self, column: Size, form_count: Size) -> Quantity {
+  if self is :parameters { return :parameter(column) }
+
   if column < form_count { :amount(column) } else { :temperature }
 }
 
 // Returns the formula for a derivative, or none if it's always zero.
 pub fn Derivatives.find(self, partial: Partial) -> Id? fails Problem {
+  proved require (partial.quantity is :parameter(_)) == (@group is :parameters)
+
   n = @formulas.form_count
   if not 0 <= partial.form < n { fail :no_such_form(partial.form) }
 
   column = match partial.quantity {
     :amount(form) => if 0 <= form < n { form } else { fail :no_such_form(form) }
     :temperature => n
-    :parameter(at) => fail :no_such_parameter(at)
+    :parameter(at) => if 0 <= at < @formulas.parameter_count {
+      at
+    } else {
+      fail :no_such_parameter(at)
+    }
   }
 
   @columns[column][partial.form]
@@ -90,6 +117,7 @@ pub fn Derivatives.write(
   edit by_amount: [F64],
   edit by_temperature: [F64],
 ) fails Problem {
+  proved require @group is :state
   spec size = @formulas.form_count
   spec has_sizes = by_amount.size == size * size and by_temperature.size == size
   claim if succeeds { has_sizes }
@@ -108,6 +136,42 @@ pub fn Derivatives.write(
   n = @formulas.form_count
   if n.checked_mul(n) != by_amount.size or by_temperature.size != n { fail :wrong_size }
 
+  @work_out(kinetics, inputs, edit work)
+  @gather_columns(n, work, edit by_amount)
+  gather(work, @columns[n], edit by_temperature)
+}
+
+pub fn Derivatives.write_by_parameter(
+  self,
+  kinetics: Kinetics,
+  inputs: Inputs,
+  edit work: [F64],
+  edit by_parameter: [F64],
+) fails Problem {
+  proved require @group is :parameters
+  spec size = @formulas.form_count
+  spec has_size = by_parameter.size == size * @formulas.parameter_count
+  claim if succeeds { has_size }
+  claim if @formulas.extends(kinetics.formulas) and work.size >= @formulas.nodes.size {
+    succeeds == (has_size and kinetics.is_defined_in(inputs) and @are_finite_in(inputs))
+  }
+
+  claim if succeeds {
+    every form in 0..size {
+      every column in 0..@formulas.parameter_count {
+        identical(by_parameter[form + size * column], @value(column, form, inputs))
+      }
+    }
+  }
+
+  if @formulas.form_count.checked_mul(@columns.size) != by_parameter.size { fail :wrong_size }
+
+  @work_out(kinetics, inputs, edit work)
+  @gather_columns(@columns.size, work, edit by_parameter)
+}
+
+// Fills `work` with the value of each formula, and checks that every entry is finite.
+fn Derivatives.work_out(self, kinetics: Kinetics, inputs: Inputs, edit work: [F64]) fails Problem {
   // Where a rate is undefined, its derivative's formula may still give a number, as ln(x)'s does.
   evaluate(@formulas, inputs, edit work)
   kinetics.check_rates(work)
@@ -117,22 +181,42 @@ pub fn Derivatives.write(
     }
 
     if entries.find_where(entry => not value_of(entry, work).is_finite()) is some(form) {
-      fail :derivative_not_finite(Partial { form, quantity: quantity_of(column, n) })
+      quantity = @group.quantity(column, @formulas.form_count)
+      fail :derivative_not_finite(Partial { form, quantity })
+    }
+  }
+}
+
+// Writes the first `count` columns, one after another.
+fn Derivatives.gather_columns(self, count: Size, values: [F64], edit output: [F64]) {
+  proved require count <= @columns.size and output.size == @formulas.form_count * count
+  proved require every column in @columns {
+    every entry in column {
+      entry is not some(id) or id < values.size and values[id].is_finite()
     }
   }
 
-  for column in 0..n {
-    invariant every at in 0..column * n { by_amount[at].is_finite() }
+  claim every value in output { value.is_finite() }
+  claim every column in 0..count {
+    every form in 0..@formulas.form_count {
+      identical(
+        output[form + @formulas.form_count * column],
+        value_of(@columns[column][form], values),
+      )
+    }
+  }
+
+  n = @formulas.form_count
+  for column in 0..count {
+    invariant every at in 0..column * n { output[at].is_finite() }
     invariant every done in 0..column {
       every form in 0..n {
-        identical(by_amount[form + n * done], @value(done, form, inputs))
+        identical(output[form + n * done], value_of(@columns[done][form], values))
       }
     }
 
-    gather(work, @columns[column], edit by_amount[column * n..(column + 1) * n])
+    gather(values, @columns[column], edit output[column * n..(column + 1) * n])
   }
-
-  gather(work, @columns[n], edit by_temperature)
 }
 
 fn value_of(entry: Id?, values: [F64]) -> F64 {

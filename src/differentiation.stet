@@ -48,7 +48,7 @@ pub fn differentiate(
 
     slopes.push(slope)
     if slope is not none and switches.has(id) {
-      slopes[id] = switches.slope(edit formulas, id, slopes, clamps)
+      slopes[id] = switches.slope(edit formulas, id, quantity, slopes, clamps)
     }
   }
 

@@ -8,7 +8,7 @@ import ./algebra {
 }
 import ./clamps { Clamps, Hold, Operands, radicand, varying_exponent }
 import ./dependence { find_dependences }
-import ./formulas { Binary, Formulas, Id, Node }
+import ./formulas { Binary, Formulas, Id, Node, Quantity }
 import ./wide {
   Wide, gap, ln_size, minus, narrow, opposite, over, pick, plus, raised, shifted, times, widen,
   zero,
@@ -158,13 +158,21 @@ pub fn Switches.slope(
   self,
   edit formulas: Formulas,
   rate: Id,
+  quantity: Quantity,
   slopes: [Id?],
   clamps: Clamps,
 ) -> Id? {
   require @has(rate)
 
   var parts = Map<Id, Part>(), holds = Map<Id, Hold>()
-  tame = @tame_conditions(edit formulas, rate)
+
+  // No parameter is tame in its own slope, where it varies.
+  tame = if quantity is :parameter(_) {
+    Map<Id, Id>()
+  } else {
+    @tame_conditions(edit formulas, rate)
+  }
+
   for id in @nodes_of[rate] {
     known = Known { parts, holds, slopes, clamps }
     var part = part_for(edit formulas, formulas.nodes[id], known)

@@ -100,6 +100,8 @@ static void test_derivatives(const cocoa_Scheme *scheme) {
   double expected[] = {-2, 2, 0, 0, -12, 6, 0, 0, 0};
   for (int i = 0; i < 9; i++) EXPECT(by_amount[i] == expected[i]);
   EXPECT(by_temperature[0] == 4 && by_temperature[1] == -4 && by_temperature[2] == 0);
+  EXPECT(cocoa_Scheme_parameter_derivatives(scheme, &state, (cocoa_F64Slice){NULL, 0}, work,
+                                            (cocoa_MutableF64Slice){NULL, 0}).kind == OK);
 
   cocoa_Partial partial = {.form = 2, .quantity = {.kind = cocoa_Quantity_temperature}};
   cocoa_BoolOrProblem is_zero = cocoa_Scheme_is_always_zero(scheme, &partial);
@@ -155,6 +157,11 @@ static void test_parameters(const cocoa_Scheme *scheme) {
   EXPECT(cocoa_Scheme_rates_with(scheme, &state, values, work, rates).kind == OK && rate == 1.25);
   EXPECT(cocoa_Scheme_rates_with(scheme, &state, no_values, work, rates).kind == OK);
   EXPECT(fabs(rate - 1.089) < 1e-12);
+
+  double slopes[4];
+  cocoa_MutableF64Slice by_parameter = {slopes, 4};
+  EXPECT(cocoa_Scheme_parameter_derivatives(scheme, &state, values, work, by_parameter).kind == OK);
+  EXPECT(slopes[0] == -12.5 && slopes[1] == 12.5 && slopes[2] == -0.5 && slopes[3] == 0.5);
   free(work.data);
 }
 
