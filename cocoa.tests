@@ -1,6 +1,7 @@
 import random
 import ./src/drawing {
-  draw_awkward, draw_formula, draw_held, draw_parameters, draw_point, draw_rate, draw_root,
+  draw_awkward, draw_fitted, draw_formula, draw_held, draw_parameters, draw_point, draw_rate,
+  draw_root,
 }
 import ./src/formulas { Quantity }
 import ./src/model { Point, Tree, Variable }
@@ -382,10 +383,10 @@ fn Scheme.printed_as_rate(self, quantity: Quantity, form: Int = 1) -> Scheme {
 }
 
 // Returns the first rate, unless a part of it overflows, underflows or is undefined.
-fn Scheme.rate_in_range(self, temperature: F64, amounts: [F64]) -> F64? {
+fn Scheme.rate_in_range(self, temperature: F64, amounts: [F64], given: [F64] = []) -> F64? {
   formulas = @kinetics.formulas
   var values = @new_work()
-  formulas.evaluate(@inputs(State { temperature, amounts }, []), edit values)
+  formulas.evaluate(@inputs(State { temperature, amounts }, given), edit values)
   for id, node in formulas.nodes {
     can_underflow = match node {
       :unary(:exp, _) => true
@@ -1312,4 +1313,32 @@ test "an infinite slope by an amount doesn't fail the call for parameters" {
   scheme = freezing("k * melt + {root}", "parameter k = 0.5")
   expect scheme.derivatives_at(20.0, [1.0, 0.0]) fails :derivative_not_finite(_)
   expect has_entries(scheme.by_parameter_at(20.0, [1.0, 0.0]), [1.0])
+}
+
+test "any formula has the model's slope by a parameter, or is rightly refused, and so has its text" (
+  seed: u64,
+) {
+  var rng = random.new(seed)
+  for drawn in List.filled_by(4, _ => draw_awkward(edit rng))
+      + [draw_formula(edit rng), draw_rate(edit rng, 1)] {
+    (rate, point) = draw_fitted(edit rng, drawn, draw_point(edit rng))
+    if not rate.double(point).is_finite() { continue }
+
+    scheme =
+      Scheme.compile("form x, y\nparameter p = 7\nt: x -> y at {rate.source().replace("T", "p")}")
+    (amounts, values, expected) =
+      ([point.x, point.y], [point.temperature], rate.slope(point, :temperature))
+    columns = scheme.by_parameter_at(0.0, amounts, values) catch :derivative_not_finite(_) {
+      expect expected.allows(F64.nan())
+      continue
+    }
+
+    expect expected.allows(columns[1])
+    printed = scheme.printed_as_rate(:parameter(0))
+    if not rate.has_switch() {
+      expect printed.rates_at(0.0, amounts, values) == [columns[1]]
+    } else if printed.rate_in_range(0.0, amounts, values) is some(value) {
+      expect expected.allows(value)
+    }
+  }
 }

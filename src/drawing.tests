@@ -235,3 +235,39 @@ pub fn draw_parameters(edit rng: Rng, written: Str) -> Parameterized {
 pub fn Parameterized.statements(self) -> Text {
   List.filled_by(@values.size, at => "parameter p{at} = 7").join("\n")
 }
+
+// Writes the point's temperature into a formula, and lets T stand for one of its numbers instead.
+// The models' slopes by T are then those by a parameter.
+pub fn draw_fitted(edit rng: Rng, formula: Formula, point: Point) -> (Formula, Point) {
+  numbers = formula.numbers()
+  if numbers.is_empty() or rng.chance(0.2) { return (formula, point) }
+
+  chosen = one_of(edit rng, numbers)
+  (formula.swapped(chosen, point.temperature), Point { ..point, temperature: chosen })
+}
+
+fn Formula.numbers(self) -> List<F64> {
+  match self {
+    :number(value) => [value]
+    :variable(_) => []
+    :call(_, a) => a.numbers()
+    :combine(_, a, b) | :if_less(_, _, a, b) => a.numbers() + b.numbers()
+  }
+}
+
+fn Formula.swapped(self, chosen: F64, degrees: F64) -> Formula {
+  match self {
+    :number(value) if value == chosen => temperature
+    :variable(:temperature) => number(degrees)
+    :number(_) | :variable(_) => self
+    :call(function, a) => :call(function, a.swapped(chosen, degrees))
+    :combine(operator, a, b) =>
+      :combine(operator, a.swapped(chosen, degrees), b.swapped(chosen, degrees))
+    :if_less(a, b, c, d) => :if_less(
+      a.swapped(chosen, degrees),
+      b.swapped(chosen, degrees),
+      c.swapped(chosen, degrees),
+      d.swapped(chosen, degrees),
+    )
+  }
+}
