@@ -1342,3 +1342,31 @@ test "any formula has the model's slope by a parameter, or is rightly refused, a
     }
   }
 }
+
+test "what a clamp holds at infinity is flat by every quantity, once the rate brings it back" {
+  gone = each(
+    "exp(n * ln(max(alpha, 0)))",
+    "exp(ln(k) + ln(max(Tm - T, 0)) / n)",
+    "sqrt(k * exp(n * ln(max(alpha, 0))))",
+    "exp(-k * Tm^2 / (T * max(Tm - T, 0)^n))",
+    "1 / (1 + (k / max(alpha, 0))^4)",
+    "1 / (1 + (k / max(alpha, 0))^n)",
+    "1 / (1 + (max(alpha, 0) / k)^-n)",
+    "1 / (1 + exp(k / max(alpha, 0)))",
+  )
+
+  scheme = freezing("melt * (k + {gone})", "parameter k = 0.01, n = {each(0.5, 4, 12)}, Tm = 23.3")
+  (temperature, amounts) = each((23.3, [1.0, 0.0]), (30.0, [1.0, -0.001]))
+  expect has_entries(scheme.derivatives_at(temperature, amounts), [0.01, 0.0, 0.0])
+  expect has_entries(scheme.by_parameter_at(temperature, amounts), [1.0, 0.0, 0.0])
+}
+
+test "a power of a clamped infinity has no slope where it jumps" {
+  scheme = freezing(each("(1 / max(alpha, 0))^(k - 1)", "k^(1 / max(alpha, 0))"), "parameter k = 1")
+  expect scheme.by_parameter_at(20.0, [1.0, 0.0]) fails :derivative_not_finite(_)
+}
+
+test "a clamped quotient that has only overflowed isn't held at infinity" {
+  scheme = freezing("(1 + k / max(alpha, 0)^2)^-0.001", "parameter k = 1")
+  expect has_entries(scheme.by_parameter_at(20.0, [1.0, 1e-200]), [-0.001 * F64(10).pow(-0.4)])
+}

@@ -2,8 +2,8 @@
 // a negative base to its power, though the usual rules give 0 / 0 or 0 times a NaN. A slope of 0
 // wouldn't be enough to go by: x^2 has one at 0, and its cube root's slope is infinite.
 
-import ./algebra { is_less, is_masked, is_zero, masked, one_of }
-import ./dependence { find_fixed }
+import ./algebra { is_infinite, is_less, is_masked, is_zero, masked, one_of }
+import ./dependence { absorbed_by, find_clamped_poles, find_fixed }
 import ./formulas { Binary, Formulas, Id, Node, Quantity }
 
 // The mask is a formula that's 0 wherever a node is held constant and 1 elsewhere, or none if it's
@@ -16,37 +16,47 @@ pub trait Operands {
   is_fixed(self, id: Id) -> Bool  // Whether it counts as a constant, though its value isn't known.
   is_below(self, edit formulas: Formulas, a: Id, b: Id) -> Id
   is_nothing(self, edit formulas: Formulas, id: Id) -> Id?  // This is none if it's never 0.
+  is_at_pole(self, edit formulas: Formulas, id: Id) -> Id?  // This is none if that can't matter.
 }
 
 // The holds that a slope may need, as doubles have them. No other is worked out, since the solver
 // pays for every formula that's added.
-pub type Clamps { holds: Map<Id, Hold>, fixed: List<Bool> }
+pub type Clamps { holds: Map<Id, Hold>, fixed: List<Bool>, pub readonly poles: Set<Id> }
 
 pub Clamps is Operands {
   fn hold(self, id: Id) -> Hold? { @holds.get(id) }
   fn is_fixed(self, id: Id) -> Bool { @fixed[id] }
   fn is_below(self, edit formulas: Formulas, a: Id, b: Id) -> Id { is_less(edit formulas, a, b) }
   fn is_nothing(self, edit formulas: Formulas, id: Id) -> Id? { is_zero(edit formulas, id) }
+
+  fn is_at_pole(self, edit formulas: Formulas, id: Id) -> Id? {
+    if @poles.has(id) { is_infinite(edit formulas, id) } else { none }
+  }
 }
 
-pub fn Clamps.empty() -> Clamps { Clamps { holds: Map(), fixed: [] } }
+// These have no holds until `find` is called.
+pub fn Clamps.new(rates: Formulas) -> Clamps {
+  Clamps { holds: Map(), fixed: [], poles: find_clamped_poles(rates) }
+}
 
-// Adds the holds that the slopes of `rates` need to `formulas`, which began as a copy of them.
-pub fn Clamps.find(edit formulas: Formulas, rates: Formulas, quantity: Quantity) -> Clamps {
+// Works out the holds for slopes by this quantity, in place of any others. Their masks are added to
+// `formulas`, which began as a copy of `rates`.
+pub fn Clamps.find(edit self, edit formulas: Formulas, rates: Formulas, quantity: Quantity) {
   claim formulas.extends(old formulas)
 
-  var clamps = Clamps { holds: Map(), fixed: find_fixed(rates, quantity) }, operands = List<Id>()
+  @holds = Map()
+  @fixed = find_fixed(rates, quantity)
+  var operands = List<Id>()
   for id, node in rates.nodes {
-    if clamps.fixed[id] { continue }
+    if @fixed[id] { continue }
     if radicand(rates, node) is some(a) { operands.push(a) }
     if varying_exponent(rates, node) is some(b) { operands.push(b) }
+    operands.extend(absorbed_by(node).filter(a => @poles.has(a)))
   }
 
   for id in formulas.nodes_used_by(operands) {
-    if clamps.hold_for(edit formulas, id) is some(hold) { clamps.holds[id] = hold }
+    if @hold_for(edit formulas, id) is some(hold) { @holds[id] = hold }
   }
-
-  clamps
 }
 
 // The operand of a root, or of a power that may be one. exp(ln(x) / 3) is a root too.
@@ -88,6 +98,36 @@ pub fn Operands.hold_at_zero(self, edit formulas: Formulas, id: Id) -> Hold? {
   chosen(edit formulas, try @is_nothing(edit formulas, id), Hold { ..hold, level: 0.0 }, none)
 }
 
+// Where a node is held because one of these operands is held at infinity.
+pub fn Operands.hold_by_infinity(self, edit formulas: Formulas, id: Id, operands: [Id]) -> Hold? {
+  var found: Hold? = none
+  for a in operands {
+    if @hold(a) is some(hold) and @is_at_pole(edit formulas, a) is some(condition) {
+      found = any_of(
+        edit formulas,
+        found,
+        chosen(edit formulas, condition, Hold { ..hold, level: none }, none),
+      )
+    }
+  }
+
+  if found is none or formulas.nodes[id] is not :binary(:power, _, _) { return found }
+
+  // Such a power is 1 only as it jumps between 0 and infinity.
+  chosen(edit formulas, formulas.add(:binary(:equal, id, formulas.number(1.0))), none, found)
+}
+
+// Where a node is infinite because it divides by something that's held at 0.
+fn Operands.hold_at_pole(self, edit formulas: Formulas, id: Id) -> Hold? {
+  if formulas.nodes[id] is :binary(:divide, _, a) | :binary(:power, a, _)
+      and @is_at_pole(edit formulas, id) is some(condition) {
+    hold = try @hold_at_zero(edit formulas, a)
+    return chosen(edit formulas, condition, Hold { ..hold, level: none }, none)
+  }
+
+  none
+}
+
 // Works out a node's hold from its operands'. It's none if the node is never held.
 pub fn Operands.hold_for(self, edit formulas: Formulas, id: Id) -> Hold? {
   if @is_fixed(id) { return Hold { mask: none, level: none } }
@@ -102,7 +142,14 @@ pub fn Operands.hold_for(self, edit formulas: Formulas, id: Id) -> Hold? {
     }
     :binary(:min, a, b) => @extreme(edit formulas, :min, a, b)
     :binary(:max, a, b) => @extreme(edit formulas, :max, a, b)
-    :binary(operation, a, b) => @arithmetic(edit formulas, operation, a, b)
+    :binary(operation, a, b) => {
+      by_pole = any_of(
+        edit formulas,
+        @hold_at_pole(edit formulas, id),
+        @hold_by_infinity(edit formulas, id, [a, b]),
+      )
+      any_of(edit formulas, @arithmetic(edit formulas, operation, a, b), by_pole)
+    }
     :choice(condition, a, b) => chosen(edit formulas, condition, @hold(a), @hold(b))
   }
 }

@@ -43,13 +43,13 @@ pub fn Derivatives.new(kinetics: Kinetics, switches: Switches, group: Group) -> 
 
   form_count = kinetics.formulas.form_count
   var formulas = kinetics.formulas, columns = List<List<Id?>>()
-  var clamps = Clamps.empty()
+  var clamps = Clamps.new(kinetics.formulas)
   for column in 0..group.size(kinetics.formulas) {
     quantity = group.quantity(column, form_count)
 
     // The state's quantities all have the same clamps.
     if column == 0 or group is :parameters {
-      clamps = Clamps.find(edit formulas, kinetics.formulas, quantity)
+      clamps.find(edit formulas, kinetics.formulas, quantity)
     }
 
     slopes = differentiate(edit formulas, kinetics.formulas.nodes.size, quantity, switches, clamps)

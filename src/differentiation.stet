@@ -2,6 +2,7 @@
 
 import ./algebra { difference, either, is_zero, magnitude, negated, scaled, sum, with_true_sign }
 import ./clamps { Clamps, Operands, radicand, varying_exponent }
+import ./dependence { absorbed_by }
 import ./formulas { Binary, Formulas, Id, Node, Quantity, Unary }
 import ./switches { Switches }
 
@@ -22,7 +23,7 @@ pub fn differentiate(
     invariant formulas.extends(old formulas)
 
     node = formulas.nodes[id]
-    slope: Id? = match node {
+    var slope: Id? = match node {
       :constant(_) => none
       :input(input) => if input == quantity { formulas.number(1.0) } else { none }
       :unary(operation, a) => {
@@ -44,6 +45,11 @@ pub fn differentiate(
         binary_slope(edit formulas, id, operation, a, b, slope_a, slope_b)
       }
       :choice(condition, a, b) => either(edit formulas, condition, slopes[a], slopes[b])
+    }
+
+    if slope is not none
+        and clamps.hold_by_infinity(edit formulas, id, absorbed_by(node)) is some(hold) {
+      slope = hold.applied_to(edit formulas, slope)
     }
 
     slopes.push(slope)

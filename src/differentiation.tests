@@ -17,7 +17,8 @@ fn differentiated(text: Str, by: Variable) -> Differentiated {
 
   switches = Switches.find(scope.formulas, [id])
   count = scope.formulas.nodes.size
-  clamps = Clamps.find(edit scope.formulas, copy scope.formulas, quantity)
+  var clamps = Clamps.new(scope.formulas)
+  clamps.find(edit scope.formulas, copy scope.formulas, quantity)
   slopes = differentiate(edit scope.formulas, count, quantity, switches, clamps)
   slope = slopes[id] else scope.formulas.number(0.0)
   Differentiated { formulas: scope.formulas, value: id, slope }

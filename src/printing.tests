@@ -41,7 +41,8 @@ test "a formula and its derivative read back as themselves" (tree: Tree) {
   formula = parse_all(edit scope, tree.source())
   switches = Switches.find(scope.formulas, [formula])
   count = scope.formulas.nodes.size
-  clamps = Clamps.find(edit scope.formulas, copy scope.formulas, :amount(0))
+  var clamps = Clamps.new(scope.formulas)
+  clamps.find(edit scope.formulas, copy scope.formulas, :amount(0))
   slopes = differentiate(edit scope.formulas, count, :amount(0), switches, clamps)
   for id in [formula, slopes[formula] else formula] {
     expect read_back(edit scope, text_of(scope, id)) == id

@@ -7,7 +7,7 @@ import ./algebra {
   scaled, sum, with_true_sign,
 }
 import ./clamps { Clamps, Hold, Operands, radicand, varying_exponent }
-import ./dependence { find_dependences }
+import ./dependence { absorbed_by, find_dependences }
 import ./formulas { Binary, Formulas, Id, Node, Quantity }
 import ./wide {
   Wide, gap, ln_size, minus, narrow, opposite, over, pick, plus, raised, shifted, times, widen,
@@ -176,6 +176,11 @@ pub fn Switches.slope(
   for id in @nodes_of[rate] {
     known = Known { parts, holds, slopes, clamps }
     var part = part_for(edit formulas, formulas.nodes[id], known)
+    if known.hold_by_infinity(edit formulas, id, absorbed_by(formulas.nodes[id])) is some(hold) {
+      constant = Part { mantissa: Wide { factor: id } }
+      part = choice(edit formulas, hold.condition(edit formulas), constant, part)
+    }
+
     if id != rate and tame.get(id) is some(condition) {
       part = choice(edit formulas, condition, known.part(edit formulas, id), part)
     }
@@ -259,6 +264,12 @@ Known is Operands {
     if formulas.constant_at(factor) is some(number) and number != 0.0 { return none }
 
     is_zero(edit formulas, factor)
+  }
+
+  fn is_at_pole(self, edit formulas: Formulas, id: Id) -> Id? {
+    if not @clamps.poles.has(id) { return none }
+
+    is_infinite(edit formulas, try @part(edit formulas, id).mantissa.factor)
   }
 }
 
