@@ -1370,3 +1370,29 @@ test "a clamped quotient that has only overflowed isn't held at infinity" {
   scheme = freezing("(1 + k / max(alpha, 0)^2)^-0.001", "parameter k = 1")
   expect has_entries(scheme.by_parameter_at(20.0, [1.0, 1e-200]), [-0.001 * F64(10).pow(-0.4)])
 }
+
+test "a root of the distance to a clamp's own limit is flat by that limit" {
+  cold = each("Tm - min(T, Tm)", "Tm - min(Tm, T)", "max(T, Tm) - T", "max(-T, -Tm) - -Tm")
+  scheme = freezing("sqrt(melt * ({cold})){each("", " / (1 + exp(T - 99))")}", "parameter Tm = 24")
+  expect scheme.by_parameter_at(each(24.0, 45.0), [1.0, 0.0]) == [0.0; 2]
+  expect has_entries(scheme.by_parameter_at(20.0, [1.0, 0.0]), [0.25])
+}
+
+test "a root of a product that a clamp holds at 0 is flat by the parameters of its other factors" (
+  seed: u64,
+) {
+  var rng = random.new(seed)
+  point = Point { ..draw_point(edit rng), temperature: 45.0 }
+  factor = draw_parameters(edit rng, draw_rate(edit rng, 1).source())
+  source = "form x, y\n{factor.statements()}\nparameter n = 1, Tm = 1\nlet factor = {factor.source}"
+  (amounts, values) = ([point.x, point.y], factor.values + [0.5, each(23.3, 45.0)])
+  _ = Scheme.compile("{source}\nt: x -> y at factor")
+      .by_parameter_at(45.0, amounts, values) catch _ {
+    return
+  }
+
+  for root in ["sqrt(held)", "held^n", "exp(n * ln(held))"] {
+    scheme = Scheme.compile("{source}\nlet held = factor * max(Tm - T, 0)\nt: x -> y at {root}")
+    expect scheme.by_parameter_at(45.0, amounts, values).all(slope => slope == 0.0)
+  }
+}

@@ -12,6 +12,7 @@ pub type Hold { mask: Id?, level: F64? }
 
 // What a node's hold is worked out from. A switch compares numbers that a double can't hold.
 pub trait Operands {
+  is_by_parameter(self) -> Bool
   hold(self, id: Id) -> Hold?
   is_fixed(self, id: Id) -> Bool  // Whether it counts as a constant, though its value isn't known.
   is_below(self, edit formulas: Formulas, a: Id, b: Id) -> Id
@@ -21,9 +22,15 @@ pub trait Operands {
 
 // The holds that a slope may need, as doubles have them. No other is worked out, since the solver
 // pays for every formula that's added.
-pub type Clamps { holds: Map<Id, Hold>, fixed: List<Bool>, pub readonly poles: Set<Id> }
+pub type Clamps {
+  holds: Map<Id, Hold>,
+  fixed: List<Bool>,
+  quantity: Quantity,
+  pub readonly poles: Set<Id>,
+}
 
 pub Clamps is Operands {
+  fn is_by_parameter(self) -> Bool { @quantity is :parameter(_) }
   fn hold(self, id: Id) -> Hold? { @holds.get(id) }
   fn is_fixed(self, id: Id) -> Bool { @fixed[id] }
   fn is_below(self, edit formulas: Formulas, a: Id, b: Id) -> Id { is_less(edit formulas, a, b) }
@@ -36,7 +43,7 @@ pub Clamps is Operands {
 
 // These have no holds until `find` is called.
 pub fn Clamps.new(rates: Formulas) -> Clamps {
-  Clamps { holds: Map(), fixed: [], poles: find_clamped_poles(rates) }
+  Clamps { holds: Map(), fixed: [], quantity: :temperature, poles: find_clamped_poles(rates) }
 }
 
 // Works out the holds for slopes by this quantity, in place of any others. Their masks are added to
@@ -45,6 +52,7 @@ pub fn Clamps.find(edit self, edit formulas: Formulas, rates: Formulas, quantity
   claim formulas.extends(old formulas)
 
   @holds = Map()
+  @quantity = quantity
   @fixed = find_fixed(rates, quantity)
   var operands = List<Id>()
   for id, node in rates.nodes {
@@ -148,7 +156,10 @@ pub fn Operands.hold_for(self, edit formulas: Formulas, id: Id) -> Hold? {
         @hold_at_pole(edit formulas, id),
         @hold_by_infinity(edit formulas, id, [a, b]),
       )
-      any_of(edit formulas, @arithmetic(edit formulas, operation, a, b), by_pole)
+      hold = any_of(edit formulas, @arithmetic(edit formulas, operation, a, b), by_pole)
+      if operation is not :subtract or not @is_by_parameter() { return hold }
+
+      any_of(edit formulas, hold, @excess(edit formulas, a, b) else @excess(edit formulas, b, a))
     }
     :choice(condition, a, b) => chosen(edit formulas, condition, @hold(a), @hold(b))
   }
@@ -169,6 +180,19 @@ fn Operands.extreme(self, edit formulas: Formulas, operation: Binary, a: Id, b: 
 
   unbeaten = chosen(edit formulas, @is_below(edit formulas, higher, lower), none, @hold(first))
   any_of(edit formulas, winner, unbeaten)
+}
+
+// max(T, Tm) - Tm is held at 0 wherever max(T - Tm, 0) is, though both its terms move with Tm.
+fn Operands.excess(self, edit formulas: Formulas, clamp: Id, limit: Id) -> Hold? {
+  :binary(operation, a, b) = formulas.nodes[clamp] else return none
+  if operation is not :min | :max or limit != a and limit != b { return none }
+
+  other = if limit == a { b } else { a }
+  (lower, higher) = if operation is :min { (other, limit) } else { (limit, other) }
+  chosen(edit formulas, @is_below(edit formulas, lower, higher), none, Hold {
+    mask: none,
+    level: 0.0,
+  })
 }
 
 fn is_always(hold: Hold?) -> Bool { hold is some(Hold { mask: none, .. }) }

@@ -237,6 +237,8 @@ data Known {
 }
 
 Known is Operands {
+  fn is_by_parameter(self) -> Bool { @clamps.is_by_parameter() }
+
   fn hold(self, id: Id) -> Hold? {
     if @parts.has(id) { @holds.get(id) } else { @clamps.hold(id) }
   }
