@@ -1374,8 +1374,15 @@ test "a clamped quotient that has only overflowed isn't held at infinity" {
 test "a root of the distance to a clamp's own limit is flat by that limit" {
   cold = each("Tm - min(T, Tm)", "Tm - min(Tm, T)", "max(T, Tm) - T", "max(-T, -Tm) - -Tm")
   scheme = freezing("sqrt(melt * ({cold})){each("", " / (1 + exp(T - 99))")}", "parameter Tm = 24")
-  expect scheme.by_parameter_at(each(24.0, 45.0), [1.0, 0.0]) == [0.0; 2]
+  expect scheme.by_parameter_at(each(24.001, 45.0), [1.0, 0.0]) == [0.0; 2]
   expect has_entries(scheme.by_parameter_at(20.0, [1.0, 0.0]), [0.25])
+}
+
+test "at that clamp's tie, the limit alone moves, so the root's slope is infinite" {
+  expect freezing("sqrt(Tm - min(T, Tm))", "parameter Tm = 24")
+    .by_parameter_at(24.0, [1.0, 0.0]) fails :derivative_not_finite(_)
+  expect freezing("sqrt(max(T, Tm) - T)", "parameter Tm = 24").by_parameter_at(24.0, [1.0, 0.0])
+    == [0.0; 2]
 }
 
 test "a root of a product that a clamp holds at 0 is flat by the parameters of its other factors" (

@@ -182,17 +182,16 @@ fn Operands.extreme(self, edit formulas: Formulas, operation: Binary, a: Id, b: 
   any_of(edit formulas, winner, unbeaten)
 }
 
-// max(T, Tm) - Tm is held at 0 wherever max(T - Tm, 0) is, though both its terms move with Tm.
+// max(T, Tm) - Tm is held at 0 wherever Tm wins, though both its terms move with Tm. At a tie only
+// the second does, since a tie is judged alone.
 fn Operands.excess(self, edit formulas: Formulas, clamp: Id, limit: Id) -> Hold? {
   :binary(operation, a, b) = formulas.nodes[clamp] else return none
   if operation is not :min | :max or limit != a and limit != b { return none }
 
   other = if limit == a { b } else { a }
-  (lower, higher) = if operation is :min { (other, limit) } else { (limit, other) }
-  chosen(edit formulas, @is_below(edit formulas, lower, higher), none, Hold {
-    mask: none,
-    level: 0.0,
-  })
+  (lower, higher) = if operation is :min { (limit, other) } else { (other, limit) }
+  limit_wins = @is_below(edit formulas, lower, higher)
+  chosen(edit formulas, limit_wins, Hold { mask: none, level: 0.0 }, none)
 }
 
 fn is_always(hold: Hold?) -> Bool { hold is some(Hold { mask: none, .. }) }
