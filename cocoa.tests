@@ -1075,6 +1075,7 @@ test "a parameter holds a formula flat wherever a constant would" {
     ("(alpha * exp(T))^p", 0.0),
     ("(-melt)^max(alpha, p)", 2.0),
     ("max(-melt * exp(-exp(50 * T)), p)^(2/3)", 0.0),
+    ("sqrt(exp(p * ln(max(alpha, 0))) + exp(-exp(50 * T)))", 0.5),
     ("if(p == 0, 0, melt^(p / p))", 0.0),
   )
 

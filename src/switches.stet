@@ -177,8 +177,8 @@ pub fn Switches.slope(
     known = Known { parts, holds, slopes, clamps }
     var part = part_for(edit formulas, formulas.nodes[id], known)
     if known.hold_by_infinity(edit formulas, id, absorbed_by(formulas.nodes[id])) is some(hold) {
-      constant = Part { mantissa: Wide { factor: id } }
-      part = choice(edit formulas, hold.condition(edit formulas), constant, part)
+      part.drift = cut_off(edit formulas, part.drift, hold)
+      part.growth = cut_off(edit formulas, part.growth, hold)
     }
 
     if id != rate and tame.get(id) is some(condition) {
