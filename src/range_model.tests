@@ -119,7 +119,8 @@ pub fn Formula.has_switch(self) -> Bool {
 }
 
 // Whether it passes through a division by 0, a pole or an exponent that's infinite, or a tie that
-// could go either way. One between a quantity and a number can't.
+// could go either way. One between a quantity and a number can't. A power of a sum that cancels
+// counts too, since all that's left of it is rounding.
 pub fn Formula.is_borderline(self, point: Point) -> Bool {
   match self {
     :number(_) | :variable(_) => false
@@ -127,6 +128,9 @@ pub fn Formula.is_borderline(self, point: Point) -> Bool {
     :combine(:divide, _, b) if b.double(point) == 0.0 => true
     :combine(:power, _, b) if not b.double(point).is_finite() => true
     :combine(:power, _, b) if b.double(point) < 0.0 and not @double(point).is_finite() => true
+    :combine(:power, base, _)
+      if base is :combine(:add | :subtract, a, _)
+        and base.double(point).abs() < 1e-12 * a.double(point).abs() => true
     :combine(:min | :max, :variable(_), :number(_)) => false
     :combine(:min | :max, a, b)
       if a.double(point).is_near(b.double(point), 1e-12 * a.double(point).abs()) => true
