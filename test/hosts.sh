@@ -36,6 +36,50 @@ printf 'form melt, alpha\nfreeze: melt -> alpha at %s\n' \
   '0.2 * melt * sqrt(max(23.3 - T, 0) / (T + 273.15))' > dist/clamp.scheme
 dist/temper dist/clamp.scheme | grep -Eq '^ +80 +18.0 +0.44247 +0.55753 '
 
+printf 'form melt, alpha\nparameter k = 0.02\nfreeze: melt -> alpha at k * melt\n' > dist/fit.scheme
+dist/temper dist/fit.scheme > dist/fit.txt
+grep -Eq '^ +80 +18.0 +0.20193 ' dist/fit.txt
+test "$(tail -n 2 dist/fit.txt)" = "Final melt, by k: -16.1511
+Final alpha, by k: 16.1511"
+
+dist/temper dist/fit.scheme k=0.01 > dist/fit.txt
+grep -Eq '^ +80 +18.0 +0.44935 ' dist/fit.txt
+test "$(tail -n 2 dist/fit.txt)" = "Final melt, by k: -35.9442
+Final alpha, by k: 35.9442"
+
+for settings in j=1 kk=1 =1 k k= k=fast k=0,01 k=nan k=inf k=1e400 k=1e-400 'k=1 k=2'; do
+  status=0
+  dist/temper dist/fit.scheme $settings > dist/fit.txt 2> dist/refusal.txt || status=$?
+  test "$status" = 2
+  test ! -s dist/fit.txt
+  grep -q "^${settings#* }: " dist/refusal.txt
+done
+
+# In a scheme that isn't linear, each derivative agrees with a finite difference to within 1%.
+cat > dist/ripen.scheme <<END
+form melt, alpha, beta
+parameter k = 0.002, Tm = 27, n = 1.5
+freeze: melt -> alpha at k * max(Tm - T, 0)^n * melt
+ripen: alpha -> beta at 0.1 * alpha^n * (0.2 + beta)
+END
+final_beta() { dist/temper dist/ripen.scheme "$1" | awk '$1 == 80 { print $5 }'; }
+expect_slope() {
+  slope=$(dist/temper dist/ripen.scheme | sed -n "s/^Final beta, by $1: //p")
+  ratio="($(final_beta "$1=$3") - $(final_beta "$1=$2")) / ($3 - $2) / $slope"
+  awk "BEGIN { exit !(0.99 < $ratio && $ratio < 1.01) }"
+}
+expect_slope k 0.0019 0.0021
+expect_slope Tm 26.9 27.1
+expect_slope n 1.45 1.55
+
+# An infinite slope by a parameter is reported, after the table.
+printf 'form a, b\nparameter k = 0\nroot: a -> b at sqrt(k) * a\n' > dist/root.scheme
+status=0
+dist/temper dist/root.scheme > dist/fit.txt 2> dist/refusal.txt || status=$?
+test "$status" = 1
+grep -Eq '^ +80 +18.0 +1.00000 ' dist/fit.txt
+grep -qx 'At minute 0.01, the net rate of a has no finite derivative by k.' dist/refusal.txt
+
 printf 'form a, b\nleak: a -> 2 b at 1\n' > dist/leak.scheme
 status=0
 dist/temper dist/leak.scheme 2> dist/leak.txt || status=$?
