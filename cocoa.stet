@@ -55,6 +55,7 @@ pub type Scheme {
   claim @by_parameter.lists_zeros_of(@kinetics)
     and @by_parameter.formulas.extends(@kinetics.formulas)
   claim @derivatives.group is :state and @by_parameter.group is :parameters
+  claim @readable?.group != :parameters and @readable_by_parameter?.group != :state
 
 // `total_too_large` means that one of the conserved totals that were found has a weight that
 // doesn't fit in 64 bits. Another choice of totals might have fitted.
@@ -123,9 +124,10 @@ spec fn is_balanced(draft: Draft) -> Bool {
   every entry in draft.entries { gain_of(entry.transformation, fats_of(draft.forms)) == 0 }
 }
 
-// Whether the scheme has the draft's forms and transformations, and its rates in every state.
+// Whether the scheme has the draft's forms, parameters and transformations, and always its rates.
 spec fn Scheme.is_as_written(self, draft: Draft) -> Bool {
   @forms == draft.forms
+    and identical(@parameters, draft.parameters)
     and @transformations == draft.entries.map(entry => entry.transformation)
     and every inputs: Inputs {
       identical(
@@ -240,6 +242,13 @@ export fn Scheme.work_size(self) -> Size {
 pub data State { temperature: F64, amounts: [F64] }
 
 fn Scheme.inputs(self, state: State, values: [F64]) -> Inputs {
+  claim identical(result.temperature, state.temperature)
+    and identical(result.amounts, state.amounts)
+  claim identical(
+    result.parameters,
+    if values.size == 0 { @parameters().map(parameter => parameter.value) } else { values },
+  )
+
   parameters: [F64] = if values.is_empty() { @written_values } else { values }
   Inputs { temperature: state.temperature, amounts: state.amounts, parameters }
 }

@@ -120,7 +120,12 @@ pub fn Derivatives.write(
   proved require @group is :state
   spec size = @formulas.form_count
   spec has_sizes = by_amount.size == size * size and by_temperature.size == size
-  claim if succeeds { has_sizes }
+  claim if succeeds {
+    has_sizes
+      and by_amount.all(slope => slope.is_finite())
+      and by_temperature.all(slope => slope.is_finite())
+  }
+
   claim if @formulas.extends(kinetics.formulas) and work.size >= @formulas.nodes.size {
     succeeds == (has_sizes and kinetics.is_defined_in(inputs) and @are_finite_in(inputs))
   }
@@ -171,7 +176,8 @@ pub fn Derivatives.write_by_parameter(
 }
 
 // Fills `work` with the value of each formula, and checks that every entry is finite.
-fn Derivatives.work_out(self, kinetics: Kinetics, inputs: Inputs, edit work: [F64]) fails Problem {
+inline fn Derivatives.work_out(self, kinetics: Kinetics, inputs: Inputs, edit work: [F64])
+    fails Problem {
   // Where a rate is undefined, its derivative's formula may still give a number, as ln(x)'s does.
   evaluate(@formulas, inputs, edit work)
   kinetics.check_rates(work)

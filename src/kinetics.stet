@@ -259,7 +259,7 @@ pub fn Kinetics.dominant(self, inputs: Inputs, edit work: [F64]) -> Size? fails 
 }
 
 // Checks what the solver passed, and fills `work` with the value of each formula.
-pub fn evaluate(formulas: Formulas, inputs: Inputs, edit work: [F64]) fails Problem {
+pub inline fn evaluate(formulas: Formulas, inputs: Inputs, edit work: [F64]) fails Problem {
   if inputs.amounts.size != formulas.form_count { fail :wrong_size }
   if inputs.parameters.size != formulas.parameter_count { fail :wrong_size }
   if work.size < formulas.nodes.size { fail :work_too_small }
