@@ -18,7 +18,7 @@ pub fn differentiate(
   require count <= formulas.nodes.size
   claim formulas.extends(old formulas)
 
-  var slopes = List<Id?>()
+  var slopes = List<Id?>.filled(count, none)
   for id in 0..count {
     invariant formulas.extends(old formulas)
 
@@ -47,13 +47,13 @@ pub fn differentiate(
       :choice(condition, a, b) => either(edit formulas, condition, slopes[a], slopes[b])
     }
 
-    if slope is not none
-        and clamps.hold_by_infinity(edit formulas, id, absorbed_by(node)) is some(hold) {
+    if slope is none { continue }
+    if clamps.hold_by_infinity(edit formulas, id, absorbed_by(node)) is some(hold) {
       slope = hold.applied_to(edit formulas, slope)
     }
 
-    slopes.push(slope)
-    if slope is not none and switches.has(id) {
+    slopes[id] = slope
+    if switches.has(id) {
       slopes[id] = switches.slope(edit formulas, id, quantity, slopes, clamps)
     }
   }
