@@ -260,6 +260,40 @@ static void test_large_scheme(size_t n) {
   cocoa_drop_Scheme(&scheme);
 }
 
+// Each step of a chain has a rate constant of its own, and they all share an exponent.
+static void test_many_parameters(size_t n) {
+  char *text;
+  size_t size;
+  FILE *out = open_memstream(&text, &size);
+  EXPECT(out);
+  fprintf(out, "form c0\nparameter order = 2\n");
+  for (size_t i = 1; i < n; i++) {
+    fprintf(out, "form c%zu\nparameter k%zu = %zu\n", i, i, i);
+    fprintf(out, "step%zu: c%zu -> c%zu at k%zu * max(c%zu, 0)^order\n", i, i - 1, i, i, i - 1);
+  }
+  fclose(out);
+
+  cocoa_Scheme scheme = compile(text);
+  cocoa_MutableF64Slice work = new_work(&scheme);
+  double *amounts = malloc((n + 1) * n * sizeof(double));
+  EXPECT(amounts);
+  for (size_t i = 0; i < n; i++) amounts[i] = 0.5;
+
+  cocoa_MutableF64Slice slopes = {amounts + n, n * n};
+  cocoa_State state = {.temperature = 20, .amounts = {amounts, n}};
+  EXPECT(cocoa_Scheme_parameter_derivatives(&scheme, &state, (cocoa_F64Slice){NULL, 0}, work, slopes).kind == OK);
+  for (size_t j = 1; j < n; j++) {
+    for (size_t i = 0; i < n; i++) {
+      EXPECT(fabs(slopes.data[i + n * j] - 0.25 * ((i == j) - (i == j - 1))) < 1e-15);
+    }
+  }
+
+  free(amounts);
+  free(work.data);
+  free(text);
+  cocoa_drop_Scheme(&scheme);
+}
+
 // Compiling this would take many minutes if its cost grew with the square of the rate's length.
 static void test_long_rate_with_a_switch(int terms) {
   char *text;
@@ -295,6 +329,7 @@ int main(void) {
   test_threads_share_a_scheme(&scheme);
   test_deep_formula_on_a_small_stack();
   test_large_scheme(1000);
+  test_many_parameters(1000);
   test_long_rate_with_a_switch(20000);
   cocoa_drop_Scheme(&scheme);
 
