@@ -34,5 +34,6 @@
 - The dominant transformation converts the most fat per unit of time, in either direction, so it may not have the largest rate. Flows are compared as doubles. A tie goes to the transformation that was written first, and none is dominant if no fat is moving.
 - A derivative needn't be truer than the arithmetic of its rate, so a part that rounds to 0 may count as 0 in the derivative too.
 - A rate with a switch has the slope of its formula as written, even where an overflow has made the rate itself 0, as in `1 / ln(1 + exp(u))`.
+- A negative parameter as an amount's exponent may make a switch of a rate that would have none with the number written in. Where that power overflows, the line above then applies.
 - Formulas are evaluated in doubles, in the order written. `max` never gives -0. In a formula's text, parts that are constant appear as their values.
 - If a slope by a parameter isn't finite, the small solver still finishes its table. It then names the form and the parameter, and exits with 1. A bad setting exits with 2.

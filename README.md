@@ -17,7 +17,7 @@ Build the library, and try the small solver that comes with it:
 
 A transformation has a name, whole-number proportions and a rate, which is how many times it runs per unit of time. The rate is just what you write, so include the amounts in it. A negative rate runs it backward.
 
-A formula has numbers, `T`, forms (meaning their amounts), earlier `let` names, `+ - * / ^`, `exp`, `ln`, `sqrt`, `tanh`, `min`, `max` and `if(a < b, then, otherwise)`, whose comparison may also be `<=`, `>`, `>=` or `==`. A statement starts on a new line, and may run over several.
+A formula has numbers, `T`, forms (meaning their amounts), earlier parameters and `let` names, `+ - * / ^`, `exp`, `ln`, `sqrt`, `tanh`, `min`, `max` and `if(a < b, then, otherwise)`, whose comparison may also be `<=`, `>`, `>=` or `==`. A statement starts on a new line, and may run over several.
 
 If a rate or a derivative comes out infinite or undefined, the call fails and says which one. Two habits avoid that:
 - Write `max(alpha, 0)^(2/3)` for a root of an amount that may be 0, where the bare root's slope is infinite.
@@ -61,6 +61,26 @@ A slope smaller than 1e-290 may be given as 0. These slopes can't be told, so th
 
 Derivatives are otherwise rounded as rates are. Subtracting nearly equal numbers loses digits, so `melt * (1 - 1 / (1 + exp(-u)))` and its slope by melt are both 0 from u = 37, and `min` and `max` see a tie between numbers that round alike. And only a switch's exponentials and its divisions by an amount are kept in range: anything else that underflows counts as 0, such as the exponential in `1e200 * exp(-u)`, which has no switch. So does a product of more than 30 small factors, even beside a switch. The rule for a quotient has a subtraction of its own, so the slope of `alpha / (1e-20 + alpha)` at 1 is given as 0.
 
+### Parameters
+A parameter is a number that each call may set, and that you can have derivatives by:
+
+    parameter k = 0.2, Tm = 23.3
+    freeze: melt -> alpha at k * max(Tm - T, 0)^2 * melt
+
+Its written value is a finite formula with no names but functions, such as `2/3`. It can't be a proportion or a form's fat. Printed formulas show it by name, and hold for all its values, so a root or a power may get an `if` for the case of 0.
+
+Rates are exactly those of the scheme with the values written in. So are the derivatives by amounts and temperature, apart from rounding, underflow, the side taken at a tie, and the slopes above that can't be told. There a parameter counts as a constant.
+
+The rules for clamps, ties and switches hold for derivatives by a parameter too, where all that doesn't mention it counts as a constant:
+- `sqrt(k * alpha)` has a slope of 0 by k at alpha = 0, and an infinite one at k = 0 for any positive alpha.
+- A base of 0 has a slope of 0 by a positive exponent. A negative base has none, unless a clamp holds the exponent, so write `max(alpha, 0)^n` if your solver overshoots.
+- What a clamp holds at infinity is flat, as in `1 / (1 + k / max(alpha, 0))` or `exp(n * ln(max(alpha, 0)))`.
+- Under a root, write `max(Tm - T, 0)`. By Tm, a root of `Tm - min(T, Tm)` is refused at the tie, and one of `1 - min(T, Tm) / Tm` beyond it too.
+
+For its printed derivatives and its speed, a rate has a switch if any values of its parameters could give it one.
+
+The small solver takes settings after the scheme, as in `dist/temper my.scheme k=0.01 Tm=24`, and ends with the derivative of each final amount by each parameter. Those are as accurate as its time steps. A jump adds nothing to them, so to fit Tm, use a smooth switch or a clamp, and not `if(T < Tm, k, 0)`.
+
 ## Calling it
 ```c
 #include <stdio.h>
@@ -92,39 +112,63 @@ int main(void) {
 }
 ```
 
+That call uses the parameters' written values. To set them, pass a value for each, in order. An empty slice means the written ones. For the scheme under Parameters:
+
+```c
+double amounts[] = {0.5, 0.5}, guess[] = {0.1, 25}, net[2], slopes[4];
+cocoa_State state = {.temperature = 20, .amounts = {amounts, 2}};
+cocoa_F64Slice values = {guess, 2};
+
+cocoa_NothingOrProblem call =
+    cocoa_Scheme_net_rates_with(scheme, &state, values, work, (cocoa_MutableF64Slice){net, 2});
+if (call.kind == cocoa_NothingOrProblem_ok) printf("%g\n", net[1]);  // 1.25
+
+call = cocoa_Scheme_parameter_derivatives(scheme, &state, values, work, (cocoa_MutableF64Slice){slopes, 4});
+if (call.kind == cocoa_NothingOrProblem_ok) printf("%g %g\n", slopes[1], slopes[3]);  // Alpha's are 12.5 0.5
+
+cocoa_Partial by_Tm = {.form = 1, .quantity = {.kind = cocoa_Quantity_parameter, .parameter = 1}};
+cocoa_BoolOrProblem is_zero = cocoa_Scheme_is_always_zero(scheme, &by_Tm);
+if (is_zero.kind == cocoa_BoolOrProblem_ok) printf("%d\n", is_zero.ok);  // 0
+```
+
 | `cocoa_Scheme_…` | What it gives |
 |-|-|
 | `compile` | A scheme, or a refusal with its reason, line and column |
 | `forms`, `transformations` | Their names, fat and proportions, in the order that they were written |
+| `parameters` | Their names and written values, in the order that they were written |
 | `totals` | The conserved totals, each as a whole-number weight for every form |
 | `rates`, `net_rates` | The rate of each transformation, and how fast each form's amount changes |
 | `derivatives` | The Jacobian of the net rates, **in columns**, and their derivatives by temperature |
 | `dominant` | The transformation that's converting the most fat |
-| `is_always_zero` | Whether a derivative is always zero, for a sparsity pattern |
+| `rates_with`, `net_rates_with`, `derivatives_with`, `dominant_with` | The same, with values for the parameters, for that call alone. They fail on a wrong count, or a value that isn't finite |
+| `parameter_derivatives` | The derivatives of the net rates by the parameters, with **a column for each**. It takes values too |
+| `is_always_zero` | Whether a derivative by an amount, the temperature or a parameter is always zero, for a sparsity pattern |
 | `net_rate_formula`, `derivative_formula` | A formula as text, which you free with `cocoa_drop_Text` |
 
-dist/c/cocoa.h documents each call. Leave `compile` about 1 MB of stack. Threads can share a scheme if each has its own work array. The arrays of one call mustn't overlap: that aborts the process, as running out of memory does.
+dist/c/cocoa.h documents each call. Leave `compile` about 1 MB of stack. Threads can share a scheme if each has its own work array, and each may use its own values. The arrays of one call mustn't overlap: that aborts the process, as running out of memory does.
 
 For the five forms of the example, net rates take about 0.4 µs and derivatives 0.8 µs. The Jacobian grows with the square of the number of forms. For a chain of 1,000 cluster sizes, compiling takes about a second, net rates 40 µs and derivatives 6 ms. Finding the totals of a tangled scheme takes much longer: where each transformation joins four forms at random, it's 0.3 s for 200 forms and about a minute for 1,000.
 
 ## What's proved
-These are about the scheme as it was read. Reading its text is only tested.
-- A scheme is refused for creating or destroying fat exactly when one of its transformations does. One that compiles has the forms, proportions and rate formulas that were read. That a balanced scheme compiles, and isn't refused for the size of a total, is only tested.
+These are about the scheme as it was read. Reading its text is only tested. What's said of a call holds for its `_with` form too, for any values.
+- A scheme is refused for creating or destroying fat exactly when one of its transformations does. One that compiles has the forms, parameters, proportions and rate formulas that were read. That a balanced scheme compiles, and isn't refused for the size of a total, is only tested.
 - However many times a transformation runs, the fat and every reported total stay exactly the same.
 - The totals are independent, and none is missing: any whole-number weights that every transformation conserves are a combination of them, perhaps with fractions.
-- `rates` gives the values of the formulas, in doubles. What each operator and function computes is only tested.
+- `rates` gives the values of the formulas, in doubles, for the parameters' values that it's given, or else the written ones. What each operator and function computes is only tested.
 - Each net rate is the sum of the form's changes times those rates, in doubles. Without rounding, those sums would change neither the fat nor a total. That the rounding is small is only tested, and a solver's amounts can drift by it.
-- If a derivative is listed as always zero, `derivatives` writes 0 for it, and changing that quantity leaves the form's net rate the same to the last bit, wherever `net_rates` gives one.
-- `derivatives` writes each entry in its place, as the value of the formula that the scheme keeps for that form and quantity. That this formula is the true derivative is only tested, and so is all that `derivative_formula` prints.
+- If a derivative is listed as always zero, `derivatives` or `parameter_derivatives` writes 0 for it. Changing that quantity or parameter leaves the form's net rate the same to the last bit, wherever `net_rates_with` gives one. `net_rates` just calls that.
+- `derivatives` and `parameter_derivatives` write each entry in its place, as the value of the formula that the scheme keeps for that form and quantity. That this formula is the true derivative is only tested, and so is all that `derivative_formula` prints.
 - No transformation has a larger flow than the dominant one. A flow is the size of its rate times the fat that one run converts, and that fat is exactly what the growing forms gain and the shrinking ones lose. The fat and the flow are each rounded to a double, so flows that differ only in their last digit may tie or swap. The rounding of the fat is the `big` library's, which isn't proved.
-- `rates`, `net_rates` and `derivatives` write only finite numbers, and leave their outputs alone if they fail. They and `dominant` never panic or allocate.
-- Given arrays of the right sizes, those four calls fail only if an input, a rate, or a net rate, derivative or flow that they work out isn't finite. That a derivative's formula is finite where it should be is only tested.
+- `rates`, `net_rates`, `derivatives` and `parameter_derivatives` write only finite numbers, and leave their outputs alone if they fail. They and `dominant` never panic or allocate.
+- Given arrays of the right sizes, those five calls fail only if an input, a rate, or a net rate, derivative or flow that they work out isn't finite. That a derivative's formula is finite where it should be is only tested.
 
 The rest is only tested, by examples and on generated input:
 - Derivatives have the right values. They're compared with two independent models and with finite differences. One model works in ranges of numbers of any size, so it covers amounts of 0, ties and Arrhenius constants, and says when a slope has to be refused. It pins down over nine in ten of the slopes that are drawn. For the rest, rounding leaves room for more than one answer.
 - A switch has its true slopes wherever the rate is finite, within the limits above, and doesn't hide one that's infinite. Single switches of many shapes, up to a steepness of 5e307, are compared with slopes that were worked out on paper. So are switches that divide by an amount, at every decade down to the smallest double. Rates that combine switches, clamps and amounts of 0, up to a steepness of 1e6, are compared with the model, and are never refused.
 - A root of something that a clamp holds at 0 adds no slope to a rate, and hides none that's infinite. An exponent that a clamp holds gives the slopes of a fixed one. Both are tried on drawn products, quotients, sums and powers of clamps, with and without switches.
 - A printed derivative is the true one, and reads back to exactly the solver's value if there's no switch. The text is read back, and compared with both models and with the slopes on paper.
+- Making numbers into parameters changes no rate, net rate or dominant transformation, and loses no slope, within the limits above. Drawn rates are compared with their twins that have the numbers written in. Slopes by a parameter, and their text, are compared with the model that works in ranges.
+- Threads that share a scheme don't see each other's values. The small solver's derivatives by parameters agree with finite differences.
 - Totals are in lowest terms, and small ones are found for compounds of up to four ingredients. But the totals that are found needn't be the smallest. A tangled scheme of 50 forms can be refused as too large, though totals with weights below 10 would do.
 - A formula that's written as text reads back as the same formula.
 
