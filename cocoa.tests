@@ -1328,7 +1328,7 @@ test "any formula has the model's slope by a parameter, or is rightly refused, a
     scheme =
       Scheme.compile("form x, y\nparameter p = 7\nt: x -> y at {rate.source().replace("T", "p")}")
     (amounts, values, expected) =
-      ([point.x, point.y], [point.temperature], rate.slope(point, :temperature))
+      ([point.x, point.y], [point.temperature], rate.slope_by_parameter(point))
     columns = scheme.by_parameter_at(0.0, amounts, values) catch :derivative_not_finite(_) {
       expect expected.allows(F64.nan())
       continue
@@ -1404,3 +1404,15 @@ test "a root of a product that a clamp holds at 0 is flat by the parameters of i
     expect scheme.by_parameter_at(45.0, amounts, values).all(slope => slope == 0.0)
   }
 }
+
+test "a switch keeps the base of a fitted power in range, as the model has it" {
+  (x, p): (Formula, Formula) = (:variable(:x), :variable(:temperature))
+  rate: Formula = :call(:exp, :combine(:power, :combine(:multiply, x, x), p))
+  slope =
+    freezing("exp((melt * melt)^p)", "parameter p = 0.5").by_parameter_at(20.0, [1e-200, 0.0])[1]
+  expect agrees(slope, 2e-200 * F64(1e-200).ln())
+  expect rate.slope_by_parameter(Point { x: 1e-200, y: 0.0, temperature: 0.5 }).allows(slope)
+}
+
+expect freezing("p^p / ln(max(alpha, p))", "parameter p = 0").by_parameter_at(20.0, [1.0, 0.0])
+  == [0.0; 2]

@@ -139,7 +139,7 @@ pub fn Formula.is_borderline(self, point: Point) -> Bool {
 }
 
 // What a rate's slopes keep in range.
-data Kept { has_switch: Bool, has_pole: Bool }
+data Kept { has_switch: Bool, has_pole: Bool, is_by_parameter: Bool = false }
 
 fn Kept.includes(self, part: Formula) -> Bool {
   @has_switch
@@ -200,7 +200,42 @@ fn Slope.cut_off_by(self, factor: Part) -> Slope {
 }
 
 pub fn Formula.slope(self, point: Point, by: Variable) -> Slope {
-  slope = @part(point, by, Kept { has_switch: @has_switch(), has_pole: @has_pole(true) }).slope
+  @slope_keeping(point, by, Kept { has_switch: @has_switch(), has_pole: @has_pole(true) })
+}
+
+// Here T stands for a parameter.
+pub fn Formula.slope_by_parameter(self, point: Point) -> Slope {
+  has_pole = @has_pole(true) or @has_fitted_power()
+  @slope_keeping(point, :temperature, Kept {
+    has_switch: @has_switch(),
+    has_pole,
+    is_by_parameter: true,
+  })
+}
+
+// Whether some value of that parameter could make a negative power of something that dwindles.
+fn Formula.has_fitted_power(self) -> Bool {
+  match self {
+    :number(_) | :variable(_) => false
+    :call(_, a) => a.has_fitted_power()
+    :combine(:power, a, b) if a.dwindles() and b.constant() is none and b.is_number_once_fitted() =>
+      true
+    :combine(_, a, b) => a.has_fitted_power() or b.has_fitted_power()
+    :if_less(a, b, c, d) => [a, b, c, d].any(part => part.has_fitted_power())
+  }
+}
+
+fn Formula.is_number_once_fitted(self) -> Bool {
+  match self {
+    :number(_) | :variable(:temperature) => true
+    :call(_, a) => a.is_number_once_fitted()
+    :combine(_, a, b) => a.is_number_once_fitted() and b.is_number_once_fitted()
+    :variable(_) | :if_less(_, _, _, _) => false
+  }
+}
+
+fn Formula.slope_keeping(self, point: Point, by: Variable, kept: Kept) -> Slope {
+  slope = @part(point, by, kept).slope
   Slope { ..slope, may_be_refused: slope.may_be_refused or slope.range.size() > 1e305 }
 }
 
@@ -227,7 +262,7 @@ fn Point.moved(self, by: Variable, step: F64) -> Point {
 }
 
 fn Formula.part_by_rules(self, point: Point, by: Variable, kept: Kept) -> Part {
-  rules = Rules { is_wide: kept.includes(self) }
+  rules = Rules { is_wide: kept.includes(self), is_by_parameter: kept.is_by_parameter }
   (value, slope): (Range?, Slope) = match self {
     :variable(variable) if variable == by => (none, Slope { kind: :known, range: around(1.0) })
     :number(_) | :variable(_) => (none, Slope { kind: :absent })
@@ -257,7 +292,7 @@ fn taken(branch: Part, other: Part) -> (Range?, Slope) {
   (branch.value, if is_cut_off { Slope { ..branch.slope, kind: :flat } } else { branch.slope })
 }
 
-data Rules { is_wide: Bool }
+data Rules { is_wide: Bool, is_by_parameter: Bool }
 
 // The chain rule. A factor of none is infinite if the operation `is_singular`, or else unknown.
 fn Rules.chain(self, slope: Slope, factor: Range?, is_singular: Bool = false) -> Slope {
@@ -309,6 +344,11 @@ fn Rules.combine(self, operator: Operator, a: Part, b: Part) -> (Range?, Slope) 
       from_a = @chain(a.slope, b.value).cut_off_by(b)
       (product(a.value, b.value), from_a.plus(@chain(b.slope, a.value).cut_off_by(a)))
     }
+    :divide
+      if @is_by_parameter
+        and b.value is none
+        and b.double.abs() == F64.infinity()
+        and b.slope.kind is :flat => (none, Slope { kind: :flat, may_be_refused: true })
     :divide => {
       value = product(a.value, b.value?.inverse())
       is_pole = b.is_zero() and not b.stays_zero()
