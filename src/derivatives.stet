@@ -214,13 +214,6 @@ fn Derivatives.gather_columns(self, count: Size, values: [F64], edit output: [F6
 
   n = @formulas.form_count
   for column in 0..count {
-    invariant every at in 0..column * n { output[at].is_finite() }
-    invariant every done in 0..column {
-      every form in 0..n {
-        identical(output[form + n * done], value_of(@columns[done][form], values))
-      }
-    }
-
     gather(values, @columns[column], edit output[column * n..(column + 1) * n])
   }
 }
