@@ -1,18 +1,24 @@
 # Notes
 
+## Open question
+- Should the small solver's derivatives of the final amounts allow for when a marked form runs out? A jump adds nothing to a slope, so today they don't. Melt that has run out ends near 0 whatever the rate constant is, but its derivative by that constant keeps the value that it had as it ran out.
+
 ## Rules that must always hold
 1. No scheme that I can run creates or destroys fat, by however little, and a transformation that balances is never refused as if it did.
 2. A total that I'm told is conserved is left unchanged by every transformation, and no conserved total is missing.
 3. If I'm told that a derivative is always zero, changing that quantity or parameter never changes that form's net rate, whatever the parameters' values.
-4. The rates are those of the formulas that I wrote, and the derivatives are the exact derivatives of those rates. I'd rather be refused than be handed a made-up 0, though a slope smaller than 1e-290 may be given as 0.
+4. The rates are those of the formulas that I wrote, or 0 where a transformation is stopped, and the derivatives are the exact derivatives of those rates. I'd rather be refused than be handed a made-up 0, though a slope smaller than 1e-290 may be given as 0.
 5. My solver is never handed a NaN or an infinity as an answer, and a call that fails leaves its output arrays alone.
 6. No transformation converts more fat than the one that I'm told is dominant.
 7. A smooth switch that has gone fully on or off never stops my solver while the rates are finite, unless a slope can't be told. README.md lists those slopes.
 8. A root of a product or quotient that a clamp holds at 0 never stops my solver while the other factors and their slopes are finite.
-9. A slope that's really infinite is refused, and never given as 0, except by the rule for a tie.
-10. A printed derivative is the true derivative of the rates that I wrote, for all values of the parameters.
+9. A slope that's really infinite is refused, and never given as 0, except by the rule for a tie, or where its transformation is stopped.
+10. A printed derivative is the true derivative of the rates that I wrote, with their stops, for all values of the parameters.
 11. Making a number a parameter changes no rate, and loses no derivative by an amount or the temperature, unless that slope can't be told.
 12. One call's values for the parameters never affect another call, and no total depends on them.
+13. A form that's marked `runs out`, and whose amount is 0 or less, never has a negative net rate.
+14. While every marked form's amount is above 0, the rates and their derivatives are those of the scheme without the marks.
+15. A transformation is stopped just where its rate, as written, would lower the amount of a marked form that's at 0 or less. It then adds nothing to any net rate or derivative, and isn't dominant.
 
 ## Other rules that a user would notice
 - There's one kind of fat. A scheme that follows POP, POS and SOS separately gets a conserved total for each, but a transformation that turns one into another isn't refused.
@@ -23,9 +29,11 @@
 - A formula can nest 200 deep, to protect the caller's stack. Its length has no limit.
 - The totals needn't be the smallest, and a scheme is refused if a weight in one of those that were found doesn't fit in 64 bits.
 - A total's weights are in lowest terms, and some may be negative. All the fat may be a combination of the totals, and not one of them.
-- Amounts may be negative, since solvers overshoot.
-- If any transformation's rate isn't finite, all five of the solver's calls fail, even if that transformation changes nothing. The call for derivatives by parameters checks its state and the rates even if there are no parameters.
-- A derivative is listed as always zero only if the quantity or parameter appears in the rate of no transformation that changes the form. So `T - T`, `0 * T` and a step in T aren't listed, and a parameter's written value plays no part. A form that a transformation gives back, such as a seed, isn't changed by it.
+- Amounts may be negative, since solvers overshoot. That goes for a marked form too, and nothing resets it.
+- Like the rest of a statement, `runs out` may be on a later line. The list of forms that C gets doesn't show the mark.
+- Whether a rate is positive, negative or exactly 0 goes by its value in doubles. So one that has underflowed to 0 isn't stopped, and keeps its slopes.
+- If any transformation's rate is undefined, or is infinite and isn't stopped, all five of the solver's calls fail, even if that transformation changes nothing. The call for derivatives by parameters checks its state and the rates even if there are no parameters.
+- A derivative is listed as always zero only if the quantity or parameter appears in the rate of no transformation that changes the form. A marked form counts as appearing in the rate of each transformation that changes it, whichever way that runs. So `T - T`, `0 * T` and a step in T aren't listed, and a parameter's written value plays no part. A form that a transformation gives back, such as a seed, isn't changed by it.
 - The derivative of an `if` is that of the branch that's taken, so a jump adds nothing. Each tie of `min` or `max` is judged alone. It takes the slope of the second argument, or 0 if either argument's slope is plainly 0.
 - A constant 0 counts as held by a clamp, so `sqrt(0 * melt)` is flat. So does a difference of held values that comes to 0 in doubles, such as `23.3 - min(T, 23.3)`.
 - In a slope by an amount or the temperature, a parameter counts as a constant. In a slope by a parameter, so does everything that doesn't mention that one.
