@@ -1,6 +1,6 @@
 // Reads a scheme's text, which has four kinds of statement.
 //
-//     form melt, alpha, pair holds 2
+//     form melt runs out, alpha, pair holds 2
 //     parameter A = 0.3, E = 900
 //     let k = A * exp(-E / T)
 //     pairing: 2 alpha -> pair at k * alpha^2
@@ -10,9 +10,11 @@ import ./balance { Form, Positive, Term, Transformation }
 import ./formula_parser { Scope, digits, is_name_char, parse_name, parse_value, token_start }
 import ./formulas { Formulas, Id }
 
-// A scheme as it's written. Nothing has checked that it balances.
+// A scheme as it's written. Nothing has checked that it balances. `marked` has the position of
+// each form that runs out.
 pub data Draft {
   forms: List<Form>,
+  marked: List<Size>,
   parameters: List<Parameter>,
   entries: List<Entry>,
   formulas: Formulas,
@@ -29,6 +31,7 @@ type Parser {
   scope: Scope,
   forms: List<Form> = [],
   form_positions: Map<Text, Size> = Map(),
+  marked: List<Size> = [],
   parameters: List<Parameter> = [],
   entries: List<Entry> = [],
   transformation_names: Set<Text> = Set(),
@@ -49,6 +52,7 @@ pub fn parse_scheme(text: Str) -> Draft fails scan.ParseError {
   if parser.forms.is_empty() { fail input.error("the scheme has no forms") }
   Draft {
     forms: parser.forms,
+    marked: parser.marked,
     parameters: parser.parameters,
     entries: parser.entries,
     formulas: parser.scope.formulas,
@@ -98,9 +102,19 @@ fn Parser.parse_new_name(self, edit input: Scanner) -> Text {
 fn Parser.parse_form(edit self, edit input: Scanner) {
   name = @parse_new_name(edit input)
   fat = if eat_word(edit input, "holds") { parse_positive(edit input) } else { 1 }
+  if eat_mark(edit input) { @marked.push(@forms.size) }
+
   @scope.names[name] = @scope.formulas.add_form()
   @form_positions[name] = @forms.size
   @forms.push(Form { name, fat })
+}
+
+fn eat_mark(edit input: Scanner) -> Bool {
+  start = token_start(edit input)
+  if not eat_word(edit input, "runs") { return false }
+  if not eat_word(edit input, "out") { fail input.error_at(start, "expected `runs out`") }
+
+  true
 }
 
 fn Parser.parse_parameter(edit self, edit input: Scanner) {

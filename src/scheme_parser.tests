@@ -34,10 +34,11 @@ test "a transformation called holds may follow the forms" {
 }
 
 test "any word of the notation may be a name, whatever comes before it" {
-  word = each("form", "holds", "parameter", "let", "at", "if", "exp", "max", "e")
+  word = each("form", "holds", "runs", "out", "parameter", "let", "at", "if", "exp", "max", "e")
   before = each(
     "form b",
     "form b holds 2",
+    "form b runs out",
     "parameter k = 2",
     "let k = 2",
     "let k = {word}",
@@ -115,3 +116,35 @@ test "a mistake in a parameter is explained, with its line and column" {
 }
 
 expect mistake_in("parameter k = 1\nform a holds k").starts_with("2:14 expected a whole number")
+
+test "a form may be marked as one that runs out" {
+  (text, marked): (Str, List<Size>) = each(
+    ("form melt, alpha", []),
+    ("form melt runs out, alpha, pair holds 2 runs out", [0, 2]),
+    ("form melt\nform alpha runs  # A statement may go on.\n  out", [1]),
+    ("form runs runs out, out runs out", [0, 1]),
+  )
+
+  expect parse_scheme(text).marked == marked
+}
+
+test "the mark is both words, once, and last" {
+  (line, expected) = each(
+    ("form melt runs", "1:11 expected `runs out`"),
+    ("form melt runs outside", "1:11 expected `runs out`"),
+    ("form melt out", "1:11 expected an operator or the end of the line"),
+    ("form melt runs out runs out", "1:20 expected an operator or the end of the line"),
+    ("form pair runs out holds 2", "1:20 expected an operator or the end of the line"),
+    ("parameter k = 1 runs out", "1:17 expected an operator or the end of the line"),
+  )
+
+  expect mistake_in(line + each("", "\n", ", alpha", "\n\nout: melt -> melt at 1")) == expected
+}
+
+test "something that's called runs or out marks nothing" {
+  draft = parse_scheme(
+    each("form melt, alpha\nruns: melt -> alpha at 1", "form runs, out\nout: runs -> out at runs")
+  )
+
+  expect draft.marked.is_empty() and draft.entries.size == 1
+}
