@@ -86,7 +86,7 @@ export fn Scheme.compile(source: [u8]) -> Scheme fails Refusal {
   }
 
   kinetics = Kinetics.new(draft)
-  switches = Switches.find(kinetics.formulas, kinetics.rates)
+  switches = Switches.find(kinetics.formulas, kinetics.written_rates)
   (derivatives, readable) = derive(kinetics, switches, :state)
   (by_parameter, readable_by_parameter) = derive(kinetics, switches, :parameters)
   names = Names.new(

@@ -1416,3 +1416,136 @@ test "a switch keeps the base of a fitted power in range, as the model has it" {
 
 expect freezing("p^p / ln(max(alpha, p))", "parameter p = 0").by_parameter_at(20.0, [1.0, 0.0])
   == [0.0; 2]
+
+// A scheme in which melt freezes at this rate, until it runs out.
+fn running_out(rate: Str, definitions: Str = "") -> Scheme {
+  Scheme.compile("form melt runs out, alpha\n{definitions}\nfreeze: melt -> alpha at {rate}")
+}
+
+fn all_agree(numbers: [F64], expected: [F64]) -> Bool {
+  numbers.size == expected.size and every at, number in numbers { agrees(number, expected[at]) }
+}
+
+// Whether all that the solver gets is 0, and nothing is dominant.
+fn Scheme.is_still(self, temperature: F64, amounts: [F64]) -> Bool {
+  numbers = @rates_at(temperature, amounts)
+    + @net_rates_at(temperature, amounts)
+    + @derivatives_at(temperature, amounts)
+    + @by_parameter_at(temperature, amounts)
+  numbers.all(number => number == 0.0) and @dominant_at(temperature, amounts) is none
+}
+
+test "a transformation stops once a marked form has run out" {
+  scheme = running_out("0.1 * melt^2")
+  expect all_agree(scheme.rates_at(20.0, [0.5, 0.5]), [0.025])
+  expect scheme.has_slopes(20.0, [0.5, 0.5], [0.1, 0.0, 0.0])
+  expect scheme.is_still(20.0, [-0.01, 1.01])
+  expect all_agree(freezing("0.1 * melt^2").rates_at(20.0, [-0.01, 1.01]), [0.00001])
+}
+
+test "a form has run out at 0, and not before" {
+  scheme = running_out("0.02")
+  expect scheme.is_still(20.0, [each(0.0, -0.0, -5e-324, -1e308), 1.0])
+  expect scheme.rates_at(20.0, [5e-324, 1.0]) == [0.02]
+}
+
+test "a rate is stopped by the form that it lowers, whichever way it runs" {
+  scheme = Scheme.compile("""
+    form melt runs out, alpha runs out
+    freeze: melt -> alpha at 0.1 * (melt - alpha) + 0.01 * (23.3 - T)
+    """)
+
+  expect scheme.is_still(3.3, [0.0, 1.0]) and scheme.is_still(43.3, [1.0, 0.0])
+
+  (amounts, rate) = each(([0.0, 1.0], -0.1), ([1.0, 0.0], 0.1))
+  expect all_agree(scheme.rates_at(23.3, amounts), [rate])
+  expect scheme.has_slopes(23.3, amounts, [0.1, -0.1, -0.01])
+}
+
+test "a rate of exactly 0 keeps its slopes, and one that refills a form isn't stopped" {
+  scheme = running_out("0.1 * melt")
+  expect scheme.rates_at(20.0, [0.0, 1.0]) == [0.0]
+  expect scheme.has_slopes(20.0, [0.0, 1.0], [0.1, 0.0, 0.0])
+  expect all_agree(scheme.rates_at(20.0, [-0.01, 1.0]), [-0.001])
+  expect running_out("sqrt(melt)").derivatives_at(20.0, [0.0, 1.0]) fails :derivative_not_finite(_)
+}
+
+test "an infinite rate or slope is stopped, but an undefined rate still fails" {
+  expect running_out(each("0.1 / melt", "1 + sqrt(melt)")).is_still(20.0, [0.0, 1.0])
+  expect running_out("sqrt(melt)").rates_at(20.0, [-0.01, 1.0]) fails :rate_not_finite(0)
+  expect running_out("-0.1 / melt").rates_at(20.0, [0.0, 1.0]) fails :rate_not_finite(0)
+}
+
+test "a seed that's given back stops nothing" {
+  scheme = Scheme.compile("""
+    form melt, alpha, seed runs out
+    seeded: melt + seed -> alpha + seed at 0.1 * melt * (1 + seed)
+    grow: melt + seed -> 2 seed at 0.1 * melt * (1 + seed)
+    """)
+
+  expect scheme.rates_at(20.0, [1.0, 0.0, 0.0]) == [0.1, 0.1]
+}
+
+test "each transformation is judged alone, even while another is making the form" {
+  scheme = Scheme.compile("""
+    form melt, alpha runs out, pair holds 2 runs out
+    freeze: melt -> alpha at 0.1 * melt * (1 + alpha)
+    pairing: 2 alpha -> pair at 0.3 * (1 + alpha - pair)
+    """)
+
+  expect scheme.totals().map(total => total.weights) == [[1, 1, 2]]
+
+  (amounts, rates, net_rates, dominant) = each(
+    ([1.0, 0.0, 0.0], [0.1, 0.0], [-0.1, 0.1, 0.0], 0),
+    ([0.5, 0.5, 0.0], [0.075, 0.45], [-0.075, -0.825, 0.45], 1),
+  )
+
+  expect all_agree(scheme.rates_at(20.0, amounts), rates)
+  expect all_agree(scheme.net_rates_at(20.0, amounts), net_rates)
+  expect scheme.dominant_at(20.0, amounts) == dominant
+}
+
+test "a call's values decide whether a rate is stopped, in a printed formula too" {
+  scheme = running_out("k * melt^2", "parameter k = 0.1")
+  (amounts, k, rate, by_k) = each(
+    ([-0.01, 1.01], 0.1, 0.0, 0.0),
+    ([-0.01, 1.01], -0.1, -0.00001, 0.0001),
+    ([0.5, 0.5], 0.1, 0.025, 0.25),
+  )
+
+  expect scheme.is_still(20.0, [-0.01, 1.01])
+  expect all_agree(scheme.rates_at(20.0, amounts, [k]), [rate])
+  expect has_entries(scheme.by_parameter_at(20.0, amounts, [k]), [by_k])
+  expect all_agree(scheme.printed_as_rate(:parameter(0)).rates_at(20.0, amounts, [k]), [by_k])
+}
+
+test "a stop is printed as an if" {
+  scheme = running_out("k * melt^2", "parameter k = 0.1")
+  stop = "if(0 < k * melt^2, melt, 1) <= 0"
+  expect scheme.net_rate_formula(1) == "if({stop}, 0, k * melt^2)"
+  expect scheme.derivative_formula(Partial { form: 1, quantity: :parameter(0) })
+    == "if({stop}, 0, melt^2)"
+}
+
+test "a net rate depends on a marked form that can stop it, but not on a marked seed" {
+  scheme = Scheme.compile("form a runs out, b, seed runs out\nt: a + seed -> b + seed at 0.02")
+  expect scheme.pattern() == ["x000", "x000", "0000"]
+}
+
+test "a marked form's steep switch keeps its slopes" {
+  scheme = running_out("0.2 * (1 + melt) / (1 + exp((T - 23.3) / 0.02))")
+  expect scheme.derivatives_at(45.0, [each(1.0, 0.0), 0.0]) == [0.0; 6]
+  expect scheme.has_slopes(23.3, [1.0, 0.0], [0.1, 0.0, -5.0])
+  expect scheme.is_still(23.3, [0.0, 1.0])
+}
+
+test "a mark that's incomplete, repeated or out of place is malformed" {
+  text = each("form melt runs", "form melt runs out runs out", "form pair runs out holds 2")
+  expect Scheme.compile(text) fails Refusal { reason: :malformed, line: 1, .. }
+}
+
+test "a scheme may still call something runs or out" {
+  text =
+    each("form melt, alpha\nruns: melt -> alpha at 1", "form runs, out\nout: runs -> out at runs")
+  expect Scheme.compile(text).net_rates_at(20.0, [1.0, 0.0]) == [-1.0, 1.0]
+}

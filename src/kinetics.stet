@@ -3,6 +3,7 @@
 import ./balance { Form, Transformation, fat_moved_by, is_rounded, net_rate_of }
 import ./formulas { Formulas, Id, Quantity, Inputs, value_or_zero }
 import ./scheme_parser { Draft }
+import ./stops { add_stop }
 
 // The derivative of a form's net rate with respect to a quantity.
 pub data Partial { form: Int, quantity: Quantity }
@@ -20,8 +21,10 @@ pub type Problem =
   | derivative_not_finite(Partial)
   | no_such_parameter(Int)
 
+// The rates are the written ones with their stops.
 pub type Kinetics {
   pub readonly formulas: Formulas,
+  pub readonly written_rates: List<Id>,
   pub readonly rates: List<Id>,
   pub readonly net_rates: List<Id>,
   fat_converted: List<F64>,
@@ -73,20 +76,25 @@ pub fn Kinetics.new(draft: Draft) -> Kinetics {
   }
 
   transformations = draft.entries.map(entry => entry.transformation)
-  rates = draft.entries.map(entry => entry.rate)
-  var formulas = draft.formulas, net_rates = List<Id>()
+  written_rates = draft.entries.map(entry => entry.rate)
+  var formulas = draft.formulas, rates = List<Id>(), net_rates = List<Id>()
+  for entry in draft.entries {
+    rates.push(add_stop(edit formulas, entry.transformation, entry.rate, draft.marked))
+  }
+
+  spec with_stops = formulas
   for form in 0..draft.forms.size {
-    invariant formulas.extends(draft.formulas) and net_rates.size == form
+    invariant formulas.extends(with_stops) and net_rates.size == form
     invariant every id in net_rates { id < formulas.nodes.size }
     invariant every inputs: Inputs {
-      identical(formulas.values(rates, inputs), draft.formulas.values(rates, inputs))
+      identical(formulas.values(rates, inputs), with_stops.values(rates, inputs))
     }
 
     invariant every inputs: Inputs {
       every done, id in net_rates {
         is_same(
           formulas.value(id, inputs),
-          net_rate_of(transformations, draft.formulas.values(rates, inputs), done),
+          net_rate_of(transformations, with_stops.values(rates, inputs), done),
         )
       }
     }
@@ -95,7 +103,7 @@ pub fn Kinetics.new(draft: Draft) -> Kinetics {
   }
 
   fat_converted = transformations.map(transformation => transformation.fat_converted(draft.forms))
-  Kinetics { formulas, rates, net_rates, fat_converted }
+  Kinetics { formulas, written_rates, rates, net_rates, fat_converted }
 }
 
 fn add_net_rate(
