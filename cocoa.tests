@@ -374,7 +374,12 @@ fn Scheme.has_slopes(self, temperature: F64, amounts: [F64], expected: [F64]) ->
 
 // A scheme whose rate is the printed formula for a derivative of a form's net rate.
 fn Scheme.printed_as_rate(self, quantity: Quantity, form: Int = 1) -> Scheme {
-  text = "\n" + @derivative_formula(Partial { form, quantity })
+  @with_rate(@derivative_formula(Partial { form, quantity }))
+}
+
+// A scheme with these forms and parameters, and no marks, whose rate is a printed formula.
+fn Scheme.with_rate(self, printed: Str) -> Scheme {
+  text = "\n" + printed
   (definitions, last) = text.cut_last('\n')
   (names, formula) = (@forms.map(named => named.name), last else panic("there's a line break"))
   parameters = @parameters.map(parameter => "\nparameter {parameter.name} = {parameter.value}")
@@ -1548,4 +1553,71 @@ test "a scheme may still call something runs or out" {
   text =
     each("form melt, alpha\nruns: melt -> alpha at 1", "form runs, out\nout: runs -> out at runs")
   expect Scheme.compile(text).net_rates_at(20.0, [1.0, 0.0]) == [-1.0, 1.0]
+}
+
+// What a call gave.
+type Outcome = numbers(List<F64>) | refused(Problem)
+
+fn outcome_of(call: fn() -> List<F64> fails Problem) -> Outcome {
+  :numbers(call() catch problem { return :refused(problem) })
+}
+
+// What each of the solver's calls gives, and then each of a form's printed formulas.
+fn Scheme.outcomes(self, state: State, values: [F64], form: Int) -> List<Outcome> {
+  (temperature, amounts) = (state.temperature, state.amounts)
+  quantities = [Quantity.amount(0), :amount(1), :amount(2), :temperature, :parameter(0)]
+  printed = [@with_rate(@net_rate_formula(form))]
+    + quantities.map(quantity => @printed_as_rate(quantity, form))
+
+  solver: List<Outcome> = [
+    outcome_of(() => @rates_at(temperature, amounts, values)),
+    outcome_of(() => @net_rates_at(temperature, amounts, values)),
+    outcome_of(() => @derivatives_at(temperature, amounts, values)),
+    outcome_of(() => @by_parameter_at(temperature, amounts, values)),
+    outcome_of(() => [F64(@dominant_at(temperature, amounts, values) else -1)]),
+  ]
+
+  // Where a rate fails the call, a derivative's text needn't mean anything.
+  if solver[0] is :refused(_) { return solver }
+
+  solver + printed.map(scheme => outcome_of(() => scheme.rates_at(temperature, amounts, values)))
+}
+
+test "a marked scheme answers as it would with no marks, and 0 for each rate that's stopped" (
+  steps: [Step; 2],
+  seed: u64,
+) {
+  var rng = random.new(seed)
+  is_marked = List.filled_by(3, _ => rng.chance(0.7))
+  rates = [draw_rate(edit rng, 1), draw_awkward(edit rng)]
+  drawn = draw_parameters(edit rng, "let a = {rates[0].source()}\nlet b = {rates[1].source()}")
+  definitions = "{drawn.statements()}\nparameter sign = 1\n{drawn.source}\n"
+  marks = is_marked.map(is_so => if is_so { " runs out" } else { "" })
+  written = ["sign * a", "b"]
+  marked = Scheme.compile(
+    "form x{marks[0]}, y{marks[1]}, z holds 2{marks[2]}\n{definitions}"
+      + steps[0].source("first", written[0])
+      + steps[1].source("second", written[1])
+  )
+
+  for _ in 0..4 {
+    (point, sign) = (draw_point(edit rng), if rng.chance(0.5) { 1.0 } else { -1.0 })
+    amounts = [point.x, point.y, draw_point(edit rng).x]
+    var source = "form x, y, z holds 2\n{definitions}"
+    for at, rate in [sign * rates[0].double(point), rates[1].double(point)] {
+      is_stopped = [0, 1, 2].any(form => {
+        is_marked[form] and amounts[form] <= 0.0 and steps[at].changes()[form] * rate < 0.0
+      })
+
+      source.add(steps[at].source("step{at}", if is_stopped { "0" } else { written[at] }))
+    }
+
+    (state, values) = (State { temperature: point.temperature, amounts }, drawn.values + [sign])
+    form = rng.below(3)
+    outcomes = marked.outcomes(state, values, form)
+    expect outcomes == Scheme.compile(source).outcomes(state, values, form)
+    if outcomes[1] is :numbers(net_rates) {
+      expect [0, 1, 2].all(at => not is_marked[at] or amounts[at] > 0.0 or net_rates[at] >= 0.0)
+    }
+  }
 }
