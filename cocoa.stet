@@ -13,6 +13,7 @@ import ./src/formulas { Formulas, Id, Inputs, Quantity, value_or_zero }
 import ./src/kinetics { Kinetics, Partial, Problem }
 import ./src/printing { Names, formula_text }
 import ./src/scheme_parser { Draft, Parameter, parse_scheme }
+import ./src/stops { amount_of, lowers, stopped_rate }
 import ./src/switches { Switches }
 import ./src/totals { Total, are_complete, are_independent, conserved_totals }
 
@@ -20,6 +21,7 @@ import ./src/totals { Total, are_complete, are_independent, conserved_totals }
 // parameters and transformations are numbered from 0, in the order that they're written.
 pub type Scheme {
   forms: List<Form>,
+  marked: List<Size>,  // The forms that run out.
   parameters: List<Parameter>,
   written_values: List<F64>,
   transformations: List<Transformation>,
@@ -51,6 +53,8 @@ pub type Scheme {
     and are_complete(@totals, @forms.size, @transformations)
   claim @kinetics.formulas.form_count == @forms.size
   claim @kinetics.follows(@transformations) and @kinetics.weighs(@transformations, @forms)
+  claim every form in @marked { form < @forms.size }
+  claim @kinetics.stops(@transformations, @marked)
   claim @derivatives.lists_zeros_of(@kinetics) and @derivatives.formulas.extends(@kinetics.formulas)
   claim @by_parameter.lists_zeros_of(@kinetics)
     and @by_parameter.formulas.extends(@kinetics.formulas)
@@ -96,6 +100,7 @@ export fn Scheme.compile(source: [u8]) -> Scheme fails Refusal {
   )
   Scheme {
     forms: draft.forms,
+    marked: draft.marked,
     parameters: draft.parameters,
     written_values: draft.parameters.map(parameter => parameter.value),
     transformations,
@@ -124,14 +129,15 @@ spec fn is_balanced(draft: Draft) -> Bool {
   every entry in draft.entries { gain_of(entry.transformation, fats_of(draft.forms)) == 0 }
 }
 
-// Whether the scheme has the draft's forms, parameters and transformations, and always its rates.
+// Whether the scheme has the draft's forms, marks, parameters, transformations and written rates.
 spec fn Scheme.is_as_written(self, draft: Draft) -> Bool {
   @forms == draft.forms
+    and @marked == draft.marked
     and identical(@parameters, draft.parameters)
     and @transformations == draft.entries.map(entry => entry.transformation)
     and every inputs: Inputs {
       identical(
-        @kinetics.rates_in(inputs),
+        @kinetics.written_rates_in(inputs),
         draft.formulas.values(draft.entries.map(entry => entry.rate), inputs),
       )
     }
@@ -253,14 +259,15 @@ fn Scheme.inputs(self, state: State, values: [F64]) -> Inputs {
   Inputs { temperature: state.temperature, amounts: state.amounts, parameters }
 }
 
-// Writes each transformation's rate, which is how many times it runs per unit of time. Here and
-// below, `values` has a number for each parameter, for this call alone, or is empty for the written
-// ones.
+// Writes each transformation's rate, which is how many times it runs per unit of time. That's 0 if
+// it would lower a form that has run out. Here and below, `values` has a number for each parameter,
+// for this call alone, or is empty for the written ones.
 export fn Scheme.rates_with(self, state: State, values: [F64], edit work: [F64], edit rates: [F64])
     fails Problem {
   spec inputs = @inputs(state, values)
   claim if succeeds { rates.all(rate => rate.is_finite()) } else { identical(rates, old rates) }
   claim if succeeds { identical(rates, @kinetics.rates_in(inputs)) }
+  claim if succeeds { @are_rates(rates, inputs) }
   claim if work.size >= @work_size() and rates.size == @transformations().size {
     succeeds == @kinetics.is_defined_in(inputs)
   }
@@ -269,6 +276,18 @@ export fn Scheme.rates_with(self, state: State, values: [F64], edit work: [F64],
   claim never allocates
 
   @kinetics.write_rates(@inputs(state, values), edit work, edit rates)
+}
+
+// Whether these are the written rates with their stops, and just the written rates while every
+// marked form has some left.
+spec fn Scheme.are_rates(self, rates: [F64], inputs: Inputs) -> Bool {
+  written = @kinetics.written_rates_in(inputs)
+  rates.size == @transformations.size
+    and written.size == rates.size
+    and every at, transformation in @transformations {
+      identical(rates[at], stopped_rate(transformation, written[at], @marked, inputs))
+    }
+    and (identical(rates, written) or any form in @marked { amount_of(form, inputs) <= 0.0 })
 }
 
 // Writes how fast each form's amount changes. These are the right-hand sides for a solver.
@@ -292,6 +311,10 @@ export fn Scheme.net_rates_with(
     }
   }
 
+  claim if succeeds {
+    every form in @marked { @is_spared(form, net_rates, inputs) }
+  }
+
   claim if work.size >= @work_size() and net_rates.size == @forms().size {
     succeeds
       == (@kinetics.is_defined_in(inputs) and every form in 0..@forms().size {
@@ -303,6 +326,17 @@ export fn Scheme.net_rates_with(
   claim never allocates
 
   @kinetics.write_net_rates(@inputs(state, values), edit work, edit net_rates)
+  prove every form in @marked { @is_spared(form, net_rates, inputs) } by {
+    gains_add_up(@transformations, @kinetics.rates_in(inputs), form)
+  }
+}
+
+// Whether a form isn't lowered if it has run out. The prover doesn't know that a double keeps the
+// sign of a change beyond 64 bits, which takes a form that's repeated on one side. A test has that.
+spec fn Scheme.is_spared(self, form: Int, net_rates: [F64], inputs: Inputs) -> Bool {
+  amount_of(form, inputs) > 0.0
+    or net_rates.get(form) is some(rate) and rate >= 0.0
+    or any transformation in @transformations { not has_64_bits(change_of(transformation, form)) }
 }
 
 // Writes the derivatives of the net rates. For n forms, `by_amount` is the n by n Jacobian in

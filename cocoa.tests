@@ -1621,3 +1621,10 @@ test "a marked scheme answers as it would with no marks, and 0 for each rate tha
     }
   }
 }
+
+test "a form that has run out isn't lowered by a change that's beyond 64 bits" {
+  n = Int.max_value()
+  scheme = Scheme.compile("form a runs out, b\nt: {n} a + {n} a -> {n} b + {n} b at T")
+  expect scheme.is_still(1.0, [0.0, 1.0])
+  expect scheme.net_rates_at(-1.0, [0.0, 1.0]) == [2.0 * F64(n), -2.0 * F64(n)]
+}

@@ -3,7 +3,7 @@
 import ./balance { Form, Transformation, fat_moved_by, is_rounded, net_rate_of }
 import ./formulas { Formulas, Id, Quantity, Inputs, value_or_zero }
 import ./scheme_parser { Draft }
-import ./stops { add_stop }
+import ./stops { add_stop, have_amounts, stopped_rate }
 
 // The derivative of a form's net rate with respect to a quantity.
 pub data Partial { form: Int, quantity: Quantity }
@@ -41,6 +41,36 @@ pub spec fn Kinetics.weighs(self, transformations: [Transformation], forms: [For
 
 pub spec fn Kinetics.rates_in(self, inputs: Inputs) -> [F64] { @formulas.values(@rates, inputs) }
 
+pub spec fn Kinetics.written_rates_in(self, inputs: Inputs) -> [F64] {
+  @formulas.values(@written_rates, inputs)
+}
+
+// Whether each rate is the written one, or 0 where one of these forms stops it.
+pub spec fn Kinetics.stops(self, transformations: [Transformation], marked: [Size]) -> Bool {
+  are_stopped(@formulas, @rates, @written_rates, transformations, marked)
+}
+
+spec fn are_stopped(
+  formulas: Formulas,
+  rates: [Id],
+  written_rates: [Id],
+  transformations: [Transformation],
+  marked: [Size],
+) -> Bool {
+  rates.size == transformations.size
+    and written_rates.size == transformations.size
+    and every inputs: Inputs {
+      every at, transformation in transformations {
+        if have_amounts(marked, inputs) {
+          identical(
+            formulas.value(rates[at], inputs),
+            stopped_rate(transformation, formulas.value(written_rates[at], inputs), marked, inputs),
+          )
+        }
+      }
+    }
+}
+
 // Whether there's a finite number for each quantity, and every rate is finite there.
 pub spec fn Kinetics.is_defined_in(self, inputs: Inputs) -> Bool {
   inputs.amounts.size == @formulas.form_count
@@ -65,23 +95,22 @@ spec fn is_same(a: F64, b: F64) -> Bool { a == b or a.is_nan() and b.is_nan() }
 
 pub fn Kinetics.new(draft: Draft) -> Kinetics {
   require draft.entries.all(entry => entry.rate < draft.formulas.nodes.size)
+  require draft.marked.all(form => form < draft.forms.size)
   spec written = draft.entries.map(entry => entry.transformation)
   claim result.formulas.form_count == draft.forms.size
   claim result.follows(written) and result.weighs(written, draft.forms)
+  claim result.stops(written, draft.marked)
   claim every inputs: Inputs {
     identical(
-      result.rates_in(inputs),
+      result.written_rates_in(inputs),
       draft.formulas.values(draft.entries.map(entry => entry.rate), inputs),
     )
   }
 
   transformations = draft.entries.map(entry => entry.transformation)
   written_rates = draft.entries.map(entry => entry.rate)
-  var formulas = draft.formulas, rates = List<Id>(), net_rates = List<Id>()
-  for entry in draft.entries {
-    rates.push(add_stop(edit formulas, entry.transformation, entry.rate, draft.marked))
-  }
-
+  var formulas = draft.formulas, net_rates = List<Id>()
+  rates = add_stops(edit formulas, transformations, written_rates, draft.marked)
   spec with_stops = formulas
   for form in 0..draft.forms.size {
     invariant formulas.extends(with_stops) and net_rates.size == form
@@ -104,6 +133,28 @@ pub fn Kinetics.new(draft: Draft) -> Kinetics {
 
   fat_converted = transformations.map(transformation => transformation.fat_converted(draft.forms))
   Kinetics { formulas, written_rates, rates, net_rates, fat_converted }
+}
+
+fn add_stops(
+  edit formulas: Formulas,
+  transformations: [Transformation],
+  written_rates: [Id],
+  marked: [Size],
+) -> List<Id> {
+  proved require written_rates.size == transformations.size
+    and every id in written_rates { id < formulas.nodes.size }
+  claim formulas.extends(old formulas) and every id in result { id < formulas.nodes.size }
+  claim are_stopped(formulas, result, written_rates, transformations, marked)
+
+  var rates = List<Id>()
+  for at, transformation in transformations {
+    invariant formulas.extends(old formulas) and every id in rates { id < formulas.nodes.size }
+    invariant are_stopped(formulas, rates, written_rates[..at], transformations[..at], marked)
+
+    rates.push(add_stop(edit formulas, transformation, written_rates[at], marked))
+  }
+
+  rates
 }
 
 fn add_net_rate(

@@ -204,6 +204,37 @@ pub proof fn fat_gained_is_fat_lost(scheme: Scheme, transformation: Transformati
   )
 }
 
+// If no transformation lowers a form, then neither does their sum in doubles.
+proof fn gains_add_up(transformations: [Transformation], rates: [F64], form: Int) {
+  claim if transformations.size <= rates.size and every at, transformation in transformations {
+    has_64_bits(change_of(transformation, form))
+      and not lowers(change_of(transformation, form), rates[at])
+  } {
+    not (net_rate_of(transformations, rates, form) < 0.0)
+  }
+
+  if transformations.last() is some(last) and has_64_bits(change_of(last, form)) {
+    at = transformations.size - 1
+    gains_add_up(transformations[..at], rates, form)
+    gain_is_added(
+      net_rate_of(transformations[..at], rates, form),
+      change_of(last, form),
+      rates.get(at) else F64.nan(),
+    )
+  }
+}
+
+proof fn gain_is_added(sum: F64, change: Int, rate: F64) {
+  require has_64_bits(change)
+  claim sum < 0.0 or change == 0 or lowers(change, rate) or not (sum + F64(change) * rate < 0.0)
+
+  prove if change > 0 { F64(change) > 0.0 }
+  prove if change < 0 { F64(change) < 0.0 }
+  prove change == 0 or lowers(change, rate) or not (F64(change) * rate < 0.0)
+}
+
+spec fn has_64_bits(change: Int) -> Bool { Int.min_value() <= change <= Int.max_value() }
+
 // If a derivative is listed as always zero, then changing its quantity, by however much, leaves the
 // form's net rate the same to the last bit, whatever the parameters' values are.
 pub fn always_zero_means_no_dependence(

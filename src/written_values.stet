@@ -7,6 +7,7 @@ export fn Scheme.rates(self, state: State, edit work: [F64], edit rates: [F64]) 
   spec inputs = @inputs(state, [])
   claim if succeeds { rates.all(rate => rate.is_finite()) } else { identical(rates, old rates) }
   claim if succeeds { identical(rates, @kinetics.rates_in(inputs)) }
+  claim if succeeds { @are_rates(rates, inputs) }
   claim if work.size >= @work_size() and rates.size == @transformations().size {
     succeeds == @kinetics.is_defined_in(inputs)
   }
@@ -31,6 +32,10 @@ export fn Scheme.net_rates(self, state: State, edit work: [F64], edit net_rates:
     every form, rate in net_rates {
       rate == net_rate_of(@transformations(), @kinetics.rates_in(inputs), form)
     }
+  }
+
+  claim if succeeds {
+    every form in @marked { @is_spared(form, net_rates, inputs) }
   }
 
   claim if work.size >= @work_size() and net_rates.size == @forms().size {
