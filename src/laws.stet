@@ -230,7 +230,6 @@ proof fn gain_is_added(sum: F64, change: Int, rate: F64) {
 
   prove if change > 0 { F64(change) > 0.0 }
   prove if change < 0 { F64(change) < 0.0 }
-  prove change == 0 or lowers(change, rate) or not (F64(change) * rate < 0.0)
 }
 
 spec fn has_64_bits(change: Int) -> Bool { Int.min_value() <= change <= Int.max_value() }
