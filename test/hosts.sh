@@ -36,6 +36,15 @@ printf 'form melt, alpha\nfreeze: melt -> alpha at %s\n' \
   '0.2 * melt * sqrt(max(23.3 - T, 0) / (T + 273.15))' > dist/clamp.scheme
 dist/temper dist/clamp.scheme | grep -Eq '^ +80 +18.0 +0.44247 +0.55753 '
 
+# This rate carries on after the melt is gone, unless that's marked. Then it stops within a step.
+freeze='freeze: melt -> alpha at 0.02 * (1 + melt)'
+printf 'form melt, alpha\n%s\n' "$freeze" > dist/out.scheme
+dist/temper dist/out.scheme | grep -Eq '^ +80 +18.0 +-0.596[0-4][0-9] .* freeze$'
+printf 'form melt runs out, alpha\n%s\n' "$freeze" > dist/out.scheme
+dist/temper dist/out.scheme > dist/out.txt
+grep -Eq '^ +80 +18.0 +-0.000[0-9]{2} +1.000[0-9]{2}$' dist/out.txt
+grep -qx 'The fat began at 1 and ended at 1.0000000000.' dist/out.txt
+
 printf 'form melt, alpha\nparameter k = 0.02\nfreeze: melt -> alpha at k * melt\n' > dist/fit.scheme
 dist/temper dist/fit.scheme > dist/fit.txt
 grep -Eq '^ +80 +18.0 +0.20193 ' dist/fit.txt

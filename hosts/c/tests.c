@@ -210,12 +210,12 @@ static void test_deep_formula_on_a_small_stack(void) {
 }
 
 // Clusters of each size from 1 to n, which grow and shrink by one molecule at a time.
-static cocoa_Scheme compile_clusters(size_t n) {
+static cocoa_Scheme compile_clusters(size_t n, const char *mark) {
   char *text;
   size_t size;
   FILE *out = open_memstream(&text, &size);
   EXPECT(out);
-  for (size_t i = 1; i <= n; i++) fprintf(out, "form c%zu holds %zu\n", i, i);
+  for (size_t i = 1; i <= n; i++) fprintf(out, "form c%zu holds %zu %s\n", i, i, mark);
   for (size_t i = 1; i < n; i++) {
     fprintf(out, "grow%zu: c1 + c%zu -> c%zu at %zu^(2/3) * exp(-900 / T) * c1 * c%zu\n", i, i, i + 1, i, i);
     fprintf(out, "shrink%zu: c%zu -> c1 + c%zu at exp(-%zu / T) * c%zu\n", i, i + 1, i, i, i + 1);
@@ -237,7 +237,7 @@ static bool conserves_fat(const double *changes, size_t n) {
 }
 
 static void test_large_scheme(size_t n) {
-  cocoa_Scheme scheme = compile_clusters(n);
+  cocoa_Scheme scheme = compile_clusters(n, "");
   cocoa_TotalSlice totals = cocoa_Scheme_totals(&scheme);
   EXPECT(totals.size == 1);
   for (size_t i = 0; i < n; i++) EXPECT(totals.data[0].weights.data[i] == (int64_t)i + 1);
@@ -258,6 +258,51 @@ static void test_large_scheme(size_t n) {
   free(amounts);
   free(work.data);
   cocoa_drop_Scheme(&scheme);
+}
+
+// Returns the net rates, and then their derivatives by temperature and by the amounts.
+static double *all_answers(const cocoa_Scheme *scheme, const cocoa_State *state) {
+  size_t n = state->amounts.size;
+  cocoa_MutableF64Slice work = new_work(scheme);
+  double *answers = malloc((n + 2) * n * sizeof(double));
+  EXPECT(answers);
+  cocoa_MutableF64Slice net = {answers, n}, by_temperature = {answers + n, n},
+                        by_amount = {answers + 2 * n, n * n};
+  EXPECT(cocoa_Scheme_net_rates(scheme, state, work, net).kind == OK);
+  EXPECT(cocoa_Scheme_derivatives(scheme, state, work, by_amount, by_temperature).kind == OK);
+  free(work.data);
+  return answers;
+}
+
+static void test_large_marked_scheme(size_t n) {
+  cocoa_Scheme marked = compile_clusters(n, "runs out"), plain = compile_clusters(n, "");
+  double *amounts = malloc(n * sizeof(double));
+  EXPECT(amounts);
+  for (size_t i = 0; i < n; i++) amounts[i] = 1.0 / (i + 1);
+
+  cocoa_State state = {.temperature = 300, .amounts = {amounts, n}};
+  double *answers = all_answers(&marked, &state), *expected = all_answers(&plain, &state);
+  for (size_t i = 0; i < (n + 2) * n; i++) EXPECT(answers[i] == expected[i]);
+  free(answers);
+  free(expected);
+
+  // The solver has overshot every third size, starting with the single molecules.
+  for (size_t i = 0; i < n; i += 3) amounts[i] = -0.1;
+  answers = all_answers(&marked, &state);
+  expected = all_answers(&plain, &state);
+  size_t lowered = 0;
+  for (size_t i = 0; i < n; i += 3) {
+    EXPECT(answers[i] >= 0);
+    lowered += expected[i] < 0;
+  }
+  EXPECT(conserves_fat(answers, n));
+  EXPECT(lowered > 0);
+
+  free(answers);
+  free(expected);
+  free(amounts);
+  cocoa_drop_Scheme(&marked);
+  cocoa_drop_Scheme(&plain);
 }
 
 // Each step of a chain has a rate constant of its own, and they all share an exponent.
@@ -329,6 +374,7 @@ int main(void) {
   test_threads_share_a_scheme(&scheme);
   test_deep_formula_on_a_small_stack();
   test_large_scheme(1000);
+  test_large_marked_scheme(1000);
   test_many_parameters(1000);
   test_long_rate_with_a_switch(20000);
   cocoa_drop_Scheme(&scheme);
