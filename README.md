@@ -23,6 +23,20 @@ If a rate or a derivative comes out infinite or undefined, the call fails and sa
 - Write `max(alpha, 0)^(2/3)` for a root of an amount that may be 0, where the bare root's slope is infinite.
 - Switch off a formula that divides by the undercooling with `if`, as in `if(T < 23.3, exp(-9000 / (T * (23.3 - T)^2)), 0)`. If you clamp the undercooling with `max` instead, the derivative may divide by 0.
 
+### Forms that run out
+If a rate doesn't fall to 0 with the amount that it uses up, mark that form. The two words come last:
+
+    form melt runs out, alpha, pair holds 2 runs out
+    freeze: melt -> alpha at 0.02 * (1 + melt)
+
+A marked form has run out when its amount is 0 or less. A transformation is *stopped* wherever its rate, as written, would lower the amount of such a form. So a positive rate is stopped by a form that it consumes on balance, and a negative one by a form that it produces. A seed that's given back stops nothing. Each transformation is judged alone, even while another is making that form.
+
+A stopped transformation has a rate of 0, adds nothing to any net rate or derivative, and isn't dominant. Printed formulas show the stop as an `if`, and `is_always_zero` counts it as a dependence on the marked form. The totals don't change.
+- A rate that comes to exactly 0 isn't stopped, and keeps its slopes.
+- An infinite rate is stopped like any other, but an undefined one still fails the call, as `sqrt(melt)` does once melt is negative.
+- Your solver may still overshoot by a step, and nothing resets its amounts.
+- As with `if`, the jump adds nothing to a slope. So **the small solver's derivatives of the final amounts are wrong for a run in which a transformation was stopped**: they miss that a parameter moves the time at which it stops.
+
 ### Clamps
 Where `min`, `max` or `if` holds something at the constant 0, its product with anything finite is flat. So is its quotient by anything finite but 0, a sum of such terms, and a root or constant positive power of any of them:
 
@@ -147,20 +161,21 @@ if (is_zero.kind == cocoa_BoolOrProblem_ok) printf("%d\n", is_zero.ok);  // 0
 
 dist/c/cocoa.h documents each call. Leave `compile` about 1 MB of stack. Threads can share a scheme if each has its own work array, and each may use its own values. The arrays of one call mustn't overlap: that aborts the process, as running out of memory does.
 
-For the five forms of the example, net rates take about 0.4 µs and derivatives 0.8 µs. The Jacobian grows with the square of the number of forms. For a chain of 1,000 cluster sizes, compiling takes about a second, net rates 40 µs and derivatives 6 ms. Finding the totals of a tangled scheme takes much longer: where each transformation joins four forms at random, it's 0.3 s for 200 forms and about a minute for 1,000.
+For the five forms of the example, net rates take about 0.4 µs and derivatives 0.8 µs. The Jacobian grows with the square of the number of forms. For a chain of 1,000 cluster sizes, compiling takes about a second, net rates 40 µs and derivatives 6 ms. Marking every form about doubles the time for its net rates. Finding the totals of a tangled scheme takes much longer: where each transformation joins four forms at random, it's 0.3 s for 200 forms and about a minute for 1,000.
 
 ## What's proved
 These are about the scheme as it was read. Reading its text is only tested. What's said of a call holds for its `_with` form too, for any values.
-- A scheme is refused for creating or destroying fat exactly when one of its transformations does. One that compiles has the forms, parameters, proportions and rate formulas that were read. That a balanced scheme compiles, and isn't refused for the size of a total, is only tested.
+- A scheme is refused for creating or destroying fat exactly when one of its transformations does. One that compiles has the forms, marks, parameters, proportions and rate formulas that were read. That a balanced scheme compiles, and isn't refused for the size of a total, is only tested.
 - However many times a transformation runs, the fat and every reported total stay exactly the same.
 - The totals are independent, and none is missing: any whole-number weights that every transformation conserves are a combination of them, perhaps with fractions.
-- `rates` gives the values of the formulas, in doubles, for the parameters' values that it's given, or else the written ones. What each operator and function computes is only tested.
+- `rates` gives the values of the formulas, in doubles, for the parameters' values that it's given, or else the written ones. It gives 0 instead just where a transformation is stopped, so the marks change no rate while every marked form's amount is above 0. What each operator and function computes is only tested.
+- A marked form whose amount is 0 or less never has a negative net rate. That's only tested if one run changes the form by more than fits in 64 bits.
 - Each net rate is the sum of the form's changes times those rates, in doubles. Without rounding, those sums would change neither the fat nor a total. That the rounding is small is only tested, and a solver's amounts can drift by it.
 - If a derivative is listed as always zero, `derivatives` or `parameter_derivatives` writes 0 for it. Changing that quantity or parameter leaves the form's net rate the same to the last bit, wherever `net_rates_with` gives one. `net_rates` just calls that.
 - `derivatives` and `parameter_derivatives` write each entry in its place, as the value of the formula that the scheme keeps for that form and quantity. That this formula is the true derivative is only tested, and so is all that `derivative_formula` prints.
 - No transformation has a larger flow than the dominant one. A flow is the size of its rate times the fat that one run converts, and that fat is exactly what the growing forms gain and the shrinking ones lose. The fat and the flow are each rounded to a double, so flows that differ only in their last digit may tie or swap. The rounding of the fat is the `big` library's, which isn't proved.
 - `rates`, `net_rates`, `derivatives` and `parameter_derivatives` write only finite numbers, and leave their outputs alone if they fail. They and `dominant` never panic or allocate.
-- Given arrays of the right sizes, those five calls fail only if an input, a rate, or a net rate, derivative or flow that they work out isn't finite. That a derivative's formula is finite where it should be is only tested.
+- Given arrays of the right sizes, those five calls fail only if an input, a rate that isn't stopped, or a net rate, derivative or flow that they work out isn't finite. That a derivative's formula is finite where it should be is only tested.
 
 The rest is only tested, by examples and on generated input:
 - Derivatives have the right values. They're compared with two independent models and with finite differences. One model works in ranges of numbers of any size, so it covers amounts of 0, ties and Arrhenius constants, and says when a slope has to be refused. It pins down over nine in ten of the slopes that are drawn. For the rest, rounding leaves room for more than one answer.
@@ -168,7 +183,8 @@ The rest is only tested, by examples and on generated input:
 - A root of something that a clamp holds at 0 adds no slope to a rate, and hides none that's infinite. An exponent that a clamp holds gives the slopes of a fixed one. Both are tried on drawn products, quotients, sums and powers of clamps, with and without switches.
 - A printed derivative is the true one, and reads back to exactly the solver's value if there's no switch. The text is read back, and compared with both models and with the slopes on paper.
 - Making numbers into parameters changes no rate, net rate or dominant transformation, and loses no slope, within the limits above. Drawn rates are compared with their twins that have the numbers written in. Slopes by a parameter, and their text, are compared with the model that works in ranges.
-- Threads that share a scheme don't see each other's values. The small solver's derivatives by parameters agree with finite differences.
+- A stopped transformation adds nothing to a derivative or to a printed formula's value, and the marks change no other slope. Drawn schemes are compared with their twins that have no marks, and 0 for each stopped rate.
+- Threads that share a scheme don't see each other's values. In a smooth scheme, the small solver's derivatives by parameters agree with finite differences.
 - Totals are in lowest terms, and small ones are found for compounds of up to four ingredients. But the totals that are found needn't be the smallest. A tangled scheme of 50 forms can be refused as too large, though totals with weights below 10 would do.
 - A formula that's written as text reads back as the same formula.
 

@@ -214,8 +214,8 @@ fn Scheme.derivatives_by(self, quantity: Quantity) -> read Derivatives {
 }
 
 // Whether a derivative is zero in every state and for all values of the parameters, because the
-// quantity appears in the rate of no transformation that changes the form. This gives a solver the
-// Jacobian's sparsity pattern.
+// quantity appears in the rate of no transformation that changes the form, and can't stop one. This
+// gives a solver the Jacobian's sparsity pattern.
 export fn Scheme.is_always_zero(self, partial: Partial) -> Bool fails Problem {
   @derivatives_by(partial.quantity).find(partial) is none
 }
