@@ -35,7 +35,7 @@ A stopped transformation has a rate of 0, adds nothing to any net rate or deriva
 - A rate that comes to exactly 0 isn't stopped, and keeps its slopes.
 - An infinite rate is stopped like any other, but an undefined one still fails the call, as `sqrt(melt)` does once melt is negative.
 - Your solver may still overshoot by a step, and nothing resets its amounts.
-- As with `if`, the jump adds nothing to a slope. So **the small solver's derivatives of the final amounts are wrong for a run in which a transformation was stopped**: they miss that a parameter moves the time at which it stops.
+- As with `if`, the jump adds nothing to a slope. So **the small solver's derivatives of the final amounts can be far off for a run in which a transformation was stopped**: they miss that a parameter moves the time at which it stops.
 
 ### Clamps
 Where `min`, `max` or `if` holds something at the constant 0, its product with anything finite is flat. So is its quotient by anything finite but 0, a sum of such terms, and a root or constant positive power of any of them:
