@@ -164,18 +164,27 @@ dist/c/cocoa.h documents each call. Leave `compile` about 1 MB of stack. Threads
 For the five forms of the example, net rates take about 0.4 µs and derivatives 0.8 µs. The Jacobian grows with the square of the number of forms. For a chain of 1,000 cluster sizes, compiling takes about a second, net rates 40 µs and derivatives 6 ms. Marking every form about doubles the time for its net rates. Finding the totals of a tangled scheme takes much longer: where each transformation joins four forms at random, it's 0.3 s for 200 forms and about a minute for 1,000.
 
 ## What's proved
-These are about the scheme as it was read. Reading its text is only tested. What's said of a call holds for its `_with` form too, for any values.
-- A scheme is refused for creating or destroying fat exactly when one of its transformations does. One that compiles has the forms, marks, parameters, proportions and rate formulas that were read. That a balanced scheme compiles, and isn't refused for the size of a total, is only tested.
+These rules are about the library, and the scheme as it was read. Reading a scheme's text, printing formulas, and what each operator and function computes are only tested. Nothing is proved about the small solver. A rule for a call holds for its `_with` form too, whatever the parameters' values.
+
+Fat and totals:
+- A scheme is refused for creating or destroying fat exactly when one of its transformations does. A balanced one may still be refused because a total is too large, and when that happens is only tested.
+- A scheme that compiles has the forms, marks, parameters, proportions and rate formulas that were read.
 - However many times a transformation runs, the fat and every reported total stay exactly the same.
-- The totals are independent, and none is missing: any whole-number weights that every transformation conserves are a combination of them, perhaps with fractions.
-- `rates` gives the values of the formulas, in doubles, for the parameters' values that it's given, or else the written ones. It gives 0 instead just where a transformation is stopped, so the marks change no rate while every marked form's amount is above 0. What each operator and function computes is only tested.
-- A marked form whose amount is 0 or less never has a negative net rate. That's only tested if one run changes the form by more than fits in 64 bits.
+- No reported total is a combination of the others, and none is missing: every conserved total with whole-number weights is a combination of them, perhaps with fractions.
+
+Rates:
+- `rates` gives each formula's value, in doubles, or 0 where its transformation is stopped. So the marks change no rate while every marked form's amount is above 0.
 - Each net rate is the sum of the form's changes times those rates, in doubles. Without rounding, those sums would change neither the fat nor a total. That the rounding is small is only tested, and a solver's amounts can drift by it.
-- If a derivative is listed as always zero, `derivatives` or `parameter_derivatives` writes 0 for it. Changing that quantity or parameter leaves the form's net rate the same to the last bit, wherever `net_rates_with` gives one. `net_rates` just calls that.
-- `derivatives` and `parameter_derivatives` write each entry in its place, as the value of the formula that the scheme keeps for that form and quantity. That this formula is the true derivative is only tested, and so is all that `derivative_formula` prints.
-- No transformation has a larger flow than the dominant one. A flow is the size of its rate times the fat that one run converts, and that fat is exactly what the growing forms gain and the shrinking ones lose. The fat and the flow are each rounded to a double, so flows that differ only in their last digit may tie or swap. The rounding of the fat is the `big` library's, which isn't proved.
-- `rates`, `net_rates`, `derivatives` and `parameter_derivatives` write only finite numbers, and leave their outputs alone if they fail. They and `dominant` never panic or allocate.
-- Given arrays of the right sizes, those five calls fail only if an input, a rate that isn't stopped, or a net rate, derivative or flow that they work out isn't finite. That a derivative's formula is finite where it should be is only tested.
+- A marked form whose amount is 0 or less never has a negative net rate, though a solver's step can still take it below 0. The proof leaves out a form that one run changes by more than fits in 64 bits.
+- No transformation converts more fat per unit of time than the dominant one. These flows are rounded to doubles, so two that differ only in their last digit may tie or swap. That a whole number of fat is rounded correctly isn't proved.
+
+Derivatives:
+- If a derivative is listed as always zero, your solver gets 0 for it. Changing that quantity or parameter leaves the form's net rate exactly the same, as long as both calls succeed.
+- `derivatives` and `parameter_derivatives` put the value of each derivative's formula in the right place. **That those formulas are the true derivatives, and are finite where they should be, is only tested.**
+
+The five calls, `rates`, `net_rates`, `derivatives`, `parameter_derivatives` and `dominant`, given arrays that don't overlap:
+- They give only finite numbers, leave their outputs alone if they fail, and never panic or allocate.
+- If the arrays have the right sizes, they fail only where something isn't finite: an input, a rate that isn't stopped, or a net rate, derivative or flow that was asked for.
 
 The rest is only tested, by examples and on generated input:
 - Derivatives have the right values. They're compared with two independent models and with finite differences. One model works in ranges of numbers of any size, so it covers amounts of 0, ties and Arrhenius constants, and says when a slope has to be refused. It pins down over nine in ten of the slopes that are drawn. For the rest, rounding leaves room for more than one answer.
