@@ -44,3 +44,55 @@ README.md or NOTES.md allows each of these. I tried them, and each could hurt a 
 - **After an overflow, a rate and its slope can disagree.** At T = 45 and melt 1, `melt / ln(1 + exp(50 * (T - 23.3)))` is given as 0, and by melt as 0.00092. On paper, both are 0.00092.
 - **A tie can hide a real slope.** `0.1 * melt * max(23.3 - T, 0) - 0.1 * melt * max(T - 23.3, 0)` is smooth, but at T = 23.3 and melt 1, by T is 0 and not -0.1.
 - **A balanced scheme can be refused for the size of a total.** That happened to 43 of 600 drawn tangled schemes, whose forms held 1 to 9 units of fat. Six had 25 forms, and the rest had 50.
+
+## 2027-01-08, at 00ee38d
+A second review, which looked where the one above didn't. The code is the same, so its bugs still stand. I used the library from `stet release`.
+- About 81,000 drawn rates were compared with one-sided differences in 200-digit arithmetic, at values that were chosen to make ties. Of some 1,600 disagreements and refusals, I read the shortest 200 or so. Those were jumps, rounding, the documented limits, or bug 3 above.
+- 475 products of a law in the temperature and a law in the amounts were tried with and without parameters, on both sides of their clamps and at their ties.
+- For five laws, the small solver was compared with the integral of the rate, at every melting point from 20 to 35 in steps of 0.1.
+- I timed 21 kinds of scheme, with many parameters, tables made of `if`, nested roots and up to 10,000 transformations.
+- Nothing was wrong with 30,000 drawn numbers, or with long printed formulas that I read back. 150,000 damaged schemes caused no panic or leak. Callers worked with each rounding mode, with `-Ofast`, in C++, after `fork`, and where one thread drops another's scheme.
+
+### Bugs
+The first three have `form melt, alpha`, and their calls are at melt 1 and alpha 0.
+
+**1. At its melting point, a clamped root of a ratio of exponentials gets a huge slope in place of 0.**
+
+    freeze: melt -> alpha at 0.02 * melt * sqrt(max(1 - exp(-9000 / (T + 273.15)) / exp(-9000 / (25 + 273.15)), 0))
+
+At T = 25 the ratio is exactly 1, on paper and in doubles, and the rate is 0. All six derivatives should be 0, since README.md says that such a root is flat "at the clamp's tie too, with or without a switch". But `derivatives` succeeds, and **alpha's by T is -42971.7**, which is the slope on neither side. The printed formula gives 0. The same root gets a false slope at all 221 melting points that I tried, from 15 to 37.
+
+The small solver should end with melt 0.628. It ends with **melt 4.13698 and alpha -3.13698**, and exits with 0. Its answer is wrong for 103 of the 151 melting points, including the example's 27.5 and 33.8. With the ratio written as one exponential, the slope at 25 is 0 and the run is right.
+
+**2. With README.md's own example of a clamp, the small solver prints impossible amounts for some melting points, and exits with 0.**
+
+    freeze: melt -> alpha at 0.2 * melt * sqrt(max(31.1 - T, 0) / (T + 273.15))
+
+It should end with melt 0.130, by the integral of the rate. With 31.0 it ends with 0.13247, and with 31.2 it ends with 0.12825. But with 31.1, melt is **-17.20830 at minute 10, and -2.37705 at the end**. With 33.6, it ends with -0.96785 and not 0.077. The harm is that of bug 1 in the first review, but this rate is slow, and is linear in the amounts. Here the library's slopes are right.
+
+A steep switch does it too. With `0.02 * melt / (1 + exp((T - 25) / 1e-6))`, melt rises to 1.49284 by minute 25.
+
+**3. Making a number a parameter loses all the derivatives of a clamped rate, at every temperature from its melting point up.**
+
+    parameter E = 4000
+    freeze: melt -> alpha at 100 * melt * sqrt(exp(-E / (23.3 + 273.15)) - exp(-E / (min(T, 23.3) + 273.15)))
+
+At T = 23.3, 30 and 45, all the derivatives should be 0. They are with 4000 written in, and the small solver then ends with melt 0.18945. NOTES.md's rule 11 says that none is lost, and it counts a difference of held values that comes to 0 as held. But `derivatives` fails, naming melt, and `parameter_derivatives` fails, naming E. The small solver stops at minute 0.00. With the melting point as the parameter instead, `derivatives` fails for 55 of the 221 values, including 23.3.
+
+It can happen with no parameter and no root, too. At T = 45, `melt * (exp(18 / 5) - exp(min(T, 18) / 5))^1.5` is 0 and flat, but its derivatives are refused. With 0.5 for 1.5, they're given.
+
+**4. A chain of 300 forms takes nearly five minutes to compile, once one exponent is a parameter.** This Python prints the scheme:
+
+    n = 300
+    print("form " + ", ".join(f"c{i} holds {i}" for i in range(1, n + 1)))
+    print("parameter m = 2/3")
+    print("let area = " + " + ".join(f"{i}^m*c{i}" for i in range(2, n + 1)))
+    for i in range(1, n): print(f"g{i}: c1 + c{i} -> c{i+1} at 0.1*c1*c{i}/(1+area)")
+
+It should take seconds at most. With `(2/3)` written for `m`, it takes 0.1 s. As it stands, it takes 5 s for 100 forms, 60 s for 200 and **286 s for 300**. That grows much faster than bug 2 in the first review, which takes 1 s for 200 forms. I didn't try 1,000.
+
+### Known gaps, for the owner to decide
+README.md or NOTES.md allows each of these, and the first review doesn't list them.
+- **A fit that starts on a tie is told that its parameters don't matter.** With `melt * min(k, j)` and both at 0.02, the final amounts' derivatives by k and by j are all 0, though lowering either slows the freezing. With `max(k, 0) * melt` at k = 0, the final melt's is 0, where `k * melt` gives -80.
+- **A limit on the solid fat can't be fitted once a run reaches it.** With A = 0.8, `0.1 * melt * sqrt(1 - min(alpha, A) / A)` has no derivative by A from minute 44.34. Nor has `0.1 * melt * sqrt(A^2 - min(alpha, A)^2)` from minute 41.69, though README.md names only the first shape.
+- **A clamped law stops the solver as its seeds melt away.** With `form alpha, melt, beta`, `alpha -> melt at alpha` and `melt -> beta at 0.1 * melt * (1 - exp(-max(alpha, 0) / 0.01))^(2/3)`, the small solver stops at minute 41.55. Alpha is still above 0, but what's under the root has rounded to 0.
