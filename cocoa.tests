@@ -755,6 +755,22 @@ test "a root of a clamped quotient or product is flat beyond the clamp, and at i
   expect product.pattern() == ["x0x", "x0x"]
 }
 
+fn arrhenius_root(melting_point: F64) -> Scheme {
+  ratio = "exp(-9000 / (T + 273.15)) / exp(-9000 / ({melting_point} + 273.15))"
+  freezing("0.02 * melt * sqrt(max(1 - {ratio}, 0))")
+}
+
+test "a clamped root of a ratio of exponentials is flat at its melting point" {
+  for tenths in 150..=370 {
+    melting_point = F64(tenths) / 10.0
+    expect arrhenius_root(melting_point).derivatives_at(melting_point, [1.0, 0.0]) == [0.0; 6]
+  }
+
+  cold = arrhenius_root(25.0)
+  expect cold.rates_at(20.0, [1.0, 0.0])[0].is_near(0.012687234, 1e-9)
+  expect cold.derivatives_at(20.0, [1.0, 0.0])[5].is_near(-0.00098656472, 1e-11)
+}
+
 test "growth by a clamped share can start from pure melt, with or without a switch" {
   rate = "melt * (0.01 + (max(alpha, 0) / (melt + alpha))^(2/3))"
   amounts = [1.0, each(0.0, -0.001)]
