@@ -1,7 +1,7 @@
 import random
 import ./src/drawing {
-  draw_awkward, draw_fitted, draw_formula, draw_held, draw_parameters, draw_point, draw_rate,
-  draw_root,
+  draw_awkward, draw_clamped_force, draw_fitted, draw_formula, draw_held, draw_parameters,
+  draw_point, draw_rate, draw_root,
 }
 import ./src/formulas { Quantity }
 import ./src/model { Point, Tree, Variable }
@@ -802,6 +802,43 @@ test "a root of anything that a clamp holds at 0 adds no slope to a rate" (seed:
     (point, rest) = (draw_point(edit rng), draw_rate(edit rng, 0))
     root = draw_root(edit rng, draw_held(edit rng, point))
     expect_slopes_of("{rest.source()} + (1 + x) * {root.source()}", rest, point)
+  }
+}
+
+// A state, and one of x and T, which is at a limit there.
+fn draw_limit(edit rng: random.Rng) -> (Point, Variable, F64) {
+  point = Point { x: 0.1 + rng.float(), y: 0.5, temperature: F64(rng.between(150, 370)) / 10.0 }
+  if rng.chance(0.3) { (point, :x, point.x) } else { (point, :temperature, point.temperature) }
+}
+
+test "a root of a clamped driving force adds no slope to a rate, at its limit or beyond" (
+  seed: u64,
+) {
+  var rng = random.new(seed)
+  for _ in 0..10 {
+    (point, by, limit) = draw_limit(edit rng)
+    rest = draw_rate(edit rng, 0)
+    root = draw_root(edit rng, draw_clamped_force(edit rng, by, limit))
+    for beyond in [0.0, 0.25] {
+      expect_slopes_of("{rest.source()} + y * {root.source()}", rest, point.moved(by, beyond))
+    }
+  }
+}
+
+// This needs no model, since the slope of c * y is c. The outer clamp is for a force that rounds to
+// 0 before its limit.
+test "within rounding of a clamp's limit, a root has a slope just where it has a value" (
+  seed: u64,
+) {
+  var rng = random.new(seed)
+  (tie, by, limit) = draw_limit(edit rng)
+  force = draw_clamped_force(edit rng, by, limit)
+  scheme = Scheme.compile("form x, y\nt: x -> y at y * sqrt(max({force.source()}, 0))")
+  for roundings in [0.0, 1.0, 2.0, 5.0, 20.0, 50.0, 200.0, 1e3, 1e4] {
+    point = tie.moved(by, -roundings * limit * F64.epsilon())
+    columns = scheme.derivatives_at(point.temperature, [point.x, point.y])
+    expect agrees(columns[3], scheme.rates_at(point.temperature, [point.x, point.y])[0] / point.y)
+    expect (columns[2 * Int(by) + 1] < 0.0) == (columns[3] > 0.0)
   }
 }
 

@@ -184,6 +184,54 @@ pub fn draw_held(edit rng: Rng, point: Point, depth: Int = 3) -> Formula {
   }
 }
 
+// A positive law that rises with a quantity, at the quantity and at a limit.
+fn draw_law(edit rng: Rng, quantity: Formula, limit: Formula) -> (Formula, Formula) {
+  (shape, one) = (rng.below(8), number(1.0))
+  (energy, width) = (one_of(edit rng, [900.0, 4e3, 9e3, 7e4]), one_of(edit rng, [2.0, 5.0, 17.0]))
+  laws = [quantity, limit].map(at => {
+    (kelvin, u) = (at.plus(number(273.15)), at.over(number(width)))
+    [
+      number(-energy).over(kelvin).exp(),
+      number(1e13).times(number(-energy).over(kelvin).exp()).times(kelvin),
+      u.exp(),
+      :combine(:power, number(2.0), u),
+      kelvin.over(number(300.0)).raised(width),
+      one.over(one.plus(number(3.0).minus(u).exp())),
+      :call(:sqrt, one.plus(u.exp())),
+      number(-1.0).over(at).exp(),
+    ][shape]
+  })
+
+  (laws[0], laws[1])
+}
+
+// How far one law is below another. It's exactly 0 where they're equal.
+fn draw_shortfall(edit rng: Rng, lower: Formula, upper: Formula) -> Formula {
+  one = number(1.0)
+  one_of(edit rng, [
+    upper.minus(lower),
+    one.minus(lower.over(upper)),
+    upper.over(lower).minus(one),
+    Formula.call(:negate, lower).plus(upper).over(upper),
+    :call(:ln, upper.over(lower)),
+    Formula.call(:ln, upper).minus(:call(:ln, lower)),
+  ])
+}
+
+// A driving force, which compares a law with its value at a positive limit. A clamp on the laws
+// holds it at 0 from there up.
+pub fn draw_clamped_force(edit rng: Rng, by: Variable, limit: F64) -> Formula {
+  (law, at_limit) = draw_law(edit rng, :variable(by), number(limit))
+  (shortfall, zero, one) = (draw_shortfall(edit rng, law, at_limit), number(0.0), number(1.0))
+  one_of(edit rng, [
+    Formula.combine(:max, shortfall, zero),
+    :combine(:max, zero, shortfall),
+    :if_less(law, at_limit, shortfall, zero),
+    draw_shortfall(edit rng, :combine(:min, law, at_limit), at_limit),
+    one.minus(:combine(:min, one, law.over(at_limit))),
+  ])
+}
+
 // A formula that's rich in the numbers that have rules of their own, as factors, exponents and
 // limits of clamps.
 pub fn draw_awkward(edit rng: Rng, depth: Int = 3) -> Formula {

@@ -16,6 +16,14 @@ pub type Tree =
 pub data Point { x: F64, y: F64, temperature: F64 }
 pub data Dual { value: F64, slope: F64 }
 
+pub fn Point.moved(self, by: Variable, step: F64) -> Point {
+  match by {
+    :x => Point { ..self, x: @x + step }
+    :y => Point { ..self, y: @y + step }
+    :temperature => Point { ..self, temperature: @temperature + step }
+  }
+}
+
 pub fn Tree.source(self) -> Text {
   match self {
     :number(quarters) => "({F64(quarters) / 4.0})"

@@ -253,14 +253,6 @@ fn Formula.part(self, point: Point, by: Variable, kept: Kept) -> Part {
   if is_changing { part } else { Part { ..part, slope: Slope { kind: :unknown } } }
 }
 
-fn Point.moved(self, by: Variable, step: F64) -> Point {
-  match by {
-    :x => Point { ..self, x: @x + step }
-    :y => Point { ..self, y: @y + step }
-    :temperature => Point { ..self, temperature: @temperature + step }
-  }
-}
-
 fn Formula.part_by_rules(self, point: Point, by: Variable, kept: Kept) -> Part {
   rules = Rules { is_wide: kept.includes(self), is_by_parameter: kept.is_by_parameter }
   (value, slope): (Range?, Slope) = match self {
