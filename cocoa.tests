@@ -1149,6 +1149,20 @@ test "a difference of held powers is still 0 where their exponent is a parameter
   )
 }
 
+const held_arrhenius =
+  "100 * melt * sqrt(exp(-E / (Tm + 273.15)) - exp(-E / (min(T, Tm) + 273.15)))"
+
+test "a difference of held exponentials is flat, whichever of its numbers are parameters" {
+  energy = each("let E = 4000", "parameter E = 4000")
+  scheme = freezing(held_arrhenius, "{energy}\n{each("let", "parameter")} Tm = 23.3")
+  expect scheme.derivatives_at(each(23.3, 30.0, 45.0), [1.0, 0.0]) == [0.0; 6]
+  expect scheme.rates_at(20.0, [1.0, 0.0])[0].is_near(0.044107839, 1e-9)
+  expect scheme.derivatives_at(20.0, [1.0, 0.0])[5].is_near(-0.0062579667, 1e-10)
+}
+
+expect freezing("melt * (exp(18 / 5) - exp(min(T, 18) / 5))^1.5").derivatives_at(45.0, [1.0, 0.0])
+  == [0.0; 6]
+
 test "a parameter can make a switch of a rate" {
   (rate, value) = each(
     ("1 / (1 + (T / 23.3)^p)", 9000.0),
