@@ -1,7 +1,7 @@
 import random
 import ./src/drawing {
-  draw_awkward, draw_clamped_force, draw_fitted, draw_formula, draw_held, draw_parameters,
-  draw_point, draw_rate, draw_root,
+  draw_awkward, draw_clamped_force, draw_fitted, draw_formula, draw_held, draw_held_force,
+  draw_parameters, draw_point, draw_rate, draw_root,
 }
 import ./src/formulas { Quantity }
 import ./src/model { Point, Tree, Variable }
@@ -1235,6 +1235,25 @@ test "making parameters of a researcher's numbers changes no rate and loses no s
       twins.expect_same_rates(point)
       twins.expect_same_slopes(point, may_lose: false)
     }
+  }
+}
+
+test "a root of any held driving force is flat, with parameters for its numbers or without" (
+  seed: u64,
+) {
+  var rng = random.new(seed)
+  (tie, by, limit) = draw_limit(edit rng)
+  for force in [draw_held_force(edit rng, by, limit), draw_clamped_force(edit rng, by, limit)] {
+    root = draw_root(edit rng, force)
+    twins = Twins.new(edit rng, :combine(:multiply, root, draw_rate(edit rng, 0)))
+    for point in [tie, tie.moved(by, 0.25)] {
+      (temperature, amounts) = (point.temperature, [point.x, point.y])
+      _ = twins.written.rates_at(temperature, amounts) catch :rate_not_finite(_) { continue }
+      expect twins.written.derivatives_at(temperature, amounts) == [0.0; 6]
+      expect twins.fitted.derivatives_at(temperature, amounts, twins.values) == [0.0; 6]
+    }
+
+    twins.expect_same_slopes(tie.moved(by, -0.05), may_lose: false)
   }
 }
 

@@ -232,6 +232,19 @@ pub fn draw_clamped_force(edit rng: Rng, by: Variable, limit: F64) -> Formula {
   ])
 }
 
+// The same, with the clamp on the quantity itself.
+pub fn draw_held_force(edit rng: Rng, by: Variable, limit: F64) -> Formula {
+  (quantity, cap) = (Formula.variable(by), number(limit))
+  clamped = one_of(edit rng, [
+    Formula.combine(:min, quantity, cap),
+    :combine(:min, cap, quantity),
+    :if_less(quantity, cap, quantity, cap),
+  ])
+
+  (law, at_limit) = draw_law(edit rng, clamped, cap)
+  draw_shortfall(edit rng, law, at_limit)
+}
+
 // A formula that's rich in the numbers that have rules of their own, as factors, exponents and
 // limits of clamps.
 pub fn draw_awkward(edit rng: Rng, depth: Int = 3) -> Formula {
