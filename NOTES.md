@@ -19,6 +19,7 @@
 13. A form that's marked `runs out`, and whose amount is 0 or less, never has a negative net rate.
 14. While every marked form's amount is above 0, the rates and their derivatives are those of the scheme without the marks.
 15. A transformation is stopped just where its rate, as written, would lower the amount of a marked form that's at 0 or less. It then adds nothing to any net rate or derivative, and isn't dominant.
+16. A root that a clamp holds at 0 is never given a slope, even at the tie.
 
 ## Other rules that a user would notice
 - There's one kind of fat. A scheme that follows POP, POS and SOS separately gets a conserved total for each, but a transformation that turns one into another isn't refused.
@@ -41,6 +42,7 @@
 - A solver that was written before there were parameters needs only to be rebuilt, however it fills in its `cocoa_State`.
 - The dominant transformation converts the most fat per unit of time, in either direction, so it may not have the largest rate. Flows are compared as doubles. A tie goes to the transformation that was written first, and none is dominant if no fat is moving.
 - A derivative needn't be truer than the arithmetic of its rate, so a part that rounds to 0 may count as 0 in the derivative too.
+- A rate with a switch goes by its own doubles for whether a clamp is at its tie, and whether a difference under a root is 0, unless they've overflowed or underflowed.
 - A rate with a switch has the slope of its formula as written, even where an overflow has made the rate itself 0, as in `1 / ln(1 + exp(u))`.
 - A negative parameter as an amount's exponent may make a switch of a rate that would have none with the number written in. Where that power overflows, the line above then applies.
 - Formulas are evaluated in doubles, in the order written. `max` never gives -0. In a formula's text, parts that are constant appear as their values.

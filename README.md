@@ -44,6 +44,8 @@ Where `min`, `max` or `if` holds something at the constant 0, its product with a
 
 That goes for the slope by every quantity, at the clamp's tie too, with or without a switch. The power may also be written as `exp(2/3 * ln(max(alpha, 0)))`. The rest of the rate keeps its slope. If the other factor's own slope isn't finite, or is one of those below that can't be told, the call may fail.
 
+A clamp that compares a formula with itself isn't seen to hold anything. So a root of `max(T, 23.3) - T` or of `T - min(T, 23.3)` has no derivatives wherever it's 0. Write `max(23.3 - T, 0)` or `max(T - 23.3, 0)` instead.
+
 A negative base has its slopes where a clamp holds its exponent at a whole number, as `(1 - melt / alpha)^max(alpha, 2)` does up to alpha = 2.
 
 Each tie of `min` or `max` is judged alone, and is flat if it can be. So `max(alpha, 0) - max(-alpha, 0)`, which is just alpha, gets a slope of 0 at alpha = 0.
@@ -90,6 +92,7 @@ The rules for clamps, ties and switches hold for derivatives by a parameter too,
 - A base of 0 has a slope of 0 by a positive exponent. A negative base has none, unless a clamp holds the exponent, so write `max(alpha, 0)^n` if your solver overshoots.
 - What a clamp holds at infinity is flat, as in `1 / (1 + k / max(alpha, 0))` or `exp(n * ln(max(alpha, 0)))`.
 - Under a root, write `max(Tm - T, 0)`. By Tm, a root of `Tm - min(T, Tm)` is refused at the tie, and one of `1 - min(T, Tm) / Tm` beyond it too.
+- Likewise, clamp a difference of two laws, and not the temperature inside one. From 23.3 up, a root of `exp(-E / (23.3 + 273.15)) - exp(-E / (min(T, 23.3) + 273.15))` is flat by the amounts and the temperature, but is refused by E. To fit E, write `sqrt(max(exp(-E / (23.3 + 273.15)) - exp(-E / (T + 273.15)), 0))`.
 
 For its printed derivatives and its speed, a rate has a switch if any values of its parameters could give it one.
 
@@ -189,7 +192,7 @@ The five calls, `rates`, `net_rates`, `derivatives`, `parameter_derivatives` and
 The rest is only tested, by examples and on generated input:
 - Derivatives have the right values. They're compared with two independent models and with finite differences. One model works in ranges of numbers of any size, so it covers amounts of 0, ties and Arrhenius constants, and says when a slope has to be refused. It pins down over nine in ten of the slopes that are drawn. For the rest, rounding leaves room for more than one answer.
 - A switch has its true slopes wherever the rate is finite, within the limits above, and doesn't hide one that's infinite. Single switches of many shapes, up to a steepness of 5e307, are compared with slopes that were worked out on paper. So are switches that divide by an amount, at every decade down to the smallest double. Rates that combine switches, clamps and amounts of 0, up to a steepness of 1e6, are compared with the model, and are never refused.
-- A root of something that a clamp holds at 0 adds no slope to a rate, and hides none that's infinite. An exponent that a clamp holds gives the slopes of a fixed one. Both are tried on drawn products, quotients, sums and powers of clamps, with and without switches.
+- A root of something that a clamp holds at 0 adds no slope to a rate, and hides none that's infinite. An exponent that a clamp holds gives the slopes of a fixed one. Both are tried on drawn products, quotients, sums and powers of clamps, with and without switches. Roots are also tried on clamps that compare a law with its value at a limit, by a difference, a ratio or a logarithm, with and without parameters.
 - A printed derivative is the true one, and reads back to exactly the solver's value if there's no switch. The text is read back, and compared with both models and with the slopes on paper.
 - Making numbers into parameters changes no rate, net rate or dominant transformation, and loses no slope, within the limits above. Drawn rates are compared with their twins that have the numbers written in. Slopes by a parameter, and their text, are compared with the model that works in ranges.
 - A stopped transformation adds nothing to a derivative or to a printed formula's value, and the marks change no other slope. Drawn schemes are compared with their twins that have no marks, and 0 for each stopped rate.

@@ -1163,6 +1163,17 @@ test "a difference of held exponentials is flat, whichever of its numbers are pa
 expect freezing("melt * (exp(18 / 5) - exp(min(T, 18) / 5))^1.5").derivatives_at(45.0, [1.0, 0.0])
   == [0.0; 6]
 
+test "that law's energy can be fitted at any temperature once the clamp is on the difference" {
+  held = freezing(held_arrhenius, "parameter E = 4000\nlet Tm = 23.3")
+  expect has_entries(held.by_parameter_at(20.0, [1.0, 0.0]), [-0.000069288036])
+  expect held.by_parameter_at(each(23.3, 45.0), [1.0, 0.0]) fails :derivative_not_finite(_)
+
+  force = "exp(-E / (23.3 + 273.15)) - exp(-E / (T + 273.15))"
+  clamped = freezing("100 * melt * sqrt(max({force}, 0))", "parameter E = 4000")
+  expect has_entries(clamped.by_parameter_at(20.0, [1.0, 0.0]), [-0.000069288036])
+  expect clamped.by_parameter_at(each(23.3, 45.0), [1.0, 0.0]) == [0.0; 2]
+}
+
 test "a parameter can make a switch of a rate" {
   (rate, value) = each(
     ("1 / (1 + (T / 23.3)^p)", 9000.0),

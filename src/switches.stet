@@ -10,8 +10,8 @@ import ./clamps { Clamps, Hold, Operands, radicand, varying_exponent }
 import ./dependence { absorbed_by, find_dependences }
 import ./formulas { Binary, Formulas, Id, Node, Quantity }
 import ./wide {
-  Wide, gap, ln_size, minus, narrow, opposite, over, pick, plus, raised, shifted, times, widen,
-  zero,
+  Wide, gap, ln_size, minus, narrow, opposite, over, pick, plus, raised, settled_factor, shifted,
+  times, widen, zero,
 }
 
 // A formula is `exponential` if it has an exponential that's only added or multiplied, as in an
@@ -31,10 +31,12 @@ const huge_power = 1e4
 // are made of them are finite, and as exponents make neither an exponential nor a pole. Those
 // that don't are then left to the ordinary rules, as they'd be with the values written in.
 // Otherwise 0.25 - min(x, 0.5)^n could round to just below 0 at n = 2, and have no root.
-pub type Switches { nodes_of: Map<Id, List<Id>>, if_tame: Survey }
+pub type Switches { nodes_of: Map<Id, List<Id>>, if_tame: Survey, delicate: Set<Id> }
 
 // With these, every rate is differentiated by the ordinary rules.
-pub fn Switches.empty() -> Switches { Switches { nodes_of: Map(), if_tame: Survey {} } }
+pub fn Switches.empty() -> Switches {
+  Switches { nodes_of: Map(), if_tame: Survey {}, delicate: Set() }
+}
 
 pub fn Switches.is_empty(self) -> Bool { @nodes_of.is_empty() }
 
@@ -44,7 +46,31 @@ pub fn Switches.find(formulas: Formulas, rates: [Id]) -> Switches {
   Switches {
     nodes_of: Map.of(switched, rate => (rate, survey.kept_in_range(formulas, rate))),
     if_tame: Survey.new(formulas, is_tame: true),
+    delicate: find_delicate(formulas),
   }
+}
+
+// Returns the nodes that a root, a power, a logarithm or a clamp depends on, and that may pass
+// through 0. A rounding in one of those can decide between a slope of 0, a huge one and none.
+fn find_delicate(formulas: Formulas) -> Set<Id> {
+  var positive = List<Bool>(), deciding = List<Id>()
+  for node in formulas.nodes {
+    positive.push(match node {
+      :constant(bits) => F64.from_bits(bits) > 0.0
+      :unary(:exp, _) => true
+      :unary(:sqrt | :tanh, a) | :binary(:power, a, _) => positive[a]
+      :binary(:add | :multiply | :divide, a, b) => positive[a] and positive[b]
+      else => false
+    })
+
+    match node {
+      :unary(:sqrt | :ln, a) | :binary(:power, a, _) => deciding.push(a)
+      :binary(:min | :max, a, b) => deciding.extend([a, b])
+      else => {}
+    }
+  }
+
+  Set.of(formulas.nodes_used_by(deciding).filter(id => not positive[id]))
 }
 
 // What's known of each node. A number is a part that's made of parameters.
@@ -176,6 +202,7 @@ pub fn Switches.slope(
   for id in @nodes_of[rate] {
     known = Known { parts, holds, slopes, clamps }
     var part = part_for(edit formulas, formulas.nodes[id], known)
+    if @delicate.has(id) { part = settled(edit formulas, id, part) }
     if known.hold_by_infinity(edit formulas, id, absorbed_by(formulas.nodes[id])) is some(hold) {
       part.drift = cut_off(edit formulas, part.drift, hold)
       part.growth = cut_off(edit formulas, part.growth, hold)
@@ -247,7 +274,12 @@ Known is Operands {
 
   fn is_below(self, edit formulas: Formulas, a: Id, b: Id) -> Id {
     (left, right) = (@value(edit formulas, a), @value(edit formulas, b))
-    var excess = minus(edit formulas, left, right).factor
+    apart = minus(edit formulas, left, right)
+    var excess = apart.factor
+    if left != zero and right != zero {
+      term = finite(edit formulas, a)  // Two infinities have no difference.
+      excess = settled_factor(edit formulas, apart, formulas.add(:binary(:subtract, term, b)), term)
+    }
 
     // Beside a parameter that's 0, even a number whose scale is -infinity keeps its sign.
     for (id, number) in [(a, left), (b, right)] {
@@ -389,6 +421,18 @@ fn part_for(edit formulas: Formulas, node: Node, known: Known) -> Part {
       choice(edit formulas, condition, known.part(edit formulas, a), known.part(edit formulas, b))
     :constant(_) | :input(_) => panic("these are ordinary")
   }
+}
+
+// Gives a sum the rate's own value where it cancels. A logarithm does that as its operand nears 1.
+fn settled(edit formulas: Formulas, id: Id, part: Part) -> Part {
+  term = match formulas.nodes[id] {
+    :binary(:add | :subtract, a, _) => a
+    :unary(:ln, _) => formulas.number(1.0)
+    else => return part
+  }
+
+  factor = settled_factor(edit formulas, value_of(edit formulas, part), id, term)
+  Part { ..part, mantissa: Wide { ..part.mantissa, factor } }
 }
 
 fn combined(edit formulas: Formulas, operation: Binary, a: Part, b: Part) -> Part {

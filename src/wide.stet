@@ -12,6 +12,10 @@ pub data Wide { factor: Id?, scale: Id? = none }
 
 pub const zero = Wide { factor: none }
 
+// A sum has canceled if it's less than this share of a term. One that's larger has kept enough
+// digits that a second sum can still be seen to cancel it.
+const canceled_share = 1e-6
+
 // A number within 10 decades of 1 is left as it is, so arithmetic on those rounds as it does in a
 // rate. Dozens of such factors can be multiplied without leaving a double's range.
 pub fn widen(edit formulas: Formulas, number: Id?) -> Wide {
@@ -77,6 +81,20 @@ pub fn minus(edit formulas: Formulas, a: Wide, b: Wide) -> Wide {
   if a.factor is none { return opposite(edit formulas, b) }
 
   plus(edit formulas, a, Wide { ..b, factor: minus_sign(edit formulas, b.factor) })
+}
+
+// Returns a sum's factor, given the rate's own `double` for the sum and for one of its terms. Where
+// they cancel, little is left but rounding, so the rate's is taken, and the two agree on the sum's
+// sign and on whether it's 0. It has to cancel here too, since the rate may have overflowed.
+pub fn settled_factor(edit formulas: Formulas, number: Wide, double: Id, term: Id) -> Id? {
+  (factor, scale) = (try number.factor, minus_sign(edit formulas, number.scale))
+  share = formulas.number(canceled_share)
+  limit = formulas.add(:binary(:multiply, share, magnitude(edit formulas, term)))
+  scaled_limit = narrow(edit formulas, Wide { factor: limit, scale })
+  cancels_here = is_less(edit formulas, magnitude(edit formulas, factor), scaled_limit)
+  cancels_in_rate = is_less(edit formulas, magnitude(edit formulas, double), limit)
+  own = narrow(edit formulas, Wide { factor: double, scale })
+  one_of(edit formulas, cancels_in_rate, one_of(edit formulas, cancels_here, own, factor), factor)
 }
 
 // The factor's size moves into the scale first, since a large power of it could overflow.
