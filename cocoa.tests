@@ -1023,6 +1023,18 @@ test "the solver's work for a root of many clamps grows only with their number" 
   expect freezing("sqrt(z300 * melt)", definitions).work_size() < 20 * 300
 }
 
+test "with a switch, the solver works out only the rates and what their slopes need" (seed: u64) {
+  var rng = random.new(seed)
+  scheme = Scheme.compile("form x, y\nt: x -> y at {draw_formula(edit rng).source()} / exp(T)")
+  entries = [Quantity.amount(0), :amount(1), :temperature].flat_map(
+    quantity => [0, 1].filter_map(form => scheme.derivatives.find(Partial { form, quantity }))
+  )
+
+  of_rates = scheme.kinetics.formulas.nodes.size
+  needed = scheme.derivatives.formulas.nodes_used_by(entries).count(id => id >= of_rates)
+  expect scheme.work_size() == of_rates + needed
+}
+
 test "a constant that a double can't hold isn't printed as a clamp" {
   scheme = freezing("sqrt({each("sqrt(-1)", "exp(1e13)")} * melt)")
   expect not scheme.derivative_formula(Partial { form: 1, quantity: :amount(0) }).contains("if")

@@ -65,7 +65,16 @@ pub fn Derivatives.new(kinetics: Kinetics, switches: Switches, group: Group) -> 
     }))
   }
 
-  Derivatives { group, formulas, columns }
+  if switches.is_empty() { return Derivatives { group, formulas, columns } }
+
+  // The solver pays for every node, and a switch leaves many that its slopes don't use.
+  var needed = kinetics.formulas
+  moved = needed.take_in(formulas, columns.flat_map(column => column.filter_map(entry => entry)))
+  Derivatives {
+    group,
+    formulas: needed,
+    columns: columns.map(column => column.map(entry => entry.map(id => moved[id]))),
+  }
 }
 
 fn Group.size(self, formulas: Formulas) -> Int {

@@ -102,6 +102,47 @@ pub fn Formulas.add(edit self, node: Node) -> Id {
   id
 }
 
+// Copies in what `roots` need from formulas that began as a copy of these, and leaves the rest out.
+// Returns where each of the nodes that they need now is.
+pub fn Formulas.take_in(edit self, larger: Formulas, roots: [Id]) -> List<Id> {
+  claim @extends(old self)
+
+  var is_needed = List.filled(larger.nodes.size, false)
+  for id in roots { is_needed[id] = true }
+  for id in reverse @nodes.size..larger.nodes.size {
+    if not is_needed[id] { continue }
+
+    for operand in larger.nodes[id].operands() { is_needed[operand] = true }
+  }
+
+  var moved = List.filled_by(larger.nodes.size, id => Id(id))
+  for id in @nodes.size..larger.nodes.size {
+    invariant @extends(old self)
+
+    if is_needed[id] { moved[id] = @append(larger.nodes[id].renumbered(moved)) }
+  }
+
+  moved
+}
+
+fn Node.renumbered(self, moved: [Id]) -> Node {
+  match self {
+    :constant(_) | :input(_) => self
+    :unary(operation, a) => :unary(operation, moved[a])
+    :binary(operation, a, b) => :binary(operation, moved[a], moved[b])
+    :choice(condition, a, b) => :choice(moved[condition], moved[a], moved[b])
+  }
+}
+
+// Adds a node that's known to be new, without the cost of indexing it.
+fn Formulas.append(edit self, node: Node) -> Id {
+  require node.fits(@nodes.size, @form_count, @parameter_count)
+  claim @extends(old self)
+
+  @nodes.push(node)
+  @nodes.size - 1
+}
+
 pub fn Formulas.constant_at(self, id: Id) -> F64? {
   if @nodes[id] is :constant(bits) { F64.from_bits(bits) } else { none }
 }

@@ -202,7 +202,7 @@ pub fn Switches.slope(
   for id in @nodes_of[rate] {
     known = Known { parts, holds, slopes, clamps }
     var part = part_for(edit formulas, formulas.nodes[id], known)
-    if @delicate.has(id) { part = settled(edit formulas, id, part) }
+    if @delicate.has(id) { part = known.settled(edit formulas, id, part) }
     if known.hold_by_infinity(edit formulas, id, absorbed_by(formulas.nodes[id])) is some(hold) {
       part.drift = cut_off(edit formulas, part.drift, hold)
       part.growth = cut_off(edit formulas, part.growth, hold)
@@ -424,10 +424,10 @@ fn part_for(edit formulas: Formulas, node: Node, known: Known) -> Part {
 }
 
 // Gives a sum the rate's own value where it cancels. A logarithm does that as its operand nears 1.
-fn settled(edit formulas: Formulas, id: Id, part: Part) -> Part {
+fn Known.settled(self, edit formulas: Formulas, id: Id, part: Part) -> Part {
   term = match formulas.nodes[id] {
     :binary(:add | :subtract, a, _) => a
-    :unary(:ln, _) => formulas.number(1.0)
+    :unary(:ln, a) if @parts.has(a) => formulas.number(1.0)
     else => return part
   }
 
