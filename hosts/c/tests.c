@@ -365,6 +365,67 @@ static void test_long_rate_with_a_switch(int terms) {
   cocoa_drop_Scheme(&scheme);
 }
 
+// A chain whose every rate uses one sum over its forms, the area. The definition is that of m, and
+// in the term and the rate, each # stands for a form's size.
+typedef struct { const char *definition, *term, *rate; } Chain;
+
+static void print_for_size(FILE *out, const char *pattern, size_t size) {
+  for (; *pattern; pattern++) {
+    if (*pattern == '#') fprintf(out, "%zu", size);
+    else fputc(*pattern, out);
+  }
+}
+
+static cocoa_Scheme compile_chain(Chain chain, size_t n, double max_seconds) {
+  char *text;
+  size_t size;
+  FILE *out = open_memstream(&text, &size);
+  EXPECT(out);
+  for (size_t i = 1; i <= n; i++) fprintf(out, "form c%zu holds %zu\n", i, i);
+  fprintf(out, "%s\nlet area =", chain.definition);
+  for (size_t i = 2; i <= n; i++) {
+    fputs(i == 2 ? " " : " + ", out);
+    print_for_size(out, chain.term, i);
+  }
+  for (size_t i = 1; i < n; i++) {
+    fprintf(out, "\ng%zu: c1 + c%zu -> c%zu at ", i, i, i + 1);
+    print_for_size(out, chain.rate, i);
+  }
+  fclose(out);
+
+  clock_t start = clock();
+  cocoa_Scheme scheme = compile(text);
+  EXPECT(clock() - start < max_seconds * CLOCKS_PER_SEC);
+  free(text);
+  return scheme;
+}
+
+static bool has_eight_digits(double number, double expected) {
+  return fabs(number - expected) <= 2e-8 * fabs(expected);
+}
+
+static void test_chain_with_a_fitted_exponent(void) {
+  enum { N = 300 };
+  Chain chain = {"parameter m = 2/3", "#^m * c#", "0.1 * c1 * c# / (1 + area)"};
+  cocoa_Scheme scheme = compile_chain(chain, N, 10);
+
+  double amounts[N] = {0.1, 0.4}, by_m[N];
+  cocoa_State state = {.temperature = 20, .amounts = {amounts, N}};
+  double *answers = all_answers(&scheme, &state), *by_amount = answers + 2 * N;
+  EXPECT(has_eight_digits(answers[2], 0.0024465424));
+  EXPECT(has_eight_digits(by_amount[2 + N], 0.0037409811));
+  EXPECT(has_eight_digits(by_amount[2 + N * (N - 1)], -0.067059402));
+
+  cocoa_MutableF64Slice work = new_work(&scheme);
+  EXPECT(cocoa_Scheme_parameter_derivatives(&scheme, &state, (cocoa_F64Slice){NULL, 0}, work,
+                                            (cocoa_MutableF64Slice){by_m, N}).kind == OK);
+  EXPECT(has_eight_digits(by_m[2], -0.00065859377));
+
+  free(work.data);
+  free(answers);
+  cocoa_drop_Scheme(&scheme);
+}
+
 int main(void) {
   cocoa_Scheme scheme = compile(PAIRING);
   test_forms_and_totals(&scheme);
@@ -377,6 +438,7 @@ int main(void) {
   test_large_marked_scheme(1000);
   test_many_parameters(1000);
   test_long_rate_with_a_switch(20000);
+  test_chain_with_a_fitted_exponent();
   cocoa_drop_Scheme(&scheme);
 
   scheme = compile(UNDERCOOLED);
