@@ -426,6 +426,39 @@ static void test_chain_with_a_fitted_exponent(void) {
   cocoa_drop_Scheme(&scheme);
 }
 
+// Wherever the parameter stands, compiling mustn't go over the whole area for each rate and each
+// amount, which would take 20 s or more. The answers are those with the number written in.
+static void test_chains_that_share_a_sum(void) {
+  enum { N = 150 };
+  const char *terms[] = {"#^m * c#", "# * max(c#, 0)^m"};
+  const char *rates[] = {
+      "c1 * c# / (1 + area)",
+      "c1 * c# / (1 + area^m)",
+      "c1 * c# * exp(-area / #)",
+      "c1 * c# * sqrt(max(1 - area / #, 0))",
+      "#^m * c1 * c# / (1 + area)",
+      "c1 * if(c# > 0, c#^m, 0) / (1 + area)",
+      "#^m * c1 * max(c#, 0)^m / (1 + area) / (1 + exp(T - 20))",
+  };
+
+  double amounts[N];
+  for (size_t i = 0; i < N; i++) amounts[i] = i % 3 == 2 ? 0 : 1e-6 / (i + 1);
+  cocoa_State state = {.temperature = 20, .amounts = {amounts, N}};
+  for (size_t t = 0; t < sizeof terms / sizeof *terms; t++) {
+    for (size_t r = 0; r < sizeof rates / sizeof *rates; r++) {
+      cocoa_Scheme fitted = compile_chain((Chain){"parameter m = 2/3", terms[t], rates[r]}, N, 5);
+      cocoa_Scheme written = compile_chain((Chain){"let m = 2/3", terms[t], rates[r]}, N, 5);
+      double *answers = all_answers(&fitted, &state), *expected = all_answers(&written, &state);
+      for (size_t i = 0; i < (N + 2) * N; i++) EXPECT(has_eight_digits(answers[i], expected[i]));
+
+      free(answers);
+      free(expected);
+      cocoa_drop_Scheme(&fitted);
+      cocoa_drop_Scheme(&written);
+    }
+  }
+}
+
 int main(void) {
   cocoa_Scheme scheme = compile(PAIRING);
   test_forms_and_totals(&scheme);
@@ -438,6 +471,7 @@ int main(void) {
   test_large_marked_scheme(1000);
   test_many_parameters(1000);
   test_long_rate_with_a_switch(20000);
+  test_chains_that_share_a_sum();
   test_chain_with_a_fitted_exponent();
   cocoa_drop_Scheme(&scheme);
 
