@@ -166,6 +166,8 @@ dist/c/cocoa.h documents each call. Leave `compile` about 1 MB of stack. Threads
 
 For the five forms of the example, net rates take about 0.4 µs and derivatives 0.8 µs. The Jacobian grows with the square of the number of forms. For a chain of 1,000 cluster sizes, compiling takes about a second, net rates 40 µs and derivatives 6 ms. Marking every form about doubles the time for its net rates. Finding the totals of a tangled scheme takes much longer: where each transformation joins four forms at random, it's 0.3 s for 200 forms and about a minute for 1,000.
 
+A switch on a sum of many forms is slow to compile. Where each rate of a chain has `1 / (1 + exp((solid - 0.8) / 0.05))`, and solid sums all the forms, 300 forms take 1 s, and 1,000 take 20 s and 3.5 GB. Write that switch as `(1 - tanh((solid - 0.8) / 0.1)) / 2`, and 1,000 take about a second. Dividing by a sum that has a parameter as an exponent, such as `2^m * c2 + 3^m * c3 + …`, makes a switch too: 300 forms take 2 s, and 1,000 about half a minute. If the amounts themselves have that exponent, 300 take 10 s. For an exponent that you aren't fitting, use `let`.
+
 ## What's proved
 These rules are about the library, and the scheme as it was read. Reading a scheme's text, printing formulas, and what each operator and function computes are only tested. Nothing is proved about the small solver. A rule for a call holds for its `_with` form too, whatever the parameters' values.
 

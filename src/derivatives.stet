@@ -37,13 +37,15 @@ spec fn is_column_of(column: [Id?], kinetics: Kinetics, quantity: Quantity) -> B
   }
 }
 
-pub fn Derivatives.new(kinetics: Kinetics, switches: Switches, group: Group) -> Derivatives {
+pub fn Derivatives.new(kinetics: Kinetics, take switches: Switches, group: Group) -> Derivatives {
   claim result.group == group
   claim result.lists_zeros_of(kinetics) and result.formulas.extends(kinetics.formulas)
 
   form_count = kinetics.formulas.form_count
   var formulas = kinetics.formulas, columns = List<List<Id?>>()
   var clamps = Clamps.new(kinetics.formulas)
+  if group is :state and not switches.is_empty() { switches.add_wildness(edit formulas) }
+
   for column in 0..group.size(kinetics.formulas) {
     quantity = group.quantity(column, form_count)
 

@@ -4,7 +4,7 @@ import ./algebra { difference, either, is_zero, magnitude, negated, scaled, sum,
 import ./clamps { Clamps, Operands, radicand, varying_exponent }
 import ./dependence { absorbed_by }
 import ./formulas { Binary, Formulas, Id, Node, Quantity, Unary }
-import ./switches { Switches }
+import ./switches { Switches, Workings }
 
 // Adds the derivatives of the first `count` nodes, and returns each node's slope. A rate that has a
 // switch takes its slope from `switches`, and passes that on to the net rates.
@@ -18,7 +18,7 @@ pub fn differentiate(
   require count <= formulas.nodes.size
   claim formulas.extends(old formulas)
 
-  var slopes = List<Id?>.filled(count, none)
+  var slopes = List<Id?>.filled(count, none), workings = Workings.new()
   for id in 0..count {
     invariant formulas.extends(old formulas)
 
@@ -54,7 +54,7 @@ pub fn differentiate(
 
     slopes[id] = slope
     if switches.has(id) {
-      slopes[id] = switches.slope(edit formulas, id, quantity, slopes, clamps)
+      slopes[id] = switches.slope(edit formulas, id, slopes, clamps, edit workings)
     }
   }
 

@@ -104,26 +104,30 @@ pub fn Formulas.add(edit self, node: Node) -> Id {
 
 // Copies in what `roots` need from formulas that began as a copy of these, and leaves the rest out.
 // Returns where each of the nodes that they need now is.
-pub fn Formulas.take_in(edit self, larger: Formulas, roots: [Id]) -> List<Id> {
+pub fn Formulas.take_in(edit self, take larger: Formulas, roots: [Id]) -> List<Id> {
   claim @extends(old self)
 
-  var is_needed = List.filled(larger.nodes.size, false)
+  nodes = larger.into_nodes()
+  var is_needed = List.filled(nodes.size, false)
   for id in roots { is_needed[id] = true }
-  for id in reverse @nodes.size..larger.nodes.size {
+  for id in reverse @nodes.size..nodes.size {
     if not is_needed[id] { continue }
 
-    for operand in larger.nodes[id].operands() { is_needed[operand] = true }
+    for operand in nodes[id].operands() { is_needed[operand] = true }
   }
 
-  var moved = List.filled_by(larger.nodes.size, id => Id(id))
-  for id in @nodes.size..larger.nodes.size {
+  var moved = List.filled_by(nodes.size, id => Id(id))
+  for id in @nodes.size..nodes.size {
     invariant @extends(old self)
 
-    if is_needed[id] { moved[id] = @append(larger.nodes[id].renumbered(moved)) }
+    if is_needed[id] { moved[id] = @append(nodes[id].renumbered(moved)) }
   }
 
   moved
 }
+
+// This frees the index, which takes more memory than the nodes do.
+fn Formulas.into_nodes(take self) -> List<Node> { @nodes }
 
 fn Node.renumbered(self, moved: [Id]) -> Node {
   match self {

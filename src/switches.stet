@@ -8,7 +8,7 @@ import ./algebra {
 }
 import ./clamps { Clamps, Hold, Operands, radicand, varying_exponent }
 import ./dependence { absorbed_by, find_dependences }
-import ./formulas { Binary, Formulas, Id, Node, Quantity }
+import ./formulas { Binary, Formulas, Id, Node }
 import ./wide {
   Wide, gap, ln_size, minus, narrow, opposite, over, pick, plus, raised, settled_factor, shifted,
   times, widen, zero,
@@ -26,28 +26,77 @@ const max_ordinary_power = 10.0
 // digits.
 const huge_power = 1e4
 
-// For each rate that has a switch, the nodes that have to be kept in range, in order. That's for
-// any values of the parameters. Fewer need it while they're *tame*, which means that the parts that
-// are made of them are finite, and as exponents make neither an exponential nor a pole. Those
-// that don't are then left to the ordinary rules, as they'd be with the values written in.
-// Otherwise 0.25 - min(x, 0.5)^n could round to just below 0 at n = 2, and have no root.
-pub type Switches { nodes_of: Map<Id, List<Id>>, if_tame: Survey, delicate: Set<Id> }
+// The rates that have a switch, and which nodes have to be kept in range. That's for any values of
+// the parameters. Fewer need it while they're *tame*, which means that the parts that are made of
+// them are finite, and as exponents make neither an exponential nor a pole. Those that don't are
+// then left to the ordinary rules, as they'd be with the values written in.
+pub type Switches {
+  rates: Set<Id>,
+  survey: Survey,
+  if_tame: Survey,
+  delicate: Set<Id>,
+
+  // These formulas are 0 where a node's parameters are tame, and where they make no pole in it.
+  wildness: Map<Id, Id> = Map(),
+  fitted_poles: Map<Id, Id> = Map(),
+}
 
 // With these, every rate is differentiated by the ordinary rules.
 pub fn Switches.empty() -> Switches {
-  Switches { nodes_of: Map(), if_tame: Survey {}, delicate: Set() }
+  Switches { rates: Set(), survey: Survey {}, if_tame: Survey {}, delicate: Set() }
 }
 
-pub fn Switches.is_empty(self) -> Bool { @nodes_of.is_empty() }
+pub fn Switches.is_empty(self) -> Bool { @rates.is_empty() }
 
 pub fn Switches.find(formulas: Formulas, rates: [Id]) -> Switches {
   survey = Survey.new(formulas, is_tame: false)
-  switched = rates.filter(rate => survey.kinds[rate] is :switch)
   Switches {
-    nodes_of: Map.of(switched, rate => (rate, survey.kept_in_range(formulas, rate))),
+    rates: Set.of(rates.filter(rate => survey.kinds[rate] is :switch)),
+    survey,
     if_tame: Survey.new(formulas, is_tame: true),
     delicate: find_delicate(formulas),
   }
+}
+
+// Adds the formulas that tell where the parameters are tame. Until this is called they never are,
+// which suits a slope by a parameter.
+pub fn Switches.add_wildness(edit self, edit formulas: Formulas) {
+  claim formulas.extends(old formulas)
+
+  for id, kind in @survey.kinds {
+    if kind is :ordinary { continue }
+
+    var wild: Id? = none, pole: Id? = none
+    if @survey.numbers[id] {
+      wild = is_infinite(edit formulas, id)
+    } else if formulas.nodes[id] is :binary(:power, a, b) and @survey.numbers[b] {
+      is_dwindling = @survey.dwindling[a]
+      lowest = if is_dwindling or @if_tame.kinds[a] is :pole { 0.0 } else { -max_ordinary_power }
+      is_low = is_less(edit formulas, b, formulas.number(lowest))
+      is_high = is_less(edit formulas, formulas.number(max_ordinary_power), b)
+      wild = sum(edit formulas, is_low, is_high)
+      if is_dwindling { pole = is_low }
+    }
+
+    gather(edit formulas, edit @wildness, id, wild)
+    gather(edit formulas, edit @fitted_poles, id, pole)
+  }
+}
+
+// Records a formula for a node that's 0 where its own and its operands' are. A branch that isn't
+// taken doesn't count, as it may be undefined.
+fn gather(edit formulas: Formulas, edit found: Map<Id, Id>, id: Id, own: Id?) {
+  node = formulas.nodes[id]
+  var total = own
+  if node is :choice(condition, a, b) {
+    total = either(edit formulas, condition, found.get(a), found.get(b))
+  } else {
+    for operand in node.operands() {
+      if found.get(operand) != total { total = sum(edit formulas, total, found.get(operand)) }
+    }
+  }
+
+  if total is some(formula) { found[id] = formula }
 }
 
 // Returns the nodes that a root, a power, a logarithm or a clamp depends on, and that may pass
@@ -73,17 +122,20 @@ fn find_delicate(formulas: Formulas) -> Set<Id> {
   Set.of(formulas.nodes_used_by(deciding).filter(id => not positive[id]))
 }
 
-// What's known of each node. A number is a part that's made of parameters.
+// What's known of each node. A number is a part that's made of parameters. `poles` and `logarithms`
+// say whether there's one anywhere in the node's formula.
 data Survey {
   kinds: List<Kind> = [],
   dwindling: List<Bool> = [],
   poles: List<Bool> = [],
+  logarithms: List<Bool> = [],
   numbers: List<Bool> = [],
 }
 
 fn Survey.new(formulas: Formulas, is_tame: Bool) -> Survey {
   numbers = find_dependences(formulas).map(found => found.would_fold())
   var kinds = List<Kind>(), dwindling = List<Bool>(), poles = List<Bool>()
+  var logarithms = List<Bool>()
   for id, node in formulas.nodes {
     var kind = kind_of(formulas, node, kinds), may_be_pole = is_pole(formulas, node, dwindling)
     if is_tame and numbers[id] {
@@ -95,42 +147,17 @@ fn Survey.new(formulas: Formulas, is_tame: Bool) -> Survey {
 
     kinds.push(if kind is :ordinary and may_be_pole { :pole } else { kind })
     dwindling.push(dwindles(formulas, node, dwindling))
-    poles.push(may_be_pole)
+    poles.push(may_be_pole or node.operands().any(a => poles[a]))
+    logarithms.push(node is :unary(:ln, _) or node.operands().any(a => logarithms[a]))
   }
 
-  Survey { kinds, dwindling, poles, numbers }
+  Survey { kinds, dwindling, poles, logarithms, numbers }
 }
 
-fn Survey.kept_in_range(self, formulas: Formulas, rate: Id) -> List<Id> {
-  // What a pole divides by mustn't underflow, as alpha^2 would.
-  used = formulas.nodes_used_by([rate])
-  has_pole = used.any(id => @poles[id])
-  used.filter(id => {
-    @kinds[id] is not :ordinary
-      or has_pole and @dwindling[id] and formulas.nodes[id] is not :input(_)
-  })
-}
-
-// Returns a formula that's 0 where the parameters in a node are tame, given those of its operands.
-// It's none if they always are. A branch that isn't taken doesn't count, as it may be undefined.
-fn Survey.wildness(self, edit formulas: Formulas, id: Id, found: Map<Id, Id>) -> Id? {
-  node = formulas.nodes[id]
-  if node is :choice(condition, a, b) {
-    return either(edit formulas, condition, found.get(a), found.get(b))
-  }
-
-  var total: Id? = none
-  if @numbers[id] {
-    total = is_infinite(edit formulas, id)
-  } else if node is :binary(:power, a, b) and @numbers[b] {
-    lowest = if @dwindling[a] or @kinds[a] is :pole { 0.0 } else { -max_ordinary_power }
-    is_low = is_less(edit formulas, b, formulas.number(lowest))
-    total =
-      sum(edit formulas, is_low, is_less(edit formulas, formulas.number(max_ordinary_power), b))
-  }
-
-  for operand in node.operands() { total = sum(edit formulas, total, found.get(operand)) }
-  total
+// What a pole divides by mustn't underflow, as alpha^2 would. So one anywhere in a rate keeps all
+// that dwindles in range.
+fn Survey.is_kept(self, formulas: Formulas, id: Id, has_pole: Bool) -> Bool {
+  @kinds[id] is not :ordinary or has_pole and @dwindling[id] and formulas.nodes[id] is not :input(_)
 }
 
 // Whether a formula can shrink through every size as the amounts run out. 1 - alpha can't, since
@@ -177,73 +204,91 @@ fn kind_of(formulas: Formulas, node: Node, kinds: [Kind]) -> Kind {
   }
 }
 
-pub fn Switches.has(self, rate: Id) -> Bool { @nodes_of.has(rate) }
+pub fn Switches.has(self, rate: Id) -> Bool { @rates.has(rate) }
+
+// All that a node's part depends on in the rate that uses it. It `may_leave_dwindling` to the
+// ordinary rules wherever its `fitted_pole` is 0.
+data Setting { has_pole: Bool, may_leave_dwindling: Bool = false, fitted_pole: Id? = none }
+
+fn Switches.setting(self, rate: Id) -> Setting {
+  has_pole = @survey.poles[rate]
+
+  // A rate that has no switch while it's tame is left to the ordinary rules as a whole.
+  if @if_tame.poles[rate] or @if_tame.kinds[rate] is not :switch { return Setting { has_pole } }
+
+  Setting { has_pole, may_leave_dwindling: true, fitted_pole: @fitted_poles.get(rate) }
+}
+
+// The parts that have been worked out for slopes by one quantity. Rates share them, or a sum that
+// every rate uses would be gone over again for each.
+pub type Workings { by_setting: Map<Setting, Worked> }
+
+pub fn Workings.new() -> Workings { Workings { by_setting: Map() } }
+
+data Worked { parts: Map<Id, Part> = Map(), holds: Map<Id, Hold> = Map() }
 
 // Returns a rate's slope, given its own and those of the nodes that it uses by the ordinary rules.
 pub fn Switches.slope(
   self,
   edit formulas: Formulas,
   rate: Id,
-  quantity: Quantity,
   slopes: [Id?],
   clamps: Clamps,
+  edit workings: Workings,
 ) -> Id? {
   require @has(rate)
 
-  var parts = Map<Id, Part>(), holds = Map<Id, Hold>()
-
-  // No parameter is tame in its own slope, where it varies.
-  tame = if quantity is :parameter(_) {
-    Map<Id, Id>()
-  } else {
-    @tame_conditions(edit formulas, rate)
-  }
-
-  for id in @nodes_of[rate] {
-    known = Known { parts, holds, slopes, clamps }
-    var part = part_for(edit formulas, formulas.nodes[id], known)
-    if @delicate.has(id) { part = known.settled(edit formulas, id, part) }
-    if known.hold_by_infinity(edit formulas, id, absorbed_by(formulas.nodes[id])) is some(hold) {
-      part.drift = cut_off(edit formulas, part.drift, hold)
-      part.growth = cut_off(edit formulas, part.growth, hold)
-    }
-
-    if id != rate and tame.get(id) is some(condition) {
+  setting = @setting(rate)
+  edit worked = workings.by_setting.get_or_insert(setting, Worked {})
+  for id in @missing_from(worked, formulas, rate, setting) {
+    known = Known { worked, switches: self, slopes, clamps }
+    var part = known.work_out(edit formulas, id)
+    if @where_left(edit formulas, id, setting) is some(condition) {
       part = choice(edit formulas, condition, known.part(edit formulas, id), part)
     }
 
     if clamps.hold(id) is not none and known.hold_for(edit formulas, id) is some(hold) {
-      holds[id] = hold
+      worked.holds[id] = hold
     }
 
-    parts[id] = part
+    worked.parts[id] = part
   }
 
-  slope = narrow(edit formulas, slope_of(edit formulas, parts[rate]))
-  one_of(edit formulas, tame.get(rate) else return slope, slopes[rate], slope)
+  whole = Known { worked, switches: self, slopes, clamps }.work_out(edit formulas, rate)
+  slope = narrow(edit formulas, slope_of(edit formulas, whole))
+  if @if_tame.kinds[rate] is :switch { return slope }
+
+  is_tame = is_zero(edit formulas, @wildness.get(rate) else return slope)
+  one_of(edit formulas, is_tame, slopes[rate], slope)
 }
 
-// For each of a rate's nodes that tame parameters leave to the ordinary rules, a comparison that's
-// true where they do.
-fn Switches.tame_conditions(self, edit formulas: Formulas, rate: Id) -> Map<Id, Id> {
-  var wildness = Map<Id, Id>(), conditions = Map<Id, Id>()
-  for id in @nodes_of[rate] {
-    if @if_tame.wildness(edit formulas, id, wildness) is some(formula) { wildness[id] = formula }
+// Returns the nodes below a rate that are kept in range and have no part yet, in order.
+fn Switches.missing_from(
+  self,
+  worked: Worked,
+  formulas: Formulas,
+  rate: Id,
+  setting: Setting,
+) -> List<Id> {
+  var missing = Set<Id>(), waiting = formulas.nodes[rate].operands()
+  while waiting.pop() is some(id) {
+    if missing.has(id) or worked.parts.has(id) { continue }
+    if not @survey.is_kept(formulas, id, setting.has_pole) { continue }
+
+    missing.add(id)
+    waiting.extend(formulas.nodes[id].operands())
   }
 
-  if wildness.is_empty() { return conditions }
+  missing.keys().sorted()
+}
 
-  still_kept = Set.of(@if_tame.kept_in_range(formulas, rate))
-  for id in @nodes_of[rate] {
-    is_left = if id == rate { @if_tame.kinds[id] is not :switch } else { not still_kept.has(id) }
+// Returns a comparison that's true where tame parameters leave a node to the ordinary rules, if
+// they ever do.
+fn Switches.where_left(self, edit formulas: Formulas, id: Id, setting: Setting) -> Id? {
+  if @if_tame.is_kept(formulas, id, not setting.may_leave_dwindling) { return none }
 
-    // A pole anywhere in the rate keeps all that dwindles in range.
-    if is_left and wildness.get(if @if_tame.dwindling[id] { rate } else { id }) is some(formula) {
-      conditions[id] = is_zero(edit formulas, formula)
-    }
-  }
-
-  conditions
+  pole = if @survey.dwindling[id] { setting.fitted_pole } else { none }
+  is_zero(edit formulas, try sum(edit formulas, @wildness.get(id), pole))
 }
 
 // A formula whose value is `mantissa * exp(exponent)`, and whose slope is
@@ -256,18 +301,13 @@ data Part { mantissa: Wide, exponent: Id? = none, drift: Wide = zero, growth: Wi
 data Argument { value: Id, wide: Wide, slope: Wide, hold: Hold? = none }
 
 // What has been worked out so far. A node that has no part is ordinary.
-data Known {
-  parts: read Map<Id, Part>,
-  holds: read Map<Id, Hold>,
-  slopes: [Id?],
-  clamps: read Clamps,
-}
+data Known { worked: read Worked, switches: read Switches, slopes: [Id?], clamps: read Clamps }
 
 Known is Operands {
   fn is_by_parameter(self) -> Bool { @clamps.is_by_parameter() }
 
   fn hold(self, id: Id) -> Hold? {
-    if @parts.has(id) { @holds.get(id) } else { @clamps.hold(id) }
+    if @worked.parts.has(id) { @worked.holds.get(id) } else { @clamps.hold(id) }
   }
 
   fn is_fixed(self, id: Id) -> Bool { @clamps.is_fixed(id) }
@@ -308,7 +348,7 @@ Known is Operands {
 }
 
 fn Known.part(self, edit formulas: Formulas, id: Id) -> Part {
-  @parts.get(id)
+  @worked.parts.get(id)
     else Part { mantissa: widen(edit formulas, id), drift: widen(edit formulas, @slopes[id]) }
 }
 
@@ -350,7 +390,7 @@ fn cut_off(edit formulas: Formulas, number: Wide, hold: Hold) -> Wide {
 }
 
 fn Known.argument(self, edit formulas: Formulas, id: Id) -> Argument {
-  part = @parts.get(id) else return Argument {
+  part = @worked.parts.get(id) else return Argument {
     value: id,
     wide: widen(edit formulas, id),
     slope: widen(edit formulas, @slopes[id]),
@@ -385,6 +425,18 @@ fn value_of(edit formulas: Formulas, part: Part) -> Wide {
 fn slope_of(edit formulas: Formulas, part: Part) -> Wide {
   from_growth = times(edit formulas, part.growth, part.mantissa)
   shifted(edit formulas, plus(edit formulas, part.drift, from_growth), part.exponent)
+}
+
+fn Known.work_out(self, edit formulas: Formulas, id: Id) -> Part {
+  node = formulas.nodes[id]
+  var part = part_for(edit formulas, node, self)
+  if @switches.delicate.has(id) { part = @settled(edit formulas, id, part) }
+  if @hold_by_infinity(edit formulas, id, absorbed_by(node)) is some(hold) {
+    part.drift = cut_off(edit formulas, part.drift, hold)
+    part.growth = cut_off(edit formulas, part.growth, hold)
+  }
+
+  part
 }
 
 fn part_for(edit formulas: Formulas, node: Node, known: Known) -> Part {
@@ -427,7 +479,7 @@ fn part_for(edit formulas: Formulas, node: Node, known: Known) -> Part {
 fn Known.settled(self, edit formulas: Formulas, id: Id, part: Part) -> Part {
   term = match formulas.nodes[id] {
     :binary(:add | :subtract, a, _) => a
-    :unary(:ln, a) if @parts.has(a) => formulas.number(1.0)
+    :unary(:ln, a) if @worked.parts.has(a) => formulas.number(1.0)
     else => return part
   }
 
@@ -529,9 +581,10 @@ fn exponential(edit formulas: Formulas, a: Id, known: Known) -> Part {
   var factor: Id? = formulas.number(1.0)
 
   // A clamped exp(ln(0)) is really 0, and not just small, so its factor has to say so.
-  has_clamped_logarithm = formulas.nodes_used_by([a]).any(id => {
-    formulas.nodes[id] is :unary(:ln, operand) and known.hold(operand) is not none
-  })
+  has_clamped_logarithm = known.switches.survey.logarithms[a]
+    and formulas.nodes_used_by([a]).any(id => {
+      formulas.nodes[id] is :unary(:ln, operand) and known.hold(operand) is not none
+    })
 
   if has_clamped_logarithm {
     is_gone = is_less(edit formulas, argument.wide.factor, formulas.number(-F64.max_value()))

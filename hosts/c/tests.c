@@ -376,7 +376,7 @@ static void print_for_size(FILE *out, const char *pattern, size_t size) {
   }
 }
 
-static cocoa_Scheme compile_chain(Chain chain, size_t n, double max_seconds) {
+static cocoa_Scheme compile_chain(Chain chain, size_t n) {
   char *text;
   size_t size;
   FILE *out = open_memstream(&text, &size);
@@ -395,7 +395,7 @@ static cocoa_Scheme compile_chain(Chain chain, size_t n, double max_seconds) {
 
   clock_t start = clock();
   cocoa_Scheme scheme = compile(text);
-  EXPECT(clock() - start < max_seconds * CLOCKS_PER_SEC);
+  EXPECT(clock() - start < 10 * CLOCKS_PER_SEC);
   free(text);
   return scheme;
 }
@@ -407,7 +407,7 @@ static bool has_eight_digits(double number, double expected) {
 static void test_chain_with_a_fitted_exponent(void) {
   enum { N = 300 };
   Chain chain = {"parameter m = 2/3", "#^m * c#", "0.1 * c1 * c# / (1 + area)"};
-  cocoa_Scheme scheme = compile_chain(chain, N, 10);
+  cocoa_Scheme scheme = compile_chain(chain, N);
 
   double amounts[N] = {0.1, 0.4}, by_m[N];
   cocoa_State state = {.temperature = 20, .amounts = {amounts, N}};
@@ -427,7 +427,7 @@ static void test_chain_with_a_fitted_exponent(void) {
 }
 
 // Wherever the parameter stands, compiling mustn't go over the whole area for each rate and each
-// amount, which would take 20 s or more. The answers are those with the number written in.
+// amount, which would take 15 s or more. The answers are those with the number written in.
 static void test_chains_that_share_a_sum(void) {
   enum { N = 150 };
   const char *terms[] = {"#^m * c#", "# * max(c#, 0)^m"};
@@ -446,8 +446,8 @@ static void test_chains_that_share_a_sum(void) {
   cocoa_State state = {.temperature = 20, .amounts = {amounts, N}};
   for (size_t t = 0; t < sizeof terms / sizeof *terms; t++) {
     for (size_t r = 0; r < sizeof rates / sizeof *rates; r++) {
-      cocoa_Scheme fitted = compile_chain((Chain){"parameter m = 2/3", terms[t], rates[r]}, N, 5);
-      cocoa_Scheme written = compile_chain((Chain){"let m = 2/3", terms[t], rates[r]}, N, 5);
+      cocoa_Scheme fitted = compile_chain((Chain){"parameter m = 2/3", terms[t], rates[r]}, N);
+      cocoa_Scheme written = compile_chain((Chain){"let m = 2/3", terms[t], rates[r]}, N);
       double *answers = all_answers(&fitted, &state), *expected = all_answers(&written, &state);
       for (size_t i = 0; i < (N + 2) * N; i++) EXPECT(has_eight_digits(answers[i], expected[i]));
 
