@@ -3,6 +3,8 @@
 
 It runs in the package's folder, beside hosts.sh, so it has a build of its own.
 """
+import math
+import random
 import re
 import subprocess
 import time
@@ -10,6 +12,7 @@ import unittest
 
 BUILD = "dist/solver"
 MINUTES = list(range(0, 81, 5))
+PROGRAM = [(0, 45), (10, 25), (20, 25), (25, 31.5), (35, 31.5), (55, 18), (80, 18)]
 
 
 def setUpModule():
@@ -31,6 +34,53 @@ class Run:
 
 def freezing(rate, definitions="", mark=""):
     return Run(f"form melt {mark}, alpha\n{definitions}\nfreeze: melt -> alpha at {rate}")
+
+
+def melt_by_integral(law, limit):
+    """Melt that freezes at law(T) * melt. The law may change abruptly at the limit alone."""
+    melt, exposure = {0: 1}, 0
+    for minute in MINUTES[1:]:
+        first, last = temperature_at(minute - 5), temperature_at(minute)
+        low, high = sorted([first, last])
+        if low == high:
+            exposure += 5 * law(low)
+        else:
+            middle = min(max(limit, low), high)
+            exposure += 5 * (integral(law, middle, high) - integral(law, middle, low)) / (high - low)
+        melt[minute] = math.exp(-exposure)
+    return melt
+
+
+def integral(law, start, end):
+    """Its points crowd toward the start."""
+    shares = [(i + 0.5) / 500 for i in range(500)]
+    return sum(law(start + (end - start) * u**4) * 4 * u**3 for u in shares) * (end - start) / 500
+
+
+def temperature_at(minute):
+    for (start, first), (end, last) in zip(PROGRAM, PROGRAM[1:]):
+        if minute <= end:
+            return first + (last - first) * (minute - start) / (end - start)
+
+
+def laws(width):
+    """Each is a name for its kind, a formula in T and Tm, and the same as a function."""
+    return [
+        ("clamp", "sqrt(max(Tm - T, 0) / (T + 273.15))",
+         lambda T, Tm: math.sqrt(max(Tm - T, 0) / (T + 273.15))),
+        ("clamp", "sqrt(max(1 - exp(-9000 / (T + 273.15)) / exp(-9000 / (Tm + 273.15)), 0))",
+         lambda T, Tm: math.sqrt(max(1 - math.exp(9000 / (Tm + 273.15) - 9000 / (T + 273.15)), 0))),
+        ("clamp", "0.01 * max(Tm - T, 0)^2", lambda T, Tm: 0.01 * max(Tm - T, 0)**2),
+        ("jump", "if(T < Tm, 1, 0)", lambda T, Tm: T < Tm),
+        ("steep switch" if width < 0.01 else "switch", f"1 / (1 + exp((T - Tm) / {width}))",
+         lambda T, Tm: (1 - math.tanh((T - Tm) / width / 2)) / 2),
+    ]
+
+
+def melt_by_logistic(seed, growth, minutes):
+    """Melt that has frozen for so long at melt * (seed + growth * alpha)."""
+    fade = math.exp(-(seed + growth) * max(minutes, 0))
+    return (seed + growth) * fade / (seed + growth * fade)
 
 
 class SolverTest(unittest.TestCase):
@@ -69,6 +119,69 @@ class Table(SolverTest):
         self.assertLess(time.monotonic() - start, 1)
         self.assertEqual(run.status, 0)
         self.assertTrue(0.735 <= run.table[20][0] <= 0.755)
+
+    def test_a_clamped_root_is_right_at_every_melting_point(self):
+        _, formula, law = laws(1)[0]
+        for limit in [tenths / 10 for tenths in range(200, 351)]:
+            run = freezing(f"0.2 * melt * {formula}", f"let Tm = {limit}")
+            self.expect_melt(run, melt_by_integral(lambda T: 0.2 * law(T, limit), limit))
+
+    def test_any_law_in_the_temperature_is_right(self):
+        rng = random.Random(1)
+        for _ in range(30):
+            k = 10**rng.choice([rng.uniform(-2, 0), rng.uniform(0, 12)])
+            limit = rng.choice([18, 25, 31.5, rng.randint(200, 350) / 10, rng.uniform(18, 45)])
+            for _, formula, law in laws(10**rng.uniform(-9, 0)):
+                run = freezing(f"{k} * melt * {formula}", f"let Tm = {limit}")
+                self.expect_melt(run, melt_by_integral(lambda T: k * law(T, limit), limit))
+
+    def test_growth_from_a_trace_is_right_however_fast_it_is(self):
+        rng = random.Random(2)
+        for _ in range(30):
+            seed, growth = 10**rng.uniform(-12, -3), 10**rng.choice([rng.uniform(-1, 1), rng.uniform(1, 7)])
+            for solid in ["alpha", "(1 - melt)"]:
+                for seeding, start in [(seed, 0), (f"if(T < 30, {seed}, 0)", 7.5)]:
+                    run = freezing(f"melt * ({seeding} + {growth} * {solid})")
+                    self.expect_melt(run, {t: melt_by_logistic(seed, growth, t - start) for t in MINUTES[:5]})
+
+    def test_a_form_runs_out_on_time_however_fast_it_goes(self):
+        for speed in [0.013, 0.05, 3, 1e3, 1e9]:
+            run = freezing(f"if(T < 30, {speed}, 0)", mark="runs out")
+            self.expect_melt(run, {t: max(1 - speed * max(t - 7.5, 0), 0) for t in MINUTES[:5]})
+
+    def test_a_form_is_used_up_as_fast_as_it_is_made(self):
+        for drain in ["0.05", "5", "if(alpha > 1e-6, 0.05, 0)"]:
+            run = Run("form beta', beta, alpha runs out\n"
+                      f"make: beta' -> alpha at 0.02 * beta'\nuse: alpha -> beta at {drain}")
+            self.expect_melt(run, {t: math.exp(-0.02 * t) for t in MINUTES})
+            self.assertLess(max(abs(amounts[2]) for amounts in run.table.values()), 0.001)
+
+    def test_a_fast_balance_is_kept(self):
+        for speed in [1, 1e3, 1e6, 1e9]:
+            run = freezing(f"{speed * 100} * (melt - T / 50)")
+            self.expect_melt(run, {t: temperature_at(t) / 50 for t in MINUTES if t in (15, 30) or t > 55})
+
+    def test_the_traces_in_a_long_chain_are_never_negative(self):
+        # The last factor is 1, or is undefined for a negative amount.
+        steps = [f"form c{i + 1}\nt{i}: c{i} -> c{i + 1} at 0.1 * c{i} * (1 + 0 * c{i}^1.5)" for i in range(9)]
+        run = Run("\n".join(["form c0"] + steps))
+        self.expect_melt(run, {t: math.exp(-0.1 * t) for t in MINUTES})
+        self.assertAlmostEqual(run.table[80][8], 8**8 / math.factorial(8) * math.exp(-8), delta=0.001)
+
+    def test_the_table_ends_where_an_amount_grows_without_end(self):
+        run = freezing("(1 + alpha)^2 / 22")
+        self.assertEqual((run.status, list(run.table)), (1, MINUTES[:5]))
+        self.assertRegex(run.errors, r"^At minute 2[12]\.\d\d, .* to within 0\.001")
+        for minute, amounts in run.table.items():
+            self.assertAlmostEqual(amounts[0], 2 - 1 / (1 - minute / 22), delta=0.001)
+
+    def test_the_table_ends_where_chaos_has_made_a_rounding_matter(self):
+        # These are Lorenz's equations, in which an error grows tenfold every 2.5 minutes.
+        run = Run("form melt, x, y, z\na: melt -> x at 10 * (y - x) + exp(-T / 45)\n"
+                  "b: melt -> y at x * (28 - z) - y\nc: melt -> z at x * y - 8 / 3 * z")
+        self.assertEqual(run.status, 1)
+        self.assertTrue(10 <= max(run.table) <= 50)
+        self.assertRegex(run.errors, rf"^At minute {max(run.table) + 5}\.00, .* to within 0\.001")
 
 
 if __name__ == "__main__":
