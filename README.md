@@ -98,6 +98,16 @@ For its printed derivatives and its speed, a rate has a switch if any values of 
 
 The small solver takes settings after the scheme, as in `dist/temper my.scheme k=0.01 Tm=24`, and ends with the derivative of each final amount by each parameter. Those are as accurate as its time steps. A jump adds nothing to them, so to fit Tm, use a smooth switch or a clamp, and not `if(T < Tm, k, 0)`.
 
+## The small solver
+It takes one unit of a scheme's first form through 80 minutes of tempering, and prints the amounts every five minutes. It aims at 0.001 for each of them, and checks that. It shortens its steps wherever their estimated error is too large, and then runs again more closely, until two runs agree to 0.0005. If they don't, or a run needs more than two million steps for one row, it ends the table, says so with the minute, and exits with 1. An amount that a scheme really takes below 0 is printed.
+
+The check is no proof, since both runs can miss the same thing:
+- Growth from a vanishing trace, which is an amount below about 1e-12, may start late or not at all. The example's form V grows from one, and its melt at minute 20 is 0.742, where on paper it's 0.741.
+- A burst in a rate that begins and ends within 0.01 minutes may fall between two steps.
+- A form that's used up as fast as it's made is stopped and started over and over, which can take seconds. From then on, any amount below about 1e-5 counts as a vanishing trace.
+
+The solver also ends its table where the library refuses a rate, or refuses the derivatives by amounts and temperature at the start or for 0.01 minutes on end.
+
 ## Calling it
 ```c
 #include <stdio.h>
@@ -199,6 +209,7 @@ The rest is only tested, by examples and on generated input:
 - Making numbers into parameters changes no rate, net rate or dominant transformation, and loses no slope, within the limits above. Drawn rates are compared with their twins that have the numbers written in. Slopes by a parameter, and their text, are compared with the model that works in ranges.
 - A stopped transformation adds nothing to a derivative or to a printed formula's value, and the marks change no other slope. Drawn schemes are compared with their twins that have no marks, and 0 for each stopped rate.
 - Threads that share a scheme don't see each other's values. In a smooth scheme, the small solver's derivatives by parameters agree with finite differences.
+- The small solver's tables agree with answers on paper, for drawn clamps, jumps, steep switches and growth from a trace, and for stops and fast balances.
 - Totals are in lowest terms, and small ones are found for compounds of up to four ingredients. But the totals that are found needn't be the smallest. A tangled scheme of 50 forms can be refused as too large, though totals with weights below 10 would do.
 - A formula that's written as text reads back as the same formula.
 

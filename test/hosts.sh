@@ -14,47 +14,47 @@ dist/tests
 build temper
 dist/temper examples/tempering.scheme > dist/tempering.txt
 grep -qx "Conserved: +1 melt +1 alpha +1 beta' +1 beta_V +1 beta_VI" dist/tempering.txt
-grep -Eq '^ +80 +18.0 .* 0.97542 .* ripen_alpha$' dist/tempering.txt
+grep -Eq '^ +80 +18.0 .* 0.97630 .* ripen_alpha$' dist/tempering.txt
 grep -qx 'The fat began at 1 and ended at 1.0000000000.' dist/tempering.txt
 
-# The solver's decay, e^(-t / 80), has to be close to 1 / e = 0.36788 at the end.
+# The solver's decay, e^(-t / 80), has to be 1 / e = 0.36788 at the end.
 printf 'form a, b\ndecay: a -> b at a / 80\n' > dist/decay.scheme
-dist/temper dist/decay.scheme | grep -Eq '^ +80 +18.0 +0.3679[0-9] '
+dist/temper dist/decay.scheme | grep -Eq '^ +80 +18.0 +0.36788 '
 
 # Tempering starts at 45 degrees, where this switch's exponential is too large for a double.
 printf 'form melt, alpha\nfreeze: melt -> alpha at 0.2 * melt / (1 + exp((T - 23.3) / 0.02))\n' \
   > dist/switch.scheme
-dist/temper dist/switch.scheme | grep -Eq '^ +80 +18.0 +0.00141 +0.99859 '
+dist/temper dist/switch.scheme | grep -Eq '^ +80 +18.0 +0.00140 +0.99860 '
 
 # The seeds melt away, through every size that a double has, and their switch goes off as they do.
 printf 'form alpha, melt, beta\nmelting: alpha -> melt at 20 * alpha\n%s\n' \
   'seeded: melt -> beta at 0.1 * melt / (1 + (0.01 / max(alpha, 0))^4)' > dist/seeds.scheme
-dist/temper dist/seeds.scheme | grep -Eq '^ +80 +18.0 +0.00000 +0.98031 +0.01969 '
+dist/temper dist/seeds.scheme | grep -Eq '^ +80 +18.0 +0.00000 +0.98209 +0.01791 '
 
 # Above 23.3 degrees, a clamp holds what's under this root at 0.
 printf 'form melt, alpha\nfreeze: melt -> alpha at %s\n' \
   '0.2 * melt * sqrt(max(23.3 - T, 0) / (T + 273.15))' > dist/clamp.scheme
-dist/temper dist/clamp.scheme | grep -Eq '^ +80 +18.0 +0.44247 +0.55753 '
+dist/temper dist/clamp.scheme | grep -Eq '^ +80 +18.0 +0.44249 +0.55751 '
 
-# This rate carries on after the melt is gone, unless that's marked. Then it stops within a step.
+# This rate carries on after the melt is gone, unless that's marked. Then it stops.
 freeze='freeze: melt -> alpha at 0.02 * (1 + melt)'
 printf 'form melt, alpha\n%s\n' "$freeze" > dist/out.scheme
-dist/temper dist/out.scheme | grep -Eq '^ +80 +18.0 +-0.596[0-4][0-9] .* freeze$'
+dist/temper dist/out.scheme | grep -Eq '^ +80 +18.0 +-0.59621 .* freeze$'
 printf 'form melt runs out, alpha\n%s\n' "$freeze" > dist/out.scheme
 dist/temper dist/out.scheme > dist/out.txt
-grep -Eq '^ +80 +18.0 +-0.000[0-9]{2} +1.000[0-9]{2}$' dist/out.txt
+grep -Eq '^ +80 +18.0 +-?0.00000 +1.00000$' dist/out.txt
 grep -qx 'The fat began at 1 and ended at 1.0000000000.' dist/out.txt
 
 printf 'form melt, alpha\nparameter k = 0.02\nfreeze: melt -> alpha at k * melt\n' > dist/fit.scheme
 dist/temper dist/fit.scheme > dist/fit.txt
-grep -Eq '^ +80 +18.0 +0.20193 ' dist/fit.txt
-test "$(tail -n 2 dist/fit.txt)" = "Final melt, by k: -16.1511
-Final alpha, by k: 16.1511"
+grep -Eq '^ +80 +18.0 +0.20190 ' dist/fit.txt
+test "$(tail -n 2 dist/fit.txt)" = "Final melt, by k: -16.1517
+Final alpha, by k: 16.1517"
 
 dist/temper dist/fit.scheme k=0.01 > dist/fit.txt
-grep -Eq '^ +80 +18.0 +0.44935 ' dist/fit.txt
-test "$(tail -n 2 dist/fit.txt)" = "Final melt, by k: -35.9442
-Final alpha, by k: 35.9442"
+grep -Eq '^ +80 +18.0 +0.44933 ' dist/fit.txt
+test "$(tail -n 2 dist/fit.txt)" = "Final melt, by k: -35.9463
+Final alpha, by k: 35.9463"
 
 for settings in j=1 kk=1 =1 k k= k=fast k=0,01 k=nan k=inf k=1e400 k=1e-400 'k=1 k=2'; do
   status=0

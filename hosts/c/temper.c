@@ -11,9 +11,10 @@
 // The library's text has no zero byte after it, so print it with "%.*s".
 #define TEXT(text) (int)(text).size, (text).data
 
-enum { MINUTES = 80, STEPS_PER_MINUTE = 100 };
+enum { MINUTES = 80, MINUTES_PER_ROW = 5, ROWS = MINUTES / MINUTES_PER_ROW + 1 };
 
-// Cool to grow seeds, warm to melt the unstable ones, and cool again to set.
+// Cool to grow seeds, warm to melt the unstable ones, and cool again to set. Each corner is on a
+// row of the table, so no step passes over one.
 static const struct { double minute, celsius; } PROGRAM[] = {
     {0, 45}, {10, 25}, {20, 25}, {25, 31.5}, {35, 31.5}, {55, 18}, {MINUTES, 18},
 };
@@ -30,11 +31,13 @@ static _Noreturn void die(const char *what) {
   exit(1);
 }
 
-static cocoa_MutableF64Slice new_array(size_t size) {
+static double *zeros(size_t size) {
   double *data = calloc(size, sizeof(double));
   if (!data && size) die("calloc");
-  return (cocoa_MutableF64Slice){data, size};
+  return data;
 }
+
+static cocoa_MutableF64Slice new_array(size_t size) { return (cocoa_MutableF64Slice){zeros(size), size}; }
 
 static cocoa_Scheme compile_file(const char *path) {
   FILE *file = fopen(path, "rb");
@@ -155,42 +158,344 @@ static void swap(double *a, double *b) {
   *b = first;
 }
 
-// Solves a x = b by Gaussian elimination, and leaves x in b. Both are in columns.
-static void solve(size_t n, double *a, double *b, size_t columns) {
+// A matrix I - h J, in columns, after Gaussian elimination.
+typedef struct { size_t n, *pivots; double *a; } Factors;
+
+static void factor(Factors *factors, double h, const double *jacobian) {
+  size_t n = factors->n;
+  double *a = factors->a;
+  for (size_t i = 0; i < n * n; i++) a[i] = -h * jacobian[i];
+  for (size_t i = 0; i < n; i++) a[i + n * i] += 1;
+
   for (size_t k = 0; k < n; k++) {
     size_t pivot = k;
     for (size_t i = k; i < n; i++) {
       if (fabs(a[i + n * k]) > fabs(a[pivot + n * k])) pivot = i;
     }
+    factors->pivots[k] = pivot;
     for (size_t j = k; j < n; j++) swap(&a[k + n * j], &a[pivot + n * j]);
-    for (size_t j = 0; j < columns; j++) swap(&b[k + n * j], &b[pivot + n * j]);
 
-    for (size_t i = k + 1; i < n; i++) {
-      double factor = a[i + n * k] / a[k + n * k];
-      for (size_t j = k; j < n; j++) a[i + n * j] -= factor * a[k + n * j];
-      for (size_t j = 0; j < columns; j++) b[i + n * j] -= factor * b[k + n * j];
-    }
-  }
-
-  for (double *x = b; x < b + n * columns; x += n) {
-    for (size_t k = n; k-- > 0;) {
-      for (size_t j = k + 1; j < n; j++) x[k] -= a[k + n * j] * x[j];
-      x[k] /= a[k + n * k];
+    for (size_t i = k + 1; i < n; i++) a[i + n * k] /= a[k + n * k];
+    for (size_t j = k + 1; j < n; j++) {
+      double above = a[k + n * j];
+      if (above == 0) continue;
+      for (size_t i = k + 1; i < n; i++) a[i + n * j] -= above * a[i + n * k];
     }
   }
 }
 
-static void print_row(const cocoa_Scheme *scheme, double minute, const cocoa_State *state,
+// Solves (I - h J) x = b, where x begins as b.
+static void solve(const Factors *factors, double *x) {
+  size_t n = factors->n;
+  const double *a = factors->a;
+  for (size_t k = 0; k < n; k++) {
+    swap(&x[k], &x[factors->pivots[k]]);
+    for (size_t i = k + 1; i < n; i++) x[i] -= x[k] * a[i + n * k];
+  }
+  for (size_t k = n; k-- > 0;) {
+    x[k] /= a[k + n * k];
+    for (size_t i = 0; i < k; i++) x[i] -= x[k] * a[i + n * k];
+  }
+}
+
+// How closely a run is followed. The tolerance is for one step's error, as a share of each amount.
+typedef struct { double tolerance, longest_step; long steps_per_row; } Care;
+
+static Care finer(Care care) {
+  return (Care){care.tolerance / 5, care.longest_step * 0.63, care.steps_per_row};
+}
+
+// A trace can grow into all the fat, so it's followed as closely as any amount, down to this size.
+static const double TRACE = 1e-12;
+
+// That's hopeless for a form that's used up as fast as it's made. So once a row has taken this many
+// steps, the run measures each error against 1, and not against the amount.
+enum { STEPS_FOR_TRACES = 200000 };
+
+// A root has no derivatives where its operand has rounded to 0, as it may on the way to a clamp. A
+// run does without them for up to this many minutes.
+static const double BRIEFLY = 0.01;
+
+// Where one of the library's calls has been refused for good.
+typedef struct { bool is_refused; double minute; cocoa_Problem problem; } Refused;
+
+// One pass through the program. It ends early if it's refused, or can't keep to its tolerance.
+typedef struct {
+  size_t rows;
+  double minute, *table;
+  Refused amounts;
+
+  // The amounts' derivatives by the parameters, with a column for each. The amounts don't need
+  // them, and carry on if they're refused.
+  double *sensitivities;
+  Refused fitting;
+} Run;
+
+static void drop_run(Run run) {
+  free(run.table);
+  free(run.sensitivities);
+}
+
+// What a run needs from step to step. The rates and their derivatives are those of `amounts`.
+typedef struct {
+  const cocoa_Scheme *scheme;
+  cocoa_F64Slice values;
+  size_t n;
+  double tolerance, smallest;
+  cocoa_MutableF64Slice work;
+  double *amounts, *rates, *jacobian, *by_temperature;
+  double *trial, *trial_rates, *stages;
+  double *rounded_off, *trial_rounded_off;  // This is carried over, so that tiny changes add up.
+  double *by_parameter, *last_change;
+  Factors factors;
+  cocoa_NothingOrProblem last_call;
+} Stepper;
+
+static Stepper new_stepper(const cocoa_Scheme *scheme, cocoa_F64Slice values, double tolerance) {
+  size_t n = cocoa_Scheme_forms(scheme).size, *pivots = malloc(n * sizeof(size_t));
+  if (!pivots) die("malloc");
+  return (Stepper){
+      .scheme = scheme, .values = values, .n = n, .tolerance = tolerance, .smallest = TRACE,
+      .work = new_array(cocoa_Scheme_work_size(scheme)),
+      .amounts = zeros(n), .rates = zeros(n), .jacobian = zeros(n * n), .by_temperature = zeros(n),
+      .trial = zeros(n), .trial_rates = zeros(n), .stages = zeros(4 * n),
+      .rounded_off = zeros(n), .trial_rounded_off = zeros(n),
+      .by_parameter = zeros(n * values.size), .last_change = zeros(n * values.size),
+      .factors = {n, pivots, zeros(n * n)},
+  };
+}
+
+static void drop_stepper(Stepper s) {
+  void *arrays[] = {s.work.data, s.amounts, s.rates, s.jacobian, s.by_temperature, s.trial,
+                    s.trial_rates, s.stages, s.rounded_off, s.trial_rounded_off, s.by_parameter,
+                    s.last_change, s.factors.pivots, s.factors.a};
+  for (size_t i = 0; i < sizeof arrays / sizeof *arrays; i++) free(arrays[i]);
+}
+
+// Works out the trial's rates. A step can leave a trace a hair below 0, where its root is undefined.
+static bool find_trial_rates(Stepper *s, double minute) {
+  for (size_t i = 0; i < s->n; i++) {
+    if (s->trial[i] < 0 && s->trial[i] > -s->tolerance * TRACE) s->trial[i] = 0;
+  }
+  cocoa_State state = {temperature_at(minute), {s->trial, s->n}};
+  s->last_call = cocoa_Scheme_net_rates_with(s->scheme, &state, s->values, s->work,
+                                             (cocoa_MutableF64Slice){s->trial_rates, s->n});
+  return s->last_call.kind == cocoa_NothingOrProblem_ok;
+}
+
+// Whether a change takes a tenth or more from an amount that's growing. An implicit step does that
+// if it's much longer than the growth takes, and its own estimate of its error doesn't show it.
+static bool reverses_growth(size_t n, const double *amounts, const double *rates, const double *change) {
+  double rounding = 1e-290;
+  for (size_t i = 0; i < n; i++) rounding = fmax(rounding, 1e-14 * fabs(change[i]));
+  for (size_t i = 0; i < n; i++) {
+    if (amounts[i] >= 0 && rates[i] > 0 && -change[i] > amounts[i] / 10 + rounding) return true;
+  }
+  return false;
+}
+
+// Tries a step of Rodas3 (Sandu and others, 1997), a linearly implicit method of order 3. It looks
+// at the rates at both ends, so it notices a jump anywhere between them. The new amounts are left in
+// the trial, and it returns their estimated error, of which up to 1 is allowed.
+static double try_step(Stepper *s, double minute, double h, double end) {
+  size_t n = s->n;
+  double *k1 = s->stages, *k2 = k1 + n, *k3 = k2 + n, *k4 = k3 + n;
+  double warming = temperature_at(end) - temperature_at(minute);
+  factor(&s->factors, h / 2, s->jacobian);
+
+  for (size_t i = 0; i < n; i++) k1[i] = h / 2 * (s->rates[i] + 0.5 * warming * s->by_temperature[i]);
+  solve(&s->factors, k1);
+  if (reverses_growth(n, s->amounts, s->rates, k1)) return INFINITY;
+
+  for (size_t i = 0; i < n; i++) {
+    k2[i] = h / 2 * (s->rates[i] + 1.5 * warming * s->by_temperature[i]) + 2 * k1[i];
+    s->trial[i] = s->amounts[i] + 2 * k1[i];
+  }
+  solve(&s->factors, k2);
+  if (!find_trial_rates(s, end)) return INFINITY;
+
+  for (size_t i = 0; i < n; i++) k3[i] = (h * s->trial_rates[i] + k1[i] - k2[i]) / 2;
+  solve(&s->factors, k3);
+  if (reverses_growth(n, s->trial, s->trial_rates, k3)) return INFINITY;
+
+  for (size_t i = 0; i < n; i++) s->trial[i] = s->amounts[i] + (2 * k1[i] + k3[i]);
+  if (!find_trial_rates(s, end)) return INFINITY;
+
+  for (size_t i = 0; i < n; i++) k4[i] = (h * s->trial_rates[i] + k1[i] - k2[i]) / 2 - 4 * k3[i] / 3;
+  solve(&s->factors, k4);
+
+  double error = 0;
+  for (size_t i = 0; i < n; i++) {
+    double change = 2 * k1[i] + k3[i] + k4[i] + s->rounded_off[i];
+    s->trial[i] = s->amounts[i] + change;
+    s->trial_rounded_off[i] = change - (s->trial[i] - s->amounts[i]);
+    if (!isfinite(s->trial[i])) return INFINITY;
+
+    double size = fmax(fabs(s->amounts[i]), fabs(s->trial[i])) + s->smallest;
+    error = fmax(error, fabs(k4[i]) / (s->tolerance * fmin(size, 1)));
+  }
+  return error;
+}
+
+// Notes how a call for derivatives went, and returns whether it gave them. Until it's refused for
+// good, `refused` has the minute by which they're next needed.
+static bool has_derivatives(Refused *refused, cocoa_NothingOrProblem call, double minute) {
+  if (call.kind == cocoa_NothingOrProblem_ok) refused->minute = minute + BRIEFLY;
+  else if (minute >= refused->minute) *refused = (Refused){true, refused->minute, call.failed};
+  return call.kind == cocoa_NothingOrProblem_ok;
+}
+
+// Makes the trial the run's amounts.
+static void accept(Stepper *s, Run *run, double minute) {
+  size_t n = s->n;
+  run->minute = minute;
+  memcpy(s->amounts, s->trial, n * sizeof(double));
+  memcpy(s->rates, s->trial_rates, n * sizeof(double));
+  memcpy(s->rounded_off, s->trial_rounded_off, n * sizeof(double));
+  if (minute == run->rows * MINUTES_PER_ROW) {
+    memcpy(run->table + n * run->rows++, s->amounts, n * sizeof(double));
+  }
+
+  cocoa_State state = {temperature_at(minute), {s->amounts, n}};
+  cocoa_NothingOrProblem call = cocoa_Scheme_derivatives_with(
+      s->scheme, &state, s->values, s->work, (cocoa_MutableF64Slice){s->jacobian, n * n},
+      (cocoa_MutableF64Slice){s->by_temperature, n});
+  if (has_derivatives(&run->amounts, call, minute)) return;
+
+  memset(s->jacobian, 0, n * n * sizeof(double));
+  memset(s->by_temperature, 0, n * sizeof(double));
+}
+
+// The sensitivities S follow S' = J S + by_parameter. This takes them over the step that was just
+// accepted, by the backward formula of order 2. The ratio is that of its length to the last step's.
+static void follow_sensitivities(Stepper *s, Run *run, double h, double ratio) {
+  size_t n = s->n, size = n * s->values.size;
+  cocoa_State state = {temperature_at(run->minute), {s->amounts, n}};
+  cocoa_NothingOrProblem call = cocoa_Scheme_parameter_derivatives(
+      s->scheme, &state, s->values, s->work, (cocoa_MutableF64Slice){s->by_parameter, size});
+  if (!has_derivatives(&run->fitting, call, run->minute)) memset(s->by_parameter, 0, size * sizeof(double));
+
+  double weight = h * (1 + ratio) / (1 + 2 * ratio), memory = ratio * ratio / (1 + 2 * ratio);
+  factor(&s->factors, weight, s->jacobian);
+  for (size_t at = 0; at < size; at += n) {
+    double *column = run->sensitivities + at, *change = s->last_change + at;
+    for (size_t i = 0; i < n; i++) {
+      double before = column[i];
+      column[i] += memory * change[i] + weight * s->by_parameter[at + i];
+      change[i] = -before;
+    }
+    solve(&s->factors, column);
+    for (size_t i = 0; i < n; i++) change[i] += column[i];
+  }
+}
+
+// Takes one unit of the first form through the program, in steps that keep to the tolerance.
+static Run run_program(const cocoa_Scheme *scheme, cocoa_F64Slice values, Care care, bool is_fitting) {
+  Stepper s = new_stepper(scheme, values, care.tolerance);
+  Run run = {.table = zeros(s.n * ROWS), .sensitivities = zeros(s.n * values.size),
+             .fitting = {.minute = BRIEFLY}};
+
+  s.trial[0] = 1;
+  double h = find_trial_rates(&s, 0) ? care.longest_step : 0, last_h = INFINITY;
+  if (h > 0) accept(&s, &run, 0);
+
+  long steps = 0;  // Since the last row.
+  while (run.rows < ROWS && !run.amounts.is_refused && h > 1e-300 && steps < care.steps_per_row) {
+    if (steps++ == STEPS_FOR_TRACES) s.smallest = 1;
+
+    double row_minute = run.rows * MINUTES_PER_ROW, left = row_minute - run.minute;
+    h = left / ceil(left / h);
+    double end = h == left ? row_minute : run.minute + h;
+    double error = try_step(&s, run.minute, h, end);
+
+    // A step may be too short for the clock to show. It still ticks, so that it can pass a jump.
+    end = fmax(end, nextafter(run.minute, MINUTES));
+    if (error <= 1 && !find_trial_rates(&s, end)) error = INFINITY;
+    if (error <= 1) {
+      accept(&s, &run, end);
+      if (is_fitting && !run.fitting.is_refused) follow_sensitivities(&s, &run, h, h / last_h);
+      last_h = h;
+      if (end == row_minute) steps = 0;
+    }
+    h = fmin(h * fmin(fmax(0.8 / cbrt(error), 0.2), 2), care.longest_step);
+  }
+
+  if (s.last_call.kind != cocoa_NothingOrProblem_ok) {
+    run.amounts = (Refused){true, run.minute, s.last_call.failed};
+  }
+  drop_stepper(s);
+  return run;
+}
+
+// How far an amount in the table may be from the truth. Two runs have to agree to half of it.
+static const double ACCURACY = 0.001;
+
+// Returns how many of their first rows agree.
+static size_t count_agreeing_rows(Run a, Run b, size_t n) {
+  size_t at = 0, size = n * (a.rows < b.rows ? a.rows : b.rows);
+  while (at < size && fabs(a.table[at] - b.table[at]) <= ACCURACY / 2) at++;
+  return at / n;
+}
+
+// Runs the program ever more closely, until two runs agree or there's no hope that they will. It
+// returns the last, and sets how many of its rows have passed that check.
+static Run find_table(const cocoa_Scheme *scheme, cocoa_F64Slice values, size_t *checked) {
+  Care care = {.tolerance = 1e-4, .longest_step = 0.01, .steps_per_row = 2000000};
+  Run coarse = run_program(scheme, values, care, values.size > 0);
+  for (int tries = 9;; tries--) {
+    care = finer(care);
+    Run fine = run_program(scheme, values, care, values.size > 0);
+    *checked = count_agreeing_rows(coarse, fine, cocoa_Scheme_forms(scheme).size);
+    bool is_settled = *checked == fine.rows && *checked == coarse.rows;
+    bool is_worn_out = fine.rows < ROWS && !fine.amounts.is_refused;
+    drop_run(coarse);
+    if (is_settled || is_worn_out || tries == 1) return fine;
+    coarse = fine;
+  }
+}
+
+static void print_row(const cocoa_Scheme *scheme, double minute, cocoa_F64Slice amounts,
                       cocoa_F64Slice values, cocoa_MutableF64Slice work) {
-  cocoa_IntOrNoneOrProblem dominant = cocoa_Scheme_dominant_with(scheme, state, values, work);
+  cocoa_State state = {temperature_at(minute), amounts};
+  cocoa_IntOrNoneOrProblem dominant = cocoa_Scheme_dominant_with(scheme, &state, values, work);
   if (dominant.kind != cocoa_IntOrNoneOrProblem_ok) give_up(scheme, minute, dominant.failed);
 
-  printf("%6.0f %5.1f", minute, state->temperature);
-  for (size_t i = 0; i < state->amounts.size; i++) printf(" %8.5f", state->amounts.data[i]);
+  printf("%6.0f %5.1f", minute, state.temperature);
+  for (size_t i = 0; i < amounts.size; i++) printf(" %8.5f", amounts.data[i]);
   if (dominant.ok.is_some) {
     printf("  %.*s", TEXT(cocoa_Scheme_transformations(scheme).data[dominant.ok.value].name));
   }
   printf("\n");
+}
+
+// Prints the rows that pass their check, and returns their run if that's all of them.
+static Run print_table(const cocoa_Scheme *scheme, cocoa_F64Slice values) {
+  cocoa_FormSlice forms = cocoa_Scheme_forms(scheme);
+  size_t n = forms.size, checked;
+  printf("\nminute     T");
+  for (size_t i = 0; i < n; i++) printf(" %8.*s", TEXT(forms.data[i].name));
+  printf("  dominant\n");
+
+  Run run = find_table(scheme, values, &checked);
+  cocoa_MutableF64Slice work = new_array(cocoa_Scheme_work_size(scheme));
+  for (size_t row = 0; row < checked; row++) {
+    print_row(scheme, row * MINUTES_PER_ROW, (cocoa_F64Slice){run.table + n * row, n}, values, work);
+  }
+  free(work.data);
+
+  if (checked < ROWS) {
+    if (checked == run.rows && run.amounts.is_refused) give_up(scheme, run.amounts.minute, run.amounts.problem);
+
+    fflush(stdout);
+    fprintf(stderr, "At minute %.2f, the amounts can't be found to within %g.\n",
+            fmin(run.minute, checked * MINUTES_PER_ROW), ACCURACY);
+    exit(1);
+  }
+
+  double fat = 0;
+  for (size_t i = 0; i < n; i++) fat += forms.data[i].fat * run.table[n * (ROWS - 1) + i];
+  printf("\nThe fat began at %lld and ended at %.10f.\n", (long long)forms.data[0].fat, fat);
+  return run;
 }
 
 static void print_sensitivities(const cocoa_Scheme *scheme, const double *sensitivities) {
@@ -210,74 +515,11 @@ static void print_sensitivities(const cocoa_Scheme *scheme, const double *sensit
   }
 }
 
-// Takes linearly implicit Euler steps: (I - h J) change = h (net rates + by_temperature * warming).
-// The sensitivities S, which are the amounts' derivatives by the parameters, follow with
-// (I - h J) new S = S + h by_parameter.
 static void temper(const cocoa_Scheme *scheme, cocoa_F64Slice values) {
-  cocoa_FormSlice forms = cocoa_Scheme_forms(scheme);
-  size_t n = forms.size;
-  cocoa_MutableF64Slice work = new_array(cocoa_Scheme_work_size(scheme)), amounts = new_array(n),
-                        change = new_array(n), matrix = new_array(n * n), by_temperature = new_array(n);
-  cocoa_MutableF64Slice same_matrix = new_array(n * n), by_parameter = new_array(n * values.size),
-                        sensitivities = new_array(n * values.size);
-  amounts.data[0] = 1;
-
-  // The amounts don't need the sensitivities, so they carry on if those fail.
-  cocoa_NothingOrProblem fitting = {.kind = cocoa_NothingOrProblem_ok};
-  double fitted_until = 0;
-
-  printf("\nminute     T");
-  for (size_t i = 0; i < n; i++) printf(" %8.*s", TEXT(forms.data[i].name));
-  printf("  dominant\n");
-
-  const double h = 1.0 / STEPS_PER_MINUTE;
-  for (int step = 0;; step++) {
-    double minute = (double)step / STEPS_PER_MINUTE;
-    cocoa_State state = {.temperature = temperature_at(minute), .amounts = {amounts.data, n}};
-    if (step % (5 * STEPS_PER_MINUTE) == 0) print_row(scheme, minute, &state, values, work);
-    if (step == MINUTES * STEPS_PER_MINUTE) break;
-
-    cocoa_NothingOrProblem call = cocoa_Scheme_net_rates_with(scheme, &state, values, work, change);
-    if (call.kind != cocoa_NothingOrProblem_ok) give_up(scheme, minute, call.failed);
-    call = cocoa_Scheme_derivatives_with(scheme, &state, values, work, matrix, by_temperature);
-    if (call.kind != cocoa_NothingOrProblem_ok) give_up(scheme, minute, call.failed);
-
-    double next_minute = (step + 1.0) / STEPS_PER_MINUTE;
-    double warming = temperature_at(next_minute) - state.temperature;
-    for (size_t i = 0; i < n; i++) {
-      change.data[i] = h * (change.data[i] + by_temperature.data[i] * warming);
-      for (size_t j = 0; j < n; j++) matrix.data[i + n * j] = (i == j) - h * matrix.data[i + n * j];
-    }
-    bool is_fitting = values.size && fitting.kind == cocoa_NothingOrProblem_ok;
-    if (is_fitting) memcpy(same_matrix.data, matrix.data, n * n * sizeof(double));
-    solve(n, matrix.data, change.data, 1);
-    for (size_t i = 0; i < n; i++) amounts.data[i] += change.data[i];
-    if (!is_fitting) continue;
-
-    // These are taken at the end of the step, as an implicit step's rates are.
-    fitted_until = next_minute;
-    state.temperature = temperature_at(next_minute);
-    fitting = cocoa_Scheme_parameter_derivatives(scheme, &state, values, work, by_parameter);
-    if (fitting.kind != cocoa_NothingOrProblem_ok) continue;
-
-    for (size_t i = 0; i < sensitivities.size; i++) sensitivities.data[i] += h * by_parameter.data[i];
-    solve(n, same_matrix.data, sensitivities.data, values.size);
-  }
-
-  double fat = 0;
-  for (size_t i = 0; i < n; i++) fat += forms.data[i].fat * amounts.data[i];
-  printf("\nThe fat began at %lld and ended at %.10f.\n", (long long)forms.data[0].fat, fat);
-  if (fitting.kind != cocoa_NothingOrProblem_ok) give_up(scheme, fitted_until, fitting.failed);
-  print_sensitivities(scheme, sensitivities.data);
-
-  free(work.data);
-  free(amounts.data);
-  free(change.data);
-  free(matrix.data);
-  free(by_temperature.data);
-  free(same_matrix.data);
-  free(by_parameter.data);
-  free(sensitivities.data);
+  Run run = print_table(scheme, values);
+  if (run.fitting.is_refused) give_up(scheme, run.fitting.minute, run.fitting.problem);
+  print_sensitivities(scheme, run.sensitivities);
+  drop_run(run);
 }
 
 int main(int argc, char **argv) {
