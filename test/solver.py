@@ -22,7 +22,8 @@ def setUpModule():
 
 
 class Run:
-    """What the solver made of a scheme. Its table has the amounts at each minute."""
+    """What the solver made of a scheme. Its table has the amounts at each minute, and its slopes
+    are the final derivatives, by form and parameter."""
 
     def __init__(self, scheme):
         done = subprocess.run([f"{BUILD}/temper", "/dev/stdin"], input=scheme, text=True,
@@ -30,6 +31,8 @@ class Run:
         self.scheme, self.status, self.errors = scheme, done.returncode, done.stderr
         rows = re.findall(r"^ +(\d+) +[\d.]+((?: +-?\d+\.\d+)+)", done.stdout, re.M)
         self.table = {int(minute): [float(x) for x in amounts.split()] for minute, amounts in rows}
+        slopes = re.findall(r"^Final (\S+), by (\S+): (.*)", done.stdout, re.M)
+        self.slopes = {(form, parameter): float(slope) for form, parameter, slope in slopes}
 
 
 def freezing(rate, definitions="", mark=""):
@@ -182,6 +185,48 @@ class Table(SolverTest):
         self.assertEqual(run.status, 1)
         self.assertTrue(10 <= max(run.table) <= 50)
         self.assertRegex(run.errors, rf"^At minute {max(run.table) + 5}\.00, .* to within 0\.001")
+
+
+class FinalDerivatives(SolverTest):
+    def expect_slopes(self, run, form, expected, may_decline=()):
+        """`expected` has each parameter's value and the true derivative, or None if there's none."""
+        self.assertEqual(list(run.table), MINUTES, run.scheme + "\n" + run.errors)
+        declined = [name for name in expected if all(by != name for _, by in run.slopes)]
+        self.assertEqual(run.status, 1 if declined else 0, run.scheme)
+        for name, (value, slope) in expected.items():
+            if name in declined:
+                self.assertIn(name, may_decline, run.scheme)
+                self.assertRegex(run.errors, rf"by {name}\b")
+            else:
+                self.assertIsNotNone(slope, run.scheme)
+                allowed = max(0.01 * abs(slope), 0.001 / (abs(value) or 1))
+                self.assertAlmostEqual(run.slopes[form, name], slope, delta=allowed, msg=run.scheme)
+
+    def test_melt_that_has_run_out_does_not_depend_on_its_rate(self):
+        run = freezing("k * (1 + melt)", "parameter k = 0.02", "runs out")
+        self.assertAlmostEqual(run.table[80][0], 0, delta=0.001)
+        self.expect_slopes(run, "melt", {"k": (0.02, 0)}, may_decline=["k"])
+
+    def test_a_form_that_is_used_up_as_it_is_made_passes_its_supply_on(self):
+        run = Run("form melt, alpha runs out, beta\nparameter k = 0.02, g = 0.05\n"
+                  "freeze: melt -> alpha at k * melt\nripen: alpha -> beta at g")
+        self.assertAlmostEqual(run.table[80][2], 0.7981, delta=0.001)
+        self.expect_slopes(run, "beta", {"k": (0.02, 16.152), "g": (0.05, 0)}, may_decline=["k", "g"])
+
+    def test_a_smooth_scheme_keeps_its_derivatives(self):
+        self.expect_slopes(freezing("k * melt", "parameter k = 0.02"), "melt", {"k": (0.02, -16.152)})
+
+    def test_a_switch_is_steeper_than_a_step(self):
+        run = freezing("0.02 * melt / (1 + exp((T - Tm) / 0.0002))", "parameter Tm = 23.4")
+        self.assertAlmostEqual(run.table[80][0], 0.5169, delta=0.001)
+        self.expect_slopes(run, "melt", {"Tm": (23.4, -0.01531)}, may_decline=["Tm"])
+
+    def test_an_energy_can_be_fitted_once_the_clamp_is_on_the_difference(self):
+        cold = "exp(-E / (23.3 + 273.15)) - exp(-E / ({} + 273.15))"
+        for force, may_decline in [(cold.format("min(T, 23.3)"), ["E"]), (f"max({cold.format('T')}, 0)", [])]:
+            run = freezing(f"100 * melt * sqrt({force})", "parameter E = 4000")
+            self.assertAlmostEqual(run.table[80][0], 0.1894, delta=0.001)
+            self.expect_slopes(run, "melt", {"E": (4000, 0.0004965)}, may_decline)
 
 
 if __name__ == "__main__":
