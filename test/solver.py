@@ -60,6 +60,15 @@ def integral(law, start, end):
     return sum(law(start + (end - start) * u**4) * 4 * u**3 for u in shares) * (end - start) / 500
 
 
+def slopes_of(final, **values):
+    """Each parameter's value, and the derivative of `final` by it, as a central difference."""
+    def slope(name, step):
+        above, below = (final(**{**values, name: values[name] + by}) for by in (step, -step))
+        return (above - below) / (2 * step)
+
+    return {name: (value, slope(name, 1e-6 * value)) for name, value in values.items()}
+
+
 def temperature_at(minute):
     for (start, first), (end, last) in zip(PROGRAM, PROGRAM[1:]):
         if minute <= end:
@@ -227,6 +236,64 @@ class FinalDerivatives(SolverTest):
             run = freezing(f"100 * melt * sqrt({force})", "parameter E = 4000")
             self.assertAlmostEqual(run.table[80][0], 0.1894, delta=0.001)
             self.expect_slopes(run, "melt", {"E": (4000, 0.0004965)}, may_decline)
+
+    def test_any_law_in_the_temperature_is_right_or_has_a_jump_to_decline_for(self):
+        rng = random.Random(3)
+        for _ in range(12):
+            k, limit = 10**rng.uniform(-2, -1), rng.randint(40, 70) / 2 + 0.1
+            for kind, formula, law in laws(10**rng.uniform(-9, 1)):
+                run = freezing(f"k * melt * {formula}", f"parameter k = {k}, Tm = {limit}")
+                expected = slopes_of(lambda k, Tm: melt_by_integral(lambda T: k * law(T, Tm), Tm)[80], k=k, Tm=limit)
+                self.expect_slopes(run, "melt", expected, ["Tm"] if kind in ("jump", "steep switch") else [])
+
+    def test_any_way_of_ending_is_right_or_declined(self):
+        rng = random.Random(4)
+        for _ in range(4):
+            k, A = 10**rng.uniform(-2.5, 0), rng.uniform(0.2, 0.9)
+            for rate, mark, final in [
+                ("k * (A + melt)", "runs out", lambda k, A: max((1 + A) * math.exp(-80 * k) - A, 0)),
+                ("if(alpha < A, k, 0)", "", lambda k, A: 1 - min(80 * k, A)),
+                ("if(alpha < A, k, k * melt)", "",
+                 lambda k, A: 1 - 80 * k if 80 * k < A else (1 - A) * math.exp(A - 80 * k)),
+                ("k * min(max(A - alpha, 0) / 1e-7, 1)", "", lambda k, A: 1 - min(80 * k, A)),
+                ("k * max(A - alpha, 0)^(1/3)", "",
+                 lambda k, A: 1 - A + max(A**(2 / 3) - 160 * k / 3, 0)**1.5),
+            ]:
+                run = freezing(rate, f"parameter k = {k}, A = {A}", mark)
+                self.expect_slopes(run, "melt", slopes_of(final, k=k, A=A), may_decline=["k", "A"])
+
+    def test_a_jump_in_the_seeding_of_a_trace_is_not_overlooked(self):
+        for seed in [1e-3, 1e-7, 1e-11]:
+            growth = -math.log(seed) / 72
+            run = freezing(f"melt * (if(T < Tm, {seed}, 0) + {growth} * alpha)", "parameter Tm = 33")
+            expected = slopes_of(lambda Tm: melt_by_logistic(seed, growth, 80 - (45 - Tm) / 2), Tm=33)
+            self.expect_slopes(run, "melt", expected, may_decline=["Tm"])
+
+    def test_growth_from_a_trace_keeps_its_derivatives(self):
+        for seed in [1e-3, 1e-7, 1e-11, 1e-20]:
+            growth = -math.log(seed) / 80
+            run = freezing("melt * (seed + growth * alpha)", f"parameter seed = {seed}, growth = {growth}")
+            expected = slopes_of(lambda **values: melt_by_logistic(minutes=80, **values), seed=seed, growth=growth)
+            self.expect_slopes(run, "melt", expected)
+
+    def test_a_fast_balance_keeps_its_derivatives(self):
+        for k in [1, 1e4, 1e9]:
+            run = freezing("k * melt - j * alpha", f"parameter k = {k}, j = {3 * k}")
+            self.expect_slopes(run, "melt", slopes_of(lambda k, j: j / (k + j), k=k, j=3 * k))
+
+    def test_a_parameter_at_the_end_of_its_range_keeps_its_derivative(self):
+        self.expect_slopes(freezing("k * 1e9 * melt", "parameter k = 0"), "melt", {"k": (0, -8e10)})
+
+        # Below 1, the root of alpha has no slope at the start.
+        run = freezing("0.02 * melt + 0 * alpha^n", "parameter n = 1")
+        self.expect_slopes(run, "melt", {"n": (1, 0)})
+
+    def test_there_is_no_derivative_at_a_tie_that_matters(self):
+        for rate, values in [("min(k, j)", {"k": 0.02, "j": 0.02}), ("max(k, 0)", {"k": 0}),
+                             ("0.02 + max(k - 1, 0) + max(1 - k, 0)", {"k": 1}),
+                             ("if(T < Tm, 0.02, 0)", {"Tm": 25})]:
+            run = freezing(f"melt * ({rate})", "\n".join(f"parameter {a} = {b}" for a, b in values.items()))
+            self.expect_slopes(run, "melt", {a: (b, None) for a, b in values.items()}, may_decline=values)
 
 
 if __name__ == "__main__":
