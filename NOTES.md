@@ -1,8 +1,5 @@
 # Notes
 
-## Open question
-- Should the small solver's derivatives of the final amounts allow for when a marked form runs out? A jump adds nothing to a slope, so today they don't. Melt that has run out ends near 0 whatever the rate constant is, but its derivative by that constant keeps the value that it had as it ran out.
-
 ## Rules that must always hold
 1. No scheme that I can run creates or destroys fat, by however little, and a transformation that balances is never refused as if it did.
 2. A total that I'm told is conserved is left unchanged by every transformation, and no conserved total is missing.
@@ -20,7 +17,7 @@
 14. While every marked form's amount is above 0, the rates and their derivatives are those of the scheme without the marks.
 15. A transformation is stopped just where its rate, as written, would lower the amount of a marked form that's at 0 or less. It then adds nothing to any net rate or derivative, and isn't dominant.
 16. A root that a clamp holds at 0 is never given a slope, even at the tie.
-17. The small solver exits with 0 only if every number in its table passed its check.
+17. The small solver exits with 0 only if every number in its table, and every final derivative, passed its check.
 
 ## Other rules that a user would notice
 - There's one kind of fat. A scheme that follows POP, POS and SOS separately gets a conserved total for each, but a transformation that turns one into another isn't refused.
@@ -47,5 +44,6 @@
 - A rate with a switch has the slope of its formula as written, even where an overflow has made the rate itself 0, as in `1 / ln(1 + exp(u))`.
 - A negative parameter as an amount's exponent may make a switch of a rate that would have none with the number written in. Where that power overflows, the line above then applies.
 - Formulas are evaluated in doubles, in the order written. `max` never gives -0. In a formula's text, parts that are constant appear as their values.
-- The small solver prints its table once it's checked, and not as it goes. It takes an amount that's less than 1e-16 below 0 for 0, so that rounding doesn't leave a root undefined.
-- If a slope by a parameter isn't finite, the small solver still finishes its table. It then names the form and the parameter, and exits with 1. A bad setting exits with 2.
+- The small solver prints its table once it's checked, and not as it goes. Where a step's error leaves an amount less than 1e-16 below 0, it takes that for 0, so that a root of it stays defined.
+- If a slope by a parameter isn't finite for 0.01 minutes on end, the small solver names the form, the parameter and the minute as it declines. A bad setting exits with 2.
+- Any error times a parameter of 0 is below 0.001, but the small solver still checks that parameter's derivatives, and may decline them. It allows 0.001, or a thousandth of the largest of them.

@@ -35,7 +35,7 @@ A stopped transformation has a rate of 0, adds nothing to any net rate or deriva
 - A rate that comes to exactly 0 isn't stopped, and keeps its slopes.
 - An infinite rate is stopped like any other, but an undefined one still fails the call, as `sqrt(melt)` does once melt is negative.
 - Your solver may still overshoot by a step, and nothing resets its amounts.
-- As with `if`, the jump adds nothing to a slope. So **the small solver's derivatives of the final amounts can be far off for a run in which a transformation was stopped**: they miss that a parameter moves the time at which it stops.
+- As with `if`, the jump adds nothing to a slope. So a sum of these slopes over a run misses that a parameter moves the time at which a transformation stops. Where that matters, the small solver declines to give its final derivatives.
 
 ### Clamps
 Where `min`, `max` or `if` holds something at the constant 0, its product with anything finite is flat. So is its quotient by anything finite but 0, a sum of such terms, and a root or constant positive power of any of them:
@@ -96,8 +96,6 @@ The rules for clamps, ties and switches hold for derivatives by a parameter too,
 
 For its printed derivatives and its speed, a rate has a switch if any values of its parameters could give it one.
 
-The small solver takes settings after the scheme, as in `dist/temper my.scheme k=0.01 Tm=24`, and ends with the derivative of each final amount by each parameter. Those are as accurate as its time steps. A jump adds nothing to them, so to fit Tm, use a smooth switch or a clamp, and not `if(T < Tm, k, 0)`.
-
 ## The small solver
 It takes one unit of a scheme's first form through 80 minutes of tempering, and prints the amounts every five minutes. It aims at 0.001 for each of them, and checks that. It shortens its steps wherever their estimated error is too large, and then runs again more closely, until two runs agree to 0.0005. If they don't, or a run needs more than two million steps for one row, it ends the table, says so with the minute, and exits with 1. An amount that a scheme really takes below 0 is printed.
 
@@ -107,6 +105,13 @@ The check is no proof, since both runs can miss the same thing:
 - A form that's used up as fast as it's made is stopped and started over and over, which can take seconds. From then on, any amount below about 1e-5 counts as a vanishing trace.
 
 The solver also ends its table where the library refuses a rate, or refuses the derivatives by amounts and temperature at the start or for 0.01 minutes on end.
+
+### Final derivatives
+It takes settings after the scheme, as in `dist/temper my.scheme k=0.01 Tm=24`, and ends with the derivative of each final amount by each parameter. One is close enough if it's within 1% of the truth, or if its error times the parameter's value is below 0.001. The solver adds up the library's slopes over a run, and checks each sum against two more runs, with that parameter nudged up and down. If the library refuses one of those runs, it goes by the other.
+
+If a parameter's derivatives don't pass, the solver *declines*: it finishes its table, names the parameter, prints no number by it, and exits with 1. Expect that where a parameter moves a stop or a jump, or stands at a tie. So to fit Tm, use a smooth switch or a clamp, and not `if(T < Tm, k, 0)`. It declines for every parameter if the library refuses its slopes by any, or if a form is used up as fast as it's made.
+
+This check can miss what the table's can. Its runs take time: a scheme with 30 forms and 30 parameters needs about 15 s.
 
 ## Calling it
 ```c
@@ -208,8 +213,8 @@ The rest is only tested, by examples and on generated input:
 - A printed derivative is the true one, and reads back to exactly the solver's value if there's no switch. The text is read back, and compared with both models and with the slopes on paper.
 - Making numbers into parameters changes no rate, net rate or dominant transformation, and loses no slope, within the limits above. Drawn rates are compared with their twins that have the numbers written in. Slopes by a parameter, and their text, are compared with the model that works in ranges.
 - A stopped transformation adds nothing to a derivative or to a printed formula's value, and the marks change no other slope. Drawn schemes are compared with their twins that have no marks, and 0 for each stopped rate.
-- Threads that share a scheme don't see each other's values. In a smooth scheme, the small solver's derivatives by parameters agree with finite differences.
-- The small solver's tables agree with answers on paper, for drawn clamps, jumps, steep switches and growth from a trace, and for stops and fast balances.
+- Threads that share a scheme don't see each other's values.
+- The small solver's tables agree with answers on paper, for drawn clamps, jumps, steep switches and growth from a trace, and for stops and fast balances. So do its final derivatives, unless they're declined, and those of the smooth schemes aren't.
 - Totals are in lowest terms, and small ones are found for compounds of up to four ingredients. But the totals that are found needn't be the smallest. A tangled scheme of 50 forms can be refused as too large, though totals with weights below 10 would do.
 - A formula that's written as text reads back as the same formula.
 

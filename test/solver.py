@@ -283,6 +283,8 @@ class FinalDerivatives(SolverTest):
 
     def test_a_parameter_at_the_end_of_its_range_keeps_its_derivative(self):
         self.expect_slopes(freezing("k * 1e9 * melt", "parameter k = 0"), "melt", {"k": (0, -8e10)})
+        run = freezing("melt * (seed + alpha)", "parameter seed = 0")
+        self.expect_slopes(run, "melt", {"seed": (0, 1 - math.exp(80))})
 
         # Below 1, the root of alpha has no slope at the start.
         run = freezing("0.02 * melt + 0 * alpha^n", "parameter n = 1")

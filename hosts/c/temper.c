@@ -31,11 +31,13 @@ static _Noreturn void die(const char *what) {
   exit(1);
 }
 
-static double *zeros(size_t size) {
-  double *data = calloc(size, sizeof(double));
-  if (!data && size) die("calloc");
+static void *allocate(size_t count, size_t size) {
+  void *data = calloc(count, size);
+  if (!data && count) die("calloc");
   return data;
 }
+
+static double *zeros(size_t size) { return allocate(size, sizeof(double)); }
 
 static cocoa_MutableF64Slice new_array(size_t size) { return (cocoa_MutableF64Slice){zeros(size), size}; }
 
@@ -132,7 +134,7 @@ static void print_jacobian(const cocoa_Scheme *scheme) {
   }
 }
 
-static _Noreturn void give_up(const cocoa_Scheme *scheme, double minute, cocoa_Problem problem) {
+static void report(const cocoa_Scheme *scheme, double minute, cocoa_Problem problem) {
   fflush(stdout);
   fprintf(stderr, "At minute %.2f, ", minute);
   if (problem.kind == cocoa_Problem_rate_not_finite) {
@@ -149,6 +151,10 @@ static _Noreturn void give_up(const cocoa_Scheme *scheme, double minute, cocoa_P
   } else {
     fprintf(stderr, "the solution is no longer finite.\n");
   }
+}
+
+static _Noreturn void give_up(const cocoa_Scheme *scheme, double minute, cocoa_Problem problem) {
+  report(scheme, minute, problem);
   exit(1);
 }
 
@@ -231,6 +237,8 @@ typedef struct {
   Refused fitting;
 } Run;
 
+static const double *final_amounts(Run run, size_t n) { return run.table + n * (ROWS - 1); }
+
 static void drop_run(Run run) {
   free(run.table);
   free(run.sensitivities);
@@ -252,8 +260,7 @@ typedef struct {
 } Stepper;
 
 static Stepper new_stepper(const cocoa_Scheme *scheme, cocoa_F64Slice values, double tolerance) {
-  size_t n = cocoa_Scheme_forms(scheme).size, *pivots = malloc(n * sizeof(size_t));
-  if (!pivots) die("malloc");
+  size_t n = cocoa_Scheme_forms(scheme).size;
   return (Stepper){
       .scheme = scheme, .values = values, .n = n, .tolerance = tolerance, .smallest = TRACE,
       .work = new_array(cocoa_Scheme_work_size(scheme)),
@@ -261,7 +268,7 @@ static Stepper new_stepper(const cocoa_Scheme *scheme, cocoa_F64Slice values, do
       .trial = zeros(n), .trial_rates = zeros(n), .stages = zeros(4 * n),
       .rounded_off = zeros(n), .trial_rounded_off = zeros(n),
       .by_parameter = zeros(n * values.size), .last_change = zeros(n * values.size),
-      .factors = {n, pivots, zeros(n * n)},
+      .factors = {n, allocate(n, sizeof(size_t)), zeros(n * n)},
   };
 }
 
@@ -272,10 +279,12 @@ static void drop_stepper(Stepper s) {
   for (size_t i = 0; i < sizeof arrays / sizeof *arrays; i++) free(arrays[i]);
 }
 
-// Works out the trial's rates. A step can leave a trace a hair below 0, where its root is undefined.
+// Works out the trial's rates. A step's error can leave a trace a hair below 0, where its root is
+// undefined, so that's taken for 0.
 static bool find_trial_rates(Stepper *s, double minute) {
   for (size_t i = 0; i < s->n; i++) {
-    if (s->trial[i] < 0 && s->trial[i] > -s->tolerance * TRACE) s->trial[i] = 0;
+    bool is_really_below = s->amounts[i] <= 0 && s->rates[i] < 0;
+    if (s->trial[i] < 0 && s->trial[i] > -s->tolerance * TRACE && !is_really_below) s->trial[i] = 0;
   }
   cocoa_State state = {temperature_at(minute), {s->trial, s->n}};
   s->last_call = cocoa_Scheme_net_rates_with(s->scheme, &state, s->values, s->work,
@@ -441,10 +450,10 @@ static size_t count_agreeing_rows(Run a, Run b, size_t n) {
 // returns the last, and sets how many of its rows have passed that check.
 static Run find_table(const cocoa_Scheme *scheme, cocoa_F64Slice values, size_t *checked) {
   Care care = {.tolerance = 1e-4, .longest_step = 0.01, .steps_per_row = 2000000};
-  Run coarse = run_program(scheme, values, care, values.size > 0);
+  Run coarse = run_program(scheme, values, care, false);
   for (int tries = 9;; tries--) {
     care = finer(care);
-    Run fine = run_program(scheme, values, care, values.size > 0);
+    Run fine = run_program(scheme, values, care, false);
     *checked = count_agreeing_rows(coarse, fine, cocoa_Scheme_forms(scheme).size);
     bool is_settled = *checked == fine.rows && *checked == coarse.rows;
     bool is_worn_out = fine.rows < ROWS && !fine.amounts.is_refused;
@@ -484,7 +493,9 @@ static Run print_table(const cocoa_Scheme *scheme, cocoa_F64Slice values) {
   free(work.data);
 
   if (checked < ROWS) {
-    if (checked == run.rows && run.amounts.is_refused) give_up(scheme, run.amounts.minute, run.amounts.problem);
+    if (checked == run.rows && run.amounts.is_refused) {
+      give_up(scheme, run.amounts.minute, run.amounts.problem);
+    }
 
     fflush(stdout);
     fprintf(stderr, "At minute %.2f, the amounts can't be found to within %g.\n",
@@ -493,33 +504,105 @@ static Run print_table(const cocoa_Scheme *scheme, cocoa_F64Slice values) {
   }
 
   double fat = 0;
-  for (size_t i = 0; i < n; i++) fat += forms.data[i].fat * run.table[n * (ROWS - 1) + i];
+  for (size_t i = 0; i < n; i++) fat += forms.data[i].fat * final_amounts(run, n)[i];
   printf("\nThe fat began at %lld and ended at %.10f.\n", (long long)forms.data[0].fat, fat);
   return run;
 }
 
-static void print_sensitivities(const cocoa_Scheme *scheme, const double *sensitivities) {
-  cocoa_FormSlice forms = cocoa_Scheme_forms(scheme);
-  cocoa_ParameterSlice parameters = cocoa_Scheme_parameters(scheme);
-  for (size_t p = 0; p < parameters.size; p++) {
-    printf("\n");
-    for (size_t i = 0; i < forms.size; i++) {
-      cocoa_Text form = forms.data[i].name, parameter = parameters.data[p].name;
-      double slope = sensitivities[i + forms.size * p];
-      if (!isfinite(slope)) {
-        fprintf(stderr, "Final %.*s has no finite derivative by %.*s.\n", TEXT(form), TEXT(parameter));
-        exit(1);
+// A final derivative is close enough if its error is below this share of it, or if its error times
+// the parameter's value is below the table's accuracy. The check allows half of that.
+static const double SLOPE_ACCURACY = 0.01;
+
+// Whether a run's sensitivities by one parameter are borne out by nudging that parameter each way.
+// They're sums of the library's slopes, which know nothing of a jump or a stop that it moves.
+static bool is_borne_out(const cocoa_Scheme *scheme, cocoa_MutableF64Slice values, size_t p, Care care,
+                         Run run) {
+  size_t n = cocoa_Scheme_forms(scheme).size;
+  const double *slopes = run.sensitivities + n * p, *final = final_amounts(run, n);
+
+  // A value of 0 has no size of its own, so it gets one that would move no amount by more than 1.
+  double value = values.data[p], steepest = 1;
+  for (size_t i = 0; i < n; i++) steepest = fmax(steepest, fabs(slopes[i]));
+  double size = value != 0 ? fabs(value) : 1 / steepest;
+
+  bool agrees = true, has_side = false;
+  for (int side = -1; side <= 1 && agrees; side += 2) {
+    // With a smaller nudge, an error that matters could hide within the runs' own tolerance.
+    values.data[p] = value + side * 1e5 * care.tolerance * size;
+    Run nudged = run_program(scheme, (cocoa_F64Slice){values.data, values.size}, care, false);
+
+    // A parameter may be at the end of its range, as the exponent of an amount of 0 is at 1.
+    if (!nudged.amounts.is_refused) {
+      has_side = true;
+      agrees = nudged.rows == ROWS;
+      for (size_t i = 0; i < n && agrees; i++) {
+        double slope = (final_amounts(nudged, n)[i] - final[i]) / (values.data[p] - value);
+        agrees = isfinite(slope) &&
+                 fabs(slopes[i] - slope) <= fmax(SLOPE_ACCURACY * fabs(slope), ACCURACY / size) / 2;
       }
-      printf("Final %.*s, by %.*s: %.6g\n", TEXT(form), TEXT(parameter), slope);
     }
+    drop_run(nudged);
   }
+  values.data[p] = value;
+  return agrees && has_side;
 }
 
-static void temper(const cocoa_Scheme *scheme, cocoa_F64Slice values) {
-  Run run = print_table(scheme, values);
-  if (run.fitting.is_refused) give_up(scheme, run.fitting.minute, run.fitting.problem);
-  print_sensitivities(scheme, run.sensitivities);
-  drop_run(run);
+// Fills in the column of each parameter whose final derivatives pass their check, and marks it as
+// found. One that fails is tried again more closely, since its nudge may have been too large. It
+// returns whether the library refused its own slopes, which it does for all the parameters at once.
+static Refused find_sensitivities(const cocoa_Scheme *scheme, cocoa_MutableF64Slice values, Run table,
+                                  double *sensitivities, bool *is_found) {
+  size_t n = cocoa_Scheme_forms(scheme).size, missing = values.size;
+  Care care = {.tolerance = 1e-8, .longest_step = 0.01, .steps_per_row = STEPS_FOR_TRACES};
+  for (int tries = 6; tries > 0 && missing > 0; tries--, care = finer(care)) {
+    Run run = run_program(scheme, (cocoa_F64Slice){values.data, values.size}, care, true);
+    if (run.rows < ROWS || run.fitting.is_refused) {
+      drop_run(run);
+      return run.fitting;
+    }
+
+    bool matches_table = count_agreeing_rows(table, run, n) == ROWS;
+    for (size_t p = 0; p < values.size && matches_table; p++) {
+      if (is_found[p] || !is_borne_out(scheme, values, p, care, run)) continue;
+
+      memcpy(sensitivities + n * p, run.sensitivities + n * p, n * sizeof(double));
+      is_found[p] = true;
+      missing--;
+    }
+    drop_run(run);
+  }
+  return (Refused){.is_refused = false};
+}
+
+// Prints the final derivatives that pass their check, and returns whether they all did.
+static bool print_sensitivities(const cocoa_Scheme *scheme, cocoa_MutableF64Slice values, Run table) {
+  cocoa_FormSlice forms = cocoa_Scheme_forms(scheme);
+  cocoa_ParameterSlice parameters = cocoa_Scheme_parameters(scheme);
+  double *sensitivities = zeros(forms.size * values.size);
+  bool *is_found = allocate(values.size, sizeof(bool)), are_all_found = true;
+  Refused fitting = find_sensitivities(scheme, values, table, sensitivities, is_found);
+
+  for (size_t p = 0; p < parameters.size; p++) {
+    cocoa_Text parameter = parameters.data[p].name;
+    if (!is_found[p]) {
+      if (are_all_found && fitting.is_refused) report(scheme, fitting.minute, fitting.problem);
+      fflush(stdout);
+      fprintf(stderr, "The final derivatives by %.*s didn't pass their check, and are declined.\n",
+              TEXT(parameter));
+      are_all_found = false;
+      continue;
+    }
+
+    printf("\n");
+    for (size_t i = 0; i < forms.size; i++) {
+      printf("Final %.*s, by %.*s: %.6g\n", TEXT(forms.data[i].name), TEXT(parameter),
+             sensitivities[i + forms.size * p]);
+    }
+  }
+
+  free(sensitivities);
+  free(is_found);
+  return are_all_found;
 }
 
 int main(int argc, char **argv) {
@@ -532,8 +615,11 @@ int main(int argc, char **argv) {
   cocoa_MutableF64Slice values = read_settings(&scheme, argc - 2, argv + 2);
   print_totals(&scheme);
   print_jacobian(&scheme);
-  temper(&scheme, (cocoa_F64Slice){values.data, values.size});
+  Run table = print_table(&scheme, (cocoa_F64Slice){values.data, values.size});
+  bool is_complete = print_sensitivities(&scheme, values, table);
+  drop_run(table);
   free(values.data);
   cocoa_drop_Scheme(&scheme);
   if (fflush(stdout) || ferror(stdout)) die("standard output");
+  return is_complete ? 0 : 1;
 }
