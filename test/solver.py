@@ -168,6 +168,11 @@ class Table(SolverTest):
             self.expect_melt(run, {t: math.exp(-0.02 * t) for t in MINUTES})
             self.assertLess(max(abs(amounts[2]) for amounts in run.table.values()), 0.001)
 
+    def test_a_trace_that_a_stop_feeds_in_bursts_is_not_taken_for_fast_growth(self):
+        run = Run("form melt, alpha runs out, beta\na: melt -> alpha at 0.01\nb: alpha -> melt at 0.05\n"
+                  "c: alpha -> beta at alpha\nd: beta -> melt at 0.1 * beta")
+        self.expect_melt(run, dict.fromkeys(MINUTES, 1))
+
     def test_a_fast_balance_is_kept(self):
         for speed in [1, 1e3, 1e6, 1e9]:
             run = freezing(f"{speed * 100} * (melt - T / 50)")

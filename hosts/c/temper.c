@@ -294,7 +294,13 @@ static bool find_trial_rates(Stepper *s, double minute) {
 
 // Whether a change takes a tenth or more from an amount that's growing. An implicit step does that
 // if it's much longer than the growth takes, and its own estimate of its error doesn't show it.
-static bool reverses_growth(size_t n, const double *amounts, const double *rates, const double *change) {
+static bool reverses_growth(const Factors *factors, const double *amounts, const double *rates,
+                            const double *change) {
+  size_t n = factors->n;
+  bool may_reverse = false;  // It takes a negative eigenvalue, which shows in the pivots.
+  for (size_t i = 0; i < n; i++) may_reverse |= factors->pivots[i] != i || factors->a[i + n * i] < 0;
+  if (!may_reverse) return false;
+
   double rounding = 1e-290;
   for (size_t i = 0; i < n; i++) rounding = fmax(rounding, 1e-14 * fabs(change[i]));
   for (size_t i = 0; i < n; i++) {
@@ -314,7 +320,7 @@ static double try_step(Stepper *s, double minute, double h, double end) {
 
   for (size_t i = 0; i < n; i++) k1[i] = h / 2 * (s->rates[i] + 0.5 * warming * s->by_temperature[i]);
   solve(&s->factors, k1);
-  if (reverses_growth(n, s->amounts, s->rates, k1)) return INFINITY;
+  if (reverses_growth(&s->factors, s->amounts, s->rates, k1)) return INFINITY;
 
   for (size_t i = 0; i < n; i++) {
     k2[i] = h / 2 * (s->rates[i] + 1.5 * warming * s->by_temperature[i]) + 2 * k1[i];
@@ -325,7 +331,7 @@ static double try_step(Stepper *s, double minute, double h, double end) {
 
   for (size_t i = 0; i < n; i++) k3[i] = (h * s->trial_rates[i] + k1[i] - k2[i]) / 2;
   solve(&s->factors, k3);
-  if (reverses_growth(n, s->trial, s->trial_rates, k3)) return INFINITY;
+  if (reverses_growth(&s->factors, s->trial, s->trial_rates, k3)) return INFINITY;
 
   for (size_t i = 0; i < n; i++) s->trial[i] = s->amounts[i] + (2 * k1[i] + k3[i]);
   if (!find_trial_rates(s, end)) return INFINITY;
