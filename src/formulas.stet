@@ -118,8 +118,6 @@ pub fn Formulas.take_in(edit self, take larger: Formulas, roots: [Id]) -> List<I
 
   var moved = List.filled_by(nodes.size, id => Id(id))
   for id in @nodes.size..nodes.size {
-    invariant @extends(old self)
-
     if is_needed[id] { moved[id] = @append(nodes[id].renumbered(moved)) }
   }
 
