@@ -44,7 +44,7 @@ Where `min`, `max` or `if` holds something at the constant 0, its product with a
 
 That goes for the slope by every quantity, at the clamp's tie too, with or without a switch. The power may also be written as `exp(2/3 * ln(max(alpha, 0)))`. The rest of the rate keeps its slope. If the other factor's own slope isn't finite, or is one of those below that can't be told, the call may fail.
 
-A clamp that compares a formula with itself isn't seen to hold anything. So a root of `max(T, 23.3) - T` or of `T - min(T, 23.3)` has no derivatives wherever it's 0. Write `max(23.3 - T, 0)` or `max(T - 23.3, 0)` instead.
+The difference between a clamp and its own varying argument doesn't count as held. So a root of `max(T, 23.3) - T` or of `T - min(T, 23.3)` has no derivatives wherever it's 0. Write `max(23.3 - T, 0)` or `max(T - 23.3, 0)` instead.
 
 A negative base has its slopes where a clamp holds its exponent at a whole number, as `(1 - melt / alpha)^max(alpha, 2)` does up to alpha = 2.
 
@@ -109,7 +109,7 @@ The solver also ends its table where the library refuses a rate, or refuses the 
 ### Final derivatives
 It takes settings after the scheme, as in `dist/temper my.scheme k=0.01 Tm=24`, and ends with the derivative of each final amount by each parameter. One is close enough if it's within 1% of the truth, or if its error times the parameter's value is below 0.001. The solver adds up the library's slopes over a run, and checks each sum against two more runs, with that parameter nudged up and down. If the library refuses one of those runs, it goes by the other.
 
-If a parameter's derivatives don't pass, the solver *declines*: it finishes its table, names the parameter, prints no number by it, and exits with 1. Expect that where a parameter moves a stop or a jump, or stands at a tie. So to fit Tm, use a smooth switch or a clamp, and not `if(T < Tm, k, 0)`. It declines for every parameter if the library refuses its slopes by any, or if a form is used up as fast as it's made.
+If a parameter's derivatives don't pass, the solver *declines*: it finishes its table, names the parameter, prints no number by it, and exits with 1. Expect that where a parameter moves a stop or a jump, or stands at a tie. So to fit Tm, use a smooth switch or a clamp, and not `if(T < Tm, k, 0)`. It declines for every parameter if the library refuses its slopes by any, and as a rule if a form is used up as fast as it's made.
 
 This check can miss what the table's can. Its runs take time: a scheme with 30 forms and 30 parameters needs about 15 s.
 

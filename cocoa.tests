@@ -755,6 +755,17 @@ test "a root of a clamped quotient or product is flat beyond the clamp, and at i
   expect product.pattern() == ["x0x", "x0x"]
 }
 
+test "a root of a clamp less its own argument is refused, and has a way round" {
+  (refused, flat, temperature) = each(
+    ("max(T, 23.3) - T", "max(23.3 - T, 0)", 45.0),
+    ("T - min(T, 23.3)", "max(T - 23.3, 0)", 20.0),
+  )
+
+  expect freezing("melt * sqrt({refused})")
+    .derivatives_at(temperature, [1.0, 0.0]) fails :derivative_not_finite(_)
+  expect freezing("melt * sqrt({flat})").derivatives_at(temperature, [1.0, 0.0]) == [0.0; 6]
+}
+
 fn arrhenius_root(melting_point: F64) -> Scheme {
   ratio = "exp(-9000 / (T + 273.15)) / exp(-9000 / ({melting_point} + 273.15))"
   freezing("0.02 * melt * sqrt(max(1 - {ratio}, 0))")
