@@ -8,7 +8,7 @@ import ./src/balance {
   Form, Term, Transformation, change_of, count_of, fat_in, fat_moved_by, fats_of, gain_of,
   net_rate_of, weight_of,
 }
-import ./src/derivatives { Derivatives, Group }
+import ./src/derivatives { DerivativePair }
 import ./src/formulas { Formulas, Id, Inputs, Quantity, value_or_zero }
 import ./src/kinetics { Kinetics, Partial, Problem }
 import ./src/printing { Names, formula_text }
@@ -27,15 +27,11 @@ pub type Scheme {
   transformations: List<Transformation>,
   totals: List<Total>,
   kinetics: Kinetics,
-  derivatives: Derivatives,
-  by_parameter: Derivatives,
-
-  // If a rate has a switch, these are printed in place of the solver's.
-  readable: Derivatives?,
-  readable_by_parameter: Derivatives?,
+  by_state: DerivativePair,
+  by_parameter: DerivativePair,
   names: Names,
 }
-  where kinetics.formulas.nodes.size <= derivatives.formulas.nodes.size
+  where kinetics.formulas.nodes.size <= by_state.for_solver.formulas.nodes.size
     and kinetics.formulas.parameter_count == parameters.size
   claim @written_values.size == @parameters.size
     and every at, parameter in @parameters { identical(@written_values[at], parameter.value) }
@@ -55,11 +51,7 @@ pub type Scheme {
   claim @kinetics.follows(@transformations) and @kinetics.weighs(@transformations, @forms)
   claim every form in @marked { form < @forms.size }
   claim @kinetics.stops(@transformations, @marked)
-  claim @derivatives.lists_zeros_of(@kinetics) and @derivatives.formulas.extends(@kinetics.formulas)
-  claim @by_parameter.lists_zeros_of(@kinetics)
-    and @by_parameter.formulas.extends(@kinetics.formulas)
-  claim @derivatives.group is :state and @by_parameter.group is :parameters
-  claim @readable?.group != :parameters and @readable_by_parameter?.group != :state
+  claim @by_state.is_of(@kinetics, :state) and @by_parameter.is_of(@kinetics, :parameters)
 
 // `total_too_large` means that one of the conserved totals that were found has a weight that
 // doesn't fit in 64 bits. Another choice of totals might have fitted.
@@ -91,8 +83,8 @@ export fn Scheme.compile(source: [u8]) -> Scheme fails Refusal {
 
   kinetics = Kinetics.new(draft)
   switches = Switches.find(kinetics.formulas, kinetics.written_rates)
-  (derivatives, readable) = derive(kinetics, switches, :state)
-  (by_parameter, readable_by_parameter) = derive(kinetics, switches, :parameters)
+  by_state = DerivativePair.new(kinetics, switches, :state)
+  by_parameter = DerivativePair.new(kinetics, switches, :parameters)
   names = Names.new(
     draft.forms.map(form => form.name),
     draft.parameters.map(parameter => parameter.name),
@@ -106,23 +98,10 @@ export fn Scheme.compile(source: [u8]) -> Scheme fails Refusal {
     transformations,
     totals,
     kinetics,
-    derivatives,
+    by_state,
     by_parameter,
-    readable,
-    readable_by_parameter,
     names,
   }
-}
-
-// Returns the solver's derivatives, and those to print if they differ.
-fn derive(kinetics: Kinetics, switches: Switches, group: Group) -> (Derivatives, Derivatives?) {
-  readable = if switches.is_empty() {
-    none
-  } else {
-    Derivatives.new(kinetics, Switches.empty(), group)
-  }
-
-  (Derivatives.new(kinetics, switches, group), readable)
 }
 
 spec fn is_balanced(draft: Draft) -> Bool {
@@ -209,15 +188,15 @@ export fn Scheme.totals(self) -> [Total] {
   @totals
 }
 
-fn Scheme.derivatives_by(self, quantity: Quantity) -> read Derivatives {
-  if quantity is :parameter(_) { @by_parameter } else { @derivatives }
+fn Scheme.derivatives_by(self, quantity: Quantity) -> read DerivativePair {
+  if quantity is :parameter(_) { @by_parameter } else { @by_state }
 }
 
 // Whether a derivative is zero in every state and for all values of the parameters, because the
 // quantity appears in the rate of no transformation that changes the form, and can't stop one. This
 // gives a solver the Jacobian's sparsity pattern.
 export fn Scheme.is_always_zero(self, partial: Partial) -> Bool fails Problem {
-  @derivatives_by(partial.quantity).find(partial) is none
+  @derivatives_by(partial.quantity).for_solver.find(partial) is none
 }
 
 // Returns the formula for a form's net rate, in the scheme's notation. Its last line is the
@@ -231,8 +210,7 @@ export fn Scheme.net_rate_formula(self, form: Int) -> Text fails Problem {
 // does. It's what the solver is given, unless a rate that changes the form has a switch. Then
 // they agree, apart from rounding, wherever no part of it overflows, underflows or is undefined.
 export fn Scheme.derivative_formula(self, partial: Partial) -> Text fails Problem {
-  readable = if partial.quantity is :parameter(_) { @readable_by_parameter } else { @readable }
-  printed = readable else @derivatives_by(partial.quantity)
+  printed = @derivatives_by(partial.quantity).for_printing()
   id = printed.find(partial) else return "0"
   formula_text(printed.formulas, id, @names)
 }
@@ -240,7 +218,7 @@ export fn Scheme.derivative_formula(self, partial: Partial) -> Text fails Proble
 // How many doubles the `work` array of the calls below needs. Its contents don't matter, and
 // nothing is kept in it between calls. Each thread needs its own.
 export fn Scheme.work_size(self) -> Size {
-  max(@derivatives.formulas.nodes.size, @by_parameter.formulas.nodes.size)
+  max(@by_state.for_solver.formulas.nodes.size, @by_parameter.for_solver.formulas.nodes.size)
 }
 
 // Where a solver has got to. There's an amount for each form. This must never gain a field, which a
@@ -361,7 +339,9 @@ export fn Scheme.derivatives_with(
   spec has_sizes = by_amount.size == n * n and by_temperature.size == n
   claim if work.size >= @work_size() {
     succeeds
-      == (has_sizes and @kinetics.is_defined_in(inputs) and @derivatives.are_finite_in(inputs))
+      == (has_sizes
+        and @kinetics.is_defined_in(inputs)
+        and @by_state.for_solver.are_finite_in(inputs))
   }
 
   claim if succeeds { has_sizes }
@@ -377,7 +357,7 @@ export fn Scheme.derivatives_with(
   claim never panics
   claim never allocates
 
-  @derivatives.write(
+  @by_state.for_solver.write(
     @kinetics,
     @inputs(state, values),
     edit work,
@@ -406,7 +386,9 @@ export fn Scheme.parameter_derivatives(
   spec has_size = by_parameter.size == n * @parameters().size
   claim if work.size >= @work_size() {
     succeeds
-      == (has_size and @kinetics.is_defined_in(inputs) and @by_parameter.are_finite_in(inputs))
+      == (has_size
+        and @kinetics.is_defined_in(inputs)
+        and @by_parameter.for_solver.are_finite_in(inputs))
   }
 
   claim if succeeds { has_size }
@@ -421,16 +403,21 @@ export fn Scheme.parameter_derivatives(
   claim never panics
   claim never allocates
 
-  @by_parameter.write_by_parameter(@kinetics, @inputs(state, values), edit work, edit by_parameter)
+  @by_parameter.for_solver.write_by_parameter(
+    @kinetics,
+    @inputs(state, values),
+    edit work,
+    edit by_parameter,
+  )
 }
 
 // Whether a number is the value of the formula that's kept for the solver, and is 0 if the
 // derivative is listed as always zero.
 spec fn Scheme.is_entry(self, number: F64, partial: Partial, inputs: Inputs) -> Bool {
-  @derivatives_by(partial.quantity).find(partial) returns formula
+  @derivatives_by(partial.quantity).for_solver.find(partial) returns formula
     and identical(
       number,
-      value_or_zero(@derivatives_by(partial.quantity).formulas, formula, inputs),
+      value_or_zero(@derivatives_by(partial.quantity).for_solver.formulas, formula, inputs),
     )
     and @is_always_zero(partial) returns is_zero
     and (not is_zero or number == 0.0)

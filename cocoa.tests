@@ -1038,11 +1038,14 @@ test "with a switch, the solver works out only the rates and what their slopes n
   var rng = random.new(seed)
   scheme = Scheme.compile("form x, y\nt: x -> y at {draw_formula(edit rng).source()} / exp(T)")
   entries = [Quantity.amount(0), :amount(1), :temperature].flat_map(
-    quantity => [0, 1].filter_map(form => scheme.derivatives.find(Partial { form, quantity }))
+    quantity => [0, 1].filter_map(form => scheme.by_state.for_solver.find(Partial {
+      form,
+      quantity,
+    }))
   )
 
   of_rates = scheme.kinetics.formulas.nodes.size
-  needed = scheme.derivatives.formulas.nodes_used_by(entries).count(id => id >= of_rates)
+  needed = scheme.by_state.for_solver.formulas.nodes_used_by(entries).count(id => id >= of_rates)
   expect scheme.work_size() == of_rates + needed
 }
 

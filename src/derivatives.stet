@@ -10,6 +10,31 @@ import ./switches { Switches }
 // each parameter.
 pub type Group = state | parameters
 
+// A group's derivatives as the solver gets them, and as they're printed. Those differ only if a
+// rate has a switch, since what keeps that in range is too long to read.
+pub type DerivativePair { pub readonly for_solver: Derivatives, by_ordinary_rules: Derivatives? }
+  claim @by_ordinary_rules is not some(printed) or printed.group == @for_solver.group
+
+pub spec fn DerivativePair.is_of(self, kinetics: Kinetics, group: Group) -> Bool {
+  @for_solver.group == group
+    and @for_solver.lists_zeros_of(kinetics)
+    and @for_solver.formulas.extends(kinetics.formulas)
+}
+
+pub fn DerivativePair.new(kinetics: Kinetics, switches: Switches, group: Group) -> DerivativePair {
+  claim result.is_of(kinetics, group)
+
+  by_ordinary_rules = if switches.is_empty() {
+    none
+  } else {
+    Derivatives.new(kinetics, Switches.empty(), group)
+  }
+
+  DerivativePair { for_solver: Derivatives.new(kinetics, switches, group), by_ordinary_rules }
+}
+
+pub fn DerivativePair.for_printing(self) -> read Derivatives { @by_ordinary_rules else @for_solver }
+
 // The formulas start as a copy of the rates', so that no other call pays for these. There's a
 // column for each of the group's quantities, with a row for each form. An entry is none if the
 // derivative is always zero.
@@ -37,7 +62,7 @@ spec fn is_column_of(column: [Id?], kinetics: Kinetics, quantity: Quantity) -> B
   }
 }
 
-pub fn Derivatives.new(kinetics: Kinetics, take switches: Switches, group: Group) -> Derivatives {
+fn Derivatives.new(kinetics: Kinetics, take switches: Switches, group: Group) -> Derivatives {
   claim result.group == group
   claim result.lists_zeros_of(kinetics) and result.formulas.extends(kinetics.formulas)
 

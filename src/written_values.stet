@@ -70,7 +70,9 @@ export fn Scheme.derivatives(
   spec has_sizes = by_amount.size == n * n and by_temperature.size == n
   claim if work.size >= @work_size() {
     succeeds
-      == (has_sizes and @kinetics.is_defined_in(inputs) and @derivatives.are_finite_in(inputs))
+      == (has_sizes
+        and @kinetics.is_defined_in(inputs)
+        and @by_state.for_solver.are_finite_in(inputs))
   }
 
   claim if succeeds { has_sizes }
