@@ -83,6 +83,30 @@ pub fn varying_exponent(formulas: Formulas, node: Node) -> Id? {
   if is_positive or formulas.constant_at(b) is not none { none } else { b }
 }
 
+// Returns a comparison that's true where `min` or `max` picks a over b, and it isn't a tie.
+fn Operands.beats(self, edit formulas: Formulas, operation: Binary, a: Id, b: Id) -> Id {
+  if operation is :min { @is_below(edit formulas, a, b) } else { @is_below(edit formulas, b, a) }
+}
+
+// Which argument of `min` or `max` wins. It's the challenger where the comparison `challenger_wins`
+// is true, and otherwise the defender, which therefore wins a tie.
+pub data Contest { challenger: Id, defender: Id, challenger_wins: Id }
+
+// A tie goes to the second argument, unless the first is flat. So max(x, 0) and max(0, x) both have
+// a slope of 0 at x = 0. Each caller says what counts as flat for its purpose.
+pub fn Operands.contest(
+  self,
+  edit formulas: Formulas,
+  operation: Binary,
+  a: Id,
+  b: Id,
+  is_first_flat: Bool,
+) -> Contest {
+  (challenger, defender) = if is_first_flat { (b, a) } else { (a, b) }
+  challenger_wins = @beats(edit formulas, operation, challenger, defender)
+  Contest { challenger, defender, challenger_wins }
+}
+
 // Whether a slope is plainly 0 already, wherever the node is held.
 pub fn Operands.is_flat(self, formulas: Formulas, id: Id, slope: Id?) -> Bool {
   @hold(id) is not some(hold) or is_masked(formulas, slope, hold.mask)
@@ -171,26 +195,25 @@ fn Operands.extreme(self, edit formulas: Formulas, operation: Binary, a: Id, b: 
   if @hold(a) is none and @hold(b) is none { return none }
 
   is_tie_flat = @hold(a) is not none and not is_always(@hold(b)) and @are_unrelated(formulas, a, b)
-  is_reversed = is_tie_flat and (is_always(@hold(a)) or @hold(b) is none)
-  (first, second) = if is_reversed { (b, a) } else { (a, b) }
-  (lower, higher) = if operation is :min { (first, second) } else { (second, first) }
-  first_wins = @is_below(edit formulas, lower, higher)
-  winner = chosen(edit formulas, first_wins, @hold(first), @hold(second))
-  if is_reversed or not is_tie_flat { return winner }
+  is_first_flat = is_tie_flat and (is_always(@hold(a)) or @hold(b) is none)
+  Contest { challenger, defender, challenger_wins } =
+    @contest(edit formulas, operation, a, b, is_first_flat)
+  winner = chosen(edit formulas, challenger_wins, @hold(challenger), @hold(defender))
+  if is_first_flat or not is_tie_flat { return winner }
 
-  unbeaten = chosen(edit formulas, @is_below(edit formulas, higher, lower), none, @hold(first))
+  // Each is held only in places, so the first's hold counts at a tie as well as the second's.
+  unbeaten = chosen(edit formulas, @beats(edit formulas, operation, b, a), none, @hold(a))
   any_of(edit formulas, winner, unbeaten)
 }
 
 // max(T, Tm) - Tm is held at 0 wherever Tm wins, though both its terms move with Tm. At a tie only
-// the second does, since a tie is judged alone.
+// the second does, since a tie is judged alone. So here the limit has to win outright.
 fn Operands.excess(self, edit formulas: Formulas, clamp: Id, limit: Id) -> Hold? {
   :binary(operation, a, b) = formulas.nodes[clamp] else return none
   if operation is not :min | :max or limit != a and limit != b { return none }
 
   other = if limit == a { b } else { a }
-  (lower, higher) = if operation is :min { (limit, other) } else { (other, limit) }
-  limit_wins = @is_below(edit formulas, lower, higher)
+  limit_wins = @beats(edit formulas, operation, limit, other)
   chosen(edit formulas, limit_wins, Hold { mask: none, level: 0.0 }, none)
 }
 

@@ -1,7 +1,7 @@
 // Symbolic differentiation. A *slope* is the formula for a node's derivative, or none if that's 0.
 
 import ./algebra { difference, either, is_zero, magnitude, negated, scaled, sum, with_true_sign }
-import ./clamps { Clamps, Operands, radicand, varying_exponent }
+import ./clamps { Clamps, Contest, Operands, radicand, varying_exponent }
 import ./dependence { absorbed_by }
 import ./formulas { Binary, Formulas, Id, Node, Quantity, Unary }
 import ./switches { Switches, Workings }
@@ -30,20 +30,7 @@ pub fn differentiate(
         slope_a = operand_slope(edit formulas, node, a, slopes[a], clamps)
         unary_slope(edit formulas, id, operation, a, slope_a)
       }
-      :binary(operation, a, b) => {
-        var slope_a = operand_slope(edit formulas, node, a, slopes[a], clamps)
-        if operation is :power and slope_a is not none and clamps.is_fixed(b) {
-          // a^0 is flat even at a = 0, where the usual rule gives 0 times infinity.
-          slope_a = either(edit formulas, is_zero(edit formulas, b), none, slope_a)
-        }
-
-        var slope_b = slopes[b]
-        if varying_exponent(formulas, node) == b and clamps.hold(b) is some(hold) {
-          slope_b = hold.applied_to(edit formulas, slope_b)
-        }
-
-        binary_slope(edit formulas, id, operation, a, b, slope_a, slope_b)
-      }
+      :binary(operation, a, b) => binary_slope(edit formulas, id, operation, a, b, slopes, clamps)
       :choice(condition, a, b) => either(edit formulas, condition, slopes[a], slopes[b])
     }
 
@@ -69,6 +56,28 @@ fn operand_slope(edit formulas: Formulas, node: Node, a: Id, slope: Id?, clamps:
 
   hold = clamps.hold_at_zero(edit formulas, a) else return slope
   hold.applied_to(edit formulas, slope)
+}
+
+// The slopes of a and b in a^b, which are made plainly 0 wherever they can't move the power.
+fn power_operand_slopes(
+  edit formulas: Formulas,
+  a: Id,
+  b: Id,
+  slopes: [Id?],
+  clamps: Clamps,
+) -> (Id?, Id?) {
+  node: Node = :binary(:power, a, b)
+  var slope_a = operand_slope(edit formulas, node, a, slopes[a], clamps), slope_b = slopes[b]
+  if slope_a is not none and clamps.is_fixed(b) {
+    // a^0 is flat even at a = 0, where the usual rule gives 0 times infinity.
+    slope_a = either(edit formulas, is_zero(edit formulas, b), none, slope_a)
+  }
+
+  if varying_exponent(formulas, node) == b and clamps.hold(b) is some(hold) {
+    slope_b = hold.applied_to(edit formulas, slope_b)
+  }
+
+  (slope_a, slope_b)
 }
 
 fn unary_slope(edit formulas: Formulas, id: Id, operation: Unary, a: Id, slope_a: Id?) -> Id? {
@@ -99,9 +108,10 @@ fn binary_slope(
   operation: Binary,
   a: Id,
   b: Id,
-  slope_a: Id?,
-  slope_b: Id?,
+  slopes: [Id?],
+  clamps: Clamps,
 ) -> Id? {
+  (slope_a, slope_b) = (slopes[a], slopes[b])
   if slope_a is none and slope_b is none { return none }
 
   match operation {
@@ -119,17 +129,15 @@ fn binary_slope(
       scaled(edit formulas, numerator, :divide, b)
     }
     :power => {
-      from_a = base_slope(edit formulas, a, b, slope_a)
-      from_b = exponent_slope(edit formulas, id, a, slope_b)
+      (of_base, of_exponent) = power_operand_slopes(edit formulas, a, b, slopes, clamps)
+      from_a = base_slope(edit formulas, a, b, of_base)
+      from_b = exponent_slope(edit formulas, id, a, of_exponent)
       sum(edit formulas, from_a, from_b)
     }
     :min | :max => {
-      // At a tie the flat side wins, so max(x, 0) and max(0, x) both have a slope of 0 at x = 0.
-      (first, second) = if slope_a is none { (b, a) } else { (a, b) }
-      (lower, higher) = if operation is :min { (first, second) } else { (second, first) }
-      first_wins = formulas.add(:binary(:less, lower, higher))
-      (if_first, if_second) = if slope_a is none { (slope_b, slope_a) } else { (slope_a, slope_b) }
-      either(edit formulas, first_wins, if_first, if_second)
+      Contest { challenger, defender, challenger_wins } =
+        clamps.contest(edit formulas, operation, a, b, is_first_flat: slope_a is none)
+      either(edit formulas, challenger_wins, slopes[challenger], slopes[defender])
     }
     :less | :at_most | :equal => none
   }

@@ -505,17 +505,15 @@ fn combined(edit formulas: Formulas, operation: Binary, a: Part, b: Part) -> Par
   }
 }
 
-// At a tie the flat side wins, as it does in an ordinary formula.
 fn extreme(edit formulas: Formulas, operation: Binary, a: Id, b: Id, known: Known) -> Part {
   left = known.part(edit formulas, a)
-  (first, second) = if left.drift == zero and left.growth == zero { (b, a) } else { (a, b) }
-  (lower, higher) = if operation is :min { (first, second) } else { (second, first) }
-  first_wins = known.is_below(edit formulas, lower, higher)
+  is_first_flat = left.drift == zero and left.growth == zero
+  contest = known.contest(edit formulas, operation, a, b, is_first_flat)
   choice(
     edit formulas,
-    first_wins,
-    known.part(edit formulas, first),
-    known.part(edit formulas, second),
+    contest.challenger_wins,
+    known.part(edit formulas, contest.challenger),
+    known.part(edit formulas, contest.defender),
   )
 }
 
