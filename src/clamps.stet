@@ -67,11 +67,12 @@ pub fn Clamps.find(edit self, edit formulas: Formulas, rates: Formulas, quantity
   }
 }
 
-// The operand of a root, or of a power that may be one. exp(ln(x) / 3) is a root too.
+// The operand of a root. A power whose exponent varies may be one, so it counts, and so does the
+// logarithm in exp(ln(x) / 3).
 pub fn radicand(formulas: Formulas, node: Node) -> Id? {
   match node {
     :unary(:sqrt | :ln, a) => a
-    :binary(:power, a, b) if 0.0 < (formulas.constant_at(b) else 0.5) < 1.0 => a
+    :binary(:power, a, b) if formulas.constant_at(b) is not some(power) or 0.0 < power < 1.0 => a
     else => none
   }
 }

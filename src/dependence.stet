@@ -50,7 +50,9 @@ pub fn find_clamped_poles(formulas: Formulas) -> Set<Id> {
     is_clamp = node is :choice(_, _, _) | :binary(:min | :max, _, _)
     is_pole = match node {
       :unary(:ln, a) | :binary(:divide, _, a) => has_clamp[a]
-      :binary(:power, a, b) => has_clamp[a] and (formulas.constant_at(b) else -1.0) < 0.0
+      // An exponent that varies may be negative. The hold will test whether the power is infinite.
+      :binary(:power, a, b) =>
+        has_clamp[a] and (formulas.constant_at(b) is not some(power) or power < 0.0)
       else => false
     }
 

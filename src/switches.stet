@@ -167,16 +167,19 @@ fn dwindles(formulas: Formulas, node: Node, dwindling: [Bool]) -> Bool {
     :input(quantity) => quantity is :amount(_)
     :constant(_) | :unary(:exp | :ln, _) | :binary(:less | :at_most | :equal, _, _) => false
     :unary(_, a) | :binary(:divide, a, _) => dwindling[a]
-    :binary(:power, a, b) => dwindling[a] and (formulas.constant_at(b) else 1.0) > 0.0
+    // An exponent that varies may be positive.
+    :binary(:power, a, b) =>
+      dwindling[a] and (formulas.constant_at(b) is not some(power) or power > 0.0)
     :binary(:add | :subtract, a, b) => dwindling[a] and dwindling[b]
     :binary(_, a, b) | :choice(_, a, b) => dwindling[a] or dwindling[b]
   }
 }
 
+// A power whose exponent varies doesn't count, since it's kept in range as an exponential.
 fn is_pole(formulas: Formulas, node: Node, dwindling: [Bool]) -> Bool {
   match node {
     :unary(:ln, a) | :binary(:divide, _, a) => dwindling[a]
-    :binary(:power, a, b) => dwindling[a] and (formulas.constant_at(b) else 1.0) < 0.0
+    :binary(:power, a, b) => dwindling[a] and formulas.constant_at(b) is some(power) and power < 0.0
     else => false
   }
 }
