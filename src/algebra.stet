@@ -133,6 +133,10 @@ pub fn bounded(edit formulas: Formulas, id: Id, low: F64, high: F64) -> Id {
   formulas.add(:binary(:min, at_least_low, formulas.number(high)))
 }
 
+pub fn finite(edit formulas: Formulas, id: Id) -> Id {
+  bounded(edit formulas, id, -F64.max_value(), F64.max_value())
+}
+
 pub fn ln_of(edit formulas: Formulas, id: Id) -> Id? {
   if formulas.constant_at(id) == 1.0 { none } else { formulas.add(:unary(:ln, id)) }
 }

@@ -2,17 +2,12 @@
 // off, exp(u) is out of a double's range, and the usual rules give infinity times 0, or a false 0.
 // Here the same rules are applied to wide numbers, and only the rate's own slope has to fit.
 
-import ./algebra {
-  bounded, difference, either, is_infinite, is_less, is_zero, ln_of, magnitude, one_of, or_zero,
-  scaled, sum, with_true_sign,
-}
+import ./algebra { difference, either, finite, is_infinite, is_less, is_zero, one_of, or_zero, sum }
 import ./clamps { Clamps, Hold, Operands, radicand, varying_exponent }
 import ./dependence { absorbed_by, find_dependences }
 import ./formulas { Binary, Formulas, Id, Node }
-import ./wide {
-  Wide, gap, ln_size, minus, narrow, opposite, over, pick, plus, raised, settled_factor, shifted,
-  times, widen, zero,
-}
+import ./parts { Argument, Part, slope_of, value_of }
+import ./wide { Wide, minus, narrow, settled_factor, zero }
 
 // A formula is `exponential` if it has an exponential that's only added or multiplied, as in an
 // Arrhenius law. Anything else that's done with one can bring it back into range, as a switch does.
@@ -21,10 +16,6 @@ type Kind = ordinary | pole | exponential | switch
 
 // A higher power counts as an exponential, and so does one whose exponent varies.
 const max_ordinary_power = 10.0
-
-// From here, a power of a mantissa has a scale that would cost a slope's other factors their
-// digits.
-const huge_power = 1e4
 
 // The rates that have a switch, and which nodes have to be kept in range. That's for any values of
 // the parameters. Fewer need it while they're *tame*, which means that the parts that are made of
@@ -247,7 +238,7 @@ pub fn Switches.slope(
     known = Known { worked, switches: self, slopes, clamps }
     var part = known.work_out(edit formulas, id)
     if @where_left(edit formulas, id, setting) is some(condition) {
-      part = choice(edit formulas, condition, known.part(edit formulas, id), part)
+      part = parts.choice(edit formulas, condition, known.part(edit formulas, id), part)
     }
 
     if clamps.hold(id) is not none and known.hold_for(edit formulas, id) is some(hold) {
@@ -293,15 +284,6 @@ fn Switches.where_left(self, edit formulas: Formulas, id: Id, setting: Setting) 
   pole = if @survey.dwindling[id] { setting.fitted_pole } else { none }
   is_zero(edit formulas, try sum(edit formulas, @wildness.get(id), pole))
 }
-
-// A formula whose value is `mantissa * exp(exponent)`, and whose slope is
-// `(drift + growth * mantissa) * exp(exponent)`. So the exponential that dominates it is kept
-// apart, with its slope as the growth, and cancels exactly in exp(u) / (1 + exp(u)).
-data Part { mantissa: Wide, exponent: Id? = none, drift: Wide = zero, growth: Wide = zero }
-
-// The operand of exp or tanh, or a power's exponent, both as a double and as a wide number. Only an
-// exponent needs its hold.
-data Argument { value: Id, wide: Wide, slope: Wide, hold: Hold? = none }
 
 // What has been worked out so far. A node that has no part is ordinary.
 data Known { worked: read Worked, switches: read Switches, slopes: [Id?], clamps: read Clamps }
@@ -351,23 +333,11 @@ Known is Operands {
 }
 
 fn Known.part(self, edit formulas: Formulas, id: Id) -> Part {
-  @worked.parts.get(id)
-    else Part { mantissa: widen(edit formulas, id), drift: widen(edit formulas, @slopes[id]) }
+  @worked.parts.get(id) else parts.ordinary(edit formulas, id, @slopes[id])
 }
 
 fn Known.value(self, edit formulas: Formulas, id: Id) -> Wide {
   value_of(edit formulas, @part(edit formulas, id))
-}
-
-// A part that may be divided by. Where it's 0 it takes the sign of the rate's own 0, which the
-// rules for slopes don't keep. Otherwise a switch that's on in the rate could be off in its slope.
-fn divisor(edit formulas: Formulas, id: Id, part: Part) -> Part {
-  factor = or_zero(edit formulas, part.mantissa.factor)
-  if formulas.constant_at(factor) is some(number) and number != 0.0 { return part }
-
-  signed_zero = formulas.add(:binary(:multiply, formulas.number(0.0), id))
-  signed = formulas.add(:choice(is_zero(edit formulas, factor), signed_zero, factor))
-  Part { ..part, mantissa: Wide { ..part.mantissa, factor: signed } }
 }
 
 // The part for a root's operand, with nothing left of it wherever a clamp holds it at 0.
@@ -377,35 +347,12 @@ fn Known.flattened(self, edit formulas: Formulas, id: Id) -> Part {
   if pieces.all(piece => @is_flat(formulas, id, piece)) { return part }
 
   hold = @hold_at_zero(edit formulas, id) else return part
-  Part {
-    mantissa: cut_off(edit formulas, part.mantissa, hold),
-    exponent: hold.applied_to(edit formulas, part.exponent),
-    drift: cut_off(edit formulas, part.drift, hold),
-    growth: cut_off(edit formulas, part.growth, hold),
-  }
-}
-
-fn cut_off(edit formulas: Formulas, number: Wide, hold: Hold) -> Wide {
-  Wide {
-    factor: hold.applied_to(edit formulas, number.factor),
-    scale: hold.applied_to(edit formulas, number.scale),
-  }
+  parts.zero_while(edit formulas, part, hold)
 }
 
 fn Known.argument(self, edit formulas: Formulas, id: Id) -> Argument {
-  part = @worked.parts.get(id) else return Argument {
-    value: id,
-    wide: widen(edit formulas, id),
-    slope: widen(edit formulas, @slopes[id]),
-  }
-
-  wide = value_of(edit formulas, part)
-  value = or_zero(edit formulas, narrow(edit formulas, wide))
-
-  // In exp(-exp(u)) the outer exponential outweighs the inner one's slope, even if u is infinite.
-  slope = slope_of(edit formulas, part)
-  scale = slope.scale.map(scale => finite(edit formulas, scale))
-  Argument { value, wide, slope: Wide { ..slope, scale } }
+  part = @worked.parts.get(id) else return Argument.ordinary(edit formulas, id, @slopes[id])
+  Argument.from_part(edit formulas, part)
 }
 
 fn Known.exponent(self, edit formulas: Formulas, base: Id, id: Id) -> Argument {
@@ -421,61 +368,76 @@ fn Known.exponent(self, edit formulas: Formulas, base: Id, id: Id) -> Argument {
   Argument { ..argument, hold, value: formulas.add(:choice(is_negative, exact, argument.value)) }
 }
 
-fn value_of(edit formulas: Formulas, part: Part) -> Wide {
-  shifted(edit formulas, part.mantissa, part.exponent)
-}
-
-fn slope_of(edit formulas: Formulas, part: Part) -> Wide {
-  from_growth = times(edit formulas, part.growth, part.mantissa)
-  shifted(edit formulas, plus(edit formulas, part.drift, from_growth), part.exponent)
-}
-
 fn Known.work_out(self, edit formulas: Formulas, id: Id) -> Part {
-  node = formulas.nodes[id]
-  var part = part_for(edit formulas, node, self)
+  var part = @apply_operation(edit formulas, id)
   if @switches.delicate.has(id) { part = @settled(edit formulas, id, part) }
-  if @hold_by_infinity(edit formulas, id, absorbed_by(node)) is some(hold) {
-    part.drift = cut_off(edit formulas, part.drift, hold)
-    part.growth = cut_off(edit formulas, part.growth, hold)
-  }
-
-  part
+  hold = @hold_by_infinity(edit formulas, id, absorbed_by(formulas.nodes[id])) else return part
+  parts.flat_while(edit formulas, part, hold)
 }
 
-fn part_for(edit formulas: Formulas, node: Node, known: Known) -> Part {
-  match node {
-    :unary(:negate, a) => negation(edit formulas, known.part(edit formulas, a))
-    :unary(:exp, a) => exponential(edit formulas, a, known)
-    :unary(:ln, a) => logarithm(edit formulas, known.flattened(edit formulas, a))
+// Applies a node's operation to its operands' parts.
+fn Known.apply_operation(self, edit formulas: Formulas, id: Id) -> Part {
+  match formulas.nodes[id] {
+    :constant(_) | :input(_) | :binary(:less | :at_most | :equal, _, _) => @part(edit formulas, id)
+    :unary(:negate, a) => parts.negation(edit formulas, @part(edit formulas, a))
+    :unary(:exp, a) => parts.exponential(
+      edit formulas,
+      @argument(edit formulas, a),
+      @has_clamped_logarithm(formulas, a),
+    )
+    :unary(:ln, a) => parts.logarithm(edit formulas, @flattened(edit formulas, a))
     :unary(:sqrt, a) => {
       half = formulas.number(0.5)
-      power(
-        edit formulas,
-        a,
-        Argument { value: half, wide: Wide { factor: half }, slope: zero },
-        known,
-      )
+      @raised(edit formulas, a, Argument { value: half, wide: Wide { factor: half }, slope: zero })
     }
-    :unary(:tanh, a) => tanh(edit formulas, a, known)
-    :binary(:power, a, b) => {
-      part = power(edit formulas, a, known.exponent(edit formulas, a, b), known)
-      if not known.is_fixed(b) { return part }
-
-      one = Part { mantissa: Wide { factor: formulas.number(1.0) } }
-      choice(edit formulas, known.is_nothing(edit formulas, b) else return part, one, part)
-    }
+    :unary(:tanh, a) =>
+      parts.tanh(edit formulas, @argument(edit formulas, a), @part(edit formulas, a))
+    :binary(:add, a, b) =>
+      parts.addition(edit formulas, @part(edit formulas, a), @part(edit formulas, b))
+    :binary(:subtract, a, b) =>
+      parts.subtraction(edit formulas, @part(edit formulas, a), @part(edit formulas, b))
+    :binary(:multiply, a, b) =>
+      parts.product(edit formulas, @part(edit formulas, a), @part(edit formulas, b))
     :binary(:divide, a, b) => {
-      (above, below) = (known.part(edit formulas, a), known.part(edit formulas, b))
-      quotient(edit formulas, above, divisor(edit formulas, b, below))
+      (above, below) = (@part(edit formulas, a), @part(edit formulas, b))
+      parts.quotient(edit formulas, above, parts.divisor(edit formulas, b, below))
     }
-    :binary(operation, a, b) if operation is :min | :max =>
-      extreme(edit formulas, operation, a, b, known)
-    :binary(operation, a, b) =>
-      combined(edit formulas, operation, known.part(edit formulas, a), known.part(edit formulas, b))
-    :choice(condition, a, b) =>
-      choice(edit formulas, condition, known.part(edit formulas, a), known.part(edit formulas, b))
-    :constant(_) | :input(_) => panic("these are ordinary")
+    :binary(:power, a, b) => @power(edit formulas, a, b)
+    :binary(:min, a, b) => @extreme(edit formulas, :min, a, b)
+    :binary(:max, a, b) => @extreme(edit formulas, :max, a, b)
+    :choice(condition, a, b) => @choice(edit formulas, condition, a, b)
   }
+}
+
+fn Known.has_clamped_logarithm(self, formulas: Formulas, id: Id) -> Bool {
+  @switches.survey.logarithms[id] and formulas.nodes_used_by([id]).any(used => {
+    formulas.nodes[used] is :unary(:ln, operand) and @hold(operand) is not none
+  })
+}
+
+// A power whose exponent counts as a constant is just 1 wherever that's 0.
+fn Known.power(self, edit formulas: Formulas, a: Id, b: Id) -> Part {
+  part = @raised(edit formulas, a, @exponent(edit formulas, a, b))
+  if not @is_fixed(b) { return part }
+
+  one = Part { mantissa: Wide { factor: formulas.number(1.0) } }
+  parts.choice(edit formulas, @is_nothing(edit formulas, b) else return part, one, part)
+}
+
+fn Known.raised(self, edit formulas: Formulas, base: Id, exponent: Argument) -> Part {
+  is_root = radicand(formulas, :binary(:power, base, exponent.value)) is not none
+  part = if is_root { @flattened(edit formulas, base) } else { @part(edit formulas, base) }
+  parts.power(edit formulas, base, part, exponent)
+}
+
+fn Known.extreme(self, edit formulas: Formulas, operation: Binary, a: Id, b: Id) -> Part {
+  is_first_flat = @part(edit formulas, a).is_flat()
+  contest = @contest(edit formulas, operation, a, b, is_first_flat)
+  @choice(edit formulas, contest.challenger_wins, contest.challenger, contest.defender)
+}
+
+fn Known.choice(self, edit formulas: Formulas, condition: Id, a: Id, b: Id) -> Part {
+  parts.choice(edit formulas, condition, @part(edit formulas, a), @part(edit formulas, b))
 }
 
 // Gives a sum the rate's own value where it cancels. A logarithm does that as its operand nears 1.
@@ -488,210 +450,4 @@ fn Known.settled(self, edit formulas: Formulas, id: Id, part: Part) -> Part {
 
   factor = settled_factor(edit formulas, value_of(edit formulas, part), id, term)
   Part { ..part, mantissa: Wide { ..part.mantissa, factor } }
-}
-
-fn combined(edit formulas: Formulas, operation: Binary, a: Part, b: Part) -> Part {
-  match operation {
-    :add => addition(edit formulas, a, b)
-    :subtract => addition(edit formulas, a, negation(edit formulas, b))
-    :multiply => {
-      from_a = times(edit formulas, a.drift, b.mantissa)
-      Part {
-        mantissa: times(edit formulas, a.mantissa, b.mantissa),
-        exponent: sum(edit formulas, a.exponent, b.exponent),
-        drift: plus(edit formulas, from_a, times(edit formulas, b.drift, a.mantissa)),
-        growth: plus(edit formulas, a.growth, b.growth),
-      }
-    }
-    :divide | :power | :min | :max | :less | :at_most | :equal =>
-      panic("part_for doesn't pass these on")
-  }
-}
-
-fn extreme(edit formulas: Formulas, operation: Binary, a: Id, b: Id, known: Known) -> Part {
-  left = known.part(edit formulas, a)
-  is_first_flat = left.drift == zero and left.growth == zero
-  contest = known.contest(edit formulas, operation, a, b, is_first_flat)
-  choice(
-    edit formulas,
-    contest.challenger_wins,
-    known.part(edit formulas, contest.challenger),
-    known.part(edit formulas, contest.defender),
-  )
-}
-
-fn quotient(edit formulas: Formulas, a: Part, b: Part) -> Part {
-  mantissa = over(edit formulas, a.mantissa, b.mantissa)
-  numerator = minus(edit formulas, a.drift, times(edit formulas, b.drift, mantissa))
-  Part {
-    mantissa,
-    exponent: difference(edit formulas, a.exponent, b.exponent),
-    drift: over(edit formulas, numerator, b.mantissa),
-    growth: minus(edit formulas, a.growth, b.growth),
-  }
-}
-
-fn negation(edit formulas: Formulas, a: Part) -> Part {
-  Part {
-    ..a,
-    mantissa: opposite(edit formulas, a.mantissa),
-    drift: opposite(edit formulas, a.drift),
-  }
-}
-
-fn choice(edit formulas: Formulas, condition: Id, a: Part, b: Part) -> Part {
-  Part {
-    mantissa: pick(edit formulas, condition, a.mantissa, b.mantissa),
-    exponent: one_of(edit formulas, condition, a.exponent, b.exponent),
-    drift: pick(edit formulas, condition, a.drift, b.drift),
-    growth: pick(edit formulas, condition, a.growth, b.growth),
-  }
-}
-
-// The sum takes the exponent and the growth of its larger term.
-fn addition(edit formulas: Formulas, a: Part, b: Part) -> Part {
-  a_leads = is_less(edit formulas, weight(edit formulas, b), weight(edit formulas, a))
-  (lead, other) = (choice(edit formulas, a_leads, a, b), choice(edit formulas, a_leads, b, a))
-  rest = Part {
-    ..other,
-    exponent: gap(edit formulas, a_leads, a.exponent, b.exponent),
-    growth: minus(edit formulas, other.growth, lead.growth),
-  }
-
-  Part {
-    ..lead,
-    mantissa: plus(edit formulas, lead.mantissa, value_of(edit formulas, rest)),
-    drift: plus(edit formulas, lead.drift, slope_of(edit formulas, rest)),
-  }
-}
-
-// The logarithm of a term's size. A mantissa of 0 still has some weight, because its drift may not
-// be 0, and would lose its digits if it were measured against a term such as exp(-1e20). A large
-// exponent of either sign counts against that, or a negligible term would lead, and its exponent
-// would swallow the other's.
-fn weight(edit formulas: Formulas, term: Part) -> Id? {
-  ln_mantissa = ln_size(edit formulas, term.mantissa) else return term.exponent
-  size = or_zero(edit formulas, sum(edit formulas, ln_mantissa, term.exponent))
-  reach = term.exponent.map(exponent => magnitude(edit formulas, exponent))
-  least = or_zero(edit formulas, difference(edit formulas, formulas.number(-5000.0), reach))
-  formulas.add(:binary(:max, size, least))
-}
-
-fn exponential(edit formulas: Formulas, a: Id, known: Known) -> Part {
-  argument = known.argument(edit formulas, a)
-  var factor: Id? = formulas.number(1.0)
-
-  // A clamped exp(ln(0)) is really 0, and not just small, so its factor has to say so.
-  has_clamped_logarithm = known.switches.survey.logarithms[a]
-    and formulas.nodes_used_by([a]).any(id => {
-      formulas.nodes[id] is :unary(:ln, operand) and known.hold(operand) is not none
-    })
-
-  if has_clamped_logarithm {
-    is_gone = is_less(edit formulas, argument.wide.factor, formulas.number(-F64.max_value()))
-    factor = one_of(edit formulas, is_gone, none, factor)
-  }
-
-  Part { mantissa: Wide { factor }, exponent: argument.value, growth: argument.slope }
-}
-
-fn logarithm(edit formulas: Formulas, a: Part) -> Part {
-  number = value_of(edit formulas, a)
-  ln_factor = ln_of(edit formulas, or_zero(edit formulas, number.factor))
-  value = sum(edit formulas, ln_factor, number.scale)
-  slope = plus(edit formulas, over(edit formulas, a.drift, a.mantissa), a.growth)
-
-  // If even the logarithm overflows, its size is unknown. This makes the slope a NaN there.
-  zero_if_finite = difference(edit formulas, number.scale, number.scale)
-  Part {
-    mantissa: widen(edit formulas, value),
-    drift: shifted(edit formulas, slope, zero_if_finite),
-  }
-}
-
-fn power(edit formulas: Formulas, base: Id, b: Argument, known: Known) -> Part {
-  is_root = radicand(formulas, :binary(:power, base, b.value)) is not none
-  part = if is_root {
-    known.flattened(edit formulas, base)
-  } else {
-    known.part(edit formulas, base)
-  }
-
-  a = divisor(edit formulas, base, part)
-  mantissa = raised(edit formulas, a.mantissa, b.value)
-  drift = times(edit formulas, a.drift, b.wide)
-  from_b = exponent_growth(edit formulas, a, b, mantissa)
-  general = Part {
-    mantissa,
-    exponent: scaled(edit formulas, a.exponent, :multiply, b.value),
-    drift: times(edit formulas, drift, one_power_lower(edit formulas, a.mantissa, b.value)),
-    growth: plus(edit formulas, times(edit formulas, a.growth, b.wide), from_b),
-  }
-
-  has_exponential = a.exponent is not none or a.growth != zero
-  is_low = formulas.constant_at(b.value) is some(number) and number.abs() < huge_power
-  if has_exponential and is_low { return general }
-
-  // A power is an exponential in its own right, unless the base is 0.
-  var whole = Part {
-    mantissa: Wide { factor: mantissa.factor },
-    exponent: raised(edit formulas, value_of(edit formulas, a), b.value).scale,
-    growth: plus(edit formulas, over(edit formulas, drift, a.mantissa), general.growth),
-  }
-
-  // The base's own exponential stays apart if it can, so that it still cancels exactly.
-  if has_exponential {
-    is_modest =
-      is_less(edit formulas, magnitude(edit formulas, b.value), formulas.number(huge_power))
-    whole = choice(edit formulas, is_modest, general, whole)
-  }
-
-  if formulas.constant_at(base) is some(number) and number != 0.0 { return whole }
-
-  choice(edit formulas, is_zero(edit formulas, a.mantissa.factor), general, whole)
-}
-
-// Returns base^(b - 1). That's 1 where b is 1, even if the base's scale is infinite.
-fn one_power_lower(edit formulas: Formulas, base: Wide, b: Id) -> Wide {
-  one_less = formulas.add(:binary(:subtract, b, formulas.number(1.0)))
-  Wide { factor, scale } = raised(edit formulas, base, one_less)
-  sign = or_zero(edit formulas, base.factor)
-  Wide {
-    factor: factor.map(power => with_true_sign(edit formulas, power, sign, b)),
-    scale: one_of(edit formulas, is_zero(edit formulas, one_less), none, scale),
-  }
-}
-
-// The growth of a^b that comes from b, which is ln(a) * b', or 0 where a^b is 0 or b is held.
-fn exponent_growth(edit formulas: Formulas, a: Part, b: Argument, mantissa: Wide) -> Wide {
-  if b.slope == zero { return zero }
-
-  base = value_of(edit formulas, a)
-  ln_factor = ln_of(edit formulas, or_zero(edit formulas, base.factor))
-  ln_base = sum(edit formulas, ln_factor, base.scale.map(scale => finite(edit formulas, scale)))
-  var growth = times(edit formulas, b.slope, widen(edit formulas, ln_base))
-  if b.hold is some(hold) { growth = cut_off(edit formulas, growth, hold) }
-  pick(edit formulas, is_zero(edit formulas, mantissa.factor), zero, growth)
-}
-
-// The slope of tanh(x) is 4 d / (1 + d)^2, where d is exp(-2 |x|). Near 0, tanh(x) rounds to x,
-// which may be too small for a double.
-fn tanh(edit formulas: Formulas, a: Id, known: Known) -> Part {
-  x = known.argument(edit formulas, a)
-  size = magnitude(edit formulas, x.value)
-  scale = formulas.add(:binary(:multiply, formulas.number(-2.0), size))
-  divisor = formulas.add(:binary(:add, formulas.number(1.0), formulas.add(:unary(:exp, scale))))
-  root = formulas.add(:binary(:divide, formulas.number(2.0), divisor))
-  steepness = Wide { factor: formulas.add(:binary(:multiply, root, root)), scale }
-  curved = Part {
-    mantissa: Wide { factor: formulas.add(:unary(:tanh, x.value)) },
-    drift: times(edit formulas, x.slope, steepness),
-  }
-
-  is_straight = is_less(edit formulas, size, formulas.number(1e-8))
-  choice(edit formulas, is_straight, known.part(edit formulas, a), curved)
-}
-
-fn finite(edit formulas: Formulas, id: Id) -> Id {
-  bounded(edit formulas, id, -F64.max_value(), F64.max_value())
 }
