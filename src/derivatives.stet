@@ -5,6 +5,7 @@ import ./differentiation { differentiate }
 import ./formulas { Formulas, Id, Quantity, Inputs, value_or_zero }
 import ./kinetics { Kinetics, Partial, Problem, evaluate }
 import ./switches { Switches }
+import ./tameness { Tameness }
 
 // The quantities that one call differentiates by: each amount and then the temperature, or else
 // each parameter.
@@ -62,14 +63,18 @@ spec fn is_column_of(column: [Id?], kinetics: Kinetics, quantity: Quantity) -> B
   }
 }
 
-fn Derivatives.new(kinetics: Kinetics, take switches: Switches, group: Group) -> Derivatives {
+fn Derivatives.new(kinetics: Kinetics, switches: Switches, group: Group) -> Derivatives {
   claim result.group == group
   claim result.lists_zeros_of(kinetics) and result.formulas.extends(kinetics.formulas)
 
   form_count = kinetics.formulas.form_count
   var formulas = kinetics.formulas, columns = List<List<Id?>>()
   var clamps = Clamps.new(kinetics.formulas)
-  if group is :state and not switches.is_empty() { switches.add_wildness(edit formulas) }
+  tameness = if group is :state {
+    Tameness.find(edit formulas, switches)
+  } else {
+    Tameness.nowhere()
+  }
 
   for column in 0..group.size(kinetics.formulas) {
     quantity = group.quantity(column, form_count)
@@ -79,7 +84,14 @@ fn Derivatives.new(kinetics: Kinetics, take switches: Switches, group: Group) ->
       clamps.find(edit formulas, kinetics.formulas, quantity)
     }
 
-    slopes = differentiate(edit formulas, kinetics.formulas.nodes.size, quantity, switches, clamps)
+    slopes = differentiate(
+      edit formulas,
+      kinetics.formulas.nodes.size,
+      quantity,
+      switches,
+      tameness,
+      clamps,
+    )
     zero = formulas.number(0.0)
 
     // A slope of 0 isn't enough, since a step such as if(T < 17, 1, 0) has one and still depends

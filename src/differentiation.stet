@@ -4,21 +4,25 @@ import ./algebra { difference, either, is_zero, magnitude, negated, scaled, sum,
 import ./clamps { Clamps, Contest, Operands, radicand, varying_exponent }
 import ./dependence { absorbed_by }
 import ./formulas { Binary, Formulas, Id, Node, Quantity, Unary }
-import ./switches { Switches, Workings }
+import ./switch_slopes { SwitchSlopes }
+import ./switches { Switches }
+import ./tameness { Tameness }
 
 // Adds the derivatives of the first `count` nodes, and returns each node's slope. A rate that has a
-// switch takes its slope from `switches`, and passes that on to the net rates.
+// switch takes its slope from SwitchSlopes, and passes that on to the net rates.
 pub fn differentiate(
   edit formulas: Formulas,
   count: Size,
   quantity: Quantity,
   switches: Switches,
+  tameness: Tameness,
   clamps: Clamps,
 ) -> List<Id?> {
   require count <= formulas.nodes.size
   claim formulas.extends(old formulas)
 
-  var slopes = List<Id?>.filled(count, none), workings = Workings.new()
+  var slopes = List<Id?>.filled(count, none)
+  var switch_slopes = SwitchSlopes.new(switches, tameness, clamps)
   for id in 0..count {
     invariant formulas.extends(old formulas)
 
@@ -41,7 +45,7 @@ pub fn differentiate(
 
     slopes[id] = slope
     if switches.has(id) {
-      slopes[id] = switches.slope(edit formulas, id, slopes, clamps, edit workings)
+      slopes[id] = switch_slopes.of_rate(edit formulas, id, slopes)
     }
   }
 

@@ -19,7 +19,7 @@ fn differentiated(text: Str, by: Variable) -> Differentiated {
   count = scope.formulas.nodes.size
   var clamps = Clamps.new(scope.formulas)
   clamps.find(edit scope.formulas, copy scope.formulas, quantity)
-  slopes = differentiate(edit scope.formulas, count, quantity, switches, clamps)
+  slopes = differentiate(edit scope.formulas, count, quantity, switches, Tameness.nowhere(), clamps)
   slope = slopes[id] else scope.formulas.number(0.0)
   Differentiated { formulas: scope.formulas, value: id, slope }
 }

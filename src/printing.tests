@@ -4,6 +4,7 @@ import ./formula_parser { Scope }
 import ./helpers { parse_all, scope_of_x_and_y }
 import ./model { Tree }
 import ./switches { Switches }
+import ./tameness { Tameness }
 
 fn text_of(scope: Scope, id: Id) -> Text {
   formula_text(scope.formulas, id, Names.new(["x", "y"], [], scope.names))
@@ -43,7 +44,8 @@ test "a formula and its derivative read back as themselves" (tree: Tree) {
   count = scope.formulas.nodes.size
   var clamps = Clamps.new(scope.formulas)
   clamps.find(edit scope.formulas, copy scope.formulas, :amount(0))
-  slopes = differentiate(edit scope.formulas, count, :amount(0), switches, clamps)
+  slopes =
+    differentiate(edit scope.formulas, count, :amount(0), switches, Tameness.nowhere(), clamps)
   for id in [formula, slopes[formula] else formula] {
     expect read_back(edit scope, text_of(scope, id)) == id
   }
