@@ -3,7 +3,7 @@
 // wouldn't be enough to go by: x^2 has one at 0, and its cube root's slope is infinite.
 
 import ./algebra { is_infinite, is_less, is_masked, is_zero, masked, one_of }
-import ./dependence { absorbed_by, find_clamped_poles, find_fixed }
+import ./dependence { absorbed_by, find_fixed }
 import ./formulas { Binary, Formulas, Id, Node, Quantity }
 
 // The mask is a formula that's 0 wherever a node is held constant and 1 elsewhere, or none if it's
@@ -26,7 +26,7 @@ pub type Clamps {
   holds: Map<Id, Hold>,
   fixed: List<Bool>,
   quantity: Quantity,
-  pub readonly poles: Set<Id>,
+  pub readonly poles: Frozen<Set<Id>>,
 }
 
 pub Clamps is Operands {
@@ -41,30 +41,30 @@ pub Clamps is Operands {
   }
 }
 
-// These have no holds until `find` is called.
-pub fn Clamps.new(rates: Formulas) -> Clamps {
-  Clamps { holds: Map(), fixed: [], quantity: :temperature, poles: find_clamped_poles(rates) }
-}
-
-// Works out the holds for slopes by this quantity, in place of any others. Their masks are added to
-// `formulas`, which began as a copy of `rates`.
-pub fn Clamps.find(edit self, edit formulas: Formulas, rates: Formulas, quantity: Quantity) {
+// Works out the holds for slopes by this quantity, given the rates' clamped poles. Their masks are
+// added to `formulas`, which began as a copy of `rates`.
+pub fn Clamps.find(
+  edit formulas: Formulas,
+  rates: Formulas,
+  poles: Frozen<Set<Id>>,
+  quantity: Quantity,
+) -> Clamps {
   claim formulas.extends(old formulas)
 
-  @holds = Map()
-  @quantity = quantity
-  @fixed = find_fixed(rates, quantity)
+  var clamps = Clamps { holds: Map(), fixed: find_fixed(rates, quantity), quantity, poles }
   var operands = List<Id>()
   for id, node in rates.nodes {
-    if @fixed[id] { continue }
+    if clamps.fixed[id] { continue }
     if radicand(rates, node) is some(a) { operands.push(a) }
     if varying_exponent(rates, node) is some(b) { operands.push(b) }
-    operands.extend(absorbed_by(node).filter(a => @poles.has(a)))
+    operands.extend(absorbed_by(node).filter(a => poles.has(a)))
   }
 
   for id in formulas.nodes_used_by(operands) {
-    if @hold_for(edit formulas, id) is some(hold) { @holds[id] = hold }
+    if clamps.hold_for(edit formulas, id) is some(hold) { clamps.holds[id] = hold }
   }
+
+  clamps
 }
 
 // The operand of a root. A power whose exponent varies may be one, so it counts, and so does the

@@ -1,11 +1,9 @@
 // The derivative of each form's net rate with respect to each quantity.
 
-import ./clamps { Clamps }
-import ./differentiation { differentiate }
+import ./differentiation { Differentiator }
 import ./formulas { Formulas, Id, Quantity, Inputs, value_or_zero }
 import ./kinetics { Kinetics, Partial, Problem, evaluate }
 import ./switches { Switches }
-import ./tameness { Tameness }
 
 // The quantities that one call differentiates by: each amount and then the temperature, or else
 // each parameter.
@@ -67,48 +65,44 @@ fn Derivatives.new(kinetics: Kinetics, switches: Switches, group: Group) -> Deri
   claim result.group == group
   claim result.lists_zeros_of(kinetics) and result.formulas.extends(kinetics.formulas)
 
-  form_count = kinetics.formulas.form_count
-  var formulas = kinetics.formulas, columns = List<List<Id?>>()
-  var clamps = Clamps.new(kinetics.formulas)
-  tameness = if group is :state {
-    Tameness.find(edit formulas, switches)
-  } else {
-    Tameness.nowhere()
+  rates = kinetics.formulas
+  var formulas = rates, columns = List<List<Id?>>()
+  differentiator = match group {
+    :state => Differentiator.by_state(edit formulas, rates, switches)
+    :parameters => Differentiator.by_parameters(rates, switches)
   }
 
-  for column in 0..group.size(kinetics.formulas) {
-    quantity = group.quantity(column, form_count)
-
-    // The state's quantities all have the same clamps.
-    if column == 0 or group is :parameters {
-      clamps.find(edit formulas, kinetics.formulas, quantity)
-    }
-
-    slopes = differentiate(
-      edit formulas,
-      kinetics.formulas.nodes.size,
-      quantity,
-      switches,
-      tameness,
-      clamps,
-    )
-    zero = formulas.number(0.0)
-
-    // A slope of 0 isn't enough, since a step such as if(T < 17, 1, 0) has one and still depends
-    // on T.
-    is_mentioned = kinetics.formulas.find_mentions(quantity)
-    columns.push(kinetics.net_rates.map(id => if is_mentioned[id] {
-      some(slopes[id] else zero)
-    } else {
-      none
-    }))
+  for column in 0..group.size(rates) {
+    quantity = group.quantity(column, rates.form_count)
+    slopes = differentiator.slopes_by(edit formulas, quantity)
+    columns.push(column_of(kinetics, quantity, slopes, formulas.number(0.0)))
   }
 
-  if switches.is_empty() { return Derivatives { group, formulas, columns } }
+  derivatives = Derivatives { group, formulas, columns }
+  if switches.is_empty() { derivatives } else { derivatives.pruned(kinetics) }
+}
 
-  // The solver pays for every node, and a switch leaves many that its slopes don't use.
+// A slope of 0 isn't enough for an entry to be always zero, since a step such as if(T < 17, 1, 0)
+// has one and still depends on T.
+fn column_of(kinetics: Kinetics, quantity: Quantity, slopes: [Id?], zero: Id) -> List<Id?> {
+  claim is_column_of(result, kinetics, quantity)
+
+  is_mentioned = kinetics.formulas.find_mentions(quantity)
+  kinetics.net_rates.map(id => if is_mentioned[id] { some(slopes[id] else zero) } else { none })
+}
+
+// Keeps just the rates and what the entries need. The solver pays for every node, and a switch
+// leaves many that its slopes don't use.
+fn Derivatives.pruned(take self, kinetics: Kinetics) -> Derivatives {
+  proved require @lists_zeros_of(kinetics) and @formulas.extends(kinetics.formulas)
+  claim result.group == old @group
+  claim result.lists_zeros_of(kinetics) and result.formulas.extends(kinetics.formulas)
+
+  Derivatives { group, formulas, columns } = take self
   var needed = kinetics.formulas
   moved = needed.take_in(formulas, columns.flat_map(column => column.filter_map(entry => entry)))
+
+  // allow(slow-guard): checking the entries takes less time than renumbering them.
   Derivatives {
     group,
     formulas: needed,

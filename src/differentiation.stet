@@ -2,28 +2,65 @@
 
 import ./algebra { difference, either, is_zero, magnitude, negated, scaled, sum, with_true_sign }
 import ./clamps { Clamps, Contest, Operands, radicand, varying_exponent }
-import ./dependence { absorbed_by }
+import ./dependence { absorbed_by, find_clamped_poles }
 import ./formulas { Binary, Formulas, Id, Node, Quantity, Unary }
 import ./switch_slopes { SwitchSlopes }
 import ./switches { Switches }
 import ./tameness { Tameness }
 
-// Adds the derivatives of the first `count` nodes, and returns each node's slope. A rate that has a
-// switch takes its slope from SwitchSlopes, and passes that on to the net rates.
-pub fn differentiate(
-  edit formulas: Formulas,
-  count: Size,
-  quantity: Quantity,
-  switches: Switches,
+// Differentiates the formulas in `rates`, and keeps what the slopes by several quantities share.
+// Its calls all add to the same `formulas`, which begin as a copy of `rates`.
+pub type Differentiator {
+  rates: read Formulas,
+  switches: read Switches,
   tameness: Tameness,
-  clamps: Clamps,
-) -> List<Id?> {
-  require count <= formulas.nodes.size
+  poles: Frozen<Set<Id>>,
+  state_clamps: Clamps?,  // The amounts and the temperature share these. A parameter has its own.
+}
+
+// For slopes by the amounts and the temperature.
+pub fn Differentiator.by_state(
+  edit formulas: Formulas,
+  rates: Formulas,
+  switches: Switches,
+) -> Differentiator {
   claim formulas.extends(old formulas)
 
-  var slopes = List<Id?>.filled(count, none)
-  var switch_slopes = SwitchSlopes.new(switches, tameness, clamps)
-  for id in 0..count {
+  poles = Frozen.of(find_clamped_poles(rates))
+  tameness = Tameness.find(edit formulas, switches)
+  state_clamps = Clamps.find(edit formulas, rates, poles, :temperature)
+  Differentiator { rates, switches, tameness, poles, state_clamps }
+}
+
+pub fn Differentiator.by_parameters(rates: Formulas, switches: Switches) -> Differentiator {
+  poles = Frozen.of(find_clamped_poles(rates))
+  Differentiator { rates, switches, tameness: Tameness.nowhere(), poles, state_clamps: none }
+}
+
+// Adds the derivatives by a quantity, and returns the slope of each of the rates' nodes.
+pub fn Differentiator.slopes_by(self, edit formulas: Formulas, quantity: Quantity) -> List<Id?> {
+  require (quantity is :parameter(_)) == (@state_clamps is none)
+  claim formulas.extends(old formulas)
+
+  if @state_clamps is some(clamps) { return @slopes_with(edit formulas, quantity, clamps) }
+
+  own_clamps = Clamps.find(edit formulas, @rates, @poles, quantity)
+  @slopes_with(edit formulas, quantity, own_clamps)
+}
+
+// A rate that has a switch takes its slope from SwitchSlopes, and passes that on to the net rates.
+fn Differentiator.slopes_with(
+  self,
+  edit formulas: Formulas,
+  quantity: Quantity,
+  clamps: Clamps,
+) -> List<Id?> {
+  require @rates.nodes.size <= formulas.nodes.size
+  claim formulas.extends(old formulas)
+
+  var slopes = List<Id?>.filled(@rates.nodes.size, none)
+  var switch_slopes = SwitchSlopes.new(@switches, @tameness, clamps)
+  for id in 0..@rates.nodes.size {
     invariant formulas.extends(old formulas)
 
     node = formulas.nodes[id]
@@ -44,7 +81,7 @@ pub fn differentiate(
     }
 
     slopes[id] = slope
-    if switches.has(id) {
+    if @switches.has(id) {
       slopes[id] = switch_slopes.of_rate(edit formulas, id, slopes)
     }
   }

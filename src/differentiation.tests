@@ -1,6 +1,6 @@
 import random
 import ./drawing { draw_formula, draw_point }
-import ./helpers { parse_all, scope_of_x_and_y, value_at }
+import ./helpers { add_slope, parse_all, scope_of_x_and_y, value_at }
 import ./model { Function, Operator, Point, Tree, Variable }
 import ./range_model { Formula }
 
@@ -15,12 +15,7 @@ fn differentiated(text: Str, by: Variable) -> Differentiated {
     :temperature => :temperature
   }
 
-  switches = Switches.find(scope.formulas, [id])
-  count = scope.formulas.nodes.size
-  var clamps = Clamps.new(scope.formulas)
-  clamps.find(edit scope.formulas, copy scope.formulas, quantity)
-  slopes = differentiate(edit scope.formulas, count, quantity, switches, Tameness.nowhere(), clamps)
-  slope = slopes[id] else scope.formulas.number(0.0)
+  slope = add_slope(edit scope.formulas, id, quantity) else scope.formulas.number(0.0)
   Differentiated { formulas: scope.formulas, value: id, slope }
 }
 

@@ -1,10 +1,6 @@
-import ./clamps { Clamps }
-import ./differentiation { differentiate }
 import ./formula_parser { Scope }
-import ./helpers { parse_all, scope_of_x_and_y }
+import ./helpers { add_slope, parse_all, scope_of_x_and_y }
 import ./model { Tree }
-import ./switches { Switches }
-import ./tameness { Tameness }
 
 fn text_of(scope: Scope, id: Id) -> Text {
   formula_text(scope.formulas, id, Names.new(["x", "y"], [], scope.names))
@@ -40,15 +36,8 @@ test "only the brackets that matter are written" {
 test "a formula and its derivative read back as themselves" (tree: Tree) {
   var scope = scope_of_x_and_y()
   formula = parse_all(edit scope, tree.source())
-  switches = Switches.find(scope.formulas, [formula])
-  count = scope.formulas.nodes.size
-  var clamps = Clamps.new(scope.formulas)
-  clamps.find(edit scope.formulas, copy scope.formulas, :amount(0))
-  slopes =
-    differentiate(edit scope.formulas, count, :amount(0), switches, Tameness.nowhere(), clamps)
-  for id in [formula, slopes[formula] else formula] {
-    expect read_back(edit scope, text_of(scope, id)) == id
-  }
+  slope = add_slope(edit scope.formulas, formula, :amount(0))
+  for id in [formula, slope else formula] { expect read_back(edit scope, text_of(scope, id)) == id }
 }
 
 test "a formula that doubles at each of 100 levels has a short text" {
