@@ -7,6 +7,7 @@ import ./src/formulas { Quantity }
 import ./src/model { Point, Tree, Variable }
 import ./src/range_model { Formula, Slope }
 import ./src/switch_model { Decades, Fade, Pole, Shape, SwitchedRate }
+import ./test/schemes { TestScheme, agrees, all_agree, compile, freezing, has_entries, x_to_y }
 
 const pairing = """
   form melt, alpha, pair holds 2, seed
@@ -78,34 +79,19 @@ test "a total that C couldn't hold is refused, and not rounded" {
   expect Scheme.compile(text) fails Refusal { reason: :total_too_large, .. }
 }
 
-// A work array may hold anything.
-fn Scheme.new_work(self) -> List<F64> { List.filled(@work_size(), F64.nan()) }
-
-fn Scheme.rates_at(self, temperature: F64, amounts: [F64], values: [F64] = []) -> List<F64> {
-  var work = @new_work(), rates = List.filled(@transformations.size, F64.nan())
-  @rates_with(State { temperature, amounts }, values, edit work, edit rates)
-  rates
-}
-
-fn Scheme.net_rates_at(self, temperature: F64, amounts: [F64], values: [F64] = []) -> List<F64> {
-  var work = @new_work(), net_rates = List.filled(@forms.size, F64.nan())
-  @net_rates_with(State { temperature, amounts }, values, edit work, edit net_rates)
-  net_rates
-}
-
 test "net rates follow the proportions, and a seed isn't used up" {
-  scheme = Scheme.compile(pairing)
+  scheme = compile(pairing)
   expect scheme.rates_at(18.0, [4.0, 3.0, 1.0, 2.0]) == [8.0, 9.0]
   expect scheme.net_rates_at(18.0, [4.0, 3.0, 1.0, 2.0]) == [-8.0, -10.0, 9.0, 0.0]
 }
 
 test "a negative rate runs backward, and a form's terms add up" {
-  scheme = Scheme.compile("form a, b\nt: a + 3 a + b -> 5 b at T")
+  scheme = compile("form a, b\nt: a + 3 a + b -> 5 b at T")
   expect scheme.net_rates_at(-2.0, [1.0, -1.0]) == [8.0, -8.0]
 }
 
 test "a number that isn't finite is reported with its source" {
-  scheme = Scheme.compile("form a, b\nfine: a -> b at 1\nroot: 9 b -> 9 a at sqrt(a) * T")
+  scheme = compile("form a, b\nfine: a -> b at 1\nroot: 9 b -> 9 a at sqrt(a) * T")
   expect scheme.rates_at(F64.nan(), [1.0, 1.0]) fails :input_not_finite(:temperature)
   expect scheme.rates_at(1.0, [1.0, F64.infinity()]) fails :input_not_finite(:amount(1))
   expect scheme.net_rates_at(1.0, [-1.0, 1.0]) fails :rate_not_finite(1)
@@ -113,32 +99,42 @@ test "a number that isn't finite is reported with its source" {
 }
 
 test "an array of the wrong size is refused, and nothing is written" {
-  scheme = Scheme.compile(pairing)
+  scheme = compile(pairing)
   state = State { temperature: 18.0, amounts: [4.0, 3.0, 1.0, 2.0] }
   var work = scheme.new_work(), output = [7.0; 4]
-  expect scheme.rates(state, edit work, edit output) fails :wrong_size
-  expect scheme.net_rates(state, edit work, edit output[1..]) fails :wrong_size
-  expect scheme.net_rates(
+  expect scheme.compiled.rates(state, edit work, edit output) fails :wrong_size
+  expect scheme.compiled.net_rates(state, edit work, edit output[1..]) fails :wrong_size
+  expect scheme.compiled.net_rates(
     State { ..state, amounts: [1.0] },
     edit work,
     edit output,
   ) fails :wrong_size
-  expect scheme.net_rates(state, edit work[..1], edit output) fails :work_too_small
+  expect scheme.compiled.net_rates(state, edit work[..1], edit output) fails :work_too_small
 
   var jacobian = [7.0; 16]
-  expect scheme.derivatives(state, edit work, edit jacobian[1..], edit output) fails :wrong_size
-  expect scheme.derivatives(state, edit work, edit jacobian, edit output[1..]) fails :wrong_size
-  expect scheme.derivatives(state, edit work[1..], edit jacobian, edit output) fails :work_too_small
+  expect scheme.compiled.derivatives(
+    state,
+    edit work,
+    edit jacobian[1..],
+    edit output,
+  ) fails :wrong_size
+  expect scheme.compiled.derivatives(
+    state,
+    edit work,
+    edit jacobian,
+    edit output[1..],
+  ) fails :wrong_size
+  expect scheme.compiled.derivatives(
+    state,
+    edit work[1..],
+    edit jacobian,
+    edit output,
+  ) fails :work_too_small
   expect output == [7.0; 4] and jacobian == [7.0; 16]
 }
 
-fn Scheme.dominant_at(self, temperature: F64, amounts: [F64], values: [F64] = []) -> Size? {
-  var work = @new_work()
-  @dominant_with(State { temperature, amounts }, values, edit work)
-}
-
 test "the dominant transformation converts the most fat" {
-  scheme = Scheme.compile("""
+  scheme = compile("""
     form a, b, cluster holds 10
     idle: a -> a at 1000
     seeded: a + 50 b -> 51 b at a
@@ -153,24 +149,10 @@ test "the dominant transformation converts the most fat" {
   expect scheme.dominant_at(0.0, [1.0, 1e308, 0.0]) fails :flow_not_finite(2)
 }
 
-expect Scheme.compile("form a").dominant_at(0.0, [1.0]) is none
-
-// Returns the columns for the amounts, followed by the one for the temperature.
-fn Scheme.derivatives_at(self, temperature: F64, amounts: [F64], values: [F64] = []) -> List<F64> {
-  n = @forms.size
-  var work = @new_work(), columns = List.filled(n * n + n, F64.nan())
-  @derivatives_with(
-    State { temperature, amounts },
-    values,
-    edit work,
-    edit columns[..n * n],
-    edit columns[n * n..],
-  )
-  columns
-}
+expect compile("form a").dominant_at(0.0, [1.0]) is none
 
 test "the derivatives are written in columns" {
-  columns = Scheme.compile(pairing).derivatives_at(18.0, [4.0, 3.0, 1.0, 2.0])
+  columns = compile(pairing).derivatives_at(18.0, [4.0, 3.0, 1.0, 2.0])
   expect columns[0..4] == [-2.0, 2.0, 0.0, 0.0]
   expect columns[4..8] == [0.0, -12.0, 6.0, 0.0]
   expect columns[8..12] == [0.0, 0.0, 0.0, 0.0]
@@ -179,7 +161,7 @@ test "the derivatives are written in columns" {
 }
 
 test "there's no derivative where the slope is infinite, or the rate is undefined" {
-  scheme = Scheme.compile("form a, b, c\nt: b -> c at sqrt(a) + ln(T)")
+  scheme = compile("form a, b, c\nt: b -> c at sqrt(a) + ln(T)")
   expect scheme.derivatives_at(1.0, [0.0, 1.0, 1.0]) fails :derivative_not_finite(Partial {
     form: 1,
     quantity: :amount(0),
@@ -188,26 +170,13 @@ test "there's no derivative where the slope is infinite, or the rate is undefine
   expect scheme.derivatives_at(-1.0, [1.0, 1.0, 1.0]) fails :rate_not_finite(0)
 }
 
-// Returns a row for each form, with a 0 for each derivative that's always zero. T's is last.
-fn Scheme.pattern(self) -> List<Text> {
-  quantities = List.filled_by(@forms.size, form => Quantity.amount(form)) + [:temperature]
-  List.filled_by(@forms.size, form => {
-    var row = ""
-    for quantity in quantities {
-      row.add(if @is_always_zero(Partial { form, quantity }) { "0" } else { "x" })
-    }
-
-    row
-  })
-}
-
 test "a derivative is always zero if no rate that changes the form mentions the quantity" {
-  expect Scheme.compile(pairing).pattern() == ["x00xx", "xx0xx", "0x000", "00000"]
+  expect compile(pairing).pattern() == ["x00xx", "xx0xx", "0x000", "00000"]
 }
 
 test "a dependence isn't overlooked because its slope is 0" {
   rate = each("if(T < 17, 1, 0)", "0 * ln(T)", "T - T", "T^0", "max(T, 1e300)")
-  expect Scheme.compile("form a, b\nlet k = {rate}\nt: a -> b at k").pattern() == ["00x", "00x"]
+  expect compile("form a, b\nlet k = {rate}\nt: a -> b at k").pattern() == ["00x", "00x"]
 }
 
 test "a form that doesn't exist is refused" {
@@ -274,7 +243,7 @@ test "a whole scheme agrees with the model" (generated: List<Step>, by: Variable
     flows.push(rate.value.abs() * (changes[0].abs() + changes[1].abs() + 2.0 * changes[2]) / 2.0)
   }
 
-  scheme = Scheme.compile(source)
+  scheme = compile(source)
   (column, quantity): (Int, Quantity) = match by {
     :x => (0, :amount(0))
     :y => (1, :amount(1))
@@ -303,7 +272,7 @@ test "switches, clamps and amounts of 0 together never stop the solver or spoil 
   rates = [draw_rate(edit rng), draw_rate(edit rng, 1)]
   for at, step in steps { source.add(step.source("step{at}", rates[at].source())) }
 
-  scheme = Scheme.compile(source)
+  scheme = compile(source)
   for _ in 0..12 {
     point = draw_point(edit rng)
     (amounts, values) = ([point.x, point.y, 0.0], rates.map(rate => rate.double(point)))
@@ -341,9 +310,9 @@ test "the net rates change a total by no more than rounding" (steps: List<Step>,
     for form, change in step.changes() { handled[form] += (change * rate).abs() }
   }
 
-  scheme = Scheme.compile(source)
+  scheme = compile(source)
   net_rates = scheme.net_rates_at(18.0, [1.0, 0.0, 0.0])
-  for total in scheme.totals() {
+  for total in scheme.compiled.totals() {
     var drift = 0.0, size = 0.0
     for form, weight in total.weights {
       drift += F64(weight) * net_rates[form]
@@ -354,44 +323,11 @@ test "the net rates change a total by no more than rounding" (steps: List<Step>,
   }
 }
 
-// A scheme in which melt freezes at this rate.
-fn freezing(rate: Str, definitions: Str = "") -> Scheme {
-  Scheme.compile("form melt, alpha\n{definitions}\nfreeze: melt -> alpha at {rate}")
-}
-
-// Whether two slopes agree to nine digits, or to within 1e-290.
-fn agrees(slope: F64, expected: F64) -> Bool {
-  slope.is_near(expected, 1e-9 * expected.abs() + 1e-290)
-}
-
-// Whether these are the rate's slopes by melt, alpha and T. Melt's own are their opposites.
-fn Scheme.has_slopes(self, temperature: F64, amounts: [F64], expected: [F64]) -> Bool {
-  columns = @derivatives_at(temperature, amounts)
-  [0, 1, 2].all(
-    at => agrees(columns[2 * at + 1], expected[at]) and columns[2 * at] == -columns[2 * at + 1]
-  )
-}
-
-// A scheme whose rate is the printed formula for a derivative of a form's net rate.
-fn Scheme.printed_as_rate(self, quantity: Quantity, form: Int = 1) -> Scheme {
-  @with_rate(@derivative_formula(Partial { form, quantity }))
-}
-
-// A scheme with these forms and parameters, and no marks, whose rate is a printed formula.
-fn Scheme.with_rate(self, printed: Str) -> Scheme {
-  text = "\n" + printed
-  (definitions, last) = text.cut_last('\n')
-  (names, formula) = (@forms.map(named => named.name), last else panic("there's a line break"))
-  parameters = @parameters.map(parameter => "\nparameter {parameter.name} = {parameter.value}")
-  declarations = "form {names.join(", ")}{parameters.join("")}{definitions}"
-  Scheme.compile("{declarations}\nt: {names[0]} -> {names[1]} at {formula}")
-}
-
 // Returns the first rate, unless a part of it overflows, underflows or is undefined.
-fn Scheme.rate_in_range(self, temperature: F64, amounts: [F64], given: [F64] = []) -> F64? {
-  formulas = @kinetics.formulas
-  var values = @new_work()
-  formulas.evaluate(@inputs(State { temperature, amounts }, given), edit values)
+pub fn rate_in_range(scheme: Scheme, temperature: F64, amounts: [F64], given: [F64] = []) -> F64? {
+  formulas = scheme.kinetics.formulas
+  var values = List.filled(formulas.nodes.size, F64.nan())
+  formulas.evaluate(scheme.inputs(State { temperature, amounts }, given), edit values)
   for id, node in formulas.nodes {
     can_underflow = match node {
       :unary(:exp, _) => true
@@ -402,7 +338,7 @@ fn Scheme.rate_in_range(self, temperature: F64, amounts: [F64], given: [F64] = [
     if not values[id].is_finite() or can_underflow and values[id].abs() < 2.3e-308 { return none }
   }
 
-  values[@kinetics.rates[0]]
+  values[scheme.kinetics.rates[0]]
 }
 
 const melting_switch = "0.2 * melt / (1 + exp((T - 23.3) / 0.02))"
@@ -453,7 +389,7 @@ test "a slope that's infinite, or hidden by a division by 0, is refused" {
 
   scheme = freezing(rate)
   var work = scheme.new_work(), by_amount = [7.0; 4], by_temperature = [7.0; 2]
-  expect scheme.derivatives(
+  expect scheme.compiled.derivatives(
     State { temperature, amounts },
     edit work,
     edit by_amount,
@@ -491,7 +427,7 @@ fn expect_true_slopes(switched: SwitchedRate) {
         // For a ratio that's fully on, the ordinary rules subtract two terms of this size.
         is_ratio = switched.shape is :ratio | :ratio_by_power
         canceled = if is_ratio and at > 0 { (rates[0] * switched.steepness()).abs() } else { 0.0 }
-        if printed[at].rate_in_range(temperature, amounts) is some(value) {
+        if rate_in_range(printed[at].compiled, temperature, amounts) is some(value) {
           expect agrees(value, slope) or value.is_near(slope, 1e-15 * canceled)
         }
       }
@@ -766,7 +702,7 @@ test "a root of a clamp less its own argument is refused, and has a way round" {
   expect freezing("melt * sqrt({flat})").derivatives_at(temperature, [1.0, 0.0]) == [0.0; 6]
 }
 
-fn arrhenius_root(melting_point: F64) -> Scheme {
+fn arrhenius_root(melting_point: F64) -> TestScheme {
   ratio = "exp(-9000 / (T + 273.15)) / exp(-9000 / ({melting_point} + 273.15))"
   freezing("0.02 * melt * sqrt(max(1 - {ratio}, 0))")
 }
@@ -792,7 +728,7 @@ test "growth by a clamped share can start from pure melt, with or without a swit
 
 // Wherever the rate is finite, the solver gets the slopes that the model gives for its equal.
 fn expect_slopes_of(rate: Str, equal: Formula, point: Point) {
-  scheme = Scheme.compile("form x, y\nt: x -> y at {rate}")
+  scheme = x_to_y(rate)
   columns = scheme.derivatives_at(point.temperature, [point.x, point.y]) catch problem {
     if problem is :rate_not_finite(_) { return }
 
@@ -844,7 +780,7 @@ test "within rounding of a clamp's limit, a root has a slope just where it has a
   var rng = random.new(seed)
   (tie, by, limit) = draw_limit(edit rng)
   force = draw_clamped_force(edit rng, by, limit)
-  scheme = Scheme.compile("form x, y\nt: x -> y at y * sqrt(max({force.source()}, 0))")
+  scheme = x_to_y("y * sqrt(max({force.source()}, 0))")
   for roundings in [0.0, 1.0, 2.0, 5.0, 20.0, 50.0, 200.0, 1e3, 1e4] {
     point = tie.moved(by, -roundings * limit * F64.epsilon())
     columns = scheme.derivatives_at(point.temperature, [point.x, point.y])
@@ -859,7 +795,7 @@ test "a clamp hides no slope that's infinite" (seed: u64) {
   held = draw_held(edit rng, point).source()
   base = each("held + x", "(held + 1) * x", "held * y + x * (1 + exp(-T))")
   root = each("sqrt({base})", "exp(2/3 * ln({base}))")
-  scheme = Scheme.compile("form x, y\nlet held = {held}\nt: x -> y at {root}")
+  scheme = x_to_y(root, "let held = {held}")
   _ = scheme.rates_at(point.temperature, [0.0, point.y]) catch :rate_not_finite(_) { return }
   expect scheme.derivatives_at(point.temperature, [0.0, point.y]) fails :derivative_not_finite(_)
 }
@@ -893,10 +829,10 @@ test "an exponent that a clamp holds at a whole number gives that number's slope
   point = Point { x: 0.8, y: 0.2, temperature: 30.0 }
   (held, whole) = (draw_held(edit rng, point, 2).source(), rng.between(-3, 13))
   base = each("y - x", "1 - x / y", "1 / (1 + exp(T - 29)) - x")
-  source = "form x, y\nlet n = {whole}\nlet held = {held}\nt: x -> y at ({base})"
-  slopes = Scheme.compile("{source}^n").derivatives_at(30.0, [0.8, 0.2])
+  definitions = "let n = {whole}\nlet held = {held}"
+  slopes = x_to_y("({base})^n", definitions).derivatives_at(30.0, [0.8, 0.2])
   for exponent in ["n + held", "max(n, y - 9)", "min(n, 9 * x / y)", "n + max(y, 3)^2 - 9"] {
-    clamped = Scheme.compile("{source}^({exponent})")
+    clamped = x_to_y("({base})^({exponent})", definitions)
     _ = clamped.rates_at(30.0, [0.8, 0.2]) catch :rate_not_finite(_) { continue }
     expect clamped.has_slopes(30.0, [0.8, 0.2], [slopes[1], slopes[3], slopes[5]])
   }
@@ -936,7 +872,7 @@ test "a switch's derivatives are printed by the ordinary rules" {
 
   scheme = freezing(rate)
   for quantity in [by_melt, by_alpha, by_temperature] {
-    text = scheme.derivative_formula(Partial { form: 1, quantity })
+    text = scheme.compiled.derivative_formula(Partial { form: 1, quantity })
     expect text.size < 300 and not ["min", "max", "ln", "if"].any(word => text.contains(word))
   }
 
@@ -947,14 +883,14 @@ test "a switch's derivatives are printed by the ordinary rules" {
 
 test "a switch on a clamped amount has a short derivative" {
   scheme = freezing("0.1 * melt / (1 + (0.01 / max(alpha, 0))^4)")
-  expect scheme.derivative_formula(Partial { form: 1, quantity: :amount(1) }).size < 400
+  expect scheme.compiled.derivative_formula(Partial { form: 1, quantity: :amount(1) }).size < 400
   expect agrees(scheme.printed_as_rate(:amount(1)).rates_at(20.0, [1.0, 0.01])[0], 10.0)
 }
 
 test "the solver has its slopes where a printed derivative overflows" {
   scheme = freezing(melting_switch)
   expect scheme.derivatives_at(45.0, [1.0, 0.0]) == [0.0; 6]
-  expect scheme.derivative_formula(Partial { form: 1, quantity: :temperature }).size < 300
+  expect scheme.compiled.derivative_formula(Partial { form: 1, quantity: :temperature }).size < 300
 }
 
 // Whether it has no clamp, and no power whose exponent varies.
@@ -990,9 +926,9 @@ test "a smooth rate's printed derivatives have no clamp, and no logarithm of the
     rate = draw_formula(edit rng, rng.between(1, 3))
     if not rate.is_smooth() { continue }
 
-    scheme = Scheme.compile("form x, y\nt: x -> y at {rate.source()}")
+    scheme = x_to_y(rate.source())
     for quantity in [Quantity.amount(0), :amount(1), :temperature] {
-      text = scheme.derivative_formula(Partial { form: 1, quantity })
+      text = scheme.compiled.derivative_formula(Partial { form: 1, quantity })
       expect rate.source().contains("ln") or not text.contains("ln")
       expect rate.has_zero() or not ["min", "max", "if"].any(word => text.contains(word))
     }
@@ -1005,7 +941,7 @@ test "a printed derivative is the true one, and is exactly the solver's if there
   var rng = random.new(seed)
   rate = draw_formula(edit rng, rng.between(1, 3))
   elsewhere = each("", "other: x -> z at tanh(exp(T))")
-  scheme = Scheme.compile("form x, y, z\nt: x -> y at {rate.source()}\n{elsewhere}")
+  scheme = compile("form x, y, z\nt: x -> y at {rate.source()}\n{elsewhere}")
   for (by, quantity, at) in [
     (Variable.x, Quantity.amount(0), 1),
     (:temperature, :temperature, 10),
@@ -1017,7 +953,7 @@ test "a printed derivative is the true one, and is exactly the solver's if there
       columns = scheme.derivatives_at(point.temperature, amounts) catch _ { continue }
       if not rate.has_switch() {
         expect printed.rates_at(point.temperature, amounts) == [columns[at]]
-      } else if printed.rate_in_range(point.temperature, amounts) is some(value) {
+      } else if rate_in_range(printed.compiled, point.temperature, amounts) is some(value) {
         expect rate.slope(point, by).allows(value)
       }
     }
@@ -1031,12 +967,12 @@ test "the solver's work for a root of many clamps grows only with their number" 
     definitions.add("\nlet z{n + 1} = {factor.replace("n", "{n}")} * z{n}")
   }
 
-  expect freezing("sqrt(z300 * melt)", definitions).work_size() < 20 * 300
+  expect freezing("sqrt(z300 * melt)", definitions).compiled.work_size() < 20 * 300
 }
 
 test "with a switch, the solver works out only the rates and what their slopes need" (seed: u64) {
   var rng = random.new(seed)
-  scheme = Scheme.compile("form x, y\nt: x -> y at {draw_formula(edit rng).source()} / exp(T)")
+  scheme = x_to_y("{draw_formula(edit rng).source()} / exp(T)").compiled
   entries = [Quantity.amount(0), :amount(1), :temperature].flat_map(
     quantity => [0, 1].filter_map(form => scheme.by_state.for_solver.find(Partial {
       form,
@@ -1051,29 +987,29 @@ test "with a switch, the solver works out only the rates and what their slopes n
 
 test "a constant that a double can't hold isn't printed as a clamp" {
   scheme = freezing("sqrt({each("sqrt(-1)", "exp(1e13)")} * melt)")
-  expect not scheme.derivative_formula(Partial { form: 1, quantity: :amount(0) }).contains("if")
+  expect not scheme.compiled.derivative_formula(Partial { form: 1, quantity: :amount(0) })
+    .contains("if")
 }
 
-fn undercooled() -> Scheme {
+fn undercooled() -> TestScheme {
   freezing("k * max(Tm - T, 0)^2 * melt", "parameter k = 0.2, Tm = 23.3")
 }
 
 test "a scheme lists its parameters, and uses their written values" {
   scheme = undercooled()
-  expect scheme.parameters()
+  expect scheme.compiled.parameters()
     == [Parameter { name: "k", value: 0.2 }, Parameter { name: "Tm", value: 23.3 }]
   expect agrees(scheme.rates_at(20.0, [0.5, 0.5])[0], 1.089)
 }
 
 test "a formula shows a parameter by its name, and doesn't define it" {
   scheme = freezing("twice * same * melt", "parameter k = 0.2\nlet same = k\nlet twice = 2 * k")
-  expect scheme.net_rate_formula(1) == "let twice = 2 * k\ntwice * k * melt"
+  expect scheme.compiled.net_rate_formula(1) == "let twice = 2 * k\ntwice * k * melt"
 }
 
 test "a scheme may still call something parameter" {
-  scheme =
-    Scheme.compile("form melt, alpha\nlet parameter = 2\nparameter: melt -> alpha at parameter")
-  expect scheme.parameters().is_empty() and scheme.rates_at(20.0, [1.0, 0.0]) == [2.0]
+  scheme = compile("form melt, alpha\nlet parameter = 2\nparameter: melt -> alpha at parameter")
+  expect scheme.compiled.parameters().is_empty() and scheme.rates_at(20.0, [1.0, 0.0]) == [2.0]
 }
 
 test "a call's values are for that call alone" {
@@ -1083,7 +1019,7 @@ test "a call's values are for that call alone" {
   expect scheme.derivatives_at(20.0, amounts, [0.1, 25.0])[5] == -0.5
 
   expect agrees(scheme.rates_at(20.0, amounts)[0], 1.089) and scheme.dominant_at(20.0, amounts) == 0
-  expect scheme.parameters().map(parameter => parameter.value) == [0.2, 23.3]
+  expect scheme.compiled.parameters().map(parameter => parameter.value) == [0.2, 23.3]
 
   expect scheme.rates_at(20.0, amounts, [0.1, 20.0]) == [0.0]
   expect scheme.derivatives_at(20.0, amounts, [0.1, 20.0]) == [0.0; 6]
@@ -1101,13 +1037,20 @@ test "the wrong number of values is refused, and so is one that isn't finite, ev
 
   state = State { temperature: 20.0, amounts: [0.5, 0.5] }
   var work = scheme.new_work(), one = [7.0], two = [7.0; 2], four = [7.0; 4]
-  expect scheme.rates_with(state, values, edit work, edit one) fails problem and problem == expected
-  expect scheme.net_rates_with(state, values, edit work, edit two) fails problem
+  expect scheme.compiled.rates_with(state, values, edit work, edit one) fails problem
     and problem == expected
-  expect scheme.derivatives_with(state, values, edit work, edit four, edit two) fails problem
+  expect scheme.compiled.net_rates_with(state, values, edit work, edit two) fails problem
     and problem == expected
-  expect scheme.dominant_with(state, values, edit work) fails problem and problem == expected
-  expect scheme.parameter_derivatives(state, values, edit work, edit four) fails problem
+  expect scheme.compiled.derivatives_with(
+    state,
+    values,
+    edit work,
+    edit four,
+    edit two,
+  ) fails problem and problem == expected
+  expect scheme.compiled.dominant_with(state, values, edit work) fails problem
+    and problem == expected
+  expect scheme.compiled.parameter_derivatives(state, values, edit work, edit four) fails problem
     and problem == expected
   expect one == [7.0] and two == [7.0; 2] and four == [7.0; 4]
 }
@@ -1122,11 +1065,11 @@ const optional_pairing = """
   """
 
 test "a parameter that's written as 0 can turn a transformation on" {
-  scheme = Scheme.compile(optional_pairing)
+  scheme = compile(optional_pairing)
   expect scheme.dominant_at(20.0, [1.0, 0.5, 0.0]) == 0
   expect scheme.dominant_at(20.0, [1.0, 0.5, 0.0], [0.3, 7.0]) == 1
-  expect not scheme.is_always_zero(Partial { form: 2, quantity: :amount(1) })
-  expect scheme.totals().map(total => total.weights) == [[1, 1, 2]]
+  expect not scheme.compiled.is_always_zero(Partial { form: 2, quantity: :amount(1) })
+  expect scheme.compiled.totals().map(total => total.weights) == [[1, 1, 2]]
 }
 
 test "an exponent that's a parameter has the slopes of one that's written in" {
@@ -1210,16 +1153,20 @@ test "a parameter can make a switch of a rate" {
   expect_slopes_as_written("melt + {rate}", value)
 }
 
+// A scheme in which this rate is the second, and may or may not be dominant.
+fn with_a_rival(rate: Str, definitions: Str = "") -> TestScheme {
+  compile("form x, y\n{definitions}\nback: y -> x at 0.5\nt: 2 x -> 2 y at {rate}")
+}
+
 // The same rate with its numbers written in, and with parameters for some of them.
-data Twins { rate: Formula, written: Scheme, fitted: Scheme, values: List<F64> }
+data Twins { rate: Formula, written: TestScheme, fitted: TestScheme, values: List<F64> }
 
 fn Twins.new(edit rng: random.Rng, rate: Formula) -> Twins {
   drawn = draw_parameters(edit rng, rate.source())
-  transformations = "back: y -> x at 0.5\nt: 2 x -> 2 y at"
   Twins {
     rate,
-    written: Scheme.compile("form x, y\n{transformations} {rate.source()}"),
-    fitted: Scheme.compile("form x, y\n{drawn.statements()}\n{transformations} {drawn.source}"),
+    written: with_a_rival(rate.source()),
+    fitted: with_a_rival(drawn.source, drawn.statements()),
     values: drawn.values,
   }
 }
@@ -1249,7 +1196,7 @@ fn Twins.expect_same_slopes(self, point: Point, may_lose: Bool) {
   columns = @fitted.derivatives_at(point.temperature, [point.x, point.y], @values) catch _ {
     if may_lose and Variable.all.any(by => @rate.slope(point, by).allows(F64.nan())) { return }
 
-    panic("{@fitted.net_rate_formula(1)} is refused at {point} with {@values}")
+    panic("{@fitted.compiled.net_rate_formula(1)} is refused at {point} with {@values}")
   }
 
   for at, by in Variable.all {
@@ -1257,7 +1204,7 @@ fn Twins.expect_same_slopes(self, point: Point, may_lose: Bool) {
     if not agrees(slope, expected[2 * at + 1])
         and not @rate.slope(point, by).times(2.0).allows(slope) {
       panic(
-        "{@fitted.net_rate_formula(1)} has a slope of {slope} by {by} at {point} with {@values}"
+        "{@fitted.compiled.net_rate_formula(1)} has a slope of {slope} by {by} at {point} with {@values}"
       )
     }
   }
@@ -1306,20 +1253,6 @@ test "in any formula at all, parameters lose only a slope that can't be told" (s
   }
 }
 
-fn Scheme.by_parameter_at(self, temperature: F64, amounts: [F64], values: [F64] = []) -> List<F64> {
-  var work = @new_work(), columns = List.filled(@forms.size * @parameters.size, F64.nan())
-  @parameter_derivatives(State { temperature, amounts }, values, edit work, edit columns)
-  columns
-}
-
-// Whether these are alpha's entries, to eight digits. Melt's are their opposites.
-fn has_entries(columns: [F64], expected: [F64]) -> Bool {
-  columns.size == 2 * expected.size and every at, slope in expected {
-    columns[2 * at + 1].is_near(slope, 1e-8 * slope.abs())
-      and columns[2 * at] == -columns[2 * at + 1]
-  }
-}
-
 test "the derivatives by parameters are written in columns" {
   (scheme, amounts) = (undercooled(), [0.5, 0.5])
   expect scheme.by_parameter_at(20.0, amounts, [0.1, 25.0]) == [-12.5, 12.5, -0.5, 0.5]
@@ -1327,7 +1260,7 @@ test "the derivatives by parameters are written in columns" {
   expect scheme.by_parameter_at(20.0, amounts, [0.1, 20.0]) == [0.0; 4]
 
   var work = scheme.new_work(), output = [7.0; 5]
-  expect scheme.parameter_derivatives(
+  expect scheme.compiled.parameter_derivatives(
     State { temperature: 20.0, amounts },
     [],
     edit work,
@@ -1342,29 +1275,30 @@ test "with no parameters there's nothing to write, but the rates still have to b
 
 test "a derivative's formula names the parameters, and holds for other values of them" {
   (quantity, slope) = each((Quantity.amount(0), 2.5), (Quantity.parameter(1), 0.5))
-  text = undercooled().derivative_formula(Partial { form: 1, quantity })
+  text = undercooled().compiled.derivative_formula(Partial { form: 1, quantity })
   expect text.contains("k") and text.contains("Tm") and not text.contains(".")
   expect undercooled().printed_as_rate(quantity).rates_at(20.0, [0.5, 0.5], [0.1, 25.0]) == [slope]
 }
 
 test "a derivative by a parameter is always zero if no rate that changes the form mentions it" {
-  scheme = Scheme.compile(optional_pairing)
+  scheme = compile(optional_pairing)
   values: List<F64> = each([], [0.3, 7.0])
   expect scheme.by_parameter_at(20.0, [1.0, 0.5, 0.0], values) == [0.0, -0.5, 0.25, 0.0, 0.0, 0.0]
 
   (form, at) = (each(0..3), each(0..2))
-  expect scheme.is_always_zero(Partial { form, quantity: :parameter(at) }) == (form == 0 or at == 1)
+  expect scheme.compiled.is_always_zero(Partial { form, quantity: :parameter(at) })
+    == (form == 0 or at == 1)
 }
 
 test "a parameter isn't overlooked because its slope is 0" {
   scheme = freezing(each("if(T < k, 1, 0)", "off * k", "k^off"), "parameter k = 1, off = 0")
-  expect not scheme.is_always_zero(Partial { form: 1, quantity: :parameter(0) })
+  expect not scheme.compiled.is_always_zero(Partial { form: 1, quantity: :parameter(0) })
 }
 
 test "a parameter that doesn't exist is refused" {
   partial = Partial { form: 0, quantity: :parameter(each(-1, 2)) }
-  expect undercooled().is_always_zero(partial) fails :no_such_parameter(_)
-  expect undercooled().derivative_formula(partial) fails :no_such_parameter(_)
+  expect undercooled().compiled.is_always_zero(partial) fails :no_such_parameter(_)
+  expect undercooled().compiled.derivative_formula(partial) fails :no_such_parameter(_)
 }
 
 test "a base of 0 has a slope of 0 by its exponent, and a negative one has none unless that's held" {
@@ -1401,7 +1335,7 @@ test "a call can make a switch steep" {
   expect scheme.by_parameter_at(45.0, amounts, values) == [0.0; 6]
   expect has_entries(scheme.by_parameter_at(5.0, amounts, values), [1.0, 0.0, 0.0])
 
-  text = scheme.derivative_formula(Partial { form: 1, quantity: :parameter(2) })
+  text = scheme.compiled.derivative_formula(Partial { form: 1, quantity: :parameter(2) })
   expect text.size < 300 and not ["min", "max", "ln", "if"].any(word => text.contains(word))
 }
 
@@ -1453,8 +1387,7 @@ test "any formula has the model's slope by a parameter, or is rightly refused, a
     (rate, point) = draw_fitted(edit rng, drawn, draw_point(edit rng))
     if not rate.double(point).is_finite() { continue }
 
-    scheme =
-      Scheme.compile("form x, y\nparameter p = 7\nt: x -> y at {rate.source().replace("T", "p")}")
+    scheme = x_to_y(rate.source().replace("T", "p"), "parameter p = 7")
     (amounts, values, expected) =
       ([point.x, point.y], [point.temperature], rate.slope_by_parameter(point))
     columns = scheme.by_parameter_at(0.0, amounts, values) catch :derivative_not_finite(_) {
@@ -1466,7 +1399,7 @@ test "any formula has the model's slope by a parameter, or is rightly refused, a
     printed = scheme.printed_as_rate(:parameter(0))
     if not rate.has_switch() {
       expect printed.rates_at(0.0, amounts, values) == [columns[1]]
-    } else if printed.rate_in_range(0.0, amounts, values) is some(value) {
+    } else if rate_in_range(printed.compiled, 0.0, amounts, values) is some(value) {
       expect expected.allows(value)
     }
   }
@@ -1520,15 +1453,12 @@ test "a root of a product that a clamp holds at 0 is flat by the parameters of i
   var rng = random.new(seed)
   point = Point { ..draw_point(edit rng), temperature: 45.0 }
   factor = draw_parameters(edit rng, draw_rate(edit rng, 1).source())
-  source = "form x, y\n{factor.statements()}\nparameter n = 1, Tm = 1\nlet factor = {factor.source}"
+  definitions = "{factor.statements()}\nparameter n = 1, Tm = 1\nlet factor = {factor.source}"
   (amounts, values) = ([point.x, point.y], factor.values + [0.5, each(23.3, 45.0)])
-  _ = Scheme.compile("{source}\nt: x -> y at factor")
-      .by_parameter_at(45.0, amounts, values) catch _ {
-    return
-  }
+  _ = x_to_y("factor", definitions).by_parameter_at(45.0, amounts, values) catch _ { return }
 
   for root in ["sqrt(held)", "held^n", "exp(n * ln(held))"] {
-    scheme = Scheme.compile("{source}\nlet held = factor * max(Tm - T, 0)\nt: x -> y at {root}")
+    scheme = x_to_y(root, "{definitions}\nlet held = factor * max(Tm - T, 0)")
     expect scheme.by_parameter_at(45.0, amounts, values).all(slope => slope == 0.0)
   }
 }
@@ -1546,16 +1476,12 @@ expect freezing("p^p / ln(max(alpha, p))", "parameter p = 0").by_parameter_at(20
   == [0.0; 2]
 
 // A scheme in which melt freezes at this rate, until it runs out.
-fn running_out(rate: Str, definitions: Str = "") -> Scheme {
-  Scheme.compile("form melt runs out, alpha\n{definitions}\nfreeze: melt -> alpha at {rate}")
-}
-
-fn all_agree(numbers: [F64], expected: [F64]) -> Bool {
-  numbers.size == expected.size and every at, number in numbers { agrees(number, expected[at]) }
+fn running_out(rate: Str, definitions: Str = "") -> TestScheme {
+  compile("form melt runs out, alpha\n{definitions}\nfreeze: melt -> alpha at {rate}")
 }
 
 // Whether all that the solver gets is 0, and nothing is dominant.
-fn Scheme.is_still(self, temperature: F64, amounts: [F64]) -> Bool {
+fn TestScheme.is_still(self, temperature: F64, amounts: [F64]) -> Bool {
   numbers = @rates_at(temperature, amounts)
     + @net_rates_at(temperature, amounts)
     + @derivatives_at(temperature, amounts)
@@ -1578,7 +1504,7 @@ test "a form has run out at 0, and not before" {
 }
 
 test "a rate is stopped by the form that it lowers, whichever way it runs" {
-  scheme = Scheme.compile("""
+  scheme = compile("""
     form melt runs out, alpha runs out
     freeze: melt -> alpha at 0.1 * (melt - alpha) + 0.01 * (23.3 - T)
     """)
@@ -1605,7 +1531,7 @@ test "an infinite rate or slope is stopped, but an undefined rate still fails" {
 }
 
 test "a seed that's given back stops nothing" {
-  scheme = Scheme.compile("""
+  scheme = compile("""
     form melt, alpha, seed runs out
     seeded: melt + seed -> alpha + seed at 0.1 * melt * (1 + seed)
     grow: melt + seed -> 2 seed at 0.1 * melt * (1 + seed)
@@ -1615,13 +1541,13 @@ test "a seed that's given back stops nothing" {
 }
 
 test "each transformation is judged alone, even while another is making the form" {
-  scheme = Scheme.compile("""
+  scheme = compile("""
     form melt, alpha runs out, pair holds 2 runs out
     freeze: melt -> alpha at 0.1 * melt * (1 + alpha)
     pairing: 2 alpha -> pair at 0.3 * (1 + alpha - pair)
     """)
 
-  expect scheme.totals().map(total => total.weights) == [[1, 1, 2]]
+  expect scheme.compiled.totals().map(total => total.weights) == [[1, 1, 2]]
 
   (amounts, rates, net_rates, dominant) = each(
     ([1.0, 0.0, 0.0], [0.1, 0.0], [-0.1, 0.1, 0.0], 0),
@@ -1650,13 +1576,13 @@ test "a call's values decide whether a rate is stopped, in a printed formula too
 test "a stop is printed as an if" {
   scheme = running_out("k * melt^2", "parameter k = 0.1")
   stop = "if(0 < k * melt^2, melt, 1) <= 0"
-  expect scheme.net_rate_formula(1) == "if({stop}, 0, k * melt^2)"
-  expect scheme.derivative_formula(Partial { form: 1, quantity: :parameter(0) })
+  expect scheme.compiled.net_rate_formula(1) == "if({stop}, 0, k * melt^2)"
+  expect scheme.compiled.derivative_formula(Partial { form: 1, quantity: :parameter(0) })
     == "if({stop}, 0, melt^2)"
 }
 
 test "a net rate depends on a marked form that can stop it, but not on a marked seed" {
-  scheme = Scheme.compile("form a runs out, b, seed runs out\nt: a + seed -> b + seed at 0.02")
+  scheme = compile("form a runs out, b, seed runs out\nt: a + seed -> b + seed at 0.02")
   expect scheme.pattern() == ["x000", "x000", "0000"]
 }
 
@@ -1669,13 +1595,13 @@ test "a marked form's steep switch keeps its slopes" {
 
 test "a mark that's incomplete, repeated or out of place is malformed" {
   text = each("form melt runs", "form melt runs out runs out", "form pair runs out holds 2")
-  expect Scheme.compile(text) fails Refusal { reason: :malformed, line: 1, .. }
+  expect compile(text) fails Refusal { reason: :malformed, line: 1, .. }
 }
 
 test "a scheme may still call something runs or out" {
   text =
     each("form melt, alpha\nruns: melt -> alpha at 1", "form runs, out\nout: runs -> out at runs")
-  expect Scheme.compile(text).net_rates_at(20.0, [1.0, 0.0]) == [-1.0, 1.0]
+  expect compile(text).net_rates_at(20.0, [1.0, 0.0]) == [-1.0, 1.0]
 }
 
 // What a call gave.
@@ -1686,10 +1612,10 @@ fn outcome_of(call: fn() -> List<F64> fails Problem) -> Outcome {
 }
 
 // What each of the solver's calls gives, and then each of a form's printed formulas.
-fn Scheme.outcomes(self, state: State, values: [F64], form: Int) -> List<Outcome> {
+fn TestScheme.outcomes(self, state: State, values: [F64], form: Int) -> List<Outcome> {
   (temperature, amounts) = (state.temperature, state.amounts)
   quantities = [Quantity.amount(0), :amount(1), :amount(2), :temperature, :parameter(0)]
-  printed = [@with_rate(@net_rate_formula(form))]
+  printed = [@with_rate(@compiled.net_rate_formula(form))]
     + quantities.map(quantity => @printed_as_rate(quantity, form))
 
   solver: List<Outcome> = [
@@ -1717,7 +1643,7 @@ test "a marked scheme answers as it would with no marks, and 0 for each rate tha
   definitions = "{drawn.statements()}\nparameter sign = 1\n{drawn.source}\n"
   marks = is_marked.map(is_so => if is_so { " runs out" } else { "" })
   written = ["sign * a", "b"]
-  marked = Scheme.compile(
+  marked = compile(
     "form x{marks[0]}, y{marks[1]}, z holds 2{marks[2]}\n{definitions}"
       + steps[0].source("first", written[0])
       + steps[1].source("second", written[1])
@@ -1738,7 +1664,7 @@ test "a marked scheme answers as it would with no marks, and 0 for each rate tha
     (state, values) = (State { temperature: point.temperature, amounts }, drawn.values + [sign])
     form = rng.below(3)
     outcomes = marked.outcomes(state, values, form)
-    expect outcomes == Scheme.compile(source).outcomes(state, values, form)
+    expect outcomes == compile(source).outcomes(state, values, form)
     if outcomes[1] is :numbers(net_rates) {
       expect [0, 1, 2].all(at => not is_marked[at] or amounts[at] > 0.0 or net_rates[at] >= 0.0)
     }
@@ -1747,7 +1673,7 @@ test "a marked scheme answers as it would with no marks, and 0 for each rate tha
 
 test "a form that has run out isn't lowered by a change that's beyond 64 bits" {
   n = Int.max_value()
-  scheme = Scheme.compile("form a runs out, b\nt: {n} a + {n} a -> {n} b + {n} b at T")
+  scheme = compile("form a runs out, b\nt: {n} a + {n} a -> {n} b + {n} b at T")
   expect scheme.is_still(1.0, [0.0, 1.0])
   expect scheme.net_rates_at(-1.0, [0.0, 1.0]) == [2.0 * F64(n), -2.0 * F64(n)]
 }
