@@ -7,7 +7,9 @@ import ./src/formulas { Quantity }
 import ./src/model { Point, Tree, Variable }
 import ./src/range_model { Formula, Slope }
 import ./src/switch_model { Decades, Fade, Pole, Shape, SwitchedRate }
-import ./test/schemes { TestScheme, agrees, all_agree, compile, freezing, has_entries, x_to_y }
+import ./test/schemes {
+  Slopes, TestScheme, agrees, all_agree, compile, freezing, no_slopes, quantity_of, x_to_y,
+}
 
 const pairing = """
   form melt, alpha, pair holds 2, seed
@@ -244,20 +246,15 @@ test "a whole scheme agrees with the model" (generated: List<Step>, by: Variable
   }
 
   scheme = compile(source)
-  (column, quantity): (Int, Quantity) = match by {
-    :x => (0, :amount(0))
-    :y => (1, :amount(1))
-    :temperature => (3, :temperature)
-  }
-
+  columns = scheme.derivatives_at(point.temperature, amounts)
+  quantity = quantity_of(by)
   for form in 0..3 {
     expect scheme.net_rates_at(point.temperature, amounts)[form].is_near(net[form], 1e-7)
-    expect scheme.derivatives_at(point.temperature, amounts)[3 * column + form]
-      .is_near(slopes[form], 1e-7)
+    expect scheme.entry_of(columns, form, by).is_near(slopes[form], 1e-7)
     expect scheme.printed_as_rate(quantity, form)
       .rates_at(point.temperature, amounts)[0]
       .is_near(slopes[form], 1e-7)
-    if scheme.pattern()[form][column] == '0' { expect slopes[form] == 0.0 }
+    if scheme.compiled.is_always_zero(Partial { form, quantity }) { expect slopes[form] == 0.0 }
   }
 
   largest = if scheme.dominant_at(point.temperature, amounts) is some(at) { flows[at] } else { 0.0 }
@@ -284,7 +281,7 @@ test "switches, clamps and amounts of 0 together never stop the solver or spoil 
 
     expect scheme.rates_at(point.temperature, amounts) == values
     columns = scheme.derivatives_at(point.temperature, amounts)
-    for (by, column) in [(Variable.x, 0), (:y, 1), (:temperature, 3)] {
+    for by in Variable.all {
       slopes = rates.map(rate => rate.slope(point, by))
       for form in 0..3 {
         var expected = Slope { kind: :absent }
@@ -292,7 +289,7 @@ test "switches, clamps and amounts of 0 together never stop the solver or spoil 
           expected = expected.plus(slopes[at].times(step.changes()[form]))
         }
 
-        if not expected.allows(columns[3 * column + form]) {
+        if not expected.allows(scheme.entry_of(columns, form, by)) {
           mistakes.push("{source}has a wrong slope of form {form} by {by} at {point}")
         }
       }
@@ -362,19 +359,21 @@ test "a steep switch has derivatives at every temperature" {
     expect scheme.derivatives_at(F64(hundredths) / 100.0, [1.0, 0.0]).size == 6
   }
 
-  expect scheme.has_slopes(23.3, [1.0, 0.0], [0.1, 0.0, -2.5])
-  expect scheme.has_slopes(37.45, [1.0, 0.0], [0.0, 0.0, 0.0])
+  expect scheme.slopes_at(23.3, [1.0, 0.0])
+    .agree_with(Slopes { by_melt: 0.1, by_temperature: -2.5 })
+  expect scheme.slopes_at(37.45, [1.0, 0.0]).agree_with(no_slopes)
   expect scheme.pattern() == ["x0x", "x0x"]
 }
 
 test "the rest of a switched rate keeps its own slope" {
   amounts = [0.4, 0.6]
   on = freezing("0.5 * melt * (1 - 1 / (1 + exp(-50 * (T - 33.8))))")
-  expect on.rates_at(10.0, amounts) == [0.2] and on.has_slopes(10.0, amounts, [0.5, 0.0, 0.0])
+  expect on.rates_at(10.0, amounts) == [0.2]
+    and on.slopes_at(10.0, amounts).agree_with(Slopes { by_melt: 0.5 })
 
   off = freezing("melt * (0.01 * T + off)", "let off = 1 / (1 + exp(50 * (T - 23.3)))")
   expect agrees(off.rates_at(45.0, amounts)[0], 0.18)
-  expect off.has_slopes(45.0, amounts, [0.45, 0.0, 0.004])
+  expect off.slopes_at(45.0, amounts).agree_with(Slopes { by_melt: 0.45, by_temperature: 0.004 })
   expect agrees(off.printed_as_rate(:temperature).rates_at(30.0, amounts)[0], 0.004)
 }
 
@@ -403,8 +402,7 @@ test "a slope that's infinite, or hidden by a division by 0, is refused" {
 fn expect_true_slopes(switched: SwitchedRate) {
   (rate, definitions) = switched.source()
   scheme = freezing(rate, definitions)
-  quantities: [Quantity; 3] = [:amount(0), :amount(1), :temperature]
-  printed = quantities.map(quantity => scheme.printed_as_rate(quantity))
+  printed = Variable.all.map(by => scheme.printed_as_rate(quantity_of(by)))
 
   // These are around where exp(u), its square or its slope leaves a double's range.
   sizes = [0.0, 0.5, 6.0, 40.0, 400.0, 650.0, 708.0, 709.9, 730.0, 800.0, 1085.0, 1400.0, 3e5]
@@ -420,13 +418,19 @@ fn expect_true_slopes(switched: SwitchedRate) {
         continue
       }
 
-      columns = scheme.derivatives_at(temperature, amounts)
-      for at, slope in expected {
-        expect agrees(columns[2 * at + 1], slope)
+      slopes = scheme.slopes_at(temperature, amounts)
+      for at, by in Variable.all {
+        slope = expected[at]
+        expect agrees(slopes.by(by), slope)
 
         // For a ratio that's fully on, the ordinary rules subtract two terms of this size.
         is_ratio = switched.shape is :ratio | :ratio_by_power
-        canceled = if is_ratio and at > 0 { (rates[0] * switched.steepness()).abs() } else { 0.0 }
+        canceled = if is_ratio and by is not :x {
+          (rates[0] * switched.steepness()).abs()
+        } else {
+          0.0
+        }
+
         if rate_in_range(printed[at].compiled, temperature, amounts) is some(value) {
           expect agrees(value, slope) or value.is_near(slope, 1e-15 * canceled)
         }
@@ -472,7 +476,7 @@ const steep = "let u = 50 * (T - 23.3)\nlet off = 1 / (1 + exp(u))\nlet gone = e
 test "an amount of 0 beside a switch keeps its slope" {
   switch = each("off", "gone", "off^1e15", "gone + gone^2", "gone^T", "exp(-exp(exp(u)))")
   scheme = freezing("exp(-1 / T) * (alpha + {switch}) + (alpha + {switch})^2", steep)
-  expect scheme.has_slopes(45.0, [1.0, 0.0], [0.0, F64(-1.0 / 45.0).exp(), 0.0])
+  expect scheme.slopes_at(45.0, [1.0, 0.0]).agree_with(Slopes { by_alpha: F64(-1.0 / 45.0).exp() })
 }
 
 test "a switch's slope counts where the rest of the rate brings it back into range" {
@@ -484,28 +488,30 @@ test "a switch's slope counts where the rest of the rate brings it back into ran
     ("1e300 * (1 - off)", 50.0 * (F64(1e300).ln() - 1085.0).exp()),
   )
 
-  expect agrees(freezing(rate, steep).derivatives_at(45.0, [1.0, 0.0])[5], by_temperature)
+  expect agrees(freezing(rate, steep).slopes_at(45.0, [1.0, 0.0]).by_temperature, by_temperature)
 }
 
 test "an amount that has nearly run out can move a switch" {
   size = (2.0 * F64(1e200).ln() - 1085.0).exp()
   expect freezing("1 / (1 + alpha * exp(u))", steep)
-    .has_slopes(45.0, [1.0, 1e-200], [0.0, -size, -50.0 * size * 1e-200])
+    .slopes_at(45.0, [1.0, 1e-200])
+    .agree_with(Slopes { by_alpha: -size, by_temperature: -50.0 * size * 1e-200 })
 }
 
 test "a switch can be a high power, or the tanh of an exponential" {
   rate = each("1 / (1 + (T / 23.3)^2000)", "alpha^T / (1 + (T / 23.3)^2000)", "1 - tanh(exp(u))")
-  expect freezing(rate, steep).has_slopes(45.0, [1.0, 0.0], [0.0, 0.0, 0.0])
+  expect freezing(rate, steep).slopes_at(45.0, [1.0, 0.0]).agree_with(no_slopes)
 
   // Here it's on, and has a slope of 400 / (0.2 * 2^400).
   expect freezing("(10 * alpha)^400 / (1 + (10 * alpha)^400)")
-    .has_slopes(45.0, [1.0, 0.2], [0.0, 2000.0 / F64(2).powi(400), 0.0])
+    .slopes_at(45.0, [1.0, 0.2])
+    .agree_with(Slopes { by_alpha: 2000.0 / F64(2).powi(400) })
 }
 
 test "a clamp around a switch is still flat, and at a tie too" {
   rate =
     each("max(alpha * off, 0)^(2/3)", "sqrt(max(0, alpha * gone))", "max(alpha * off, 1 - melt)")
-  expect freezing(rate, steep).has_slopes(each(10.0, 23.3, 45.0), [1.0, 0.0], [0.0, 0.0, 0.0])
+  expect freezing(rate, steep).slopes_at(each(10.0, 23.3, 45.0), [1.0, 0.0]).agree_with(no_slopes)
 }
 
 test "a slope that can't be told is refused" {
@@ -526,7 +532,8 @@ test "a switch written with tanh has its true slope" (drawn: Thousandths, decade
   scheme = freezing("tanh({steepness} * T)")
   for u in [F64(drawn) / 1000.0, 12.0, -25.0, 400.0, 1085.0] {
     expected = (steepness.ln() - 2.0 * u.cosh().ln()).exp()
-    expect scheme.has_slopes(u / steepness, [1.0, 0.0], [0.0, 0.0, expected])
+    expect scheme.slopes_at(u / steepness, [1.0, 0.0])
+      .agree_with(Slopes { by_temperature: expected })
   }
 }
 
@@ -538,14 +545,15 @@ test "a power that's 0 because its exponent passes through ln(0) has no made-up 
     quantity: :amount(1),
   })
 
-  expect freezing("alpha^T").has_slopes(2.0, [1.0, 0.0], [0.0, 0.0, 0.0])
+  expect freezing("alpha^T").slopes_at(2.0, [1.0, 0.0]).agree_with(no_slopes)
 }
 
 test "a negligible power of an Arrhenius constant leaves the slopes of the rest of a sum alone" {
   // The constant is about 1e47 at 300 degrees, and its exponential is about 1e-53.
   constant = "let k = 1e100 * exp(-70000 / (T + 273.15))"
   scheme = freezing("(alpha / k)^{each(300, 1e9, 1e30)} + exp(-T / 100)", constant)
-  expect scheme.has_slopes(300.0, [1.0, each(0.0, 0.5)], [0.0, 0.0, -F64(-3).exp() / 100.0])
+  expect scheme.slopes_at(300.0, [1.0, each(0.0, 0.5)])
+    .agree_with(Slopes { by_temperature: -F64(-3).exp() / 100.0 })
 }
 
 test "a clamp at 0 is 0 at the melting point itself, whichever way round it's written" {
@@ -559,7 +567,7 @@ test "a switch that's on by a division by -0 keeps the slope of the rest of its 
   // Where the solver has overshot, this is just melt.
   scheme = freezing("melt / (1 + exp(1 / -max(alpha * exp(-900 / T), 0)))")
   expect scheme.rates_at(300.0, [0.4, -0.001]) == [0.4]
-  expect scheme.has_slopes(300.0, [0.4, -0.001], [1.0, 0.0, 0.0])
+  expect scheme.slopes_at(300.0, [0.4, -0.001]).agree_with(Slopes { by_melt: 1.0 })
 }
 
 // This needs no model, since the slope of c * melt is c.
@@ -582,12 +590,12 @@ test "a rate that divides by any kind of 0 has slopes that agree with it" {
   rate = scheme.rates_at(300.0, [1.0, -0.001])[0]
 
   // README.md allows a refusal here, but there's no need for one where the pole is plainly flat.
-  columns = scheme.derivatives_at(300.0, [1.0, -0.001]) catch :derivative_not_finite(_) {
+  slopes = scheme.slopes_at(300.0, [1.0, -0.001]) catch :derivative_not_finite(_) {
     expect zero.starts_with("0") or pole.starts_with("if")
     return
   }
 
-  expect agrees(columns[1], rate) and columns[3] == 0.0
+  expect agrees(slopes.by_melt, rate) and slopes.by_alpha == 0.0
 }
 
 test "a switch on an amount that has nearly run out doesn't stop the solver" {
@@ -597,7 +605,7 @@ test "a switch on an amount that has nearly run out doesn't stop the solver" {
     "exp(-0.01 / alpha)",
   )
 
-  expect freezing("melt * {switch}").has_slopes(20.0, [1.0, 1e-170], [0.0, 0.0, 0.0])
+  expect freezing("melt * {switch}").slopes_at(20.0, [1.0, 1e-170]).agree_with(no_slopes)
 }
 
 // These run from 10 down to the smallest double, through every decade.
@@ -609,7 +617,7 @@ test "each shape of switch has its true slope all the way as an amount runs out"
   (shape, pole) = (each(Shape.all), each(Pole.all))
   scheme = freezing(shape.source, "let u = {pole.source}")
   for alpha in dwindling_amounts() {
-    expect agrees(scheme.derivatives_at(20.0, [1.0, alpha])[3], pole.slope_of_shape(shape, alpha))
+    expect agrees(scheme.slopes_at(20.0, [1.0, alpha]).by_alpha, pole.slope_of_shape(shape, alpha))
   }
 }
 
@@ -617,14 +625,14 @@ test "so does a switch that divides by no exponential" {
   (fade, pole) = (each(Fade.all), each(Pole.all))
   scheme = freezing(fade.source, "let u = {pole.source}")
   for alpha in dwindling_amounts() {
-    expect agrees(scheme.derivatives_at(20.0, [1.0, alpha])[3], pole.slope_of_fade(fade, alpha))
+    expect agrees(scheme.slopes_at(20.0, [1.0, alpha]).by_alpha, pole.slope_of_fade(fade, alpha))
   }
 }
 
 test "a negligible power of an Arrhenius constant doesn't turn on a switch that's far off" {
   constant = "let k = 1e100 * exp(-70000 / (T + 273.15))"
   scheme = freezing("1 / (1 + exp(1e5 * (melt - 0.1))) + k^-1e30", constant)
-  expect scheme.has_slopes(300.0, [0.5, 0.0], [0.0, 0.0, 0.0])
+  expect scheme.slopes_at(300.0, [0.5, 0.0]).agree_with(no_slopes)
 }
 
 type Height = Int where 2 <= it <= 300
@@ -637,10 +645,10 @@ test "adding a negligible power changes no slope of a switch, however far off th
   for height in [drawn, 15, 18, 21, 30] {
     for steepness in [1.0, 1e3, 1e4, 1e5, 1e13, 1e25] {
       switch = "1 / (1 + exp({steepness} * (melt - 0.1)))"
-      slopes = freezing(switch).derivatives_at(300.0, [0.5, 0.0])
+      slopes = freezing(switch).slopes_at(300.0, [0.5, 0.0])
       for rate in ["{switch} + {negligible}", "{negligible} + {switch}"] {
         scheme = freezing(rate, "{constant}\nlet n = 1e{height}")
-        expect scheme.has_slopes(300.0, [0.5, 0.0], [slopes[1], slopes[3], slopes[5]])
+        expect scheme.slopes_at(300.0, [0.5, 0.0]).agree_with(slopes)
       }
     }
   }
@@ -650,21 +658,25 @@ test "a power that undoes a huge one doesn't make a slope up" {
   // The inner power is infinite in doubles and the outer exponent is 0, so the rate stays at 1.
   constant = "let k = 1e40 * exp(-30000 / (T + 273.15))"
   expect freezing("((k + T)^1e47)^exp(-1e7 * melt)", constant)
-    .has_slopes(300.0, [1.0, 0.0], [0.0, 0.0, 0.0])
+    .slopes_at(300.0, [1.0, 0.0])
+    .agree_with(no_slopes)
 }
 
 test "a huge power and its root leave a slope as it was" (drawn: Height) {
   // The base is below 1, so the rate underflows and stays finite.
   base = each("1e13 * exp(-9000 / T) * melt", "(2 + T) / (1 + exp(T / 40))", "melt / exp(T / 500)")
-  slopes = freezing(base).derivatives_at(290.0, [0.4, 0.0])
+  slopes = freezing(base).slopes_at(290.0, [0.4, 0.0])
   for height in [drawn, 3, 6, 9, 12, 20, 47] {
     expect freezing("(({base})^1e{height})^1e-{height}")
-      .has_slopes(290.0, [0.4, 0.0], [slopes[1], slopes[3], slopes[5]])
+      .slopes_at(290.0, [0.4, 0.0])
+      .agree_with(slopes)
   }
 }
 
 test "a power that passes through 1 doesn't stop the solver where its switch is gone" {
-  expect freezing("(gone + alpha)^(T / 45)", steep).has_slopes(45.0, [1.0, 0.0], [0.0, 1.0, 0.0])
+  expect freezing("(gone + alpha)^(T / 45)", steep)
+    .slopes_at(45.0, [1.0, 0.0])
+    .agree_with(Slopes { by_alpha: 1.0 })
 }
 
 test "a first power changes no slope, whatever switch is added to an amount of 0" (drawn: Decades) {
@@ -672,7 +684,7 @@ test "a first power changes no slope, whatever switch is added to an amount of 0
   for decades in [drawn, 4, 9, 15, 306] {
     definitions = "let u = 5e{decades} * (T - 44)\nlet off = {shape.source}"
     slopes = ["(off + alpha)", "(off + alpha)^{one}"].map(base => {
-      freezing("0.3 * {base} + exp(-T / 7)", definitions).derivatives_at(45.0, [1.0, 0.0])[3]
+      freezing("0.3 * {base} + exp(-T / 7)", definitions).slopes_at(45.0, [1.0, 0.0]).by_alpha
     })
 
     expect agrees(slopes[1], slopes[0])
@@ -715,28 +727,29 @@ test "a clamped root of a ratio of exponentials is flat at its melting point" {
 
   cold = arrhenius_root(25.0)
   expect cold.rates_at(20.0, [1.0, 0.0])[0].is_near(0.012687234, 1e-9)
-  expect cold.derivatives_at(20.0, [1.0, 0.0])[5].is_near(-0.00098656472, 1e-11)
+  expect cold.slopes_at(20.0, [1.0, 0.0]).by_temperature.is_near(-0.00098656472, 1e-11)
 }
 
 test "growth by a clamped share can start from pure melt, with or without a switch" {
   rate = "melt * (0.01 + (max(alpha, 0) / (melt + alpha))^(2/3))"
   amounts = [1.0, each(0.0, -0.001)]
-  expect freezing(rate).has_slopes(23.3, amounts, [0.01, 0.0, 0.0])
+  expect freezing(rate).slopes_at(23.3, amounts).agree_with(Slopes { by_melt: 0.01 })
   expect freezing("{rate} / (1 + exp((T - 23.3) / 2))")
-    .has_slopes(23.3, amounts, [0.005, 0.0, -0.00125])
+    .slopes_at(23.3, amounts)
+    .agree_with(Slopes { by_melt: 0.005, by_temperature: -0.00125 })
 }
 
 // Wherever the rate is finite, the solver gets the slopes that the model gives for its equal.
 fn expect_slopes_of(rate: Str, equal: Formula, point: Point) {
   scheme = x_to_y(rate)
-  columns = scheme.derivatives_at(point.temperature, [point.x, point.y]) catch problem {
+  slopes = scheme.slopes_at(point.temperature, [point.x, point.y]) catch problem {
     if problem is :rate_not_finite(_) { return }
 
     panic("{rate} is refused at {point}")
   }
 
-  for at, by in Variable.all {
-    slope = columns[2 * at + 1]
+  for by in Variable.all {
+    slope = slopes.by(by)
     if not equal.slope(point, by).allows(slope) {
       panic("{rate} has a slope of {slope} by {by} at {point}")
     }
@@ -783,9 +796,12 @@ test "within rounding of a clamp's limit, a root has a slope just where it has a
   scheme = x_to_y("y * sqrt(max({force.source()}, 0))")
   for roundings in [0.0, 1.0, 2.0, 5.0, 20.0, 50.0, 200.0, 1e3, 1e4] {
     point = tie.moved(by, -roundings * limit * F64.epsilon())
-    columns = scheme.derivatives_at(point.temperature, [point.x, point.y])
-    expect agrees(columns[3], scheme.rates_at(point.temperature, [point.x, point.y])[0] / point.y)
-    expect (columns[2 * Int(by) + 1] < 0.0) == (columns[3] > 0.0)
+    slopes = scheme.slopes_at(point.temperature, [point.x, point.y])
+    expect agrees(
+      slopes.by(:y),
+      scheme.rates_at(point.temperature, [point.x, point.y])[0] / point.y,
+    )
+    expect (slopes.by(by) < 0.0) == (slopes.by(:y) > 0.0)
   }
 }
 
@@ -816,12 +832,14 @@ test "a clamped switch that's too small for a double isn't held at 0" {
 
 test "a clamped power that's written with exp and ln is flat beyond the clamp, and at it" {
   expect freezing("melt * (0.01 + exp(2/3 * ln(max(alpha, 0))))")
-    .has_slopes(20.0, [1.0, each(0.0, -0.001)], [0.01, 0.0, 0.0])
+    .slopes_at(20.0, [1.0, each(0.0, -0.001)])
+    .agree_with(Slopes { by_melt: 0.01 })
 }
 
 test "a negative base has slopes where a clamp holds its exponent at a whole number" {
   expect freezing("(1 - melt / alpha)^max(alpha, 2)")
-    .has_slopes(30.0, [0.8, 0.2], [30.0, -120.0, 0.0])
+    .slopes_at(30.0, [0.8, 0.2])
+    .agree_with(Slopes { by_melt: 30.0, by_alpha: -120.0 })
 }
 
 test "an exponent that a clamp holds at a whole number gives that number's slopes" (seed: u64) {
@@ -830,11 +848,11 @@ test "an exponent that a clamp holds at a whole number gives that number's slope
   (held, whole) = (draw_held(edit rng, point, 2).source(), rng.between(-3, 13))
   base = each("y - x", "1 - x / y", "1 / (1 + exp(T - 29)) - x")
   definitions = "let n = {whole}\nlet held = {held}"
-  slopes = x_to_y("({base})^n", definitions).derivatives_at(30.0, [0.8, 0.2])
+  slopes = x_to_y("({base})^n", definitions).slopes_at(30.0, [0.8, 0.2])
   for exponent in ["n + held", "max(n, y - 9)", "min(n, 9 * x / y)", "n + max(y, 3)^2 - 9"] {
     clamped = x_to_y("({base})^({exponent})", definitions)
     _ = clamped.rates_at(30.0, [0.8, 0.2]) catch :rate_not_finite(_) { continue }
-    expect clamped.has_slopes(30.0, [0.8, 0.2], [slopes[1], slopes[3], slopes[5]])
+    expect clamped.slopes_at(30.0, [0.8, 0.2]).agree_with(slopes)
   }
 }
 
@@ -942,17 +960,15 @@ test "a printed derivative is the true one, and is exactly the solver's if there
   rate = draw_formula(edit rng, rng.between(1, 3))
   elsewhere = each("", "other: x -> z at tanh(exp(T))")
   scheme = compile("form x, y, z\nt: x -> y at {rate.source()}\n{elsewhere}")
-  for (by, quantity, at) in [
-    (Variable.x, Quantity.amount(0), 1),
-    (:temperature, :temperature, 10),
-  ] {
-    printed = scheme.printed_as_rate(quantity)
+  for by in [Variable.x, :temperature] {
+    printed = scheme.printed_as_rate(quantity_of(by))
     for _ in 0..6 {
       point = draw_point(edit rng)
       amounts = [point.x, point.y, 0.0]
       columns = scheme.derivatives_at(point.temperature, amounts) catch _ { continue }
       if not rate.has_switch() {
-        expect printed.rates_at(point.temperature, amounts) == [columns[at]]
+        expect printed.rates_at(point.temperature, amounts)
+          == [scheme.entry_of(columns, form: 1, by: by)]
       } else if rate_in_range(printed.compiled, point.temperature, amounts) is some(value) {
         expect rate.slope(point, by).allows(value)
       }
@@ -1016,7 +1032,7 @@ test "a call's values are for that call alone" {
   (scheme, amounts) = (undercooled(), [0.5, 0.5])
   expect scheme.rates_at(20.0, amounts, [0.1, 25.0]) == [1.25]
   expect scheme.net_rates_at(20.0, amounts, [0.1, 25.0]) == [-1.25, 1.25]
-  expect scheme.derivatives_at(20.0, amounts, [0.1, 25.0])[5] == -0.5
+  expect scheme.slopes_at(20.0, amounts, [0.1, 25.0]).by_temperature == -0.5
 
   expect agrees(scheme.rates_at(20.0, amounts)[0], 1.089) and scheme.dominant_at(20.0, amounts) == 0
   expect scheme.compiled.parameters().map(parameter => parameter.value) == [0.2, 23.3]
@@ -1074,10 +1090,11 @@ test "a parameter that's written as 0 can turn a transformation on" {
 
 test "an exponent that's a parameter has the slopes of one that's written in" {
   scheme = freezing("melt * alpha^n", "parameter n = 2")
-  expect scheme.has_slopes(20.0, [1.0, 0.5], [0.25, 1.0, 0.0])
-  expect scheme.has_slopes(20.0, [1.0, -0.001], [1e-6, -0.002, 0.0])
+  expect scheme.slopes_at(20.0, [1.0, 0.5]).agree_with(Slopes { by_melt: 0.25, by_alpha: 1.0 })
+  expect scheme.slopes_at(20.0, [1.0, -0.001])
+    .agree_with(Slopes { by_melt: 1e-6, by_alpha: -0.002 })
   for (n, by_alpha) in [(2.0, 0.0), (1.0, 1.0), (0.0, 0.0)] {
-    expect scheme.derivatives_at(20.0, [1.0, 0.0], [n])[3] == by_alpha
+    expect scheme.slopes_at(20.0, [1.0, 0.0], [n]).by_alpha == by_alpha
   }
 
   expect scheme.derivatives_at(20.0, [1.0, 0.0], [0.5]) fails :derivative_not_finite(_)
@@ -1085,9 +1102,8 @@ test "an exponent that's a parameter has the slopes of one that's written in" {
 
 // At 30 degrees in pure melt, the rate has the slopes that it has with p's value written in.
 fn expect_slopes_as_written(rate: Str, value: F64) {
-  slopes = freezing(rate, "let p = {value}").derivatives_at(30.0, [1.0, 0.0])
-  expect freezing(rate, "parameter p = {value}")
-    .has_slopes(30.0, [1.0, 0.0], [slopes[1], slopes[3], slopes[5]])
+  slopes = freezing(rate, "let p = {value}").slopes_at(30.0, [1.0, 0.0])
+  expect freezing(rate, "parameter p = {value}").slopes_at(30.0, [1.0, 0.0]).agree_with(slopes)
 }
 
 test "a parameter holds a formula flat wherever a constant would" {
@@ -1126,7 +1142,7 @@ test "a difference of held exponentials is flat, whichever of its numbers are pa
   scheme = freezing(held_arrhenius, "{energy}\n{each("let", "parameter")} Tm = 23.3")
   expect scheme.derivatives_at(each(23.3, 30.0, 45.0), [1.0, 0.0]) == [0.0; 6]
   expect scheme.rates_at(20.0, [1.0, 0.0])[0].is_near(0.044107839, 1e-9)
-  expect scheme.derivatives_at(20.0, [1.0, 0.0])[5].is_near(-0.0062579667, 1e-10)
+  expect scheme.slopes_at(20.0, [1.0, 0.0]).by_temperature.is_near(-0.0062579667, 1e-10)
 }
 
 expect freezing("melt * (exp(18 / 5) - exp(min(T, 18) / 5))^1.5").derivatives_at(45.0, [1.0, 0.0])
@@ -1134,12 +1150,12 @@ expect freezing("melt * (exp(18 / 5) - exp(min(T, 18) / 5))^1.5").derivatives_at
 
 test "that law's energy can be fitted at any temperature once the clamp is on the difference" {
   held = freezing(held_arrhenius, "parameter E = 4000\nlet Tm = 23.3")
-  expect has_entries(held.by_parameter_at(20.0, [1.0, 0.0]), [-0.000069288036])
+  expect all_agree(held.parameter_slopes_at(20.0, [1.0, 0.0]), [-0.0000692880355498])
   expect held.by_parameter_at(each(23.3, 45.0), [1.0, 0.0]) fails :derivative_not_finite(_)
 
   force = "exp(-E / (23.3 + 273.15)) - exp(-E / (T + 273.15))"
   clamped = freezing("100 * melt * sqrt(max({force}, 0))", "parameter E = 4000")
-  expect has_entries(clamped.by_parameter_at(20.0, [1.0, 0.0]), [-0.000069288036])
+  expect all_agree(clamped.parameter_slopes_at(20.0, [1.0, 0.0]), [-0.0000692880355498])
   expect clamped.by_parameter_at(each(23.3, 45.0), [1.0, 0.0]) == [0.0; 2]
 }
 
@@ -1192,17 +1208,16 @@ fn Twins.expect_same_rates(self, point: Point) {
 // A slope that can't be told may be lost, if `may_lose` says so. The model says how far rounding
 // can move the rest.
 fn Twins.expect_same_slopes(self, point: Point, may_lose: Bool) {
-  expected = @written.derivatives_at(point.temperature, [point.x, point.y]) catch _ { return }
-  columns = @fitted.derivatives_at(point.temperature, [point.x, point.y], @values) catch _ {
+  expected = @written.slopes_at(point.temperature, [point.x, point.y]) catch _ { return }
+  slopes = @fitted.slopes_at(point.temperature, [point.x, point.y], @values) catch _ {
     if may_lose and Variable.all.any(by => @rate.slope(point, by).allows(F64.nan())) { return }
 
     panic("{@fitted.compiled.net_rate_formula(1)} is refused at {point} with {@values}")
   }
 
-  for at, by in Variable.all {
-    slope = columns[2 * at + 1]
-    if not agrees(slope, expected[2 * at + 1])
-        and not @rate.slope(point, by).times(2.0).allows(slope) {
+  for by in Variable.all {
+    slope = slopes.by(by)
+    if not agrees(slope, expected.by(by)) and not @rate.slope(point, by).times(2.0).allows(slope) {
       panic(
         "{@fitted.compiled.net_rate_formula(1)} has a slope of {slope} by {by} at {point} with {@values}"
       )
@@ -1256,7 +1271,7 @@ test "in any formula at all, parameters lose only a slope that can't be told" (s
 test "the derivatives by parameters are written in columns" {
   (scheme, amounts) = (undercooled(), [0.5, 0.5])
   expect scheme.by_parameter_at(20.0, amounts, [0.1, 25.0]) == [-12.5, 12.5, -0.5, 0.5]
-  expect has_entries(scheme.by_parameter_at(20.0, amounts), [5.445, 0.66])
+  expect all_agree(scheme.parameter_slopes_at(20.0, amounts), [5.445, 0.66])
   expect scheme.by_parameter_at(20.0, amounts, [0.1, 20.0]) == [0.0; 4]
 
   var work = scheme.new_work(), output = [7.0; 5]
@@ -1303,7 +1318,7 @@ test "a parameter that doesn't exist is refused" {
 
 test "a base of 0 has a slope of 0 by its exponent, and a negative one has none unless that's held" {
   scheme = freezing("melt * alpha^n", "parameter n = 2")
-  expect has_entries(scheme.by_parameter_at(20.0, [1.0, 0.5]), [-0.173286795])
+  expect all_agree(scheme.parameter_slopes_at(20.0, [1.0, 0.5]), [-0.173286795140])
   expect scheme.by_parameter_at(20.0, [1.0, 0.0], [each(0.5, 2.0)]) == [0.0; 2]
   for (alpha, n) in [(-0.001, 2.0), (0.0, 0.0)] {
     expect scheme.by_parameter_at(20.0, [1.0, alpha], [n]) fails :derivative_not_finite(Partial {
@@ -1319,8 +1334,11 @@ test "a base of 0 has a slope of 0 by its exponent, and a negative one has none 
 test "Avrami's rate has its slopes, and is flat in pure melt" {
   scheme = freezing("n * k * melt * max(-ln(melt), 0)^((n - 1) / n)", "parameter k = 0.1, n = 3")
   expect scheme.rates_at(20.0, [0.5, 0.5])[0].is_near(0.117482965, 1e-9)
-  expect has_entries(scheme.derivatives_at(20.0, [0.5, 0.5]), [0.00897647536, 0.0, 0.0])
-  expect has_entries(scheme.by_parameter_at(20.0, [0.5, 0.5]), [1.17482965, 0.0343766524])
+
+  slopes = scheme.slopes_at(20.0, [0.5, 0.5])
+  expect agrees(slopes.by_melt, 0.00897647536492)
+  expect slopes.by_alpha == 0.0 and slopes.by_temperature == 0.0
+  expect all_agree(scheme.parameter_slopes_at(20.0, [0.5, 0.5]), [1.17482965316, 0.0343766523569])
   expect scheme.derivatives_at(20.0, [1.0, 0.0]) + scheme.by_parameter_at(20.0, [1.0, 0.0])
     == [0.0; 10]
 }
@@ -1328,12 +1346,15 @@ test "Avrami's rate has its slopes, and is flat in pure melt" {
 test "a call can make a switch steep" {
   scheme = freezing("k * melt / (1 + exp((T - Tm) / w))", "parameter k = 0.2, Tm = 23.3, w = 2")
   (amounts, values) = ([1.0, 0.0], [0.2, 23.3, 0.02])
-  expect has_entries(scheme.by_parameter_at(23.32, amounts, values), [
-    0.268941421, 1.96611933, 1.96611933,
+  expect all_agree(scheme.parameter_slopes_at(23.32, amounts, values), [
+    0.268941421370, 1.96611933241, 1.96611933241,
   ])
   expect scheme.derivatives_at(45.0, amounts, values) == [0.0; 6]
   expect scheme.by_parameter_at(45.0, amounts, values) == [0.0; 6]
-  expect has_entries(scheme.by_parameter_at(5.0, amounts, values), [1.0, 0.0, 0.0])
+  expect scheme.parameter_slopes_at(5.0, amounts, values) is [by_k, by_tm, by_w]
+    and agrees(by_k, 1.0)
+    and by_tm == 0.0
+    and by_w == 0.0
 
   text = scheme.compiled.derivative_formula(Partial { form: 1, quantity: :parameter(2) })
   expect text.size < 300 and not ["min", "max", "ln", "if"].any(word => text.contains(word))
@@ -1367,7 +1388,7 @@ test "a clamp keeps a root flat by a parameter, unless that's the clamp's limit"
     == [0.0; 8]
 
   floored = freezing("melt * sqrt(max(alpha, least))", "parameter least = 0.04")
-  expect has_entries(floored.by_parameter_at(20.0, [1.0, -0.001]), [2.5])
+  expect all_agree(floored.parameter_slopes_at(20.0, [1.0, -0.001]), [2.5])
 }
 
 test "an infinite slope by an amount doesn't fail the call for parameters" {
@@ -1375,7 +1396,7 @@ test "an infinite slope by an amount doesn't fail the call for parameters" {
     each("k * sqrt(alpha)", "sqrt(k * alpha)", "(alpha / k)^k", "sqrt(alpha / (1 + exp(k * T)))")
   scheme = freezing("k * melt + {root}", "parameter k = 0.5")
   expect scheme.derivatives_at(20.0, [1.0, 0.0]) fails :derivative_not_finite(_)
-  expect has_entries(scheme.by_parameter_at(20.0, [1.0, 0.0]), [1.0])
+  expect all_agree(scheme.parameter_slopes_at(20.0, [1.0, 0.0]), [1.0])
 }
 
 test "any formula has the model's slope by a parameter, or is rightly refused, and so has its text" (
@@ -1390,15 +1411,15 @@ test "any formula has the model's slope by a parameter, or is rightly refused, a
     scheme = x_to_y(rate.source().replace("T", "p"), "parameter p = 7")
     (amounts, values, expected) =
       ([point.x, point.y], [point.temperature], rate.slope_by_parameter(point))
-    columns = scheme.by_parameter_at(0.0, amounts, values) catch :derivative_not_finite(_) {
+    by_p = scheme.parameter_slopes_at(0.0, amounts, values) catch :derivative_not_finite(_) {
       expect expected.allows(F64.nan())
       continue
     }
 
-    expect expected.allows(columns[1])
+    expect expected.allows(by_p[0])
     printed = scheme.printed_as_rate(:parameter(0))
     if not rate.has_switch() {
-      expect printed.rates_at(0.0, amounts, values) == [columns[1]]
+      expect printed.rates_at(0.0, amounts, values) == by_p
     } else if rate_in_range(printed.compiled, 0.0, amounts, values) is some(value) {
       expect expected.allows(value)
     }
@@ -1419,8 +1440,12 @@ test "what a clamp holds at infinity is flat by every quantity, once the rate br
 
   scheme = freezing("melt * (k + {gone})", "parameter k = 0.01, n = {each(0.5, 4, 12)}, Tm = 23.3")
   (temperature, amounts) = each((23.3, [1.0, 0.0]), (30.0, [1.0, -0.001]))
-  expect has_entries(scheme.derivatives_at(temperature, amounts), [0.01, 0.0, 0.0])
-  expect has_entries(scheme.by_parameter_at(temperature, amounts), [1.0, 0.0, 0.0])
+  slopes = scheme.slopes_at(temperature, amounts)
+  expect agrees(slopes.by_melt, 0.01) and slopes.by_alpha == 0.0 and slopes.by_temperature == 0.0
+  expect scheme.parameter_slopes_at(temperature, amounts) is [by_k, by_n, by_tm]
+    and agrees(by_k, 1.0)
+    and by_n == 0.0
+    and by_tm == 0.0
 }
 
 test "a power of a clamped infinity has no slope where it jumps" {
@@ -1430,14 +1455,14 @@ test "a power of a clamped infinity has no slope where it jumps" {
 
 test "a clamped quotient that has only overflowed isn't held at infinity" {
   scheme = freezing("(1 + k / max(alpha, 0)^2)^-0.001", "parameter k = 1")
-  expect has_entries(scheme.by_parameter_at(20.0, [1.0, 1e-200]), [-0.001 * F64(10).pow(-0.4)])
+  expect all_agree(scheme.parameter_slopes_at(20.0, [1.0, 1e-200]), [-0.001 * F64(10).pow(-0.4)])
 }
 
 test "a root of the distance to a clamp's own limit is flat by that limit" {
   cold = each("Tm - min(T, Tm)", "Tm - min(Tm, T)", "max(T, Tm) - T", "max(-T, -Tm) - -Tm")
   scheme = freezing("sqrt(melt * ({cold})){each("", " / (1 + exp(T - 99))")}", "parameter Tm = 24")
   expect scheme.by_parameter_at(each(24.001, 45.0), [1.0, 0.0]) == [0.0; 2]
-  expect has_entries(scheme.by_parameter_at(20.0, [1.0, 0.0]), [0.25])
+  expect all_agree(scheme.parameter_slopes_at(20.0, [1.0, 0.0]), [0.25])
 }
 
 test "at that clamp's tie, the limit alone moves, so the root's slope is infinite" {
@@ -1466,8 +1491,8 @@ test "a root of a product that a clamp holds at 0 is flat by the parameters of i
 test "a switch keeps the base of a fitted power in range, as the model has it" {
   (x, p): (Formula, Formula) = (:variable(:x), :variable(:temperature))
   rate: Formula = :call(:exp, :combine(:power, :combine(:multiply, x, x), p))
-  slope =
-    freezing("exp((melt * melt)^p)", "parameter p = 0.5").by_parameter_at(20.0, [1e-200, 0.0])[1]
+  slope = freezing("exp((melt * melt)^p)", "parameter p = 0.5")
+    .parameter_slopes_at(20.0, [1e-200, 0.0])[0]
   expect agrees(slope, 2e-200 * F64(1e-200).ln())
   expect rate.slope_by_parameter(Point { x: 1e-200, y: 0.0, temperature: 0.5 }).allows(slope)
 }
@@ -1492,7 +1517,7 @@ fn TestScheme.is_still(self, temperature: F64, amounts: [F64]) -> Bool {
 test "a transformation stops once a marked form has run out" {
   scheme = running_out("0.1 * melt^2")
   expect all_agree(scheme.rates_at(20.0, [0.5, 0.5]), [0.025])
-  expect scheme.has_slopes(20.0, [0.5, 0.5], [0.1, 0.0, 0.0])
+  expect scheme.slopes_at(20.0, [0.5, 0.5]).agree_with(Slopes { by_melt: 0.1 })
   expect scheme.is_still(20.0, [-0.01, 1.01])
   expect all_agree(freezing("0.1 * melt^2").rates_at(20.0, [-0.01, 1.01]), [0.00001])
 }
@@ -1513,13 +1538,14 @@ test "a rate is stopped by the form that it lowers, whichever way it runs" {
 
   (amounts, rate) = each(([0.0, 1.0], -0.1), ([1.0, 0.0], 0.1))
   expect all_agree(scheme.rates_at(23.3, amounts), [rate])
-  expect scheme.has_slopes(23.3, amounts, [0.1, -0.1, -0.01])
+  expect scheme.slopes_at(23.3, amounts)
+    .agree_with(Slopes { by_melt: 0.1, by_alpha: -0.1, by_temperature: -0.01 })
 }
 
 test "a rate of exactly 0 keeps its slopes, and one that refills a form isn't stopped" {
   scheme = running_out("0.1 * melt")
   expect scheme.rates_at(20.0, [0.0, 1.0]) == [0.0]
-  expect scheme.has_slopes(20.0, [0.0, 1.0], [0.1, 0.0, 0.0])
+  expect scheme.slopes_at(20.0, [0.0, 1.0]).agree_with(Slopes { by_melt: 0.1 })
   expect all_agree(scheme.rates_at(20.0, [-0.01, 1.0]), [-0.001])
   expect running_out("sqrt(melt)").derivatives_at(20.0, [0.0, 1.0]) fails :derivative_not_finite(_)
 }
@@ -1569,7 +1595,7 @@ test "a call's values decide whether a rate is stopped, in a printed formula too
 
   expect scheme.is_still(20.0, [-0.01, 1.01])
   expect all_agree(scheme.rates_at(20.0, amounts, [k]), [rate])
-  expect has_entries(scheme.by_parameter_at(20.0, amounts, [k]), [by_k])
+  expect all_agree(scheme.parameter_slopes_at(20.0, amounts, [k]), [by_k])
   expect all_agree(scheme.printed_as_rate(:parameter(0)).rates_at(20.0, amounts, [k]), [by_k])
 }
 
@@ -1589,7 +1615,8 @@ test "a net rate depends on a marked form that can stop it, but not on a marked 
 test "a marked form's steep switch keeps its slopes" {
   scheme = running_out("0.2 * (1 + melt) / (1 + exp((T - 23.3) / 0.02))")
   expect scheme.derivatives_at(45.0, [each(1.0, 0.0), 0.0]) == [0.0; 6]
-  expect scheme.has_slopes(23.3, [1.0, 0.0], [0.1, 0.0, -5.0])
+  expect scheme.slopes_at(23.3, [1.0, 0.0])
+    .agree_with(Slopes { by_melt: 0.1, by_temperature: -5.0 })
   expect scheme.is_still(23.3, [0.0, 1.0])
 }
 

@@ -3,6 +3,7 @@
 import ../cocoa { Scheme, State }
 import ../src/formulas { Quantity }
 import ../src/kinetics { Partial }
+import ../src/model { Variable }
 
 // A scheme whose calls make their own arrays.
 pub data TestScheme { compiled: Scheme }
@@ -80,6 +81,62 @@ pub fn TestScheme.by_parameter_at(
   columns
 }
 
+// Picks one derivative from what `derivatives_at` returned. The first two forms are x and y.
+pub fn TestScheme.entry_of(self, columns: [F64], form: Int, by: Variable) -> F64 {
+  n = @compiled.forms().size
+  columns[form + n * (if quantity_of(by) is :amount(column) { column } else { n })]
+}
+
+pub fn quantity_of(variable: Variable) -> Quantity {
+  match variable {
+    :x => :amount(0)
+    :y => :amount(1)
+    :temperature => :temperature
+  }
+}
+
+// The derivatives of alpha's net rate, in a scheme of just melt and alpha.
+pub data Slopes { by_melt: F64 = 0.0, by_alpha: F64 = 0.0, by_temperature: F64 = 0.0 }
+
+pub const no_slopes = Slopes {}
+
+// The models call melt x, and alpha y.
+pub fn Slopes.by(self, variable: Variable) -> F64 {
+  match variable {
+    :x => @by_melt
+    :y => @by_alpha
+    :temperature => @by_temperature
+  }
+}
+
+pub fn TestScheme.slopes_at(self, temperature: F64, amounts: [F64], values: [F64] = []) -> Slopes {
+  row = alpha_row(@derivatives_at(temperature, amounts, values))
+  [by_melt, by_alpha, by_temperature] = row else panic("the scheme has two forms")
+  Slopes { by_melt, by_alpha, by_temperature }
+}
+
+// Returns alpha's derivative by each parameter, in order.
+pub fn TestScheme.parameter_slopes_at(
+  self,
+  temperature: F64,
+  amounts: [F64],
+  values: [F64] = [],
+) -> List<F64> {
+  alpha_row(@by_parameter_at(temperature, amounts, values))
+}
+
+// Returns alpha's entry in each column, and expects melt's to be its opposite.
+fn alpha_row(columns: [F64]) -> List<F64> {
+  var row = List<F64>()
+  for column in columns.chunks(2) {
+    [of_melt, of_alpha] = column else panic("the scheme has two forms")
+    expect of_melt == -of_alpha
+    row.push(of_alpha)
+  }
+
+  row
+}
+
 // Returns a row for each form, with a 0 for each derivative that's always zero. T's is last.
 pub fn TestScheme.pattern(self) -> List<Text> {
   quantities =
@@ -111,27 +168,15 @@ pub fn TestScheme.with_rate(self, printed: Str) -> TestScheme {
   compile("{declarations}\nt: {names[0]} -> {names[1]} at {formula}")
 }
 
-// Whether two slopes agree to nine digits, or to within 1e-290.
-pub fn agrees(slope: F64, expected: F64) -> Bool {
-  slope.is_near(expected, 1e-9 * expected.abs() + 1e-290)
+// Whether two numbers agree to nine digits, or to within 1e-290.
+pub fn agrees(number: F64, expected: F64) -> Bool {
+  number.is_near(expected, 1e-9 * expected.abs() + 1e-290)
 }
 
 pub fn all_agree(numbers: [F64], expected: [F64]) -> Bool {
   numbers.size == expected.size and every at, number in numbers { agrees(number, expected[at]) }
 }
 
-// Whether these are the rate's slopes by melt, alpha and T. Melt's own are their opposites.
-pub fn TestScheme.has_slopes(self, temperature: F64, amounts: [F64], expected: [F64]) -> Bool {
-  columns = @derivatives_at(temperature, amounts)
-  [0, 1, 2].all(
-    at => agrees(columns[2 * at + 1], expected[at]) and columns[2 * at] == -columns[2 * at + 1]
-  )
-}
-
-// Whether these are alpha's entries, to eight digits. Melt's are their opposites.
-pub fn has_entries(columns: [F64], expected: [F64]) -> Bool {
-  columns.size == 2 * expected.size and every at, slope in expected {
-    columns[2 * at + 1].is_near(slope, 1e-8 * slope.abs())
-      and columns[2 * at] == -columns[2 * at + 1]
-  }
+pub fn Slopes.agree_with(self, expected: Slopes) -> Bool {
+  Variable.all.all(variable => agrees(@by(variable), expected.by(variable)))
 }
