@@ -1,22 +1,36 @@
+// Compiling a scheme, and the solver's calls on it. Each larger subject has a file in test/.
+
 import random
 import ./src/drawing {
   draw_awkward, draw_clamped_force, draw_fitted, draw_formula, draw_held, draw_held_force,
-  draw_parameters, draw_point, draw_rate, draw_root,
+  draw_limit, draw_parameters, draw_point, draw_rate, draw_root,
 }
-import ./src/formulas { Quantity }
-import ./src/model { Point, Tree, Variable }
+import ./src/model { Point, Variable }
 import ./src/range_model { Formula, Slope }
 import ./src/switch_model { Decades, Fade, Pole, Shape, SwitchedRate }
 import ./test/schemes {
-  Slopes, TestScheme, agrees, all_agree, compile, freezing, no_slopes, quantity_of, x_to_y,
+  Slopes, TestScheme, agrees, all_agree, compile, freezing, held_arrhenius, melting_switch,
+  no_slopes, optional_pairing, pairing, quantity_of, running_out, steep, undercooled, x_to_y,
 }
+import ./test/steps { Step }
 
-const pairing = """
-  form melt, alpha, pair holds 2, seed
-  let cold = 20 - T
-  freeze: melt + seed -> alpha + seed at 0.5 * cold * melt * seed
-  pairing: 2 alpha -> pair at alpha^2
-  """
+// Returns the first rate, unless a part of it overflows, underflows or is undefined.
+pub fn rate_in_range(scheme: Scheme, temperature: F64, amounts: [F64], given: [F64] = []) -> F64? {
+  formulas = scheme.kinetics.formulas
+  var values = List.filled(formulas.nodes.size, F64.nan())
+  formulas.evaluate(scheme.inputs(State { temperature, amounts }, given), edit values)
+  for id, node in formulas.nodes {
+    can_underflow = match node {
+      :unary(:exp, _) => true
+      :binary(:multiply | :divide | :power, a, b) => values[a] != 0.0 and values[b] != 0.0
+      else => false
+    }
+
+    if not values[id].is_finite() or can_underflow and values[id].abs() < 2.3e-308 { return none }
+  }
+
+  values[scheme.kinetics.rates[0]]
+}
 
 test "a scheme has its forms, transformations and totals" {
   scheme = Scheme.compile(pairing)
@@ -199,33 +213,6 @@ test "net rates and derivatives are written as formulas" {
   expect scheme.derivative_formula(Partial { form: 2, quantity: :temperature }) == "0"
 }
 
-type Count = Int where 0 <= it <= 3
-
-// A transformation among x and y, which hold 1 unit of fat, and z, which holds 2. `bundles` of z
-// are made from x or, if `from_y`, from y. `swapped` units of y turn into x, and `seeds` of y come
-// back.
-data Step { bundles: Count, from_y: Bool, swapped: Count, seeds: Count, rate: Tree }
-
-fn Step.source(self, name: Str, rate: Str) -> Text {
-  var consumed = "{@seeds + 1} y", produced = "{@seeds + 1} y"
-  if @bundles > 0 {
-    consumed.add(" + {2 * @bundles} {if @from_y { "y" } else { "x" }}")
-    produced.add(" + {@bundles} z")
-  }
-
-  if @swapped > 0 {
-    consumed.add(" + {@swapped} y")
-    produced.add(" + {@swapped} x")
-  }
-
-  "{name}: {consumed} -> {produced} at {rate}\n"
-}
-
-fn Step.changes(self) -> [F64; 3] {
-  (x_used, y_used) = if @from_y { (0, 2 * @bundles) } else { (2 * @bundles, 0) }
-  [F64(@swapped - x_used), F64(-@swapped - y_used), F64(@bundles)]
-}
-
 test "a whole scheme agrees with the model" (generated: List<Step>, by: Variable) {
   point = Point { x: 0.7, y: 1.9, temperature: 1.3 }
   amounts = [point.x, point.y, 5.0]
@@ -319,26 +306,6 @@ test "the net rates change a total by no more than rounding" (steps: List<Step>,
     expect drift.abs() <= F64(steps.size + 3) * F64.epsilon() * size
   }
 }
-
-// Returns the first rate, unless a part of it overflows, underflows or is undefined.
-pub fn rate_in_range(scheme: Scheme, temperature: F64, amounts: [F64], given: [F64] = []) -> F64? {
-  formulas = scheme.kinetics.formulas
-  var values = List.filled(formulas.nodes.size, F64.nan())
-  formulas.evaluate(scheme.inputs(State { temperature, amounts }, given), edit values)
-  for id, node in formulas.nodes {
-    can_underflow = match node {
-      :unary(:exp, _) => true
-      :binary(:multiply | :divide | :power, a, b) => values[a] != 0.0 and values[b] != 0.0
-      else => false
-    }
-
-    if not values[id].is_finite() or can_underflow and values[id].abs() < 2.3e-308 { return none }
-  }
-
-  values[scheme.kinetics.rates[0]]
-}
-
-const melting_switch = "0.2 * melt / (1 + exp((T - 23.3) / 0.02))"
 
 test "a switch that has gone fully off has slopes of 0" {
   rate = each(
@@ -469,9 +436,6 @@ test "no switch hides a slope that's infinite or undefined" (switched: SwitchedR
     quantity: :amount(1),
   })
 }
-
-// In these, off is exp(-u) where u is large, u is 1085 at 45 degrees, and its slope is 50.
-const steep = "let u = 50 * (T - 23.3)\nlet off = 1 / (1 + exp(u))\nlet gone = exp(-exp(u))"
 
 test "an amount of 0 beside a switch keeps its slope" {
   switch = each("off", "gone", "off^1e15", "gone + gone^2", "gone^T", "exp(-exp(exp(u)))")
@@ -765,12 +729,6 @@ test "a root of anything that a clamp holds at 0 adds no slope to a rate" (seed:
   }
 }
 
-// A state, and one of x and T, which is at a limit there.
-fn draw_limit(edit rng: random.Rng) -> (Point, Variable, F64) {
-  point = Point { x: 0.1 + rng.float(), y: 0.5, temperature: F64(rng.between(150, 370)) / 10.0 }
-  if rng.chance(0.3) { (point, :x, point.x) } else { (point, :temperature, point.temperature) }
-}
-
 test "a root of a clamped driving force adds no slope to a rate, at its limit or beyond" (
   seed: u64,
 ) {
@@ -1007,10 +965,6 @@ test "a constant that a double can't hold isn't printed as a clamp" {
     .contains("if")
 }
 
-fn undercooled() -> TestScheme {
-  freezing("k * max(Tm - T, 0)^2 * melt", "parameter k = 0.2, Tm = 23.3")
-}
-
 test "a scheme lists its parameters, and uses their written values" {
   scheme = undercooled()
   expect scheme.compiled.parameters()
@@ -1073,13 +1027,6 @@ test "the wrong number of values is refused, and so is one that isn't finite, ev
 
 expect freezing("melt").rates_at(20.0, [1.0, 0.0], [1.0]) fails :wrong_size
 
-const optional_pairing = """
-  form melt, alpha, pair holds 2
-  parameter k = 0, spare = -1
-  freeze: melt -> alpha at 0.1 * melt
-  pairing: 2 alpha -> pair at k * alpha^2
-  """
-
 test "a parameter that's written as 0 can turn a transformation on" {
   scheme = compile(optional_pairing)
   expect scheme.dominant_at(20.0, [1.0, 0.5, 0.0]) == 0
@@ -1133,9 +1080,6 @@ test "a difference of held powers is still 0 where their exponent is a parameter
     each(0.5, 2.0, 3.0, 10.0),
   )
 }
-
-const held_arrhenius =
-  "100 * melt * sqrt(exp(-E / (Tm + 273.15)) - exp(-E / (min(T, Tm) + 273.15)))"
 
 test "a difference of held exponentials is flat, whichever of its numbers are parameters" {
   energy = each("let E = 4000", "parameter E = 4000")
@@ -1499,11 +1443,6 @@ test "a switch keeps the base of a fitted power in range, as the model has it" {
 
 expect freezing("p^p / ln(max(alpha, p))", "parameter p = 0").by_parameter_at(20.0, [1.0, 0.0])
   == [0.0; 2]
-
-// A scheme in which melt freezes at this rate, until it runs out.
-fn running_out(rate: Str, definitions: Str = "") -> TestScheme {
-  compile("form melt runs out, alpha\n{definitions}\nfreeze: melt -> alpha at {rate}")
-}
 
 // Whether all that the solver gets is 0, and nothing is dominant.
 fn TestScheme.is_still(self, temperature: F64, amounts: [F64]) -> Bool {

@@ -184,6 +184,12 @@ pub fn draw_held(edit rng: Rng, point: Point, depth: Int = 3) -> Formula {
   }
 }
 
+// A state, and one of x and T, which is at a limit there.
+pub fn draw_limit(edit rng: Rng) -> (Point, Variable, F64) {
+  point = Point { x: 0.1 + rng.float(), y: 0.5, temperature: F64(rng.between(150, 370)) / 10.0 }
+  if rng.chance(0.3) { (point, :x, point.x) } else { (point, :temperature, point.temperature) }
+}
+
 // A positive law that rises with a quantity, at the quantity and at a limit.
 fn draw_law(edit rng: Rng, quantity: Formula, limit: Formula) -> (Formula, Formula) {
   (shape, one) = (rng.below(8), number(1.0))

@@ -20,6 +20,37 @@ pub fn x_to_y(rate: Str, definitions: Str = "") -> TestScheme {
   compile("form x, y\n{definitions}\nt: x -> y at {rate}")
 }
 
+// A scheme in which melt freezes at this rate, until it runs out.
+pub fn running_out(rate: Str, definitions: Str = "") -> TestScheme {
+  compile("form melt runs out, alpha\n{definitions}\nfreeze: melt -> alpha at {rate}")
+}
+
+pub fn undercooled() -> TestScheme {
+  freezing("k * max(Tm - T, 0)^2 * melt", "parameter k = 0.2, Tm = 23.3")
+}
+
+pub const pairing = """
+  form melt, alpha, pair holds 2, seed
+  let cold = 20 - T
+  freeze: melt + seed -> alpha + seed at 0.5 * cold * melt * seed
+  pairing: 2 alpha -> pair at alpha^2
+  """
+
+pub const optional_pairing = """
+  form melt, alpha, pair holds 2
+  parameter k = 0, spare = -1
+  freeze: melt -> alpha at 0.1 * melt
+  pairing: 2 alpha -> pair at k * alpha^2
+  """
+
+pub const melting_switch = "0.2 * melt / (1 + exp((T - 23.3) / 0.02))"
+
+pub const held_arrhenius =
+  "100 * melt * sqrt(exp(-E / (Tm + 273.15)) - exp(-E / (min(T, Tm) + 273.15)))"
+
+// In these, off is exp(-u) where u is large, u is 1085 at 45 degrees, and its slope is 50.
+pub const steep = "let u = 50 * (T - 23.3)\nlet off = 1 / (1 + exp(u))\nlet gone = exp(-exp(u))"
+
 // A work array may hold anything.
 pub fn TestScheme.new_work(self) -> List<F64> { List.filled(@compiled.work_size(), F64.nan()) }
 
