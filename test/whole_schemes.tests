@@ -1,0 +1,103 @@
+// Schemes of several transformations, where the library's features meet.
+
+import random
+import ../src/drawing { draw_point, draw_rate }
+import ../src/kinetics { Partial }
+import ../src/model { Point, Variable }
+import ../src/range_model { Slope }
+import ./schemes { compile, quantity_of }
+import ./steps { Step }
+
+test "a whole scheme agrees with the model" (generated: List<Step>, by: Variable) {
+  point = Point { x: 0.7, y: 1.9, temperature: 1.3 }
+  amounts = [point.x, point.y, 5.0]
+  steps =
+    generated.filter(step => Variable.all.all(any_of => step.rate.at(point, any_of) is not none))
+
+  var source = "form x, y, z holds 2\n", net = [0.0; 3], slopes = [0.0; 3], flows = List<F64>()
+  for at, step in steps {
+    source.add(step.source("step{at}", step.rate.source()))
+    rate = step.rate.at(point, by) else panic("the others were left out")
+    changes = step.changes()
+    for form, change in changes {
+      net[form] += change * rate.value
+      slopes[form] += change * rate.slope
+    }
+
+    flows.push(rate.value.abs() * (changes[0].abs() + changes[1].abs() + 2.0 * changes[2]) / 2.0)
+  }
+
+  scheme = compile(source)
+  columns = scheme.derivatives_at(point.temperature, amounts)
+  quantity = quantity_of(by)
+  for form in 0..3 {
+    expect scheme.net_rates_at(point.temperature, amounts)[form].is_near(net[form], 1e-7)
+    expect scheme.entry_of(columns, form, by).is_near(slopes[form], 1e-7)
+    expect scheme.printed_as_rate(quantity, form)
+      .rates_at(point.temperature, amounts)[0]
+      .is_near(slopes[form], 1e-7)
+    if scheme.compiled.is_always_zero(Partial { form, quantity }) { expect slopes[form] == 0.0 }
+  }
+
+  largest = if scheme.dominant_at(point.temperature, amounts) is some(at) { flows[at] } else { 0.0 }
+  expect flows.all(flow => flow <= largest + 1e-7)
+}
+
+test "switches, clamps and amounts of 0 together never stop the solver or spoil a slope" (
+  steps: [Step; 2],
+  seed: u64,
+) {
+  var rng = random.new(seed), source = "form x, y, z holds 2\n", mistakes = List<Text>()
+  rates = [draw_rate(edit rng), draw_rate(edit rng, 1)]
+  for at, step in steps { source.add(step.source("step{at}", rates[at].source())) }
+
+  scheme = compile(source)
+  for _ in 0..12 {
+    point = draw_point(edit rng)
+    (amounts, values) = ([point.x, point.y, 0.0], rates.map(rate => rate.double(point)))
+    if values.find_where(value => not value.is_finite()) is some(at) {
+      expect scheme.derivatives_at(point.temperature, amounts) fails :rate_not_finite(which)
+        and which == at
+      continue
+    }
+
+    expect scheme.rates_at(point.temperature, amounts) == values
+    columns = scheme.derivatives_at(point.temperature, amounts)
+    for by in Variable.all {
+      slopes = rates.map(rate => rate.slope(point, by))
+      for form in 0..3 {
+        var expected = Slope { kind: :absent }
+        for at, step in steps {
+          expected = expected.plus(slopes[at].times(step.changes()[form]))
+        }
+
+        if not expected.allows(scheme.entry_of(columns, form, by)) {
+          mistakes.push("{source}has a wrong slope of form {form} by {by} at {point}")
+        }
+      }
+    }
+  }
+
+  expect mistakes == []
+}
+
+test "the net rates change a total by no more than rounding" (steps: List<Step>, seed: u64) {
+  var rng = random.new(seed), source = "form x, y, z holds 2\n", handled = [0.0; 3]
+  for at, step in steps {
+    rate = rng.normal() * F64(10).powi(rng.between(-12, 12))
+    source.add(step.source("step{at}", "{rate} * x"))
+    for form, change in step.changes() { handled[form] += (change * rate).abs() }
+  }
+
+  scheme = compile(source)
+  net_rates = scheme.net_rates_at(18.0, [1.0, 0.0, 0.0])
+  for total in scheme.compiled.totals() {
+    var drift = 0.0, size = 0.0
+    for form, weight in total.weights {
+      drift += F64(weight) * net_rates[form]
+      size += F64(weight).abs() * handled[form]
+    }
+
+    expect drift.abs() <= F64(steps.size + 3) * F64.epsilon() * size
+  }
+}
