@@ -188,7 +188,7 @@ test "a root of a product that a clamp holds at 0 is flat by the parameters of i
   }
 }
 
-test "that law's energy can be fitted at any temperature once the clamp is on the difference" {
+test "an energy can be fitted at any temperature if the clamp is on a difference of laws" {
   held = freezing(held_arrhenius, "parameter E = 4000\nlet Tm = 23.3")
   expect all_agree(held.parameter_slopes_at(20.0, [1.0, 0.0]), [-0.0000692880355498])
   expect held.by_parameter_at(each(23.3, 45.0), [1.0, 0.0]) fails :derivative_not_finite(_)
@@ -206,7 +206,7 @@ test "a root of the distance to a clamp's own limit is flat by that limit" {
   expect all_agree(scheme.parameter_slopes_at(20.0, [1.0, 0.0]), [0.25])
 }
 
-test "at that clamp's tie, the limit alone moves, so the root's slope is infinite" {
+test "at a tie, a root of the distance to a clamp's limit is refused if the limit alone moves" {
   expect freezing("sqrt(Tm - min(T, Tm))", "parameter Tm = 24")
     .by_parameter_at(24.0, [1.0, 0.0]) fails :derivative_not_finite(_)
   expect freezing("sqrt(max(T, Tm) - T)", "parameter Tm = 24").by_parameter_at(24.0, [1.0, 0.0])

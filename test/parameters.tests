@@ -131,7 +131,9 @@ test "the wrong number of values is refused, and so is one that isn't finite, ev
   expect one == [7.0] and two == [7.0; 2] and four == [7.0; 4]
 }
 
-expect freezing("melt").rates_at(20.0, [1.0, 0.0], [1.0]) fails :wrong_size
+test "a scheme with no parameters refuses a value" {
+  expect freezing("melt").rates_at(20.0, [1.0, 0.0], [1.0]) fails :wrong_size
+}
 
 test "a parameter that's written as 0 can turn a transformation on" {
   scheme = compile(optional_pairing)

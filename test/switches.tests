@@ -199,7 +199,7 @@ test "each shape of switch has its true slope all the way as an amount runs out"
   }
 }
 
-test "so does a switch that divides by no exponential" {
+test "a switch that divides by no exponential has its true slope as an amount runs out" {
   (fade, pole) = (each(Fade.all), each(Pole.all))
   scheme = freezing(fade.source, "let u = {pole.source}")
   for alpha in dwindling_amounts() {

@@ -5,7 +5,7 @@ import ../src/drawing { draw_point, draw_rate }
 import ../src/kinetics { Partial }
 import ../src/model { Point, Variable }
 import ../src/range_model { Slope }
-import ./schemes { compile, quantity_of }
+import ./schemes { compile, freezing, quantity_of }
 import ./steps { Step }
 
 test "a whole scheme agrees with the model" (generated: List<Step>, by: Variable) {
@@ -43,6 +43,9 @@ test "a whole scheme agrees with the model" (generated: List<Step>, by: Variable
   expect flows.all(flow => flow <= largest + 1e-7)
 }
 
+// This can fail at a rare seed, such as 11739436900087049037, with no fault in the library. The
+// model expects every digit of a slope above 1e-290, but README.md's limit on underflow lets one
+// lose some if it has a part below 1e-308. The next test has that seed's case.
 test "switches, clamps and amounts of 0 together never stop the solver or spoil a slope" (
   steps: [Step; 2],
   seed: u64,
@@ -79,6 +82,13 @@ test "switches, clamps and amounts of 0 together never stop the solver or spoil 
   }
 
   expect mistakes == []
+}
+
+test "a slope that's in range has fewer digits if a part of it is below 1e-308" {
+  // The slope is about 3e-254, and that of the root's operand is about 7e-321.
+  scheme = freezing("max(alpha * (0.5 * (1 + tanh(0.5 * (T - 23.3)))), 0)^(2/3)")
+  expected = 2.0 / 3.0 * F64(1e-200).pow(2.0 / 3.0) * F64(23.3 - 300.0).exp()
+  expect scheme.slopes_at(300.0, [0.1, 1e-200]).by_temperature.is_near(expected, 1e-3 * expected)
 }
 
 test "the net rates change a total by no more than rounding" (steps: List<Step>, seed: u64) {
