@@ -30,6 +30,13 @@ fn expect_slopes_of(rate: Str, equal: Formula, point: Point) {
   }
 }
 
+test "a tie takes the slope of the second argument, unless either is flat" {
+  extreme = each("min", "max")
+  (arguments, by_melt) =
+    each(("melt, 2 * melt - 0.5", 2.0), ("2 * melt - 0.5, melt", 1.0), ("melt, alpha", 0.0))
+  expect freezing("{extreme}({arguments})").slopes_at(20.0, [0.5, 0.5]) == Slopes { by_melt }
+}
+
 test "a root of a clamped quotient or product is flat beyond the clamp, and at it" {
   quotient = freezing("0.2 * melt * sqrt(max(23.3 - T, 0) / (T + 273.15))")
   expect quotient.derivatives_at(each(45.0, 23.3), [1.0, 0.0]) == [0.0; 6]

@@ -141,7 +141,7 @@ test "a printed derivative is the true one, and is exactly the solver's if there
       columns = scheme.derivatives_at(point.temperature, amounts) catch _ { continue }
       if not rate.has_switch() {
         expect printed.rates_at(point.temperature, amounts)
-          == [scheme.entry_of(columns, form: 1, by: by)]
+          == [scheme.entry_of(columns, form: 1, by: quantity_of(by))]
       } else if rate_in_range(printed.compiled, point.temperature, amounts) is some(value) {
         expect rate.slope(point, by).allows(value)
       }

@@ -112,12 +112,22 @@ pub fn TestScheme.by_parameter_at(
   columns
 }
 
-// Picks one derivative from what `derivatives_at` returned. The first two forms are x and y.
-pub fn TestScheme.entry_of(self, columns: [F64], form: Int, by: Variable) -> F64 {
-  n = @compiled.forms().size
-  columns[form + n * (if quantity_of(by) is :amount(column) { column } else { n })]
+// Whether all that the solver gets is 0, and nothing is dominant.
+pub fn TestScheme.is_still(self, temperature: F64, amounts: [F64]) -> Bool {
+  numbers = @rates_at(temperature, amounts)
+    + @net_rates_at(temperature, amounts)
+    + @derivatives_at(temperature, amounts)
+    + @by_parameter_at(temperature, amounts)
+  numbers.all(number => number == 0.0) and @dominant_at(temperature, amounts) is none
 }
 
+// Picks one derivative from what `derivatives_at` returned.
+pub fn TestScheme.entry_of(self, columns: [F64], form: Int, by: Quantity) -> F64 {
+  n = @compiled.forms().size
+  columns[form + n * (if by is :amount(column) { column } else { n })]
+}
+
+// The models' x and y are a scheme's first two forms.
 pub fn quantity_of(variable: Variable) -> Quantity {
   match variable {
     :x => :amount(0)

@@ -8,15 +8,6 @@ import ../src/kinetics { Problem }
 import ./schemes { Slopes, TestScheme, all_agree, compile, freezing, running_out }
 import ./steps { Step }
 
-// Whether all that the solver gets is 0, and nothing is dominant.
-fn TestScheme.is_still(self, temperature: F64, amounts: [F64]) -> Bool {
-  numbers = @rates_at(temperature, amounts)
-    + @net_rates_at(temperature, amounts)
-    + @derivatives_at(temperature, amounts)
-    + @by_parameter_at(temperature, amounts)
-  numbers.all(number => number == 0.0) and @dominant_at(temperature, amounts) is none
-}
-
 // What a call gave.
 type Outcome = numbers(List<F64>) | refused(Problem)
 

@@ -5,8 +5,53 @@ import ../src/drawing { draw_point, draw_rate }
 import ../src/kinetics { Partial }
 import ../src/model { Point, Variable }
 import ../src/range_model { Slope }
-import ./schemes { compile, freezing, quantity_of }
+import ./schemes { agrees, all_agree, compile, freezing, quantity_of }
 import ./steps { Step }
+
+// Puts melt's number before each of pair's, where two of melt make one of pair.
+fn of_melt_and_pair(of_pair: [F64]) -> List<F64> {
+  of_pair.flat_map(number => [-2.0 * number, number])
+}
+
+test "a mark, parameters, a switch and a proportion work together" {
+  scheme = compile("""
+    form melt runs out, pair holds 2
+    parameter k = 0.2, Tm = 20, n = 2
+    pairing: 2 melt -> pair at k * (1 + melt)^n / (1 + exp((T - Tm) / 0.02))
+    """)
+
+  (by_melt, by_pair, by_temperature) = (0.4, 0.0, -10.0)
+  (by_k, by_tm, by_n) = (2.0, 10.0, 0.4 * F64(2).ln())
+  amounts = [1.0, 0.0]
+  expect all_agree(scheme.net_rates_at(20.0, amounts), of_melt_and_pair([0.4]))
+  expect all_agree(
+    scheme.derivatives_at(20.0, amounts),
+    of_melt_and_pair([by_melt, by_pair, by_temperature]),
+  )
+  expect all_agree(scheme.by_parameter_at(20.0, amounts), of_melt_and_pair([by_k, by_tm, by_n]))
+  expect scheme.is_still(45.0, [1.0, 0.0]) and scheme.is_still(20.0, [0.0, 0.5])
+}
+
+test "two rates can share a switch, though only one of them divides by an amount" {
+  scheme = compile("""
+    form melt, alpha, beta
+    let on = 1 / (1 + exp((T - 20) / 0.02))
+    freeze: melt -> alpha at 0.2 * melt * on
+    ripen: alpha -> beta at on / (1 + 0.5 / alpha)
+    """)
+
+  (melt, alpha, beta) = (0, 1, 2)
+  expect agrees(scheme.net_rates_at(20.0, [0.5, 0.5, 0.0])[alpha], -0.2)
+
+  columns = scheme.derivatives_at(20.0, [0.5, 0.5, 0.0])
+  expect agrees(scheme.entry_of(columns, alpha, by: :amount(melt)), 0.1)
+  expect agrees(scheme.entry_of(columns, alpha, by: :amount(alpha)), -0.25)
+  expect scheme.entry_of(columns, alpha, by: :amount(beta)) == 0.0
+  expect agrees(scheme.entry_of(columns, alpha, by: :temperature), 5.0)
+
+  with_a_trace = scheme.derivatives_at(5.0, [1.0, 1e-200, 0.0])
+  expect agrees(scheme.entry_of(with_a_trace, beta, by: :amount(alpha)), 2.0)
+}
 
 test "a whole scheme agrees with the model" (generated: List<Step>, by: Variable) {
   point = Point { x: 0.7, y: 1.9, temperature: 1.3 }
@@ -32,7 +77,7 @@ test "a whole scheme agrees with the model" (generated: List<Step>, by: Variable
   quantity = quantity_of(by)
   for form in 0..3 {
     expect scheme.net_rates_at(point.temperature, amounts)[form].is_near(net[form], 1e-7)
-    expect scheme.entry_of(columns, form, by).is_near(slopes[form], 1e-7)
+    expect scheme.entry_of(columns, form, quantity).is_near(slopes[form], 1e-7)
     expect scheme.printed_as_rate(quantity, form)
       .rates_at(point.temperature, amounts)[0]
       .is_near(slopes[form], 1e-7)
@@ -74,7 +119,7 @@ test "switches, clamps and amounts of 0 together never stop the solver or spoil 
           expected = expected.plus(slopes[at].times(step.changes()[form]))
         }
 
-        if not expected.allows(scheme.entry_of(columns, form, by)) {
+        if not expected.allows(scheme.entry_of(columns, form, quantity_of(by))) {
           mistakes.push("{source}has a wrong slope of form {form} by {by} at {point}")
         }
       }
