@@ -1,9 +1,10 @@
 #!/usr/bin/env python3
-"""Tests the small solver's numbers against answers that were worked out without it.
+"""Tests the small solver: its command, its table and its final derivatives.
 
 It runs in the package's folder, beside hosts.sh, so it has a build of its own.
 """
 import math
+import os
 import random
 import re
 import subprocess
@@ -11,6 +12,8 @@ import time
 import unittest
 
 BUILD = "dist/solver"
+EXAMPLE = "examples/tempering.scheme"
+FAT_IS_KEPT = "The fat began at 1 and ended at 1.0000000000."
 MINUTES = list(range(0, 81, 5))
 PROGRAM = [(0, 45), (10, 25), (20, 25), (25, 31.5), (35, 31.5), (55, 18), (80, 18)]
 
@@ -18,25 +21,34 @@ PROGRAM = [(0, 45), (10, 25), (20, 25), (25, 31.5), (35, 31.5), (55, 18), (80, 1
 def setUpModule():
     subprocess.run(["stet", "build", "--lib", "c", "cocoa.stet", "-o", BUILD], check=True)
     sources = ["hosts/c/temper.c", f"{BUILD}/libcocoa.a", "-pthread", "-lm"]
-    subprocess.run(["cc", "-O2", "-iquote", BUILD, *sources, "-o", f"{BUILD}/temper"], check=True)
+    flags = ["-O2", "-Wall", "-Wextra", "-Werror", "-iquote", BUILD]
+    subprocess.run(["cc", *flags, *sources, "-o", f"{BUILD}/temper"], check=True)
+
+
+def temper(*arguments, **options):
+    return subprocess.run([f"{BUILD}/temper", *arguments], text=True, capture_output=True, **options)
 
 
 class Run:
-    """What the solver made of a scheme. Its table has the amounts at each minute, and its slopes
-    are the final derivatives, by form and parameter."""
+    """What the solver made of a scheme. It has the amounts and the dominant transformation at each
+    minute of the table, and its slopes are the final derivatives, by form and parameter."""
 
-    def __init__(self, scheme):
-        done = subprocess.run([f"{BUILD}/temper", "/dev/stdin"], input=scheme, text=True,
-                              capture_output=True)
+    def __init__(self, scheme, settings=()):
+        done = temper("/dev/stdin", *settings, input=scheme)
         self.scheme, self.status, self.errors = scheme, done.returncode, done.stderr
-        rows = re.findall(r"^ +(\d+) +[\d.]+((?: +-?\d+\.\d+)+)", done.stdout, re.M)
-        self.table = {int(minute): [float(x) for x in amounts.split()] for minute, amounts in rows}
+        self.lines = done.stdout.splitlines()
+        rows = re.findall(r"^ +(\d+) +([\d.]+)((?: +-?\d+\.\d+)+)(?:  (\S+))?$", done.stdout, re.M)
+        self.temperatures, self.table, self.dominant = {}, {}, {}
+        for minute, temperature, amounts, dominant in rows:
+            self.temperatures[int(minute)] = float(temperature)
+            self.table[int(minute)] = [float(amount) for amount in amounts.split()]
+            self.dominant[int(minute)] = dominant or None
         slopes = re.findall(r"^Final (\S+), by (\S+): (.*)", done.stdout, re.M)
         self.slopes = {(form, parameter): float(slope) for form, parameter, slope in slopes}
 
 
-def freezing(rate, definitions="", mark=""):
-    return Run(f"form melt {mark}, alpha\n{definitions}\nfreeze: melt -> alpha at {rate}")
+def freezing(rate, definitions="", mark="", settings=()):
+    return Run(f"form melt {mark}, alpha\n{definitions}\nfreeze: melt -> alpha at {rate}", settings)
 
 
 def melt_by_integral(law, limit):
@@ -103,7 +115,72 @@ class SolverTest(unittest.TestCase):
             self.assertAlmostEqual(run.table[minute][0], melt, delta=0.001, msg=run.scheme)
 
 
+class Command(unittest.TestCase):
+    def test_it_needs_a_scheme(self):
+        done = temper()
+        self.assertEqual((done.returncode, done.stdout), (2, ""))
+        self.assertEqual(done.stderr, "Usage: temper SCHEME [NAME=VALUE ...]\n")
+
+    def test_a_missing_file_is_named(self):
+        done = temper("missing.scheme")
+        self.assertEqual((done.returncode, done.stdout), (1, ""))
+        self.assertIn("missing.scheme", done.stderr)
+
+    def test_a_scheme_that_creates_fat_is_refused(self):
+        run = Run("form a, b\nleak: a -> 2 b at 1")
+        self.assertEqual(run.status, 1)
+        self.assertEqual(run.errors, "/dev/stdin:2:1: leak creates fat: it consumes 1 and produces 2\n")
+
+    def test_a_bad_setting_is_named(self):
+        for settings in ["j=1", "kk=1", "=1", "k", "k=", "k=fast", "k=0,01", "k=nan", "k=inf",
+                         "k=1e400", "k=1e-400", "k=1 k=2"]:
+            run = freezing("k * melt", "parameter k = 0.02", settings=settings.split())
+            self.assertEqual((run.status, run.lines), (2, []), settings)
+            self.assertTrue(run.errors.startswith(f"{settings.split()[-1]}: "), run.errors)
+
+    def test_the_totals_and_the_fat_follow_the_proportions(self):
+        run = Run("form pair holds 2, melt\nparameter k = 0.02\nsplit: pair -> 2 melt at k * pair", ["k=0.0125"])
+        self.assertEqual((run.status, run.table[80]), (0, [0.36788, 1.26424]))
+        self.assertIn("Conserved: +2 pair +1 melt", run.lines)
+        self.assertIn("The fat began at 2 and ended at 2.0000000000.", run.lines)
+        self.assertEqual(run.slopes, {("pair", "k"): -29.4304, ("melt", "k"): 58.8607})
+
+    def test_a_table_that_could_not_be_written_is_not_a_success(self):
+        self.assertEqual(temper(EXAMPLE, preexec_fn=lambda: os.close(1)).returncode, 1)
+
+
 class Table(SolverTest):
+    def test_the_example_is_tempered_in_under_a_second(self):
+        with open(EXAMPLE) as file:
+            start = time.monotonic()
+            run = Run(file.read())
+        self.assertLess(time.monotonic() - start, 1)
+        self.assertEqual(run.status, 0)
+        self.assertIn("Conserved: +1 melt +1 alpha +1 beta' +1 beta_V +1 beta_VI", run.lines)
+        self.assertIn(FAT_IS_KEPT, run.lines)
+
+        melt, beta_V = 0, 3
+        self.assertTrue(0.735 <= run.table[20][melt] <= 0.755)
+        self.assertEqual((run.temperatures[80], run.table[80][beta_V]), (18, 0.97630))
+        self.assertEqual(run.dominant[80], "ripen_alpha")
+
+    def test_a_decay_ends_at_one_over_e(self):
+        self.assertEqual(freezing("melt / 80").table[80], [0.36788, 0.63212])
+
+    def test_a_run_starts_where_a_switch_is_too_large_for_a_double(self):
+        run = freezing("0.2 * melt / (1 + exp((T - 23.3) / 0.02))")
+        self.assertEqual(run.table[80], [0.00140, 0.99860])
+
+    def test_a_switch_goes_off_as_seeds_melt_through_every_size_of_double(self):
+        run = Run("form alpha, melt, beta\nmelting: alpha -> melt at 20 * alpha\n"
+                  "seeded: melt -> beta at 0.1 * melt / (1 + (0.01 / max(alpha, 0))^4)")
+        self.assertEqual(run.table[80], [0, 0.98209, 0.01791])
+        self.assertEqual(math.copysign(1, run.table[80][0]), 1)
+
+    def test_a_run_starts_where_a_clamp_holds_a_root_at_0(self):
+        run = freezing("0.2 * melt * sqrt(max(23.3 - T, 0) / (T + 273.15))")
+        self.assertEqual(run.table[80], [0.44249, 0.55751])
+
     def test_a_run_is_held_at_the_melting_point_of_a_clamped_root(self):
         ratio = "exp(-9000 / (T + 273.15)) / exp(-9000 / (25 + 273.15))"
         self.expect_melt(freezing(f"0.02 * melt * sqrt(max(1 - {ratio}, 0))"), {80: 0.6281})
@@ -122,15 +199,14 @@ class Table(SolverTest):
         self.expect_melt(freezing("0.1 / melt", mark="runs out"), dict.fromkeys(MINUTES[1:], 0))
 
     def test_an_amount_that_really_goes_below_0_is_printed(self):
-        self.expect_melt(freezing("0.02 * (1 + melt)"), {80: -0.5962})
+        run = freezing("0.02 * (1 + melt)")
+        self.assertEqual((run.status, list(run.table)), (0, MINUTES))
+        self.assertEqual((run.table[80], run.dominant[80]), ([-0.59621, 1.59621], "freeze"))
 
-    def test_the_example_takes_under_a_second(self):
-        with open("examples/tempering.scheme") as file:
-            start = time.monotonic()
-            run = Run(file.read())
-        self.assertLess(time.monotonic() - start, 1)
-        self.assertEqual(run.status, 0)
-        self.assertTrue(0.735 <= run.table[20][0] <= 0.755)
+    def test_a_mark_stops_an_amount_at_0(self):
+        run = freezing("0.02 * (1 + melt)", mark="runs out")
+        self.assertEqual((run.status, run.table[80], run.dominant[80]), (0, [0, 1], None))
+        self.assertIn(FAT_IS_KEPT, run.lines)
 
     def test_a_clamped_root_is_right_at_every_melting_point(self):
         _, formula, law = laws(1)[0]
@@ -185,6 +261,21 @@ class Table(SolverTest):
         self.expect_melt(run, {t: math.exp(-0.1 * t) for t in MINUTES})
         self.assertAlmostEqual(run.table[80][8], 8**8 / math.factorial(8) * math.exp(-8), delta=0.001)
 
+    def test_the_table_ends_where_a_rate_is_refused(self):
+        run = freezing("0.01 * melt * sqrt(T - 29)")
+        self.assertEqual((run.status, run.table), (1, {0: [1, 0], 5: [0.84845, 0.15155]}))
+        self.assertEqual(run.errors, "At minute 8.00, the rate of freeze isn't finite.\n")
+
+    def test_the_table_is_empty_if_the_first_rate_is_refused(self):
+        run = freezing("1 / alpha")
+        self.assertEqual((run.status, run.table), (1, {}))
+        self.assertEqual(run.errors, "At minute 0.00, the rate of freeze isn't finite.\n")
+
+    def test_the_table_ends_if_the_first_derivatives_are_refused(self):
+        run = freezing("0.1 * sqrt(alpha)")
+        self.assertEqual((run.status, run.table), (1, {0: [1, 0]}))
+        self.assertEqual(run.errors, "At minute 0.00, the net rate of melt has no finite derivative.\n")
+
     def test_the_table_ends_where_an_amount_grows_without_end(self):
         run = freezing("(1 + alpha)^2 / 22")
         self.assertEqual((run.status, list(run.table)), (1, MINUTES[:5]))
@@ -228,7 +319,30 @@ class FinalDerivatives(SolverTest):
         self.expect_slopes(run, "beta", {"k": (0.02, 16.152), "g": (0.05, 0)}, may_decline=["k", "g"])
 
     def test_a_smooth_scheme_keeps_its_derivatives(self):
-        self.expect_slopes(freezing("k * melt", "parameter k = 0.02"), "melt", {"k": (0.02, -16.152)})
+        for settings, melt, slope in [([], 0.20190, 16.1517), (["k=0.01"], 0.44933, 35.9463)]:
+            run = freezing("k * melt", "parameter k = 0.02", settings=settings)
+            self.assertEqual((run.status, list(run.table), run.table[80][0]), (0, MINUTES, melt))
+            self.assertEqual(run.lines[-2:], [f"Final melt, by k: -{slope}", f"Final alpha, by k: {slope}"])
+
+    def test_a_scheme_that_is_not_linear_agrees_with_its_own_tables(self):
+        scheme = ("form melt, alpha, beta\nparameter k = 0.002, Tm = 27, n = 1.5\n"
+                  "freeze: melt -> alpha at k * max(Tm - T, 0)^n * melt\n"
+                  "ripen: alpha -> beta at 0.1 * alpha^n * (0.2 + beta)")
+        slopes, beta = Run(scheme).slopes, 2
+        for name, low, high in [("k", 0.0019, 0.0021), ("Tm", 26.9, 27.1), ("n", 1.45, 1.55)]:
+            below, above = (Run(scheme, [f"{name}={value}"]).table[80][beta] for value in (low, high))
+            self.assertTrue(0.99 < (above - below) / (high - low) / slopes["beta", name] < 1.01, name)
+
+    def test_an_infinite_slope_is_reported_after_the_table(self):
+        run = freezing("sqrt(k) * melt", "parameter k = 0")
+        self.assertEqual((run.status, run.table[80]), (1, [1, 0]))
+        self.assertIn("At minute 0.01, the net rate of melt has no finite derivative by k.", run.errors.splitlines())
+
+    def test_only_the_parameter_that_moves_a_jump_is_declined(self):
+        run = freezing("if(T < Tm, k, 0) * melt", "parameter k = 0.02, Tm = 20.7")
+        self.assertEqual((run.status, run.table[80][0]), (1, 0.55990))
+        self.assertEqual(run.slopes, {("melt", "k"): -16.2371, ("alpha", "k"): 16.2371})
+        self.assertIn("by Tm", run.errors)
 
     def test_a_switch_is_steeper_than_a_step(self):
         run = freezing("0.02 * melt / (1 + exp((T - Tm) / 0.0002))", "parameter Tm = 23.4")
