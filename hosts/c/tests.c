@@ -36,6 +36,29 @@ static cocoa_Scheme compile(const char *text) {
   return compiled.ok;
 }
 
+// A scheme's text that's written a piece at a time. Compiling it closes and frees it.
+typedef struct { FILE *out; char *text; size_t size; } Source;
+
+static FILE *open_source(Source *source) {
+  source->out = open_memstream(&source->text, &source->size);
+  EXPECT(source->out);
+  return source->out;
+}
+
+static cocoa_Scheme compile_source(Source *source) {
+  EXPECT(!fclose(source->out));
+  cocoa_Scheme scheme = compile(source->text);
+  free(source->text);
+  return scheme;
+}
+
+static cocoa_Scheme compile_within(int seconds, Source *source) {
+  clock_t start = clock();
+  cocoa_Scheme scheme = compile_source(source);
+  EXPECT(clock() - start < seconds * CLOCKS_PER_SEC);
+  return scheme;
+}
+
 static void test_forms_and_totals(const cocoa_Scheme *scheme) {
   cocoa_FormSlice forms = cocoa_Scheme_forms(scheme);
   EXPECT(forms.size == 3 && says(forms.data[2].name, "pair") && forms.data[2].fat == 2);
@@ -211,20 +234,14 @@ static void test_deep_formula_on_a_small_stack(void) {
 
 // Clusters of each size from 1 to n, which grow and shrink by one molecule at a time.
 static cocoa_Scheme compile_clusters(size_t n, const char *mark) {
-  char *text;
-  size_t size;
-  FILE *out = open_memstream(&text, &size);
-  EXPECT(out);
+  Source source;
+  FILE *out = open_source(&source);
   for (size_t i = 1; i <= n; i++) fprintf(out, "form c%zu holds %zu %s\n", i, i, mark);
   for (size_t i = 1; i < n; i++) {
     fprintf(out, "grow%zu: c1 + c%zu -> c%zu at %zu^(2/3) * exp(-900 / T) * c1 * c%zu\n", i, i, i + 1, i, i);
     fprintf(out, "shrink%zu: c%zu -> c1 + c%zu at exp(-%zu / T) * c%zu\n", i, i + 1, i, i, i + 1);
   }
-  fclose(out);
-
-  cocoa_Scheme scheme = compile(text);
-  free(text);
-  return scheme;
+  return compile_source(&source);
 }
 
 static bool conserves_fat(const double *changes, size_t n) {
@@ -307,18 +324,15 @@ static void test_large_marked_scheme(size_t n) {
 
 // Each step of a chain has a rate constant of its own, and they all share an exponent.
 static void test_many_parameters(size_t n) {
-  char *text;
-  size_t size;
-  FILE *out = open_memstream(&text, &size);
-  EXPECT(out);
+  Source source;
+  FILE *out = open_source(&source);
   fprintf(out, "form c0\nparameter order = 2\n");
   for (size_t i = 1; i < n; i++) {
     fprintf(out, "form c%zu\nparameter k%zu = %zu\n", i, i, i);
     fprintf(out, "step%zu: c%zu -> c%zu at k%zu * max(c%zu, 0)^order\n", i, i - 1, i, i, i - 1);
   }
-  fclose(out);
 
-  cocoa_Scheme scheme = compile(text);
+  cocoa_Scheme scheme = compile_source(&source);
   cocoa_MutableF64Slice work = new_work(&scheme);
   double *amounts = malloc((n + 1) * n * sizeof(double));
   EXPECT(amounts);
@@ -335,23 +349,16 @@ static void test_many_parameters(size_t n) {
 
   free(amounts);
   free(work.data);
-  free(text);
   cocoa_drop_Scheme(&scheme);
 }
 
 // Compiling this would take many minutes if its cost grew with the square of the rate's length.
 static void test_long_rate_with_a_switch(int terms) {
-  char *text;
-  size_t size;
-  FILE *out = open_memstream(&text, &size);
-  EXPECT(out);
+  Source source;
+  FILE *out = open_source(&source);
   fprintf(out, "form a, b\nlong: a -> b at 1 / (1 + exp(50 * T))");
   for (int i = 0; i < terms; i++) fprintf(out, " + a * T");
-  fclose(out);
-
-  clock_t start = clock();
-  cocoa_Scheme scheme = compile(text);
-  EXPECT(clock() - start < 60 * CLOCKS_PER_SEC);
+  cocoa_Scheme scheme = compile_within(60, &source);
 
   cocoa_MutableF64Slice work = new_work(&scheme);
   double amounts[] = {1, 0}, by_amount[4], by_temperature[2];
@@ -361,7 +368,6 @@ static void test_long_rate_with_a_switch(int terms) {
   EXPECT(by_amount[1] == 45.0 * terms && by_temperature[1] == terms);
 
   free(work.data);
-  free(text);
   cocoa_drop_Scheme(&scheme);
 }
 
@@ -376,11 +382,9 @@ static void print_for_size(FILE *out, const char *pattern, size_t size) {
   }
 }
 
-static cocoa_Scheme compile_chain(Chain chain, size_t n) {
-  char *text;
-  size_t size;
-  FILE *out = open_memstream(&text, &size);
-  EXPECT(out);
+static cocoa_Scheme compile_chain_within(int seconds, Chain chain, size_t n) {
+  Source source;
+  FILE *out = open_source(&source);
   for (size_t i = 1; i <= n; i++) fprintf(out, "form c%zu holds %zu\n", i, i);
   fprintf(out, "%s\nlet area =", chain.definition);
   for (size_t i = 2; i <= n; i++) {
@@ -391,13 +395,7 @@ static cocoa_Scheme compile_chain(Chain chain, size_t n) {
     fprintf(out, "\ng%zu: c1 + c%zu -> c%zu at ", i, i, i + 1);
     print_for_size(out, chain.rate, i);
   }
-  fclose(out);
-
-  clock_t start = clock();
-  cocoa_Scheme scheme = compile(text);
-  EXPECT(clock() - start < 10 * CLOCKS_PER_SEC);
-  free(text);
-  return scheme;
+  return compile_within(seconds, &source);
 }
 
 static bool has_eight_digits(double number, double expected) {
@@ -405,9 +403,9 @@ static bool has_eight_digits(double number, double expected) {
 }
 
 static void test_chain_with_a_fitted_exponent(void) {
-  enum { N = 300 };
+  enum { N = 300, SECONDS = 10 };
   Chain chain = {"parameter m = 2/3", "#^m * c#", "0.1 * c1 * c# / (1 + area)"};
-  cocoa_Scheme scheme = compile_chain(chain, N);
+  cocoa_Scheme scheme = compile_chain_within(SECONDS, chain, N);
 
   double amounts[N] = {0.1, 0.4}, by_m[N];
   cocoa_State state = {.temperature = 20, .amounts = {amounts, N}};
@@ -429,7 +427,7 @@ static void test_chain_with_a_fitted_exponent(void) {
 // Wherever the parameter stands, compiling mustn't go over the whole area for each rate and each
 // amount, which would take 15 s or more. The answers are those with the number written in.
 static void test_chains_that_share_a_sum(void) {
-  enum { N = 150 };
+  enum { N = 150, SECONDS = 10 };
   const char *terms[] = {"#^m * c#", "# * max(c#, 0)^m"};
   const char *rates[] = {
       "c1 * c# / (1 + area)",
@@ -446,8 +444,8 @@ static void test_chains_that_share_a_sum(void) {
   cocoa_State state = {.temperature = 20, .amounts = {amounts, N}};
   for (size_t t = 0; t < sizeof terms / sizeof *terms; t++) {
     for (size_t r = 0; r < sizeof rates / sizeof *rates; r++) {
-      cocoa_Scheme fitted = compile_chain((Chain){"parameter m = 2/3", terms[t], rates[r]}, N);
-      cocoa_Scheme written = compile_chain((Chain){"let m = 2/3", terms[t], rates[r]}, N);
+      cocoa_Scheme fitted = compile_chain_within(SECONDS, (Chain){"parameter m = 2/3", terms[t], rates[r]}, N);
+      cocoa_Scheme written = compile_chain_within(SECONDS, (Chain){"let m = 2/3", terms[t], rates[r]}, N);
       double *answers = all_answers(&fitted, &state), *expected = all_answers(&written, &state);
       for (size_t i = 0; i < (N + 2) * N; i++) EXPECT(has_eight_digits(answers[i], expected[i]));
 
