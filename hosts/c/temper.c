@@ -207,6 +207,9 @@ static void solve(const Factors *factors, double *x) {
 // How closely a run is followed. The tolerance is for one step's error, as a share of each amount.
 typedef struct { double tolerance, longest_step; long steps_per_row; } Care;
 
+// A step's estimated error goes with the cube of its length, so one that's 0.63 as long has a quarter
+// of it, which about keeps pace with the tolerance. Halving it would put steps on all the last run's
+// times, and the two could then agree by sharing an error.
 static Care finer(Care care) {
   return (Care){care.tolerance / 5, care.longest_step * 0.63, care.steps_per_row};
 }
@@ -222,7 +225,7 @@ enum { STEPS_FOR_TRACES = 200000 };
 // run does without them for up to this many minutes.
 static const double BRIEFLY = 0.01;
 
-// Where one of the library's calls has been refused for good.
+// Whether one of the library's calls has been refused for good, and if so when and why.
 typedef struct { bool is_refused; double minute; cocoa_Problem problem; } Refused;
 
 // One pass through the program. It ends early if it's refused, or can't keep to its tolerance.
@@ -256,7 +259,8 @@ typedef struct {
   double *rounded_off, *trial_rounded_off;  // This is carried over, so that tiny changes add up.
   double *by_parameter, *last_change;
   Factors factors;
-  cocoa_NothingOrProblem last_call;
+  cocoa_NothingOrProblem last_call;  // For the rates.
+  double jacobian_deadline, by_parameter_deadline;  // The minutes by which those are next needed.
 } Stepper;
 
 static Stepper new_stepper(const cocoa_Scheme *scheme, cocoa_F64Slice values, double tolerance) {
@@ -269,6 +273,7 @@ static Stepper new_stepper(const cocoa_Scheme *scheme, cocoa_F64Slice values, do
       .rounded_off = zeros(n), .trial_rounded_off = zeros(n),
       .by_parameter = zeros(n * values.size), .last_change = zeros(n * values.size),
       .factors = {n, allocate(n, sizeof(size_t)), zeros(n * n)},
+      .jacobian_deadline = 0, .by_parameter_deadline = BRIEFLY,
   };
 }
 
@@ -352,12 +357,11 @@ static double try_step(Stepper *s, double minute, double h, double end) {
   return error;
 }
 
-// Notes how a call for derivatives went, and returns whether it gave them. Until it's refused for
-// good, `refused` has the minute by which they're next needed.
-static bool has_derivatives(Refused *refused, cocoa_NothingOrProblem call, double minute) {
-  if (call.kind == cocoa_NothingOrProblem_ok) refused->minute = minute + BRIEFLY;
-  else if (minute >= refused->minute) *refused = (Refused){true, refused->minute, call.failed};
-  return call.kind == cocoa_NothingOrProblem_ok;
+// A call for derivatives that succeeds puts their deadline off. One that fails once the deadline has
+// come is refused for good, as of that deadline.
+static void record_call(cocoa_NothingOrProblem call, double minute, double *deadline, Refused *refused) {
+  if (call.kind == cocoa_NothingOrProblem_ok) *deadline = minute + BRIEFLY;
+  else if (minute >= *deadline) *refused = (Refused){true, *deadline, call.failed};
 }
 
 // Makes the trial the run's amounts.
@@ -375,7 +379,8 @@ static void accept(Stepper *s, Run *run, double minute) {
   cocoa_NothingOrProblem call = cocoa_Scheme_derivatives_with(
       s->scheme, &state, s->values, s->work, (cocoa_MutableF64Slice){s->jacobian, n * n},
       (cocoa_MutableF64Slice){s->by_temperature, n});
-  if (has_derivatives(&run->amounts, call, minute)) return;
+  record_call(call, minute, &s->jacobian_deadline, &run->amounts);
+  if (call.kind == cocoa_NothingOrProblem_ok) return;
 
   memset(s->jacobian, 0, n * n * sizeof(double));
   memset(s->by_temperature, 0, n * sizeof(double));
@@ -388,7 +393,8 @@ static void follow_sensitivities(Stepper *s, Run *run, double h, double ratio) {
   cocoa_State state = {temperature_at(run->minute), {s->amounts, n}};
   cocoa_NothingOrProblem call = cocoa_Scheme_parameter_derivatives(
       s->scheme, &state, s->values, s->work, (cocoa_MutableF64Slice){s->by_parameter, size});
-  if (!has_derivatives(&run->fitting, call, run->minute)) memset(s->by_parameter, 0, size * sizeof(double));
+  record_call(call, run->minute, &s->by_parameter_deadline, &run->fitting);
+  if (call.kind != cocoa_NothingOrProblem_ok) memset(s->by_parameter, 0, size * sizeof(double));
 
   double weight = h * (1 + ratio) / (1 + 2 * ratio), memory = ratio * ratio / (1 + 2 * ratio);
   factor(&s->factors, weight, s->jacobian);
@@ -404,35 +410,40 @@ static void follow_sensitivities(Stepper *s, Run *run, double h, double ratio) {
   }
 }
 
-// Takes one unit of the first form through the program, in steps that keep to the tolerance.
-static Run run_program(const cocoa_Scheme *scheme, cocoa_F64Slice values, Care care, bool is_fitting) {
-  Stepper s = new_stepper(scheme, values, care.tolerance);
-  Run run = {.table = zeros(s.n * ROWS), .sensitivities = zeros(s.n * values.size),
-             .fitting = {.minute = BRIEFLY}};
-
-  s.trial[0] = 1;
-  double h = find_trial_rates(&s, 0) ? care.longest_step : 0, last_h = INFINITY;
-  if (h > 0) accept(&s, &run, 0);
-
+// Steps on until the table is full, the derivatives are refused, or the steps are too short or too many.
+static void take_steps(Stepper *s, Run *run, Care care, bool is_fitting) {
+  double h = care.longest_step, last_h = INFINITY;
   long steps = 0;  // Since the last row.
-  while (run.rows < ROWS && !run.amounts.is_refused && h > 1e-300 && steps < care.steps_per_row) {
-    if (steps++ == STEPS_FOR_TRACES) s.smallest = 1;
+  while (run->rows < ROWS && !run->amounts.is_refused && h > 1e-300 && steps < care.steps_per_row) {
+    if (steps++ == STEPS_FOR_TRACES) s->smallest = 1;
 
-    double row_minute = run.rows * MINUTES_PER_ROW, left = row_minute - run.minute;
+    double row_minute = run->rows * MINUTES_PER_ROW, left = row_minute - run->minute;
     h = left / ceil(left / h);
-    double end = h == left ? row_minute : run.minute + h;
-    double error = try_step(&s, run.minute, h, end);
+    double end = h == left ? row_minute : run->minute + h;
+    double error = try_step(s, run->minute, h, end);
 
     // A step may be too short for the clock to show. It still ticks, so that it can pass a jump.
-    end = fmax(end, nextafter(run.minute, MINUTES));
-    if (error <= 1 && !find_trial_rates(&s, end)) error = INFINITY;
+    end = fmax(end, nextafter(run->minute, MINUTES));
+    if (error <= 1 && !find_trial_rates(s, end)) error = INFINITY;
     if (error <= 1) {
-      accept(&s, &run, end);
-      if (is_fitting && !run.fitting.is_refused) follow_sensitivities(&s, &run, h, h / last_h);
+      accept(s, run, end);
+      if (is_fitting && !run->fitting.is_refused) follow_sensitivities(s, run, h, h / last_h);
       last_h = h;
       if (end == row_minute) steps = 0;
     }
     h = fmin(h * fmin(fmax(0.8 / cbrt(error), 0.2), 2), care.longest_step);
+  }
+}
+
+// Takes one unit of the first form through the program, in steps that keep to the tolerance.
+static Run run_program(const cocoa_Scheme *scheme, cocoa_F64Slice values, Care care, bool is_fitting) {
+  Stepper s = new_stepper(scheme, values, care.tolerance);
+  Run run = {.table = zeros(s.n * ROWS), .sensitivities = zeros(s.n * values.size)};
+
+  s.trial[0] = 1;
+  if (find_trial_rates(&s, 0)) {
+    accept(&s, &run, 0);
+    take_steps(&s, &run, care, is_fitting);
   }
 
   if (s.last_call.kind != cocoa_NothingOrProblem_ok) {
@@ -444,6 +455,10 @@ static Run run_program(const cocoa_Scheme *scheme, cocoa_F64Slice values, Care c
 
 // How far an amount in the table may be from the truth. Two runs have to agree to half of it.
 static const double ACCURACY = 0.001;
+
+// This bounds the time that's spent on a table that won't settle. The last try has a tolerance of
+// 5e-11, and takes at least half a million steps.
+enum { TABLE_TRIES = 9 };
 
 // Returns how many of their first rows agree.
 static size_t count_agreeing_rows(Run a, Run b, size_t n) {
@@ -457,7 +472,7 @@ static size_t count_agreeing_rows(Run a, Run b, size_t n) {
 static Run find_table(const cocoa_Scheme *scheme, cocoa_F64Slice values, size_t *checked) {
   Care care = {.tolerance = 1e-4, .longest_step = 0.01, .steps_per_row = 2000000};
   Run coarse = run_program(scheme, values, care, false);
-  for (int tries = 9;; tries--) {
+  for (int tries = TABLE_TRIES;; tries--) {
     care = finer(care);
     Run fine = run_program(scheme, values, care, false);
     *checked = count_agreeing_rows(coarse, fine, cocoa_Scheme_forms(scheme).size);
@@ -519,6 +534,10 @@ static Run print_table(const cocoa_Scheme *scheme, cocoa_F64Slice values) {
 // the parameter's value is below the table's accuracy. The check allows half of that.
 static const double SLOPE_ACCURACY = 0.01;
 
+// These tries take the nudge from a thousandth of a parameter down to 3e-7 of it. Each costs more
+// than the last, and a parameter that moves a jump fails them all.
+enum { SLOPE_TRIES = 6 };
+
 // Whether a run's sensitivities by one parameter are borne out by nudging that parameter each way.
 // They're sums of the library's slopes, which know nothing of a jump or a stop that it moves.
 static bool is_borne_out(const cocoa_Scheme *scheme, cocoa_MutableF64Slice values, size_t p, Care care,
@@ -560,7 +579,7 @@ static Refused find_sensitivities(const cocoa_Scheme *scheme, cocoa_MutableF64Sl
                                   double *sensitivities, bool *is_found) {
   size_t n = cocoa_Scheme_forms(scheme).size, missing = values.size;
   Care care = {.tolerance = 1e-8, .longest_step = 0.01, .steps_per_row = STEPS_FOR_TRACES};
-  for (int tries = 6; tries > 0 && missing > 0; tries--, care = finer(care)) {
+  for (int tries = SLOPE_TRIES; tries > 0 && missing > 0; tries--, care = finer(care)) {
     Run run = run_program(scheme, (cocoa_F64Slice){values.data, values.size}, care, true);
     if (run.rows < ROWS || run.fitting.is_refused) {
       drop_run(run);
