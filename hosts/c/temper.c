@@ -7,9 +7,8 @@
 #include <stdlib.h>
 #include <string.h>
 #include "cocoa.h"
-
-// The library's text has no zero byte after it, so print it with "%.*s".
-#define TEXT(text) (int)(text).size, (text).data
+#include "temper/allocation.h"
+#include "temper/library.h"
 
 enum { MINUTES = 80, MINUTES_PER_ROW = 5, ROWS = MINUTES / MINUTES_PER_ROW + 1 };
 
@@ -24,45 +23,6 @@ static double temperature_at(double minute) {
   while (PROGRAM[i].minute < minute) i++;
   double share = (minute - PROGRAM[i - 1].minute) / (PROGRAM[i].minute - PROGRAM[i - 1].minute);
   return PROGRAM[i - 1].celsius + share * (PROGRAM[i].celsius - PROGRAM[i - 1].celsius);
-}
-
-static _Noreturn void die(const char *what) {
-  perror(what);
-  exit(1);
-}
-
-static void *allocate(size_t count, size_t size) {
-  void *data = calloc(count, size);
-  if (!data && count) die("calloc");
-  return data;
-}
-
-static double *zeros(size_t size) { return allocate(size, sizeof(double)); }
-
-static cocoa_MutableF64Slice new_array(size_t size) { return (cocoa_MutableF64Slice){zeros(size), size}; }
-
-static cocoa_Scheme compile_file(const char *path) {
-  FILE *file = fopen(path, "rb");
-  if (!file) die(path);
-
-  uint8_t *source = NULL;
-  size_t size = 0;
-  while (!feof(file)) {
-    if (!(source = realloc(source, size + BUFSIZ))) die("realloc");
-    size += fread(source + size, 1, BUFSIZ, file);
-    if (ferror(file)) die(path);
-  }
-  fclose(file);
-
-  cocoa_SchemeOrRefusal compiled = cocoa_Scheme_compile((cocoa_Bytes){source, size});
-  free(source);
-  if (compiled.kind == cocoa_SchemeOrRefusal_ok) return compiled.ok;
-
-  cocoa_Refusal *refusal = &compiled.failed;
-  fprintf(stderr, "%s:%lld:%lld: %.*s\n", path, (long long)refusal->line, (long long)refusal->column,
-          TEXT(refusal->message));
-  cocoa_drop_Refusal(refusal);
-  exit(1);
 }
 
 static _Noreturn void refuse(const char *setting, const char *why) {
@@ -249,11 +209,8 @@ static void drop_run(Run run) {
 
 // What a run needs from step to step. The rates and their derivatives are those of `amounts`.
 typedef struct {
-  const cocoa_Scheme *scheme;
-  cocoa_F64Slice values;
-  size_t n;
+  Equations equations;
   double tolerance, smallest;
-  cocoa_MutableF64Slice work;
   double *amounts, *rates, *jacobian, *by_temperature;
   double *trial, *trial_rates, *stages;
   double *rounded_off, *trial_rounded_off;  // This is carried over, so that tiny changes add up.
@@ -266,8 +223,7 @@ typedef struct {
 static Stepper new_stepper(const cocoa_Scheme *scheme, cocoa_F64Slice values, double tolerance) {
   size_t n = cocoa_Scheme_forms(scheme).size;
   return (Stepper){
-      .scheme = scheme, .values = values, .n = n, .tolerance = tolerance, .smallest = TRACE,
-      .work = new_array(cocoa_Scheme_work_size(scheme)),
+      .equations = new_equations(scheme, values), .tolerance = tolerance, .smallest = TRACE,
       .amounts = zeros(n), .rates = zeros(n), .jacobian = zeros(n * n), .by_temperature = zeros(n),
       .trial = zeros(n), .trial_rates = zeros(n), .stages = zeros(4 * n),
       .rounded_off = zeros(n), .trial_rounded_off = zeros(n),
@@ -278,7 +234,8 @@ static Stepper new_stepper(const cocoa_Scheme *scheme, cocoa_F64Slice values, do
 }
 
 static void drop_stepper(Stepper s) {
-  void *arrays[] = {s.work.data, s.amounts, s.rates, s.jacobian, s.by_temperature, s.trial,
+  drop_equations(s.equations);
+  void *arrays[] = {s.amounts, s.rates, s.jacobian, s.by_temperature, s.trial,
                     s.trial_rates, s.stages, s.rounded_off, s.trial_rounded_off, s.by_parameter,
                     s.last_change, s.factors.pivots, s.factors.a};
   for (size_t i = 0; i < sizeof arrays / sizeof *arrays; i++) free(arrays[i]);
@@ -287,13 +244,11 @@ static void drop_stepper(Stepper s) {
 // Works out the trial's rates. A step's error can leave a trace a hair below 0, where its root is
 // undefined, so that's taken for 0.
 static bool find_trial_rates(Stepper *s, double minute) {
-  for (size_t i = 0; i < s->n; i++) {
+  for (size_t i = 0; i < s->equations.n; i++) {
     bool is_really_below = s->amounts[i] <= 0 && s->rates[i] < 0;
     if (s->trial[i] < 0 && s->trial[i] > -s->tolerance * TRACE && !is_really_below) s->trial[i] = 0;
   }
-  cocoa_State state = {temperature_at(minute), {s->trial, s->n}};
-  s->last_call = cocoa_Scheme_net_rates_with(s->scheme, &state, s->values, s->work,
-                                             (cocoa_MutableF64Slice){s->trial_rates, s->n});
+  s->last_call = find_net_rates(&s->equations, temperature_at(minute), s->trial, s->trial_rates);
   return s->last_call.kind == cocoa_NothingOrProblem_ok;
 }
 
@@ -318,7 +273,7 @@ static bool reverses_growth(const Factors *factors, const double *amounts, const
 // at the rates at both ends, so it notices a jump anywhere between them. The new amounts are left in
 // the trial, and it returns their estimated error, of which up to 1 is allowed.
 static double try_step(Stepper *s, double minute, double h, double end) {
-  size_t n = s->n;
+  size_t n = s->equations.n;
   double *k1 = s->stages, *k2 = k1 + n, *k3 = k2 + n, *k4 = k3 + n;
   double warming = temperature_at(end) - temperature_at(minute);
   factor(&s->factors, h / 2, s->jacobian);
@@ -366,7 +321,7 @@ static void record_call(cocoa_NothingOrProblem call, double minute, double *dead
 
 // Makes the trial the run's amounts.
 static void accept(Stepper *s, Run *run, double minute) {
-  size_t n = s->n;
+  size_t n = s->equations.n;
   run->minute = minute;
   memcpy(s->amounts, s->trial, n * sizeof(double));
   memcpy(s->rates, s->trial_rates, n * sizeof(double));
@@ -375,10 +330,8 @@ static void accept(Stepper *s, Run *run, double minute) {
     memcpy(run->table + n * run->rows++, s->amounts, n * sizeof(double));
   }
 
-  cocoa_State state = {temperature_at(minute), {s->amounts, n}};
-  cocoa_NothingOrProblem call = cocoa_Scheme_derivatives_with(
-      s->scheme, &state, s->values, s->work, (cocoa_MutableF64Slice){s->jacobian, n * n},
-      (cocoa_MutableF64Slice){s->by_temperature, n});
+  cocoa_NothingOrProblem call =
+      find_derivatives(&s->equations, temperature_at(minute), s->amounts, s->jacobian, s->by_temperature);
   record_call(call, minute, &s->jacobian_deadline, &run->amounts);
   if (call.kind == cocoa_NothingOrProblem_ok) return;
 
@@ -389,10 +342,9 @@ static void accept(Stepper *s, Run *run, double minute) {
 // The sensitivities S follow S' = J S + by_parameter. This takes them over the step that was just
 // accepted, by the backward formula of order 2. The ratio is that of its length to the last step's.
 static void follow_sensitivities(Stepper *s, Run *run, double h, double ratio) {
-  size_t n = s->n, size = n * s->values.size;
-  cocoa_State state = {temperature_at(run->minute), {s->amounts, n}};
-  cocoa_NothingOrProblem call = cocoa_Scheme_parameter_derivatives(
-      s->scheme, &state, s->values, s->work, (cocoa_MutableF64Slice){s->by_parameter, size});
+  size_t n = s->equations.n, size = n * s->equations.values.size;
+  cocoa_NothingOrProblem call =
+      find_parameter_derivatives(&s->equations, temperature_at(run->minute), s->amounts, s->by_parameter);
   record_call(call, run->minute, &s->by_parameter_deadline, &run->fitting);
   if (call.kind != cocoa_NothingOrProblem_ok) memset(s->by_parameter, 0, size * sizeof(double));
 
@@ -438,7 +390,8 @@ static void take_steps(Stepper *s, Run *run, Care care, bool is_fitting) {
 // Takes one unit of the first form through the program, in steps that keep to the tolerance.
 static Run run_program(const cocoa_Scheme *scheme, cocoa_F64Slice values, Care care, bool is_fitting) {
   Stepper s = new_stepper(scheme, values, care.tolerance);
-  Run run = {.table = zeros(s.n * ROWS), .sensitivities = zeros(s.n * values.size)};
+  size_t n = s.equations.n;
+  Run run = {.table = zeros(n * ROWS), .sensitivities = zeros(n * values.size)};
 
   s.trial[0] = 1;
   if (find_trial_rates(&s, 0)) {
@@ -484,14 +437,13 @@ static Run find_table(const cocoa_Scheme *scheme, cocoa_F64Slice values, size_t 
   }
 }
 
-static void print_row(const cocoa_Scheme *scheme, double minute, cocoa_F64Slice amounts,
-                      cocoa_F64Slice values, cocoa_MutableF64Slice work) {
-  cocoa_State state = {temperature_at(minute), amounts};
-  cocoa_IntOrNoneOrProblem dominant = cocoa_Scheme_dominant_with(scheme, &state, values, work);
+static void print_row(const Equations *equations, double minute, const double *amounts) {
+  const cocoa_Scheme *scheme = equations->scheme;
+  cocoa_IntOrNoneOrProblem dominant = find_dominant(equations, temperature_at(minute), amounts);
   if (dominant.kind != cocoa_IntOrNoneOrProblem_ok) give_up(scheme, minute, dominant.failed);
 
-  printf("%6.0f %5.1f", minute, state.temperature);
-  for (size_t i = 0; i < amounts.size; i++) printf(" %8.5f", amounts.data[i]);
+  printf("%6.0f %5.1f", minute, temperature_at(minute));
+  for (size_t i = 0; i < equations->n; i++) printf(" %8.5f", amounts[i]);
   if (dominant.ok.is_some) {
     printf("  %.*s", TEXT(cocoa_Scheme_transformations(scheme).data[dominant.ok.value].name));
   }
@@ -507,11 +459,9 @@ static Run print_table(const cocoa_Scheme *scheme, cocoa_F64Slice values) {
   printf("  dominant\n");
 
   Run run = find_table(scheme, values, &checked);
-  cocoa_MutableF64Slice work = new_array(cocoa_Scheme_work_size(scheme));
-  for (size_t row = 0; row < checked; row++) {
-    print_row(scheme, row * MINUTES_PER_ROW, (cocoa_F64Slice){run.table + n * row, n}, values, work);
-  }
-  free(work.data);
+  Equations equations = new_equations(scheme, values);
+  for (size_t row = 0; row < checked; row++) print_row(&equations, row * MINUTES_PER_ROW, run.table + n * row);
+  drop_equations(equations);
 
   if (checked < ROWS) {
     if (checked == run.rows && run.amounts.is_refused) {
